@@ -1,0 +1,31 @@
+# Notes
+
+## Open questions
+The brief is silent on these, so each has an answer for now.
+
+- **Does picking a stack reserve its rings?** Yes, until it's fitted, declined or withdrawn, and with no time limit. Otherwise two customers could wait for the same loaner.
+- **What is "the distance her camera needs"?** The gap that the rings have to fill, from the telescope's shoulder to the camera's. She subtracts the camera's own depth from the back focus herself.
+- **When do two threads match?** When they have the same diameter and pitch, and one is male and the other female. Sizes come from a fixed list, in share/threads.stet, so that two spellings can't hide a match.
+- **Who may join?** Anyone with an email address. Until a technician adds their telescope, they can only read the list of loaners.
+
+## Rules that must always hold
+Stacks:
+- A stack that's proposed, picked or fitted has one to four rings.
+- Its threads match at every joint, including those with the telescope and the camera.
+- It uses no ring twice.
+- Its length is within the stated tolerance of the distance.
+- It has only the customer's own rings and the ranch's loaners, just as they're listed.
+- No ring, whether a loaner or her own, is fitted to or reserved for two telescopes.
+
+People:
+- A customer sees her own rings and telescopes, and the loaners. She never sees another customer's rings or telescopes. Of a loaner that someone else has, she learns only that it's in use.
+- Only a telescope's owner picks a stack for it, and nothing is fitted but the stack that she picked.
+- Technicians see every drawer and telescope. Only they list, correct and remove rings and telescopes, and only they record that a stack was fitted or taken off.
+- Admins can do all that technicians can, and give out roles.
+- A visitor who hasn't signed in sees nothing.
+- A telescope's history is never rewritten.
+
+## Other rules
+- A ring can be used either way round.
+- Lengths are in millimeters, to a hundredth, and leave out the male thread. A ring can be 0 mm long, as a flush step-down ring is.
+- A stack that's off by exactly the tolerance is within it.
