@@ -2,6 +2,9 @@
 import json { Json }
 import ./threads { Thread }
 
+// The owner of the loaners. No account has this id.
+pub const ranch = "ranch"
+
 pub type Millimeters = Decimal(2)
 
 // A form shows the message that follows each `where`.

@@ -1,11 +1,11 @@
 // Who may see and do what. Queries and mutations get their rows from these functions, and don't
 // test the user themselves. Those that are only for technicians take `Staff`.
 import calls
-import server/backend { User }
+import server/backend { Staff, User }
 import server/private_rows { Private }
-import ../share/rings { Ring, Tag }
+import ../share/rings { ranch, Ring, Tag }
 import ./roles { Role }
-import ./state { ranch, State }
+import ./state { RingKey, State }
 
 pub fn is_technician(user: User) -> Bool { user.role >= Role.technician.rank() }
 
@@ -34,4 +34,13 @@ pub fn drawer(db: State, user: User, owner: Str) -> Map<Tag, Ring> {
   }
 
   found
+}
+
+pub fn ring_to_change(db: State, staff: Staff, key: RingKey) -> Ring {
+  stored = db.rings.get(key) else fail calls.not_found("That ring is no longer listed.")
+  open(User.of_staff(staff), stored) else fail calls.not_found()
+}
+
+pub fn check_is_customer(db: State, id: Str) {
+  if id == ranch or not db.names.has(id) { fail calls.not_found("There's no such customer.") }
 }

@@ -1,8 +1,10 @@
 // The drawers of rings. Each customer has one, and the ranch has one for its loaners.
-import server/backend { User }
-import ../share/rings { Ring, Tag }
+import calls { Edit, Seen }
+import server/backend { Staff, User }
+import server/private_rows { Private }
+import ../share/rings { ranch, Ring, Tag }
 import ./access
-import ./state { ranch, State }
+import ./state { State }
 
 pub data ListedRing { tag: Tag, ring: Ring }
 
@@ -10,4 +12,32 @@ export query loaners(user: User, db: State) -> List<ListedRing> { listed(db, use
 
 fn listed(db: State, user: User, owner: Str) -> List<ListedRing> {
   access.drawer(db, user, owner).map((tag, ring) => ListedRing { tag, ring })
+}
+
+// allow(mass-assignment): a technician may set all of a ring's fields.
+export mutation add(_: Staff, edit db: State, owner: Text, ring: Ring) -> Tag {
+  if owner != ranch { access.check_is_customer(db, owner) }
+  number = (db.last_numbers.get(owner) else 0) + 1
+  db.last_numbers.put(owner, number)
+  db.rings.insert((owner, number), Private(owner, ring))
+  Tag { is_loaner: owner == ranch, number }
+}
+
+// allow(mass-assignment): a technician may set all of a ring's fields.
+export mutation correct(
+  staff: Staff,
+  edit db: State,
+  owner: Text,
+  number: Int,
+  change: Edit<Ring>,
+) -> Ring {
+  ring = change.over(access.ring_to_change(db, staff, (owner, number)))
+  db.rings.put((owner, number), Private(owner, ring))
+  ring
+}
+
+// allow(mass-assignment): the ring that was seen is only compared.
+export mutation remove(staff: Staff, edit db: State, owner: Text, number: Int, seen: Seen<Ring>) {
+  seen.check_unchanged(access.ring_to_change(db, staff, (owner, number)))
+  db.rings.remove((owner, number))
 }

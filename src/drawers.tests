@@ -1,11 +1,111 @@
-import test_tabs
-import server/scenarios { anonymous }
-import ./account { joined }
+import test_tabs { BrowserTab, css }
+import server/scenarios { anonymous, wait }
+import ./account { joined, signed_in }
 import ./main { play }
+import ./people { invited }
+import ./samples { spacer }
 
-test "a new ranch has no loaners, and a visitor can't look" with scenarios, test_tabs {
+with scenarios
+
+// Fills in the dialog for a ring that goes from M48 female to M42 male.
+pub fn type_ring(tab: BrowserTab, name: Str, length: Str) {
+  tab.type("Description", name)
+  tab.type("Length in mm", length)
+  tab.type("One end: size", "m48")
+  tab.type("One end: gender", "female")
+  tab.type("Other end: size", "m42")
+  tab.type("Other end: gender", "male")
+}
+
+test "a new ranch has no loaners, and a visitor can't look" with test_tabs {
   play(() => {
     expect joined("ann").open_tab("/").is_visible("No rings are listed yet.")
     expect anonymous().send(Server.drawers.loaners()) fails e and e.kind is :signed_out
+  })
+}
+
+test "a technician lists a loaner, corrects it and removes it" with test_tabs {
+  play(() => {
+    tab = invited("tom", :technician).0.open_tab("/")
+    tab.click("Add rings")
+    type_ring(tab, "Step-down", "16.5")
+    tab.click("Add ring")
+    expect tab.is_visible("Listed as L1. Write that on the ring.")
+    tab.click("Done")
+    expect tab.texts(css("td"))[..4]
+      == ["L1 Step-down", "16.50 mm", "M48×0.75 female", "M42×0.75 male"]
+
+    tab.click("Edit L1")
+    tab.type("Length in mm", "16.45")
+    tab.click("Save")
+    expect tab.is_visible("16.45 mm")
+
+    tab.click("Edit L1")
+    tab.click("Remove ring")
+    tab.click("Remove")
+    expect tab.is_visible("No rings are listed yet.")
+  })
+}
+
+test "a length that can't be right is explained, and nothing is listed" with test_tabs {
+  play(() => {
+    admin = signed_in("admin")
+    tab = admin.open_tab("/")
+    tab.click("Add rings")
+    type_ring(tab, "Step-down", each("-1", "500.01"))
+    tab.click("Add ring")
+    expect tab.is_visible("Enter a length from 0 to 500 mm.")
+    expect admin.send(Server.drawers.loaners()).is_empty()
+  })
+}
+
+test "a ring is listed once, whatever the network does" with test_tabs {
+  play(() => {
+    admin = signed_in("admin")
+    tab = admin.open_tab("/")
+    tab.click("Add rings")
+    type_ring(tab, "Step-down", "16.5")
+    tab.set_network(each(:lost_request(1), :lost_reply(1), :repeat(5s)))
+    tab.click("Add ring")
+    wait(45s)
+    expect admin.send(Server.drawers.loaners()).size == 1
+  })
+}
+
+test "a customer sees the loaners, but can't change them" with test_tabs {
+  play(() => {
+    _ = signed_in("admin").send(Server.drawers.add(ranch, spacer(10)))
+    ann = joined("ann")
+    tab = ann.open_tab("/")
+    expect tab.is_visible("10.00 mm")
+    expect not tab.is_visible("Add rings") and not tab.is_visible("Edit L1")
+
+    change = Edit.of(spacer(10), spacer(5))
+    expect ann.send(Server.drawers.add(ranch, spacer(5))) fails e and e.kind is :forbidden
+    expect ann.send(Server.drawers.correct(ranch, 1, change)) fails e and e.kind is :forbidden
+    expect ann.send(Server.drawers.remove(ranch, 1, Seen.of(spacer(10)))) fails e
+      and e.kind is :forbidden
+  })
+}
+
+test "a removed ring's number isn't given out again" {
+  play(() => {
+    admin = signed_in("admin")
+    _ = admin.send(Server.drawers.add(ranch, spacer(10)))
+    admin.send(Server.drawers.remove(ranch, 1, Seen.of(spacer(10))))
+    expect admin.send(Server.drawers.add(ranch, spacer(10))).label() == "L2"
+  })
+}
+
+test "a screen that's behind can't undo a correction" {
+  play(() => {
+    admin = signed_in("admin")
+    _ = admin.send(Server.drawers.add(ranch, spacer(10)))
+    _ = admin.send(Server.drawers.correct(ranch, 1, Edit.of(spacer(10), spacer(11))))
+    expect admin.send(Server.drawers.correct(ranch, 1, Edit.of(spacer(10), spacer(9)))) fails e
+      and e.code == "changed_elsewhere"
+    expect admin.send(Server.drawers.remove(ranch, 1, Seen.of(spacer(10)))) fails e
+      and e.code == "changed_elsewhere"
+    expect admin.send(Server.drawers.loaners())[0].ring == spacer(11)
   })
 }

@@ -11,9 +11,6 @@ import ./roles { Role }
 pub type UserName = Text
   where not it.is_blank() and it.char_count() <= 100, "Enter a name of up to 100 characters."
 
-// The owner of the loaners. No account has this id.
-pub const ranch = "ranch"
-
 // A ring's owner, and its number in their drawer.
 pub type RingKey = (Text, Int)
 
@@ -22,6 +19,9 @@ pub type State {
   // By user id. Show these to others, and not email addresses.
   pub names: store.Table<Text, UserName> = store.Table(),
   pub rings: store.Table<RingKey, Private<Ring>> = store.Table(),
+
+  // By owner. A tag is written on its ring, so a removed ring's number is never used again.
+  pub last_numbers: store.Table<Text, Int> = store.Table(),
 }
 
 pub State is store.Tables
@@ -48,7 +48,7 @@ pub State is saved_state.Stored {
   // nothing is saved.
   fn rules(before: State, after: State, edit tx: saved_state.Tx) {
     // A new table won't compile until it's listed here. Give it a rule, or write `name: _`.
-    State { names, rings } = after
+    State { names, rings, last_numbers: _ } = after
 
     only_own_name = names.all_changes(before.names, (member_id, _, _) => member_id == tx.user_id)
     tx.guard_rule(

@@ -1,6 +1,7 @@
 // What the screens share.
 import avatar { Avatar }
 import icons { Icon }
+import widgets/dialog
 import ../../src/account
 import ./sign_in { SignInAgain }
 
@@ -37,6 +38,7 @@ pub view Shell(children: view()) in Layout {
     </header>
     <main class="flow">children()</main>
   </div>
+  <dialog.ConfirmDialog/>
 }
 
 // An input and its label. If what's typed is refused, Stet puts the reason after the label, inside

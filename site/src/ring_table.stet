@@ -1,8 +1,10 @@
 // A drawer's rings, in a table to sort and search.
 import fields
+import icons { Icon }
 import extra/data_table { DataTable }
-import ../../share/rings { Millimeters }
+import ../../share/rings { Millimeters, ranch, Tag }
 import ../../src/drawers { ListedRing }
+import ./ring_forms { NewRingDialog, RingEditor }
 
 data RingRow { number: Int, tag: Text, name: Text, length: Millimeters, end_a: Text, end_b: Text }
 
@@ -19,23 +21,59 @@ fn RingRow.new(listed: ListedRing) -> RingRow {
   }
 }
 
-pub view RingTable(rings: List<ListedRing>) {
-  live columns = [
-    data_table.column("number", "Tag", also_shows: ["tag"]),
-    data_table.column("name", "Ring"),
+fn ring_columns(may_edit: Bool) -> List<data_table.Column> {
+  var columns: List<data_table.Column> = [
+    data_table.column("name", "Ring", cell_class: "wrap", also_shows: ["tag"]),
     data_table.column("length", "Length"),
     data_table.column("end_a", "One end"),
     data_table.column("end_b", "Other end"),
   ]
+  if may_edit { columns.push(data_table.actions_column("Edit")) }
+  columns
+}
+
+pub view RingTable(owner: Text, rings: List<ListedRing>, may_edit: Bool) {
+  var is_adding = false
+  var edited_number: Int? = none
+  live columns = ring_columns(may_edit)
   live table = data_table.table(rings.map(it => RingRow(it)), row => row.tag, @columns)
 
   <DataTable table={@table} label="Rings" empty="No rings are listed yet.">
+    view buttons() {
+      if may_edit {
+        <button class="primary" on.click={@is_adding = true}>
+          <Icon name={icons.plus}/>"Add rings"
+        </button>
+      }
+    }
     view cell(row, field) {
       match field {
-        "number" => "{row.tag}"
+        "name" => {
+          <TagBadge tag={Tag { is_loaner: owner == ranch, number: row.number }}/>
+          " {row.name}"
+        }
         "length" => "{row.length} mm"
+        "actions" => {
+          <button
+            class="ghost icon small"
+            aria-label="Edit {row.tag}"
+            on.click={@edited_number = row.number}
+          >
+            <Icon name={icons.pencil}/>
+          </button>
+        }
         else => "{@table.cell_text(row, field)}"
       }
     }
   </DataTable>
+  if @is_adding {
+    <NewRingDialog owner={owner} on.close={@is_adding = false}/>
+  }
+  if rings.first_where(it => it.tag.number == @edited_number) is some(listed) {
+    <RingEditor owner={owner} listed={listed} on.close={@edited_number = none}/>
+  }
+}
+
+pub view TagBadge(tag: Tag) {
+  <span class="tag" class.loaner={tag.is_loaner}>{tag.label()}</span>
 }
