@@ -19,6 +19,7 @@
 fieldset[name=code] { display: contents }
 
 /* Forms */
+.short-form { max-width: 30rem }
 .thread { display: grid; grid-template-columns: 3fr 2fr; gap: 0 .5rem; align-items: start }
 .thread select { width: 100% }
 footer > .apart { margin-inline-end: auto }

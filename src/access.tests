@@ -1,9 +1,13 @@
+import calls { Edit, Seen }
 import server/access_test { Customer }
-import server/scenarios { anonymous }
+import server/scenarios { TestClient, anonymous }
 import server/two_worlds
+import ../share/rings { Ring }
 import ./account { joined, signed_in }
 import ./main { play }
 import ./people { invited }
+import ./samples { spacer }
+import ./drawers
 
 // This fails if a user can see or change what's another's, or use what's only for staff. It finds
 // each export by itself, so keep it when you replace the example. If the app is meant to share
@@ -39,18 +43,34 @@ const only_for_admins = """
   /_calls/people/set_disabled
   """
 
+const only_for_staff: List<Text> = [
+  "/_calls/people/*",
+  "/_calls/customers/*",
+  "/_calls/drawers/* except /_calls/drawers/mine /_calls/drawers/loaners",
+]
+
 // This is called for each of two users, on one server. If the test can't make an export work, it
 // prints a line to add here, and a release waits for that.
 fn set_up_users(name: Str) -> Customer {
-  (user, signed_out, admin) = (joined(name), joined("old-{name}"), signed_in("admin"))
+  ((user, id), signed_out, admin) = (invited(name), joined("old-{name}"), signed_in("admin"))
   expect signed_out.post("/_calls/sign_out", "").status() == 204
   ((clerk, _), (leaver, leaver_id)) =
     (invited("clerk-{name}", :technician), invited("left-{name}", :technician))
+  equip(clerk, id, name)
   Customer {
     people: [user],
     staff: [copy admin, copy clerk],  // They may see every user's data.
-    staff_only: ["/_calls/people/*"],
+    staff_only: only_for_staff,
     refused: [(signed_out, "/_calls/account/my_name"), (clerk, only_for_admins)],
     leavers: [(leaver, admin.new_call(Server.people.set_disabled(leaver_id, true)))],
   }
+}
+
+// Makes each call whose arguments the test couldn't guess.
+fn equip(technician: TestClient, owner: Str, name: Str) {
+  ring = Ring { ..spacer(10), name: "Ring of {name}" }
+  for _ in 0..3 { _ = technician.send(Server.drawers.add(owner, ring)) }
+  _ = technician.send(Server.drawers.correct(owner, 2, Edit.of(ring, Ring { ..ring, length: 5 })))
+
+  technician.send(Server.drawers.remove(owner, 3, Seen.of(ring)))
 }

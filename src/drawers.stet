@@ -10,6 +10,13 @@ pub data ListedRing { tag: Tag, ring: Ring }
 
 export query loaners(user: User, db: State) -> List<ListedRing> { listed(db, user, ranch) }
 
+export query mine(user: User, db: State) -> List<ListedRing> { listed(db, user, user.id) }
+
+export query of_customer(staff: Staff, db: State, id: Text) -> List<ListedRing> {
+  access.check_is_customer(db, id)
+  listed(db, User.of_staff(staff), id)
+}
+
 fn listed(db: State, user: User, owner: Str) -> List<ListedRing> {
   access.drawer(db, user, owner).map((tag, ring) => ListedRing { tag, ring })
 }

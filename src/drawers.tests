@@ -19,14 +19,14 @@ pub fn type_ring(tab: BrowserTab, name: Str, length: Str) {
 
 test "a new ranch has no loaners, and a visitor can't look" with test_tabs {
   play(() => {
-    expect joined("ann").open_tab("/").is_visible("No rings are listed yet.")
+    expect joined("ann").open_tab("/loaners").is_visible("No rings are listed yet.")
     expect anonymous().send(Server.drawers.loaners()) fails e and e.kind is :signed_out
   })
 }
 
 test "a technician lists a loaner, corrects it and removes it" with test_tabs {
   play(() => {
-    tab = invited("tom", :technician).0.open_tab("/")
+    tab = invited("tom", :technician).0.open_tab("/loaners")
     tab.click("Add rings")
     type_ring(tab, "Step-down", "16.5")
     tab.click("Add ring")
@@ -50,7 +50,7 @@ test "a technician lists a loaner, corrects it and removes it" with test_tabs {
 test "a length that can't be right is explained, and nothing is listed" with test_tabs {
   play(() => {
     admin = signed_in("admin")
-    tab = admin.open_tab("/")
+    tab = admin.open_tab("/loaners")
     tab.click("Add rings")
     type_ring(tab, "Step-down", each("-1", "500.01"))
     tab.click("Add ring")
@@ -62,7 +62,7 @@ test "a length that can't be right is explained, and nothing is listed" with tes
 test "a ring is listed once, whatever the network does" with test_tabs {
   play(() => {
     admin = signed_in("admin")
-    tab = admin.open_tab("/")
+    tab = admin.open_tab("/loaners")
     tab.click("Add rings")
     type_ring(tab, "Step-down", "16.5")
     tab.set_network(each(:lost_request(1), :lost_reply(1), :repeat(5s)))
@@ -76,7 +76,7 @@ test "a customer sees the loaners, but can't change them" with test_tabs {
   play(() => {
     _ = signed_in("admin").send(Server.drawers.add(ranch, spacer(10)))
     ann = joined("ann")
-    tab = ann.open_tab("/")
+    tab = ann.open_tab("/loaners")
     expect tab.is_visible("10.00 mm")
     expect not tab.is_visible("Add rings") and not tab.is_visible("Edit L1")
 

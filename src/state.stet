@@ -26,6 +26,8 @@ pub type State {
 
 pub State is store.Tables
 
+pub fn State.has_equipment(self, owner: Str) -> Bool { @rings.count_under(owner) > 0 }
+
 pub const database = saved_state.Database<State>.new()
 
 // Users sign in with an email address that they've shown is theirs. Their session is in a cookie.

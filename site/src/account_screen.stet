@@ -1,19 +1,14 @@
 // A user's own account.
 import ../../src/account
-import ./layout { Field, Shell }
+import ./layout { Field, Heading, Shell }
 
 view AccountScreen() at "/account" in Shell {
-  live is_staff = await Server.account.is_staff()
+  live name = await Server.account.my_name()
   var is_changed = false
 
-  <title>"Your account"</title>
-  <nav class="row">
-    <a href="/">"Back"</a>
-    if @is_staff { <a href="/people">"People"</a> }
-  </nav>
-  <h1>"Your account"</h1>
+  <Heading title="Your account" detail="Signed in as {@name}."/>
   <form
-    class="card"
+    class="card short-form"
     on.submit={
       @is_changed = false
       await Server.account.change_password(form)

@@ -1,20 +1,21 @@
-// The ranch's loaners.
+// A customer's own rings, and the ranch's loaners.
 import ../../share/rings { ranch }
 import ../../src/account
 import ../../src/drawers
-import ./layout { Shell }
+import ./layout { Heading, Shell }
 import ./ring_table { RingTable }
 
-view LoanersScreen() at "/" in Shell {
+view MyRingsScreen() at "/" in Shell {
+  live own = await Server.drawers.mine()
+
+  <Heading title="My rings" detail="What the technicians have measured and listed in your drawer."/>
+  <RingTable rings={@own}/>
+}
+
+view LoanersScreen() at "/loaners" in Shell {
   live loaners = await Server.drawers.loaners()
   live is_staff = await Server.account.is_staff()
 
-  <title>"Loaners"</title>
-  <header>
-    <hgroup>
-      <h1>"Loaners"</h1>
-      <p>"The ranch's own rings, which any customer may borrow."</p>
-    </hgroup>
-  </header>
-  <RingTable owner={ranch} rings={@loaners} may_edit={@is_staff}/>
+  <Heading title="Loaners" detail="The ranch's own rings, which any customer may borrow."/>
+  <RingTable rings={@loaners} editable_drawer={if @is_staff { ranch } else { none }}/>
 }

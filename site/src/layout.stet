@@ -1,6 +1,7 @@
 // What the screens share.
 import avatar { Avatar }
 import icons { Icon }
+import router
 import widgets/dialog
 import ../../src/account
 import ./sign_in { SignInAgain }
@@ -25,12 +26,24 @@ pub view Porch(children: view()) in Layout {
 // Goes around the screens that need an account.
 pub view Shell(children: view()) in Layout {
   live name = await Server.account.my_name()
+  live is_staff = await Server.account.is_staff()
 
   task live { await Server.follow_changes() }
 
   <div class="shell">
     <header>
       <a class="brand" href="/"><Icon name={icons.telescope}/>"Spacers"</a>
+      <nav>
+        if @is_staff {
+          <NavLink section="customers" label="Customers" icon={icons.archive}/>
+        } else {
+          <NavLink section="" label="My rings" icon={icons.archive}/>
+        }
+        <NavLink section="loaners" label="Loaners" icon={icons.circle_dot}/>
+        if @is_staff {
+          <NavLink section="people" label="People" icon={icons.users}/>
+        }
+      </nav>
       <div class="row">
         <a href="/account" aria-label="Your account"><Avatar name={@name}/></a>
         <button class="ghost" on.click={Server.sign_out("/")}>"Sign out"</button>
@@ -39,6 +52,23 @@ pub view Shell(children: view()) in Layout {
     <main class="flow">children()</main>
   </div>
   <dialog.ConfirmDialog/>
+}
+
+view NavLink(section: Str, label: Str, icon: icons.Drawing) {
+  live is_current = (router.segments().first() else "") == section
+
+  <a href="/{section}" aria-current={if @is_current { "page" }}>
+    <Icon name={icon}/>{label}
+  </a>
+}
+
+// The top of a screen. Its children are the screen's buttons.
+pub view Heading(title: Str, detail: Str, children: view()) {
+  <title>"{title} · Spacers"</title>
+  <header>
+    <hgroup><h1>{title}</h1><p>{detail}</p></hgroup>
+    children()
+  </header>
 }
 
 // An input and its label. If what's typed is refused, Stet puts the reason after the label, inside

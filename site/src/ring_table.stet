@@ -2,16 +2,25 @@
 import fields
 import icons { Icon }
 import extra/data_table { DataTable }
-import ../../share/rings { Millimeters, ranch, Tag }
+import ../../share/rings { Millimeters, Tag }
 import ../../src/drawers { ListedRing }
 import ./ring_forms { NewRingDialog, RingEditor }
 
-data RingRow { number: Int, tag: Text, name: Text, length: Millimeters, end_a: Text, end_b: Text }
+data RingRow {
+  is_loaner: Bool,
+  number: Int,
+  tag: Text,
+  name: Text,
+  length: Millimeters,
+  end_a: Text,
+  end_b: Text,
+}
 
 RingRow is fields.Fields
 
 fn RingRow.new(listed: ListedRing) -> RingRow {
   RingRow {
+    is_loaner: listed.tag.is_loaner,
     number: listed.tag.number,
     tag: listed.tag.label(),
     name: listed.ring.name,
@@ -32,15 +41,17 @@ fn ring_columns(may_edit: Bool) -> List<data_table.Column> {
   columns
 }
 
-pub view RingTable(owner: Text, rings: List<ListedRing>, may_edit: Bool) {
+// For a technician, `editable_drawer` is the id of the rings' owner.
+pub view RingTable(rings: List<ListedRing>, editable_drawer: Text? = none) {
   var is_adding = false
   var edited_number: Int? = none
-  live columns = ring_columns(may_edit)
+  live may_edit = editable_drawer is not none
+  live columns = ring_columns(@may_edit)
   live table = data_table.table(rings.map(it => RingRow(it)), row => row.tag, @columns)
 
   <DataTable table={@table} label="Rings" empty="No rings are listed yet.">
     view buttons() {
-      if may_edit {
+      if @may_edit {
         <button class="primary" on.click={@is_adding = true}>
           <Icon name={icons.plus}/>"Add rings"
         </button>
@@ -49,7 +60,7 @@ pub view RingTable(owner: Text, rings: List<ListedRing>, may_edit: Bool) {
     view cell(row, field) {
       match field {
         "name" => {
-          <TagBadge tag={Tag { is_loaner: owner == ranch, number: row.number }}/>
+          <TagBadge tag={Tag { is_loaner: row.is_loaner, number: row.number }}/>
           " {row.name}"
         }
         "length" => "{row.length} mm"
@@ -66,6 +77,9 @@ pub view RingTable(owner: Text, rings: List<ListedRing>, may_edit: Bool) {
       }
     }
   </DataTable>
+
+  owner = editable_drawer else return
+
   if @is_adding {
     <NewRingDialog owner={owner} on.close={@is_adding = false}/>
   }
