@@ -30,3 +30,14 @@ pub type Gender = male | female
 pub data Thread { size: ThreadSize, gender: Gender }
 
 pub fn Thread.label(self) -> Text { "{@size.label} {@gender.name}" }
+
+// The only thread that screws onto this one.
+pub fn Thread.mate(self) -> Thread {
+  Thread { size: @size, gender: if @gender is :male { :female } else { :male } }
+}
+
+pub fn Thread.screws_onto(self, other: Thread) -> Bool {
+  claim result == (@size == other.size and @gender != other.gender)
+
+  self == other.mate()
+}

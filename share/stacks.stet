@@ -1,0 +1,78 @@
+// What a customer needs, and what it takes for a stack of rings to meet that need.
+import ./rings { Millimeters, Ring, Tag }
+import ./threads { Thread }
+
+pub const max_rings = 4
+pub const max_tolerance: Millimeters = 10
+
+pub type Distance = Millimeters where 0 <= it <= 2_000, "Enter a distance from 0 to 2,000 mm."
+
+pub type Tolerance = Millimeters
+  where 0 <= it <= max_tolerance, "Enter a tolerance from 0 to 10 mm."
+
+// The threads are those on the telescope and the camera themselves.
+pub data Need { telescope: Thread, camera: Thread, distance: Distance, tolerance: Tolerance }
+
+// A ring in a stack. Unless it's reversed, its `end_a` faces the telescope.
+pub data Piece { tag: Tag, ring: Ring, is_reversed: Bool = false }
+
+pub fn Piece.telescope_side(self) -> Thread {
+  if @is_reversed { @ring.end_b } else { @ring.end_a }
+}
+
+pub fn Piece.camera_side(self) -> Thread {
+  // Whichever way round a ring is, its two sides are its two ends.
+  claim (@telescope_side(), result) == (@ring.end_a, @ring.end_b)
+    or (@telescope_side(), result) == (@ring.end_b, @ring.end_a)
+
+  if @is_reversed { @ring.end_a } else { @ring.end_b }
+}
+
+// The pieces run from the telescope to the camera. A stack that doesn't meet its need can't be
+// made, sent by a browser or saved.
+pub data Stack { need: Need, pieces: List<Piece> }
+  where meets(need, pieces), "Those rings don't join the two threads at that distance."
+
+pub fn Stack.length(self) -> Millimeters { length_of(@pieces) }
+
+// This is negative if the stack is too short.
+pub fn Stack.excess(self) -> Millimeters { @length() - @need.distance }
+
+pub fn Stack.loaner_count(self) -> Int { @pieces.count(piece => piece.tag.is_loaner) }
+
+pub fn length_of(pieces: [Piece]) -> Millimeters { pieces.sum(piece => piece.ring.length) }
+
+pub fn meets(need: Need, pieces: [Piece]) -> Bool {
+  claim result == is_as_promised(need, pieces)
+
+  if pieces.is_empty() or pieces.size > max_rings { return false }
+  var open_thread = need.telescope
+  for i, piece in pieces {
+    if not piece.telescope_side().screws_onto(open_thread) { return false }
+    if pieces[..i].any(earlier => earlier.tag == piece.tag) { return false }
+    open_thread = piece.camera_side()
+  }
+
+  open_thread.screws_onto(need.camera)
+    and (length_of(pieces) - need.distance).abs() <= need.tolerance
+}
+
+// What SPEC.md promises of every stack.
+pub spec fn is_as_promised(need: Need, pieces: [Piece]) -> Bool {
+  total = pieces.sum(piece => piece.ring.length)
+  1 <= pieces.size <= 4
+    and is_chain(need.telescope, pieces)
+    and pieces[pieces.size - 1].camera_side().screws_onto(need.camera)
+    and need.distance - need.tolerance <= total <= need.distance + need.tolerance
+}
+
+// Each ring screws onto what's before it, and none is used twice.
+pub spec fn is_chain(telescope: Thread, pieces: [Piece]) -> Bool {
+  (pieces.is_empty() or pieces[0].telescope_side().screws_onto(telescope))
+    and every i in 1..pieces.size {
+      pieces[i].telescope_side().screws_onto(pieces[i - 1].camera_side())
+    }
+    and every i in 0..pieces.size {
+      every j in 0..i { pieces[i].tag != pieces[j].tag }
+    }
+}
