@@ -13,6 +13,13 @@ pub type Tolerance = Millimeters
 // The threads are those on the telescope and the camera themselves.
 pub data Need { telescope: Thread, camera: Thread, distance: Distance, tolerance: Tolerance }
 
+// Which of the stacks that meet a need come first.
+pub table Preference | label: Str {
+  fewest_rings       | "Fewest rings"
+  fewest_loaners     | "Fewest loaners"
+  closest            | "Closest"
+}
+
 // A ring in a stack. Unless it's reversed, its `end_a` faces the telescope.
 pub data Piece { tag: Tag, ring: Ring, is_reversed: Bool = false }
 
@@ -38,7 +45,7 @@ pub fn Stack.length(self) -> Millimeters { length_of(@pieces) }
 // This is negative if the stack is too short.
 pub fn Stack.excess(self) -> Millimeters { @length() - @need.distance }
 
-pub fn Stack.loaner_count(self) -> Int { @pieces.count(piece => piece.tag.is_loaner) }
+pub fn loaners_in(pieces: [Piece]) -> Int { pieces.count(piece => piece.tag.is_loaner) }
 
 pub fn length_of(pieces: [Piece]) -> Millimeters { pieces.sum(piece => piece.ring.length) }
 

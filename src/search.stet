@@ -1,0 +1,121 @@
+// Looks for the best stacks that some rings can make. It builds chains outward from the telescope,
+// and skips those that are too long, can't make the shortlist, or only rearrange another.
+import ../share/rings { Millimeters, Tag }
+import ../share/stacks { length_of, loaners_in, max_rings, Need, Piece, Preference, Stack }
+
+pub const shortlist_size = 8
+
+// Returns the best stacks first, and each choice of rings only once. Of several identical rings, it
+// uses those that come first in `rings`.
+pub fn best_stacks(need: Need, rings: [Piece], preference: Preference) -> List<Stack> {
+  var search = Search { need, preference, candidates: candidates_from(rings) }
+  search.extend([])
+  search.shortlist
+}
+
+// A ring, one way round. `twin` is the identical ring before it, if there is one.
+data Candidate { piece: Piece, twin: Tag? }
+
+// Shortest first.
+fn candidates_from(rings: [Piece]) -> List<Candidate> {
+  var candidates = List<Candidate>()
+  for i, piece in rings {
+    twin = rings[..i].last_where(earlier => are_twins(earlier, piece))?.tag
+    candidates.push(Candidate { piece: Piece { ..piece, is_reversed: false }, twin })
+    candidates.push(Candidate { piece: Piece { ..piece, is_reversed: true }, twin })
+  }
+
+  candidates.sort_by(candidate => candidate.piece.ring.length)
+  candidates
+}
+
+type Search {
+  need: Need,
+  preference: Preference,
+  candidates: List<Candidate>,
+  shortlist: List<Stack> = [],
+}
+
+// Tries each ring that can follow `chain`, and then each that can follow that.
+fn Search.extend(edit self, chain: [Piece]) {
+  if chain.size >= max_rings
+      or not @can_place(rank(@preference, chain.size + 1, loaners_in(chain), 0)) {
+    return
+  }
+
+  open_thread = chain.last()?.camera_side() else @need.telescope
+  gap = @need.distance - length_of(chain)
+  shortest: Millimeters = if chain.size + 1 == max_rings { gap - @need.tolerance } else { 0 }
+  start = @candidates.partition_point(it => it.piece.ring.length < shortest)
+  for i in start..@candidates.size {
+    Candidate { piece, twin } = @candidates[i]
+    if piece.ring.length > gap + @need.tolerance { break }
+    if not piece.telescope_side().screws_onto(open_thread) or uses(chain, piece.tag) { continue }
+    if is_rearrangement(chain, piece, twin) { continue }
+
+    is_complete =
+      piece.camera_side().screws_onto(@need.camera) and piece.ring.length >= gap - @need.tolerance
+    longer = chain + [copy piece]
+    if is_complete { @consider(longer) }
+    @extend(longer)
+  }
+}
+
+fn uses(chain: [Piece], tag: Tag) -> Bool { chain.any(piece => piece.tag == tag) }
+
+// Identical rings can trade places, and so can neighboring spacers. So it's enough to try twins in
+// the order that they're listed, and spacers from the longest to the shortest.
+fn is_rearrangement(chain: [Piece], next: Piece, twin: Tag?) -> Bool {
+  if twin is some(tag) and not uses(chain, tag) { return true }
+  last = chain.last() else return false
+  is_spacer(last) and is_spacer(next) and next.ring.length > last.ring.length
+}
+
+fn is_spacer(piece: Piece) -> Bool { piece.ring.end_a.screws_onto(piece.ring.end_b) }
+
+// ## The shortlist
+
+fn Search.consider(edit self, pieces: [Piece]) {
+  new_rank = @rank_of(pieces)
+  if not @can_place(new_rank) or @shortlist.any(it => have_same_rings(it.pieces, pieces)) { return }
+
+  place = @shortlist.count(it => @rank_of(it.pieces) <= new_rank)
+
+  // allow(slow-guard): a stack has at most four rings.
+  @shortlist.insert(place, Stack { need: @need, pieces })
+  @shortlist.truncate(shortlist_size)
+}
+
+fn Search.can_place(self, new_rank: Rank) -> Bool {
+  worst = @shortlist.get(shortlist_size - 1) else return true
+  new_rank < @rank_of(worst.pieces)
+}
+
+// Lower is better.
+type Rank = (Int, Int, Int)
+
+fn rank(preference: Preference, rings: Int, loaners: Int, error: Int) -> Rank {
+  match preference {
+    :fewest_rings => (rings, loaners, error)
+    :fewest_loaners => (loaners, rings, error)
+    :closest => (error, rings, loaners)
+  }
+}
+
+fn Search.rank_of(self, pieces: [Piece]) -> Rank {
+  error = (length_of(pieces) - @need.distance).abs()
+  rank(@preference, pieces.size, loaners_in(pieces), error.units)
+}
+
+fn have_same_rings(a: [Piece], b: [Piece]) -> Bool {
+  a.size == b.size
+    and a.all(piece => a.count(it => are_twins(it, piece)) == b.count(it => are_twins(it, piece)))
+}
+
+// Whether two rings are from one drawer, and have the same length and ends.
+fn are_twins(a: Piece, b: Piece) -> Bool {
+  ends = (a.ring.end_a, a.ring.end_b)
+  a.tag.is_loaner == b.tag.is_loaner
+    and a.ring.length == b.ring.length
+    and (ends == (b.ring.end_a, b.ring.end_b) or ends == (b.ring.end_b, b.ring.end_a))
+}

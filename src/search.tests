@@ -1,0 +1,126 @@
+import ../share/rings { RingLength }
+import ../share/stacks { meets }
+import ../share/threads { Gender, Thread }
+import ./samples { adapter, female, loaner, male, need_of, own, spacer }
+
+fn found(need: Need, rings: [Piece], preference: Preference = :fewest_rings) -> List<Text> {
+  best_stacks(need, rings, preference)
+    .map(stack => stack.pieces.map(it => it.tag.label()).join(" "))
+}
+
+test "no rings make no stack, even for no distance" { expect found(need_of(0), []).is_empty() }
+
+test "a ring isn't used twice, and a fifth isn't used at all" {
+  rings = List.filled_by(5, i => own(i + 1, spacer(5)))
+  expect found(need_of(10), rings[..1]).is_empty()
+  expect found(need_of(20), rings) == ["R1 R2 R3 R4"]
+  expect found(need_of(25), rings).is_empty()
+}
+
+test "rings are turned round and put in order to bridge two sizes" {
+  need = Need { ..need_of(25), telescope: male(:m48) }
+  rings = [
+    own(1, spacer(10)),
+    own(2, adapter(0, male(:m42), female(:m48))),
+    loaner(1, spacer(15, :m48)),
+  ]
+  expect found(need, rings) == ["L1 R2 R1"]
+  expect best_stacks(need, rings, :closest)[0].pieces.map(it => it.is_reversed)
+    == [false, true, false]
+}
+
+test "each preference puts a different stack first" {
+  rings = [loaner(1, spacer(20.2)), own(1, spacer(12)), own(2, spacer(8.4)), loaner(2, spacer(8))]
+  expect found(need_of(20), rings, :fewest_rings) == ["L1", "R1 R2", "R1 L2"]
+  expect found(need_of(20), rings, :fewest_loaners) == ["R1 R2", "L1", "R1 L2"]
+  expect found(need_of(20), rings, :closest) == ["R1 L2", "L1", "R1 R2"]
+}
+
+// ## Against a slow model
+// Rings are drawn from two sizes and a few lengths, so that twins, ties and stacks are common.
+
+type Small = Int where 0 <= it <= 4
+data SmallThread { is_wide: Bool, gender: Gender }
+data SmallRing { is_loaner: Bool, length: Small, end_a: SmallThread, end_b: SmallThread? }
+type SmallRings = List<SmallRing> where it.size <= 8
+
+fn SmallThread.thread(self) -> Thread {
+  Thread { size: if @is_wide { :m48 } else { :m42 }, gender: @gender }
+}
+
+// Without an `end_b`, it's a spacer.
+fn SmallRing.piece(self, number: Int) -> Piece {
+  end_a = @end_a.thread()
+  ring = adapter(mm(@length), end_a, @end_b?.thread() else end_a.mate())
+  if @is_loaner { loaner(number, ring) } else { own(number, ring) }
+}
+
+fn mm(whole: Int) -> Millimeters { Millimeters.units(whole * 100) }
+
+// Tries every sequence of up to four rings, with each ring both ways round.
+fn every_stack(need: Need, rings: [Piece], chain: [Piece]) -> List<List<Piece>> {
+  var stacks = List<List<Piece>>()
+  if meets(need, chain) { stacks.push(chain) }
+  if chain.size == 4 { return stacks }
+  for ring in rings {
+    for is_reversed in [false, true] {
+      next = Piece { ..ring, is_reversed }
+      if next.telescope_side().screws_onto(chain.last()?.camera_side() else need.telescope) {
+        stacks.append(every_stack(need, rings, chain + [next]))
+      }
+    }
+  }
+
+  stacks
+}
+
+// This is the same for two stacks that differ only in their order, or in which twin they use.
+fn parts_list(pieces: [Piece]) -> List<Text> {
+  pieces
+    .map(it => {
+      ends = [it.ring.end_a.label(), it.ring.end_b.label()].sorted().join(" ")
+      "{it.tag.is_loaner} {it.ring.length} {ends}"
+    })
+    .sorted()
+}
+
+fn score(need: Need, preference: Preference, pieces: [Piece]) -> Int {
+  error = (pieces.sum(it => it.ring.length.units) - need.distance.units).abs() / 100
+  borrowed = pieces.filter(it => it.tag.is_loaner).size
+  match preference {
+    :fewest_rings => pieces.size * 100 + borrowed * 10 + error
+    :fewest_loaners => borrowed * 100 + pieces.size * 10 + error
+    :closest => error * 100 + pieces.size * 10 + borrowed
+  }
+}
+
+test "the shortlist is the best of all the stacks there are, with none repeated" (
+  drawn: SmallRings,
+  ends: (SmallThread, SmallThread),
+  distance: (Small, Small),
+  tolerance: Small,
+  preference: Preference,
+) {
+  rings = List.filled_by(drawn.size, i => drawn[i].piece(i))
+  need = Need {
+    telescope: ends.0.thread(),
+    camera: ends.1.thread(),
+    distance: mm(distance.0 + 2 * distance.1),
+    tolerance: mm(tolerance),
+  }
+
+  scores = Map.of(every_stack(need, rings, []), it => (parts_list(it), score(need, preference, it)))
+  var expected = scores.values().sorted()
+  expected.truncate(8)
+
+  stacks = best_stacks(need, rings, preference)
+  expect stacks.map(it => score(need, preference, it.pieces)) == expected
+  expect Set.of(stacks.map(it => parts_list(it.pieces))).size == stacks.size
+}
+
+// Every ring fits every other, and no stack is exact, so there's little that the search can skip.
+test "three hundred spacers of one thread, in sixty lengths, can be searched" {
+  rings = List.filled_by(300, i => loaner(i, spacer(Millimeters.units(50 + i % 60 * 50))))
+  stacks = best_stacks(need_of(77.77, 10), rings, each(Preference.all))
+  expect stacks.size == 8 and stacks.all(it => it.excess() == 0.23 and it.pieces.size == 3)
+}
