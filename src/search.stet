@@ -1,16 +1,27 @@
 // Looks for the best stacks that some rings can make. It builds chains outward from the telescope,
 // and skips those that are too long, can't make the shortlist, or only rearrange another.
 import ../share/rings { Millimeters, Tag }
-import ../share/stacks { length_of, loaners_in, max_rings, Need, Piece, Preference, Stack }
+import ../share/stacks {
+  is_as_promised, is_chain, length_of, loaners_in, max_rings, Need, Piece, Preference, Stack,
+}
 
 pub const shortlist_size = 8
 
 // Returns the best stacks first, and each choice of rings only once. Of several identical rings, it
 // uses those that come first in `rings`.
 pub fn best_stacks(need: Need, rings: [Piece], preference: Preference) -> List<Stack> {
+  claim every stack in result { stack.need == need and is_as_promised(need, stack.pieces) }
+  claim every stack in result {
+    every piece in stack.pieces { is_among(piece, rings) }
+  }
+
   var search = Search { need, preference, candidates: candidates_from(rings) }
   search.extend([])
   search.shortlist
+}
+
+spec fn is_among(piece: Piece, rings: [Piece]) -> Bool {
+  any given in rings { given.tag == piece.tag and given.ring == piece.ring }
 }
 
 // A ring, one way round. `twin` is the identical ring before it, if there is one.
@@ -18,6 +29,8 @@ data Candidate { piece: Piece, twin: Tag? }
 
 // Shortest first.
 fn candidates_from(rings: [Piece]) -> List<Candidate> {
+  claim every candidate in result { is_among(candidate.piece, rings) }
+
   var candidates = List<Candidate>()
   for i, piece in rings {
     twin = rings[..i].last_where(earlier => are_twins(earlier, piece))?.tag
@@ -35,9 +48,20 @@ type Search {
   candidates: List<Candidate>,
   shortlist: List<Stack> = [],
 }
+  claim every stack in @shortlist { stack.need == @need }
+  claim every stack in @shortlist { are_candidates(stack.pieces, @candidates) }
+
+spec fn are_candidates(pieces: [Piece], candidates: [Candidate]) -> Bool {
+  every piece in pieces {
+    any candidate in candidates { candidate.piece == piece }
+  }
+}
 
 // Tries each ring that can follow `chain`, and then each that can follow that.
 fn Search.extend(edit self, chain: [Piece]) {
+  proved require is_chain(@need.telescope, chain) and are_candidates(chain, @candidates)
+  claim @need == old @need and @candidates == old @candidates
+
   if chain.size >= max_rings
       or not @can_place(rank(@preference, chain.size + 1, loaners_in(chain), 0)) {
     return
@@ -76,6 +100,8 @@ fn is_spacer(piece: Piece) -> Bool { piece.ring.end_a.screws_onto(piece.ring.end
 // ## The shortlist
 
 fn Search.consider(edit self, pieces: [Piece]) {
+  proved require is_as_promised(@need, pieces) and are_candidates(pieces, @candidates)
+
   new_rank = @rank_of(pieces)
   if not @can_place(new_rank) or @shortlist.any(it => have_same_rings(it.pieces, pieces)) { return }
 
