@@ -39,3 +39,17 @@ footer > .apart { margin-inline-end: auto }
 }
 .tag.loaner { background: var(--loaner) }
 td .tag { margin-inline-end: .3rem }
+
+/* Cards */
+.cards {
+  display: grid;
+  grid-template-columns: repeat(auto-fill, minmax(min(100%, 24rem), 1fr));
+  gap: 1rem;
+  padding: 0;
+  list-style: none;
+}
+.cards:empty { display: none }
+.cards > li { position: relative; margin: 0; align-content: start; overflow-wrap: anywhere }
+.cards > li:has(.card-link):hover { border-color: var(--primary) }
+.card-link { color: inherit; text-decoration: none }
+.card-link::after { content: ""; position: absolute; inset: 0 }

@@ -5,7 +5,7 @@ import server/backend { Staff, User }
 import server/private_rows { Private }
 import ../share/rings { ranch, Ring, Tag }
 import ./roles { Role }
-import ./state { RingKey, State }
+import ./state { RingKey, State, Telescope }
 
 pub fn is_technician(user: User) -> Bool { user.role >= Role.technician.rank() }
 
@@ -43,4 +43,13 @@ pub fn ring_to_change(db: State, staff: Staff, key: RingKey) -> Ring {
 
 pub fn check_is_customer(db: State, id: Str) {
   if id == ranch or not db.names.has(id) { fail calls.not_found("There's no such customer.") }
+}
+
+// Returns a telescope and its owner's id. Another customer's looks like one that doesn't exist.
+pub fn telescope(db: State, user: User, id: Str) -> (Text, Telescope) {
+  if db.telescopes.get(id) is some(stored) and open(user, stored) is some(found) {
+    return (stored.owner, found)
+  }
+
+  fail calls.not_found("There's no such telescope.")
 }

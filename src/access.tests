@@ -3,11 +3,13 @@ import server/access_test { Customer }
 import server/scenarios { TestClient, anonymous }
 import server/two_worlds
 import ../share/rings { Ring }
+import ../share/telescope_records { Nameplate }
 import ./account { joined, signed_in }
 import ./main { play }
 import ./people { invited }
 import ./samples { spacer }
 import ./drawers
+import ./telescopes
 
 // This fails if a user can see or change what's another's, or use what's only for staff. It finds
 // each export by itself, so keep it when you replace the example. If the app is meant to share
@@ -47,6 +49,7 @@ const only_for_staff: List<Text> = [
   "/_calls/people/*",
   "/_calls/customers/*",
   "/_calls/drawers/* except /_calls/drawers/mine /_calls/drawers/loaners",
+  "/_calls/telescopes/* except /_calls/telescopes/mine /_calls/telescopes/one",
 ]
 
 // This is called for each of two users, on one server. If the test can't make an export work, it
@@ -73,4 +76,14 @@ fn equip(technician: TestClient, owner: Str, name: Str) {
   _ = technician.send(Server.drawers.correct(owner, 2, Edit.of(ring, Ring { ..ring, length: 5 })))
 
   technician.send(Server.drawers.remove(owner, 3, Seen.of(ring)))
+
+  plate = Nameplate { name: "Telescope of {name}", pier: "1" }
+  id = technician.send(Server.telescopes.add(owner, plate))
+  _ = technician.send(Server.telescopes.correct(id, Edit.of(plate, Nameplate {
+    ..plate,
+    pier: "2",
+  })))
+
+  spare = technician.send(Server.telescopes.add(owner, plate))
+  technician.send(Server.telescopes.remove(spare, Seen.of(plate)))
 }

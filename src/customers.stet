@@ -7,7 +7,7 @@ import ./roles
 import ./state { database, State }
 
 // Anyone can join under any name, so technicians tell customers apart by their confirmed addresses.
-pub data Customer { key id: Text, name: Text, email: Text, ring_count: Int }
+pub data Customer { key id: Text, name: Text, email: Text, telescope_count: Int, ring_count: Int }
 
 // A technician is listed too if they keep equipment of their own at the ranch.
 export query list(_: Staff) -> List<Customer> {
@@ -28,6 +28,7 @@ fn described(db: State, member: Member) -> Customer {
     id: member.id,
     name: account.name_of(db, member.id),
     email: member.name,
+    telescope_count: db.telescopes_of(member.id).size,
     ring_count: db.rings.count_under(member.id),
   }
 }

@@ -6,6 +6,7 @@ import ./drawers { type_ring }
 import ./main { play }
 import ./people { invited }
 import ./samples { spacer }
+import ./telescopes { esprit }
 
 with scenarios
 
@@ -18,8 +19,8 @@ test "a technician fills a customer's drawer, and no other customer sees it" wit
     type_ring(bench, "Step-down", "16.5")
     bench.click("Add ring")
 
-    expect ann.open_tab("/").texts(css("td"))[..2] == ["R1 Step-down", "16.50 mm"]
-    expect bo.open_tab("/").is_visible("No rings are listed yet.")
+    expect ann.open_tab("/rings").texts(css("td"))[..2] == ["R1 Step-down", "16.50 mm"]
+    expect bo.open_tab("/rings").is_visible("No rings are listed yet.")
     expect bo.send(Server.drawers.loaners()).is_empty()
     expect bo.send(Server.drawers.of_customer(ann_id)) fails e and e.kind is :forbidden
     expect ann.send(Server.drawers.add(ann_id, spacer(5))) fails e and e.kind is :forbidden
@@ -33,8 +34,9 @@ test "the list counts what each customer has, and leaves out the staff" with tes
       _ = admin.send(Server.drawers.add(owner, spacer(5)))
     }
 
+    _ = admin.send(Server.telescopes.add(ann_id, esprit))
     expect admin.open_tab("/customers").texts(css("td"))
-      == ["ann", "ann@example.com", "2", "bo", "bo@example.com", "0"]
+      == ["ann", "ann@example.com", "1", "2", "bo", "bo@example.com", "0", "0"]
   })
 }
 

@@ -5,6 +5,7 @@ import server/private_rows { Private }
 import server/saved_state
 import server/store
 import ../share/rings { Ring }
+import ../share/telescope_records { Nameplate }
 import ./roles { Role }
 
 // A form shows the message that follows each `where`.
@@ -14,6 +15,14 @@ pub type UserName = Text
 // A ring's owner, and its number in their drawer.
 pub type RingKey = (Text, Int)
 
+pub data Telescope { nameplate: Nameplate }
+
+pub data TelescopeIndexes { owner: store.Index<Text> }
+
+pub TelescopeIndexes is store.Indexes<Text, Private<Telescope>> {
+  fn add_keys(edit self, _id: Text, stored: Private<Telescope>) { @owner.add(stored.owner) }
+}
+
 // access.stet says who may look inside a private row.
 pub type State {
   // By user id. Show these to others, and not email addresses.
@@ -22,11 +31,20 @@ pub type State {
 
   // By owner. A tag is written on its ring, so a removed ring's number is never used again.
   pub last_numbers: store.Table<Text, Int> = store.Table(),
+
+  pub telescopes: store.Table<Text, Private<Telescope>, store.InMemory, TelescopeIndexes> =
+    store.Table(),
 }
 
 pub State is store.Tables
 
-pub fn State.has_equipment(self, owner: Str) -> Bool { @rings.count_under(owner) > 0 }
+pub fn State.has_equipment(self, owner: Str) -> Bool {
+  @rings.count_under(owner) > 0 or not @telescopes_of(owner).is_empty()
+}
+
+pub fn State.telescopes_of(self, owner: Str) -> List<Text> {
+  @telescopes.all_with_key(it => it.owner, owner).keys()
+}
 
 pub const database = saved_state.Database<State>.new()
 
@@ -50,7 +68,7 @@ pub State is saved_state.Stored {
   // nothing is saved.
   fn rules(before: State, after: State, edit tx: saved_state.Tx) {
     // A new table won't compile until it's listed here. Give it a rule, or write `name: _`.
-    State { names, rings, last_numbers: _ } = after
+    State { names, rings, last_numbers: _, telescopes } = after
 
     only_own_name = names.all_changes(before.names, (member_id, _, _) => member_id == tx.user_id)
     tx.guard_rule(
@@ -65,5 +83,11 @@ pub State is saved_state.Stored {
     in_owners_drawer =
       rings.all_changes(before.rings, (key, _, ring) => { ring is none or ring?.owner == key.0 })
     tx.guard_rule("a ring is in its owner's drawer", in_owners_drawer)
+
+    listed_by_technicians = telescopes.all_changes(before.telescopes, (_, old_row, new_row) => {
+      is_technician or old_row?.owner == new_row?.owner
+    })
+
+    tx.guard_rule("only technicians list and remove telescopes", listed_by_technicians)
   }
 }

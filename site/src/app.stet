@@ -6,9 +6,11 @@ import ./layout { Porch }
 import ./account_screen
 import ./customer_screens
 import ./drawer_screens
+import ./home_screen
 import ./people_screen
 import ./reset_screens
 import ./sign_in { SignInForm }
+import ./telescope_screen
 
 // The page's settings, which an ordinary app leaves as they are.
 const config = site.Config {}

@@ -3,10 +3,13 @@ import fields
 import extra/data_table { DataTable }
 import ../../src/customers { Customer }
 import ../../src/drawers
+import ../../src/telescopes
 import ./layout { Heading, Shell }
 import ./ring_table { RingTable }
+import ./telescope_cards { TelescopeCards }
+import ./telescope_forms { NewTelescopeDialog }
 
-data CustomerRow { id: Text, name: Text, email: Text, rings: Int }
+data CustomerRow { id: Text, name: Text, email: Text, telescopes: Int, rings: Int }
 
 CustomerRow is fields.Fields
 
@@ -15,6 +18,7 @@ fn CustomerRow.new(customer: Customer) -> CustomerRow {
     id: customer.id,
     name: customer.name,
     email: customer.email,
+    telescopes: customer.telescope_count,
     rings: customer.ring_count,
   }
 }
@@ -24,6 +28,7 @@ view CustomersScreen() at "/customers" in Shell {
   live columns = [
     data_table.column("name", "Name"),
     data_table.column("email", "Email"),
+    data_table.column("telescopes", "Telescopes"),
     data_table.column("rings", "Rings"),
   ]
   live rows = @everyone.map(it => CustomerRow(it))
@@ -48,8 +53,20 @@ view CustomersScreen() at "/customers" in Shell {
 view CustomerScreen(id: Text) at "/customers/{id}" in Shell {
   live customer = await Server.customers.one(id)
   live rings = await Server.drawers.of_customer(id)
+  live hosted = await Server.telescopes.of_customer(id)
+  var is_adding = false
 
   <Heading title={@customer.name} detail={@customer.email}/>
+  <section>
+    <header>
+      <h2>"Telescopes"</h2>
+      <button on.click={@is_adding = true}>"Add a telescope"</button>
+    </header>
+    <TelescopeCards listed={@hosted} empty="No telescopes are listed yet."/>
+    if @is_adding {
+      <NewTelescopeDialog owner={id} on.close={@is_adding = false}/>
+    }
+  </section>
   <section>
     <h2>"Drawer"</h2>
     <RingTable rings={@rings} editable_drawer={id}/>

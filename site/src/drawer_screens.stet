@@ -5,7 +5,7 @@ import ../../src/drawers
 import ./layout { Heading, Shell }
 import ./ring_table { RingTable }
 
-view MyRingsScreen() at "/" in Shell {
+view MyRingsScreen() at "/rings" in Shell {
   live own = await Server.drawers.mine()
 
   <Heading title="My rings" detail="What the technicians have measured and listed in your drawer."/>

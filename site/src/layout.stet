@@ -37,7 +37,8 @@ pub view Shell(children: view()) in Layout {
         if @is_staff {
           <NavLink section="customers" label="Customers" icon={icons.archive}/>
         } else {
-          <NavLink section="" label="My rings" icon={icons.archive}/>
+          <NavLink section="" label="My telescopes" icon={icons.telescope}/>
+          <NavLink section="rings" label="My rings" icon={icons.archive}/>
         }
         <NavLink section="loaners" label="Loaners" icon={icons.circle_dot}/>
         if @is_staff {

@@ -1,0 +1,22 @@
+// One telescope, as its owner or a technician sees it.
+import ../../src/account
+import ../../src/telescopes
+import ./layout { Heading, Shell }
+import ./telescope_forms { TelescopeEditor }
+
+view TelescopeScreen(id: Text) at "/telescopes/{id}" in Shell {
+  live telescope = await Server.telescopes.one(id)
+  live is_staff = await Server.account.is_staff()
+  live nameplate = @telescope.nameplate
+  var is_editing = false
+
+  <Heading title={@nameplate.name} detail="Pier {@nameplate.pier} · {@telescope.owner_name}">
+    if @is_staff {
+      <a class="button ghost" href="/customers/{@telescope.owner_id}">"Owner's drawer"</a>
+      <button class="ghost" on.click={@is_editing = true}>"Edit"</button>
+    }
+  </Heading>
+  if @is_editing {
+    <TelescopeEditor telescope={@telescope} on.close={@is_editing = false}/>
+  }
+}
