@@ -5,7 +5,7 @@ import ./threads { Thread }
 pub const max_rings = 4
 pub const max_tolerance: Millimeters = 10
 
-pub type Distance = Millimeters where 0 <= it <= 2_000, "Enter a distance from 0 to 2,000 mm."
+pub type Distance = Millimeters where 0 <= it <= 2_000, "Enter a distance from 0 to 2000 mm."
 
 pub type Tolerance = Millimeters
   where 0 <= it <= max_tolerance, "Enter a tolerance from 0 to 10 mm."
@@ -44,6 +44,8 @@ pub fn Stack.length(self) -> Millimeters { length_of(@pieces) }
 
 // This is negative if the stack is too short.
 pub fn Stack.excess(self) -> Millimeters { @length() - @need.distance }
+
+pub fn Stack.tags(self) -> Text { @pieces.map(piece => piece.tag.label()).join(" + ") }
 
 pub fn loaners_in(pieces: [Piece]) -> Int { pieces.count(piece => piece.tag.is_loaner) }
 

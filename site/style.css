@@ -53,3 +53,20 @@ td .tag { margin-inline-end: .3rem }
 .cards > li:has(.card-link):hover { border-color: var(--primary) }
 .card-link { color: inherit; text-decoration: none }
 .card-link::after { content: ""; position: absolute; inset: 0 }
+
+/* Stacks */
+.need { display: grid; grid-template-columns: repeat(auto-fit, minmax(min(100%, 17rem), 1fr)); gap: 1rem 1.5rem }
+.pair { display: grid; grid-template-columns: 1fr 1fr; gap: .5rem }
+.pair input { width: 100% }
+.summary strong { font-size: 1.2rem; font-variant-numeric: tabular-nums }
+.stack-details {
+  display: grid;
+  grid-template-columns: repeat(auto-fit, minmax(min(100%, 22rem), 1fr));
+  gap: 1rem 1.5rem;
+  align-items: center;
+}
+.pieces { display: grid; gap: .4rem; margin: 0; padding: 0; list-style: none }
+.pieces > li { margin: 0 }
+.pieces > .muted { font-size: .85rem }
+.piece { display: grid; grid-template-columns: auto 1fr auto; gap: .7rem; align-items: baseline }
+.piece div { display: grid; line-height: 1.3; overflow-wrap: anywhere }

@@ -4,6 +4,7 @@ import calls
 import server/backend { Staff, User }
 import server/private_rows { Private }
 import ../share/rings { ranch, Ring, Tag }
+import ../share/stacks { Piece }
 import ./roles { Role }
 import ./state { RingKey, State, Telescope }
 
@@ -52,4 +53,15 @@ pub fn telescope(db: State, user: User, id: Str) -> (Text, Telescope) {
   }
 
   fail calls.not_found("There's no such telescope.")
+}
+
+// The rings that may go on a telescope, which are its owner's and the loaners.
+pub fn usable_rings(db: State, user: User, id: Str) -> List<Piece> {
+  (customer, _) = telescope(db, user, id)
+  var usable = List<Piece>()
+  for owner in [customer, ranch] {
+    for tag, ring in drawer(db, user, owner) { usable.push(Piece { tag, ring }) }
+  }
+
+  usable
 }

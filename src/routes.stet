@@ -5,6 +5,7 @@ import ./account
 import ./account_mail
 import ./customers
 import ./drawers
+import ./finder
 import ./people
 import ./reset
 import ./state { database }
@@ -22,6 +23,7 @@ pub fn add(edit router: backend.Router) {
   account.add_routes(edit router)
   customers.add_routes(edit router)
   drawers.add_routes(edit router)
+  finder.add_routes(edit router)
   people.add_routes(edit router)
   reset.add_routes(edit router)
   telescopes.add_routes(edit router)

@@ -6,6 +6,7 @@ import ./layout { Porch }
 import ./account_screen
 import ./customer_screens
 import ./drawer_screens
+import ./finder_screen
 import ./home_screen
 import ./people_screen
 import ./reset_screens

@@ -15,6 +15,7 @@ view TelescopeScreen(id: Text) at "/telescopes/{id}" in Shell {
       <a class="button ghost" href="/customers/{@telescope.owner_id}">"Owner's drawer"</a>
       <button class="ghost" on.click={@is_editing = true}>"Edit"</button>
     }
+    <a class="button primary" href="/telescopes/{id}/find">"Find a stack"</a>
   </Heading>
   if @is_editing {
     <TelescopeEditor telescope={@telescope} on.close={@is_editing = false}/>

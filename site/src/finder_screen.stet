@@ -1,0 +1,86 @@
+// Where a customer says what she needs to join. What she enters is kept in the address.
+import ../../share/rings { Millimeters }
+import ../../share/stacks { Distance, Need, Preference, Tolerance }
+import ../../share/threads { Gender, Thread, ThreadSize }
+import ../../src/telescopes
+import ./layout { Field, Heading, Shell }
+import ./proposals { ProposalList }
+
+view FinderScreen(
+  id: Text,
+  edit from_size: ThreadSize = :m48,
+  edit from_gender: Gender = :male,
+  edit to_size: ThreadSize = :m42,
+  edit to_gender: Gender = :female,
+  edit distance: Text = "",
+  edit tolerance: Text = "0.5",
+) at "/telescopes/{id}/find" in Shell {
+  live telescope = await Server.telescopes.one(id)
+
+  <Heading
+    title="Find a stack"
+    detail="For {@telescope.nameplate.name}, on pier {@telescope.nameplate.pier}."
+  >
+    <a class="button ghost" href="/telescopes/{id}">"Back to the telescope"</a>
+  </Heading>
+  <div class="card need">
+    <ThreadFields label="Telescope's thread" size={edit @from_size} gender={edit @from_gender}/>
+    <ThreadFields label="Camera's thread" size={edit @to_size} gender={edit @to_gender}/>
+    <div class="pair">
+      <Field label="Distance in mm" inputmode="decimal" value={edit @distance} autofocus/>
+      <Field label="Tolerance, ± mm" inputmode="decimal" value={edit @tolerance}/>
+    </div>
+  </div>
+
+  if @distance.is_blank() {
+    <p class="empty">
+      "Enter the distance that the rings have to fill. With a back focus of 55 mm and a sensor 17.5 mm inside the camera, that's 37.5."
+    </p>
+    return
+  }
+
+  match (read_distance(@distance), read_tolerance(@tolerance)) {
+    (none, _) => <p class="alert warning">
+      "Enter a distance from 0 to 2000 mm, such as 37.5, with at most two decimals."
+    </p>
+    (_, none) => <p class="alert warning">
+      "Enter a tolerance from 0 to 10 mm, such as 0.5, with at most two decimals."
+    </p>
+    (some(wanted), some(allowed)) => {
+      need = Need {
+        telescope: Thread { size: @from_size, gender: @from_gender },
+        camera: Thread { size: @to_size, gender: @to_gender },
+        distance: wanted,
+        tolerance: allowed,
+      }
+      <ProposalList telescope={@telescope} need={need} on.widen={@tolerance = "{value}"}/>
+    }
+  }
+}
+
+fn read_distance(typed: Str) -> Distance? { Distance.of(try read_millimeters(typed)) }
+fn read_tolerance(typed: Str) -> Tolerance? { Tolerance.of(try read_millimeters(typed)) }
+
+// Some phones offer only a comma for decimals. One before three digits may mean thousands.
+fn read_millimeters(typed: Str) -> Millimeters? {
+  with_point = typed.trim().replace(",", ".")
+  (whole, decimals) = with_point.cut('.')
+  fraction = decimals else ""
+  if fraction.size > 2 or (whole.is_empty() and fraction.is_empty()) { return none }
+  Millimeters.read("0{whole}.{fraction.pad_end(2, fill: '0')}")
+}
+
+expect read_millimeters(each("1,000", "", ".", "-1", "1.2.3")) is none
+expect read_millimeters(each(" 37", "37.", "37,0")) == 37.0
+
+view ThreadFields(label: Str, edit size: ThreadSize, edit gender: Gender) {
+  <fieldset class="thread">
+    <legend>{label}</legend>
+    <select aria-label="{label}: size" value={edit @size}>
+      for choice in ThreadSize.all { <option value={choice.name}>{choice.label}</option> }
+    </select>
+    <select aria-label="{label}: gender" value={edit @gender}>
+      for choice in Gender.all { <option value={choice.name}>{choice.name}</option> }
+    </select>
+  </fieldset>
+}

@@ -1,0 +1,51 @@
+// A small ranch for scenes to start from.
+import test_tabs { BrowserTab, css }
+import server/scenarios { TestClient }
+import ../share/rings { ranch }
+import ../share/stacks { Distance, Stack }
+import ../share/telescope_records { Nameplate }
+import ./drawers
+import ./finder
+import ./people { invited }
+import ./samples { adapter, female, male, need_of, spacer }
+import ./telescopes
+
+pub data Owner { client: TestClient, id: Text, telescope: Text }
+
+// Returns Tom, who is a technician, and the customers Ann and Bo. The rings are:
+// - Ann's: R1 is a 16.5 mm adapter from M42 male to M48 female, and R2 is a 21 mm M42 spacer.
+// - Bo's: R1 is a 30 mm M42 spacer.
+// - The loaners: L1 is a 10 mm M42 spacer, and L2 is an 11.2 mm one.
+pub fn open_ranch() -> (TestClient, Owner, Owner) {
+  (tom, _) = invited("tom", :technician)
+  ann = hosted(tom, "ann", Nameplate { name: "Esprit", pier: "B-12" })
+  bo = hosted(tom, "bo", Nameplate { name: "RedCat", pier: "A-4" })
+  _ = tom.send(Server.drawers.add(ann.id, adapter(16.5, male(:m42), female(:m48))))
+  _ = tom.send(Server.drawers.add(ann.id, spacer(21)))
+  _ = tom.send(Server.drawers.add(bo.id, spacer(30)))
+  _ = tom.send(Server.drawers.add(ranch, spacer(10)))
+  _ = tom.send(Server.drawers.add(ranch, spacer(11.2)))
+  (tom, ann, bo)
+}
+
+pub fn hosted(technician: TestClient, name: Str, nameplate: Nameplate) -> Owner {
+  (client, id) = invited(name)
+  Owner { client, id, telescope: technician.send(Server.telescopes.add(id, nameplate)) }
+}
+
+// The stacks of M42 spacers that are proposed for a distance.
+pub fn Owner.stacks_for(self, distance: Distance) -> List<Stack> {
+  @client.send(Server.finder.propose(@telescope, need_of(distance), :fewest_rings)).stacks
+}
+
+// The finder starts with M48 male on the telescope and M42 female on the camera.
+pub fn Owner.open_finder(self, distance: Str) -> BrowserTab {
+  tab = @client.open_tab("/telescopes/{@telescope}")
+  tab.click("Find a stack")
+  tab.type("Distance in mm", distance)
+  tab
+}
+
+pub fn summaries(tab: BrowserTab) -> List<Text> {
+  tab.texts(css(".summary > *")).chunks(3).map(parts => parts.join(" | "))
+}
