@@ -1,4 +1,5 @@
 // What's recorded about a telescope. Its owner and the technicians may see all of it.
+import ./stacks { Stack }
 
 pub type TelescopeName = Text
   where not it.is_blank() and it.char_count() <= 60, "Enter a name of up to 60 characters."
@@ -7,3 +8,8 @@ pub type Pier = Text
   where not it.is_blank() and it.char_count() <= 20, "Enter a pier of up to 20 characters."
 
 pub data Nameplate { name: TelescopeName, pier: Pier }
+
+pub type Note = Text where it.char_count() <= 500, "Keep the note to 500 characters."
+
+// A stack that a customer has asked to have fitted.
+pub data Pick { stack: Stack, note: Note, at: Moment }

@@ -22,7 +22,7 @@ fieldset[name=code] { display: contents }
 .short-form { max-width: 30rem }
 .thread { display: grid; grid-template-columns: 3fr 2fr; gap: 0 .5rem; align-items: start }
 .thread select { width: 100% }
-footer > .apart { margin-inline-end: auto }
+.apart { margin-inline-end: auto }
 
 /* Rings */
 .tag {
@@ -70,3 +70,4 @@ td .tag { margin-inline-end: .3rem }
 .pieces > .muted { font-size: .85rem }
 .piece { display: grid; grid-template-columns: auto 1fr auto; gap: .7rem; align-items: baseline }
 .piece div { display: grid; line-height: 1.3; overflow-wrap: anywhere }
+blockquote { margin: 0; white-space: pre-line; overflow-wrap: anywhere }

@@ -6,7 +6,7 @@ import server/private_rows { Private }
 import ../share/rings { ranch, Ring, Tag }
 import ../share/stacks { Piece }
 import ./roles { Role }
-import ./state { RingKey, State, Telescope }
+import ./state { ring_key, RingKey, State, Telescope }
 
 pub fn is_technician(user: User) -> Bool { user.role >= Role.technician.rank() }
 
@@ -39,6 +39,10 @@ pub fn drawer(db: State, user: User, owner: Str) -> Map<Tag, Ring> {
 
 pub fn ring_to_change(db: State, staff: Staff, key: RingKey) -> Ring {
   stored = db.rings.get(key) else fail calls.not_found("That ring is no longer listed.")
+  if db.holder_of(key) is not none {
+    fail calls.invalid("That ring is in use. Decline its stack or take it off the telescope first.")
+  }
+
   open(User.of_staff(staff), stored) else fail calls.not_found()
 }
 
@@ -46,22 +50,37 @@ pub fn check_is_customer(db: State, id: Str) {
   if id == ranch or not db.names.has(id) { fail calls.not_found("There's no such customer.") }
 }
 
-// Returns a telescope and its owner's id. Another customer's looks like one that doesn't exist.
-pub fn telescope(db: State, user: User, id: Str) -> (Text, Telescope) {
-  if db.telescopes.get(id) is some(stored) and open(user, stored) is some(found) {
-    return (stored.owner, found)
-  }
-
-  fail calls.not_found("There's no such telescope.")
+// Returns its owner's id and a telescope. Another customer's looks like one that doesn't exist.
+pub fn find_telescope(db: State, user: User, id: Str) -> (Text, Telescope)? {
+  stored = try db.telescopes.get(id)
+  (stored.owner, try open(user, stored))
 }
 
-// The rings that may go on a telescope, which are its owner's and the loaners.
+pub fn telescope(db: State, user: User, id: Str) -> (Text, Telescope) {
+  find_telescope(db, user, id) else fail calls.not_found("There's no such telescope.")
+}
+
+pub fn own_telescope(db: State, user: User, id: Str) -> Telescope {
+  (owner, found) = telescope(db, user, id)
+  if owner != user.id {
+    fail calls.forbidden("Only its owner chooses a telescope's stack.")
+  }
+
+  found
+}
+
+// The rings that may go on a telescope, which are those of its owner's and of the loaners that no
+// other telescope has. Those that it already has come first, so that none is swapped for its twin.
 pub fn usable_rings(db: State, user: User, id: Str) -> List<Piece> {
   (customer, _) = telescope(db, user, id)
   var usable = List<Piece>()
   for owner in [customer, ranch] {
-    for tag, ring in drawer(db, user, owner) { usable.push(Piece { tag, ring }) }
+    for tag, ring in drawer(db, user, owner) {
+      holder = db.holder_of(ring_key(customer, tag))
+      if holder is none or holder == id { usable.push(Piece { tag, ring }) }
+    }
   }
 
+  usable.sort_by(piece => db.holder_of(ring_key(customer, piece.tag)) is none)
   usable
 }

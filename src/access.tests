@@ -7,9 +7,11 @@ import ../share/telescope_records { Nameplate }
 import ./account { joined, signed_in }
 import ./main { play }
 import ./people { invited }
+import ./sample_ranch { Owner }
 import ./samples { spacer }
 import ./drawers
 import ./telescopes
+import ./picks
 
 // This fails if a user can see or change what's another's, or use what's only for staff. It finds
 // each export by itself, so keep it when you replace the example. If the app is meant to share
@@ -59,7 +61,7 @@ fn set_up_users(name: Str) -> Customer {
   expect signed_out.post("/_calls/sign_out", "").status() == 204
   ((clerk, _), (leaver, leaver_id)) =
     (invited("clerk-{name}", :technician), invited("left-{name}", :technician))
-  equip(clerk, id, name)
+  order_stacks(Owner { client: copy user, id, telescope: equip(clerk, id, name) })
   Customer {
     people: [user],
     staff: [copy admin, copy clerk],  // They may see every user's data.
@@ -69,8 +71,8 @@ fn set_up_users(name: Str) -> Customer {
   }
 }
 
-// Makes each call whose arguments the test couldn't guess.
-fn equip(technician: TestClient, owner: Str, name: Str) {
+// These two make each call whose arguments the test couldn't guess. This returns a telescope's id.
+fn equip(technician: TestClient, owner: Str, name: Str) -> Text {
   ring = Ring { ..spacer(10), name: "Ring of {name}" }
   for _ in 0..3 { _ = technician.send(Server.drawers.add(owner, ring)) }
   _ = technician.send(Server.drawers.correct(owner, 2, Edit.of(ring, Ring { ..ring, length: 5 })))
@@ -86,4 +88,10 @@ fn equip(technician: TestClient, owner: Str, name: Str) {
 
   spare = technician.send(Server.telescopes.add(owner, plate))
   technician.send(Server.telescopes.remove(spare, Seen.of(plate)))
+  id
+}
+
+fn order_stacks(owner: Owner) {
+  owner.client.send(Server.picks.withdraw(owner.telescope, Seen.of(owner.pick_for(5))))
+  _ = owner.pick_for(10)
 }

@@ -3,10 +3,16 @@ import calls { Edit, Seen }
 import server/backend { Staff, User }
 import server/private_rows { Private }
 import ../share/rings { ranch, Ring, Tag }
+import ../share/telescope_records { Nameplate }
 import ./access
-import ./state { State }
+import ./state { RingKey, State }
 
-pub data ListedRing { tag: Tag, ring: Ring }
+pub type Whereabouts =
+  | in_drawer
+  | reserved(Nameplate)
+  | in_use  // Another customer has it.
+
+pub data ListedRing { tag: Tag, ring: Ring, whereabouts: Whereabouts }
 
 export query loaners(user: User, db: State) -> List<ListedRing> { listed(db, user, ranch) }
 
@@ -18,7 +24,15 @@ export query of_customer(staff: Staff, db: State, id: Text) -> List<ListedRing> 
 }
 
 fn listed(db: State, user: User, owner: Str) -> List<ListedRing> {
-  access.drawer(db, user, owner).map((tag, ring) => ListedRing { tag, ring })
+  access.drawer(db, user, owner).map((tag, ring) => {
+    ListedRing { tag, ring, whereabouts: locate(db, user, (owner, tag.number)) }
+  })
+}
+
+fn locate(db: State, user: User, key: RingKey) -> Whereabouts {
+  holder = db.holder_of(key) else return :in_drawer
+  (_, telescope) = access.find_telescope(db, user, holder) else return :in_use
+  :reserved(telescope.nameplate)
 }
 
 // allow(mass-assignment): a technician may set all of a ring's fields.

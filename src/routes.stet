@@ -7,6 +7,7 @@ import ./customers
 import ./drawers
 import ./finder
 import ./people
+import ./picks
 import ./reset
 import ./state { database }
 import ./telescopes
@@ -25,6 +26,7 @@ pub fn add(edit router: backend.Router) {
   drawers.add_routes(edit router)
   finder.add_routes(edit router)
   people.add_routes(edit router)
+  picks.add_routes(edit router)
   reset.add_routes(edit router)
   telescopes.add_routes(edit router)
   backend.add_sign_out(edit router, database)

@@ -1,14 +1,16 @@
 // A small ranch for scenes to start from.
+import calls { ExportCall, Seen }
 import test_tabs { BrowserTab, css }
 import server/scenarios { TestClient }
 import ../share/rings { ranch }
 import ../share/stacks { Distance, Stack }
-import ../share/telescope_records { Nameplate }
+import ../share/telescope_records { Nameplate, Pick }
 import ./drawers
 import ./finder
 import ./people { invited }
+import ./picks
 import ./samples { adapter, female, male, need_of, spacer }
-import ./telescopes
+import ./telescopes { ListedTelescope }
 
 pub data Owner { client: TestClient, id: Text, telescope: Text }
 
@@ -48,4 +50,19 @@ pub fn Owner.open_finder(self, distance: Str) -> BrowserTab {
 
 pub fn summaries(tab: BrowserTab) -> List<Text> {
   tab.texts(css(".summary > *")).chunks(3).map(parts => parts.join(" | "))
+}
+
+pub fn Owner.listing(self) -> ListedTelescope { @client.send(Server.telescopes.one(@telescope)) }
+
+// The call that picks a stack for a telescope that has none waiting.
+pub fn picking(telescope: Str, stack: Stack) -> ExportCall<()> {
+  nothing: Pick? = none
+  Server.picks.pick(telescope, Seen.of(nothing), stack, "")
+}
+
+// Picks the first stack of M42 spacers that's proposed for a distance.
+pub fn Owner.pick_for(self, distance: Distance) -> Pick {
+  replaced = Seen.of(@listing().pick)
+  @client.send(Server.picks.pick(@telescope, replaced, @stacks_for(distance)[0], ""))
+  @listing().pick else panic("it has just been picked")
 }

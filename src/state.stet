@@ -1,11 +1,14 @@
-// What the server saves, and the rules that it follows. Rows are held in memory, and each change is
-// synced to a log on disk before the reply is sent.
+// What the server saves. Rows are held in memory, and each change is synced to a log on disk before
+// the reply is sent.
+part rules
+
 import server/members
 import server/private_rows { Private }
 import server/saved_state
 import server/store
-import ../share/rings { Ring }
-import ../share/telescope_records { Nameplate }
+import ../share/rings { ranch, Ring, Tag }
+import ../share/stacks { Piece }
+import ../share/telescope_records { Nameplate, Pick }
 import ./roles { Role }
 
 // A form shows the message that follows each `where`.
@@ -15,12 +18,28 @@ pub type UserName = Text
 // A ring's owner, and its number in their drawer.
 pub type RingKey = (Text, Int)
 
-pub data Telescope { nameplate: Nameplate }
+// Which ring a tag means on one of this customer's telescopes.
+pub fn ring_key(customer: Str, tag: Tag) -> RingKey {
+  claim result.0 == customer or result.0 == ranch
 
-pub data TelescopeIndexes { owner: store.Index<Text> }
+  (if tag.is_loaner { ranch } else { customer }, tag.number)
+}
+
+pub data Telescope { nameplate: Nameplate, pick: Pick? = none }
+
+// The rings that no other telescope may have.
+pub fn Telescope.held_pieces(self) -> List<Piece> { @pick?.stack.pieces else [] }
+
+pub data TelescopeIndexes { owner: store.Index<Text>, ring: store.Index<RingKey> }
 
 pub TelescopeIndexes is store.Indexes<Text, Private<Telescope>> {
-  fn add_keys(edit self, _id: Text, stored: Private<Telescope>) { @owner.add(stored.owner) }
+  fn add_keys(edit self, _id: Text, stored: Private<Telescope>) {
+    telescope = copy stored.read_for_index(@ring)
+    @owner.add(stored.owner)
+
+    // The store refuses any change that would give a ring to a second telescope.
+    for piece in telescope.held_pieces() { @ring.add_unique(ring_key(stored.owner, piece.tag)) }
+  }
 }
 
 // access.stet says who may look inside a private row.
@@ -46,6 +65,11 @@ pub fn State.telescopes_of(self, owner: Str) -> List<Text> {
   @telescopes.all_with_key(it => it.owner, owner).keys()
 }
 
+// The id of the telescope that a ring is fitted to or reserved for.
+pub fn State.holder_of(self, key: RingKey) -> Text? {
+  @telescopes.find(it => it.ring, key).map(found => found.0)
+}
+
 pub const database = saved_state.Database<State>.new()
 
 // Users sign in with an email address that they've shown is theirs. Their session is in a cookie.
@@ -57,37 +81,4 @@ pub const store_options: saved_state.Options = saved_state.Options {
     // the rest, so say that in your README.
     top_role: Role.admin.rank(),
   },
-}
-
-pub State is saved_state.Stored {
-  keeps_members = true
-  keeps_jobs = true
-  staff_role = Role.technician.rank()  // The lowest rank for an export that takes `Staff`.
-
-  // This runs after every change, whichever mutation, job or sign-up made it. If a rule is broken,
-  // nothing is saved.
-  fn rules(before: State, after: State, edit tx: saved_state.Tx) {
-    // A new table won't compile until it's listed here. Give it a rule, or write `name: _`.
-    State { names, rings, last_numbers: _, telescopes } = after
-
-    only_own_name = names.all_changes(before.names, (member_id, _, _) => member_id == tx.user_id)
-    tx.guard_rule(
-      "only staff can set someone else's name",
-      only_own_name or tx.role >= Role.technician.rank(),
-    )
-
-    is_technician = tx.role >= Role.technician.rank()
-    only_technicians = rings.all_changes(before.rings, (_, _, _) => is_technician)
-    tx.guard_rule("only technicians list, correct and remove rings", only_technicians)
-
-    in_owners_drawer =
-      rings.all_changes(before.rings, (key, _, ring) => { ring is none or ring?.owner == key.0 })
-    tx.guard_rule("a ring is in its owner's drawer", in_owners_drawer)
-
-    listed_by_technicians = telescopes.all_changes(before.telescopes, (_, old_row, new_row) => {
-      is_technician or old_row?.owner == new_row?.owner
-    })
-
-    tx.guard_rule("only technicians list and remove telescopes", listed_by_technicians)
-  }
 }

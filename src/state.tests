@@ -1,14 +1,29 @@
 // These tests break each rule in `State.rules` on purpose. The mutations never do, so nothing else
 // would notice if a rule were weakened or removed.
-import ./samples { spacer }
+import ../share/stacks { Stack }
+import ./samples { loaner, need_of, own, spacer }
 import ./telescopes { esprit }
 
-// Returns whether the rules let `user_id` make this edit, starting from a State in which Ann has
-// one ring and one telescope.
+// Ann has a ring of her own, and has picked the only loaner for her telescope. Bo's has nothing.
+fn sample_state() -> State {
+  var sample = State {}
+  sample.rings.insert(("ann", 1), Private("ann", spacer(10)))
+  sample.rings.insert((ranch, 1), Private(ranch, spacer(10)))
+  sample.telescopes.insert("esprit", with_pick("ann", loaner(1, spacer(10))))
+  sample.telescopes.insert("redcat", Private("bo", Telescope { nameplate: esprit }))
+  sample
+}
+
+fn stack_of(piece: Piece) -> Stack { Stack { need: need_of(10), pieces: [piece] } }
+
+fn with_pick(owner: Str, piece: Piece) -> Private<Telescope> {
+  pick = Pick { stack: stack_of(piece), note: "", at: Moment.epoch() }
+  Private(owner, Telescope { nameplate: esprit, pick })
+}
+
+// Returns whether the rules let `user_id` make this edit to the sample.
 fn is_allowed(user_id: Str, role: Int = 0, make_edit: fn(edit State)) -> Bool {
-  var before = State {}
-  before.rings.insert(("ann", 1), Private("ann", spacer(10)))
-  before.telescopes.insert("esprit", Private("ann", Telescope { nameplate: esprit }))
+  before = sample_state()
   var after = copy before, tx = saved_state.fake_tx(user_id, Moment.epoch(), role)
   make_edit(edit after)
   saved_state.run_rules(before, after, edit tx)
@@ -40,4 +55,36 @@ test "only technicians list and remove telescopes" {
   expect is_allowed("tom", technician, current => current.telescopes.put("new", bos))
   expect not is_allowed("bo", current => current.telescopes.put(each("new", "esprit"), bos))
   expect not is_allowed("ann", current => current.telescopes.remove("esprit"))
+}
+
+test "only its owner picks a stack for a telescope" {
+  picked = with_pick("ann", own(1, spacer(10)))
+  expect is_allowed("ann", current => current.telescopes.put("esprit", picked))
+  expect not is_allowed(
+    "bo",
+    each(0, technician),
+    current => current.telescopes.put("esprit", picked),
+  )
+}
+
+test "a stack has only its owner's rings and loaners, as they're listed" {
+  (anns_ring, wrong_length) = (own(1, spacer(10)), own(1, spacer(10.1)))
+  expect not is_allowed(
+    "bo",
+    current => current.telescopes.put("redcat", with_pick("bo", anns_ring)),
+  )
+  expect not is_allowed(
+    "ann",
+    current => current.telescopes.put("esprit", with_pick("ann", wrong_length)),
+  )
+}
+
+test "a ring that's in use isn't changed or removed" {
+  shorter = Private(ranch, spacer(5))
+  expect not is_allowed("tom", technician, current => current.rings.put((ranch, 1), shorter))
+  expect not is_allowed("tom", technician, current => current.rings.remove((ranch, 1)))
+}
+
+test "the store won't give a loaner to a second telescope" {
+  expect sample_state().telescopes.has_conflict("redcat", with_pick("bo", loaner(1, spacer(10))))
 }

@@ -2,7 +2,7 @@
 import calls { Edit, Seen }
 import server/backend { Staff, Tx, User }
 import server/private_rows { Private }
-import ../share/telescope_records { Nameplate }
+import ../share/telescope_records { Nameplate, Pick }
 import ./access
 import ./account
 import ./state { State, Telescope }
@@ -13,6 +13,7 @@ pub data ListedTelescope {
   owner_name: Text,
   is_mine: Bool,
   nameplate: Nameplate,
+  pick: Pick?,
 }
 
 fn listed(db: State, user: User, id: Str) -> ListedTelescope {
@@ -23,6 +24,7 @@ fn listed(db: State, user: User, id: Str) -> ListedTelescope {
     owner_name: account.name_of(db, owner_id),
     is_mine: owner_id == user.id,
     nameplate: telescope.nameplate,
+    pick: telescope.pick,
   }
 }
 
@@ -58,12 +60,16 @@ export mutation correct(
 ) -> Nameplate {
   (owner, telescope) = access.telescope(db, User.of_staff(staff), id)
   nameplate = change.over(telescope.nameplate)
-  db.telescopes.put(id, Private(owner, Telescope { nameplate }))
+  db.telescopes.put(id, Private(owner, Telescope { ..telescope, nameplate }))
   nameplate
 }
 
 export mutation remove(staff: Staff, edit db: State, id: Text, seen: Seen<Nameplate>) {
   (_, telescope) = access.telescope(db, User.of_staff(staff), id)
   seen.check_unchanged(telescope.nameplate)
+  if not telescope.held_pieces().is_empty() {
+    fail calls.invalid("That telescope still has a stack. Decline it or take it off first.")
+  }
+
   db.telescopes.remove(id)
 }

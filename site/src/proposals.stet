@@ -4,10 +4,12 @@ import ../../share/rings { Millimeters }
 import ../../share/stacks { Need, Preference, Stack }
 import ../../src/finder
 import ../../src/telescopes { ListedTelescope }
+import ./pick_dialog { PickDialog }
 import ./stack_details { describe_excess, StackDetails, StackSummary }
 
 pub view ProposalList(telescope: ListedTelescope, need: Need, on.widen: Millimeters) {
   var preference = Preference.fewest_rings
+  var chosen: Stack? = none
   live answer = Server.finder.propose(telescope.id, need, @preference)
 
   <tabs.Tabs
@@ -28,16 +30,30 @@ pub view ProposalList(telescope: ListedTelescope, need: Need, on.widen: Millimet
       />
       some(found) => {
         <div class="stack">
-          for stack in found.stacks key stack.tags() { <Proposal stack={stack}/> }
+          for stack in found.stacks key stack.tags() {
+            <Proposal telescope={telescope} stack={stack} on.pick={@chosen = stack}/>
+          }
         </div>
       }
     }
   </tabs.Panel>
+  if @chosen is some(stack) {
+    <PickDialog telescope={telescope} stack={stack} on.close={@chosen = none}/>
+  }
 }
 
-view Proposal(stack: Stack) {
+view Proposal(telescope: ListedTelescope, stack: Stack, on.pick) {
   <article class="card stack">
-    <StackSummary stack={stack}/>
+    <div class="row">
+      <StackSummary stack={stack}/>
+      if telescope.pick?.stack.pieces == stack.pieces {
+        <span class="badge warning end">"Waiting to be fitted"</span>
+      } else if telescope.is_mine {
+        <button class="end" aria-label="Pick {stack.tags()}" on.click={on.pick()}>
+          "Pick this stack"
+        </button>
+      }
+    </div>
     <StackDetails stack={stack}/>
   </article>
 }

@@ -3,7 +3,7 @@ import fields
 import icons { Icon }
 import extra/data_table { DataTable }
 import ../../share/rings { Millimeters, Tag }
-import ../../src/drawers { ListedRing }
+import ../../src/drawers { ListedRing, Whereabouts }
 import ./ring_forms { NewRingDialog, RingEditor }
 
 data RingRow {
@@ -14,6 +14,8 @@ data RingRow {
   length: Millimeters,
   end_a: Text,
   end_b: Text,
+  place: Text,
+  is_free: Bool,
 }
 
 RingRow is fields.Fields
@@ -27,6 +29,16 @@ fn RingRow.new(listed: ListedRing) -> RingRow {
     length: listed.ring.length,
     end_a: listed.ring.end_a.label(),
     end_b: listed.ring.end_b.label(),
+    place: describe(listed.whereabouts),
+    is_free: listed.whereabouts is :in_drawer,
+  }
+}
+
+fn describe(whereabouts: Whereabouts) -> Text {
+  match whereabouts {
+    :in_drawer => "In the drawer"
+    :reserved(telescope) => "Reserved for {telescope.name}, {telescope.pier}"
+    :in_use => "In use"
   }
 }
 
@@ -36,6 +48,7 @@ fn ring_columns(may_edit: Bool) -> List<data_table.Column> {
     data_table.column("length", "Length"),
     data_table.column("end_a", "One end"),
     data_table.column("end_b", "Other end"),
+    data_table.column("place", "Where", cell_class: "wrap"),
   ]
   if may_edit { columns.push(data_table.actions_column("Edit")) }
   columns
@@ -64,10 +77,12 @@ pub view RingTable(rings: List<ListedRing>, editable_drawer: Text? = none) {
           " {row.name}"
         }
         "length" => "{row.length} mm"
+        "place" => <span class="status" class.success={row.is_free}>{row.place}</span>
         "actions" => {
           <button
             class="ghost icon small"
             aria-label="Edit {row.tag}"
+            disabled={not row.is_free}
             on.click={@edited_number = row.number}
           >
             <Icon name={icons.pencil}/>

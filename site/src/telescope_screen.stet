@@ -3,6 +3,7 @@ import ../../src/account
 import ../../src/telescopes
 import ./layout { Heading, Shell }
 import ./telescope_forms { TelescopeEditor }
+import ./waiting_pick { WaitingPick }
 
 view TelescopeScreen(id: Text) at "/telescopes/{id}" in Shell {
   live telescope = await Server.telescopes.one(id)
@@ -17,6 +18,12 @@ view TelescopeScreen(id: Text) at "/telescopes/{id}" in Shell {
     }
     <a class="button primary" href="/telescopes/{id}/find">"Find a stack"</a>
   </Heading>
+  if @telescope.pick is some(pick) {
+    <section>
+      <h2>"Waiting to be fitted"</h2>
+      <div class="card stack"><WaitingPick telescope={@telescope} pick={pick}/></div>
+    </section>
+  }
   if @is_editing {
     <TelescopeEditor telescope={@telescope} on.close={@is_editing = false}/>
   }

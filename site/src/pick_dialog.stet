@@ -1,0 +1,40 @@
+// Where a customer confirms the stack that she has picked.
+import calls
+import router
+import widgets/dialog
+import ../../share/stacks { Stack }
+import ../../src/picks
+import ../../src/telescopes { ListedTelescope }
+import ./stack_details { StackSummary }
+import ./stack_drawing { StackDrawing }
+
+pub view PickDialog(telescope: ListedTelescope, stack: Stack, on.close) {
+  live decision = calls.deciding_on(telescope.pick)
+
+  <dialog.Dialog aria-label="Pick this stack" on.close={on.close()}>
+    <h2>"Fit {stack.tags()}?"</h2>
+    <form
+      on.submit={
+        await Server.picks.pick(telescope.id, @decision.seen, stack, form)
+        router.push("/telescopes/{telescope.id}")
+      }
+    >
+      <StackDrawing stack={stack}/>
+      <StackSummary stack={stack}/>
+      if telescope.pick is some(waiting) {
+        <p class="alert warning">
+          "This replaces {waiting.stack.tags()}, which is waiting to be fitted."
+        </p>
+      }
+      <div>
+        <label>
+          "Note for the technician" <textarea name="note" placeholder="Optional"></textarea>
+        </label>
+      </div>
+      <footer>
+        <button type="button" on.click={on.close()}>"Cancel"</button>
+        <button class="primary">"Reserve and send"</button>
+      </footer>
+    </form>
+  </dialog.Dialog>
+}
