@@ -13,3 +13,6 @@ pub type Note = Text where it.char_count() <= 500, "Keep the note to 500 charact
 
 // A stack that a customer has asked to have fitted.
 pub data Pick { stack: Stack, note: Note, at: Moment }
+
+// A stack that's on a telescope, and the name of the technician who put it there.
+pub data Fitting { stack: Stack, technician: Text, at: Moment }

@@ -71,3 +71,14 @@ td .tag { margin-inline-end: .3rem }
 .piece { display: grid; grid-template-columns: auto 1fr auto; gap: .7rem; align-items: baseline }
 .piece div { display: grid; line-height: 1.3; overflow-wrap: anywhere }
 blockquote { margin: 0; white-space: pre-line; overflow-wrap: anywhere }
+
+/* The work queue */
+.job-title { padding-bottom: .9rem; border-bottom: 1px solid var(--border) }
+.job-title h2 a { color: inherit; text-decoration: none }
+.pier {
+  padding: .15rem .6rem;
+  border-radius: .4rem;
+  background: var(--foreground);
+  color: var(--background);
+  font-weight: 700;
+}

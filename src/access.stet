@@ -69,6 +69,11 @@ pub fn own_telescope(db: State, user: User, id: Str) -> Telescope {
   found
 }
 
+// The ids of the telescopes that wait for this user to fit a stack, with the longest wait first.
+pub fn work_queue(db: State, user: User) -> List<Text> {
+  if is_technician(user) { db.telescopes.all_by(it => it.waiting_since).keys() } else { [] }
+}
+
 // The rings that may go on a telescope, which are those of its owner's and of the loaners that no
 // other telescope has. Those that it already has come first, so that none is swapped for its twin.
 pub fn usable_rings(db: State, user: User, id: Str) -> List<Piece> {

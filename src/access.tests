@@ -12,6 +12,7 @@ import ./samples { spacer }
 import ./drawers
 import ./telescopes
 import ./picks
+import ./fittings
 
 // This fails if a user can see or change what's another's, or use what's only for staff. It finds
 // each export by itself, so keep it when you replace the example. If the app is meant to share
@@ -51,7 +52,8 @@ const only_for_staff: List<Text> = [
   "/_calls/people/*",
   "/_calls/customers/*",
   "/_calls/drawers/* except /_calls/drawers/mine /_calls/drawers/loaners",
-  "/_calls/telescopes/* except /_calls/telescopes/mine /_calls/telescopes/one",
+  "/_calls/telescopes/* except /_calls/telescopes/mine /_calls/telescopes/one /_calls/telescopes/work_queue",
+  "/_calls/fittings/*",
 ]
 
 // This is called for each of two users, on one server. If the test can't make an export work, it
@@ -61,7 +63,7 @@ fn set_up_users(name: Str) -> Customer {
   expect signed_out.post("/_calls/sign_out", "").status() == 204
   ((clerk, _), (leaver, leaver_id)) =
     (invited("clerk-{name}", :technician), invited("left-{name}", :technician))
-  order_stacks(Owner { client: copy user, id, telescope: equip(clerk, id, name) })
+  order_stacks(Owner { client: copy user, id, telescope: equip(clerk, id, name) }, clerk)
   Customer {
     people: [user],
     staff: [copy admin, copy clerk],  // They may see every user's data.
@@ -91,7 +93,10 @@ fn equip(technician: TestClient, owner: Str, name: Str) -> Text {
   id
 }
 
-fn order_stacks(owner: Owner) {
+fn order_stacks(owner: Owner, technician: TestClient) {
+  technician.send(
+    Server.fittings.take_off(owner.telescope, Seen.of(owner.fitted_for(15, technician)))
+  )
   owner.client.send(Server.picks.withdraw(owner.telescope, Seen.of(owner.pick_for(5))))
   _ = owner.pick_for(10)
 }

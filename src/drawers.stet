@@ -5,11 +5,12 @@ import server/private_rows { Private }
 import ../share/rings { ranch, Ring, Tag }
 import ../share/telescope_records { Nameplate }
 import ./access
-import ./state { RingKey, State }
+import ./state { State }
 
 pub type Whereabouts =
   | in_drawer
   | reserved(Nameplate)
+  | fitted(Nameplate)
   | in_use  // Another customer has it.
 
 pub data ListedRing { tag: Tag, ring: Ring, whereabouts: Whereabouts }
@@ -25,14 +26,15 @@ export query of_customer(staff: Staff, db: State, id: Text) -> List<ListedRing> 
 
 fn listed(db: State, user: User, owner: Str) -> List<ListedRing> {
   access.drawer(db, user, owner).map((tag, ring) => {
-    ListedRing { tag, ring, whereabouts: locate(db, user, (owner, tag.number)) }
+    ListedRing { tag, ring, whereabouts: locate(db, user, owner, tag) }
   })
 }
 
-fn locate(db: State, user: User, key: RingKey) -> Whereabouts {
-  holder = db.holder_of(key) else return :in_drawer
+fn locate(db: State, user: User, owner: Str, tag: Tag) -> Whereabouts {
+  holder = db.holder_of((owner, tag.number)) else return :in_drawer
   (_, telescope) = access.find_telescope(db, user, holder) else return :in_use
-  :reserved(telescope.nameplate)
+  is_fitted = telescope.fitting is some(fitting) and fitting.stack.pieces.any(it => it.tag == tag)
+  if is_fitted { :fitted(telescope.nameplate) } else { :reserved(telescope.nameplate) }
 }
 
 // allow(mass-assignment): a technician may set all of a ring's fields.

@@ -20,6 +20,10 @@ export mutation pick(
 ) {
   telescope = access.own_telescope(db, user, id)
   replaced.check_unchanged(telescope.pick)
+  if telescope.fitting?.stack.pieces == stack.pieces {
+    fail calls.invalid("That stack is already fitted.")
+  }
+
   check_usable(stack, access.usable_rings(db, user, id))
   db.telescopes.put(id, Private(user.id, Telescope {
     ..telescope,

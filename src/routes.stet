@@ -6,6 +6,7 @@ import ./account_mail
 import ./customers
 import ./drawers
 import ./finder
+import ./fittings
 import ./people
 import ./picks
 import ./reset
@@ -25,6 +26,7 @@ pub fn add(edit router: backend.Router) {
   customers.add_routes(edit router)
   drawers.add_routes(edit router)
   finder.add_routes(edit router)
+  fittings.add_routes(edit router)
   people.add_routes(edit router)
   picks.add_routes(edit router)
   reset.add_routes(edit router)

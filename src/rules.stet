@@ -39,6 +39,19 @@ pub State is saved_state.Stored {
     })
 
     tx.guard_rule("only its owner picks a stack for a telescope", picked_by_owners)
+
+    fitted_by_technicians = telescopes.all_changes(before.telescopes, (_, old_row, new_row) => {
+      is_technician or fitting_in(new_row) == fitting_in(old_row)
+    })
+
+    tx.guard_rule("only technicians fit a stack or take one off", fitted_by_technicians)
+
+    fitted_as_picked = telescopes.all_changes(before.telescopes, (_, old_row, new_row) => {
+      fitting = fitting_in(new_row) else return true
+      fitting == fitting_in(old_row) or fitting.stack == pick_in(old_row)?.stack
+    })
+
+    tx.guard_rule("nothing is fitted but the stack that was picked", fitted_as_picked)
   }
 
   // These run after every change too, and on all the rows when a new release starts.
@@ -68,6 +81,7 @@ fn State.is_listed(self, customer: Str, piece: Piece) -> Bool {
 }
 
 fn pick_in(row: Private<Telescope>?) -> Pick? { inside(try row).pick }
+fn fitting_in(row: Private<Telescope>?) -> Fitting? { inside(try row).fitting }
 
 // A claim in main.stet keeps anything but the rules from using this.
 fn inside<T>(stored: Private<T>) -> read T {

@@ -4,13 +4,14 @@ import test_tabs { BrowserTab, css }
 import server/scenarios { TestClient }
 import ../share/rings { ranch }
 import ../share/stacks { Distance, Stack }
-import ../share/telescope_records { Nameplate, Pick }
+import ../share/telescope_records { Fitting, Nameplate, Pick }
 import ./drawers
 import ./finder
 import ./people { invited }
 import ./picks
 import ./samples { adapter, female, male, need_of, spacer }
 import ./telescopes { ListedTelescope }
+import ./fittings
 
 pub data Owner { client: TestClient, id: Text, telescope: Text }
 
@@ -65,4 +66,10 @@ pub fn Owner.pick_for(self, distance: Distance) -> Pick {
   replaced = Seen.of(@listing().pick)
   @client.send(Server.picks.pick(@telescope, replaced, @stacks_for(distance)[0], ""))
   @listing().pick else panic("it has just been picked")
+}
+
+// Picks that stack, and has a technician fit it.
+pub fn Owner.fitted_for(self, distance: Distance, technician: TestClient) -> Fitting {
+  technician.send(Server.fittings.fit(@telescope, Seen.of(@pick_for(distance))))
+  @listing().fitting else panic("it has just been fitted")
 }

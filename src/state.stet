@@ -8,7 +8,7 @@ import server/saved_state
 import server/store
 import ../share/rings { ranch, Ring, Tag }
 import ../share/stacks { Piece }
-import ../share/telescope_records { Nameplate, Pick }
+import ../share/telescope_records { Fitting, Nameplate, Pick }
 import ./roles { Role }
 
 // A form shows the message that follows each `where`.
@@ -25,17 +25,27 @@ pub fn ring_key(customer: Str, tag: Tag) -> RingKey {
   (if tag.is_loaner { ranch } else { customer }, tag.number)
 }
 
-pub data Telescope { nameplate: Nameplate, pick: Pick? = none }
+pub data Telescope { nameplate: Nameplate, pick: Pick? = none, fitting: Fitting? = none }
 
-// The rings that no other telescope may have.
-pub fn Telescope.held_pieces(self) -> List<Piece> { @pick?.stack.pieces else [] }
+// The rings that no other telescope may have. One that's in both stacks comes twice.
+pub fn Telescope.held_pieces(self) -> List<Piece> {
+  var held = List<Piece>()
+  if @fitting is some(fitted) { held.extend(fitted.stack.pieces) }
+  if @pick is some(picked) { held.extend(picked.stack.pieces) }
+  held
+}
 
-pub data TelescopeIndexes { owner: store.Index<Text>, ring: store.Index<RingKey> }
+pub data TelescopeIndexes {
+  owner: store.Index<Text>,
+  ring: store.Index<RingKey>,
+  waiting_since: store.Index<Moment>,
+}
 
 pub TelescopeIndexes is store.Indexes<Text, Private<Telescope>> {
   fn add_keys(edit self, _id: Text, stored: Private<Telescope>) {
     telescope = copy stored.read_for_index(@ring)
     @owner.add(stored.owner)
+    if telescope.pick is some(pick) { @waiting_since.add(pick.at) }
 
     // The store refuses any change that would give a ring to a second telescope.
     for piece in telescope.held_pieces() { @ring.add_unique(ring_key(stored.owner, piece.tag)) }

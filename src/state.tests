@@ -88,3 +88,16 @@ test "a ring that's in use isn't changed or removed" {
 test "the store won't give a loaner to a second telescope" {
   expect sample_state().telescopes.has_conflict("redcat", with_pick("bo", loaner(1, spacer(10))))
 }
+
+fn with_fitting(owner: Str, piece: Piece) -> Private<Telescope> {
+  fitting = Fitting { stack: stack_of(piece), technician: "Tom", at: Moment.epoch() }
+  Private(owner, Telescope { nameplate: esprit, fitting })
+}
+
+test "only technicians fit a stack, and only the one that was picked" {
+  (picked, other) =
+    (with_fitting("ann", loaner(1, spacer(10))), with_fitting("ann", own(1, spacer(10))))
+  expect is_allowed("tom", technician, current => current.telescopes.put("esprit", picked))
+  expect not is_allowed("ann", current => current.telescopes.put("esprit", picked))
+  expect not is_allowed("tom", technician, current => current.telescopes.put("esprit", other))
+}

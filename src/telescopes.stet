@@ -2,7 +2,7 @@
 import calls { Edit, Seen }
 import server/backend { Staff, Tx, User }
 import server/private_rows { Private }
-import ../share/telescope_records { Nameplate, Pick }
+import ../share/telescope_records { Fitting, Nameplate, Pick }
 import ./access
 import ./account
 import ./state { State, Telescope }
@@ -14,6 +14,7 @@ pub data ListedTelescope {
   is_mine: Bool,
   nameplate: Nameplate,
   pick: Pick?,
+  fitting: Fitting?,
 }
 
 fn listed(db: State, user: User, id: Str) -> ListedTelescope {
@@ -25,6 +26,7 @@ fn listed(db: State, user: User, id: Str) -> ListedTelescope {
     is_mine: owner_id == user.id,
     nameplate: telescope.nameplate,
     pick: telescope.pick,
+    fitting: telescope.fitting,
   }
 }
 
@@ -32,6 +34,10 @@ export query one(user: User, db: State, id: Text) -> ListedTelescope { listed(db
 
 export query mine(user: User, db: State) -> List<ListedTelescope> {
   db.telescopes_of(user.id).map(id => listed(db, user, id))
+}
+
+export query work_queue(user: User, db: State) -> List<ListedTelescope> {
+  access.work_queue(db, user).map(id => listed(db, user, id))
 }
 
 export query of_customer(staff: Staff, db: State, id: Text) -> List<ListedTelescope> {

@@ -2,9 +2,22 @@
 import ../../share/rings { Millimeters }
 import ../../share/stacks { Distance, Need, Preference, Tolerance }
 import ../../share/threads { Gender, Thread, ThreadSize }
-import ../../src/telescopes
+import ../../src/telescopes { ListedTelescope }
 import ./layout { Field, Heading, Shell }
 import ./proposals { ProposalList }
+
+// The finder starts from the telescope's latest need, since most searches only adjust the distance.
+pub fn finder_address(telescope: ListedTelescope) -> Href {
+  latest = if telescope.pick is some(pick) {
+    some(pick.stack.need)
+  } else {
+    telescope.fitting?.stack.need
+  }
+
+  need = latest else return "/telescopes/{telescope.id}/find"
+  (from, to) = (need.telescope, need.camera)
+  "/telescopes/{telescope.id}/find?from_size={from.size.name}&from_gender={from.gender.name}&to_size={to.size.name}&to_gender={to.gender.name}&distance={need.distance}&tolerance={need.tolerance}"
+}
 
 view FinderScreen(
   id: Text,

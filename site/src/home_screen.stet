@@ -1,14 +1,43 @@
-// The first screen, where a customer sees her telescopes.
-import ../../src/telescopes
+// The first screen. A customer sees her telescopes, and a technician sees the work that's waiting.
+import ../../src/account
+import ../../src/telescopes { ListedTelescope }
 import ./layout { Heading, Shell }
 import ./telescope_cards { TelescopeCards }
+import ./waiting_pick { WaitingPick }
 
 view HomeScreen() at "/" in Shell {
+  live is_staff = await Server.account.is_staff()
   live own = await Server.telescopes.mine()
+  live queue = await Server.telescopes.work_queue()
 
-  <Heading title="My telescopes" detail="Open one to find a stack of rings for its camera."/>
-  <TelescopeCards
-    listed={@own}
-    empty="A technician will list your telescope here once it's on its pier."
+  if @is_staff {
+    <WorkQueue queue={@queue}/>
+  } else {
+    <Heading title="My telescopes" detail="Open one to find a stack of rings for its camera."/>
+    <TelescopeCards
+      listed={@own}
+      empty="A technician will list your telescope here once it's on its pier."
+    />
+  }
+}
+
+view WorkQueue(queue: List<ListedTelescope>) {
+  <Heading
+    title="To fit"
+    detail="{queue.size.with_noun("stack is", "stacks are")} waiting, oldest first."
   />
+  if queue.is_empty() {
+    <p class="empty">"Nothing to fit. A stack appears here as soon as a customer picks it."</p>
+  }
+  for telescope in queue {
+    pick = telescope.pick else continue
+    <article class="card stack">
+      <div class="row job-title">
+        <span class="pier">{telescope.nameplate.pier}</span>
+        <h2><a href="/telescopes/{telescope.id}">{telescope.nameplate.name}</a></h2>
+        <a class="end" href="/customers/{telescope.owner_id}">"{telescope.owner_name}'s drawer"</a>
+      </div>
+      <WaitingPick telescope={telescope} pick={pick} is_staff={true}/>
+    </article>
+  }
 }

@@ -3,6 +3,7 @@ import avatar { Avatar }
 import icons { Icon }
 import router
 import widgets/dialog
+import widgets/toasts
 import ../../src/account
 import ./sign_in { SignInAgain }
 
@@ -35,6 +36,7 @@ pub view Shell(children: view()) in Layout {
       <a class="brand" href="/"><Icon name={icons.telescope}/>"Spacers"</a>
       <nav>
         if @is_staff {
+          <NavLink section="" label="To fit" icon={icons.wrench}/>
           <NavLink section="customers" label="Customers" icon={icons.archive}/>
         } else {
           <NavLink section="" label="My telescopes" icon={icons.telescope}/>
@@ -53,6 +55,7 @@ pub view Shell(children: view()) in Layout {
     <main class="flow">children()</main>
   </div>
   <dialog.ConfirmDialog/>
+  <toasts.ToastList/>
 }
 
 view NavLink(section: Str, label: Str, icon: icons.Drawing) {

@@ -38,6 +38,7 @@ fn describe(whereabouts: Whereabouts) -> Text {
   match whereabouts {
     :in_drawer => "In the drawer"
     :reserved(telescope) => "Reserved for {telescope.name}, {telescope.pier}"
+    :fitted(telescope) => "On {telescope.name}, {telescope.pier}"
     :in_use => "In use"
   }
 }

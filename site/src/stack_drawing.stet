@@ -50,6 +50,22 @@ pub view StackDrawing(stack: Stack) {
   </svg>
 }
 
+pub view EmptyDrawing() {
+  <svg class="drawing" viewBox="0 0 480 176" aria-hidden="true">
+    <TelescopeEnd x={170.0} neck={28.0}/>
+    <CameraEnd x={310.0} neck={28.0}/>
+    <rect
+      class="guide"
+      x="178"
+      y={axis - 28.0}
+      width="124"
+      height="56"
+      rx="4"
+      stroke-dasharray="5 5"
+    />
+  </svg>
+}
+
 // A ring tapers if its two threads differ in size.
 view RingShape(piece: Piece, left: F64, right: F64, label_x: F64) {
   (near, far) = (radius(piece.telescope_side()), radius(piece.camera_side()))

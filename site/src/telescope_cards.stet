@@ -1,5 +1,6 @@
 // A customer's telescopes at a glance.
 import ../../src/telescopes { ListedTelescope }
+import ./stack_drawing { EmptyDrawing, StackDrawing }
 
 pub view TelescopeCards(listed: List<ListedTelescope>, empty: Str) {
   if listed.is_empty() { <p class="empty">{empty}</p> }
@@ -14,5 +15,18 @@ view TelescopeCard(telescope: ListedTelescope) {
       <h3><a class="card-link" href="/telescopes/{telescope.id}">{telescope.nameplate.name}</a></h3>
       <span class="muted end">"Pier {telescope.nameplate.pier}"</span>
     </div>
+    match (telescope.fitting?.stack, telescope.pick?.stack) {
+      (some(stack), _) | (none, some(stack)) => <StackDrawing stack={stack}/>
+      (none, none) => {
+        <EmptyDrawing/>
+        <p class="status">"No stack is fitted"</p>
+      }
+    }
+    if telescope.fitting is some(fitting) {
+      <p class="status success">"{fitting.stack.tags()} is fitted"</p>
+    }
+    if telescope.pick is some(pick) {
+      <p class="status warning">"{pick.stack.tags()} is waiting to be fitted"</p>
+    }
   </li>
 }

@@ -1,6 +1,8 @@
 // One telescope, as its owner or a technician sees it.
 import ../../src/account
 import ../../src/telescopes
+import ./finder_screen { finder_address }
+import ./fitted_stack { FittedStack }
 import ./layout { Heading, Shell }
 import ./telescope_forms { TelescopeEditor }
 import ./waiting_pick { WaitingPick }
@@ -16,14 +18,26 @@ view TelescopeScreen(id: Text) at "/telescopes/{id}" in Shell {
       <a class="button ghost" href="/customers/{@telescope.owner_id}">"Owner's drawer"</a>
       <button class="ghost" on.click={@is_editing = true}>"Edit"</button>
     }
-    <a class="button primary" href="/telescopes/{id}/find">"Find a stack"</a>
+    <a class="button primary" href={finder_address(@telescope)}>"Find a stack"</a>
   </Heading>
   if @telescope.pick is some(pick) {
     <section>
       <h2>"Waiting to be fitted"</h2>
-      <div class="card stack"><WaitingPick telescope={@telescope} pick={pick}/></div>
+      <div class="card stack">
+        <WaitingPick telescope={@telescope} pick={pick} is_staff={@is_staff}/>
+      </div>
     </section>
   }
+  <section>
+    <h2>"On the telescope"</h2>
+    if @telescope.fitting is some(fitting) {
+      <div class="card stack">
+        <FittedStack telescope_id={id} fitting={fitting} is_staff={@is_staff}/>
+      </div>
+    } else {
+      <p class="empty">"No stack is fitted."</p>
+    }
+  </section>
   if @is_editing {
     <TelescopeEditor telescope={@telescope} on.close={@is_editing = false}/>
   }

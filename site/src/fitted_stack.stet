@@ -1,0 +1,31 @@
+// The stack that's on a telescope now.
+import calls
+import widgets/dialog
+import widgets/relative_time { RelativeTime }
+import ../../share/telescope_records { Fitting }
+import ../../src/fittings
+import ./stack_details { StackDetails, StackSummary }
+
+pub view FittedStack(telescope_id: Text, fitting: Fitting, is_staff: Bool) {
+  live decision = calls.deciding_on(fitting)
+
+  fn take_off() {
+    detail = "Put {fitting.stack.tags()} back in the drawers."
+    if await dialog.confirm(
+      "Is this stack off the telescope?",
+      detail: detail,
+      accept: "It's off",
+    ) {
+      await Server.fittings.take_off(telescope_id, @decision.seen)
+    }
+  }
+
+  <StackSummary stack={fitting.stack}/>
+  <StackDetails stack={fitting.stack}/>
+  <div class="row">
+    <p class="muted apart">
+      "Fitted by {fitting.technician} " <RelativeTime at={fitting.at} is_past={true}/>
+    </p>
+    if is_staff { <button on.click={await take_off()}>"Take off"</button> }
+  </div>
+}

@@ -1,0 +1,115 @@
+import test_tabs { css }
+import server/scenarios { becomes_true, wait }
+import ./drawers
+import ./main { play }
+import ./sample_ranch { open_ranch, picking, summaries }
+import ./samples { spacer }
+import ./telescopes { esprit }
+
+with scenarios
+
+test "a technician fits the stack that a customer picked, and later takes it off" with test_tabs {
+  play(() => {
+    (tom, ann, bo) = open_ranch()
+    _ = ann.pick_for(31)
+    (home, bench) = (ann.client.open_tab("/"), tom.open_tab("/"))
+    expect home.texts(css(".status")) == ["R2 + L1 is waiting to be fitted"]
+    expect summaries(bench) == ["31.00 mm | exact | 2 rings, 1 on loan"]
+    bench.click("Record fitting on B-12")
+    expect bench.has_text(css(".empty"), "Nothing to fit")
+    expect becomes_true(15s, () => home.texts(css(".status")) == ["R2 + L1 is fitted"])
+    expect tom.open_tab("/loaners").texts(css("td .status")) == ["On Esprit, B-12", "In the drawer"]
+    expect bo.stacks_for(10).is_empty()
+
+    bench.visit("/telescopes/{ann.telescope}")
+    expect bench.has_text(css("main"), "Fitted by tom")
+    bench.click("Take off")
+    bench.click("It's off")
+    expect ann.listing().fitting is none and bo.stacks_for(10).size == 1
+  })
+}
+
+test "the queue has the oldest pick first, and says what has to come off" with test_tabs {
+  play(() => {
+    (tom, ann, bo) = open_ranch()
+    _ = ann.fitted_for(10, tom)
+    _ = bo.pick_for(30)
+    wait(1m)
+    _ = ann.pick_for(21)
+    bench = tom.open_tab("/")
+    expect bench.is_visible("2 stacks are waiting, oldest first.")
+    expect bench.texts(css(".job-title > *"))
+      == ["A-4", "RedCat", "bo's drawer", "B-12", "Esprit", "ann's drawer"]
+    expect bench.texts(css(".swap")) == ["This replaces L1, which is on the telescope now."]
+  })
+}
+
+test "a fitted loaner stays out of reach until the stack that replaces it is fitted" {
+  play(() => {
+    (tom, ann, bo) = open_ranch()
+    stale = picking(bo.telescope, bo.stacks_for(10)[0])
+    expect ann.fitted_for(31, tom).stack.tags() == "R2 + L1"
+    next = ann.pick_for(32)
+    expect next.stack.tags() == "R2 + L2"
+    expect bo.client.send(stale) fails e and e.message.starts_with("L1 is no longer free")
+
+    tom.send(Server.fittings.fit(ann.telescope, Seen.of(next)))
+    bo.client.send(stale)
+  })
+}
+
+test "taking a stack off doesn't free a ring that the next one needs" {
+  play(() => {
+    (tom, ann, bo) = open_ranch()
+    fitting = ann.fitted_for(10, tom)
+    _ = ann.pick_for(31)
+    tom.send(Server.fittings.take_off(ann.telescope, Seen.of(fitting)))
+    expect tom.send(Server.drawers.loaners())[0].whereabouts == :reserved(esprit)
+    expect bo.stacks_for(10).is_empty()
+  })
+}
+
+test "a ring that's fitted is proposed before its twin, and the same stack isn't picked again"
+    with test_tabs {
+  play(() => {
+    (tom, ann, bo) = open_ranch()
+    _ = tom.send(Server.drawers.add("ranch", spacer(10)))
+    _ = bo.pick_for(10)
+    fitting = ann.fitted_for(10, tom)
+    _ = bo.pick_for(30)  // This frees L1.
+
+    // The finder starts from the need that she last had met.
+    tab = ann.client.open_tab("/telescopes/{ann.telescope}")
+    tab.click("Find a stack")
+    expect tab.texts(css(".piece .tag")) == ["L3"] and tab.is_visible("Fitted now")
+    expect ann.client.send(picking(ann.telescope, fitting.stack)) fails e
+      and e.message == "That stack is already fitted."
+  })
+}
+
+test "a screen that's behind can't fit or take off the wrong stack" {
+  play(() => {
+    (tom, ann, _) = open_ranch()
+    fit_first = Server.fittings.fit(ann.telescope, Seen.of(ann.pick_for(10)))
+    _ = ann.pick_for(11)
+    expect tom.send(fit_first) fails e and e.message.contains("A different stack has been picked")
+
+    take_off = Server.fittings.take_off(ann.telescope, Seen.of(ann.fitted_for(21, tom)))
+    expect tom.send(fit_first) fails e and e.message.contains("no longer waiting")
+    latest = ann.fitted_for(31, tom)
+    expect tom.send(take_off) fails e and e.message.contains("A different stack has been fitted")
+    expect ann.listing().fitting == latest
+  })
+}
+
+test "a customer can't record a fitting or see the queue" with test_tabs {
+  play(() => {
+    (tom, ann, bo) = open_ranch()
+    take_off = Server.fittings.take_off(ann.telescope, Seen.of(ann.fitted_for(10, tom)))
+    fit = Server.fittings.fit(ann.telescope, Seen.of(ann.pick_for(11)))
+    tab = ann.client.open_tab("/telescopes/{ann.telescope}")
+    expect tab.texts(css("main button")) == ["Withdraw"]
+    expect ann.client.send(each(fit, take_off)) fails e and e.kind is :forbidden
+    expect bo.client.send(Server.telescopes.work_queue()).is_empty()
+  })
+}
