@@ -5,6 +5,7 @@ import server/backend { Staff, User }
 import server/private_rows { Private }
 import ../share/rings { ranch, Ring, Tag }
 import ../share/stacks { Piece }
+import ../share/telescope_records { Event }
 import ./roles { Role }
 import ./state { ring_key, RingKey, State, Telescope }
 
@@ -67,6 +68,12 @@ pub fn own_telescope(db: State, user: User, id: Str) -> Telescope {
   }
 
   found
+}
+
+// The newest come first.
+pub fn recent_events(db: State, user: User, id: Str, count: Size) -> List<Event> {
+  _ = telescope(db, user, id)
+  db.events.all().under(id).reversed().limit(count).values().filter_map(it => copy open(user, it))
 }
 
 // The ids of the telescopes that wait for this user to fit a stack, with the longest wait first.

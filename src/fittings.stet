@@ -1,26 +1,44 @@
 // What technicians record at the pier.
 import calls { Seen }
-import server/backend { Now, Staff, User }
+import server/backend { Staff, Tx, User }
 import server/private_rows { Private }
-import ../share/telescope_records { Fitting, Pick }
+import ../share/telescope_records { Fitting, Pick, Reason }
 import ./access
 import ./account
+import ./history
 import ./picks
 import ./state { State, Telescope }
 
 // The stack that was on the telescope comes off, which frees any of its rings that aren't reused.
 // allow(mass-assignment): the pick that was seen is only compared.
-export mutation fit(staff: Staff, now: Now, edit db: State, id: Text, seen: Seen<Pick>) {
+export mutation fit(staff: Staff, edit db: State, edit tx: Tx, id: Text, seen: Seen<Pick>) {
   (owner, telescope) = access.telescope(db, User.of_staff(staff), id)
   pick = picks.still_waiting(telescope, seen)
-  fitting = Fitting { stack: pick.stack, technician: account.name_of(db, staff.id), at: now }
+  fitting = Fitting { stack: pick.stack, technician: account.name_of(db, staff.id), at: tx.now }
   db.telescopes.put(id, Private(owner, Telescope { ..telescope, pick: none, fitting }))
+  history.record(edit db, tx, id, :fitted, pick.stack)
+}
+
+// allow(mass-assignment): the pick that was seen is only compared.
+export mutation decline(
+  staff: Staff,
+  edit db: State,
+  edit tx: Tx,
+  id: Text,
+  seen: Seen<Pick>,
+  reason: Reason,
+) {
+  (owner, telescope) = access.telescope(db, User.of_staff(staff), id)
+  pick = picks.still_waiting(telescope, seen)
+  db.telescopes.put(id, Private(owner, Telescope { ..telescope, pick: none }))
+  history.record(edit db, tx, id, :declined, pick.stack, reason)
 }
 
 // allow(mass-assignment): the fitting that was seen is only compared.
-export mutation take_off(staff: Staff, edit db: State, id: Text, seen: Seen<Fitting>) {
+export mutation take_off(staff: Staff, edit db: State, edit tx: Tx, id: Text, seen: Seen<Fitting>) {
   (owner, telescope) = access.telescope(db, User.of_staff(staff), id)
   fitting = telescope.fitting else fail calls.invalid("That stack has already been taken off.")
   seen.check_unchanged(fitting, message: "A different stack has been fitted since.")
   db.telescopes.put(id, Private(owner, Telescope { ..telescope, fitting: none }))
+  history.record(edit db, tx, id, :taken_off, fitting.stack)
 }

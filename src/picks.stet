@@ -1,18 +1,19 @@
 // A customer picks a stack, which reserves its rings until a technician gets to it.
 import calls { Seen }
-import server/backend { Now, User }
+import server/backend { Tx, User }
 import server/private_rows { Private }
 import ../share/stacks { Piece, Stack }
 import ../share/telescope_records { Note, Pick }
 import ./access
+import ./history
 import ./state { State, Telescope }
 
 // This takes the place of any stack that's waiting, which is `replaced`.
 // allow(mass-assignment): the stack's rings have to equal those that are listed.
 export mutation pick(
   user: User,
-  now: Now,
   edit db: State,
+  edit tx: Tx,
   id: Text,
   replaced: Seen<Pick?>,
   stack: Stack,
@@ -27,14 +28,16 @@ export mutation pick(
   check_usable(stack, access.usable_rings(db, user, id))
   db.telescopes.put(id, Private(user.id, Telescope {
     ..telescope,
-    pick: Pick { stack, note, at: now },
+    pick: Pick { stack, note, at: tx.now },
   }))
+
+  history.record(edit db, tx, id, :picked, stack, note)
 }
 
 // allow(mass-assignment): the pick that was seen is only compared.
-export mutation withdraw(user: User, edit db: State, id: Text, seen: Seen<Pick>) {
+export mutation withdraw(user: User, edit db: State, edit tx: Tx, id: Text, seen: Seen<Pick>) {
   telescope = access.own_telescope(db, user, id)
-  _ = still_waiting(telescope, seen)
+  history.record(edit db, tx, id, :withdrawn, still_waiting(telescope, seen).stack)
   db.telescopes.put(id, Private(user.id, Telescope { ..telescope, pick: none }))
 }
 

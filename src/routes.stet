@@ -7,6 +7,7 @@ import ./customers
 import ./drawers
 import ./finder
 import ./fittings
+import ./history
 import ./people
 import ./picks
 import ./reset
@@ -27,6 +28,7 @@ pub fn add(edit router: backend.Router) {
   drawers.add_routes(edit router)
   finder.add_routes(edit router)
   fittings.add_routes(edit router)
+  history.add_routes(edit router)
   people.add_routes(edit router)
   picks.add_routes(edit router)
   reset.add_routes(edit router)

@@ -10,7 +10,7 @@ pub State is saved_state.Stored {
   // nothing is saved.
   fn rules(before: State, after: State, edit tx: saved_state.Tx) {
     // A new table won't compile until it's listed here. Give it a rule, or write `name: _`.
-    State { names, rings, last_numbers: _, telescopes } = after
+    State { names, rings, last_numbers: _, telescopes, events } = after
 
     only_own_name = names.all_changes(before.names, (member_id, _, _) => member_id == tx.user_id)
     tx.guard_rule(
@@ -52,6 +52,12 @@ pub State is saved_state.Stored {
     })
 
     tx.guard_rule("nothing is fitted but the stack that was picked", fitted_as_picked)
+
+    history_stays = events.all_changes(before.events, (key, old_event, _) => {
+      old_event is none or not telescopes.has(key.0)
+    })
+
+    tx.guard_rule("a telescope's history is never rewritten", history_stays)
   }
 
   // These run after every change too, and on all the rows when a new release starts.

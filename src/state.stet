@@ -8,7 +8,7 @@ import server/saved_state
 import server/store
 import ../share/rings { ranch, Ring, Tag }
 import ../share/stacks { Piece }
-import ../share/telescope_records { Fitting, Nameplate, Pick }
+import ../share/telescope_records { Event, Fitting, Nameplate, Pick }
 import ./roles { Role }
 
 // A form shows the message that follows each `where`.
@@ -63,6 +63,9 @@ pub type State {
 
   pub telescopes: store.Table<Text, Private<Telescope>, store.InMemory, TelescopeIndexes> =
     store.Table(),
+
+  // By the telescope's id, and then in the order that they happened.
+  pub events: store.Table<(Text, Int), Private<Event>> = store.Table(),
 }
 
 pub State is store.Tables

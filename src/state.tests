@@ -11,7 +11,19 @@ fn sample_state() -> State {
   sample.rings.insert((ranch, 1), Private(ranch, spacer(10)))
   sample.telescopes.insert("esprit", with_pick("ann", loaner(1, spacer(10))))
   sample.telescopes.insert("redcat", Private("bo", Telescope { nameplate: esprit }))
+  sample.events.insert(("esprit", 0), picked_by("Ann"))
   sample
+}
+
+fn picked_by(person: Str) -> Private<Event> {
+  Private("ann", Event {
+    deed: :picked,
+    person,
+    at: Moment.epoch(),
+    tags: "L1",
+    length: 10,
+    note: "",
+  })
 }
 
 fn stack_of(piece: Piece) -> Stack { Stack { need: need_of(10), pieces: [piece] } }
@@ -100,4 +112,14 @@ test "only technicians fit a stack, and only the one that was picked" {
   expect is_allowed("tom", technician, current => current.telescopes.put("esprit", picked))
   expect not is_allowed("ann", current => current.telescopes.put("esprit", picked))
   expect not is_allowed("tom", technician, current => current.telescopes.put("esprit", other))
+}
+
+test "a telescope's history is never rewritten" {
+  expect is_allowed("ann", current => current.events.put(("esprit", 1), picked_by("Ann")))
+  expect not is_allowed(
+    "tom",
+    technician,
+    current => current.events.put(("esprit", 0), picked_by("Tom")),
+  )
+  expect not is_allowed("tom", technician, current => current.events.remove(("esprit", 0)))
 }

@@ -2,9 +2,10 @@
 import calls { Edit, Seen }
 import server/backend { Staff, Tx, User }
 import server/private_rows { Private }
-import ../share/telescope_records { Fitting, Nameplate, Pick }
+import ../share/telescope_records { Event, Fitting, Nameplate, Pick }
 import ./access
 import ./account
+import ./history
 import ./state { State, Telescope }
 
 pub data ListedTelescope {
@@ -15,10 +16,12 @@ pub data ListedTelescope {
   nameplate: Nameplate,
   pick: Pick?,
   fitting: Fitting?,
+  declined: Event?,  // This is there if a decline is the last thing that happened.
 }
 
 fn listed(db: State, user: User, id: Str) -> ListedTelescope {
   (owner_id, telescope) = access.telescope(db, user, id)
+  latest = access.recent_events(db, user, id, 1)
   ListedTelescope {
     id,
     owner_id,
@@ -27,6 +30,7 @@ fn listed(db: State, user: User, id: Str) -> ListedTelescope {
     nameplate: telescope.nameplate,
     pick: telescope.pick,
     fitting: telescope.fitting,
+    declined: latest.first_where(event => event.deed is :declined),
   }
 }
 
@@ -78,4 +82,5 @@ export mutation remove(staff: Staff, edit db: State, id: Text, seen: Seen<Namepl
   }
 
   db.telescopes.remove(id)
+  history.erase(edit db, id)
 }

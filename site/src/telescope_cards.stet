@@ -28,5 +28,8 @@ view TelescopeCard(telescope: ListedTelescope) {
     if telescope.pick is some(pick) {
       <p class="status warning">"{pick.stack.tags()} is waiting to be fitted"</p>
     }
+    if telescope.declined is some(declined) {
+      <p class="status danger">"{declined.tags} was declined"</p>
+    }
   </li>
 }

@@ -35,7 +35,12 @@ pub view TelescopeEditor(telescope: ListedTelescope, on.close) {
 
   fn remove() {
     question = "Remove {telescope.nameplate.name} from the list?"
-    if await dialog.confirm(question, accept: "Remove", is_destructive: true) {
+    if await dialog.confirm(
+      question,
+      detail: "Its history goes too.",
+      accept: "Remove",
+      is_destructive: true,
+    ) {
       await Server.telescopes.remove(telescope.id, @decision.seen)
       router.replace("/customers/{telescope.owner_id}")
     }

@@ -1,14 +1,17 @@
 // One telescope, as its owner or a technician sees it.
 import ../../src/account
+import ../../src/history
 import ../../src/telescopes
 import ./finder_screen { finder_address }
 import ./fitted_stack { FittedStack }
+import ./history_list { HistoryList }
 import ./layout { Heading, Shell }
 import ./telescope_forms { TelescopeEditor }
 import ./waiting_pick { WaitingPick }
 
 view TelescopeScreen(id: Text) at "/telescopes/{id}" in Shell {
   live telescope = await Server.telescopes.one(id)
+  live events = await Server.history.recent(id)
   live is_staff = await Server.account.is_staff()
   live nameplate = @telescope.nameplate
   var is_editing = false
@@ -20,6 +23,9 @@ view TelescopeScreen(id: Text) at "/telescopes/{id}" in Shell {
     }
     <a class="button primary" href={finder_address(@telescope)}>"Find a stack"</a>
   </Heading>
+  if @telescope.declined is some(declined) {
+    <p class="alert danger">"{declined.person} couldn't fit {declined.tags}: {declined.note}"</p>
+  }
   if @telescope.pick is some(pick) {
     <section>
       <h2>"Waiting to be fitted"</h2>
@@ -38,6 +44,9 @@ view TelescopeScreen(id: Text) at "/telescopes/{id}" in Shell {
       <p class="empty">"No stack is fitted."</p>
     }
   </section>
+  if not @events.is_empty() {
+    <section><h2>"Recent history"</h2><HistoryList events={@events}/></section>
+  }
   if @is_editing {
     <TelescopeEditor telescope={@telescope} on.close={@is_editing = false}/>
   }

@@ -12,6 +12,7 @@ import ./stack_details { StackDetails, StackSummary }
 pub view WaitingPick(telescope: ListedTelescope, pick: Pick, is_staff: Bool) {
   live decision = calls.deciding_on(pick)
   live need = pick.stack.need
+  var is_declining = false
 
   fn withdraw() {
     detail = "Its rings will no longer be reserved."
@@ -41,6 +42,12 @@ pub view WaitingPick(telescope: ListedTelescope, pick: Pick, is_staff: Bool) {
     if telescope.is_mine { <button on.click={await withdraw()}>"Withdraw"</button> }
     if is_staff {
       <button
+        aria-label="Decline the stack for {telescope.nameplate.pier}"
+        on.click={@is_declining = true}
+      >
+        "Decline"
+      </button>
+      <button
         class="primary"
         aria-label="Record fitting on {telescope.nameplate.pier}"
         on.click={await record_fitting()}
@@ -49,4 +56,19 @@ pub view WaitingPick(telescope: ListedTelescope, pick: Pick, is_staff: Bool) {
       </button>
     }
   </div>
+  if @is_declining {
+    <dialog.Dialog aria-label="Decline this stack" on.close={@is_declining = false}>
+      <h2>"Decline {pick.stack.tags()}?"</h2>
+      <form on.submit={await Server.fittings.decline(telescope.id, @decision.seen, form)}>
+        <p class="muted">
+          "{telescope.owner_name} will see your reason, and can pick another stack."
+        </p>
+        <div><label>"Reason" <textarea name="reason" autofocus></textarea></label></div>
+        <footer>
+          <button type="button" on.click={@is_declining = false}>"Cancel"</button>
+          <button class="danger">"Decline it"</button>
+        </footer>
+      </form>
+    </dialog.Dialog>
+  }
 }
