@@ -5,11 +5,36 @@
 /* A customer's own rings are blue and loaners are amber, wherever they appear. */
 :root {
   --night: #0f1430;
+  --dusk: #222a55;
   --own: #a9c1ff;
   --loaner: #f5c26b;
 }
 
+/* The frame */
+.shell > header, .shell > header nav { background: var(--night) }
+@media (min-width: 48rem) {
+  .shell > header nav a:is([aria-current], :hover) { background: var(--dusk) }
+}
+
 /* Signing in */
+.welcome {
+  display: grid;
+  grid-template-columns: repeat(auto-fit, minmax(min(100%, 20rem), 28rem));
+  place-content: center;
+  align-items: center;
+  gap: 2rem 4rem;
+  min-height: 100dvh;
+  padding: 1.5rem;
+  background:
+    radial-gradient(1.5px 1.5px at 40px 60px, #fff9, transparent) 0 0 / 233px 197px,
+    radial-gradient(2px 2px at 150px 110px, #ffd9a0b0, transparent) 0 0 / 419px 331px,
+    radial-gradient(1px 1px at 90px 20px, #fff8, transparent) 0 0 / 151px 173px,
+    var(--night);
+}
+.welcome .card { border-color: #39426f; background: var(--dusk) }
+.welcome button:not(.primary) { background: #39426f }
+.welcome h1 { font-size: 2.2rem }
+.welcome h1 + p { font-size: 1.1rem; color: #c3caf0 }
 .sign-in { width: 100%; max-width: 24rem; margin-inline: auto }
 .signed-out { visibility: hidden }
 .sign-in-again { width: 26rem; border: 0; background: none; box-shadow: none }
@@ -21,6 +46,7 @@ fieldset[name=code] { display: contents }
 /* Forms */
 .short-form { max-width: 30rem }
 .thread { display: grid; grid-template-columns: 3fr 2fr; gap: 0 .5rem; align-items: start }
+.thread legend { padding: 0; margin-bottom: calc(var(--spacing) * 1.5) }
 .thread select { width: 100% }
 .apart { margin-inline-end: auto }
 
@@ -41,15 +67,16 @@ fieldset[name=code] { display: contents }
 td .tag { margin-inline-end: .3rem }
 
 /* Cards */
+article.card > * { margin-block: 0 }
 .cards {
   display: grid;
-  grid-template-columns: repeat(auto-fill, minmax(min(100%, 24rem), 1fr));
+  grid-template-columns: repeat(auto-fill, minmax(min(100%, 21rem), 1fr));
   gap: 1rem;
   padding: 0;
   list-style: none;
 }
 .cards:empty { display: none }
-.cards > li { position: relative; margin: 0; align-content: start; overflow-wrap: anywhere }
+.cards > li { --gap: .6rem; position: relative; margin: 0; align-content: start; overflow-wrap: anywhere }
 .cards > li:has(.card-link):hover { border-color: var(--primary) }
 .card-link { color: inherit; text-decoration: none }
 .card-link::after { content: ""; position: absolute; inset: 0 }
@@ -59,18 +86,24 @@ td .tag { margin-inline-end: .3rem }
 .pair { display: grid; grid-template-columns: 1fr 1fr; gap: .5rem }
 .pair input { width: 100% }
 .summary strong { font-size: 1.2rem; font-variant-numeric: tabular-nums }
-.stack-details {
-  display: grid;
-  grid-template-columns: repeat(auto-fit, minmax(min(100%, 22rem), 1fr));
-  gap: 1rem 1.5rem;
-  align-items: center;
+.stack-details { display: grid; gap: 1rem 1.5rem; align-items: center }
+@media (min-width: 48rem) {
+  .stack-details { grid-template-columns: 1fr 1fr }
 }
 .pieces { display: grid; gap: .4rem; margin: 0; padding: 0; list-style: none }
-.pieces > li { margin: 0 }
+.pieces > li { margin: 0; overflow-wrap: anywhere }
 .pieces > .muted { font-size: .85rem }
-.piece { display: grid; grid-template-columns: auto 1fr auto; gap: .7rem; align-items: baseline }
-.piece div { display: grid; line-height: 1.3; overflow-wrap: anywhere }
-blockquote { margin: 0; white-space: pre-line; overflow-wrap: anywhere }
+.piece { display: grid; grid-template-columns: auto 1fr auto; gap: 0 .7rem; align-items: baseline }
+.piece small { grid-column: 2 / -1; line-height: 1.2 }
+blockquote {
+  margin: 0;
+  padding: .4rem .75rem;
+  border-inline-start: 3px solid var(--primary);
+  background: var(--muted);
+  color: var(--foreground);
+  white-space: pre-line;
+  overflow-wrap: anywhere;
+}
 
 /* The work queue */
 .job-title { padding-bottom: .9rem; border-bottom: 1px solid var(--border) }

@@ -10,7 +10,7 @@ test "a customer is shown each stack's length, and its rings in order" with test
   play(() => {
     tab = open_ranch().1.open_finder("37.5")
     expect summaries(tab)
-      == ["37.50 mm | exact | 2 rings", "37.70 mm | 0.20 mm long | 3 rings, 2 on loan"]
+      == ["37.50 mm | exact | 2 rings", "37.70 mm | 0.20 mm too long | 3 rings, 2 on loan"]
     expect tab.texts(css(".piece .tag")) == ["R1", "R2", "R1", "L2", "L1"]
     expect tab.texts(css(".piece .number"))[2..] == ["16.50 mm", "11.20 mm", "10.00 mm"]
     expect tab.texts(css(".pieces > .muted"))[..2]
@@ -41,18 +41,18 @@ test "the picture has the rings in order and in proportion" with test_tabs {
 test "she can have the closest first, in place of the one with the fewest rings" with test_tabs {
   play(() => {
     tab = open_ranch().1.open_finder("37.8")
-    expect tab.texts(css(".summary .badge")) == ["0.30 mm short", "0.10 mm short"]
+    expect tab.texts(css(".summary .badge")) == ["0.30 mm too short", "0.10 mm too short"]
     tab.click("Closest")
-    expect tab.texts(css(".summary .badge")) == ["0.10 mm short", "0.30 mm short"]
+    expect tab.texts(css(".summary .badge")) == ["0.10 mm too short", "0.30 mm too short"]
   })
 }
 
 test "a near miss isn't proposed until she widens the tolerance" with test_tabs {
   play(() => {
     tab = open_ranch().1.open_finder("38.5")
-    expect summaries(tab).is_empty() and tab.is_visible("The closest is 0.80 mm short.")
+    expect summaries(tab).is_empty() and tab.is_visible("The closest is 0.80 mm too short.")
     tab.click("Allow ±0.80 mm")
-    expect summaries(tab) == ["37.70 mm | 0.80 mm short | 3 rings, 2 on loan"]
+    expect summaries(tab) == ["37.70 mm | 0.80 mm too short | 3 rings, 2 on loan"]
 
     tab.type("Camera's thread: gender", "male")
     expect summaries(tab).is_empty() and tab.has_text(css(".empty"), "Check which is male")

@@ -18,7 +18,7 @@ test "picking a stack reserves its rings, and withdrawing it frees them" with te
     tab.type("Note for the technician", "Before Friday, please.")
     tab.click("Reserve and send")
     expect tab.is_visible("Waiting to be fitted") and tab.is_visible("Before Friday, please.")
-    expect summaries(tab) == ["37.70 mm | 0.20 mm long | 3 rings, 2 on loan"]
+    expect summaries(tab) == ["37.70 mm | 0.20 mm too long | 3 rings, 2 on loan"]
     expect tab.has_text(css("main"), "for 37.50 ± 0.50 mm")
     expect ann.client.open_tab("/rings").texts(css("td .status"))
       == ["Reserved for Esprit, B-12", "In the drawer"]

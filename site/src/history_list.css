@@ -1,4 +1,4 @@
-.history { padding: 0; list-style: none }
+.history { max-width: 36rem; padding: .5rem 0 0; list-style: none }
 li {
   position: relative;
   margin: 0 0 0 .3rem;
@@ -6,7 +6,7 @@ li {
   border-left: 2px solid var(--border);
 }
 li:last-child { border-color: transparent }
-li p { line-height: 1.1 }
+li p { margin: 0; line-height: 1.2 }
 li blockquote { margin-top: .3rem }
 li::before {
   content: "";

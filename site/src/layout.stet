@@ -19,7 +19,7 @@ pub view Layout(children: view()) {
   if Server.session_ended { <title>"Sign in again"</title> }
 }
 
-// Goes around the screens that a visitor can see.
+// Goes around the screens for choosing a password, which a visitor can see.
 pub view Porch(children: view()) in Layout {
   <main class="flow narrow">children()</main>
 }
@@ -32,8 +32,8 @@ pub view Shell(children: view()) in Layout {
   task live { await Server.follow_changes() }
 
   <div class="shell">
-    <header>
-      <a class="brand" href="/"><Icon name={icons.telescope}/>"Spacers"</a>
+    <header class="dark">
+      <a class="brand" href="/"><Icon name={icons.moon_star}/>"Spacers"</a>
       <nav>
         if @is_staff {
           <NavLink section="" label="To fit" icon={icons.wrench}/>

@@ -9,32 +9,38 @@ view PeopleScreen() at "/people" in Shell {
   live is_admin = await Server.account.is_admin()
 
   <Heading title="People" detail="Everyone who has an account or an invitation."/>
-  <ul class="list">
-    for person in @everyone { <PersonRow person={person} is_admin={@is_admin}/> }
-  </ul>
-  <h2>"Invite someone"</h2>
-  <form
-    class="card short-form"
-    on.submit={
-      await Server.people.invite(form)
-      form.reset()
-    }
-  >
-    <Field label="Their name" name="name" required autocomplete="off"/>
-    <Field label="Their email" name="email" type="email" required autocomplete="off"/>
-    <label>
-      "Their role"
-      <select name="role">
-        for role in Role.all.filter(it => @is_admin or it is :customer) key role {
-          <option value={role}>{role.name}</option>
+  <div class="columns">
+    <section>
+      <h2>"Invite someone"</h2>
+      <form
+        on.submit={
+          await Server.people.invite(form)
+          form.reset()
         }
-      </select>
-    </label>
-    if @is_admin {
-      <p class="muted">"An admin can demote or disable any other admin, including you."</p>
-    }
-    <button class="primary">"Invite"</button>
-  </form>
+      >
+        <Field label="Their name" name="name" required autocomplete="off"/>
+        <Field label="Their email" name="email" type="email" required autocomplete="off"/>
+        <label>
+          "Their role"
+          <select name="role">
+            for role in Role.all.filter(it => @is_admin or it is :customer) key role {
+              <option value={role}>{role.name}</option>
+            }
+          </select>
+        </label>
+        if @is_admin {
+          <p class="muted">"An admin can demote or disable any other admin, including you."</p>
+        }
+        <button class="primary">"Invite"</button>
+      </form>
+    </section>
+    <section class="wide">
+      <h2>"Accounts"</h2>
+      <ul class="list">
+        for person in @everyone { <PersonRow person={person} is_admin={@is_admin}/> }
+      </ul>
+    </section>
+  </div>
 }
 
 view PersonRow(person: Person, is_admin: Bool) {
@@ -49,6 +55,7 @@ view PersonRow(person: Person, is_admin: Bool) {
     if person.may_change {
       for role in Role.all.filter(it => is_admin and it != person.role) key role {
         <button
+          class="small"
           aria-label="Make {person.email} {role.name}"
           on.click={await Server.people.set_role(person.id, role)}
         >
@@ -57,6 +64,7 @@ view PersonRow(person: Person, is_admin: Bool) {
       }
       verb = if person.is_disabled { "Enable" } else { "Disable" }
       <button
+        class="small"
         aria-label="{verb} {person.email}"
         on.click={await Server.people.set_disabled(person.id, not person.is_disabled)}
       >
@@ -64,6 +72,7 @@ view PersonRow(person: Person, is_admin: Bool) {
       </button>
       if person.is_invited {
         <button
+          class="small"
           aria-label="Delete {person.email}"
           on.click={await Server.people.withdraw(person.id)}
         >

@@ -6,7 +6,7 @@ import ./stack_drawing { StackDrawing }
 
 pub fn describe_excess(excess: Millimeters) -> Text {
   if excess == 0 { return "exact" }
-  "{excess.abs()} mm {if excess > 0 { "long" } else { "short" }}"
+  "{excess.abs()} mm too {if excess > 0 { "long" } else { "short" }}"
 }
 
 pub view StackSummary(stack: Stack) {
@@ -30,13 +30,11 @@ pub view StackDetails(stack: Stack) {
       for piece in stack.pieces key piece.tag.label() {
         <li class="piece">
           <TagBadge tag={piece.tag}/>
-          <div>
-            <span>{piece.ring.name}</span>
-            <small class="muted">
-              "{piece.telescope_side().label()} → {piece.camera_side().label()}"
-            </small>
-          </div>
+          <span>{piece.ring.name}</span>
           <span class="number">"{piece.ring.length} mm"</span>
+          <small class="muted">
+            "{piece.telescope_side().label()} → {piece.camera_side().label()}"
+          </small>
         </li>
       }
       <li class="muted">"Camera: {stack.need.camera.label()}"</li>

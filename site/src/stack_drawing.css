@@ -1,7 +1,7 @@
 /* The picture is of the night, in both light and dark mode. */
 .drawing { display: block; width: 100%; border-radius: var(--radius); background: var(--night) }
-text { fill: #eef1ff; font-size: 14px; font-weight: 600; text-anchor: middle }
-.caption { fill: #98a1cc; font-size: 13px; font-weight: 400 }
+text { fill: #eef1ff; font-size: 16px; font-weight: 600; text-anchor: middle }
+.caption { fill: #98a1cc; font-size: 15px; font-weight: 400 }
 .guide { fill: none; stroke: #7983b5 }
 .light-path { stroke: #fff; stroke-dasharray: 10 4 2 4; opacity: .45 }
 .tube { fill: #39426f }
@@ -18,3 +18,6 @@ text { fill: #eef1ff; font-size: 14px; font-weight: 600; text-anchor: middle }
   stroke-width: 1.5;
   stroke-linejoin: round;
 }
+
+/* A ring that has next to no length would otherwise be hidden by its neighbors. */
+.ring.thin polygon { stroke: var(--metal); stroke-width: 6; stroke-linejoin: bevel }

@@ -70,7 +70,7 @@ pub view EmptyDrawing() {
 view RingShape(piece: Piece, left: F64, right: F64, label_x: F64) {
   (near, far) = (radius(piece.telescope_side()), radius(piece.camera_side()))
 
-  <g class="ring" class.loaner={piece.tag.is_loaner}>
+  <g class="ring" class.loaner={piece.tag.is_loaner} class.thin={right - left < 3.0}>
     <path class="guide" d="M{label_x} 25v5L{(left + right) / 2.0} 42V{axis}"/>
     <polygon points="{left},{axis - near} {right},{axis - far} {right},{axis + far} {left},{axis + near}"/>
     <text x={label_x} y="20">{piece.tag.label()}</text>
