@@ -16,6 +16,7 @@ test "a technician fits the stack that a customer picked, and later takes it off
     expect home.texts(css(".status")) == ["R2 + L1 is waiting to be fitted"]
     expect summaries(bench) == ["31.00 mm | exact | 2 rings, 1 on loan"]
     bench.click("Record fitting on B-12")
+    bench.click("It's fitted")
     expect bench.has_text(css(".empty"), "Nothing to fit")
     expect becomes_true(15s, () => home.texts(css(".status")) == ["R2 + L1 is fitted"])
     expect tom.open_tab("/loaners").texts(css("td .status")) == ["On Esprit, B-12", "In the drawer"]

@@ -21,10 +21,17 @@ pub view WaitingPick(telescope: ListedTelescope, pick: Pick, is_staff: Bool) {
     }
   }
 
+  // The queue may have changed while the technician was at the pier, so the question names the
+  // rings.
   fn record_fitting() {
-    done = "{pick.stack.tags()} is now on {telescope.nameplate.name}."
+    (tags, name) = (pick.stack.tags(), copy telescope.nameplate.name)
+    detail = "Check the tags against the rings that you fitted."
+    if not await dialog.confirm("Is {tags} on {name}?", detail: detail, accept: "It's fitted") {
+      return
+    }
+
     await Server.fittings.fit(telescope.id, @decision.seen)
-    toasts.show(done, kind: :success)
+    toasts.show("{tags} is now on {name}.", kind: :success)
   }
 
   <StackSummary stack={pick.stack}/>

@@ -1,0 +1,125 @@
+// What happens when people act at once, or the network or the server fails.
+import calls { Seen }
+import tasks
+import test_tabs { css }
+import server/scenarios { becomes_true, kill, start, wait }
+import ./fittings
+import ./history
+import ./main { play }
+import ./picks
+import ./sample_ranch { hosted, open_ranch, picking, summaries }
+import ./samples { spacer }
+import ./telescopes { esprit }
+import ./drawers
+
+with scenarios
+
+test "four customers race for one loaner, and exactly one gets it" {
+  set_time_limit(2m)
+  play(() => {
+    (tom, ann, bo) = open_ranch()
+    stack = copy ann.stacks_for(10)[0]
+    rivals = [ann, bo, hosted(tom, "cy", esprit), hosted(tom, "di", esprit)]
+    simulate(only: [], () => {
+      replies =
+        tasks.map_index(4, i => rivals[i].client.post_call(picking(rivals[i].telescope, stack)))
+      expect replies.count(reply => reply.status() == 200) == 1
+      expect replies.count(reply => reply.contains("L1 is no longer free")) == 3
+    })
+
+    expect tom.send(Server.telescopes.work_queue()).size == 1
+  })
+}
+
+test "a stack is either fitted or withdrawn, and its loaner is free only if it was withdrawn" {
+  set_time_limit(2m)
+  play(() => {
+    (tom, ann, bo) = open_ranch()
+    seen = Seen.of(ann.pick_for(10))
+    simulate(only: [], () => {
+      replies = tasks.map_index(2, i => match i {
+        0 => tom.post_call(Server.fittings.fit(ann.telescope, seen))
+        else => ann.client.post_call(Server.picks.withdraw(ann.telescope, seen))
+      })
+
+      (is_fitted, is_withdrawn) = (replies[0].status() == 200, replies[1].status() == 200)
+      expect is_fitted != is_withdrawn and is_fitted == (ann.listing().fitting is not none)
+      expect bo.stacks_for(10).is_empty() == is_fitted
+    })
+  })
+}
+
+test "someone whose loaner is taken while she decides is told so, and sees what's left"
+    with test_tabs {
+  play(() => {
+    (_, ann, bo) = open_ranch()
+    tab = ann.open_finder("37.5")
+    tab.click("Pick R1 + L2 + L1")
+    _ = bo.pick_for(10)
+    tab.click("Reserve and send")
+    expect tab.is_visible("L1 is no longer free. Pick another stack.")
+    tab.click("Cancel")
+    expect becomes_true(15s, () => summaries(tab) == ["37.50 mm | exact | 2 rings"])
+  })
+}
+
+test "a technician is stopped if the pick changed while he was at the pier" with test_tabs {
+  play(() => {
+    (tom, ann, _) = open_ranch()
+    _ = ann.pick_for(10)
+    bench = tom.open_tab("/")
+    is_withdrawn_first = each(false, true)
+    if is_withdrawn_first {
+      ann.client.send(Server.picks.withdraw(ann.telescope, Seen.of(ann.listing().pick else never)))
+      wait(20s)
+    }
+
+    _ = ann.pick_for(21)
+    expect becomes_true(15s, () => bench.texts(css(".piece .tag")) == ["R2"])
+    bench.click("Record fitting on B-12")
+    expect ann.listing().fitting is none and bench.is_visible("Is R2 on Esprit?")
+    if is_withdrawn_first { return }
+
+    // A pick that changed in place is refused once, even if he doesn't read the question.
+    bench.click("It's fitted")
+    expect ann.listing().fitting is none and bench.has_text(css("body"), "has changed since")
+  })
+}
+
+test "a pick is recorded once, whatever the network does" with test_tabs {
+  play(() => {
+    (_, ann, _) = open_ranch()
+    tab = ann.open_finder("37.5")
+    tab.click("Pick R1 + R2")
+    tab.set_network(each(:lost_request(1), :lost_reply(1), :repeat(5s)))
+    tab.click("Reserve and send")
+    wait(45s)
+    expect tab.texts(css(".history p")) == ["ann picked R1 + R2 (37.50 mm)"]
+  })
+}
+
+test "a fitting is saved once, even if the server crashes or its disk fails" {
+  set_time_limit(2m)
+  play(() => {
+    (tom, ann, bo) = open_ranch()
+    fit = Server.fittings.fit(ann.telescope, Seen.of(ann.pick_for(10)))
+    same_call = tom.with_header("idempotency-key", "fitting")
+    _ = simulate(() => same_call.post_call(fit))
+    same_call.send(fit)
+    expect tom.send(Server.history.recent(ann.telescope)).map(it => it.deed) == [:fitted, :picked]
+    expect bo.stacks_for(10).is_empty()
+  })
+}
+
+test "after a restart, rings are still fitted or reserved, and tags go on from where they were" {
+  play(() => {
+    (tom, ann, bo) = open_ranch()
+    _ = ann.fitted_for(10, tom)
+    _ = ann.pick_for(11)
+    kill()
+    start([])
+    expect bo.stacks_for(10).is_empty() and bo.stacks_for(11).is_empty()
+    expect tom.send(Server.telescopes.work_queue()).size == 1
+    expect tom.send(Server.drawers.add(ann.id, spacer(1))).label() == "R3"
+  })
+}
