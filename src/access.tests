@@ -3,20 +3,20 @@ import server/access_test { Customer }
 import server/scenarios { TestClient, anonymous }
 import server/two_worlds
 import ../share/rings { Ring }
-import ../share/telescope_records { Nameplate }
+import ../share/stacks { Stack }
+import ../share/telescope_records { Fitting, Nameplate, Pick }
 import ./account { joined, signed_in }
 import ./main { play }
 import ./people { invited }
-import ./sample_ranch { Owner }
-import ./samples { spacer }
+import ./sample_ranch { hosted, open_ranch, Owner, picking }
+import ./samples { need_of, own, spacer }
 import ./drawers
 import ./telescopes
 import ./picks
 import ./fittings
 
 // This fails if a user can see or change what's another's, or use what's only for staff. It finds
-// each export by itself, so keep it when you replace the example. If the app is meant to share
-// something, list that here.
+// each export by itself.
 test "each route keeps users apart" with scenarios {
   set_time_limit(5m)
   access_test.run(play, set_up_users, [
@@ -26,9 +26,56 @@ test "each route keeps users apart" with scenarios {
   ])
 }
 
-// The test above lets a `:shared` route send anything. This one plays a scene twice, changing only
-// a secret, and fails if any route then sends an outsider something different. Copy it for each
-// thing that your app hides, such as a private title or a bid.
+// These play a scene twice, changing only a secret, and fail if any route then sends an outsider
+// something different.
+test "a customer can't tell what rings another has, or which she has picked" with scenarios {
+  set_time_limit(5m)
+  two_worlds.run(play, worlds => {
+    (tom, ann, bo) = open_ranch()
+    _ = worlds.secretly(owner: ann.client, outsiders: [copy bo.client, anonymous()], () => {
+      _ = tom.send(Server.drawers.add(ann.id, spacer(5)))
+      ann.client.post_call(picking(ann.telescope, ann.stacks_for(5)[0]))
+    })
+
+    _ = bo.stacks_for(5)
+    try_stacks(bo.client, [ann.telescope, bo.telescope])
+  })
+}
+
+test "a customer can't tell who has a loaner, or whether it's fitted yet" with scenarios {
+  set_time_limit(5m)
+  two_worlds.run(play, worlds => {
+    (tom, ann, bo) = open_ranch()
+    cy = hosted(tom, "cy", Nameplate { name: "EdgeHD", pier: "C-7" })
+    _ = worlds.secretly_either(
+      owner: tom,
+      outsiders: [copy bo.client, anonymous()],
+      () => ann.client.post_call(picking(ann.telescope, ann.stacks_for(10)[0])),
+      () => tom.post_call(Server.fittings.fit(cy.telescope, Seen.of(cy.pick_for(10)))),
+    )
+    try_stacks(bo.client, [ann.telescope, bo.telescope, cy.telescope])
+  })
+}
+
+// Sends each call that takes a ring or a stack, since two_worlds can't make those up. The stack has
+// the ring that's Ann's secret above.
+fn try_stacks(outsider: TestClient, telescope_ids: [Text]) {
+  stack = Stack { need: need_of(5), pieces: [own(3, spacer(5))] }
+  pick = Seen.of(Pick { stack, note: "", at: Moment.epoch() })
+  fitting = Seen.of(Fitting { stack, technician: "tom", at: Moment.epoch() })
+  for client in [copy outsider, anonymous()] {
+    _ = client.post_call(Server.drawers.correct("ranch", 1, Edit.of(spacer(10), spacer(5))))
+    _ = client.post_call(Server.drawers.remove("ranch", 1, Seen.of(spacer(10))))
+    for id in telescope_ids {
+      _ = client.post_call(picking(id, stack))
+      _ = client.post_call(Server.picks.withdraw(id, pick))
+      _ = client.post_call(Server.fittings.fit(id, pick))
+      _ = client.post_call(Server.fittings.decline(id, pick, "No."))
+      _ = client.post_call(Server.fittings.take_off(id, fitting))
+    }
+  }
+}
+
 test "only staff can tell what a member's email address is" with scenarios {
   set_time_limit(5m)
   two_worlds.run(play, worlds => {
@@ -39,6 +86,7 @@ test "only staff can tell what a member's email address is" with scenarios {
       () => admin.post_call(Server.people.invite("Ann", "ann@example.com", :customer)),
       () => admin.post_call(Server.people.invite("Ann", "amy@example.com", :customer)),
     )
+    try_stacks(bo, ["none"])
   })
 }
 
@@ -63,7 +111,7 @@ fn set_up_users(name: Str) -> Customer {
   expect signed_out.post("/_calls/sign_out", "").status() == 204
   ((clerk, _), (leaver, leaver_id)) =
     (invited("clerk-{name}", :technician), invited("left-{name}", :technician))
-  order_stacks(Owner { client: copy user, id, telescope: equip(clerk, id, name) }, clerk)
+  equip(user, id, name, clerk)
   Customer {
     people: [user],
     staff: [copy admin, copy clerk],  // They may see every user's data.
@@ -73,30 +121,21 @@ fn set_up_users(name: Str) -> Customer {
   }
 }
 
-// These two make each call whose arguments the test couldn't guess. This returns a telescope's id.
-fn equip(technician: TestClient, owner: Str, name: Str) -> Text {
+// Makes each call whose arguments the test couldn't guess. The technician's come last, since the
+// other customer is only made to try those that follow this one's.
+fn equip(customer: TestClient, id: Str, name: Str, technician: TestClient) {
   ring = Ring { ..spacer(10), name: "Ring of {name}" }
-  for _ in 0..3 { _ = technician.send(Server.drawers.add(owner, ring)) }
-  _ = technician.send(Server.drawers.correct(owner, 2, Edit.of(ring, Ring { ..ring, length: 5 })))
-
-  technician.send(Server.drawers.remove(owner, 3, Seen.of(ring)))
-
   plate = Nameplate { name: "Telescope of {name}", pier: "1" }
-  id = technician.send(Server.telescopes.add(owner, plate))
-  _ = technician.send(Server.telescopes.correct(id, Edit.of(plate, Nameplate {
-    ..plate,
-    pier: "2",
-  })))
+  for _ in 0..5 { _ = technician.send(Server.drawers.add(id, ring)) }
+  ids = List.filled_by(4, _ => technician.send(Server.telescopes.add(id, plate)))
+  seen = ids.map(telescope => Seen.of(Owner { client: customer, id, telescope }.pick_for(10)))
+  customer.send(Server.picks.withdraw(ids[0], seen[0]))
 
-  spare = technician.send(Server.telescopes.add(owner, plate))
-  technician.send(Server.telescopes.remove(spare, Seen.of(plate)))
-  id
-}
-
-fn order_stacks(owner: Owner, technician: TestClient) {
-  technician.send(
-    Server.fittings.take_off(owner.telescope, Seen.of(owner.fitted_for(15, technician)))
-  )
-  owner.client.send(Server.picks.withdraw(owner.telescope, Seen.of(owner.pick_for(5))))
-  _ = owner.pick_for(10)
+  technician.send(Server.fittings.decline(ids[1], seen[1], "Not for {name}."))
+  technician.send(Server.fittings.fit(ids[2], seen[2]))
+  fitting = technician.send(Server.telescopes.one(ids[2])).fitting else never
+  technician.send(Server.fittings.take_off(ids[2], Seen.of(fitting)))
+  technician.send(Server.telescopes.remove(ids[2], Seen.of(plate)))
+  _ = technician.send(Server.drawers.correct(id, 1, Edit.of(ring, Ring { ..ring, length: 5 })))
+  technician.send(Server.drawers.remove(id, 5, Seen.of(ring)))
 }
