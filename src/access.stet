@@ -38,6 +38,12 @@ pub fn drawer(db: State, user: User, owner: Str) -> Map<Tag, Ring> {
   found
 }
 
+// One of the user's own rings, or a loaner.
+pub fn tagged_ring(db: State, user: User, tag: Tag) -> Ring? {
+  stored = try db.rings.get(ring_key(user.id, tag))
+  open(user, stored)
+}
+
 pub fn ring_to_change(db: State, staff: Staff, key: RingKey) -> Ring {
   stored = db.rings.get(key) else fail calls.not_found("That ring is no longer listed.")
   if db.holder_of(key) is not none {
@@ -88,8 +94,7 @@ pub fn usable_rings(db: State, user: User, id: Str) -> List<Piece> {
   var usable = List<Piece>()
   for owner in [customer, ranch] {
     for tag, ring in drawer(db, user, owner) {
-      holder = db.holder_of(ring_key(customer, tag))
-      if holder is none or holder == id { usable.push(Piece { tag, ring }) }
+      if db.is_free_for(id, ring_key(customer, tag)) { usable.push(Piece { tag, ring }) }
     }
   }
 

@@ -6,7 +6,7 @@ import ../share/stacks { Piece, Stack }
 import ../share/telescope_records { Note, Pick }
 import ./access
 import ./history
-import ./state { State, Telescope }
+import ./state { includes, ring_key, RingKey, State, Telescope }
 
 // This takes the place of any stack that's waiting, which is `replaced`.
 // allow(mass-assignment): the stack's rings have to equal those that are listed.
@@ -25,13 +25,40 @@ export mutation pick(
     fail calls.invalid("That stack is already fitted.")
   }
 
-  check_usable(stack, access.usable_rings(db, user, id))
-  db.telescopes.put(id, Private(user.id, Telescope {
-    ..telescope,
-    pick: Pick { stack, note, at: tx.now },
-  }))
-
+  reserve(edit db, user, id, Pick { stack, note, at: tx.now })
   history.record(edit db, tx, id, :picked, stack, note)
+}
+
+fn reserve(edit db: State, user: User, id: Text, picked: Pick) {
+  claim if old db.shares_no_ring() { db.shares_no_ring() }
+
+  telescope = access.own_telescope(db, user, id)
+  check_rings(db, user, id, picked.stack)
+
+  // No other telescope has any of these rings.
+  prove if db.shares_no_ring() {
+    every key: RingKey {
+      every other: Text {
+        if includes(picked.stack.pieces, user.id, key) and db.holds(other, key) { other == id }
+      }
+    }
+  }
+
+  spec before = db
+  db.telescopes.put(id, Private(user.id, Telescope { ..telescope, pick: picked }))
+
+  // They're the only rings that any telescope has gained.
+  prove every key: RingKey {
+    if db.holds(id, key) {
+      before.holds(id, key) or includes(picked.stack.pieces, user.id, key)
+    }
+  }
+
+  prove every key: RingKey {
+    every other: Text {
+      other == id or db.holds(other, key) == before.holds(other, key)
+    }
+  }
 }
 
 // allow(mass-assignment): the pick that was seen is only compared.
@@ -54,20 +81,21 @@ pub fn still_waiting(telescope: Telescope, seen: Seen<Pick>) -> Pick {
 }
 
 // A stack comes from the browser, so it may be out of date or made up.
-fn check_usable(stack: Stack, usable: [Piece]) {
-  claim succeeds == (every piece in stack.pieces {
-    any free in usable { free.tag == piece.tag and free.ring == piece.ring }
-  })
+fn check_rings(db: State, user: User, id: Str, stack: Stack) {
+  claim if succeeds {
+    every piece in stack.pieces {
+      db.is_listed(user.id, piece) and db.is_free_for(id, ring_key(user.id, piece.tag))
+    }
+  }
 
   for piece in stack.pieces {
-    if usable.any(free => free.tag == piece.tag and free.ring == piece.ring) { continue }
-    is_corrected = usable.any(free => free.tag == piece.tag)
-    problem = if is_corrected {
-      "has been corrected since you searched"
-    } else {
-      "is no longer free"
+    listed = access.tagged_ring(db, user, piece.tag)
+    if listed is none or not db.is_free_for(id, ring_key(user.id, piece.tag)) {
+      fail calls.invalid("{piece.tag.label()} is no longer free. Pick another stack.")
     }
 
-    fail calls.invalid("{piece.tag.label()} {problem}. Pick another stack.")
+    if listed != piece.ring {
+      fail calls.invalid("{piece.tag.label()} has been corrected since you searched. Pick again.")
+    }
   }
 }

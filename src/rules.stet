@@ -7,82 +7,123 @@ pub State is saved_state.Stored {
   staff_role = Role.technician.rank()  // The lowest rank for an export that takes `Staff`.
 
   // This runs after every change, whichever mutation, job or sign-up made it. If a rule is broken,
-  // nothing is saved.
+  // nothing is saved. Each `proved require` shows that no mutation ever tries.
   fn rules(before: State, after: State, edit tx: saved_state.Tx) {
     // A new table won't compile until it's listed here. Give it a rule, or write `name: _`.
     State { names, rings, last_numbers: _, telescopes, events } = after
+    is_technician = tx.role >= Role.technician.rank()
 
     only_own_name = names.all_changes(before.names, (member_id, _, _) => member_id == tx.user_id)
-    tx.guard_rule(
-      "only staff can set someone else's name",
-      only_own_name or tx.role >= Role.technician.rank(),
+    tx.guard_rule("only staff can set someone else's name", only_own_name or is_technician)
+
+    only_own_picks = rings.all_changes(before.rings, (_, _, _) => false)
+      and telescopes.all_changes(
+        before.telescopes,
+        (_, was, now) => changes_only_own_pick(tx.user_id, was, now),
+      )
+    kept_roles = tx.keeps_rule(
+      "only technicians change rings, telescopes and fittings",
+      is_technician or only_own_picks,
     )
+    proved require kept_roles
 
-    is_technician = tx.role >= Role.technician.rank()
-    only_technicians = rings.all_changes(before.rings, (_, _, _) => is_technician)
-    tx.guard_rule("only technicians list, correct and remove rings", only_technicians)
-
-    in_owners_drawer =
-      rings.all_changes(before.rings, (key, _, ring) => { ring is none or ring?.owner == key.0 })
-    tx.guard_rule("a ring is in its owner's drawer", in_owners_drawer)
-
-    listed_by_technicians = telescopes.all_changes(before.telescopes, (_, old_row, new_row) => {
-      is_technician or old_row?.owner == new_row?.owner
-    })
-
-    tx.guard_rule("only technicians list and remove telescopes", listed_by_technicians)
-
-    picked_by_owners = telescopes.all_changes(before.telescopes, (_, old_row, new_row) => {
-      pick_in(new_row) is none
-        or pick_in(new_row) == pick_in(old_row)
-        or new_row?.owner == tx.user_id
-    })
-
-    tx.guard_rule("only its owner picks a stack for a telescope", picked_by_owners)
-
-    fitted_by_technicians = telescopes.all_changes(before.telescopes, (_, old_row, new_row) => {
-      is_technician or fitting_in(new_row) == fitting_in(old_row)
-    })
-
-    tx.guard_rule("only technicians fit a stack or take one off", fitted_by_technicians)
-
-    fitted_as_picked = telescopes.all_changes(before.telescopes, (_, old_row, new_row) => {
-      fitting = fitting_in(new_row) else return true
-      fitting == fitting_in(old_row) or fitting.stack == pick_in(old_row)?.stack
-    })
-
-    tx.guard_rule("nothing is fitted but the stack that was picked", fitted_as_picked)
-
-    history_stays = events.all_changes(before.events, (key, old_event, _) => {
-      old_event is none or not telescopes.has(key.0)
-    })
-
-    tx.guard_rule("a telescope's history is never rewritten", history_stays)
-  }
-
-  // These run after every change too, and on all the rows when a new release starts.
-  fn invariants(before: State, after: State, edit checks: saved_state.Checks) {
-    State { rings, telescopes, .. } = after
-
-    are_listed = telescopes.all_changes(before.telescopes, (_, _, new_row) => {
-      stored = new_row else return true
-      inside(stored).held_pieces().all(piece => after.is_listed(stored.owner, piece))
-    })
-
-    checks.guard_rule(
-      "a stack has only its owner's rings and loaners, as they're listed",
-      are_listed,
+    as_chosen = telescopes.all_changes(
+      before.telescopes,
+      (_, was, now) => respects_owners_choice(tx.user_id, was, now),
     )
+    kept_choice = tx.keeps_rule("only a telescope's owner chooses its stack", as_chosen)
+    proved require kept_choice
 
-    held_rings_stay = rings.all_changes(before.rings, (key, old_ring, _) => {
-      old_ring is none or after.holder_of(key) is none
-    })
+    in_drawer =
+      rings.all_changes(before.rings, (key, _, ring) => ring is none or ring?.owner == key.0)
+    kept_drawers = tx.keeps_rule("a ring is in its owner's drawer", in_drawer)
+    proved require kept_drawers
 
-    checks.guard_rule("a ring that's in use isn't changed or removed", held_rings_stay)
+    same_owner = telescopes.all_changes(
+      before.telescopes,
+      (_, was, now) => was is none or now is none or was?.owner == now?.owner,
+    )
+    kept_owners = tx.keeps_rule("a telescope keeps its owner", same_owner)
+    proved require kept_owners
+
+    only_added =
+      events.all_changes(before.events, (key, was, _) => was is none or not telescopes.has(key.0))
+    kept_history = tx.keeps_rule("a telescope's history is never rewritten", only_added)
+    proved require kept_history
+
+    are_listed =
+      telescopes.all_changes(before.telescopes, (_, was, now) => after.lists_new_pick(was, now))
+    kept_listed =
+      tx.keeps_rule("a stack has only its owner's rings and loaners, as listed", are_listed)
+    proved require kept_listed
+
+    are_free =
+      rings.all_changes(before.rings, (key, was, _) => was is none or after.holder_of(key) is none)
+    kept_held = tx.keeps_rule("a ring that's in use isn't changed or removed", are_free)
+    proved require kept_held
+
+    // The unique index in TelescopeIndexes guards this one, in each change and at a start.
+    if not tx.skips_proof {
+      proved require if before.shares_no_ring() { after.shares_no_ring() }
+    }
   }
 }
 
-fn State.is_listed(self, customer: Str, piece: Piece) -> Bool {
+// No ring is fitted to or reserved for two telescopes.
+pub spec fn State.shares_no_ring(self) -> Bool {
+  opaque
+  every key: RingKey {
+    every a: Text {
+      every b: Text {
+        if @holds(a, key) and @holds(b, key) { a == b }
+      }
+    }
+  }
+}
+
+pub proof fn new_state_shares_no_ring() { claim State {}.shares_no_ring() }
+
+pub spec fn State.holds(self, id: Text, key: RingKey) -> Bool {
+  @telescopes.row(id) is some(stored) and has_ring(stored, key)
+}
+
+spec fn has_ring(stored: Private<Telescope>, key: RingKey) -> Bool {
+  (inside(stored).fitting is some(fitting) and includes(fitting.stack.pieces, stored.owner, key))
+    or (inside(stored).pick is some(pick) and includes(pick.stack.pieces, stored.owner, key))
+}
+
+pub spec fn includes(pieces: [Piece], customer: Str, key: RingKey) -> Bool {
+  any piece in pieces { ring_key(customer, piece.tag) == key }
+}
+
+// In these, a row is none before it's added, and after it's removed.
+
+fn changes_only_own_pick(user_id: Str, was: Private<Telescope>?, now: Private<Telescope>?) -> Bool {
+  (some(old_row), some(new_row)) = (was, now) else return false
+  old_row.owner == user_id
+    and new_row.owner == user_id
+    and inside(new_row).nameplate == inside(old_row).nameplate
+    and inside(new_row).fitting == inside(old_row).fitting
+}
+
+// Only the owner makes a new pick, and nothing is fitted but the stack that was picked.
+fn respects_owners_choice(
+  user_id: Str,
+  was: Private<Telescope>?,
+  now: Private<Telescope>?,
+) -> Bool {
+  (pick, fitting) = (pick_in(now), fitting_in(now))
+  (pick is none or pick == pick_in(was) or now?.owner == user_id)
+    and (fitting is none or fitting == fitting_in(was) or fitting?.stack == pick_in(was)?.stack)
+}
+
+// Only a new pick needs testing. Its rings can't change after that, and every fitting was a pick.
+fn State.lists_new_pick(self, was: Private<Telescope>?, now: Private<Telescope>?) -> Bool {
+  (some(stored), some(pick)) = (now, pick_in(now)) else return true
+  pick_in(now) == pick_in(was) or pick.stack.pieces.all(piece => @is_listed(stored.owner, piece))
+}
+
+pub fn State.is_listed(self, customer: Str, piece: Piece) -> Bool {
   @rings.get(ring_key(customer, piece.tag)) is some(stored) and inside(stored) == piece.ring
 }
 

@@ -61,6 +61,7 @@ spec fn are_candidates(pieces: [Piece], candidates: [Candidate]) -> Bool {
 fn Search.extend(edit self, chain: [Piece]) {
   proved require is_chain(@need.telescope, chain) and are_candidates(chain, @candidates)
   claim @need == old @need and @candidates == old @candidates
+  decreases max_rings - chain.size
 
   if chain.size >= max_rings
       or not @can_place(rank(@preference, chain.size + 1, loaners_in(chain), 0)) {

@@ -7,7 +7,7 @@ import server/private_rows { Private }
 import server/saved_state
 import server/store
 import ../share/rings { ranch, Ring, Tag }
-import ../share/stacks { Piece }
+import ../share/stacks { Piece, Stack }
 import ../share/telescope_records { Event, Fitting, Nameplate, Pick }
 import ./roles { Role }
 
@@ -27,14 +27,6 @@ pub fn ring_key(customer: Str, tag: Tag) -> RingKey {
 
 pub data Telescope { nameplate: Nameplate, pick: Pick? = none, fitting: Fitting? = none }
 
-// The rings that no other telescope may have. One that's in both stacks comes twice.
-pub fn Telescope.held_pieces(self) -> List<Piece> {
-  var held = List<Piece>()
-  if @fitting is some(fitted) { held.extend(fitted.stack.pieces) }
-  if @pick is some(picked) { held.extend(picked.stack.pieces) }
-  held
-}
-
 pub data TelescopeIndexes {
   owner: store.Index<Text>,
   ring: store.Index<RingKey>,
@@ -43,12 +35,31 @@ pub data TelescopeIndexes {
 
 pub TelescopeIndexes is store.Indexes<Text, Private<Telescope>> {
   fn add_keys(edit self, _id: Text, stored: Private<Telescope>) {
+    claim every key: RingKey {
+      @ring.has(key) == ((old @ring).has(key) or has_ring(stored, key))
+    }
+
     telescope = copy stored.read_for_index(@ring)
     @owner.add(stored.owner)
     if telescope.pick is some(pick) { @waiting_since.add(pick.at) }
 
     // The store refuses any change that would give a ring to a second telescope.
-    for piece in telescope.held_pieces() { @ring.add_unique(ring_key(stored.owner, piece.tag)) }
+    if telescope.fitting is some(fitting) { hold(edit @ring, stored.owner, fitting.stack.pieces) }
+    if telescope.pick is some(pick) { hold(edit @ring, stored.owner, pick.stack.pieces) }
+  }
+}
+
+fn hold(edit index: store.Index<RingKey>, customer: Str, pieces: [Piece]) {
+  claim every key: RingKey {
+    index.has(key) == ((old index).has(key) or includes(pieces, customer, key))
+  }
+
+  for at, piece in pieces {
+    invariant every key: RingKey {
+      index.has(key) == ((old index).has(key) or includes(pieces[..at], customer, key))
+    }
+
+    index.add_unique(ring_key(customer, piece.tag))
   }
 }
 
@@ -80,7 +91,18 @@ pub fn State.telescopes_of(self, owner: Str) -> List<Text> {
 
 // The id of the telescope that a ring is fitted to or reserved for.
 pub fn State.holder_of(self, key: RingKey) -> Text? {
+  claim if result is some(id) {
+    @holds(id, key)
+  } else {
+    every id: Text { not @holds(id, key) }
+  }
+
   @telescopes.find(it => it.ring, key).map(found => found.0)
+}
+
+pub fn State.is_free_for(self, telescope_id: Str, key: RingKey) -> Bool {
+  holder = @holder_of(key)
+  holder is none or holder == telescope_id
 }
 
 pub const database = saved_state.Database<State>.new()

@@ -123,3 +123,16 @@ test "a telescope's history is never rewritten" {
   )
   expect not is_allowed("tom", technician, current => current.events.remove(("esprit", 0)))
 }
+
+test "a telescope keeps its owner" {
+  bos = Private("bo", Telescope { nameplate: esprit })
+  expect not is_allowed("tom", technician, current => current.telescopes.put("esprit", bos))
+}
+
+test "a customer can't withdraw another's pick, or change her own telescope's listing" {
+  bare = Private("ann", Telescope { nameplate: esprit })
+  moved = Private("ann", Telescope { nameplate: Nameplate { ..esprit, pier: "Z-1" } })
+  expect is_allowed("ann", current => current.telescopes.put("esprit", bare))
+  expect not is_allowed("bo", current => current.telescopes.put("esprit", bare))
+  expect not is_allowed("ann", current => current.telescopes.put("esprit", moved))
+}

@@ -77,7 +77,7 @@ export mutation correct(
 export mutation remove(staff: Staff, edit db: State, id: Text, seen: Seen<Nameplate>) {
   (_, telescope) = access.telescope(db, User.of_staff(staff), id)
   seen.check_unchanged(telescope.nameplate)
-  if not telescope.held_pieces().is_empty() {
+  if telescope.pick is not none or telescope.fitting is not none {
     fail calls.invalid("That telescope still has a stack. Decline it or take it off first.")
   }
 
