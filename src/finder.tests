@@ -27,7 +27,8 @@ test "a customer is shown each stack's length, and its rings in order" with test
 
 test "the picture has the rings in order and in proportion" with test_tabs {
   play(() => {
-    tab = open_ranch().1.open_finder("26.5")
+    tab = open_ranch().1.open_finder("26.3")
+    expect tab.texts(css(".drawing > text")) == ["26.50 mm"]
     expect tab.texts(css(".ring text")) == ["R1", "L1"]
 
     // At 5 units to a millimeter they're 82.5 and 50 wide, and the first narrows from M48 to M42.

@@ -42,6 +42,11 @@ test "the queue has the oldest pick first, and says what has to come off" with t
     expect bench.texts(css(".job-title > *"))
       == ["A-4", "RedCat", "bo's drawer", "B-12", "Esprit", "ann's drawer"]
     expect bench.texts(css(".swap")) == ["This replaces L1, which is on the telescope now."]
+
+    // Her card pictures what's fitted, and not what's waiting.
+    home = ann.client.open_tab("/")
+    expect home.texts(css(".ring text")) == ["L1"]
+    expect home.texts(css(".status")) == ["L1 is fitted", "R2 is waiting to be fitted"]
   })
 }
 

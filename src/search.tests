@@ -109,6 +109,24 @@ test "the shortlist is the best of all the stacks there are, with none repeated"
     tolerance: mm(tolerance),
   }
 
+  compare_with_model(need, rings, preference)
+}
+
+// Seven spacers of one thread make far more stacks than the shortlist has room for.
+test "a full shortlist still gives way to a better stack" (
+  drawn: [(Small, Bool); 7],
+  distance: Small,
+  preference: Preference,
+) {
+  rings = List.filled_by(7, i => {
+    ring = spacer(mm(drawn[i].0 + i % 3))
+    if drawn[i].1 { loaner(i, ring) } else { own(i, ring) }
+  })
+
+  compare_with_model(need_of(mm(distance + 5), 3), rings, preference)
+}
+
+fn compare_with_model(need: Need, rings: [Piece], preference: Preference) {
   scores = Map.of(every_stack(need, rings, []), it => (parts_list(it), score(need, preference, it)))
   var expected = scores.values().sorted()
   expected.truncate(8)
