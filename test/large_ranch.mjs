@@ -1,0 +1,76 @@
+#!/usr/bin/env node
+// Starts the built server, lists 500 loaners, and checks and times the hardest searches among them.
+import assert from "node:assert/strict";
+import { spawn } from "node:child_process";
+import { once } from "node:events";
+import { setTimeout as sleep } from "node:timers/promises";
+
+const origin = `http://127.0.0.1:${process.env.PORT}`;
+const login = { email: "admin@example.com", password: "a long test password" };
+let cookie = "";
+
+async function call(name, body) {
+  const reply = await fetch(`${origin}/_calls/${name}`, {
+    method: "POST",
+    headers: { "content-type": "application/json", origin, cookie },
+    body: JSON.stringify(body),
+  });
+  const text = await reply.text();
+  assert.equal(reply.status, 200, `${name}: ${text}`);
+  cookie ||= reply.headers.getSetCookie().map((line) => line.split(";")[0]).join("; ");
+  return JSON.parse(text);
+}
+
+async function untilHealthy() {
+  for (let tries = 0; tries < 300; tries++) {
+    if ((await fetch(`${origin}/healthz`).catch(() => null))?.ok) return;
+    await sleep(100);
+  }
+  assert.fail("the server didn't start");
+}
+
+// There are about sixty lengths of spacer in each of two sizes, and every tenth ring is an adapter.
+function loaner(i) {
+  const size = i < 250 ? "m48" : "m42";
+  const [from, to] = i % 10 === 0 ? ["m48", "m42"] : [size, size];
+  return {
+    name: `Ring ${i}`,
+    length: 0.5 + (i % 61) / 2,
+    end_a: { size: from, gender: "female" },
+    end_b: { size: to, gender: "male" },
+  };
+}
+
+async function search(id, distance, tolerance, preference) {
+  const telescope = { size: "m48", gender: "male" };
+  const camera = { size: "m42", gender: "female" };
+  const need = { telescope, camera, distance, tolerance };
+  const started = performance.now();
+  const found = await call("finder/propose", { id, need, preference });
+  console.log(`${distance} ± ${tolerance}, ${preference}: ${Math.round(performance.now() - started)} ms`);
+  for (const { pieces } of found.stacks) {
+    const length = pieces.reduce((sum, piece) => sum + piece.ring.length, 0);
+    assert.ok(Math.abs(length - distance) <= tolerance);
+  }
+  return found;
+}
+
+const env = { ...process.env, ADMIN_EMAIL: login.email, ADMIN_PASSWORD: login.password };
+const server = spawn(process.env.PROGRAM, { env, stdio: "ignore", timeout: 180_000 });
+const exited = once(server, "exit");
+try {
+  await untilHealthy();
+  await call("account/sign_in", login);
+  const [admin] = await call("people/list", {});
+  const id = await call("telescopes/add", { owner: admin.id, nameplate: { name: "Esprit", pier: "1" } });
+  for (let i = 0; i < 500; i++) await call("drawers/add", { owner: "ranch", ring: loaner(i) });
+
+  // No stack is exact at these distances, so the search can't stop early.
+  for (const preference of ["fewest_rings", "fewest_loaners", "closest"]) {
+    assert.equal((await search(id, 77.77, 10, preference)).stacks.length, 8);
+  }
+  assert.deepEqual(await search(id, 55.1, 0, "closest"), { stacks: [], nearest_miss: -0.1 });
+} finally {
+  server.kill();
+  await exited;
+}
