@@ -20,7 +20,9 @@ pub type RingKey = (Text, Int)
 
 // Which ring a tag means on one of this customer's telescopes.
 pub fn ring_key(customer: Str, tag: Tag) -> RingKey {
-  claim result.0 == customer or result.0 == ranch
+  // The rules and the code both call this, so only these claims would notice a mistake in it.
+  claim if tag.is_loaner { result.0 == ranch } else { result.0 == customer }
+  claim result.1 == tag.number
 
   (if tag.is_loaner { ranch } else { customer }, tag.number)
 }
