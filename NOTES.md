@@ -6,6 +6,7 @@ The brief is silent on these, so each has an answer for now.
 - **Does picking a stack reserve its rings?** Yes, until it's fitted, declined or withdrawn, and with no time limit. Otherwise two customers could wait for the same loaner.
 - **What is "the distance her camera needs"?** The gap that the rings have to fill, from the telescope's shoulder to the camera's. She subtracts the camera's own depth from the back focus herself.
 - **When do two threads match?** When they have the same diameter and pitch, and one is male and the other female. Sizes come from a fixed list, in share/threads.stet, so that two spellings can't hide a match.
+- **What if she withdraws a stack while it's being fitted?** The technician can't record it, and has to take it off again or ask her to pick it anew. There's no step in which a technician claims a job.
 - **Who may join?** Anyone with an email address. Until a technician adds their telescope, they can only read the list of loaners.
 
 ## Rules that must always hold
@@ -29,3 +30,13 @@ People:
 - A ring can be used either way round.
 - Lengths are in millimeters, to a hundredth, and leave out the male thread. A ring can be 0 mm long, as a flush step-down ring is.
 - A stack that's off by exactly the tolerance is within it.
+- A ring is at most 500 mm long, and a tolerance is at most 10 mm.
+- Each drawer numbers its own rings: R1, R2 and so on for a customer, and L1, L2 for the loaners. A number is never used again.
+- The finder shows the best eight stacks. It goes by fewest rings, then fewest loaners, then closeness, and she can put any of those first. Stacks that differ only in their order, or in which of two identical rings they use, are shown once.
+- If nothing fits, the finder says how far off the closest stack is, if that's within 10 mm.
+- A telescope has at most one stack fitted and one waiting. A new pick replaces the one that's waiting, and may reuse the rings that are on that telescope. The stack that's already fitted can't be picked.
+- Fitting a stack takes the old one off, and frees the rings that aren't reused.
+- A technician may search for a customer's telescope, and may decline her pick with a reason. Nobody is mailed about picks or fittings.
+- A ring that's fitted or reserved can't be corrected or removed. A telescope that has a stack can't be removed, and nor can an invitation whose customer has equipment listed.
+- A telescope never changes its owner. Its screen shows its last 50 events, and removing it erases its history.
+- Disabling a customer leaves her stacks as they are, until a technician declines them or takes them off.
