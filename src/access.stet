@@ -28,9 +28,27 @@ fn may_see(user: User, owner: Str) -> Bool {
 
 // The rings of a customer or of the ranch, in the order of their numbers.
 pub fn drawer(db: State, user: User, owner: Str) -> Map<Tag, Ring> {
+  claim if succeeds {
+    every tag, ring in result {
+      tag.is_loaner == (owner == ranch) and db.ring_at((owner, tag.number)) == ring
+    }
+  }
+
+  claim if succeeds {
+    every number: Int {
+      db.rings.row((owner, number)) is none or result.has(Tag { is_loaner: owner == ranch, number })
+    }
+  }
+
   if not may_see(user, owner) { fail calls.not_found() }
   var found = Map<Tag, Ring>()
   for row in db.rings.all().under(owner) {
+    invariant every number: Int {
+      db.rings.row((owner, number)) is none
+        or _rest.rows_left().get((owner, number)) is not none
+        or found.has(Tag { is_loaner: owner == ranch, number })
+    }
+
     ring = open(user, row.value()) else fail calls.not_found()
     found[Tag { is_loaner: owner == ranch, number: row.key().1 }] = ring
   }
@@ -90,14 +108,37 @@ pub fn work_queue(db: State, user: User) -> List<Text> {
 // The rings that may go on a telescope, which are those of its owner's and of the loaners that no
 // other telescope has. Those that it already has come first, so that none is swapped for its twin.
 pub fn usable_rings(db: State, user: User, id: Str) -> List<Piece> {
+  claim if succeeds { db.gives_only_usable(id, result) and db.gives_all_usable(id, result) }
+
   (customer, _) = telescope(db, user, id)
-  var usable = List<Piece>()
-  for owner in [customer, ranch] {
-    for tag, ring in drawer(db, user, owner) {
-      if db.is_free_for(id, ring_key(customer, tag)) { usable.push(Piece { tag, ring }) }
+  var usable = free_rings(db, user, id, customer) + free_rings(db, user, id, ranch)
+  usable.sort_by(piece => db.holder_of(ring_key(customer, piece.tag)) is none)
+  usable
+}
+
+// The rings in one drawer that no other telescope has.
+fn free_rings(db: State, user: User, id: Str, owner: Str) -> List<Piece> {
+  claim if succeeds {
+    every piece in result {
+      piece.tag.is_loaner == (owner == ranch)
+        and db.offers(id, (owner, piece.tag.number), piece.ring)
     }
   }
 
-  usable.sort_by(piece => db.holder_of(ring_key(customer, piece.tag)) is none)
-  usable
+  claim if succeeds {
+    every tag: Tag {
+      every ring: Ring {
+        if tag.is_loaner == (owner == ranch) and db.offers(id, (owner, tag.number), ring) {
+          result.has(Piece { tag, ring })
+        }
+      }
+    }
+  }
+
+  var free = List<Piece>()
+  for tag, ring in drawer(db, user, owner) {
+    if db.is_free_for(id, (owner, tag.number)) { free.push(Piece { tag, ring }) }
+  }
+
+  free
 }

@@ -1,7 +1,7 @@
 // Proposes stacks for a telescope, from the rings that it may use.
 import server/backend { User }
 import ../share/rings { Millimeters }
-import ../share/stacks { max_tolerance, Need, Preference, Stack }
+import ../share/stacks { is_as_promised, max_tolerance, Need, Preference, Stack }
 import ./access
 import ./search { best_stacks }
 import ./state { State }
@@ -17,6 +17,21 @@ export query propose(
   need: Need,
   preference: Preference,
 ) -> Proposals {
+  claim if succeeds {
+    every stack in result.stacks { stack.need == need and is_as_promised(need, stack.pieces) }
+  }
+
+  claim if succeeds {
+    every stack in result.stacks {
+      every piece in stack.pieces { db.may_use(id, piece.tag, piece.ring) }
+    }
+  }
+
+  // Each search, including the one for the nearest miss, gets just the rings that it may use.
+  claim before best_stacks(_, rings, _) {
+    db.gives_only_usable(id, rings) and db.gives_all_usable(id, rings)
+  }
+
   usable = access.usable_rings(db, user, id)
   found = best_stacks(need, usable, preference)
   if not found.is_empty() { return Proposals { stacks: found } }

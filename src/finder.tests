@@ -1,8 +1,12 @@
 import test_tabs { css }
 import server/scenarios
+import ../share/stacks { Distance }
+import ./drawers
 import ./main { play }
+import ./people { invited }
 import ./sample_ranch { open_ranch, summaries }
-import ./samples { need_of }
+import ./samples { need_of, spacer }
+import ./telescopes { esprit }
 
 with scenarios
 
@@ -81,5 +85,25 @@ test "nobody is offered another customer's ring, or can search for another's tel
     expect tom.send(Server.finder.propose(ann.telescope, need_of(30), :closest)).stacks.is_empty()
     expect ann.client.send(Server.finder.propose(bo.telescope, need_of(30), :closest)) fails e
       and e.kind is :not_found
+  })
+}
+
+test "a technician's search has the customer's free rings, and not his own or anyone else's" {
+  play(() => {
+    (tom, ann, bo) = open_ranch()
+    (tia, tia_id) = invited("tia", :technician)
+    _ = tom.send(Server.drawers.add(tia_id, spacer(40)))
+    second = tom.send(Server.telescopes.add(ann.id, esprit))
+    _ = bo.fitted_for(10, tom)
+    _ = ann.pick_for(21)
+
+    // Bo's telescope has L1, and Ann's first has her R2. That leaves her second with only L2.
+    distance: Distance = each(10, 21, 30, 40)
+    found = tia.send(Server.finder.propose(second, need_of(distance), :closest))
+    expect found.stacks.is_empty()
+    expect found.nearest_miss == if distance <= 21 { some(11.2 - distance) } else { none }
+
+    for_first = tia.send(Server.finder.propose(ann.telescope, need_of(32), :closest))
+    expect for_first.stacks.map(it => it.tags()) == ["R2 + L2"]
   })
 }

@@ -87,6 +87,32 @@ pub spec fn State.holds(self, id: Text, key: RingKey) -> Bool {
   @telescopes.row(id) is some(stored) and has_ring(stored, key)
 }
 
+// A telescope may have a ring from its owner's drawer or the ranch's. Who is asking makes no
+// difference.
+pub spec fn State.may_use(self, id: Text, tag: Tag, ring: Ring) -> Bool {
+  @telescopes.row(id) is some(stored) and @offers(id, ring_key(stored.owner, tag), ring)
+}
+
+pub spec fn State.gives_only_usable(self, id: Text, rings: [Piece]) -> Bool {
+  every piece in rings { @may_use(id, piece.tag, piece.ring) }
+}
+
+// No telescope is the ranch's. If one were, a loaner would have two tags.
+pub spec fn State.gives_all_usable(self, id: Text, rings: [Piece]) -> Bool {
+  @telescopes.row(id)?.owner == ranch
+    or every tag: Tag {
+      every ring: Ring { if @may_use(id, tag, ring) { rings.has(Piece { tag, ring }) } }
+    }
+}
+
+// The ring is listed just like this, and no other telescope has it.
+pub spec fn State.offers(self, id: Text, key: RingKey, ring: Ring) -> Bool {
+  opaque
+  @ring_at(key) == ring and every other: Text { other == id or not @holds(other, key) }
+}
+
+pub spec fn State.ring_at(self, key: RingKey) -> Ring? { inside(try @rings.row(key)) }
+
 spec fn has_ring(stored: Private<Telescope>, key: RingKey) -> Bool {
   (inside(stored).fitting is some(fitting) and includes(fitting.stack.pieces, stored.owner, key))
     or (inside(stored).pick is some(pick) and includes(pick.stack.pieces, stored.owner, key))

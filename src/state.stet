@@ -94,7 +94,7 @@ pub fn State.telescopes_of(self, owner: Str) -> List<Text> {
 // The id of the telescope that a ring is fitted to or reserved for.
 pub fn State.holder_of(self, key: RingKey) -> Text? {
   claim if result is some(id) {
-    @holds(id, key)
+    every other: Text { @holds(other, key) == (other == id) }
   } else {
     every id: Text { not @holds(id, key) }
   }
@@ -103,6 +103,8 @@ pub fn State.holder_of(self, key: RingKey) -> Text? {
 }
 
 pub fn State.is_free_for(self, telescope_id: Str, key: RingKey) -> Bool {
+  claim result == every other: Text { other == telescope_id or not @holds(other, key) }
+
   holder = @holder_of(key)
   holder is none or holder == telescope_id
 }
