@@ -36,6 +36,7 @@ People:
 - If nothing fits, the finder says how far off the closest stack is, if that's within 10 mm.
 - A telescope has at most one stack fitted and one waiting. A new pick replaces the one that's waiting, and may reuse the rings that are on that telescope. The stack that's already fitted can't be picked.
 - Fitting a stack takes the old one off, and frees the rings that aren't reused.
+- If a stack changes while its screen is open, even by going away before another comes, the next try to fit, decline, withdraw or take it off is refused once, and says why.
 - A technician may search for a customer's telescope, and may decline her pick with a reason. Nobody is mailed about picks or fittings.
 - A ring that's fitted or reserved can't be corrected or removed. A telescope that has a stack can't be removed, and nor can an invitation whose customer has equipment listed.
 - A telescope never changes its owner. Its screen shows its last 50 events, and removing it erases its history.

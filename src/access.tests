@@ -61,8 +61,8 @@ test "a customer can't tell who has a loaner, or whether it's fitted yet" with s
 // the ring that's Ann's secret above.
 fn try_stacks(outsider: TestClient, telescope_ids: [Text]) {
   stack = Stack { need: need_of(5), pieces: [own(3, spacer(5))] }
-  pick = Seen.of(Pick { stack, note: "", at: Moment.epoch() })
-  fitting = Seen.of(Fitting { stack, technician: "tom", at: Moment.epoch() })
+  pick = Seen.of(some(Pick { stack, note: "", at: Moment.epoch() }))
+  fitting = Seen.of(some(Fitting { stack, technician: "tom", at: Moment.epoch() }))
   for client in [copy outsider, anonymous()] {
     _ = client.post_call(Server.drawers.correct("ranch", 1, Edit.of(spacer(10), spacer(5))))
     _ = client.post_call(Server.drawers.remove("ranch", 1, Seen.of(spacer(10))))
@@ -128,7 +128,7 @@ fn equip(customer: TestClient, id: Str, name: Str, technician: TestClient) {
   plate = Nameplate { name: "Telescope of {name}", pier: "1" }
   for _ in 0..5 { _ = technician.send(Server.drawers.add(id, ring)) }
   ids = List.filled_by(4, _ => technician.send(Server.telescopes.add(id, plate)))
-  seen = ids.map(telescope => Seen.of(Owner { client: customer, id, telescope }.pick_for(10)))
+  seen = ids.map(telescope => Seen.of(some(Owner { client: customer, id, telescope }.pick_for(10))))
   customer.send(Server.picks.withdraw(ids[0], seen[0]))
 
   technician.send(Server.fittings.decline(ids[1], seen[1], "Not for {name}."))

@@ -11,7 +11,7 @@ import ./state { State, Telescope }
 
 // The stack that was on the telescope comes off, which frees any of its rings that aren't reused.
 // allow(mass-assignment): the pick that was seen is only compared.
-export mutation fit(staff: Staff, edit db: State, edit tx: Tx, id: Text, seen: Seen<Pick>) {
+export mutation fit(staff: Staff, edit db: State, edit tx: Tx, id: Text, seen: Seen<Pick?>) {
   (owner, telescope) = access.telescope(db, User.of_staff(staff), id)
   pick = picks.still_waiting(telescope, seen)
   fitting = Fitting { stack: pick.stack, technician: account.name_of(db, staff.id), at: tx.now }
@@ -25,7 +25,7 @@ export mutation decline(
   edit db: State,
   edit tx: Tx,
   id: Text,
-  seen: Seen<Pick>,
+  seen: Seen<Pick?>,
   reason: Reason,
 ) {
   (owner, telescope) = access.telescope(db, User.of_staff(staff), id)
@@ -35,7 +35,13 @@ export mutation decline(
 }
 
 // allow(mass-assignment): the fitting that was seen is only compared.
-export mutation take_off(staff: Staff, edit db: State, edit tx: Tx, id: Text, seen: Seen<Fitting>) {
+export mutation take_off(
+  staff: Staff,
+  edit db: State,
+  edit tx: Tx,
+  id: Text,
+  seen: Seen<Fitting?>,
+) {
   (owner, telescope) = access.telescope(db, User.of_staff(staff), id)
   fitting = telescope.fitting else fail calls.invalid("That stack has already been taken off.")
   seen.check_unchanged(fitting, message: "A different stack has been fitted since.")

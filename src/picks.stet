@@ -62,14 +62,14 @@ fn reserve(edit db: State, user: User, id: Text, picked: Pick) {
 }
 
 // allow(mass-assignment): the pick that was seen is only compared.
-export mutation withdraw(user: User, edit db: State, edit tx: Tx, id: Text, seen: Seen<Pick>) {
+export mutation withdraw(user: User, edit db: State, edit tx: Tx, id: Text, seen: Seen<Pick?>) {
   telescope = access.own_telescope(db, user, id)
   history.record(edit db, tx, id, :withdrawn, still_waiting(telescope, seen).stack)
   db.telescopes.put(id, Private(user.id, Telescope { ..telescope, pick: none }))
 }
 
 // Returns the telescope's pick, if it's still the one that was on the screen.
-pub fn still_waiting(telescope: Telescope, seen: Seen<Pick>) -> Pick {
+pub fn still_waiting(telescope: Telescope, seen: Seen<Pick?>) -> Pick {
   waiting = telescope.pick else fail calls.invalid(
     "That stack is no longer waiting. It has been fitted, declined or withdrawn."
   )

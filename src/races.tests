@@ -1,13 +1,14 @@
 // What happens when people act at once, or the network or the server fails.
 import calls { Seen }
 import tasks
-import test_tabs { css }
+import test_tabs { BrowserTab, css }
 import server/scenarios { becomes_true, kill, start, wait }
+import ../share/stacks { Distance }
 import ./fittings
 import ./history
 import ./main { play }
 import ./picks
-import ./sample_ranch { hosted, open_ranch, picking, summaries }
+import ./sample_ranch { hosted, open_ranch, Owner, picking, summaries }
 import ./samples { spacer }
 import ./telescopes { esprit }
 import ./drawers
@@ -35,7 +36,7 @@ test "a stack is either fitted or withdrawn, and its loaner is free only if it w
   set_time_limit(2m)
   play(() => {
     (tom, ann, bo) = open_ranch()
-    seen = Seen.of(ann.pick_for(10))
+    seen = Seen.of(some(ann.pick_for(10)))
     simulate(only: [], () => {
       replies = tasks.map_index(2, i => match i {
         0 => tom.post_call(Server.fittings.fit(ann.telescope, seen))
@@ -67,22 +68,80 @@ test "a technician is stopped if the pick changed while he was at the pier" with
   play(() => {
     (tom, ann, _) = open_ranch()
     _ = ann.pick_for(10)
-    bench = tom.open_tab("/")
-    is_withdrawn_first = each(false, true)
-    if is_withdrawn_first {
-      ann.client.send(Server.picks.withdraw(ann.telescope, Seen.of(ann.listing().pick else never)))
-      wait(20s)
-    }
-
+    bench = tom.open_tab(each("/", "/telescopes/{ann.telescope}"))
+    if each(false, true) { withdraw_until_gone(ann, bench) }
     _ = ann.pick_for(21)
     expect becomes_true(15s, () => bench.texts(css(".piece .tag")) == ["R2"])
     bench.click("Record fitting on B-12")
     expect ann.listing().fitting is none and bench.is_visible("Is R2 on Esprit?")
-    if is_withdrawn_first { return }
 
-    // A pick that changed in place is refused once, even if he doesn't read the question.
+    // He's refused once, even if he doesn't read the question.
     bench.click("It's fitted")
     expect ann.listing().fitting is none and bench.has_text(css("body"), "has changed since")
+    bench.click("Record fitting on B-12")
+    bench.click("It's fitted")
+    expect ann.listing().fitting?.stack.tags() == "R2"
+  })
+}
+
+fn withdraw_until_gone(owner: Owner, bench: BrowserTab) {
+  owner.client.send(Server.picks.withdraw(owner.telescope, Seen.of(owner.listing().pick)))
+  expect becomes_true(15s, () => not bench.is_visible("Record fitting on B-12"))
+}
+
+test "a technician is stopped if the pick changes while he's being asked about it" with test_tabs {
+  play(() => {
+    (tom, ann, _) = open_ranch()
+    _ = ann.pick_for(10)
+    bench = tom.open_tab(each("/", "/telescopes/{ann.telescope}"))
+    bench.click("Record fitting on B-12")
+    is_withdrawn_first = each(false, true)
+    if is_withdrawn_first { withdraw_until_gone(ann, bench) }
+    _ = ann.pick_for(21)
+    expect becomes_true(15s, () => bench.texts(css(".piece .tag")) == ["R2"])
+
+    // The question goes away with a pick that's withdrawn.
+    if not is_withdrawn_first { bench.click("It's fitted") }
+    why = if is_withdrawn_first { "changed before you could answer" } else { "has changed since" }
+    expect ann.listing().fitting is none and bench.has_text(css("body"), why)
+    expect not bench.is_visible("It's fitted")
+  })
+}
+
+test "a technician isn't stopped by another telescope's pick, or by one after he has fitted the last"
+    with test_tabs {
+  play(() => {
+    (tom, ann, bo) = open_ranch()
+    bench = tom.open_tab("/")
+    for (distance, tag) in [(Distance(10), "L1"), (Distance(21), "R2")] {
+      _ = ann.pick_for(distance)
+      expect becomes_true(15s, () => bench.is_visible("Record fitting on B-12"))
+      wait(1s)
+      _ = bo.pick_for(30)
+      wait(20s)
+      bench.click("Record fitting on B-12")
+      bench.click("It's fitted")
+      expect ann.listing().fitting?.stack.tags() == tag
+    }
+  })
+}
+
+test "a technician is stopped if another stack was fitted before he recorded taking one off"
+    with test_tabs {
+  play(() => {
+    (tom, ann, _) = open_ranch()
+    first = ann.fitted_for(10, tom)
+    bench = tom.open_tab("/telescopes/{ann.telescope}")
+    if each(false, true) {
+      tom.send(Server.fittings.take_off(ann.telescope, Seen.of(first)))
+      expect becomes_true(15s, () => bench.is_visible("No stack is fitted."))
+    }
+
+    second = ann.fitted_for(21, tom)
+    expect becomes_true(15s, () => bench.texts(css(".piece .tag")) == ["R2"])
+    bench.click("Take off")
+    bench.click("It's off")
+    expect ann.listing().fitting == second and bench.has_text(css("body"), "has changed since")
   })
 }
 

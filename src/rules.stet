@@ -99,10 +99,11 @@ pub spec fn State.gives_only_usable(self, id: Text, rings: [Piece]) -> Bool {
 
 // No telescope is the ranch's. If one were, a loaner would have two tags.
 pub spec fn State.gives_all_usable(self, id: Text, rings: [Piece]) -> Bool {
-  @telescopes.row(id)?.owner == ranch
-    or every tag: Tag {
-      every ring: Ring { if @may_use(id, tag, ring) { rings.has(Piece { tag, ring }) } }
+  @telescopes.row(id)?.owner == ranch or every tag: Tag {
+    every ring: Ring {
+      if @may_use(id, tag, ring) { rings.has(Piece { tag, ring }) }
     }
+  }
 }
 
 // The ring is listed just like this, and no other telescope has it.

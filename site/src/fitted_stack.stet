@@ -1,14 +1,12 @@
 // The stack that's on a telescope now.
-import calls
+import calls { Seen }
 import widgets/dialog
 import widgets/relative_time { RelativeTime }
 import ../../share/telescope_records { Fitting }
 import ../../src/fittings
 import ./stack_details { StackDetails, StackSummary }
 
-pub view FittedStack(telescope_id: Text, fitting: Fitting, is_staff: Bool) {
-  live decision = calls.deciding_on(fitting)
-
+pub view FittedStack(telescope_id: Text, fitting: Fitting, seen: Seen<Fitting?>, is_staff: Bool) {
   fn take_off() {
     detail = "Put {fitting.stack.tags()} back in the drawers."
     if await dialog.confirm(
@@ -16,7 +14,7 @@ pub view FittedStack(telescope_id: Text, fitting: Fitting, is_staff: Bool) {
       detail: detail,
       accept: "It's off",
     ) {
-      await Server.fittings.take_off(telescope_id, @decision.seen)
+      await Server.fittings.take_off(telescope_id, seen)
     }
   }
 

@@ -1,4 +1,5 @@
 // The first screen. A customer sees her telescopes, and a technician sees the work that's waiting.
+import calls
 import ../../src/account
 import ../../src/telescopes { ListedTelescope }
 import ./layout { Heading, Shell }
@@ -22,6 +23,19 @@ view HomeScreen() at "/" in Shell {
 }
 
 view WorkQueue(queue: List<ListedTelescope>) {
+  live waiting = queue.map(telescope => copy telescope.id)
+
+  // The telescopes that he has been shown and hasn't dealt with. Each keeps its Job after it has
+  // left the queue, since he may be at its pier with a stack that's been withdrawn.
+  var unsettled = List<Text>()
+  live gone = @unsettled.filter(id => not @waiting.has(id))
+
+  task remember {
+    restart on @waiting
+
+    @unsettled = @waiting + @gone
+  }
+
   <Heading
     title="To fit"
     detail="{queue.size.with_noun("stack is", "stacks are")} waiting, oldest first."
@@ -29,15 +43,32 @@ view WorkQueue(queue: List<ListedTelescope>) {
   if queue.is_empty() {
     <p class="empty">"Nothing to fit. A stack appears here as soon as a customer picks it."</p>
   }
-  for telescope in queue {
-    pick = telescope.pick else continue
-    <article class="card stack">
-      <div class="row job-title">
-        <span class="pier">{telescope.nameplate.pier}</span>
-        <h2><a href="/telescopes/{telescope.id}">{telescope.nameplate.name}</a></h2>
-        <a class="end" href="/customers/{telescope.owner_id}">"{telescope.owner_name}'s drawer"</a>
-      </div>
-      <WaitingPick telescope={telescope} pick={pick} is_staff={true}/>
-    </article>
+  for id in @waiting + @gone {
+    <Job
+      listed={queue.first_where(it => it.id == id)}
+      on.settle={@unsettled.retain(it => it != id)}
+    />
   }
+}
+
+// This draws nothing while the telescope isn't in the queue.
+view Job(listed: ListedTelescope?, on.settle) {
+  live decision = calls.deciding_on(listed?.pick)
+
+  (some(telescope), some(pick)) = (listed, listed?.pick) else return
+
+  <article class="card stack">
+    <div class="row job-title">
+      <span class="pier">{telescope.nameplate.pier}</span>
+      <h2><a href="/telescopes/{telescope.id}">{telescope.nameplate.name}</a></h2>
+      <a class="end" href="/customers/{telescope.owner_id}">"{telescope.owner_name}'s drawer"</a>
+    </div>
+    <WaitingPick
+      telescope={telescope}
+      pick={pick}
+      seen={@decision.seen}
+      is_staff={true}
+      on.settle={on.settle()}
+    />
+  </article>
 }

@@ -1,4 +1,5 @@
 // One telescope, as its owner or a technician sees it.
+import calls
 import ../../src/account
 import ../../src/history
 import ../../src/telescopes
@@ -14,6 +15,8 @@ view TelescopeScreen(id: Text) at "/telescopes/{id}" in Shell {
   live events = await Server.history.recent(id)
   live is_staff = await Server.account.is_staff()
   live nameplate = @telescope.nameplate
+  live pick_decision = calls.deciding_on(@telescope.pick)
+  live fitting_decision = calls.deciding_on(@telescope.fitting)
   var is_editing = false
 
   <Heading title={@nameplate.name} detail="Pier {@nameplate.pier} · {@telescope.owner_name}">
@@ -30,7 +33,12 @@ view TelescopeScreen(id: Text) at "/telescopes/{id}" in Shell {
     <section>
       <h2>"Waiting to be fitted"</h2>
       <div class="card stack">
-        <WaitingPick telescope={@telescope} pick={pick} is_staff={@is_staff}/>
+        <WaitingPick
+          telescope={@telescope}
+          pick={pick}
+          seen={@pick_decision.seen}
+          is_staff={@is_staff}
+        />
       </div>
     </section>
   }
@@ -38,7 +46,12 @@ view TelescopeScreen(id: Text) at "/telescopes/{id}" in Shell {
     <h2>"On the telescope"</h2>
     if @telescope.fitting is some(fitting) {
       <div class="card stack">
-        <FittedStack telescope_id={id} fitting={fitting} is_staff={@is_staff}/>
+        <FittedStack
+          telescope_id={id}
+          fitting={fitting}
+          seen={@fitting_decision.seen}
+          is_staff={@is_staff}
+        />
       </div>
     } else {
       <p class="empty">"No stack is fitted."</p>

@@ -1,5 +1,5 @@
 // A stack that's waiting for a technician, with what can be done about it.
-import calls
+import calls { Seen }
 import widgets/dialog
 import widgets/relative_time { RelativeTime }
 import widgets/toasts
@@ -9,15 +9,22 @@ import ../../src/picks
 import ../../src/telescopes { ListedTelescope }
 import ./stack_details { StackDetails, StackSummary }
 
-pub view WaitingPick(telescope: ListedTelescope, pick: Pick, is_staff: Bool) {
-  live decision = calls.deciding_on(pick)
+// This view goes when its pick is withdrawn, and would take the next one for the first that it had
+// shown. So `seen` comes from a view that stays.
+pub view WaitingPick(
+  telescope: ListedTelescope,
+  pick: Pick,
+  seen: Seen<Pick?>,
+  is_staff: Bool,
+  on.settle,
+) {
   live need = pick.stack.need
   var is_declining = false
 
   fn withdraw() {
     detail = "Its rings will no longer be reserved."
     if await dialog.confirm("Withdraw this stack?", detail: detail, accept: "Withdraw it") {
-      await Server.picks.withdraw(telescope.id, @decision.seen)
+      await Server.picks.withdraw(telescope.id, seen)
     }
   }
 
@@ -30,8 +37,9 @@ pub view WaitingPick(telescope: ListedTelescope, pick: Pick, is_staff: Bool) {
       return
     }
 
-    await Server.fittings.fit(telescope.id, @decision.seen)
+    await Server.fittings.fit(telescope.id, seen)
     toasts.show("{tags} is now on {name}.", kind: :success)
+    await on.settle()
   }
 
   <StackSummary stack={pick.stack}/>
@@ -66,7 +74,12 @@ pub view WaitingPick(telescope: ListedTelescope, pick: Pick, is_staff: Bool) {
   if @is_declining {
     <dialog.Dialog aria-label="Decline this stack" on.close={@is_declining = false}>
       <h2>"Decline {pick.stack.tags()}?"</h2>
-      <form on.submit={await Server.fittings.decline(telescope.id, @decision.seen, form)}>
+      <form
+        on.submit={
+          await Server.fittings.decline(telescope.id, seen, form)
+          await on.settle()
+        }
+      >
         <p class="muted">
           "{telescope.owner_name} will see your reason, and can pick another stack."
         </p>
