@@ -100,9 +100,9 @@ pub fn recent_events(db: State, user: User, id: Str, count: Size) -> List<Event>
   db.events.all().under(id).reversed().limit(count).values().filter_map(it => copy open(user, it))
 }
 
-// The ids of the telescopes that wait for this user to fit a stack, with the longest wait first.
-pub fn work_queue(db: State, user: User) -> List<Text> {
-  if is_technician(user) { db.telescopes.all_by(it => it.waiting_since).keys() } else { [] }
+// The ids of the telescopes that wait for a stack to be fitted, with the longest wait first.
+pub fn work_queue(db: State, _: Staff) -> List<Text> {
+  db.telescopes.all_by(it => it.waiting_since).keys()
 }
 
 // The rings that may go on a telescope, which are those of its owner's and of the loaners that no

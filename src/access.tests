@@ -100,7 +100,7 @@ const only_for_staff: List<Text> = [
   "/_calls/people/*",
   "/_calls/customers/*",
   "/_calls/drawers/* except /_calls/drawers/mine /_calls/drawers/loaners",
-  "/_calls/telescopes/* except /_calls/telescopes/mine /_calls/telescopes/one /_calls/telescopes/work_queue",
+  "/_calls/telescopes/* except /_calls/telescopes/mine /_calls/telescopes/one",
   "/_calls/fittings/*",
 ]
 
@@ -121,8 +121,9 @@ fn set_up_users(name: Str) -> Customer {
   }
 }
 
-// Makes each call whose arguments the test couldn't guess. The technician's come last, since the
-// other customer is only made to try those that follow this one's.
+// Makes each call whose arguments the test couldn't guess. The other customer is only made to try
+// those that follow the last read, so the technician's come last. That leaves a stack waiting, and
+// one fitted for the test to take off.
 fn equip(customer: TestClient, id: Str, name: Str, technician: TestClient) {
   ring = Ring { ..spacer(10), name: "Ring of {name}" }
   plate = Nameplate { name: "Telescope of {name}", pier: "1" }
@@ -133,9 +134,7 @@ fn equip(customer: TestClient, id: Str, name: Str, technician: TestClient) {
 
   technician.send(Server.fittings.decline(ids[1], seen[1], "Not for {name}."))
   technician.send(Server.fittings.fit(ids[2], seen[2]))
-  fitting = technician.send(Server.telescopes.one(ids[2])).fitting else never
-  technician.send(Server.fittings.take_off(ids[2], Seen.of(fitting)))
-  technician.send(Server.telescopes.remove(ids[2], Seen.of(plate)))
+  technician.send(Server.telescopes.remove(ids[0], Seen.of(plate)))
   _ = technician.send(Server.drawers.correct(id, 1, Edit.of(ring, Ring { ..ring, length: 5 })))
   technician.send(Server.drawers.remove(id, 5, Seen.of(ring)))
 }

@@ -116,6 +116,6 @@ test "a customer can't record a fitting or see the queue" with test_tabs {
     tab = ann.client.open_tab("/telescopes/{ann.telescope}")
     expect tab.texts(css("main button")) == ["Withdraw"]
     expect ann.client.send(each(fit, take_off)) fails e and e.kind is :forbidden
-    expect bo.client.send(Server.telescopes.work_queue()).is_empty()
+    expect bo.client.send(Server.telescopes.work_queue()) fails e and e.kind is :forbidden
   })
 }

@@ -40,8 +40,8 @@ export query mine(user: User, db: State) -> List<ListedTelescope> {
   db.telescopes_of(user.id).map(id => listed(db, user, id))
 }
 
-export query work_queue(user: User, db: State) -> List<ListedTelescope> {
-  access.work_queue(db, user).map(id => listed(db, user, id))
+export query work_queue(staff: Staff, db: State) -> List<ListedTelescope> {
+  access.work_queue(db, staff).map(id => listed(db, User.of_staff(staff), id))
 }
 
 export query of_customer(staff: Staff, db: State, id: Text) -> List<ListedTelescope> {

@@ -9,16 +9,26 @@ import ./waiting_pick { WaitingPick }
 view HomeScreen() at "/" in Shell {
   live is_staff = await Server.account.is_staff()
   live own = await Server.telescopes.mine()
-  live queue = await Server.telescopes.work_queue()
 
   if @is_staff {
-    <WorkQueue queue={@queue}/>
+    <Workbench/>
   } else {
     <Heading title="My telescopes" detail="Open one to find a stack of rings for its camera."/>
     <TelescopeCards
       listed={@own}
       empty="A technician will list your telescope here once it's on its pier."
     />
+  }
+}
+
+// The screen itself can't await the queue, since a customer is refused it.
+view Workbench() {
+  live queue = Server.telescopes.work_queue()
+
+  match (@queue, @queue.failure) {
+    (some(waiting), _) => <WorkQueue queue={waiting}/>
+    (none, some(error)) => <p class="alert danger">{error.message}</p>
+    (none, none) => <p class="muted" role="status">"Looking…"</p>
   }
 }
 
