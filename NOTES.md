@@ -24,6 +24,9 @@ People:
 - Technicians see every drawer and telescope. Only they list, correct and remove rings and telescopes, and only they record that a stack was fitted or taken off.
 - Admins can do all that technicians can, and give out roles.
 - A visitor who hasn't signed in sees nothing.
+
+Records:
+- Each pick, withdrawal, decline, fitting and taking off leaves one line in its telescope's history, which says who did it, when, and to which stack. No other line is added.
 - A telescope's history is never rewritten.
 
 ## Other rules

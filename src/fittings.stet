@@ -14,7 +14,7 @@ import ./state { State, Telescope }
 export mutation fit(staff: Staff, edit db: State, edit tx: Tx, id: Text, seen: Seen<Pick?>) {
   (owner, telescope) = access.telescope(db, User.of_staff(staff), id)
   pick = picks.still_waiting(telescope, seen)
-  fitting = Fitting { stack: pick.stack, technician: account.name_of(db, staff.id), at: tx.now }
+  fitting = Fitting { stack: pick.stack, technician: account.name_of(db, tx.user_id), at: tx.now }
   db.telescopes.put(id, Private(owner, Telescope { ..telescope, pick: none, fitting }))
   history.record(edit db, tx, id, :fitted, pick.stack)
 }

@@ -29,6 +29,4 @@ pub fn record(edit db: State, tx: Tx, id: Str, deed: Deed, stack: Stack, note: N
   db.events.insert((id, db.events.count_under(id)), Private(owner, event))
 }
 
-pub fn erase(edit db: State, id: Str) {
-  for key in db.events.all().under(id).keys() { db.events.remove(key) }
-}
+pub fn erase(edit db: State, id: Str) { _ = db.events.remove_range(:under(id)) }

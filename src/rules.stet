@@ -46,11 +46,6 @@ pub State is saved_state.Stored {
     kept_owners = tx.keeps_rule("a telescope keeps its owner", same_owner)
     proved require kept_owners
 
-    only_added =
-      events.all_changes(before.events, (key, was, _) => was is none or not telescopes.has(key.0))
-    kept_history = tx.keeps_rule("a telescope's history is never rewritten", only_added)
-    proved require kept_history
-
     are_listed =
       telescopes.all_changes(before.telescopes, (_, was, now) => after.lists_new_pick(was, now))
     kept_listed =
@@ -61,6 +56,34 @@ pub State is saved_state.Stored {
       rings.all_changes(before.rings, (key, was, _) => was is none or after.holder_of(key) is none)
     kept_held = tx.keeps_rule("a ring that's in use isn't changed or removed", are_free)
     proved require kept_held
+
+    only_added =
+      events.all_changes(before.events, (key, was, _) => was is none or not telescopes.has(key.0))
+    kept_history = tx.keeps_rule("a telescope's history is never rewritten", only_added)
+    proved require kept_history
+
+    is_recorded = telescopes.all_changes(before.telescopes, (id, was, now) => {
+      (pick_in(now), fitting_in(now)) == (pick_in(was), fitting_in(was))
+        or events.has(before.next_line(id))
+    })
+
+    kept_recorded = tx.keeps_rule("each change to a stack leaves a line of history", is_recorded)
+    proved require kept_recorded
+
+    are_true = events.all_changes(before.events, (key, was, now) => {
+      (none, some(line)) = (was, now) else return true
+      (some(old_row), some(new_row)) =
+        (before.telescopes.get(key.0), telescopes.get(key.0)) else return false
+      key == before.next_line(key.0)
+        and line.owner == new_row.owner
+        and before.is_signed(inside(line), tx)
+        and may_do(inside(line).deed, new_row.owner, tx)
+        and tells_of(inside(line), inside(old_row), inside(new_row))
+    })
+
+    kept_true =
+      tx.keeps_rule("a new line of history says what was done, by whom and when", are_true)
+    proved require kept_true
 
     // The unique index in TelescopeIndexes guards this one, in each change and at a start.
     if not tx.skips_proof {
@@ -156,6 +179,48 @@ pub fn State.is_listed(self, customer: Str, piece: Piece) -> Bool {
 
 fn pick_in(row: Private<Telescope>?) -> Pick? { inside(try row).pick }
 fn fitting_in(row: Private<Telescope>?) -> Fitting? { inside(try row).fitting }
+
+// ## History
+
+fn State.next_line(self, id: Str) -> (Text, Int) { (id, @events.count_under(id)) }
+
+fn State.is_signed(self, event: Event, tx: saved_state.Tx) -> Bool {
+  event.at == tx.now and event.person == (@names.get(tx.user_id) else "")
+}
+
+fn may_do(deed: Deed, owner: Str, tx: saved_state.Tx) -> Bool {
+  match deed {
+    :picked | :withdrawn => tx.user_id == owner
+    :declined | :fitted | :taken_off => tx.role >= Role.technician.rank()
+  }
+}
+
+// Whether a line names the right stack, and its deed is all that happened to the telescope.
+fn tells_of(event: Event, was: Telescope, now: Telescope) -> Bool {
+  stack = stack_for(event.deed, was, now) else return false
+  expected = match event.deed {
+    :picked => Telescope { ..was, pick: Pick { stack, note: event.note, at: event.at } }
+    :withdrawn | :declined => Telescope { ..was, pick: none }
+    :fitted => Telescope {
+      ..was,
+      pick: none,
+      fitting: Fitting { stack, technician: event.person, at: event.at },
+    }
+    :taken_off => Telescope { ..was, fitting: none }
+  }
+
+  now == expected and event.tags == stack.tags() and event.length == stack.length()
+}
+
+fn stack_for(deed: Deed, was: Telescope, now: Telescope) -> Stack? {
+  match deed {
+    :picked => now.pick?.stack
+    :withdrawn | :declined | :fitted => was.pick?.stack
+    :taken_off => was.fitting?.stack
+  }
+}
+
+// ## Private rows
 
 // A claim in main.stet keeps anything but the rules from using this.
 fn inside<T>(stored: Private<T>) -> read T {

@@ -8,7 +8,7 @@ import server/saved_state
 import server/store
 import ../share/rings { ranch, Ring, Tag }
 import ../share/stacks { Piece, Stack }
-import ../share/telescope_records { Event, Fitting, Nameplate, Pick }
+import ../share/telescope_records { Deed, Event, Fitting, Nameplate, Pick }
 import ./roles { Role }
 
 // A form shows the message that follows each `where`.

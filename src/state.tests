@@ -1,138 +1,193 @@
-// These tests break each rule in `State.rules` on purpose. The mutations never do, so nothing else
-// would notice if a rule were weakened or removed.
-import ../share/stacks { Stack }
+// These tests break each rule in rules.stet on purpose. The mutations never do, so nothing else
+// would notice if a rule were weakened or removed. Each names the rule that it expects to break,
+// since a bad change often breaks several.
 import ./samples { loaner, need_of, own, spacer }
 import ./telescopes { esprit }
+
+const technician = Role.technician.rank()
 
 // Ann has a ring of her own, and has picked the only loaner for her telescope. Bo's has nothing.
 fn sample_state() -> State {
   var sample = State {}
+  for name in ["ann", "bo", "tom"] { sample.names.insert(name, name) }
   sample.rings.insert(("ann", 1), Private("ann", spacer(10)))
   sample.rings.insert((ranch, 1), Private(ranch, spacer(10)))
   sample.telescopes.insert("esprit", with_pick("ann", loaner(1, spacer(10))))
-  sample.telescopes.insert("redcat", Private("bo", Telescope { nameplate: esprit }))
-  sample.events.insert(("esprit", 0), picked_by("Ann"))
+  sample.telescopes.insert("redcat", bare("bo"))
+  sample.events.insert(("esprit", 0), Private("ann", line(:picked, "ann")))
   sample
 }
 
-fn picked_by(person: Str) -> Private<Event> {
-  Private("ann", Event {
-    deed: :picked,
-    person,
-    at: Moment.epoch(),
-    tags: "L1",
-    length: 10,
-    note: "",
-  })
+fn line(deed: Deed, person: Str, tags: Str = "L1") -> Event {
+  Event { deed, person, at: Moment.epoch(), tags, length: 10, note: "" }
 }
 
 fn stack_of(piece: Piece) -> Stack { Stack { need: need_of(10), pieces: [piece] } }
+
+fn bare(owner: Str) -> Private<Telescope> { Private(owner, Telescope { nameplate: esprit }) }
 
 fn with_pick(owner: Str, piece: Piece) -> Private<Telescope> {
   pick = Pick { stack: stack_of(piece), note: "", at: Moment.epoch() }
   Private(owner, Telescope { nameplate: esprit, pick })
 }
 
-// Returns whether the rules let `user_id` make this edit to the sample.
-fn is_allowed(user_id: Str, role: Int = 0, make_edit: fn(edit State)) -> Bool {
-  before = sample_state()
+fn with_fitting(owner: Str, piece: Piece) -> Private<Telescope> {
+  fitting = Fitting { stack: stack_of(piece), technician: "tom", at: Moment.epoch() }
+  Private(owner, Telescope { nameplate: esprit, fitting })
+}
+
+// Returns the first rule that this edit breaks, if any. Only Tom is a technician.
+fn broken_by(user_id: Str, before: State = sample_state(), make_edit: fn(edit State)) -> Text? {
+  role = if user_id == "tom" { technician } else { 0 }
   var after = copy before, tx = saved_state.fake_tx(user_id, Moment.epoch(), role)
   make_edit(edit after)
   saved_state.run_rules(before, after, edit tx)
-  tx.broken_rule is none  // It's an Error, whose text() is the rule's message, or else its name.
+  "{(try tx.broken_rule).text()}"
+}
+
+// Replaces Ann's telescope, and adds a line to its history.
+fn State.record(edit self, telescope: Private<Telescope>, event: Event) {
+  @telescopes.put("esprit", telescope)
+  @events.put(("esprit", 1), Private("ann", event))
 }
 
 test "only staff can set someone else's name" {
-  expect is_allowed("ann", current => current.names.put("ann", "Ann"))
-  expect not is_allowed("bo", current => current.names.put("ann", "Ann"))
-  expect is_allowed("bo", Role.technician.rank(), current => current.names.put("ann", "Ann"))
+  expect broken_by(each("ann", "tom"), db => db.names.put("ann", "Ann")) is none
+  expect broken_by("bo", db => db.names.put("ann", "Ann"))
+    == "only staff can set someone else's name"
 }
 
-const technician = Role.technician.rank()
+const only_technicians = "only technicians change rings, telescopes and fittings"
 
 test "only technicians list, correct and remove rings" {
   (number, ring) = (each(1, 2), Private("ann", spacer(5)))
-  expect is_allowed("tom", technician, current => current.rings.put(("ann", number), ring))
-  expect not is_allowed("ann", current => current.rings.put(("ann", number), ring))
-  expect not is_allowed("ann", current => current.rings.remove(("ann", 1)))
+  expect broken_by("tom", db => db.rings.put(("ann", number), ring)) is none
+  expect broken_by("ann", db => db.rings.put(("ann", number), ring)) == only_technicians
+  expect broken_by("ann", db => db.rings.remove(("ann", 1))) == only_technicians
 }
 
 test "a ring is in its owner's drawer" {
   ring = Private("bo", spacer(5))
-  expect not is_allowed("tom", technician, current => current.rings.put(("ann", 2), ring))
+  expect broken_by("tom", db => db.rings.put(("ann", 1), ring)) == "a ring is in its owner's drawer"
 }
 
 test "only technicians list and remove telescopes" {
-  bos = Private("bo", Telescope { nameplate: esprit })
-  expect is_allowed("tom", technician, current => current.telescopes.put("new", bos))
-  expect not is_allowed("bo", current => current.telescopes.put(each("new", "esprit"), bos))
-  expect not is_allowed("ann", current => current.telescopes.remove("esprit"))
+  expect broken_by("tom", db => db.telescopes.put("new", bare("bo"))) is none
+  expect broken_by("bo", db => db.telescopes.put(each("new", "esprit"), bare("bo")))
+    == only_technicians
+  expect broken_by("ann", db => db.telescopes.remove("esprit")) == only_technicians
 }
+
+const only_owner = "only a telescope's owner chooses its stack"
 
 test "only its owner picks a stack for a telescope" {
   picked = with_pick("ann", own(1, spacer(10)))
-  expect is_allowed("ann", current => current.telescopes.put("esprit", picked))
-  expect not is_allowed(
-    "bo",
-    each(0, technician),
-    current => current.telescopes.put("esprit", picked),
-  )
+  expect broken_by("ann", db => db.record(picked, line(:picked, "ann", "R1"))) is none
+  expect broken_by("bo", db => db.record(picked, line(:picked, "bo", "R1"))) == only_technicians
+  expect broken_by("tom", db => db.record(picked, line(:picked, "tom", "R1"))) == only_owner
 }
 
 test "a stack has only its owner's rings and loaners, as they're listed" {
+  rule = "a stack has only its owner's rings and loaners, as listed"
   (anns_ring, wrong_length) = (own(1, spacer(10)), own(1, spacer(10.1)))
-  expect not is_allowed(
-    "bo",
-    current => current.telescopes.put("redcat", with_pick("bo", anns_ring)),
-  )
-  expect not is_allowed(
-    "ann",
-    current => current.telescopes.put("esprit", with_pick("ann", wrong_length)),
-  )
+  expect broken_by("bo", db => db.telescopes.put("redcat", with_pick("bo", anns_ring))) == rule
+  expect broken_by("ann", db => db.telescopes.put("esprit", with_pick("ann", wrong_length))) == rule
 }
 
 test "a ring that's in use isn't changed or removed" {
-  shorter = Private(ranch, spacer(5))
-  expect not is_allowed("tom", technician, current => current.rings.put((ranch, 1), shorter))
-  expect not is_allowed("tom", technician, current => current.rings.remove((ranch, 1)))
+  rule = "a ring that's in use isn't changed or removed"
+  expect broken_by("tom", db => db.rings.put((ranch, 1), Private(ranch, spacer(5)))) == rule
+  expect broken_by("tom", db => db.rings.remove((ranch, 1))) == rule
 }
 
 test "the store won't give a loaner to a second telescope" {
   expect sample_state().telescopes.has_conflict("redcat", with_pick("bo", loaner(1, spacer(10))))
 }
 
-fn with_fitting(owner: Str, piece: Piece) -> Private<Telescope> {
-  fitting = Fitting { stack: stack_of(piece), technician: "Tom", at: Moment.epoch() }
-  Private(owner, Telescope { nameplate: esprit, fitting })
-}
-
 test "only technicians fit a stack, and only the one that was picked" {
-  (picked, other) =
-    (with_fitting("ann", loaner(1, spacer(10))), with_fitting("ann", own(1, spacer(10))))
-  expect is_allowed("tom", technician, current => current.telescopes.put("esprit", picked))
-  expect not is_allowed("ann", current => current.telescopes.put("esprit", picked))
-  expect not is_allowed("tom", technician, current => current.telescopes.put("esprit", other))
-}
-
-test "a telescope's history is never rewritten" {
-  expect is_allowed("ann", current => current.events.put(("esprit", 1), picked_by("Ann")))
-  expect not is_allowed(
-    "tom",
-    technician,
-    current => current.events.put(("esprit", 0), picked_by("Tom")),
-  )
-  expect not is_allowed("tom", technician, current => current.events.remove(("esprit", 0)))
+  picked = with_fitting("ann", loaner(1, spacer(10)))
+  other = with_fitting("ann", own(1, spacer(10)))
+  expect broken_by("tom", db => db.record(picked, line(:fitted, "tom"))) is none
+  expect broken_by("ann", db => db.record(picked, line(:fitted, "ann"))) == only_technicians
+  expect broken_by("tom", db => db.record(other, line(:fitted, "tom", "R1"))) == only_owner
 }
 
 test "a telescope keeps its owner" {
-  bos = Private("bo", Telescope { nameplate: esprit })
-  expect not is_allowed("tom", technician, current => current.telescopes.put("esprit", bos))
+  expect broken_by("tom", db => db.telescopes.put("esprit", bare("bo")))
+    == "a telescope keeps its owner"
 }
 
 test "a customer can't withdraw another's pick, or change her own telescope's listing" {
-  bare = Private("ann", Telescope { nameplate: esprit })
   moved = Private("ann", Telescope { nameplate: Nameplate { ..esprit, pier: "Z-1" } })
-  expect is_allowed("ann", current => current.telescopes.put("esprit", bare))
-  expect not is_allowed("bo", current => current.telescopes.put("esprit", bare))
-  expect not is_allowed("ann", current => current.telescopes.put("esprit", moved))
+  expect broken_by("ann", db => db.record(bare("ann"), line(:withdrawn, "ann"))) is none
+  expect broken_by("bo", db => db.record(bare("ann"), line(:withdrawn, "bo"))) == only_technicians
+  expect broken_by("ann", db => db.record(moved, line(:withdrawn, "ann"))) == only_technicians
+}
+
+// ## History
+
+test "a telescope's history is never rewritten" {
+  rule = "a telescope's history is never rewritten"
+  expect broken_by("tom", db => db.events.put(("esprit", 0), Private("ann", line(:picked, "tom"))))
+    == rule
+  expect broken_by("tom", db => db.events.remove(("esprit", 0))) == rule
+}
+
+// A deed done properly to Ann's telescope: the state before, who does it, the row after and its
+// line.
+fn done_properly(deed: Deed) -> (State, Text, Private<Telescope>, Event) {
+  var before = sample_state()
+  fitted = with_fitting("ann", loaner(1, spacer(10)))
+  if deed is :taken_off { before.telescopes.put("esprit", fitted) }
+  match deed {
+    :picked => (before, "ann", with_pick("ann", own(1, spacer(10))), line(deed, "ann", "R1"))
+    :withdrawn => (before, "ann", bare("ann"), line(deed, "ann"))
+    :declined | :taken_off => (before, "tom", bare("ann"), line(deed, "tom"))
+    :fitted => (before, "tom", fitted, line(deed, "tom"))
+  }
+}
+
+test "each pick, withdrawal, decline, fitting and taking off leaves its line" {
+  (before, person, row, event) = done_properly(each(Deed.all))
+  expect broken_by(person, before, db => db.record(row, event)) is none
+  expect broken_by(person, before, db => db.telescopes.put("esprit", row))
+    == "each change to a stack leaves a line of history"
+}
+
+const true_lines = "a new line of history says what was done, by whom and when"
+
+test "a line can't get its deed, its person, its time or its stack wrong" {
+  (before, person, row, event) = done_properly(each(Deed.all))
+  other_deeds = Deed.all.filter(deed => deed != event.deed).map(deed => Event { ..event, deed })
+  other_details = [
+    Event { ..event, person: "bo" },
+    Event { ..event, at: event.at + 1s },
+    Event { ..event, tags: "L2" },
+    Event { ..event, length: 11 },
+  ]
+
+  for untrue in other_deeds + other_details[..] {
+    expect broken_by(person, before, db => db.record(row, untrue)) == true_lines
+  }
+}
+
+test "a line can't be added for a deed that wasn't done" {
+  (person, id) = (each("ann", "bo", "tom"), each("esprit", "redcat", "unlisted"))
+  event = Private(each("ann", "bo"), line(each(Deed.all), person))
+
+  // The one true line among these is Ann's picking the same stack again.
+  is_true = (person, id, event.owner) == ("ann", "esprit", "ann") and inside(event).deed is :picked
+  expect broken_by(person, db => db.events.insert(db.next_line(id), event))
+    == if is_true { none } else { some(true_lines) }
+}
+
+test "a deed's line can't be another customer's, or be written twice" {
+  (before, person, row, event) = done_properly(each(Deed.all))
+  (number, owner) = each((1, "bo"), (2, "ann"))
+  rule = broken_by(person, before, db => {
+    db.record(row, event)
+    db.events.put(("esprit", number), Private(owner, event))
+  })
+
+  expect rule == true_lines
 }

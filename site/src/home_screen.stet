@@ -55,7 +55,7 @@ view WorkQueue(queue: List<ListedTelescope>) {
   }
   for id in @waiting + @gone {
     <Job
-      listed={queue.first_where(it => it.id == id)}
+      listed={copy queue.first_where(it => it.id == id)}
       on.settle={@unsettled.retain(it => it != id)}
     />
   }
@@ -63,9 +63,9 @@ view WorkQueue(queue: List<ListedTelescope>) {
 
 // This draws nothing while the telescope isn't in the queue.
 view Job(listed: ListedTelescope?, on.settle) {
-  live decision = calls.deciding_on(listed?.pick)
+  live decision = calls.deciding_on(copy listed?.pick)
 
-  (some(telescope), some(pick)) = (listed, listed?.pick) else return
+  (some(telescope), some(pick)) = (listed, copy listed?.pick) else return
 
   <article class="card stack">
     <div class="row job-title">
