@@ -26,6 +26,8 @@ People:
 - A visitor who hasn't signed in sees nothing.
 
 Records:
+- A ring that's fitted or reserved can't be corrected or removed, and a telescope that has a stack can't be removed.
+- A ring's number is never used again in its drawer.
 - Each pick, withdrawal, decline, fitting and taking off leaves one line in its telescope's history, which says who did it, when, and to which stack. No other line is added.
 - A telescope's history is never rewritten.
 
@@ -34,13 +36,13 @@ Records:
 - Lengths are in millimeters, to a hundredth, and leave out the male thread. A ring can be 0 mm long, as a flush step-down ring is.
 - A stack that's off by exactly the tolerance is within it.
 - A ring is at most 500 mm long, and a tolerance is at most 10 mm.
-- Each drawer numbers its own rings: R1, R2 and so on for a customer, and L1, L2 for the loaners. A number is never used again.
+- Each drawer numbers its own rings: R1, R2 and so on for a customer, and L1, L2 for the loaners.
 - The finder shows the best eight stacks. It goes by fewest rings, then fewest loaners, then closeness, and she can put any of those first. Stacks that differ only in their order, or in which of two identical rings they use, are shown once.
 - If nothing fits, the finder says how far off the closest stack is, if that's within 10 mm.
 - A telescope has at most one stack fitted and one waiting. A new pick replaces the one that's waiting, and may reuse the rings that are on that telescope. The stack that's already fitted can't be picked.
 - Fitting a stack takes the old one off, and frees the rings that aren't reused.
 - If a stack changes while its screen is open, even by going away before another comes, the next try to fit, decline, withdraw or take it off is refused once, and says why.
 - A technician may search for a customer's telescope, and may decline her pick with a reason. Nobody is mailed about picks or fittings.
-- A ring that's fitted or reserved can't be corrected or removed. A telescope that has a stack can't be removed, and nor can an invitation whose customer has equipment listed.
+- An invitation can't be removed while its customer has equipment listed.
 - A telescope never changes its owner. Its screen shows its last 50 events, and removing it erases its history.
 - Disabling a customer leaves her stacks as they are, until a technician declines them or takes them off.

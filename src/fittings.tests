@@ -119,3 +119,16 @@ test "a customer can't record a fitting or see the queue" with test_tabs {
     expect bo.client.send(Server.telescopes.work_queue()) fails e and e.kind is :forbidden
   })
 }
+
+test "a telescope can't be removed while a loaner is fitted to it" {
+  play(() => {
+    (tom, ann, bo) = open_ranch()
+    fitting = ann.fitted_for(10, tom)
+    removing = Server.telescopes.remove(ann.telescope, Seen.of(esprit))
+    expect tom.send(removing) fails e and e.message.contains("has a stack")
+    expect bo.stacks_for(10).is_empty()
+
+    tom.send(Server.fittings.take_off(ann.telescope, Seen.of(fitting)))
+    tom.send(removing)
+  })
+}

@@ -10,13 +10,14 @@ pub State is saved_state.Stored {
   // nothing is saved. Each `proved require` shows that no mutation ever tries.
   fn rules(before: State, after: State, edit tx: saved_state.Tx) {
     // A new table won't compile until it's listed here. Give it a rule, or write `name: _`.
-    State { names, rings, last_numbers: _, telescopes, events } = after
+    State { names, rings, last_numbers, telescopes, events } = after
     is_technician = tx.role >= Role.technician.rank()
 
     only_own_name = names.all_changes(before.names, (member_id, _, _) => member_id == tx.user_id)
     tx.guard_rule("only staff can set someone else's name", only_own_name or is_technician)
 
     only_own_picks = rings.all_changes(before.rings, (_, _, _) => false)
+      and last_numbers.all_changes(before.last_numbers, (_, _, _) => false)
       and telescopes.all_changes(
         before.telescopes,
         (_, was, now) => changes_only_own_pick(tx.user_id, was, now),
@@ -45,6 +46,24 @@ pub State is saved_state.Stored {
     )
     kept_owners = tx.keeps_rule("a telescope keeps its owner", same_owner)
     proved require kept_owners
+
+    // A new ring's number is above its drawer's last, which then covers it and never goes down.
+    are_fresh = rings.all_changes(before.rings, (key, was, _) => {
+      was is not none or before.last_number(key.0) < key.1 <= after.last_number(key.0)
+    })
+      and last_numbers.all_changes(before.last_numbers, (owner, _, _) => {
+        before.last_number(owner) <= after.last_number(owner)
+      })
+
+    kept_numbers = tx.keeps_rule("a ring's number is never used again", are_fresh)
+    proved require kept_numbers
+
+    left_bare = telescopes.all_changes(
+      before.telescopes,
+      (_, was, now) => now is not none or (pick_in(was) is none and fitting_in(was) is none),
+    )
+    kept_bare = tx.keeps_rule("a telescope that has a stack isn't removed", left_bare)
+    proved require kept_bare
 
     are_listed =
       telescopes.all_changes(before.telescopes, (_, was, now) => after.lists_new_pick(was, now))
@@ -176,6 +195,8 @@ fn State.lists_new_pick(self, was: Private<Telescope>?, now: Private<Telescope>?
 pub fn State.is_listed(self, customer: Str, piece: Piece) -> Bool {
   @rings.get(ring_key(customer, piece.tag)) is some(stored) and inside(stored) == piece.ring
 }
+
+fn State.last_number(self, owner: Str) -> Int { @last_numbers.get(owner) else 0 }
 
 fn pick_in(row: Private<Telescope>?) -> Pick? { inside(try row).pick }
 fn fitting_in(row: Private<Telescope>?) -> Fitting? { inside(try row).fitting }

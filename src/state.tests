@@ -12,6 +12,7 @@ fn sample_state() -> State {
   for name in ["ann", "bo", "tom"] { sample.names.insert(name, name) }
   sample.rings.insert(("ann", 1), Private("ann", spacer(10)))
   sample.rings.insert((ranch, 1), Private(ranch, spacer(10)))
+  for owner in ["ann", ranch] { sample.last_numbers.insert(owner, 1) }
   sample.telescopes.insert("esprit", with_pick("ann", loaner(1, spacer(10))))
   sample.telescopes.insert("redcat", bare("bo"))
   sample.events.insert(("esprit", 0), Private("ann", line(:picked, "ann")))
@@ -60,10 +61,31 @@ test "only staff can set someone else's name" {
 const only_technicians = "only technicians change rings, telescopes and fittings"
 
 test "only technicians list, correct and remove rings" {
-  (number, ring) = (each(1, 2), Private("ann", spacer(5)))
-  expect broken_by("tom", db => db.rings.put(("ann", number), ring)) is none
-  expect broken_by("ann", db => db.rings.put(("ann", number), ring)) == only_technicians
+  number = each(1, 2)
+  expect broken_by("tom", db => db.list_ring(number)) is none
+  expect broken_by("ann", db => db.list_ring(number)) == only_technicians
+  expect broken_by("ann", db => db.rings.put(("ann", 1), Private("ann", spacer(5))))
+    == only_technicians
   expect broken_by("ann", db => db.rings.remove(("ann", 1))) == only_technicians
+  expect broken_by("ann", db => db.last_numbers.put("ann", 9)) == only_technicians
+}
+
+fn State.list_ring(edit self, number: Int) {
+  @rings.put(("ann", number), Private("ann", spacer(5)))
+  @last_numbers.put("ann", number)
+}
+
+test "a ring's number is never used again" {
+  rule = "a ring's number is never used again"
+  var emptied = sample_state()
+  emptied.rings.remove(("ann", 1))
+  expect broken_by("tom", emptied, db => db.list_ring(2)) is none
+  expect broken_by("tom", emptied, db => db.list_ring(1)) == rule
+
+  // Each of these would let a later change use a number again.
+  expect broken_by("tom", emptied, db => db.last_numbers.put("ann", 0)) == rule
+  expect broken_by("tom", emptied, db => db.last_numbers.remove("ann")) == rule
+  expect broken_by("tom", db => db.rings.put(("ann", 2), Private("ann", spacer(5)))) == rule
 }
 
 test "a ring is in its owner's drawer" {
@@ -76,6 +98,17 @@ test "only technicians list and remove telescopes" {
   expect broken_by("bo", db => db.telescopes.put(each("new", "esprit"), bare("bo")))
     == only_technicians
   expect broken_by("ann", db => db.telescopes.remove("esprit")) == only_technicians
+}
+
+test "a telescope that has a stack isn't removed" {
+  var before = sample_state()
+  if each(false, true) {
+    before.telescopes.put("esprit", with_fitting("ann", loaner(1, spacer(10))))
+  }
+
+  expect broken_by("tom", before, db => db.telescopes.remove("redcat")) is none
+  expect broken_by("tom", before, db => db.telescopes.remove("esprit"))
+    == "a telescope that has a stack isn't removed"
 }
 
 const only_owner = "only a telescope's owner chooses its stack"
