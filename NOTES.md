@@ -29,7 +29,9 @@ Records:
 - A ring that's fitted or reserved can't be corrected or removed, and a telescope that has a stack can't be removed.
 - A ring's number is never used again in its drawer.
 - Each pick, withdrawal, decline, fitting and taking off leaves one line in its telescope's history, which says who did it, when, and to which stack. No other line is added.
-- A telescope's history is never rewritten.
+- A telescope's history is never rewritten. It's its owner's, and is erased only with the telescope.
+- Each telescope, and each ring but a loaner, belongs to someone who is listed. So an invitation can't be removed while its customer has equipment.
+- A telescope never changes its owner.
 
 ## Other rules
 - A ring can be used either way round.
@@ -43,6 +45,6 @@ Records:
 - Fitting a stack takes the old one off, and frees the rings that aren't reused.
 - If a stack changes while its screen is open, even by going away before another comes, the next try to fit, decline, withdraw or take it off is refused once, and says why.
 - A technician may search for a customer's telescope, and may decline her pick with a reason. Nobody is mailed about picks or fittings.
-- An invitation can't be removed while its customer has equipment listed.
-- A telescope never changes its owner. Its screen shows its last 50 events, and removing it erases its history.
+- A telescope's screen shows its last 50 events.
 - Disabling a customer leaves her stacks as they are, until a technician declines them or takes them off.
+- A new release won't start on saved rows that break a rule about the rows themselves. Its log names the rule and a row.

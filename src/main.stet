@@ -17,8 +17,13 @@ import ./people
 import ./routes
 import ./state { database }
 
-// Only access.open and the rules can look inside a private row.
-claim never uses private_rows.read_as except [access.open, state.State.rules]
+// Only access.open, the rules and the invariants can look inside a private row. Only the store
+// calls the last two, and they return nothing.
+claim never uses private_rows.read_as except [
+  access.open,
+  state.State.rules,
+  state.State.invariants,
+]
 
 fn main() {
   system.private_file_modes()  // so that this machine's other users can't read what it saves

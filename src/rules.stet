@@ -35,11 +35,6 @@ pub State is saved_state.Stored {
     kept_choice = tx.keeps_rule("only a telescope's owner chooses its stack", as_chosen)
     proved require kept_choice
 
-    in_drawer =
-      rings.all_changes(before.rings, (key, _, ring) => ring is none or ring?.owner == key.0)
-    kept_drawers = tx.keeps_rule("a ring is in its owner's drawer", in_drawer)
-    proved require kept_drawers
-
     same_owner = telescopes.all_changes(
       before.telescopes,
       (_, was, now) => was is none or now is none or was?.owner == now?.owner,
@@ -47,14 +42,11 @@ pub State is saved_state.Stored {
     kept_owners = tx.keeps_rule("a telescope keeps its owner", same_owner)
     proved require kept_owners
 
-    // A new ring's number is above its drawer's last, which then covers it and never goes down.
-    are_fresh = rings.all_changes(before.rings, (key, was, _) => {
-      was is not none or before.last_number(key.0) < key.1 <= after.last_number(key.0)
-    })
-      and last_numbers.all_changes(before.last_numbers, (owner, _, _) => {
-        before.last_number(owner) <= after.last_number(owner)
-      })
-
+    // An invariant keeps each drawer's last number at or above any that it has had.
+    are_fresh = rings.all_changes(
+      before.rings,
+      (key, was, _) => was is not none or key.1 > before.last_number(key.0),
+    )
     kept_numbers = tx.keeps_rule("a ring's number is never used again", are_fresh)
     proved require kept_numbers
 
@@ -64,17 +56,6 @@ pub State is saved_state.Stored {
     )
     kept_bare = tx.keeps_rule("a telescope that has a stack isn't removed", left_bare)
     proved require kept_bare
-
-    are_listed =
-      telescopes.all_changes(before.telescopes, (_, was, now) => after.lists_new_pick(was, now))
-    kept_listed =
-      tx.keeps_rule("a stack has only its owner's rings and loaners, as listed", are_listed)
-    proved require kept_listed
-
-    are_free =
-      rings.all_changes(before.rings, (key, was, _) => was is none or after.holder_of(key) is none)
-    kept_held = tx.keeps_rule("a ring that's in use isn't changed or removed", are_free)
-    proved require kept_held
 
     only_added =
       events.all_changes(before.events, (key, was, _) => was is none or not telescopes.has(key.0))
@@ -109,6 +90,130 @@ pub State is saved_state.Stored {
       proved require if before.shares_no_ring() { after.shares_no_ring() }
     }
   }
+
+  // These are true of the rows themselves. They run after `rules`, and also on every row at a
+  // start, if another release may have saved it. `before` is then empty.
+  fn invariants(before: State, after: State, edit checks: saved_state.Checks) {
+    State { names, rings, last_numbers, telescopes, events } = after
+
+    in_drawer =
+      rings.all_changes(before.rings, (key, _, ring) => ring is none or ring?.owner == key.0)
+    kept_drawers = checks.keeps_rule("a ring is in its owner's drawer", in_drawer)
+    proved require kept_drawers
+
+    are_counted = rings.all_changes(
+      before.rings,
+      (key, was, _) => was is not none or key.1 <= after.last_number(key.0),
+    )
+      and last_numbers.all_changes(before.last_numbers, (owner, _, _) => {
+        before.last_number(owner) <= after.last_number(owner)
+      })
+
+    kept_counts =
+      checks.keeps_rule("a drawer's last number covers its rings, and never goes down", are_counted)
+    proved require kept_counts
+
+    are_listed =
+      telescopes.all_changes(before.telescopes, (_, was, now) => after.lists_new_stacks(was, now))
+    kept_listed =
+      checks.keeps_rule("a stack has only its owner's rings and loaners, as listed", are_listed)
+    proved require kept_listed
+
+    // This is the same at a start, in a form that the prover can follow to every row.
+    checks.guard_rule(
+      "a stack has only its owner's rings and loaners, as listed",
+      before.telescopes.size() > 0 or after.lists_every_stack(),
+    )
+
+    are_free =
+      rings.all_changes(before.rings, (key, was, _) => was is none or after.holder_of(key) is none)
+    kept_held = checks.keeps_rule("a ring that's in use isn't changed or removed", are_free)
+    proved require kept_held
+
+    // Everyone could see a telescope that was the ranch's.
+    have_owners = rings.all_changes(
+      before.rings,
+      (key, was, _) => was is not none or key.0 == ranch or names.has(key.0),
+    )
+      and telescopes.all_new_values(
+        before.telescopes,
+        row => row.owner,
+        owner => owner != ranch and names.has(owner),
+      )
+      and names.all_changes(
+        before.names,
+        (id, _, name) => name is not none or not after.has_equipment(id),
+      )
+    kept_people =
+      checks.keeps_rule("all but the loaners belong to someone who is listed", have_owners)
+    proved require kept_people
+
+    have_telescopes = events.all_changes(
+      before.events,
+      (key, _, line) => line is none or line?.owner == telescopes.get(key.0)?.owner,
+    )
+      and telescopes.all_changes(
+        before.telescopes,
+        (id, was, now) => was is none or was?.owner == now?.owner or events.count_under(id) == 0,
+      )
+    kept_lines =
+      checks.keeps_rule("a line of history has a telescope, and the same owner", have_telescopes)
+    proved require kept_lines
+
+    // Those guards are enough to make these true of all the rows, after a start too.
+    proved require if before.has_tidy_drawers() and checks.have_passed() {
+      after.has_tidy_drawers()
+    }
+
+    proved require if before.has_no_foreign_ring() and checks.have_passed() {
+      after.has_no_foreign_ring()
+    }
+
+    proved require if before.has_no_orphans() and checks.have_passed() { after.has_no_orphans() }
+  }
+}
+
+// Each ring, telescope and line of history has someone or something that it belongs to.
+spec fn State.has_no_orphans(self) -> Bool {
+  (every key: RingKey {
+    @rings.row(key) is none or key.0 == ranch or @names.row(key.0) is not none
+  })
+    and (every id: Text {
+      if @telescopes.row(id) is some(stored) {
+        stored.owner != ranch and @names.row(stored.owner) is not none
+      }
+    })
+    and every key: (Text, Int) {
+      if @events.row(key) is some(line) { @telescopes.row(key.0)?.owner == line.owner }
+    }
+}
+
+spec fn State.has_tidy_drawers(self) -> Bool {
+  every key: RingKey {
+    if @rings.row(key) is some(ring) { ring.owner == key.0 and key.1 <= @last_number(key.0) }
+  }
+}
+
+// Each ring on a telescope, or reserved for it, is listed as its owner's or the ranch's.
+spec fn State.has_no_foreign_ring(self) -> Bool {
+  every id: Text {
+    if @telescopes.row(id) is some(stored) { @lists_all(stored) }
+  }
+}
+
+spec fn State.lists_all(self, stored: Private<Telescope>) -> Bool {
+  every piece: Piece {
+    if has_piece(stored, piece) { @ring_at(ring_key(stored.owner, piece.tag)) == piece.ring }
+  }
+}
+
+spec fn has_piece(stored: Private<Telescope>, piece: Piece) -> Bool {
+  (inside(stored).fitting is some(fitting) and fitting.stack.pieces.has(piece))
+    or (inside(stored).pick is some(pick) and pick.stack.pieces.has(piece))
+}
+
+pub proof fn new_state_is_valid() {
+  claim State {}.has_tidy_drawers() and State {}.has_no_foreign_ring() and State {}.has_no_orphans()
 }
 
 // No ring is fitted to or reserved for two telescopes.
@@ -186,10 +291,33 @@ fn respects_owners_choice(
     and (fitting is none or fitting == fitting_in(was) or fitting?.stack == pick_in(was)?.stack)
 }
 
-// Only a new pick needs testing. Its rings can't change after that, and every fitting was a pick.
-fn State.lists_new_pick(self, was: Private<Telescope>?, now: Private<Telescope>?) -> Bool {
-  (some(stored), some(pick)) = (now, pick_in(now)) else return true
-  pick_in(now) == pick_in(was) or pick.stack.pieces.all(piece => @is_listed(stored.owner, piece))
+// A stack that the telescope already had needs no testing, since its rings can't have changed.
+fn State.lists_new_stacks(self, was: Private<Telescope>?, now: Private<Telescope>?) -> Bool {
+  stored = now else return true
+  @lists_if_new(was, stored.owner, pick_in(now)?.stack)
+    and @lists_if_new(was, stored.owner, fitting_in(now)?.stack)
+}
+
+fn State.lists_if_new(self, was: Private<Telescope>?, owner: Str, stack: Stack?) -> Bool {
+  held = stack else return true
+  (was?.owner == owner and (stack == pick_in(was)?.stack or stack == fitting_in(was)?.stack))
+    or held.pieces.all(piece => @is_listed(owner, piece))
+}
+
+fn State.lists_every_stack(self) -> Bool {
+  claim if result { @has_no_foreign_ring() }
+
+  for row in @telescopes.all() {
+    invariant every id: Text {
+      if @telescopes.row(id) is some(stored) {
+        _rest.rows_left().get(id) is not none or @lists_all(stored)
+      }
+    }
+
+    if not @lists_new_stacks(none, row.value()) { return false }
+  }
+
+  true
 }
 
 pub fn State.is_listed(self, customer: Str, piece: Piece) -> Bool {

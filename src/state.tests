@@ -83,9 +83,10 @@ test "a ring's number is never used again" {
   expect broken_by("tom", emptied, db => db.list_ring(1)) == rule
 
   // Each of these would let a later change use a number again.
-  expect broken_by("tom", emptied, db => db.last_numbers.put("ann", 0)) == rule
-  expect broken_by("tom", emptied, db => db.last_numbers.remove("ann")) == rule
-  expect broken_by("tom", db => db.rings.put(("ann", 2), Private("ann", spacer(5)))) == rule
+  covered = "a drawer's last number covers its rings, and never goes down"
+  expect broken_by("tom", emptied, db => db.last_numbers.put("ann", 0)) == covered
+  expect broken_by("tom", emptied, db => db.last_numbers.remove("ann")) == covered
+  expect broken_by("tom", db => db.rings.put(("ann", 2), Private("ann", spacer(5)))) == covered
 }
 
 test "a ring is in its owner's drawer" {
@@ -123,8 +124,14 @@ test "only its owner picks a stack for a telescope" {
 test "a stack has only its owner's rings and loaners, as they're listed" {
   rule = "a stack has only its owner's rings and loaners, as listed"
   (anns_ring, wrong_length) = (own(1, spacer(10)), own(1, spacer(10.1)))
-  expect broken_by("bo", db => db.telescopes.put("redcat", with_pick("bo", anns_ring))) == rule
-  expect broken_by("ann", db => db.telescopes.put("esprit", with_pick("ann", wrong_length))) == rule
+  bos_pick = broken_by("bo", db => {
+    db.telescopes.put("redcat", with_pick("bo", anns_ring))
+    db.events.put(("redcat", 0), Private("bo", line(:picked, "bo", "R1")))
+  })
+
+  anns_line = Event { ..line(:picked, "ann", "R1"), length: 10.1 }
+  expect bos_pick == rule
+  expect broken_by("ann", db => db.record(with_pick("ann", wrong_length), anns_line)) == rule
 }
 
 test "a ring that's in use isn't changed or removed" {
@@ -157,7 +164,21 @@ test "a customer can't withdraw another's pick, or change her own telescope's li
   expect broken_by("ann", db => db.record(moved, line(:withdrawn, "ann"))) == only_technicians
 }
 
+test "all but the loaners belong to someone who is listed" {
+  rule = "all but the loaners belong to someone who is listed"
+  expect broken_by("tom", db => db.names.remove("tom")) is none
+  expect broken_by("tom", db => db.names.remove(each("ann", "bo"))) == rule
+  expect broken_by("tom", db => db.telescopes.put("new", bare(each("nobody", ranch)))) == rule
+}
+
 // ## History
+
+test "a telescope's history goes with it" {
+  var before = sample_state()
+  before.telescopes.put("esprit", bare("ann"))
+  expect broken_by("tom", before, db => db.telescopes.remove("esprit"))
+    == "a line of history has a telescope, and the same owner"
+}
 
 test "a telescope's history is never rewritten" {
   rule = "a telescope's history is never rewritten"
