@@ -173,103 +173,6 @@ pub State is saved_state.Stored {
   }
 }
 
-// Each ring, telescope and line of history has someone or something that it belongs to.
-spec fn State.has_no_orphans(self) -> Bool {
-  (every key: RingKey {
-    @rings.row(key) is none or key.0 == ranch or @names.row(key.0) is not none
-  })
-    and (every id: Text {
-      if @telescopes.row(id) is some(stored) {
-        stored.owner != ranch and @names.row(stored.owner) is not none
-      }
-    })
-    and every key: (Text, Int) {
-      if @events.row(key) is some(line) { @telescopes.row(key.0)?.owner == line.owner }
-    }
-}
-
-spec fn State.has_tidy_drawers(self) -> Bool {
-  every key: RingKey {
-    if @rings.row(key) is some(ring) { ring.owner == key.0 and key.1 <= @last_number(key.0) }
-  }
-}
-
-// Each ring on a telescope, or reserved for it, is listed as its owner's or the ranch's.
-spec fn State.has_no_foreign_ring(self) -> Bool {
-  every id: Text {
-    if @telescopes.row(id) is some(stored) { @lists_all(stored) }
-  }
-}
-
-spec fn State.lists_all(self, stored: Private<Telescope>) -> Bool {
-  every piece: Piece {
-    if has_piece(stored, piece) { @ring_at(ring_key(stored.owner, piece.tag)) == piece.ring }
-  }
-}
-
-spec fn has_piece(stored: Private<Telescope>, piece: Piece) -> Bool {
-  (inside(stored).fitting is some(fitting) and fitting.stack.pieces.has(piece))
-    or (inside(stored).pick is some(pick) and pick.stack.pieces.has(piece))
-}
-
-pub proof fn new_state_is_valid() {
-  claim State {}.has_tidy_drawers() and State {}.has_no_foreign_ring() and State {}.has_no_orphans()
-}
-
-// No ring is fitted to or reserved for two telescopes.
-pub spec fn State.shares_no_ring(self) -> Bool {
-  opaque
-  every key: RingKey {
-    every a: Text {
-      every b: Text {
-        if @holds(a, key) and @holds(b, key) { a == b }
-      }
-    }
-  }
-}
-
-pub proof fn new_state_shares_no_ring() { claim State {}.shares_no_ring() }
-
-pub spec fn State.holds(self, id: Text, key: RingKey) -> Bool {
-  @telescopes.row(id) is some(stored) and has_ring(stored, key)
-}
-
-// A telescope may have a ring from its owner's drawer or the ranch's. Who is asking makes no
-// difference.
-pub spec fn State.may_use(self, id: Text, tag: Tag, ring: Ring) -> Bool {
-  @telescopes.row(id) is some(stored) and @offers(id, ring_key(stored.owner, tag), ring)
-}
-
-pub spec fn State.gives_only_usable(self, id: Text, rings: [Piece]) -> Bool {
-  every piece in rings { @may_use(id, piece.tag, piece.ring) }
-}
-
-// No telescope is the ranch's. If one were, a loaner would have two tags.
-pub spec fn State.gives_all_usable(self, id: Text, rings: [Piece]) -> Bool {
-  @telescopes.row(id)?.owner == ranch or every tag: Tag {
-    every ring: Ring {
-      if @may_use(id, tag, ring) { rings.has(Piece { tag, ring }) }
-    }
-  }
-}
-
-// The ring is listed just like this, and no other telescope has it.
-pub spec fn State.offers(self, id: Text, key: RingKey, ring: Ring) -> Bool {
-  opaque
-  @ring_at(key) == ring and every other: Text { other == id or not @holds(other, key) }
-}
-
-pub spec fn State.ring_at(self, key: RingKey) -> Ring? { inside(try @rings.row(key)) }
-
-spec fn has_ring(stored: Private<Telescope>, key: RingKey) -> Bool {
-  (inside(stored).fitting is some(fitting) and includes(fitting.stack.pieces, stored.owner, key))
-    or (inside(stored).pick is some(pick) and includes(pick.stack.pieces, stored.owner, key))
-}
-
-pub spec fn includes(pieces: [Piece], customer: Str, key: RingKey) -> Bool {
-  any piece in pieces { ring_key(customer, piece.tag) == key }
-}
-
 // In these, a row is none before it's added, and after it's removed.
 
 fn changes_only_own_pick(user_id: Str, was: Private<Telescope>?, now: Private<Telescope>?) -> Bool {
@@ -329,49 +232,7 @@ fn State.last_number(self, owner: Str) -> Int { @last_numbers.get(owner) else 0 
 fn pick_in(row: Private<Telescope>?) -> Pick? { inside(try row).pick }
 fn fitting_in(row: Private<Telescope>?) -> Fitting? { inside(try row).fitting }
 
-// ## History
-
-fn State.next_line(self, id: Str) -> (Text, Int) { (id, @events.count_under(id)) }
-
-fn State.is_signed(self, event: Event, tx: saved_state.Tx) -> Bool {
-  event.at == tx.now and event.person == (@names.get(tx.user_id) else "")
-}
-
-fn may_do(deed: Deed, owner: Str, tx: saved_state.Tx) -> Bool {
-  match deed {
-    :picked | :withdrawn => tx.user_id == owner
-    :declined | :fitted | :taken_off => tx.role >= Role.technician.rank()
-  }
-}
-
-// Whether a line names the right stack, and its deed is all that happened to the telescope.
-fn tells_of(event: Event, was: Telescope, now: Telescope) -> Bool {
-  stack = stack_for(event.deed, was, now) else return false
-  expected = match event.deed {
-    :picked => Telescope { ..was, pick: Pick { stack, note: event.note, at: event.at } }
-    :withdrawn | :declined => Telescope { ..was, pick: none }
-    :fitted => Telescope {
-      ..was,
-      pick: none,
-      fitting: Fitting { stack, technician: event.person, at: event.at },
-    }
-    :taken_off => Telescope { ..was, fitting: none }
-  }
-
-  now == expected and event.tags == stack.tags() and event.length == stack.length()
-}
-
-fn stack_for(deed: Deed, was: Telescope, now: Telescope) -> Stack? {
-  match deed {
-    :picked => now.pick?.stack
-    :withdrawn | :declined | :fitted => was.pick?.stack
-    :taken_off => was.fitting?.stack
-  }
-}
-
-// ## Private rows
-
-// A claim in main.stet keeps anything but the rules from using this.
+// A claim in main.stet keeps anything but the rules and invariants from using this.
 fn inside<T>(stored: Private<T>) -> read T {
   stored.read(private_rows.read_as(stored.owner)) else panic("an owner can read their own row")
 }

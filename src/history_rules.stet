@@ -1,0 +1,40 @@
+// What rules.stet asks of a new line of history.
+part of state
+
+fn State.next_line(self, id: Str) -> (Text, Int) { (id, @events.count_under(id)) }
+
+fn State.is_signed(self, event: Event, tx: saved_state.Tx) -> Bool {
+  event.at == tx.now and event.person == (@names.get(tx.user_id) else "")
+}
+
+fn may_do(deed: Deed, owner: Str, tx: saved_state.Tx) -> Bool {
+  match deed {
+    :picked | :withdrawn => tx.user_id == owner
+    :declined | :fitted | :taken_off => tx.role >= Role.technician.rank()
+  }
+}
+
+// Whether a line names the right stack, and its deed is all that happened to the telescope.
+fn tells_of(event: Event, was: Telescope, now: Telescope) -> Bool {
+  stack = stack_for(event.deed, was, now) else return false
+  expected = match event.deed {
+    :picked => Telescope { ..was, pick: Pick { stack, note: event.note, at: event.at } }
+    :withdrawn | :declined => Telescope { ..was, pick: none }
+    :fitted => Telescope {
+      ..was,
+      pick: none,
+      fitting: Fitting { stack, technician: event.person, at: event.at },
+    }
+    :taken_off => Telescope { ..was, fitting: none }
+  }
+
+  now == expected and event.tags == stack.tags() and event.length == stack.length()
+}
+
+fn stack_for(deed: Deed, was: Telescope, now: Telescope) -> Stack? {
+  match deed {
+    :picked => now.pick?.stack
+    :withdrawn | :declined | :fitted => was.pick?.stack
+    :taken_off => was.fitting?.stack
+  }
+}
