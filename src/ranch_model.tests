@@ -1,0 +1,290 @@
+// Runs generated actions on the server and on a plain model of NOTES.md, and compares them. The
+// proofs would pass a server that refused everything, so this also checks what has to be accepted.
+import calls { Edit, Seen }
+import server/scenarios { kill, start, TestClient }
+import ../share/rings { Millimeters, ranch, Ring, RingLength, Tag }
+import ../share/stacks { Distance, Piece, Stack }
+import ../share/telescope_records { Deed, Nameplate }
+import ./drawers { Whereabouts }
+import ./finder
+import ./fittings
+import ./history
+import ./main { play }
+import ./people { invited }
+import ./picks
+import ./samples { need_of, spacer }
+import ./telescopes
+
+with scenarios
+
+type Drawer = ann | bo | loaners
+
+table Scope | owner: Drawer {
+  esprit    | :ann
+  edge      | :ann
+  redcat    | :bo
+}
+
+type Number = Int where 1 <= it <= 2
+data Choice { is_loaner: Bool, number: Number }
+
+type Action =
+  | pick(Scope, Choice, second: Choice?)
+  | pick_and_fit(Scope, Choice)
+  | withdraw(Scope)
+  | decline(Scope)
+  | fit(Scope)
+  | take_off(Scope)
+  | correct_ring(Drawer, Number)
+  | remove_ring(Drawer, Number)
+  | add_ring(Drawer)
+  | replace_telescope(Scope)
+  | crash
+
+type Actions = List<Action> where it.size <= 30
+
+test "the server agrees with a plain model" (actions: Actions) {
+  set_time_limit(5m)
+  compare(actions)
+}
+
+// Generated actions seldom go this deep.
+test "the server agrees with the model as a loaner passes from hand to hand" {
+  (l1, l2) = (Choice { is_loaner: true, number: 1 }, Choice { is_loaner: true, number: 2 })
+  r1 = Choice { is_loaner: false, number: 1 }
+  compare([
+    :pick_and_fit(:esprit, l1),
+    :pick_and_fit(:esprit, l1),
+    :pick(:redcat, l1, none),
+    :pick(:esprit, r1, l2),
+    :pick(:edge, r1, none),
+    :pick(:redcat, r1, none),
+    :correct_ring(:loaners, 1),
+    :fit(:esprit),
+    :correct_ring(:loaners, 1),
+    :pick(:redcat, l1, r1),
+    :crash,
+    :replace_telescope(:esprit),
+    :take_off(:esprit),
+    :replace_telescope(:esprit),
+    :decline(:redcat),
+    :remove_ring(:loaners, 1),
+    :add_ring(:loaners),
+    :pick(:edge, l1, none),
+    :pick(:edge, l2, r1),
+    :withdraw(:edge),
+  ])
+}
+
+// ## The model
+
+type Place = (Drawer, Int)
+data ModelTelescope { waiting: List<Place> = [], fitted: List<Place> = [], deeds: List<Deed> = [] }
+
+type Model {
+  rings: Map<Place, Ring> = Map(),
+  numbers_given: List<Int> = [0, 0, 0],
+  telescopes: List<ModelTelescope> = List.filled(3, ModelTelescope {}),
+  lengths_given: Int = 0,
+}
+
+// No two rings are twins, so the finder shows each of them.
+fn Model.new_ring(edit self) -> Ring {
+  @lengths_given += 1
+  spacer(RingLength(Millimeters.units(1_000 + @lengths_given)))
+}
+
+fn Model.holder(self, place: Place) -> Scope? {
+  Scope.all.first_where(
+    it => @telescopes[Int(it)].waiting.has(place) or @telescopes[Int(it)].fitted.has(place)
+  )
+}
+
+fn Model.is_usable(self, scope: Scope, place: Place) -> Bool {
+  @rings.has(place)
+    and (place.0 == scope.owner or place.0 is :loaners)
+    and (@holder(place) else scope) == scope
+}
+
+// Returns whether the deed is allowed. Only a pick has `places`.
+fn Model.apply(edit self, scope: Scope, deed: Deed, places: List<Place> = []) -> Bool {
+  var it = copy @telescopes[Int(scope)]
+  is_allowed = match deed {
+    :picked => places != it.fitted and places.all(place => @is_usable(scope, place))
+    :withdrawn | :declined | :fitted => not it.waiting.is_empty()
+    :taken_off => not it.fitted.is_empty()
+  }
+
+  if not is_allowed { return false }
+  if deed is :fitted { it.fitted = it.waiting }
+  if deed is :taken_off { it.fitted = [] } else { it.waiting = places }
+  it.deeds.push(deed)
+  @telescopes[Int(scope)] = it
+  true
+}
+
+fn Model.whereabouts(self, place: Place, viewer: Drawer) -> Whereabouts {
+  scope = @holder(place) else return :in_drawer
+  if scope.owner != viewer { return :in_use }
+  if @telescopes[Int(scope)].fitted.has(place) {
+    :fitted(plate(scope))
+  } else {
+    :reserved(plate(scope))
+  }
+}
+
+fn plate(scope: Scope) -> Nameplate { Nameplate { name: scope.name, pier: "1" } }
+fn tag_of(place: Place) -> Tag { Tag { is_loaner: place.0 is :loaners, number: place.1 } }
+
+// ## The server beside it
+
+type Ranch {
+  tom: TestClient,
+  customers: List<TestClient>,
+  drawer_ids: List<Text>,
+  ids: List<Text> = [],
+  model: Model = Model {},
+}
+
+fn compare(actions: [Action]) {
+  play(() => {
+    ((tom, _), (ann, ann_id), (bo, bo_id)) =
+      (invited("tom", :technician), invited("ann"), invited("bo"))
+    var both = Ranch { tom, customers: [ann, bo], drawer_ids: [ann_id, bo_id, ranch] }
+    both.ids = Scope.all.map(scope => both.list_telescope(scope))
+    for drawer in [Drawer.ann, :ann, :bo, :loaners, :loaners] { both.act(:add_ring(drawer)) }
+    for action in actions {
+      both.act(action)
+      for scope in Scope.all { both.check_telescope(scope) }
+      for viewer in [Drawer.ann, :bo] { both.check_drawers(viewer) }
+    }
+  })
+}
+
+fn Ranch.list_telescope(self, scope: Scope) -> Text {
+  @tom.send(Server.telescopes.add(@drawer_ids[Int(scope.owner)], plate(scope)))
+}
+
+fn expect_answer(reply: scenarios.Reply, is_allowed: Bool, refusal: Int = 400) {
+  expect reply.status() == if is_allowed { 200 } else { refusal }
+}
+
+fn Ranch.act(edit self, action: Action) {
+  match action {
+    :pick(scope, first, second) =>
+      @pick(scope, if second is some(it) and it != first { [first, it] } else { [first] })
+    :pick_and_fit(scope, choice) => {
+      @pick(scope, [choice])
+      @decide(scope, :fitted)
+    }
+    :withdraw(scope) => @decide(scope, :withdrawn)
+    :decline(scope) => @decide(scope, :declined)
+    :fit(scope) => @decide(scope, :fitted)
+    :take_off(scope) => @decide(scope, :taken_off)
+    :correct_ring(drawer, number) => @change_ring((drawer, number), @model.new_ring())
+    :remove_ring(drawer, number) => @change_ring((drawer, number), none)
+    :add_ring(drawer) => {
+      ring = @model.new_ring()
+      @model.numbers_given[Int(drawer)] += 1
+      place = (drawer, @model.numbers_given[Int(drawer)])
+      @model.rings[place] = ring
+      expect @tom.send(Server.drawers.add(@drawer_ids[Int(drawer)], ring)) == tag_of(place)
+    }
+    :replace_telescope(scope) => {
+      is_bare = @model.telescopes[Int(scope)].waiting.is_empty()
+        and @model.telescopes[Int(scope)].fitted.is_empty()
+      expect_answer(
+        @tom.post_call(Server.telescopes.remove(@ids[Int(scope)], Seen.of(plate(scope)))),
+        is_bare,
+      )
+      if is_bare {
+        @ids[Int(scope)] = @list_telescope(scope)
+        @model.telescopes[Int(scope)] = ModelTelescope {}
+      }
+    }
+    :crash => {
+      kill()
+      start([])
+    }
+  }
+}
+
+fn Ranch.pick(edit self, scope: Scope, choices: [Choice]) {
+  places =
+    choices.map(it => (if it.is_loaner { Drawer.loaners } else { scope.owner }, Int(it.number)))
+  pieces =
+    places.map(place => Piece { tag: tag_of(place), ring: @model.rings.get(place) else spacer(10) })
+  stack = Stack { need: need_of(Distance(pieces.sum(it => it.ring.length))), pieces }
+  (owner, id) = (@customers[Int(scope.owner)], @ids[Int(scope)])
+  replaced = Seen.of(owner.send(Server.telescopes.one(id)).pick)
+  expect_answer(
+    owner.post_call(Server.picks.pick(id, replaced, stack, "")),
+    @model.apply(scope, :picked, places),
+  )
+}
+
+fn Ranch.decide(edit self, scope: Scope, deed: Deed) {
+  id = @ids[Int(scope)]
+  shown = @tom.send(Server.telescopes.one(id))
+  reply = match deed {
+    :withdrawn =>
+      @customers[Int(scope.owner)].post_call(Server.picks.withdraw(id, Seen.of(shown.pick)))
+    :declined => @tom.post_call(Server.fittings.decline(id, Seen.of(shown.pick), "No."))
+    :fitted => @tom.post_call(Server.fittings.fit(id, Seen.of(shown.pick)))
+    :taken_off => @tom.post_call(Server.fittings.take_off(id, Seen.of(shown.fitting)))
+    :picked => never
+  }
+
+  expect_answer(reply, @model.apply(scope, deed))
+}
+
+// With no new ring, this removes it.
+fn Ranch.change_ring(edit self, place: Place, new_ring: Ring?) {
+  (owner, number) = (@drawer_ids[Int(place.0)], place.1)
+  ring = copy @model.rings.get(place) else spacer(10)
+  is_allowed = @model.rings.has(place) and @model.holder(place) is none
+  refusal = if @model.rings.has(place) { 400 } else { 404 }
+  if new_ring is some(corrected) {
+    expect_answer(
+      @tom.post_call(Server.drawers.correct(owner, number, Edit.of(ring, corrected))),
+      is_allowed,
+      refusal,
+    )
+    if is_allowed { @model.rings[place] = corrected }
+  } else {
+    expect_answer(
+      @tom.post_call(Server.drawers.remove(owner, number, Seen.of(ring))),
+      is_allowed,
+      refusal,
+    )
+    if is_allowed { @model.rings.retain((it, _) => it != place) }
+  }
+}
+
+fn Ranch.check_telescope(self, scope: Scope) {
+  (owner, id, expected) =
+    (@customers[Int(scope.owner)], @ids[Int(scope)], @model.telescopes[Int(scope)])
+  shown = owner.send(Server.telescopes.one(id))
+  expect (shown.pick?.stack.pieces.map(it => it.tag) else []) == expected.waiting.map(tag_of)
+  expect (shown.fitting?.stack.pieces.map(it => it.tag) else []) == expected.fitted.map(tag_of)
+  expect owner.send(Server.history.recent(id)).map(it => it.deed) == expected.deeds.reversed()
+
+  // Each ring meets this need by itself. They're closest in the order of their lengths.
+  usable = @model.rings
+    .filter((place, _) => @model.is_usable(scope, place))
+    .map((place, ring) => (Millimeters(ring.length), tag_of(place).label()))
+    .sorted()
+  found = @tom.send(Server.finder.propose(id, need_of(10), :closest)).stacks
+  expect found.map(it => (it.length(), it.tags())) == usable[..min(usable.size, 8)]
+}
+
+fn Ranch.check_drawers(self, viewer: Drawer) {
+  client = @customers[Int(viewer)]
+  shown = client.send(Server.drawers.mine()) + client.send(Server.drawers.loaners())
+  places = @model.rings.keys()
+    .filter(place => place.0 == viewer or place.0 is :loaners)
+    .sorted_by(it => (Int(it.0), it.1))
+  expect shown.map(it => (it.tag, some(copy it.ring), copy it.whereabouts)) == places.map(
+    place => (tag_of(place), copy @model.rings.get(place), @model.whereabouts(place, viewer))
+  )
+}
