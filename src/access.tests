@@ -14,6 +14,8 @@ import ./drawers
 import ./telescopes
 import ./picks
 import ./fittings
+import ./finder
+import ./history
 
 // This fails if a user can see or change what's another's, or use what's only for staff. It finds
 // each export by itself.
@@ -54,6 +56,30 @@ test "a customer can't tell who has a loaner, or whether it's fitted yet" with s
       () => tom.post_call(Server.fittings.fit(cy.telescope, Seen.of(cy.pick_for(10)))),
     )
     try_stacks(bo.client, [ann.telescope, bo.telescope, cy.telescope])
+  })
+}
+
+test "another customer's telescope gets the same refusal as one that doesn't exist" with scenarios {
+  play(() => {
+    (tom, ann, bo) = open_ranch()
+    (fitting, pick) = (ann.fitted_for(10, tom), ann.pick_for(11))
+    [for_anns, for_none] = [copy ann.telescope, "0".repeat(ann.telescope.size)].map(id => {
+      replies = [
+        bo.client.post_call(Server.telescopes.one(id)),
+        bo.client.post_call(Server.history.recent(id)),
+        bo.client.post_call(Server.finder.propose(id, need_of(21), :closest)),
+        bo.client.post_call(Server.picks.pick(id, Seen.of(pick), bo.stacks_for(30)[0], "")),
+        bo.client.post_call(Server.picks.withdraw(id, Seen.of(pick))),
+        bo.client.post_call(Server.fittings.fit(id, Seen.of(pick))),
+        bo.client.post_call(Server.fittings.decline(id, Seen.of(pick), "No.")),
+        bo.client.post_call(Server.fittings.take_off(id, Seen.of(fitting))),
+      ]
+
+      replies.map(reply => (reply.status(), reply.text_at("message")))
+    }) else never
+
+    expect for_anns == for_none
+    expect for_anns.map(it => it.0) == [404, 404, 404, 404, 404, 403, 403, 403]
   })
 }
 
