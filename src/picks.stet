@@ -63,6 +63,10 @@ fn reserve(edit db: State, user: User, id: Text, picked: Pick) {
 
 // allow(mass-assignment): the pick that was seen is only compared.
 export mutation withdraw(user: User, edit db: State, edit tx: Tx, id: Text, seen: Seen<Pick?>) {
+  claim if succeeds {
+    seen.value is some(shown) and (old db).telescope_at(id)?.pick == shown
+  }
+
   telescope = access.own_telescope(db, user, id)
   history.record(edit db, tx, id, :withdrawn, still_waiting(telescope, seen).stack)
   db.telescopes.put(id, Private(user.id, Telescope { ..telescope, pick: none }))

@@ -1,5 +1,5 @@
 // What happens when people act at once, or the network or the server fails.
-import calls { Seen }
+import calls { Edit, Seen }
 import tasks
 import test_tabs { BrowserTab, css }
 import server/scenarios { becomes_true, kill, start, wait }
@@ -46,6 +46,27 @@ test "a stack is either fitted or withdrawn, and its loaner is free only if it w
       (is_fitted, is_withdrawn) = (replies[0].status() == 200, replies[1].status() == 200)
       expect is_fitted != is_withdrawn and is_fitted == (ann.listing().fitting is not none)
       expect bo.stacks_for(10).is_empty() == is_fitted
+    })
+  })
+}
+
+test "a loaner is either picked or changed, and a telescope is either picked for or removed" {
+  set_time_limit(2m)
+  play(() => {
+    (tom, ann, _) = open_ranch()
+    pick = picking(ann.telescope, ann.stacks_for(10)[0])
+    rival = each(
+      tom.new_call(Server.drawers.correct("ranch", 1, Edit.of(spacer(10), spacer(12)))),
+      tom.new_call(Server.drawers.remove("ranch", 1, Seen.of(spacer(10)))),
+      tom.new_call(Server.telescopes.remove(ann.telescope, Seen.of(esprit))),
+    )
+
+    simulate(only: [], () => {
+      replies =
+        tasks.map_index(2, i => if i == 0 { ann.client.post_call(pick) } else { rival.send() })
+      expect replies.count(reply => reply.status() == 200) == 1
+      expect replies.all(reply => reply.status() < 500)
+      expect tom.send(Server.telescopes.work_queue()).is_empty() == (replies[1].status() == 200)
     })
   })
 }
