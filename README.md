@@ -13,25 +13,50 @@ Technicians list each customer's telescopes and rings, and the ranch's loaners. 
 These need Node 22.15 or later. Sign in as the admin, invite technicians and customers under People, and list their equipment under Customers. Customers can also join by themselves. `stet run` prints the mail that it would send. Any admin can demote or disable another.
 
 ## What's proved
-- Every stack that the search returns has one to four rings, matches threads at each joint and at both ends, uses no ring twice, and is within the tolerance. It's made only of the rings that the search was given. Choosing which rings to give it is only tested.
+Stacks:
+- Every stack that's proposed has one to four rings, matches threads at each joint and at both ends, uses no ring twice, and is within the tolerance.
+- It has only rings from the drawer of the telescope's owner and loaners, just as they're listed, and none that another telescope has. That holds when a technician searches too. The search is given all such rings, and no others.
 - The check on a stack that a browser sends accepts exactly the stacks that fit in that way. It runs on every such call.
-- No change leaves a ring fitted to or reserved for two telescopes.
-- A stack that's picked has only the customer's own rings and loaners, just as they're listed. A ring that's in use isn't changed or removed.
-- Only a telescope's owner picks its stack, and nothing is fitted but the stack that she picked. Only technicians and admins change rings, list or edit telescopes, and fit or take off stacks.
-- A telescope's history isn't edited or shortened while the telescope is listed.
-- Apart from the store's own rules and indexes, one function can open a saved ring, telescope or line of history, and it refuses a customer anything that's saved as another customer's.
+- A stack is fitted, declined, withdrawn or taken off only if it's the one that the call says was on the screen.
 
-The proofs about changes trust Stet's store, and don't cover rows that another release saved.
+Every change to the saved data, by any route:
+- No change leaves a ring fitted to or reserved for two telescopes.
+- Only a telescope's owner picks or withdraws its stack, and nothing is fitted but the stack that she picked. Only technicians and admins change rings, list, edit or remove telescopes, and fit, decline or take off stacks.
+- A ring that's in use isn't changed or removed. A telescope that has a stack isn't removed, and no telescope changes its owner.
+- A new ring never gets a number that its drawer has had.
+- Each change to a telescope's stacks adds one line to its history, with the right deed, name, time and stack, and no other line is added. No line is edited or removed while the telescope is listed. How a line spells a stack's tags is only tested.
+
+All the saved rows, whichever release saved them:
+- Each ring that's on a telescope, or reserved for it, is its owner's or a loaner, just as it's listed.
+- Each ring is in its owner's drawer, under a number that the drawer won't give out again.
+- Each telescope, and each ring but a loaner, belongs to someone who is listed. Each line of history has its telescope, and the same owner.
+
+No change breaks those three. A new release tests them on every row before it starts, and it's proved that those tests miss no bad row.
+
+Privacy:
+- Apart from the store's own rules, invariants and indexes, one function can open a saved ring, telescope or line of history, and it refuses a customer anything that's saved as another customer's.
+
+The proofs trust Stet's store and its sign-in. Those about changes say nothing of what another release did, so an older line of history may be untrue. No proof says that a call succeeds.
+
+## What's checked as it runs
+- The rules about changes and rows are also checked on every change, and one that breaks a rule saves nothing.
+- A unique index refuses to give a ring to two telescopes, in a change or at a start.
+- That only staff set someone else's name is checked on every change, and isn't proved.
 
 ## What's only tested
-- That the search finds the best stacks and misses none. It's compared with trying every arrangement of small sets of rings. With 500 loaners in two thread sizes, its hardest searches take a second or two.
-- That no count or refusal tells a customer what rings another has, or who has a loaner.
-- That allowed actions succeed, and what happens with stale screens, races, lost replies, crashes and restarts.
+- That the search finds the best stacks and misses none, and how far off its nearest miss is. It's compared with trying every arrangement of small sets of rings. With 500 loaners in two thread sizes, its hardest searches take a second or two.
+- That allowed actions succeed, that a pick saves the stack that was sent, and what each list then shows. Generated actions are compared with a plain model of the ranch.
+- That no count or refusal tells a customer what rings another has, who has a loaner, or whether a telescope exists. How long a reply takes isn't compared.
+- That each route refuses visitors, other customers and lower roles where it should.
+- That the page stops someone whose stack has changed while its screen was open. If the screen is opened afresh, all that protects a technician is its question, which names the tags.
+- What happens with races, lost replies, crashes and restarts. Each race is tried in about ten orders.
 - Accounts, and all that the page shows, including its lengths and drawings.
+
+That a start really refuses another release's bad rows was tried by hand, with two builds. No test repeats that.
 
 ## Where things are
 - share/ has the types that both sides use. Start at stacks.stet.
-- src/ is the server. state.stet has the saved data, rules.stet the rules about it, access.stet who may see what, and search.stet the search.
+- src/ is the server. state.stet has the saved data, rules.stet the rules about it, promises.stet what's proved of its rows, access.stet who may see what, and search.stet the search.
 - site/src/ is the page, which starts in app.stet.
 
 The page uses Stet's look, data table, dialogs, tabs, toasts and icons. It doesn't use the combobox, since the 21 thread sizes fit in a plain select, which is easier on a phone.
