@@ -17,7 +17,7 @@ Stacks:
 - Every stack that's proposed has one to four rings, matches threads at each joint and at both ends, uses no ring twice, and is within the tolerance.
 - It has only rings from the drawer of the telescope's owner and loaners, just as they're listed, and none that another telescope has. That holds when a technician searches too. The search is given all such rings, and no others.
 - The check on a stack that a browser sends accepts exactly the stacks that fit in that way. It runs on every such call.
-- A stack is fitted, declined, withdrawn or taken off only if it's the one that the call says was on the screen.
+- The check that comes before fitting, declining, withdrawing or taking off passes exactly when the stack is the one that the call says was on the screen. That each of them makes the check is only tested.
 
 Every change to the saved data, by any route:
 - No change leaves a ring fitted to or reserved for two telescopes.

@@ -12,11 +12,6 @@ import ./state { State, Telescope }
 // The stack that was on the telescope comes off, which frees any of its rings that aren't reused.
 // allow(mass-assignment): the pick that was seen is only compared.
 export mutation fit(staff: Staff, edit db: State, edit tx: Tx, id: Text, seen: Seen<Pick?>) {
-  // What's recorded as fitted is the stack that was on his screen.
-  claim if succeeds {
-    seen.value is some(shown) and db.telescope_at(id)?.fitting?.stack == shown.stack
-  }
-
   (owner, telescope) = access.telescope(db, User.of_staff(staff), id)
   pick = picks.still_waiting(telescope, seen)
   fitting = Fitting { stack: pick.stack, technician: account.name_of(db, tx.user_id), at: tx.now }
@@ -33,10 +28,6 @@ export mutation decline(
   seen: Seen<Pick?>,
   reason: Reason,
 ) {
-  claim if succeeds {
-    seen.value is some(shown) and (old db).telescope_at(id)?.pick == shown
-  }
-
   (owner, telescope) = access.telescope(db, User.of_staff(staff), id)
   pick = picks.still_waiting(telescope, seen)
   db.telescopes.put(id, Private(owner, Telescope { ..telescope, pick: none }))
@@ -51,13 +42,18 @@ export mutation take_off(
   id: Text,
   seen: Seen<Fitting?>,
 ) {
-  claim if succeeds {
-    seen.value is some(shown) and (old db).telescope_at(id)?.fitting == shown
-  }
-
   (owner, telescope) = access.telescope(db, User.of_staff(staff), id)
-  fitting = telescope.fitting else fail calls.invalid("That stack has already been taken off.")
-  seen.check_unchanged(fitting, message: "A different stack has been fitted since.")
+  fitting = still_fitted(telescope, seen)
   db.telescopes.put(id, Private(owner, Telescope { ..telescope, fitting: none }))
   history.record(edit db, tx, id, :taken_off, fitting.stack)
+}
+
+// Returns the telescope's fitting, if it's still the one that was on the screen.
+fn still_fitted(telescope: Telescope, seen: Seen<Fitting?>) -> Fitting {
+  claim succeeds == (telescope.fitting is not none and telescope.fitting == seen.value)
+  claim if succeeds { telescope.fitting == result }
+
+  fitting = telescope.fitting else fail calls.invalid("That stack has already been taken off.")
+  seen.check_unchanged(fitting, message: "A different stack has been fitted since.")
+  fitting
 }

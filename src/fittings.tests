@@ -93,12 +93,15 @@ test "a ring that's fitted is proposed before its twin, and the same stack isn't
   })
 }
 
-test "a screen that's behind can't fit or take off the wrong stack" {
+test "a screen that's behind can't fit, decline or take off the wrong stack" {
   play(() => {
     (tom, ann, _) = open_ranch()
-    fit_first = Server.fittings.fit(ann.telescope, Seen.of(ann.pick_for(10)))
+    first = Seen.of(some(ann.pick_for(10)))
+    fit_first = Server.fittings.fit(ann.telescope, first)
     _ = ann.pick_for(11)
     expect tom.send(fit_first) fails e and e.message.contains("A different stack has been picked")
+    expect tom.send(Server.fittings.decline(ann.telescope, first, "No.")) fails e
+      and e.message.contains("A different stack has been picked")
 
     take_off = Server.fittings.take_off(ann.telescope, Seen.of(ann.fitted_for(21, tom)))
     expect tom.send(fit_first) fails e and e.message.contains("no longer waiting")

@@ -63,10 +63,6 @@ fn reserve(edit db: State, user: User, id: Text, picked: Pick) {
 
 // allow(mass-assignment): the pick that was seen is only compared.
 export mutation withdraw(user: User, edit db: State, edit tx: Tx, id: Text, seen: Seen<Pick?>) {
-  claim if succeeds {
-    seen.value is some(shown) and (old db).telescope_at(id)?.pick == shown
-  }
-
   telescope = access.own_telescope(db, user, id)
   history.record(edit db, tx, id, :withdrawn, still_waiting(telescope, seen).stack)
   db.telescopes.put(id, Private(user.id, Telescope { ..telescope, pick: none }))
@@ -74,6 +70,9 @@ export mutation withdraw(user: User, edit db: State, edit tx: Tx, id: Text, seen
 
 // Returns the telescope's pick, if it's still the one that was on the screen.
 pub fn still_waiting(telescope: Telescope, seen: Seen<Pick?>) -> Pick {
+  claim succeeds == (telescope.pick is not none and telescope.pick == seen.value)
+  claim if succeeds { telescope.pick == result }
+
   waiting = telescope.pick else fail calls.invalid(
     "That stack is no longer waiting. It has been fitted, declined or withdrawn."
   )

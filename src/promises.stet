@@ -102,7 +102,4 @@ pub spec fn State.offers(self, id: Text, key: RingKey, ring: Ring) -> Bool {
   @ring_at(key) == ring and every other: Text { other == id or not @holds(other, key) }
 }
 
-// ## Rows, as a claim reads them
-
 pub spec fn State.ring_at(self, key: RingKey) -> Ring? { inside(try @rings.row(key)) }
-pub spec fn State.telescope_at(self, id: Text) -> Telescope? { inside(try @telescopes.row(id)) }
