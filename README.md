@@ -49,7 +49,7 @@ The proofs trust Stet's store and its sign-in. Those about changes say nothing o
 - That no count or refusal tells a customer what rings another has, who has a loaner, or whether a telescope exists. How long a reply takes isn't compared.
 - That each route refuses visitors, other customers and lower roles where it should.
 - That the page stops someone whose stack has changed while its screen was open. If the screen is opened afresh, all that protects a technician is its question, which names the tags.
-- What happens with races, lost replies, crashes and restarts. Each race is tried in about ten orders.
+- What happens with races, lost replies, crashes and restarts. Two of the races are tried in only about ten orders.
 - Accounts, and all that the page shows, including its lengths and drawings.
 
 That a start really refuses another release's bad rows was tried by hand, with two builds. No test repeats that.
