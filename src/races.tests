@@ -129,6 +129,38 @@ test "a technician is stopped if the pick changes while he's being asked about i
   })
 }
 
+test "a technician is stopped at the second job of his round too" with test_tabs {
+  play(() => {
+    (tom, ann, bo) = open_ranch()
+    (_, _) = (ann.pick_for(10), bo.pick_for(30))
+    bench = tom.open_tab("/")
+    _ = ann.pick_for(21)
+    wait(15m)
+    for pier in ["A-4", "B-12"] {
+      bench.click("Record fitting on {pier}")
+      bench.click("It's fitted")
+    }
+
+    expect bo.listing().fitting?.stack.tags() == "R1"
+    expect ann.listing().fitting is none and bench.has_text(css("body"), "has changed since")
+  })
+}
+
+test "a technician is stopped if the pick changed while he was looking in her drawer"
+    with test_tabs {
+  play(() => {
+    (tom, ann, _) = open_ranch()
+    _ = ann.pick_for(10)
+    bench = tom.open_tab("/")
+    bench.click("ann's drawer")
+    _ = ann.pick_for(21)
+    bench.click("To fit")
+    bench.click("Record fitting on B-12")
+    bench.click("It's fitted")
+    expect ann.listing().fitting is none and bench.has_text(css("body"), "has changed since")
+  })
+}
+
 test "a technician isn't stopped by another telescope's pick, or by one after he has fitted the last"
     with test_tabs {
   play(() => {
