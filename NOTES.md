@@ -43,7 +43,7 @@ Records:
 - If nothing fits, the finder says how far off the closest stack is, if that's within 10 mm.
 - A telescope has at most one stack fitted and one waiting. A new pick replaces the one that's waiting, and may reuse the rings that are on that telescope. The stack that's already fitted can't be picked.
 - Fitting a stack takes the old one off, and frees the rings that aren't reused.
-- If a stack changes while its screen is open, even by going away before another comes, the next try to fit, decline, withdraw or take it off is refused once, and says why.
+- If someone else changes a stack after a tab has shown it, even by taking it away before another comes, that tab's next try to fit, decline, withdraw or take it off is refused once, and says why. That holds however long it takes, and across other screens, reloads and outages, until the tab is closed or signed out.
 - A technician may search for a customer's telescope, and may decline her pick with a reason. Nobody is mailed about picks or fittings.
 - A telescope's screen shows its last 50 events.
 - Disabling a customer leaves her stacks as they are, until a technician declines them or takes them off.

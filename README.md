@@ -48,7 +48,7 @@ The proofs trust Stet's store and its sign-in. Those about changes say nothing o
 - That allowed actions succeed, that a pick saves the stack that was sent, and what each list then shows. Generated actions are compared with a plain model of the ranch.
 - That no count or refusal tells a customer what rings another has, who has a loaner, or whether a telescope exists. How long a reply takes isn't compared.
 - That each route refuses visitors, other customers and lower roles where it should.
-- That the page stops someone whose stack has changed while its screen was open. If the screen is opened afresh, all that protects a technician is its question, which names the tags.
+- That the page stops someone whose stack has changed since that tab showed it. In another tab or on another device, all that protects a technician is its question, which names the tags.
 - What happens with races, lost replies, crashes and restarts. Two of the races are tried in only about ten orders.
 - Accounts, and all that the page shows, including its lengths and drawings.
 

@@ -123,9 +123,14 @@ test "a technician is stopped if the pick changes while he's being asked about i
 
     // The question goes away with a pick that's withdrawn.
     if not is_withdrawn_first { bench.click("It's fitted") }
-    why = if is_withdrawn_first { "changed before you could answer" } else { "has changed since" }
+    why = if is_withdrawn_first { "changed before you could answer" } else { "A different stack" }
     expect ann.listing().fitting is none and bench.has_text(css("body"), why)
     expect not bench.is_visible("It's fitted")
+
+    // He's refused just once, and a question that went away wasn't a try.
+    bench.click("Record fitting on B-12")
+    bench.click("It's fitted")
+    expect (ann.listing().fitting is none) == is_withdrawn_first
   })
 }
 

@@ -53,6 +53,36 @@ test "a technician's deed is refused once if its stack has changed since he was 
   })
 }
 
+test "he's stopped, and can then go on, even if the browser's storage is full" with test_tabs {
+  play(() => {
+    (tom, ann, _) = open_ranch()
+    bench = tom.open_tab("/")
+    bench.set_storage_full(true)
+    for distance in [Distance(10), Distance(21)] {
+      _ = ann.pick_for(distance)
+      wait(20s)
+    }
+
+    record(bench, :fit)
+    expect ann.listing().fitting is none and bench.has_text(css("body"), "you were shown L1.")
+    record(bench, :fit)
+    expect ann.listing().fitting?.stack.tags() == "R2"
+  })
+}
+
+test "a customer isn't stopped by her own change of mind" with test_tabs {
+  play(() => {
+    (_, ann, _) = open_ranch()
+    _ = ann.pick_for(10)
+    tab = ann.open_finder("21")
+    tab.click("Pick R2")
+    tab.click("Reserve and send")
+    tab.click("Withdraw")
+    tab.click("Withdraw it")
+    expect ann.listing().pick is none
+  })
+}
+
 fn carry_out(errand: Meanwhile, bench: BrowserTab, tom: TestClient, ann: Owner, bo: Owner) {
   match errand {
     :she_picks(withdraws_first) => {

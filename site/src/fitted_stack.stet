@@ -4,9 +4,10 @@ import widgets/dialog
 import widgets/relative_time { RelativeTime }
 import ../../share/telescope_records { Fitting }
 import ../../src/fittings
+import ./shown_stacks { Shown }
 import ./stack_details { StackDetails, StackSummary }
 
-pub view FittedStack(telescope_id: Text, fitting: Fitting, seen: Seen<Fitting?>, is_staff: Bool) {
+pub view FittedStack(telescope_id: Text, fitting: Fitting, is_staff: Bool) {
   fn take_off() {
     detail = "Put {fitting.stack.tags()} back in the drawers."
     if await dialog.confirm(
@@ -14,7 +15,9 @@ pub view FittedStack(telescope_id: Text, fitting: Fitting, seen: Seen<Fitting?>,
       detail: detail,
       accept: "It's off",
     ) {
-      await Server.fittings.take_off(telescope_id, seen)
+      await shown_stacks.decide(telescope_id, :fitted, Shown(fitting.stack, fitting.at), () => {
+        await Server.fittings.take_off(telescope_id, Seen.of(some(copy fitting)))
+      })
     }
   }
 

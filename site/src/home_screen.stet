@@ -1,8 +1,8 @@
 // The first screen. A customer sees her telescopes, and a technician sees the work that's waiting.
-import calls
 import ../../src/account
 import ../../src/telescopes { ListedTelescope }
 import ./layout { Heading, Shell }
+import ./shown_stacks { RememberStacks }
 import ./telescope_cards { TelescopeCards }
 import ./waiting_pick { WaitingPick }
 
@@ -33,19 +33,6 @@ view Workbench() {
 }
 
 view WorkQueue(queue: List<ListedTelescope>) {
-  live waiting = queue.map(telescope => copy telescope.id)
-
-  // The telescopes that he has been shown and hasn't dealt with. Each keeps its Job after it has
-  // left the queue, since he may be at its pier with a stack that's been withdrawn.
-  var unsettled = List<Text>()
-  live gone = @unsettled.filter(id => not @waiting.has(id))
-
-  task remember {
-    restart on @waiting
-
-    @unsettled = @waiting + @gone
-  }
-
   <Heading
     title="To fit"
     detail="{queue.size.with_noun("stack is", "stacks are")} waiting, oldest first."
@@ -53,32 +40,19 @@ view WorkQueue(queue: List<ListedTelescope>) {
   if queue.is_empty() {
     <p class="empty">"Nothing to fit. A stack appears here as soon as a customer picks it."</p>
   }
-  for id in @waiting + @gone {
-    <Job
-      listed={copy queue.first_where(it => it.id == id)}
-      on.settle={@unsettled.retain(it => it != id)}
-    />
-  }
+  for telescope in queue { <Job telescope={telescope}/> }
 }
 
-// This draws nothing while the telescope isn't in the queue.
-view Job(listed: ListedTelescope?, on.settle) {
-  live decision = calls.deciding_on(copy listed?.pick)
+view Job(telescope: ListedTelescope) {
+  pick = telescope.pick else return
 
-  (some(telescope), some(pick)) = (listed, copy listed?.pick) else return
-
+  <RememberStacks telescope={telescope}/>
   <article class="card stack">
     <div class="row job-title">
       <span class="pier">{telescope.nameplate.pier}</span>
       <h2><a href="/telescopes/{telescope.id}">{telescope.nameplate.name}</a></h2>
       <a class="end" href="/customers/{telescope.owner_id}">"{telescope.owner_name}'s drawer"</a>
     </div>
-    <WaitingPick
-      telescope={telescope}
-      pick={pick}
-      seen={@decision.seen}
-      is_staff={true}
-      on.settle={on.settle()}
-    />
+    <WaitingPick telescope={telescope} pick={pick} is_staff={true}/>
   </article>
 }

@@ -5,6 +5,7 @@ import widgets/dialog
 import ../../share/stacks { Stack }
 import ../../src/picks
 import ../../src/telescopes { ListedTelescope }
+import ./shown_stacks
 import ./stack_details { StackSummary }
 import ./stack_drawing { StackDrawing }
 
@@ -16,6 +17,7 @@ pub view PickDialog(telescope: ListedTelescope, stack: Stack, on.close) {
     <form
       on.submit={
         await Server.picks.pick(telescope.id, @decision.seen, stack, form)
+        shown_stacks.forget(telescope.id, :waiting)
         router.push("/telescopes/{telescope.id}")
       }
     >

@@ -1,5 +1,6 @@
 // A customer's telescopes at a glance.
 import ../../src/telescopes { ListedTelescope }
+import ./shown_stacks { RememberStacks }
 import ./stack_drawing { EmptyDrawing, StackDrawing }
 
 pub view TelescopeCards(listed: List<ListedTelescope>, empty: Str) {
@@ -10,6 +11,7 @@ pub view TelescopeCards(listed: List<ListedTelescope>, empty: Str) {
 }
 
 view TelescopeCard(telescope: ListedTelescope) {
+  <RememberStacks telescope={telescope}/>
   <li class="card stack">
     <div class="row">
       <h3><a class="card-link" href="/telescopes/{telescope.id}">{telescope.nameplate.name}</a></h3>

@@ -1,5 +1,4 @@
 // One telescope, as its owner or a technician sees it.
-import calls
 import ../../src/account
 import ../../src/history
 import ../../src/telescopes
@@ -7,6 +6,7 @@ import ./finder_screen { finder_address }
 import ./fitted_stack { FittedStack }
 import ./history_list { HistoryList }
 import ./layout { Heading, Shell }
+import ./shown_stacks { RememberStacks }
 import ./telescope_forms { TelescopeEditor }
 import ./waiting_pick { WaitingPick }
 
@@ -15,10 +15,9 @@ view TelescopeScreen(id: Text) at "/telescopes/{id}" in Shell {
   live events = await Server.history.recent(id)
   live is_staff = await Server.account.is_staff()
   live nameplate = @telescope.nameplate
-  live pick_decision = calls.deciding_on(@telescope.pick)
-  live fitting_decision = calls.deciding_on(@telescope.fitting)
   var is_editing = false
 
+  <RememberStacks telescope={@telescope}/>
   <Heading title={@nameplate.name} detail="Pier {@nameplate.pier} · {@telescope.owner_name}">
     if @is_staff {
       <a class="button ghost" href="/customers/{@telescope.owner_id}">"Owner's drawer"</a>
@@ -33,12 +32,7 @@ view TelescopeScreen(id: Text) at "/telescopes/{id}" in Shell {
     <section>
       <h2>"Waiting to be fitted"</h2>
       <div class="card stack">
-        <WaitingPick
-          telescope={@telescope}
-          pick={pick}
-          seen={@pick_decision.seen}
-          is_staff={@is_staff}
-        />
+        <WaitingPick telescope={@telescope} pick={pick} is_staff={@is_staff}/>
       </div>
     </section>
   }
@@ -46,12 +40,7 @@ view TelescopeScreen(id: Text) at "/telescopes/{id}" in Shell {
     <h2>"On the telescope"</h2>
     if @telescope.fitting is some(fitting) {
       <div class="card stack">
-        <FittedStack
-          telescope_id={id}
-          fitting={fitting}
-          seen={@fitting_decision.seen}
-          is_staff={@is_staff}
-        />
+        <FittedStack telescope_id={id} fitting={fitting} is_staff={@is_staff}/>
       </div>
     } else {
       <p class="empty">"No stack is fitted."</p>

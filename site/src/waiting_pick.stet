@@ -1,31 +1,33 @@
 // A stack that's waiting for a technician, with what can be done about it.
-import calls { Seen }
+import calls { CallError, Seen }
 import widgets/dialog
 import widgets/relative_time { RelativeTime }
 import widgets/toasts
-import ../../share/telescope_records { Pick }
+import ../../share/telescope_records { Pick, Reason }
 import ../../src/fittings
 import ../../src/picks
 import ../../src/telescopes { ListedTelescope }
+import ./shown_stacks { Shown }
 import ./stack_details { StackDetails, StackSummary }
 
-// This view goes when its pick is withdrawn, and would take the next one for the first that it had
-// shown. So `seen` comes from a view that stays.
-pub view WaitingPick(
-  telescope: ListedTelescope,
-  pick: Pick,
-  seen: Seen<Pick?>,
-  is_staff: Bool,
-  on.settle,
-) {
+pub view WaitingPick(telescope: ListedTelescope, pick: Pick, is_staff: Bool) {
   live need = pick.stack.need
   var is_declining = false
+
+  fn decide(save: fn(Seen<Pick?>) fails CallError) {
+    (shown, seen) = (Shown(pick.stack, pick.at), Seen.of(some(copy pick)))
+    await shown_stacks.decide(telescope.id, :waiting, shown, () => await save(seen))
+  }
 
   fn withdraw() {
     detail = "Its rings will no longer be reserved."
     if await dialog.confirm("Withdraw this stack?", detail: detail, accept: "Withdraw it") {
-      await Server.picks.withdraw(telescope.id, seen)
+      await decide(seen => await Server.picks.withdraw(telescope.id, seen))
     }
+  }
+
+  fn decline(reason: Reason) {
+    await decide(seen => await Server.fittings.decline(telescope.id, seen, reason))
   }
 
   // The queue may have changed while the technician was at the pier, so the question names the
@@ -37,9 +39,9 @@ pub view WaitingPick(
       return
     }
 
-    await Server.fittings.fit(telescope.id, seen)
+    await decide(seen => await Server.fittings.fit(telescope.id, seen))
+    shown_stacks.forget(telescope.id, :fitted)
     toasts.show("{tags} is now on {name}.", kind: :success)
-    await on.settle()
   }
 
   <StackSummary stack={pick.stack}/>
@@ -74,12 +76,7 @@ pub view WaitingPick(
   if @is_declining {
     <dialog.Dialog aria-label="Decline this stack" on.close={@is_declining = false}>
       <h2>"Decline {pick.stack.tags()}?"</h2>
-      <form
-        on.submit={
-          await Server.fittings.decline(telescope.id, seen, form)
-          await on.settle()
-        }
-      >
+      <form on.submit={await decline(form)}>
         <p class="muted">
           "{telescope.owner_name} will see your reason, and can pick another stack."
         </p>
