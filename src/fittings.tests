@@ -1,5 +1,6 @@
 import test_tabs { css }
 import server/scenarios { becomes_true, wait }
+import ../share/stacks { Stack }
 import ./drawers
 import ./main { play }
 import ./sample_ranch { open_ranch, picking, summaries }
@@ -90,6 +91,34 @@ test "a ring that's fitted is proposed before its twin, and the same stack isn't
     expect tab.texts(css(".piece .tag")) == ["L3"] and tab.is_visible("Fitted now")
     expect ann.client.send(picking(ann.telescope, fitting.stack)) fails e
       and e.message == "That stack is already fitted."
+  })
+}
+
+test "the rings that are fitted can't be picked again in another order" with test_tabs {
+  play(() => {
+    (tom, ann, _) = open_ranch()
+    _ = ann.fitted_for(10, tom)
+    _ = tom.send(Server.drawers.add(ann.id, spacer(10)))
+    fitted = ann.fitted_for(20, tom).stack
+    tab = ann.client.open_tab("/telescopes/{ann.telescope}")
+    tab.click("Find a stack")
+    expect summaries(tab).size == 1 and tab.is_visible("Fitted now")
+
+    shuffled = Stack { ..fitted, pieces: fitted.pieces.reversed() }
+    expect ann.client.send(picking(ann.telescope, shuffled)) fails e
+      and e.message == "That stack is already fitted."
+  })
+}
+
+test "a ring that's fitted is proposed before a twin that's only reserved" {
+  play(() => {
+    (tom, ann, bo) = open_ranch()
+    _ = tom.send(Server.drawers.add("ranch", spacer(10)))
+    _ = bo.pick_for(10)
+    expect ann.fitted_for(10, tom).stack.tags() == "L3"
+    _ = bo.pick_for(30)  // This frees L1.
+    expect ann.pick_for(20).stack.tags() == "L3 + L1"
+    expect ann.stacks_for(10).map(it => it.tags()) == ["L3"]
   })
 }
 
