@@ -63,6 +63,7 @@ test "the server agrees with the model as a loaner passes from hand to hand" {
     :fit(:esprit),
     :correct_ring(:loaners, 1),
     :pick(:redcat, l1, r1),
+    :pick(:esprit, l2, r1),
     :crash,
     :replace_telescope(:esprit),
     :take_off(:esprit),
@@ -110,7 +111,8 @@ fn Model.is_usable(self, scope: Scope, place: Place) -> Bool {
 fn Model.apply(edit self, scope: Scope, deed: Deed, places: List<Place> = []) -> Bool {
   var it = copy @telescopes[Int(scope)]
   is_allowed = match deed {
-    :picked => places != it.fitted and places.all(place => @is_usable(scope, place))
+    :picked => places.all(place => @is_usable(scope, place))
+      and (places.size != it.fitted.size or places.any(place => not it.fitted.has(place)))
     :withdrawn | :declined | :fitted => not it.waiting.is_empty()
     :taken_off => not it.fitted.is_empty()
   }
