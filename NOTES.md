@@ -41,7 +41,7 @@ Records:
 - Each drawer numbers its own rings: R1, R2 and so on for a customer, and L1, L2 for the loaners.
 - The finder shows the best eight stacks. It goes by fewest rings, then fewest loaners, then closeness, and she can put any of those first. Stacks that differ only in their order, or in which of two identical rings they use, are shown once.
 - If nothing fits, the finder says how far off the closest stack is, if that's within 10 mm.
-- A telescope has at most one stack fitted and one waiting. A new pick replaces the one that's waiting, and may reuse the rings that are on that telescope. The stack that's already fitted can't be picked.
+- A telescope has at most one stack fitted and one waiting. A new pick replaces the one that's waiting, and may reuse the rings that are on that telescope. The stack that's already fitted can't be picked, even in another order, and the finder never swaps a fitted ring for its twin.
 - Fitting a stack takes the old one off, and frees the rings that aren't reused.
 - If someone else changes a stack after a tab has shown it, even by taking it away before another comes, that tab's next try to fit, decline, withdraw or take it off is refused once, and says why. That holds however long it takes, and across other screens, reloads and outages, until the tab is closed or signed out.
 - A technician may search for a customer's telescope, and may decline her pick with a reason. Nobody is mailed about picks or fittings.

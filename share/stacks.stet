@@ -47,6 +47,15 @@ pub fn Stack.excess(self) -> Millimeters { @length() - @need.distance }
 
 pub fn Stack.tags(self) -> Text { @pieces.map(piece => piece.tag.label()).join(" + ") }
 
+pub fn Stack.has(self, tag: Tag) -> Bool { @pieces.any(piece => piece.tag == tag) }
+
+// Whether the same rings join the same two threads, in any order.
+pub fn Stack.is_same_as(self, other: Stack) -> Bool {
+  (@need.telescope, @need.camera) == (other.need.telescope, other.need.camera)
+    and @pieces.size == other.pieces.size
+    and @pieces.all(piece => other.has(piece.tag))
+}
+
 pub fn loaners_in(pieces: [Piece]) -> Int { pieces.count(piece => piece.tag.is_loaner) }
 
 pub fn length_of(pieces: [Piece]) -> Millimeters { pieces.sum(piece => piece.ring.length) }

@@ -106,15 +106,19 @@ pub fn work_queue(db: State, _: Staff) -> List<Text> {
 }
 
 // The rings that may go on a telescope, which are those of its owner's and of the loaners that no
-// other telescope has. Those that it already has come first, so that none is swapped for its twin.
+// other telescope has. Those that are fitted to it come first, and then those that are reserved for
+// it, so that none is swapped for its twin.
 pub fn usable_rings(db: State, user: User, id: Str) -> List<Piece> {
   claim if succeeds {
     db.gives_only_usable(id, result) and db.gives_all_usable(id, result)
   }
 
-  (customer, _) = telescope(db, user, id)
+  (customer, found) = telescope(db, user, id)
   var usable = free_rings(db, user, id, customer) + free_rings(db, user, id, ranch)
-  usable.sort_by(piece => db.holder_of(ring_key(customer, piece.tag)) is none)
+  usable.sort_by(piece => {
+    (not found.has_fitted(piece.tag), db.holder_of(ring_key(customer, piece.tag)) is none)
+  })
+
   usable
 }
 

@@ -33,8 +33,11 @@ fn listed(db: State, user: User, owner: Str) -> List<ListedRing> {
 fn locate(db: State, user: User, owner: Str, tag: Tag) -> Whereabouts {
   holder = db.holder_of((owner, tag.number)) else return :in_drawer
   (_, telescope) = access.find_telescope(db, user, holder) else return :in_use
-  is_fitted = telescope.fitting is some(fitting) and fitting.stack.pieces.any(it => it.tag == tag)
-  if is_fitted { :fitted(telescope.nameplate) } else { :reserved(telescope.nameplate) }
+  if telescope.has_fitted(tag) {
+    :fitted(telescope.nameplate)
+  } else {
+    :reserved(telescope.nameplate)
+  }
 }
 
 // allow(mass-assignment): a technician may set all of a ring's fields.

@@ -1,6 +1,6 @@
 import test_tabs { css }
 import server/scenarios { becomes_true, wait }
-import ../share/stacks { Stack }
+import ../share/stacks { Need, Piece, Stack }
 import ./drawers
 import ./main { play }
 import ./sample_ranch { open_ranch, picking, summaries }
@@ -107,6 +107,19 @@ test "the rings that are fitted can't be picked again in another order" with tes
     shuffled = Stack { ..fitted, pieces: fitted.pieces.reversed() }
     expect ann.client.send(picking(ann.telescope, shuffled)) fails e
       and e.message == "That stack is already fitted."
+  })
+}
+
+test "the rings that are fitted can be picked the other way round, for other threads" {
+  play(() => {
+    (tom, ann, _) = open_ranch()
+    Stack { need, pieces } = ann.fitted_for(10, tom).stack
+    turned = Stack {
+      need: Need { ..need, telescope: need.camera, camera: need.telescope },
+      pieces: [Piece { ..pieces[0], is_reversed: true }],
+    }
+
+    ann.client.send(picking(ann.telescope, turned))
   })
 }
 

@@ -21,7 +21,7 @@ export mutation pick(
 ) {
   telescope = access.own_telescope(db, user, id)
   replaced.check_unchanged(telescope.pick)
-  if telescope.fitting?.stack.pieces == stack.pieces {
+  if telescope.fitting is some(fitting) and fitting.stack.is_same_as(stack) {
     fail calls.invalid("That stack is already fitted.")
   }
 

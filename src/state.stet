@@ -31,6 +31,10 @@ pub fn ring_key(customer: Str, tag: Tag) -> RingKey {
 
 pub data Telescope { nameplate: Nameplate, pick: Pick? = none, fitting: Fitting? = none }
 
+pub fn Telescope.has_fitted(self, tag: Tag) -> Bool {
+  @fitting is some(fitting) and fitting.stack.has(tag)
+}
+
 pub data TelescopeIndexes {
   owner: store.Index<Text>,
   ring: store.Index<RingKey>,

@@ -46,9 +46,9 @@ view Proposal(telescope: ListedTelescope, stack: Stack, on.pick) {
   <article class="card stack">
     <div class="row">
       <StackSummary stack={stack}/>
-      if telescope.fitting?.stack.pieces == stack.pieces {
+      if telescope.fitting is some(fitting) and fitting.stack.is_same_as(stack) {
         <span class="badge success end">"Fitted now"</span>
-      } else if telescope.pick?.stack.pieces == stack.pieces {
+      } else if telescope.pick is some(pick) and pick.stack.is_same_as(stack) {
         <span class="badge warning end">"Waiting to be fitted"</span>
       } else if telescope.is_mine {
         <button class="end" aria-label="Pick {stack.tags()}" on.click={on.pick()}>
