@@ -41,16 +41,31 @@ function loaner(i) {
   };
 }
 
-async function search(id, distance, tolerance, preference) {
-  const telescope = { size: "m48", gender: "male" };
-  const camera = { size: "m42", gender: "female" };
-  const need = { telescope, camera, distance, tolerance };
+const hundredths = (millimeters) => Math.round(millimeters * 100);
+
+let listed = [];
+
+async function replaceLoaners(rings) {
+  for (const { number, seen } of listed) await call("drawers/remove", { owner: "ranch", number, seen });
+  listed = [];
+  for (const ring of rings) {
+    const { number } = await call("drawers/add", { owner: "ranch", ring });
+    listed.push({ number, seen: ring });
+  }
+}
+
+const usualEnds = { telescope: { size: "m48", gender: "male" }, camera: { size: "m42", gender: "female" } };
+
+async function search(id, distance, tolerance, preference, ends = usualEnds) {
+  const need = { ...ends, distance, tolerance };
   const started = performance.now();
   const found = await call("finder/propose", { id, need, preference });
-  console.log(`${distance} ± ${tolerance}, ${preference}: ${Math.round(performance.now() - started)} ms`);
+  const taken = Math.round(performance.now() - started);
+  console.log(`${distance} ± ${tolerance}, ${preference}: ${taken} ms`);
+  assert.ok(taken < 5_000, `${taken} ms for ${JSON.stringify(need)}, ${preference}`);
   for (const { pieces } of found.stacks) {
-    const length = pieces.reduce((sum, piece) => sum + piece.ring.length, 0);
-    assert.ok(Math.abs(length - distance) <= tolerance);
+    const length = pieces.reduce((sum, piece) => sum + hundredths(piece.ring.length), 0);
+    assert.ok(Math.abs(length - hundredths(distance)) <= hundredths(tolerance));
   }
   return found;
 }
@@ -63,13 +78,19 @@ try {
   await call("account/sign_in", login);
   const [admin] = await call("people/list", {});
   const id = await call("telescopes/add", { owner: admin.id, nameplate: { name: "Esprit", pier: "1" } });
-  for (let i = 0; i < 500; i++) await call("drawers/add", { owner: "ranch", ring: loaner(i) });
+  const loaners = Array.from({ length: 500 }, (_, i) => loaner(i));
+  await replaceLoaners(loaners);
 
   // No stack is exact at these distances, so the search can't stop early.
   for (const preference of ["fewest_rings", "fewest_loaners", "closest"]) {
     assert.equal((await search(id, 77.77, 10, preference)).stacks.length, 8);
   }
   assert.deepEqual(await search(id, 55.1, 0, "closest"), { stacks: [], nearest_miss: -0.1 });
+
+  // Each ring has been measured to a hundredth, and she has chosen the wrong gender for her camera.
+  await replaceLoaners(loaners.map((ring, i) => ({ ...ring, length: (50 + ((i * 1_009) % 2_950)) / 100 })));
+  const mistaken = { ...usualEnds, camera: { size: "m42", gender: "male" } };
+  assert.deepEqual((await search(id, 55, 0.5, "fewest_rings", mistaken)).stacks, []);
 } finally {
   server.kill();
   await exited;
