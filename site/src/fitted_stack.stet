@@ -16,6 +16,7 @@ pub view FittedStack(telescope_id: Text, fitting: Fitting, is_staff: Bool) {
       accept: "It's off",
     ) {
       await shown_stacks.decide(telescope_id, :fitted, Shown(fitting.stack, fitting.at), () => {
+        // allow(unchecked-edit): `decide` has checked that it's the one that was first shown.
         await Server.fittings.take_off(telescope_id, Seen.of(some(copy fitting)))
       })
     }

@@ -15,6 +15,7 @@ pub view WaitingPick(telescope: ListedTelescope, pick: Pick, is_staff: Bool) {
   var is_declining = false
 
   fn decide(save: fn(Seen<Pick?>) fails CallError) {
+    // allow(unchecked-edit): `shown_stacks.decide` checks that it's the one that was first shown.
     (shown, seen) = (Shown(pick.stack, pick.at), Seen.of(some(copy pick)))
     await shown_stacks.decide(telescope.id, :waiting, shown, () => await save(seen))
   }
