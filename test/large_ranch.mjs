@@ -1,5 +1,5 @@
 #!/usr/bin/env node
-// Starts the built server, lists 500 loaners, and checks and times the hardest searches among them.
+// Starts the built server, and checks and times searches among many sets of 500 loaners.
 import assert from "node:assert/strict";
 import { spawn } from "node:child_process";
 import { once } from "node:events";
@@ -70,6 +70,35 @@ async function search(id, distance, tolerance, preference, ends = usualEnds) {
   return found;
 }
 
+// The draws are the same on every run.
+let seed = 1;
+const below = (limit) => (seed = (seed * 48_271) % 2_147_483_647) % limit;
+const oneOf = (choices) => choices[below(choices.length)];
+const drawThread = (sizes) => ({ size: oneOf(sizes), gender: oneOf(["male", "female"]) });
+
+// Lengths that are all multiples of `step` hundredths can't make most distances exactly.
+function drawRing(sizes, step, spacersInTen) {
+  const end_a = drawThread(sizes);
+  const mate = { ...end_a, gender: end_a.gender === "male" ? "female" : "male" };
+  const end_b = below(10) < spacersInTen ? mate : drawThread(sizes);
+  return { name: "Ring", length: (below(4_000 / step) * step) / 100, end_a, end_b };
+}
+
+// Some of the needs have a size that no ring has.
+async function searchDrawnRanches(id) {
+  for (const sizes of [["m48"], ["m48", "m42"], ["m48", "m42", "m54", "m68"]]) {
+    for (const [step, spacersInTen] of [[1, 0], [1, 9], [5, 5], [5, 10]]) {
+      await replaceLoaners(Array.from({ length: 500 }, () => drawRing(sizes, step, spacersInTen)));
+      for (const preference of ["fewest_rings", "fewest_loaners", "closest"]) {
+        for (const tolerance of [0, 0.5, 10]) {
+          const ends = { telescope: drawThread(sizes), camera: drawThread([...sizes, ...sizes, "m92"]) };
+          await search(id, below(16_000) / 100, tolerance, preference, ends);
+        }
+      }
+    }
+  }
+}
+
 const env = { ...process.env, ADMIN_EMAIL: login.email, ADMIN_PASSWORD: login.password };
 const server = spawn(process.env.PROGRAM, { env, stdio: "ignore", timeout: 180_000 });
 const exited = once(server, "exit");
@@ -86,6 +115,8 @@ try {
     assert.equal((await search(id, 77.77, 10, preference)).stacks.length, 8);
   }
   assert.deepEqual(await search(id, 55.1, 0, "closest"), { stacks: [], nearest_miss: -0.1 });
+
+  await searchDrawnRanches(id);
 
   // Each ring has been measured to a hundredth, and she has chosen the wrong gender for her camera.
   await replaceLoaners(loaners.map((ring, i) => ({ ...ring, length: (50 + ((i * 1_009) % 2_950)) / 100 })));
