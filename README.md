@@ -44,7 +44,7 @@ The proofs trust Stet's store and its sign-in. Those about changes say nothing o
 - That only staff set someone else's name is checked on every change, and isn't proved.
 
 ## What's only tested
-- That the search finds the best stacks and misses none, and how far off its nearest miss is. It's compared with trying every arrangement of small sets of rings. With 500 loaners in two thread sizes, its hardest searches take a second or two.
+- That the search finds the best stacks and misses none, and how far off its nearest miss is. It's compared with trying every arrangement of small sets of rings. Among drawn sets of 500 loaners, the slowest search takes about a tenth of a second.
 - That allowed actions succeed, that a pick saves the stack that was sent, and what each list then shows. Generated actions are compared with a plain model of the ranch.
 - That no count or refusal tells a customer what rings another has, who has a loaner, or whether a telescope exists. How long a reply takes isn't compared.
 - That each route refuses visitors, other customers and lower roles where it should.

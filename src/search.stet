@@ -1,9 +1,11 @@
 // Looks for the best stacks that some rings can make. It builds chains outward from the telescope,
-// and skips those that are too long, can't make the shortlist, or only rearrange another.
+// and skips those that no ending could bring onto the shortlist, or that only rearrange another.
 import ../share/rings { Millimeters, Tag }
 import ../share/stacks {
   is_as_promised, is_chain, length_of, loaners_in, max_rings, Need, Piece, Preference, Stack,
 }
+import ../share/threads { Thread }
+import ./endings { Ending, Endings, longest_ending }
 
 pub const shortlist_size = 8
 
@@ -15,7 +17,9 @@ pub fn best_stacks(need: Need, rings: [Piece], preference: Preference) -> List<S
     every piece in stack.pieces { is_among(piece, rings) }
   }
 
-  var search = Search { need, preference, candidates: candidates_from(rings) }
+  candidates = candidates_from(rings)
+  endings = Endings(candidates.map(it => copy it.piece), need.camera)
+  var search = Search { need, preference, candidates, endings }
   search.extend([])
   search.shortlist
 }
@@ -27,7 +31,8 @@ spec fn is_among(piece: Piece, rings: [Piece]) -> Bool {
 // A ring, one way round. `twin` is the identical ring before it, if there is one.
 data Candidate { piece: Piece, twin: Tag? }
 
-// Shortest first.
+// Longest first, which is also the order of spacers in a stack. So by the time that a chain could
+// only be finished by rearranging it, that stack has been considered.
 fn candidates_from(rings: [Piece]) -> List<Candidate> {
   claim every candidate in result { is_among(candidate.piece, rings) }
 
@@ -35,10 +40,12 @@ fn candidates_from(rings: [Piece]) -> List<Candidate> {
   for i, piece in rings {
     twin = rings[..i].last_where(earlier => are_twins(earlier, piece))?.tag
     candidates.push(Candidate { piece: Piece { ..piece, is_reversed: false }, twin })
-    candidates.push(Candidate { piece: Piece { ..piece, is_reversed: true }, twin })
+    if piece.ring.end_a != piece.ring.end_b {
+      candidates.push(Candidate { piece: Piece { ..piece, is_reversed: true }, twin })
+    }
   }
 
-  candidates.sort_by(candidate => candidate.piece.ring.length)
+  candidates.sort_by(candidate => -candidate.piece.ring.length)
   candidates
 }
 
@@ -46,6 +53,7 @@ type Search {
   need: Need,
   preference: Preference,
   candidates: List<Candidate>,
+  endings: Endings,
   shortlist: List<Stack> = [],
 }
   claim every stack in @shortlist { stack.need == @need }
@@ -63,27 +71,42 @@ fn Search.extend(edit self, chain: [Piece]) {
   claim @need == old @need and @candidates == old @candidates
   decreases max_rings - chain.size
 
-  if chain.size >= max_rings
-      or not @can_place(rank(@preference, chain.size + 1, loaners_in(chain), 0)) {
-    return
-  }
-
+  if chain.size >= max_rings { return }
   open_thread = chain.last()?.camera_side() else @need.telescope
   gap = @need.distance - length_of(chain)
+  if not @is_promising(chain, open_thread, gap) { return }
+
   shortest: Millimeters = if chain.size + 1 == max_rings { gap - @need.tolerance } else { 0 }
-  start = @candidates.partition_point(it => it.piece.ring.length < shortest)
+  start = @candidates.partition_point(it => it.piece.ring.length > gap + @need.tolerance)
   for i in start..@candidates.size {
     Candidate { piece, twin } = @candidates[i]
-    if piece.ring.length > gap + @need.tolerance { break }
+    if piece.ring.length < shortest { break }
     if not piece.telescope_side().screws_onto(open_thread) or uses(chain, piece.tag) { continue }
     if is_rearrangement(chain, piece, twin) { continue }
 
-    is_complete =
-      piece.camera_side().screws_onto(@need.camera) and piece.ring.length >= gap - @need.tolerance
+    is_complete = piece.camera_side().screws_onto(@need.camera)
+      and (piece.ring.length - gap).abs() <= @need.tolerance
     longer = chain + [copy piece]
     if is_complete { @consider(longer) }
     @extend(longer)
   }
+}
+
+// Whether more rings might make `chain` into a stack that belongs on the shortlist.
+fn Search.is_promising(self, chain: [Piece], open_thread: Thread, gap: Millimeters) -> Bool {
+  (room, on_loan) = (max_rings - chain.size, loaners_in(chain))
+  if not @can_place(rank(@preference, chain.size + 1, on_loan, 0)) { return false }
+  if room > longest_ending { return true }
+
+  for rings in 1..=room {
+    for loaners in 0..=rings {
+      error = @endings.least_error(Ending { open_thread, rings, loaners }, gap) else continue
+      best_rank = rank(@preference, chain.size + rings, on_loan + loaners, error.units)
+      if error <= @need.tolerance and @can_place(best_rank) { return true }
+    }
+  }
+
+  false
 }
 
 fn uses(chain: [Piece], tag: Tag) -> Bool { chain.any(piece => piece.tag == tag) }

@@ -43,15 +43,16 @@ function loaner(i) {
 
 const hundredths = (millimeters) => Math.round(millimeters * 100);
 
-let listed = [];
+// Calls that arrive together share a write to the disk.
+async function inBatches(items, send) {
+  for (let i = 0; i < items.length; i += 50) await Promise.all(items.slice(i, i + 50).map(send));
+}
 
 async function replaceLoaners(rings) {
-  for (const { number, seen } of listed) await call("drawers/remove", { owner: "ranch", number, seen });
-  listed = [];
-  for (const ring of rings) {
-    const { number } = await call("drawers/add", { owner: "ranch", ring });
-    listed.push({ number, seen: ring });
-  }
+  await inBatches(await call("drawers/loaners", {}), ({ tag, ring }) =>
+    call("drawers/remove", { owner: "ranch", number: tag.number, seen: ring }),
+  );
+  await inBatches(rings, (ring) => call("drawers/add", { owner: "ranch", ring }));
 }
 
 const usualEnds = { telescope: { size: "m48", gender: "male" }, camera: { size: "m42", gender: "female" } };
