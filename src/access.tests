@@ -5,11 +5,12 @@ import server/two_worlds
 import ../share/rings { Ring }
 import ../share/stacks { Stack }
 import ../share/telescope_records { Fitting, Nameplate, Pick }
+import ../share/threads { ThreadSize }
 import ./account { joined, signed_in }
 import ./main { play }
 import ./people { invited }
 import ./sample_ranch { hosted, open_ranch, Owner, picking }
-import ./samples { need_of, own, spacer }
+import ./samples { female, male, need_of, own, spacer }
 import ./drawers
 import ./telescopes
 import ./picks
@@ -161,6 +162,13 @@ fn equip(customer: TestClient, id: Str, name: Str, technician: TestClient) {
   technician.send(Server.fittings.decline(ids[1], seen[1], "Not for {name}."))
   technician.send(Server.fittings.fit(ids[2], seen[2]))
   technician.send(Server.telescopes.remove(ids[0], Seen.of(plate)))
-  _ = technician.send(Server.drawers.correct(id, 1, Edit.of(ring, Ring { ..ring, length: 5 })))
+  var listed = copy ring
+  for size in ThreadSize.all {
+    for end in [male(size), female(size)] {
+      corrected = Ring { ..ring, length: 5, end_a: end, end_b: end }
+      listed = technician.send(Server.drawers.correct(id, 1, Edit.of(listed, corrected)))
+    }
+  }
+
   technician.send(Server.drawers.remove(id, 5, Seen.of(ring)))
 }
