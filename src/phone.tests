@@ -1,0 +1,52 @@
+// Technicians carry the page to the pier. This runs in Chromium, since it needs a layout.
+import calls { Seen }
+import test_tabs { css }
+import server/scenarios
+import ../share/rings { Ring }
+import ../share/telescope_records { Nameplate }
+import ./drawers
+import ./fittings
+import ./main { play }
+import ./picks
+import ./sample_ranch { hosted, open_ranch }
+import ./samples { spacer }
+
+with scenarios
+
+test "no screen is wider than a phone, even if each name and note is one long word" with test_tabs {
+  set_time_limit(3m)
+  play(() => {
+    (tom, _, _) = open_ranch()
+    (name, note) = ("w".repeat(60), "w".repeat(500))
+    cy = hosted(tom, name, Nameplate { name, pier: "w".repeat(20) })
+    _ = tom.send(Server.drawers.add(cy.id, Ring { ..spacer(7), name }))
+    _ = cy.fitted_for(7, tom)
+    cy.client.send(
+      Server.picks.pick(cy.telescope, Seen.of(cy.listing().pick), cy.stacks_for(17)[0], note)
+    )
+
+    tab = tom.open_tab("/")
+    tab.resize(390, 800)
+    telescope: Text = "/telescopes/{cy.telescope}"
+    addresses: List<Text> = [
+      "/",
+      copy telescope,
+      "{telescope}/find?from_size=m42&distance=17",
+      "/customers",
+      "/customers/{cy.id}",
+      "/people",
+    ]
+
+    var too_wide = List<Text>()
+    for address in addresses {
+      tab.visit(address)
+      if tab.overflows_horizontally(css("html")) { too_wide.push(address) }
+    }
+
+    expect too_wide.is_empty()
+
+    tom.send(Server.fittings.decline(cy.telescope, Seen.of(cy.listing().pick), note))
+    tab.visit(telescope)
+    expect tab.count(css(".alert")) == 1 and not tab.overflows_horizontally(css("html"))
+  })
+}
