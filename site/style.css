@@ -16,6 +16,9 @@
   .shell > header nav a:is([aria-current], :hover) { background: var(--dusk) }
 }
 
+/* A name or a note may be one long word. */
+hgroup, .job-title, .alert, .history { overflow-wrap: anywhere }
+
 /* Signing in */
 .welcome {
   display: grid;
