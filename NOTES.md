@@ -6,7 +6,9 @@ The brief is silent on these, so each has an answer for now.
 - **Does picking a stack reserve its rings?** Yes, until it's fitted, declined or withdrawn, and with no time limit. Otherwise two customers could wait for the same loaner.
 - **What is "the distance her camera needs"?** The gap that the rings have to fill, from the telescope's shoulder to the camera's. She subtracts the camera's own depth from the back focus herself.
 - **When do two threads match?** When they have the same diameter and pitch, and one is male and the other female. Sizes come from a fixed list, in share/threads.stet, so that two spellings can't hide a match.
-- **What if she withdraws a stack while it's being fitted?** The technician can't record it, and has to take it off again or ask her to pick it anew. There's no step in which a technician claims a job.
+- **What if she withdraws a stack while it's being fitted?** The technician can't record it, and has to take it off again or ask her to pick it anew. Its loaners are freed at once, so another customer can pick one that's still on her telescope. And if she has picked another, and he records it in a tab that never showed the first, only the question that names the tags stops him. The alternative is a step in which a technician claims a job, after which she can't change it.
+- **Are two rings the same if only their descriptions differ?** Yes. If she has a 21 mm spacer and a 21 mm filter drawer with the same threads, the finder offers just one of them, and she can't choose which. The alternative is to offer both, which fills the eight places sooner.
+- **How often may a customer change her pick?** Without limit, and each pick stays in the history. So a customer who has a telescope could fill the server with a script, at about 75 MB a minute, until she's disabled. The alternative is a daily limit on picks.
 - **Who may join?** Anyone with an email address. Until a technician adds their telescope, they can only read the list of loaners.
 
 ## Rules that must always hold
@@ -46,5 +48,6 @@ Records:
 - If someone else changes a stack after a tab has shown it, even by taking it away before another comes, that tab's next try to fit, decline, withdraw or take it off is refused once, and says why. That holds however long it takes, and across other screens, reloads and outages, until the tab is closed or signed out.
 - A technician may search for a customer's telescope, and may decline her pick with a reason. Nobody is mailed about picks or fittings.
 - A telescope's screen shows its last 50 events.
+- A technician may invite and disable customers.
 - Disabling a customer leaves her stacks as they are, until a technician declines them or takes them off.
 - A new release won't start on saved rows that break a rule about the rows themselves. Its log names the rule and a row.

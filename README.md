@@ -10,13 +10,13 @@ Technicians list each customer's telescopes and rings, and the ranch's loaners. 
     stet prove --thorough
     stet test --thorough --scripts
 
-These need Node 22.15 or later. Sign in as the admin, invite technicians and customers under People, and list their equipment under Customers. Customers can also join by themselves. `stet run` prints the mail that it would send. Any admin can demote or disable another.
+These need Node 22.15 or later, and the tests need Chromium. Sign in as the admin, invite technicians and customers under People, and list their equipment under Customers. Customers can also join by themselves. `stet run` prints the mail that it would send. Any admin can demote or disable another.
 
 ## What's proved
 Stacks:
 - Every stack that's proposed has one to four rings, matches threads at each joint and at both ends, uses no ring twice, and is within the tolerance.
 - It has only rings from the drawer of the telescope's owner and loaners, just as they're listed, and none that another telescope has. That holds when a technician searches too. The search is given all such rings, and no others.
-- The check on a stack that a browser sends accepts exactly the stacks that fit in that way. It runs on every such call.
+- A stack that a browser sends is checked on every call. That check accepts exactly the stacks whose count of rings, threads and length are right, with no ring twice.
 - The check that comes before fitting, declining, withdrawing or taking off passes exactly when the stack is the one that the call says was on the screen. That each of them makes the check is only tested.
 
 Every change to the saved data, by any route:
@@ -24,14 +24,14 @@ Every change to the saved data, by any route:
 - Only a telescope's owner picks or withdraws its stack, and nothing is fitted but the stack that she picked. Only technicians and admins change rings, list, edit or remove telescopes, and fit, decline or take off stacks.
 - A ring that's in use isn't changed or removed. A telescope that has a stack isn't removed, and no telescope changes its owner.
 - A new ring never gets a number that its drawer has had.
-- Each change to a telescope's stacks adds one line to its history, with the right deed, name, time and stack, and no other line is added. No line is edited or removed while the telescope is listed. How a line spells a stack's tags is only tested.
+- Each change to a telescope's stacks adds one line to its history, with the right deed, name, time and stack, and no other line is added. No line is edited or removed while the telescope is listed. How a line gives a stack's tags and length, and a decline's reason, are only tested.
 
 All the saved rows, whichever release saved them:
 - Each ring that's on a telescope, or reserved for it, is its owner's or a loaner, just as it's listed.
 - Each ring is in its owner's drawer, under a number that the drawer won't give out again.
 - Each telescope, and each ring but a loaner, belongs to someone who is listed. Each line of history has its telescope, and the same owner.
 
-No change breaks those three. A new release tests them on every row before it starts, and it's proved that those tests miss no bad row.
+No change breaks those three. If a release with other rules may have saved the rows, a start tests them all, and it's proved that those tests miss no bad row.
 
 Privacy:
 - Apart from the store's own rules, invariants and indexes, one function can open a saved ring, telescope or line of history, and it refuses a customer anything that's saved as another customer's.
@@ -44,15 +44,16 @@ The proofs trust Stet's store and its sign-in. Those about changes say nothing o
 - That only staff set someone else's name is checked on every change, and isn't proved.
 
 ## What's only tested
+- That the stack that's fitted can't be picked again in any order, and that the finder doesn't swap a fitted ring for its twin.
 - That the search finds the best stacks and misses none, and how far off its nearest miss is. It's compared with trying every arrangement of small sets of rings. Among drawn sets of 500 loaners, the slowest search takes about a tenth of a second.
 - That allowed actions succeed, that a pick saves the stack that was sent, and what each list then shows. Generated actions are compared with a plain model of the ranch.
 - That no count or refusal tells a customer what rings another has, who has a loaner, or whether a telescope exists. How long a reply takes isn't compared.
 - That each route refuses visitors, other customers and lower roles where it should.
 - That the page stops someone whose stack has changed since that tab showed it. In another tab or on another device, all that protects a technician is its question, which names the tags.
 - What happens with races, lost replies, crashes and restarts. Two of the races are tried in only about ten orders.
-- Accounts, and all that the page shows, including its lengths and drawings.
+- Accounts, and all that the page shows, including its lengths, drawings and links.
 
-That a start really refuses another release's bad rows was tried by hand, with two builds. No test repeats that.
+That a start really refuses another release's bad rows was tried by hand, with two builds. No test repeats that, since a scene has only one build.
 
 ## Where things are
 - share/ has the types that both sides use. Start at stacks.stet.
