@@ -3,13 +3,8 @@
 ## Open questions
 The brief is silent on these, so each has an answer for now.
 
-- **Does picking a stack reserve its rings?** Yes, until it's fitted, declined or withdrawn, and with no time limit. Otherwise two customers could wait for the same loaner.
-- **What is "the distance her camera needs"?** The gap that the rings have to fill, from the telescope's shoulder to the camera's. She subtracts the camera's own depth from the back focus herself.
-- **When do two threads match?** When they have the same diameter and pitch, and one is male and the other female. Sizes come from a fixed list, in share/threads.stet, so that two spellings can't hide a match.
 - **What if she withdraws a stack while it's being fitted?** The technician can't record it, and has to take it off again or ask her to pick it anew. Its loaners are freed at once, so another customer can pick one that's still on her telescope. And if she has picked another, and he records it in a tab that never showed the first, only the question that names the tags stops him. The alternative is a step in which a technician claims a job, after which she can't change it.
-- **Are two rings the same if only their descriptions differ?** Yes. If she has a 21 mm spacer and a 21 mm filter drawer with the same threads, the finder offers just one of them, and she can't choose which. The alternative is to offer both, which fills the eight places sooner.
 - **How often may a customer change her pick?** Without limit, and each pick stays in the history. So a customer who has a telescope could fill the server with a script, at about 75 MB a minute, until she's disabled. The alternative is a daily limit on picks.
-- **Who may join?** Anyone with an email address. Until a technician adds their telescope, they can only read the list of loaners.
 
 ## Rules that must always hold
 Stacks:
@@ -36,13 +31,18 @@ Records:
 - A telescope never changes its owner.
 
 ## Other rules
+- Anyone with an email address may join. Until a technician adds their telescope, they can only read the list of loaners.
+- The distance is the gap that the rings have to fill, from the telescope's shoulder to the camera's. She subtracts the camera's own depth from the back focus herself.
+- Two threads match when they have the same diameter and pitch, and one is male and the other female. Sizes come from a fixed list, in share/threads.stet, so that two spellings can't hide a match.
 - A ring can be used either way round.
 - Lengths are in millimeters, to a hundredth, and leave out the male thread. A ring can be 0 mm long, as a flush step-down ring is.
 - A stack that's off by exactly the tolerance is within it.
 - A ring is at most 500 mm long, and a tolerance is at most 10 mm.
 - Each drawer numbers its own rings: R1, R2 and so on for a customer, and L1, L2 for the loaners.
 - The finder shows the best eight stacks. It goes by fewest rings, then fewest loaners, then closeness, and she can put any of those first. Stacks that differ only in their order, or in which of two identical rings they use, are shown once.
+- Rings that differ only in their descriptions count as identical.
 - If nothing fits, the finder says how far off the closest stack is, if that's within 10 mm.
+- Picking a stack reserves its rings until it's fitted, declined, withdrawn or replaced, with no time limit.
 - A telescope has at most one stack fitted and one waiting. A new pick replaces the one that's waiting, and may reuse the rings that are on that telescope. The stack that's already fitted can't be picked, even in another order, and the finder never swaps a fitted ring for its twin.
 - Fitting a stack takes the old one off, and frees the rings that aren't reused.
 - If someone else changes a stack after a tab has shown it, even by taking it away before another comes, that tab's next try to fit, decline, withdraw or take it off is refused once, and says why. That holds however long it takes, and across other screens, reloads and outages, until the tab is closed or signed out.

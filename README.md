@@ -4,6 +4,8 @@ A remote observatory's list of adapter rings, which finds a short stack that joi
 
 Technicians list each customer's telescopes and rings, and the ranch's loaners. A customer enters two threads and a distance, sees the stacks that fit drawn to scale, and picks one. That reserves its rings and puts it in the technicians' queue, where one of them records fitting it, or declines it with a reason. NOTES.md has the rules and the open questions.
 
+The finder treats rings that differ only in their descriptions as the same. If you have a 21 mm spacer and a 21 mm filter drawer with the same threads, a stack that needs one of them is offered with just one, and you can't choose which.
+
 ## Running it
 
     ADMIN_EMAIL=you@example.com ADMIN_PASSWORD=… stet run --watch    # http://127.0.0.1:8081
