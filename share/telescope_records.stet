@@ -19,6 +19,9 @@ pub type Reason = Text
 // A stack that a customer has asked to have fitted.
 pub data Pick { stack: Stack, note: Note, at: Moment }
 
+// The technician who holds the job of fitting a pick. Two may share a name, so go by the id.
+pub data JobHolder { id: Text, name: Text, since: Moment }
+
 // A stack that's on a telescope, and the name of the technician who put it there.
 pub data Fitting { stack: Stack, technician: Text, at: Moment }
 
@@ -28,6 +31,7 @@ pub table Deed | verb: Str {
   declined     | "declined"
   fitted       | "fitted"
   taken_off    | "took off"
+  started      | "started fitting"
 }
 
 // A line in a telescope's history. The tags and the length are those of the stack.

@@ -71,6 +71,7 @@ test "another customer's telescope gets the same refusal as one that doesn't exi
         bo.client.post_call(Server.finder.propose(id, need_of(21), :closest)),
         bo.client.post_call(Server.picks.pick(id, Seen.of(pick), bo.stacks_for(30)[0], "")),
         bo.client.post_call(Server.picks.withdraw(id, Seen.of(pick))),
+        bo.client.post_call(Server.fittings.start(id, Seen.of(pick))),
         bo.client.post_call(Server.fittings.fit(id, Seen.of(pick))),
         bo.client.post_call(Server.fittings.decline(id, Seen.of(pick), "No.")),
         bo.client.post_call(Server.fittings.take_off(id, Seen.of(fitting))),
@@ -80,7 +81,7 @@ test "another customer's telescope gets the same refusal as one that doesn't exi
     }) else never
 
     expect for_anns == for_none
-    expect for_anns.map(it => it.0) == [404, 404, 404, 404, 404, 403, 403, 403]
+    expect for_anns.map(it => it.0) == [404, 404, 404, 404, 404, 403, 403, 403, 403]
   })
 }
 
@@ -96,6 +97,7 @@ fn try_stacks(outsider: TestClient, telescope_ids: [Text]) {
     for id in telescope_ids {
       _ = client.post_call(picking(id, stack))
       _ = client.post_call(Server.picks.withdraw(id, pick))
+      _ = client.post_call(Server.fittings.start(id, pick))
       _ = client.post_call(Server.fittings.fit(id, pick))
       _ = client.post_call(Server.fittings.decline(id, pick, "No."))
       _ = client.post_call(Server.fittings.take_off(id, fitting))
@@ -160,6 +162,7 @@ fn equip(customer: TestClient, id: Str, name: Str, technician: TestClient) {
   customer.send(Server.picks.withdraw(ids[0], seen[0]))
 
   technician.send(Server.fittings.decline(ids[1], seen[1], "Not for {name}."))
+  technician.send(Server.fittings.start(ids[2], seen[2]))
   technician.send(Server.fittings.fit(ids[2], seen[2]))
   technician.send(Server.telescopes.remove(ids[0], Seen.of(plate)))
   var listed = copy ring

@@ -2,12 +2,23 @@
 import calls { Seen }
 import server/backend { Staff, Tx, User }
 import server/private_rows { Private }
-import ../share/telescope_records { Fitting, Pick, Reason }
+import ../share/telescope_records { Fitting, JobHolder, Pick, Reason }
 import ./access
 import ./account
 import ./history
 import ./picks
 import ./state { State, Telescope }
+
+// A technician does this before he goes to the pier, and then holds the job.
+// allow(mass-assignment): the pick that was seen is only compared.
+export mutation start(staff: Staff, edit db: State, edit tx: Tx, id: Text, seen: Seen<Pick?>) {
+  (owner, telescope) = access.telescope(db, User.of_staff(staff), id)
+  picks.check_nobody_is_fitting(telescope)
+  pick = picks.still_waiting(telescope, seen)
+  job_holder = JobHolder { id: tx.user_id, name: account.name_of(db, tx.user_id), since: tx.now }
+  db.telescopes.put(id, Private(owner, Telescope { ..telescope, job_holder }))
+  history.record(edit db, tx, id, :started, pick.stack)
+}
 
 // The stack that was on the telescope comes off, which frees any of its rings that aren't reused.
 // allow(mass-assignment): the pick that was seen is only compared.
@@ -15,7 +26,13 @@ export mutation fit(staff: Staff, edit db: State, edit tx: Tx, id: Text, seen: S
   (owner, telescope) = access.telescope(db, User.of_staff(staff), id)
   pick = picks.still_waiting(telescope, seen)
   fitting = Fitting { stack: pick.stack, technician: account.name_of(db, tx.user_id), at: tx.now }
-  db.telescopes.put(id, Private(owner, Telescope { ..telescope, pick: none, fitting }))
+  db.telescopes.put(id, Private(owner, Telescope {
+    ..telescope,
+    pick: none,
+    job_holder: none,
+    fitting,
+  }))
+
   history.record(edit db, tx, id, :fitted, pick.stack)
 }
 
@@ -30,7 +47,7 @@ export mutation decline(
 ) {
   (owner, telescope) = access.telescope(db, User.of_staff(staff), id)
   pick = picks.still_waiting(telescope, seen)
-  db.telescopes.put(id, Private(owner, Telescope { ..telescope, pick: none }))
+  db.telescopes.put(id, Private(owner, Telescope { ..telescope, pick: none, job_holder: none }))
   history.record(edit db, tx, id, :declined, pick.stack, reason)
 }
 

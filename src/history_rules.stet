@@ -10,22 +10,25 @@ fn State.is_signed(self, event: Event, tx: saved_state.Tx) -> Bool {
 fn may_do(deed: Deed, owner: Str, tx: saved_state.Tx) -> Bool {
   match deed {
     :picked | :withdrawn => tx.user_id == owner
-    :declined | :fitted | :taken_off => tx.role >= Role.technician.rank()
+    :declined | :fitted | :taken_off | :started => tx.role >= Role.technician.rank()
   }
 }
 
 // Whether a line names the right stack, and its deed is all that happened to the telescope.
-fn tells_of(event: Event, was: Telescope, now: Telescope) -> Bool {
+fn tells_of(event: Event, user_id: Str, was: Telescope, now: Telescope) -> Bool {
   stack = stack_for(event.deed, was, now) else return false
+  doer = JobHolder { id: user_id, name: event.person, since: event.at }
   expected = match event.deed {
     :picked => Telescope { ..was, pick: Pick { stack, note: event.note, at: event.at } }
-    :withdrawn | :declined => Telescope { ..was, pick: none }
+    :withdrawn | :declined => Telescope { ..was, pick: none, job_holder: none }
     :fitted => Telescope {
       ..was,
       pick: none,
+      job_holder: none,
       fitting: Fitting { stack, technician: event.person, at: event.at },
     }
     :taken_off => Telescope { ..was, fitting: none }
+    :started => Telescope { ..was, job_holder: doer }
   }
 
   now == expected and event.tags == stack.tags() and event.length == stack.length()
@@ -35,6 +38,7 @@ fn stack_for(deed: Deed, was: Telescope, now: Telescope) -> Stack? {
   match deed {
     :picked => now.pick?.stack
     :withdrawn | :declined | :fitted => was.pick?.stack
+    :started => if was.job_holder is none { was.pick?.stack } else { none }
     :taken_off => was.fitting?.stack
   }
 }

@@ -65,7 +65,7 @@ fn reserve(edit db: State, user: User, id: Text, picked: Pick) {
 export mutation withdraw(user: User, edit db: State, edit tx: Tx, id: Text, seen: Seen<Pick?>) {
   telescope = access.own_telescope(db, user, id)
   history.record(edit db, tx, id, :withdrawn, still_waiting(telescope, seen).stack)
-  db.telescopes.put(id, Private(user.id, Telescope { ..telescope, pick: none }))
+  db.telescopes.put(id, Private(user.id, Telescope { ..telescope, pick: none, job_holder: none }))
 }
 
 // Returns the telescope's pick, if it's still the one that was on the screen.
@@ -81,6 +81,14 @@ pub fn still_waiting(telescope: Telescope, seen: Seen<Pick?>) -> Pick {
     message: "A different stack has been picked since. Look at that one first.",
   )
   waiting
+}
+
+pub fn check_nobody_is_fitting(telescope: Telescope) {
+  claim succeeds == (telescope.job_holder is none)
+
+  if telescope.job_holder is some(holder) {
+    fail calls.invalid("{holder.name} is already fitting a stack to this telescope.")
+  }
 }
 
 // A stack comes from the browser, so it may be out of date or made up.

@@ -32,6 +32,7 @@ type Action =
   | pick(Scope, Choice, second: Choice?)
   | pick_and_fit(Scope, Choice)
   | withdraw(Scope)
+  | start(Scope)
   | decline(Scope)
   | fit(Scope)
   | take_off(Scope)
@@ -80,7 +81,13 @@ test "the server agrees with the model as a loaner passes from hand to hand" {
 // ## The model
 
 type Place = (Drawer, Int)
-data ModelTelescope { waiting: List<Place> = [], fitted: List<Place> = [], deeds: List<Deed> = [] }
+
+data ModelTelescope {
+  waiting: List<Place> = [],
+  fitted: List<Place> = [],
+  is_held: Bool = false,
+  deeds: List<Deed> = [],
+}
 
 type Model {
   rings: Map<Place, Ring> = Map(),
@@ -113,13 +120,23 @@ fn Model.apply(edit self, scope: Scope, deed: Deed, places: List<Place> = []) ->
   is_allowed = match deed {
     :picked => places.all(place => @is_usable(scope, place))
       and (places.size != it.fitted.size or places.any(place => not it.fitted.has(place)))
+    :started => not it.waiting.is_empty() and not it.is_held
     :withdrawn | :declined | :fitted => not it.waiting.is_empty()
     :taken_off => not it.fitted.is_empty()
   }
 
   if not is_allowed { return false }
   if deed is :fitted { it.fitted = it.waiting }
-  if deed is :taken_off { it.fitted = [] } else { it.waiting = places }
+  match deed {
+    :picked => it.waiting = places
+    :started => it.is_held = true
+    :withdrawn | :declined | :fitted => {
+      it.waiting = []
+      it.is_held = false
+    }
+    :taken_off => it.fitted = []
+  }
+
   it.deeds.push(deed)
   @telescopes[Int(scope)] = it
   true
@@ -180,6 +197,7 @@ fn Ranch.act(edit self, action: Action) {
       @decide(scope, :fitted)
     }
     :withdraw(scope) => @decide(scope, :withdrawn)
+    :start(scope) => @decide(scope, :started)
     :decline(scope) => @decide(scope, :declined)
     :fit(scope) => @decide(scope, :fitted)
     :take_off(scope) => @decide(scope, :taken_off)
@@ -231,6 +249,7 @@ fn Ranch.decide(edit self, scope: Scope, deed: Deed) {
   reply = match deed {
     :withdrawn =>
       @customers[Int(scope.owner)].post_call(Server.picks.withdraw(id, Seen.of(shown.pick)))
+    :started => @tom.post_call(Server.fittings.start(id, Seen.of(shown.pick)))
     :declined => @tom.post_call(Server.fittings.decline(id, Seen.of(shown.pick), "No."))
     :fitted => @tom.post_call(Server.fittings.fit(id, Seen.of(shown.pick)))
     :taken_off => @tom.post_call(Server.fittings.take_off(id, Seen.of(shown.fitting)))

@@ -63,7 +63,8 @@ pub State is saved_state.Stored {
     proved require kept_history
 
     is_recorded = telescopes.all_changes(before.telescopes, (id, was, now) => {
-      (pick_in(now), fitting_in(now)) == (pick_in(was), fitting_in(was))
+      (pick_in(now), fitting_in(now), job_holder_in(now))
+          == (pick_in(was), fitting_in(was), job_holder_in(was))
         or events.has(before.next_line(id))
     })
 
@@ -78,7 +79,7 @@ pub State is saved_state.Stored {
         and line.owner == new_row.owner
         and before.is_signed(inside(line), tx)
         and may_do(inside(line).deed, new_row.owner, tx)
-        and tells_of(inside(line), inside(old_row), inside(new_row))
+        and tells_of(inside(line), tx.user_id, inside(old_row), inside(new_row))
     })
 
     kept_true =
@@ -231,6 +232,7 @@ fn State.last_number(self, owner: Str) -> Int { @last_numbers.get(owner) else 0 
 
 fn pick_in(row: Private<Telescope>?) -> Pick? { inside(try row).pick }
 fn fitting_in(row: Private<Telescope>?) -> Fitting? { inside(try row).fitting }
+fn job_holder_in(row: Private<Telescope>?) -> JobHolder? { inside(try row).job_holder }
 
 // A claim in main.stet keeps anything but the rules and invariants from using this.
 fn inside<T>(stored: Private<T>) -> read T {

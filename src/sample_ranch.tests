@@ -7,6 +7,7 @@ import ../share/stacks { Distance, Stack }
 import ../share/telescope_records { Fitting, Nameplate, Pick }
 import ./drawers
 import ./finder
+import ./history
 import ./people { invited }
 import ./picks
 import ./samples { adapter, female, male, need_of, spacer }
@@ -29,6 +30,17 @@ pub fn open_ranch() -> (TestClient, Owner, Owner) {
   _ = tom.send(Server.drawers.add(ranch, spacer(10)))
   _ = tom.send(Server.drawers.add(ranch, spacer(11.2)))
   (tom, ann, bo)
+}
+
+// Returns the technicians Tom and Uma, and the customers Ann and Bo. The only rings are two M42
+// spacers: Ann's R1, which is 21 mm long, and the loaner L1, which is 10 mm.
+pub fn open_tiny_ranch() -> (TestClient, TestClient, Owner, Owner) {
+  ((tom, _), (uma, _)) = (invited("tom", :technician), invited("uma", :technician))
+  ann = hosted(tom, "ann", Nameplate { name: "Esprit", pier: "B-12" })
+  bo = hosted(tom, "bo", Nameplate { name: "RedCat", pier: "A-4" })
+  _ = tom.send(Server.drawers.add(ann.id, spacer(21)))
+  _ = tom.send(Server.drawers.add(ranch, spacer(10)))
+  (tom, uma, ann, bo)
 }
 
 pub fn hosted(technician: TestClient, name: Str, nameplate: Nameplate) -> Owner {
@@ -55,6 +67,12 @@ pub fn summaries(tab: BrowserTab) -> List<Text> {
 
 pub fn Owner.listing(self) -> ListedTelescope { @client.send(Server.telescopes.one(@telescope)) }
 
+// The telescope's history, oldest first, in lines such as "picked by ann".
+pub fn Owner.deeds(self) -> List<Text> {
+  events = @client.send(Server.history.recent(@telescope))
+  events.reversed().map(event => Text("{event.deed.name} by {event.person}"))
+}
+
 // The call that picks a stack for a telescope that has none waiting.
 pub fn picking(telescope: Str, stack: Stack) -> ExportCall<()> {
   nothing: Pick? = none
@@ -66,6 +84,13 @@ pub fn Owner.pick_for(self, distance: Distance) -> Pick {
   replaced = Seen.of(@listing().pick)
   @client.send(Server.picks.pick(@telescope, replaced, @stacks_for(distance)[0], ""))
   @listing().pick else panic("it has just been picked")
+}
+
+// Picks that stack, and has a technician start its job.
+pub fn Owner.started_for(self, distance: Distance, technician: TestClient) -> Pick {
+  pick = @pick_for(distance)
+  technician.send(Server.fittings.start(@telescope, Seen.of(pick)))
+  pick
 }
 
 // Picks that stack, and has a technician fit it.

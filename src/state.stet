@@ -10,7 +10,7 @@ import server/saved_state
 import server/store
 import ../share/rings { ranch, Ring, Tag }
 import ../share/stacks { Piece, Stack }
-import ../share/telescope_records { Deed, Event, Fitting, Nameplate, Pick }
+import ../share/telescope_records { Deed, Event, Fitting, JobHolder, Nameplate, Pick }
 import ./roles { Role }
 
 // A form shows the message that follows each `where`.
@@ -29,7 +29,12 @@ pub fn ring_key(customer: Str, tag: Tag) -> RingKey {
   (if tag.is_loaner { ranch } else { customer }, tag.number)
 }
 
-pub data Telescope { nameplate: Nameplate, pick: Pick? = none, fitting: Fitting? = none }
+pub data Telescope {
+  nameplate: Nameplate,
+  pick: Pick? = none,
+  fitting: Fitting? = none,
+  job_holder: JobHolder? = none,
+} where job_holder is none or pick is not none
 
 pub fn Telescope.has_fitted(self, tag: Tag) -> Bool {
   @fitting is some(fitting) and fitting.stack.has(tag)

@@ -32,6 +32,12 @@ fn with_pick(owner: Str, piece: Piece) -> Private<Telescope> {
   Private(owner, Telescope { nameplate: esprit, pick })
 }
 
+// Ann's telescope, once this technician holds the job of fitting her pick.
+fn held_by(technician_id: Str) -> Private<Telescope> {
+  job_holder = JobHolder { id: technician_id, name: technician_id, since: Moment.epoch() }
+  Private("ann", Telescope { ..inside(with_pick("ann", loaner(1, spacer(10)))), job_holder })
+}
+
 fn with_fitting(owner: Str, piece: Piece) -> Private<Telescope> {
   fitting = Fitting { stack: stack_of(piece), technician: "tom", at: Moment.epoch() }
   Private(owner, Telescope { nameplate: esprit, fitting })
@@ -198,10 +204,11 @@ fn done_properly(deed: Deed) -> (State, Text, Private<Telescope>, Event) {
     :withdrawn => (before, "ann", bare("ann"), line(deed, "ann"))
     :declined | :taken_off => (before, "tom", bare("ann"), line(deed, "tom"))
     :fitted => (before, "tom", fitted, line(deed, "tom"))
+    :started => (before, "tom", held_by("tom"), line(deed, "tom"))
   }
 }
 
-test "each pick, withdrawal, decline, fitting and taking off leaves its line" {
+test "each deed leaves its line" {
   (before, person, row, event) = done_properly(each(Deed.all))
   expect broken_by(person, before, db => db.record(row, event)) is none
   expect broken_by(person, before, db => db.telescopes.put("esprit", row))

@@ -2,7 +2,7 @@
 import calls { Edit, Seen }
 import server/backend { Staff, Tx, User }
 import server/private_rows { Private }
-import ../share/telescope_records { Event, Fitting, Nameplate, Pick }
+import ../share/telescope_records { Event, Fitting, JobHolder, Nameplate, Pick }
 import ./access
 import ./account
 import ./history
@@ -15,6 +15,7 @@ pub data ListedTelescope {
   is_mine: Bool,
   nameplate: Nameplate,
   pick: Pick?,
+  job_holder: JobHolder?,
   fitting: Fitting?,
   declined: Event?,  // This is there if a decline is the last thing that happened.
 }
@@ -29,6 +30,7 @@ fn listed(db: State, user: User, id: Str) -> ListedTelescope {
     is_mine: owner_id == user.id,
     nameplate: telescope.nameplate,
     pick: telescope.pick,
+    job_holder: telescope.job_holder,
     fitting: telescope.fitting,
     declined: latest.first_where(event => event.deed is :declined),
   }

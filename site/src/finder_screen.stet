@@ -3,6 +3,7 @@ import ../../share/rings { Millimeters }
 import ../../share/stacks { Distance, Need, Preference, Tolerance }
 import ../../share/threads { Gender, Thread, ThreadSize }
 import ../../src/telescopes { ListedTelescope }
+import ./job_status { JobStatus }
 import ./layout { Field, Heading, Shell }
 import ./proposals { ProposalList }
 
@@ -36,6 +37,7 @@ view FinderScreen(
   >
     <a class="button ghost" href="/telescopes/{id}">"Back to the telescope"</a>
   </Heading>
+  <JobStatus telescope={@telescope}/>
   <div class="card need">
     <ThreadFields label="Telescope's thread" size={edit @from_size} gender={edit @from_gender}/>
     <ThreadFields label="Camera's thread" size={edit @to_size} gender={edit @to_gender}/>

@@ -33,10 +33,11 @@ view Workbench() {
 }
 
 view WorkQueue(queue: List<ListedTelescope>) {
-  <Heading
-    title="To fit"
-    detail="{queue.size.with_noun("stack is", "stacks are")} waiting, oldest first."
-  />
+  held = queue.count(telescope => telescope.job_holder is not none)
+  waiting = (queue.size - held).with_noun("stack is", "stacks are")
+  being_fitted = if held == 0 { "" } else { " and {held.with_noun("is", "are")} being fitted" }
+
+  <Heading title="To fit" detail="{waiting} waiting{being_fitted}, oldest first."/>
   if queue.is_empty() {
     <p class="empty">"Nothing to fit. A stack appears here as soon as a customer picks it."</p>
   }

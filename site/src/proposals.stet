@@ -4,6 +4,7 @@ import ../../share/rings { Millimeters }
 import ../../share/stacks { Need, Preference, Stack }
 import ../../src/finder
 import ../../src/telescopes { ListedTelescope }
+import ./job_status { pick_label }
 import ./pick_dialog { PickDialog }
 import ./stack_details { describe_excess, StackDetails, StackSummary }
 
@@ -49,7 +50,7 @@ view Proposal(telescope: ListedTelescope, stack: Stack, on.pick) {
       if telescope.fitting is some(fitting) and fitting.stack.is_same_as(stack) {
         <span class="badge success end">"Fitted now"</span>
       } else if telescope.pick is some(pick) and pick.stack.is_same_as(stack) {
-        <span class="badge warning end">"Waiting to be fitted"</span>
+        <span class="badge warning end">{pick_label(telescope)}</span>
       } else if telescope.is_mine {
         <button class="end" aria-label="Pick {stack.tags()}" on.click={on.pick()}>
           "Pick this stack"

@@ -1,5 +1,6 @@
 // A customer's telescopes at a glance.
 import ../../src/telescopes { ListedTelescope }
+import ./job_status { JobStatus }
 import ./shown_stacks { RememberStacks }
 import ./stack_drawing { EmptyDrawing, StackDrawing }
 
@@ -27,7 +28,8 @@ view TelescopeCard(telescope: ListedTelescope) {
     if telescope.fitting is some(fitting) {
       <p class="status success">"{fitting.stack.tags()} is fitted"</p>
     }
-    if telescope.pick is some(pick) {
+    <JobStatus telescope={telescope}/>
+    if telescope.pick is some(pick) and telescope.job_holder is none {
       <p class="status warning">"{pick.stack.tags()} is waiting to be fitted"</p>
     }
     if telescope.declined is some(declined) {

@@ -5,6 +5,7 @@ import ../../src/telescopes
 import ./finder_screen { finder_address }
 import ./fitted_stack { FittedStack }
 import ./history_list { HistoryList }
+import ./job_status { pick_label }
 import ./layout { Heading, Shell }
 import ./shown_stacks { RememberStacks }
 import ./telescope_forms { TelescopeEditor }
@@ -30,7 +31,7 @@ view TelescopeScreen(id: Text) at "/telescopes/{id}" in Shell {
   }
   if @telescope.pick is some(pick) {
     <section>
-      <h2>"Waiting to be fitted"</h2>
+      <h2>{pick_label(@telescope)}</h2>
       <div class="card stack">
         <WaitingPick telescope={@telescope} pick={pick} is_staff={@is_staff}/>
       </div>

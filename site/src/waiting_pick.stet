@@ -7,6 +7,7 @@ import ../../share/telescope_records { Pick, Reason }
 import ../../src/fittings
 import ../../src/picks
 import ../../src/telescopes { ListedTelescope }
+import ./job_status { JobStatus }
 import ./shown_stacks { Shown }
 import ./stack_details { StackDetails, StackSummary }
 
@@ -27,6 +28,10 @@ pub view WaitingPick(telescope: ListedTelescope, pick: Pick, is_staff: Bool) {
     }
   }
 
+  fn start() {
+    await decide(seen => await Server.fittings.start(telescope.id, seen))
+  }
+
   fn decline(reason: Reason) {
     await decide(seen => await Server.fittings.decline(telescope.id, seen, reason))
   }
@@ -45,6 +50,7 @@ pub view WaitingPick(telescope: ListedTelescope, pick: Pick, is_staff: Bool) {
     toasts.show("{tags} is now on {name}.", kind: :success)
   }
 
+  <JobStatus telescope={telescope}/>
   <StackSummary stack={pick.stack}/>
   <StackDetails stack={pick.stack}/>
   if not pick.note.is_blank() { <blockquote>{pick.note}</blockquote> }
@@ -65,6 +71,11 @@ pub view WaitingPick(telescope: ListedTelescope, pick: Pick, is_staff: Bool) {
       >
         "Decline"
       </button>
+      if telescope.job_holder is none {
+        <button aria-label="Start the job on {telescope.nameplate.pier}" on.click={await start()}>
+          "Start the job"
+        </button>
+      }
       <button
         class="primary"
         aria-label="Record fitting on {telescope.nameplate.pier}"

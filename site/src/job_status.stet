@@ -1,0 +1,16 @@
+// Who is fitting a telescope's stack, and since when.
+import locale
+import ../../src/telescopes { ListedTelescope }
+
+// This draws nothing unless a technician holds the job.
+pub view JobStatus(telescope: ListedTelescope) {
+  (some(pick), some(holder)) = (telescope.pick, telescope.job_holder) else return
+
+  <p class="status primary job-status">
+    "{holder.name} is fitting {pick.stack.tags()}, since {locale.date_time(holder.since)}"
+  </p>
+}
+
+pub fn pick_label(telescope: ListedTelescope) -> Text {
+  if telescope.job_holder is none { "Waiting to be fitted" } else { "Being fitted" }
+}

@@ -1,0 +1,97 @@
+// A technician starts a job before he goes to the pier, and then holds it.
+import calls { Seen }
+import tasks
+import test_tabs { css }
+import server/scenarios { becomes_true, wait }
+import ./account { signed_in }
+import ./fittings
+import ./main { play }
+import ./sample_ranch { open_tiny_ranch }
+
+with scenarios
+
+test "the queue and the telescope's screens say who is fitting a stack, and since when"
+    with test_tabs {
+  play(() => {
+    (tom, uma, ann, bo) = open_tiny_ranch()
+    _ = ann.pick_for(10)
+    wait(30m)
+    bench = tom.open_tab("/")
+    expect bench.count(css(".job-status")) == 0
+    bench.click("Start the job on B-12")
+    expect bench.is_visible("0 stacks are waiting and 1 is being fitted, oldest first.")
+    wait(1h)
+
+    telescope: Text = "/telescopes/{ann.telescope}"
+    finder: Text = "{telescope}/find?from_size=m42&distance=10"
+    for (person, drawer) in [(copy ann.client, Text("/")), (uma, "/customers/{ann.id}")] {
+      tab = person.open_tab("/")
+      for address in [Text("/"), drawer, copy telescope, copy finder] {
+        tab.visit(address)
+        expect tab.texts(css("p.status")) == ["tom is fitting L1, since Mar 1, 2027, 9:30 AM"]
+        expect tab.is_visible("Being fitted") == address.starts_with(telescope)
+      }
+    }
+
+    bench.visit(telescope)
+    expect bench.texts(css(".history p"))
+      == ["tom started fitting L1 (10.00 mm)", "ann picked L1 (10.00 mm)"]
+    expect bo.client.open_tab("/loaners").texts(css("td .status")) == ["In use"]
+  })
+}
+
+test "an admin can start a job" {
+  play(() => {
+    (_, _, ann, _) = open_tiny_ranch()
+    _ = ann.started_for(10, signed_in("admin"))
+    expect ann.deeds() == ["picked by ann", "started by Admin"]
+  })
+}
+
+test "starting is refused once if the stack has changed since the tab showed it" with test_tabs {
+  play(() => {
+    (tom, _, ann, _) = open_tiny_ranch()
+    first = ann.pick_for(10)
+    bench = tom.open_tab("/")
+    _ = ann.pick_for(21)
+    expect tom.send(Server.fittings.start(ann.telescope, Seen.of(first))) fails e
+      and e.message.contains("A different stack has been picked")
+
+    expect becomes_true(15s, () => bench.texts(css(".piece .tag")) == ["R1"])
+    bench.click("Start the job on B-12")
+    expect ann.listing().job_holder is none
+    expect bench.has_text(css("body"), "The stack has changed since you were shown L1.")
+    bench.click("Start the job on B-12")
+    expect bench.has_text(css(".job-status"), "tom is fitting R1")
+  })
+}
+
+test "of two technicians who start a job at once, one holds it and the other is told who" {
+  set_time_limit(2m)
+  play(() => {
+    (tom, uma, ann, _) = open_tiny_ranch()
+    starting = Server.fittings.start(ann.telescope, Seen.of(ann.pick_for(10)))
+    technicians = [tom, uma]
+    simulate(only: [], () => {
+      replies = tasks.map_index(2, i => technicians[i].post_call(starting))
+      (name, won, lost) = if replies[0].status() == 200 { ("tom", 0, 1) } else { ("uma", 1, 0) }
+      expect replies[won].status() == 200 and replies[lost].contains("{name} is already fitting")
+      expect ann.listing().job_holder?.name == name
+      expect ann.deeds() == ["picked by ann", "started by {name}"]
+    })
+  })
+}
+
+test "a technician whose page is behind is told who has started the job" with test_tabs {
+  play(() => {
+    (tom, uma, ann, _) = open_tiny_ranch()
+    pick = ann.pick_for(10)
+    bench = uma.open_tab("/")
+    bench.set_network(:late_request(5s))
+    bench.click("Start the job on B-12")
+    tom.send(Server.fittings.start(ann.telescope, Seen.of(pick)))
+    expect becomes_true(15s, () => bench.has_text(css("body"), "tom is already fitting"))
+    wait(10s)  // Her late request arrives.
+    expect ann.deeds() == ["picked by ann", "started by tom"]
+  })
+}
