@@ -2,11 +2,16 @@
 import calls { Seen }
 import tasks
 import test_tabs { css }
-import server/scenarios { becomes_true, wait }
-import ./account { signed_in }
+import server/scenarios { anonymous, becomes_true, checkpoint, TestClient, wait }
+import ./account { mailed_code, signed_in }
+import ./drawers
 import ./fittings
 import ./main { play }
-import ./sample_ranch { open_tiny_ranch }
+import ./people
+import ./picks
+import ./reset
+import ./sample_ranch { open_tiny_ranch, picking }
+import ./telescopes { esprit }
 
 with scenarios
 
@@ -38,6 +43,70 @@ test "the queue and the telescope's screens say who is fitting a stack, and sinc
       == ["tom started fitting L1 (10.00 mm)", "ann picked L1 (10.00 mm)"]
     expect bo.client.open_tab("/loaners").texts(css("td .status")) == ["In use"]
   })
+}
+
+test "a stack can't be withdrawn or replaced while it's being fitted" with test_tabs {
+  play(() => {
+    (tom, _, ann, bo) = open_tiny_ranch()
+    bos_pick = picking(bo.telescope, bo.stacks_for(10)[0])
+    _ = ann.started_for(10, tom)
+    tab = ann.client.open_tab("/telescopes/{ann.telescope}")
+    expect tab.has_text(css(".job-status"), "tom is fitting L1")
+    tab.click("Withdraw")
+    tab.click("Withdraw it")
+    expect bo.client.send(bos_pick) fails e and e.message.starts_with("L1 is no longer free")
+    expect tab.has_text(css("body"), "tom is already fitting")
+
+    tab.click("Find a stack")
+    tab.type("Distance in mm", "21")
+    tab.click("Pick R1")
+    tab.click("Reserve and send")
+    expect tab.has_text(css("dialog"), "tom is already fitting")
+    expect bo.stacks_for(10).is_empty()
+    expect bo.client.send(Server.drawers.loaners())[0].whereabouts == :in_use
+
+    bench = tom.open_tab("/")
+    bench.click("Record fitting on B-12")
+    bench.click("It's fitted")
+    expect tom.send(Server.drawers.loaners())[0].whereabouts == :fitted(esprit)
+    expect ann.deeds() == ["picked by ann", "started by tom", "fitted by tom"]
+  })
+}
+
+test "a stack can't be fitted before its job is started, and can be withdrawn" with test_tabs {
+  play(() => {
+    (tom, _, ann, bo) = open_tiny_ranch()
+    seen = Seen.of(some(ann.pick_for(10)))
+    expect tom.send(Server.fittings.fit(ann.telescope, seen)) fails e
+      and e.message == "You haven't started this job."
+    expect tom.open_tab("/").texts(css("main button")) == ["Decline", "Start the job"]
+    expect ann.client.send(Server.fittings.start(ann.telescope, seen)) fails e
+      and e.kind is :forbidden
+
+    ann.client.send(Server.picks.withdraw(ann.telescope, seen))
+    expect bo.pick_for(10).stack.tags() == "L1"
+    expect ann.deeds() == ["picked by ann", "withdrawn by ann"]
+  })
+}
+
+test "only its holder can record or decline a job, even if a colleague has his name" {
+  play(() => {
+    (tom, uma, ann, _) = open_tiny_ranch()
+    seen = Seen.of(some(ann.started_for(10, tom)))
+    colleague = each(uma, signed_in("admin"), namesake_of_tom())
+    call = each(
+      Server.fittings.fit(ann.telescope, seen),
+      Server.fittings.decline(ann.telescope, seen, "No."),
+    )
+    expect colleague.send(call) fails e and e.message.starts_with("tom holds this job")
+  })
+}
+
+fn namesake_of_tom() -> TestClient {
+  since = checkpoint()
+  signed_in("admin").send(Server.people.invite("tom", "other@example.com", :technician))
+  anonymous().send(Server.reset.set_password(mailed_code("other", since), "a-password"))
+  signed_in("other")
 }
 
 test "an admin can start a job" {
