@@ -37,8 +37,8 @@ fn tells_of(event: Event, user_id: Str, was: Telescope, now: Telescope) -> Bool 
 fn stack_for(deed: Deed, was: Telescope, now: Telescope) -> Stack? {
   match deed {
     :picked => now.pick?.stack
-    :withdrawn | :declined | :fitted => was.pick?.stack
-    :started => if was.job_holder is none { was.pick?.stack } else { none }
+    :declined | :fitted => was.pick?.stack
+    :withdrawn | :started => if was.job_holder is none { was.pick?.stack } else { none }
     :taken_off => was.fitting?.stack
   }
 }

@@ -75,6 +75,24 @@ pub spec fn includes(pieces: [Piece], customer: Str, key: RingKey) -> Bool {
   any piece in pieces { ring_key(customer, piece.tag) == key }
 }
 
+// ## Of a change
+
+// A technician may already have screwed on the rings of a job that he holds. So its telescope
+// still has each of them, unless he made the change himself.
+spec fn State.keeps_rings_at_piers(self, before: State, user_id: Str) -> Bool {
+  every id: Text {
+    every key: RingKey {
+      if before.telescopes.row(id) is some(stored)
+          and inside(stored).job_holder is some(holder)
+          and holder.id != user_id
+          and inside(stored).pick is some(pick)
+          and includes(pick.stack.pieces, stored.owner, key) {
+        @holds(id, key)
+      }
+    }
+  }
+}
+
 // ## Of the rings that a search is given
 
 // A telescope may have a ring from its owner's drawer or the ranch's. Who is asking makes no

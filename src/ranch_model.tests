@@ -25,16 +25,19 @@ table Scope | owner: Drawer {
   redcat    | :bo
 }
 
+type Technician = tom | uma
+
 type Number = Int where 1 <= it <= 2
 data Choice { is_loaner: Bool, number: Number }
 
 type Action =
   | pick(Scope, Choice, second: Choice?)
   | pick_and_fit(Scope, Choice)
+  | pick_and_start(Scope, Choice, Technician)
   | withdraw(Scope)
-  | start(Scope)
-  | decline(Scope)
-  | fit(Scope)
+  | start(Scope, Technician)
+  | decline(Scope, Technician)
+  | fit(Scope, Technician)
   | take_off(Scope)
   | correct_ring(Drawer, Number)
   | remove_ring(Drawer, Number)
@@ -61,7 +64,8 @@ test "the server agrees with the model as a loaner passes from hand to hand" {
     :pick(:edge, r1, none),
     :pick(:redcat, r1, none),
     :correct_ring(:loaners, 1),
-    :fit(:esprit),
+    :start(:esprit, :tom),
+    :fit(:esprit, :tom),
     :correct_ring(:loaners, 1),
     :pick(:redcat, l1, r1),
     :pick(:esprit, l2, r1),
@@ -69,13 +73,37 @@ test "the server agrees with the model as a loaner passes from hand to hand" {
     :replace_telescope(:esprit),
     :take_off(:esprit),
     :replace_telescope(:esprit),
-    :decline(:redcat),
+    :decline(:redcat, :uma),
     :remove_ring(:loaners, 1),
     :add_ring(:loaners),
     :pick(:edge, l1, none),
     :pick(:edge, l2, r1),
     :withdraw(:edge),
   ])
+}
+
+// These steps are all about one telescope, so they meet more often than actions do.
+type JobStep = pick(is_loaner: Bool) | withdraw | take_off | crash | by(Technician, JobDeed)
+type JobDeed = start | decline | fit
+type JobSteps = List<JobStep> where it.size <= 12
+
+test "the server agrees with the model while a job is held" (steps: JobSteps) {
+  set_time_limit(5m)
+  l1 = Choice { is_loaner: true, number: 1 }
+  var actions: List<Action> = [:pick_and_start(:esprit, l1, :tom)]
+  for step in steps {
+    actions.push(match step {
+      :pick(is_loaner) => :pick(:esprit, Choice { is_loaner, number: 1 }, none)
+      :withdraw => :withdraw(:esprit)
+      :take_off => :take_off(:esprit)
+      :crash => :crash
+      :by(technician, :start) => :start(:esprit, technician)
+      :by(technician, :decline) => :decline(:esprit, technician)
+      :by(technician, :fit) => :fit(:esprit, technician)
+    })
+  }
+
+  compare(actions + [:pick(:redcat, l1, none)])
 }
 
 // ## The model
@@ -85,7 +113,7 @@ type Place = (Drawer, Int)
 data ModelTelescope {
   waiting: List<Place> = [],
   fitted: List<Place> = [],
-  is_held: Bool = false,
+  job_holder: Technician? = none,
   deeds: List<Deed> = [],
 }
 
@@ -114,14 +142,23 @@ fn Model.is_usable(self, scope: Scope, place: Place) -> Bool {
     and (@holder(place) else scope) == scope
 }
 
-// Returns whether the deed is allowed. Only a pick has `places`.
-fn Model.apply(edit self, scope: Scope, deed: Deed, places: List<Place> = []) -> Bool {
+// Returns whether the deed is allowed. Only a pick has `places`, and the owner's deeds ignore
+// `who`.
+fn Model.apply(
+  edit self,
+  scope: Scope,
+  deed: Deed,
+  who: Technician = :tom,
+  places: List<Place> = [],
+) -> Bool {
   var it = copy @telescopes[Int(scope)]
   is_allowed = match deed {
-    :picked => places.all(place => @is_usable(scope, place))
+    :picked => it.job_holder is none
+      and places.all(place => @is_usable(scope, place))
       and (places.size != it.fitted.size or places.any(place => not it.fitted.has(place)))
-    :started => not it.waiting.is_empty() and not it.is_held
-    :withdrawn | :declined | :fitted => not it.waiting.is_empty()
+    :withdrawn | :started => not it.waiting.is_empty() and it.job_holder is none
+    :declined => not it.waiting.is_empty() and (it.job_holder else who) == who
+    :fitted => it.job_holder == who
     :taken_off => not it.fitted.is_empty()
   }
 
@@ -129,10 +166,10 @@ fn Model.apply(edit self, scope: Scope, deed: Deed, places: List<Place> = []) ->
   if deed is :fitted { it.fitted = it.waiting }
   match deed {
     :picked => it.waiting = places
-    :started => it.is_held = true
+    :started => it.job_holder = who
     :withdrawn | :declined | :fitted => {
       it.waiting = []
-      it.is_held = false
+      it.job_holder = none
     }
     :taken_off => it.fitted = []
   }
@@ -159,6 +196,7 @@ fn tag_of(place: Place) -> Tag { Tag { is_loaner: place.0 is :loaners, number: p
 
 type Ranch {
   tom: TestClient,
+  uma: TestClient,
   customers: List<TestClient>,
   drawer_ids: List<Text>,
   ids: List<Text> = [],
@@ -169,7 +207,13 @@ fn compare(actions: [Action]) {
   play(() => {
     ((tom, _), (ann, ann_id), (bo, bo_id)) =
       (invited("tom", :technician), invited("ann"), invited("bo"))
-    var both = Ranch { tom, customers: [ann, bo], drawer_ids: [ann_id, bo_id, ranch] }
+    var both = Ranch {
+      tom,
+      uma: invited("uma", :technician).0,
+      customers: [ann, bo],
+      drawer_ids: [ann_id, bo_id, ranch],
+    }
+
     both.ids = Scope.all.map(scope => both.list_telescope(scope))
     for drawer in [Drawer.ann, :ann, :bo, :loaners, :loaners] { both.act(:add_ring(drawer)) }
     for action in actions {
@@ -194,12 +238,17 @@ fn Ranch.act(edit self, action: Action) {
       @pick(scope, if second is some(it) and it != first { [first, it] } else { [first] })
     :pick_and_fit(scope, choice) => {
       @pick(scope, [choice])
+      @decide(scope, :started)
       @decide(scope, :fitted)
     }
+    :pick_and_start(scope, choice, who) => {
+      @pick(scope, [choice])
+      @decide(scope, :started, who: who)
+    }
     :withdraw(scope) => @decide(scope, :withdrawn)
-    :start(scope) => @decide(scope, :started)
-    :decline(scope) => @decide(scope, :declined)
-    :fit(scope) => @decide(scope, :fitted)
+    :start(scope, who) => @decide(scope, :started, who: who)
+    :decline(scope, who) => @decide(scope, :declined, who: who)
+    :fit(scope, who) => @decide(scope, :fitted, who: who)
     :take_off(scope) => @decide(scope, :taken_off)
     :correct_ring(drawer, number) => @change_ring((drawer, number), @model.new_ring())
     :remove_ring(drawer, number) => @change_ring((drawer, number), none)
@@ -239,24 +288,24 @@ fn Ranch.pick(edit self, scope: Scope, choices: [Choice]) {
   replaced = Seen.of(owner.send(Server.telescopes.one(id)).pick)
   expect_answer(
     owner.post_call(Server.picks.pick(id, replaced, stack, "")),
-    @model.apply(scope, :picked, places),
+    @model.apply(scope, :picked, places: places),
   )
 }
 
-fn Ranch.decide(edit self, scope: Scope, deed: Deed) {
-  id = @ids[Int(scope)]
+fn Ranch.decide(edit self, scope: Scope, deed: Deed, who: Technician = :tom) {
+  (id, technician) = (@ids[Int(scope)], if who is :tom { @tom } else { @uma })
   shown = @tom.send(Server.telescopes.one(id))
   reply = match deed {
     :withdrawn =>
       @customers[Int(scope.owner)].post_call(Server.picks.withdraw(id, Seen.of(shown.pick)))
-    :started => @tom.post_call(Server.fittings.start(id, Seen.of(shown.pick)))
-    :declined => @tom.post_call(Server.fittings.decline(id, Seen.of(shown.pick), "No."))
-    :fitted => @tom.post_call(Server.fittings.fit(id, Seen.of(shown.pick)))
-    :taken_off => @tom.post_call(Server.fittings.take_off(id, Seen.of(shown.fitting)))
+    :started => technician.post_call(Server.fittings.start(id, Seen.of(shown.pick)))
+    :declined => technician.post_call(Server.fittings.decline(id, Seen.of(shown.pick), "No."))
+    :fitted => technician.post_call(Server.fittings.fit(id, Seen.of(shown.pick)))
+    :taken_off => technician.post_call(Server.fittings.take_off(id, Seen.of(shown.fitting)))
     :picked => never
   }
 
-  expect_answer(reply, @model.apply(scope, deed))
+  expect_answer(reply, @model.apply(scope, deed, who: who))
 }
 
 // With no new ring, this removes it.
@@ -288,6 +337,7 @@ fn Ranch.check_telescope(self, scope: Scope) {
   shown = owner.send(Server.telescopes.one(id))
   expect (shown.pick?.stack.pieces.map(it => it.tag) else []) == expected.waiting.map(tag_of)
   expect (shown.fitting?.stack.pieces.map(it => it.tag) else []) == expected.fitted.map(tag_of)
+  expect shown.job_holder?.name == expected.job_holder.map(it => Text(it.name))
   expect owner.send(Server.history.recent(id)).map(it => it.deed) == expected.deeds.reversed()
 
   // Each ring meets this need by itself. They're closest in the order of their lengths.

@@ -35,6 +35,20 @@ pub State is saved_state.Stored {
     kept_choice = tx.keeps_rule("only a telescope's owner chooses its stack", as_chosen)
     proved require kept_choice
 
+    are_still =
+      telescopes.all_changes(before.telescopes, (_, was, now) => respects_job(tx.user_id, was, now))
+    kept_jobs = tx.keeps_rule("a stack stays until its job's holder ends the job", are_still)
+    proved require kept_jobs
+
+    by_holder = telescopes.all_changes(before.telescopes, (_, was, now) => {
+      fitting_in(now) is none
+        or fitting_in(now) == fitting_in(was)
+        or job_holder_in(was)?.id == tx.user_id
+    })
+
+    kept_fitters = tx.keeps_rule("only a job's holder records its fitting", by_holder)
+    proved require kept_fitters
+
     same_owner = telescopes.all_changes(
       before.telescopes,
       (_, was, now) => was is none or now is none or was?.owner == now?.owner,
@@ -89,6 +103,11 @@ pub State is saved_state.Stored {
     // The unique index in TelescopeIndexes guards this one, in each change and at a start.
     if not tx.skips_proof {
       proved require if before.shares_no_ring() { after.shares_no_ring() }
+    }
+
+    // This is the harm that the rule about jobs is there to prevent.
+    if not tx.skips_proof {
+      proved require after.keeps_rings_at_piers(before, tx.user_id)
     }
   }
 
@@ -193,6 +212,14 @@ fn respects_owners_choice(
   (pick, fitting) = (pick_in(now), fitting_in(now))
   (pick is none or pick == pick_in(was) or now?.owner == user_id)
     and (fitting is none or fitting == fitting_in(was) or fitting?.stack == pick_in(was)?.stack)
+}
+
+// A held job keeps its stack, whoever comes to hold it. Only its holder can end it.
+fn respects_job(user_id: Str, was: Private<Telescope>?, now: Private<Telescope>?) -> Bool {
+  holder = job_holder_in(was) else return true
+  is_same_pick = pick_in(now) == pick_in(was)
+  if job_holder_in(now) is not none { return is_same_pick }
+  holder.id == user_id and (is_same_pick or pick_in(now) is none)
 }
 
 // A stack that the telescope already had needs no testing, since its rings can't have changed.

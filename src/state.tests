@@ -9,7 +9,7 @@ const technician = Role.technician.rank()
 // Ann has a ring of her own, and has picked the only loaner for her telescope. Bo's has nothing.
 fn sample_state() -> State {
   var sample = State {}
-  for name in ["ann", "bo", "tom"] { sample.names.insert(name, name) }
+  for name in ["ann", "bo", "tom", "uma"] { sample.names.insert(name, name) }
   sample.rings.insert(("ann", 1), Private("ann", spacer(10)))
   sample.rings.insert((ranch, 1), Private(ranch, spacer(10)))
   for owner in ["ann", ranch] { sample.last_numbers.insert(owner, 1) }
@@ -17,6 +17,13 @@ fn sample_state() -> State {
   sample.telescopes.insert("redcat", bare("bo"))
   sample.events.insert(("esprit", 0), Private("ann", line(:picked, "ann")))
   sample
+}
+
+// The same, once this technician has started the job.
+fn started_by(technician_id: Str) -> State {
+  var started = sample_state()
+  started.telescopes.put("esprit", held_by(technician_id))
+  started
 }
 
 fn line(deed: Deed, person: Str, tags: Str = "L1") -> Event {
@@ -43,9 +50,9 @@ fn with_fitting(owner: Str, piece: Piece) -> Private<Telescope> {
   Private(owner, Telescope { nameplate: esprit, fitting })
 }
 
-// Returns the first rule that this edit breaks, if any. Only Tom is a technician.
+// Returns the first rule that this edit breaks, if any. Tom and Uma are the technicians.
 fn broken_by(user_id: Str, before: State = sample_state(), make_edit: fn(edit State)) -> Text? {
-  role = if user_id == "tom" { technician } else { 0 }
+  role = if user_id is "tom" | "uma" { technician } else { 0 }
   var after = copy before, tx = saved_state.fake_tx(user_id, Moment.epoch(), role)
   make_edit(edit after)
   saved_state.run_rules(before, after, edit tx)
@@ -153,9 +160,48 @@ test "the store won't give a loaner to a second telescope" {
 test "only technicians fit a stack, and only the one that was picked" {
   picked = with_fitting("ann", loaner(1, spacer(10)))
   other = with_fitting("ann", own(1, spacer(10)))
-  expect broken_by("tom", db => db.record(picked, line(:fitted, "tom"))) is none
-  expect broken_by("ann", db => db.record(picked, line(:fitted, "ann"))) == only_technicians
-  expect broken_by("tom", db => db.record(other, line(:fitted, "tom", "R1"))) == only_owner
+  before = started_by("tom")
+  expect broken_by("tom", before, db => db.record(picked, line(:fitted, "tom"))) is none
+  expect broken_by("ann", before, db => db.record(picked, line(:fitted, "ann"))) == only_technicians
+  expect broken_by("tom", before, db => db.record(other, line(:fitted, "tom", "R1"))) == only_owner
+}
+
+test "a fitting isn't recorded before its job is started" {
+  fitted = with_fitting("ann", loaner(1, spacer(10)))
+  expect broken_by("tom", db => db.record(fitted, line(:fitted, "tom")))
+    == "only a job's holder records its fitting"
+}
+
+test "a stack stays until its job's holder ends the job" {
+  replaced = with_pick("ann", own(1, spacer(10)))
+  job_holder = inside(held_by("tom")).job_holder
+  (person, row, event) = each(
+    ("ann", bare("ann"), line(:withdrawn, "ann")),
+    ("ann", copy replaced, line(:picked, "ann", "R1")),
+    (
+      "ann",
+      Private("ann", Telescope { ..inside(replaced), job_holder }),
+      line(:picked, "ann", "R1"),
+    ),
+    ("uma", bare("ann"), line(:declined, "uma")),
+    ("uma", with_fitting("ann", loaner(1, spacer(10))), line(:fitted, "uma")),
+  )
+
+  expect broken_by(person, started_by("tom"), db => db.record(row, event))
+    == "a stack stays until its job's holder ends the job"
+}
+
+test "a job is started only by a technician, for himself, and if nobody holds it" {
+  expect broken_by("ann", db => db.record(held_by("ann"), line(:started, "ann"))) == true_lines
+  expect broken_by("tom", db => db.record(held_by("uma"), line(:started, "tom"))) == true_lines
+  expect broken_by("uma", started_by("tom"), db => db.record(held_by("uma"), line(:started, "uma")))
+    == true_lines
+}
+
+test "a holder who has been demoted can't end his job, even on his own telescope" {
+  deed = each(Deed.withdrawn, :declined)
+  expect broken_by("ann", started_by("ann"), db => db.record(bare("ann"), line(deed, "ann")))
+    == true_lines
 }
 
 test "a telescope keeps its owner" {
@@ -196,7 +242,7 @@ test "a telescope's history is never rewritten" {
 // A deed done properly to Ann's telescope: the state before, who does it, the row after and its
 // line.
 fn done_properly(deed: Deed) -> (State, Text, Private<Telescope>, Event) {
-  var before = sample_state()
+  var before = if deed is :fitted { started_by("tom") } else { sample_state() }
   fitted = with_fitting("ann", loaner(1, spacer(10)))
   if deed is :taken_off { before.telescopes.put("esprit", fitted) }
   match deed {
