@@ -3,7 +3,6 @@
 ## Open questions
 The brief is silent on these, so each has an answer for now.
 
-- **What if she withdraws a stack while it's being fitted?** The technician can't record it, and has to take it off again or ask her to pick it anew. Its loaners are freed at once, so another customer can pick one that's still on her telescope. And if she has picked another, and he records it in a tab that never showed the first, only the question that names the tags stops him. The alternative is a step in which a technician claims a job, after which she can't change it.
 - **How often may a customer change her pick?** Without limit, and each pick stays in the history. So a customer who has a telescope could fill the server with a script, at about 75 MB a minute, until she's disabled. The alternative is a daily limit on picks.
 
 ## Rules that must always hold
@@ -15,6 +14,10 @@ Stacks:
 - It has only the customer's own rings and the ranch's loaners, just as they're listed.
 - No ring, whether a loaner or her own, is fitted to or reserved for two telescopes.
 
+Jobs:
+- From when a job is started until it's recorded, declined or handed back, its stack doesn't change and no other telescope can have its rings.
+- A job has at most one holder, and only he records its fitting.
+
 People:
 - A customer sees her own rings and telescopes, and the loaners. She never sees another customer's rings or telescopes. Of a loaner that someone else has, she learns only that it's in use.
 - Only a telescope's owner picks a stack for it, and nothing is fitted but the stack that she picked.
@@ -25,7 +28,7 @@ People:
 Records:
 - A ring that's fitted or reserved can't be corrected or removed, and a telescope that has a stack can't be removed.
 - A ring's number is never used again in its drawer.
-- Each pick, withdrawal, decline, fitting and taking off leaves one line in its telescope's history, which says who did it, when, and to which stack. No other line is added.
+- Each pick, withdrawal, start, decline, fitting and taking off leaves one line in its telescope's history, which says who did it, when, and to which stack. No other line is added.
 - A telescope's history is never rewritten. It's its owner's, and is erased only with the telescope.
 - Each telescope, and each ring but a loaner, belongs to someone who is listed. So an invitation can't be removed while its customer has equipment.
 - A telescope never changes its owner.
@@ -44,8 +47,11 @@ Records:
 - If nothing fits, the finder says how far off the closest stack is, if that's within 10 mm.
 - Picking a stack reserves its rings until it's fitted, declined, withdrawn or replaced, with no time limit.
 - A telescope has at most one stack fitted and one waiting. A new pick replaces the one that's waiting, and may reuse the rings that are on that telescope. The stack that's already fitted can't be picked, even in another order, and the finder never swaps a fitted ring for its twin.
+- Any technician or admin can start a waiting stack's job, and then holds it. Starting never takes a job from its holder. The queue and the telescope's screens say who is fitting it, and since when.
+- While a job is held, the owner can search, but her withdrawals and picks are refused with the holder's name. That's so even if she holds it herself.
+- Only its holder can decline a held job. Any technician can decline one that nobody holds, or take off a fitted stack.
 - Fitting a stack takes the old one off, and frees the rings that aren't reused.
-- If someone else changes a stack after a tab has shown it, even by taking it away before another comes, that tab's next try to fit, decline, withdraw or take it off is refused once, and says why. That holds however long it takes, and across other screens, reloads and outages, until the tab is closed or signed out.
+- If someone else changes a stack after a tab has shown it, even by taking it away before another comes, that tab's next try to start, fit, decline, withdraw or take it off is refused once, and says why. That holds however long it takes, and across other screens, reloads and outages, until the tab is closed or signed out.
 - A technician may search for a customer's telescope, and may decline her pick with a reason. Nobody is mailed about picks or fittings.
 - A telescope's screen shows its last 50 events.
 - A technician may invite and disable customers.

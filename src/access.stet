@@ -94,6 +94,15 @@ pub fn own_telescope(db: State, user: User, id: Str) -> Telescope {
   found
 }
 
+pub fn holds_job(user: User, telescope: Telescope) -> Bool { telescope.job_holder?.id == user.id }
+
+pub fn check_holds_job(staff: Staff, telescope: Telescope) {
+  claim succeeds == (telescope.job_holder?.id == staff.id)
+
+  holder = telescope.job_holder else fail calls.invalid("You haven't started this job.")
+  if holder.id != staff.id { fail calls.invalid("{holder.name} holds this job.") }
+}
+
 // The newest come first.
 pub fn recent_events(db: State, user: User, id: Str, count: Size) -> List<Event> {
   _ = telescope(db, user, id)

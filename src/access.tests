@@ -47,6 +47,7 @@ test "a customer can't tell what rings another has, or which she has picked" wit
 
 test "a customer can't tell who has a loaner, or whether it's fitted yet" with scenarios {
   set_time_limit(5m)
+  is_fitted = each(true, false)
   two_worlds.run(play, worlds => {
     (tom, ann, bo) = open_ranch()
     cy = hosted(tom, "cy", Nameplate { name: "EdgeHD", pier: "C-7" })
@@ -54,7 +55,11 @@ test "a customer can't tell who has a loaner, or whether it's fitted yet" with s
       owner: tom,
       outsiders: [copy bo.client, anonymous()],
       () => ann.client.post_call(picking(ann.telescope, ann.stacks_for(10)[0])),
-      () => tom.post_call(Server.fittings.fit(cy.telescope, Seen.of(cy.pick_for(10)))),
+      () => {
+        seen = Seen.of(some(cy.pick_for(10)))
+        started = tom.post_call(Server.fittings.start(cy.telescope, seen))
+        if is_fitted { tom.post_call(Server.fittings.fit(cy.telescope, seen)) } else { started }
+      },
     )
     try_stacks(bo.client, [ann.telescope, bo.telescope, cy.telescope])
   })

@@ -25,6 +25,7 @@ export mutation start(staff: Staff, edit db: State, edit tx: Tx, id: Text, seen:
 export mutation fit(staff: Staff, edit db: State, edit tx: Tx, id: Text, seen: Seen<Pick?>) {
   (owner, telescope) = access.telescope(db, User.of_staff(staff), id)
   pick = picks.still_waiting(telescope, seen)
+  access.check_holds_job(staff, telescope)
   fitting = Fitting { stack: pick.stack, technician: account.name_of(db, tx.user_id), at: tx.now }
   db.telescopes.put(id, Private(owner, Telescope {
     ..telescope,
@@ -47,6 +48,7 @@ export mutation decline(
 ) {
   (owner, telescope) = access.telescope(db, User.of_staff(staff), id)
   pick = picks.still_waiting(telescope, seen)
+  if telescope.job_holder is not none { access.check_holds_job(staff, telescope) }
   db.telescopes.put(id, Private(owner, Telescope { ..telescope, pick: none, job_holder: none }))
   history.record(edit db, tx, id, :declined, pick.stack, reason)
 }

@@ -16,6 +16,7 @@ test "a technician fits the stack that a customer picked, and later takes it off
     (home, bench) = (ann.client.open_tab("/"), tom.open_tab("/"))
     expect home.texts(css(".status")) == ["R2 + L1 is waiting to be fitted"]
     expect summaries(bench) == ["31.00 mm | exact | 2 rings, 1 on loan"]
+    bench.click("Start the job on B-12")
     bench.click("Record fitting on B-12")
     bench.click("It's fitted")
     expect bench.has_text(css(".empty"), "Nothing to fit")
@@ -56,7 +57,7 @@ test "a fitted loaner stays out of reach until the stack that replaces it is fit
     (tom, ann, bo) = open_ranch()
     stale = picking(bo.telescope, bo.stacks_for(10)[0])
     expect ann.fitted_for(31, tom).stack.tags() == "R2 + L1"
-    next = ann.pick_for(32)
+    next = ann.started_for(32, tom)
     expect next.stack.tags() == "R2 + L2"
     expect bo.client.send(stale) fails e and e.message.starts_with("L1 is no longer free")
 

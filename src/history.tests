@@ -42,6 +42,7 @@ test "the history says who did what, newest first, and goes with its telescope" 
     expect ann.client.open_tab("/telescopes/{ann.telescope}").texts(css(".history p")) == [
       "tom took off R2 + L1 (31.00 mm)",
       "tom fitted R2 + L1 (31.00 mm)",
+      "tom started fitting R2 + L1 (31.00 mm)",
       "ann picked R2 + L1 (31.00 mm)",
       "ann withdrew L2 (11.20 mm)",
       "ann picked L2 (11.20 mm)",

@@ -20,6 +20,7 @@ export mutation pick(
   note: Note,
 ) {
   telescope = access.own_telescope(db, user, id)
+  check_nobody_is_fitting(telescope)
   replaced.check_unchanged(telescope.pick)
   if telescope.fitting is some(fitting) and fitting.stack.is_same_as(stack) {
     fail calls.invalid("That stack is already fitted.")
@@ -64,8 +65,9 @@ fn reserve(edit db: State, user: User, id: Text, picked: Pick) {
 // allow(mass-assignment): the pick that was seen is only compared.
 export mutation withdraw(user: User, edit db: State, edit tx: Tx, id: Text, seen: Seen<Pick?>) {
   telescope = access.own_telescope(db, user, id)
+  check_nobody_is_fitting(telescope)
   history.record(edit db, tx, id, :withdrawn, still_waiting(telescope, seen).stack)
-  db.telescopes.put(id, Private(user.id, Telescope { ..telescope, pick: none, job_holder: none }))
+  db.telescopes.put(id, Private(user.id, Telescope { ..telescope, pick: none }))
 }
 
 // Returns the telescope's pick, if it's still the one that was on the screen.

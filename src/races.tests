@@ -32,20 +32,37 @@ test "four customers race for one loaner, and exactly one gets it" {
   })
 }
 
-test "a stack is either fitted or withdrawn, and its loaner is free only if it was withdrawn" {
+test "a stack is either started or withdrawn, and its loaner is free only if it was withdrawn" {
   set_time_limit(2m)
   play(() => {
     (tom, ann, bo) = open_ranch()
     seen = Seen.of(some(ann.pick_for(10)))
     simulate(only: [], () => {
       replies = tasks.map_index(2, i => match i {
+        0 => tom.post_call(Server.fittings.start(ann.telescope, seen))
+        else => ann.client.post_call(Server.picks.withdraw(ann.telescope, seen))
+      })
+
+      (is_started, is_withdrawn) = (replies[0].status() == 200, replies[1].status() == 200)
+      expect is_started != is_withdrawn and is_started == (ann.listing().job_holder is not none)
+      expect bo.stacks_for(10).is_empty() == is_started
+    })
+  })
+}
+
+test "a withdrawal that races with a fitting is refused, and the loaner isn't freed" {
+  set_time_limit(2m)
+  play(() => {
+    (tom, ann, bo) = open_ranch()
+    seen = Seen.of(some(ann.started_for(10, tom)))
+    simulate(only: [], () => {
+      replies = tasks.map_index(2, i => match i {
         0 => tom.post_call(Server.fittings.fit(ann.telescope, seen))
         else => ann.client.post_call(Server.picks.withdraw(ann.telescope, seen))
       })
 
-      (is_fitted, is_withdrawn) = (replies[0].status() == 200, replies[1].status() == 200)
-      expect is_fitted != is_withdrawn and is_fitted == (ann.listing().fitting is not none)
-      expect bo.stacks_for(10).is_empty() == is_fitted
+      expect replies.map(reply => reply.status()) == [200, 400]
+      expect ann.listing().fitting is not none and bo.stacks_for(10).is_empty()
     })
   })
 }
@@ -85,14 +102,14 @@ test "someone whose loaner is taken while she decides is told so, and sees what'
   })
 }
 
-test "a technician is stopped if the pick changed while he was at the pier" with test_tabs {
+test "a technician is stopped if he records a stack in a tab that showed another" with test_tabs {
   play(() => {
     (tom, ann, _) = open_ranch()
     _ = ann.pick_for(10)
     bench = tom.open_tab(each("/", "/telescopes/{ann.telescope}"))
     if each(false, true) { withdraw_until_gone(ann, bench) }
-    _ = ann.pick_for(21)
-    expect becomes_true(15s, () => bench.texts(css(".piece .tag")) == ["R2"])
+    _ = ann.started_for(21, tom)  // He starts this one on another device.
+    expect becomes_true(15s, () => bench.is_visible("Record fitting on B-12"))
     bench.click("Record fitting on B-12")
     expect ann.listing().fitting is none and bench.is_visible("Is R2 on Esprit?")
 
@@ -107,30 +124,33 @@ test "a technician is stopped if the pick changed while he was at the pier" with
 
 fn withdraw_until_gone(owner: Owner, bench: BrowserTab) {
   owner.client.send(Server.picks.withdraw(owner.telescope, Seen.of(owner.listing().pick)))
-  expect becomes_true(15s, () => not bench.is_visible("Record fitting on B-12"))
+  expect becomes_true(15s, () => not bench.is_visible("Start the job on B-12"))
 }
 
 test "a technician is stopped if the pick changes while he's being asked about it" with test_tabs {
   play(() => {
     (tom, ann, _) = open_ranch()
-    _ = ann.pick_for(10)
+    first = ann.started_for(10, tom)
     bench = tom.open_tab(each("/", "/telescopes/{ann.telescope}"))
     bench.click("Record fitting on B-12")
-    is_withdrawn_first = each(false, true)
-    if is_withdrawn_first { withdraw_until_gone(ann, bench) }
-    _ = ann.pick_for(21)
+
+    // He ends that job, and starts the next, on another device.
+    tom.send(Server.fittings.decline(ann.telescope, Seen.of(first), "No."))
+    is_seen_to_go = each(false, true)
+    if is_seen_to_go { wait(15s) }
+    _ = ann.started_for(21, tom)
     expect becomes_true(15s, () => bench.texts(css(".piece .tag")) == ["R2"])
 
-    // The question goes away with a pick that's withdrawn.
-    if not is_withdrawn_first { bench.click("It's fitted") }
-    why = if is_withdrawn_first { "changed before you could answer" } else { "A different stack" }
+    // The question goes away with a pick that the page sees go.
+    if not is_seen_to_go { bench.click("It's fitted") }
+    why = if is_seen_to_go { "changed before you could answer" } else { "A different stack" }
     expect ann.listing().fitting is none and bench.has_text(css("body"), why)
     expect not bench.is_visible("It's fitted")
 
     // He's refused just once, and a question that went away wasn't a try.
     bench.click("Record fitting on B-12")
     bench.click("It's fitted")
-    expect (ann.listing().fitting is none) == is_withdrawn_first
+    expect (ann.listing().fitting is none) == is_seen_to_go
   })
 }
 
@@ -141,13 +161,12 @@ test "a technician is stopped at the second job of his round too" with test_tabs
     bench = tom.open_tab("/")
     _ = ann.pick_for(21)
     wait(15m)
-    for pier in ["A-4", "B-12"] {
-      bench.click("Record fitting on {pier}")
-      bench.click("It's fitted")
-    }
-
+    bench.click("Start the job on A-4")
+    bench.click("Record fitting on A-4")
+    bench.click("It's fitted")
+    bench.click("Start the job on B-12")
     expect bo.listing().fitting?.stack.tags() == "R1"
-    expect ann.listing().fitting is none and bench.has_text(css("body"), "has changed since")
+    expect ann.listing().job_holder is none and bench.has_text(css("body"), "has changed since")
   })
 }
 
@@ -160,9 +179,8 @@ test "a technician is stopped if the pick changed while he was looking in her dr
     bench.click("ann's drawer")
     _ = ann.pick_for(21)
     bench.click("To fit")
-    bench.click("Record fitting on B-12")
-    bench.click("It's fitted")
-    expect ann.listing().fitting is none and bench.has_text(css("body"), "has changed since")
+    bench.click("Start the job on B-12")
+    expect ann.listing().job_holder is none and bench.has_text(css("body"), "has changed since")
   })
 }
 
@@ -173,10 +191,11 @@ test "a technician isn't stopped by another telescope's pick, or by one after he
     bench = tom.open_tab("/")
     for (distance, tag) in [(Distance(10), "L1"), (Distance(21), "R2")] {
       _ = ann.pick_for(distance)
-      expect becomes_true(15s, () => bench.is_visible("Record fitting on B-12"))
+      expect becomes_true(15s, () => bench.is_visible("Start the job on B-12"))
       wait(1s)
       _ = bo.pick_for(30)
       wait(20s)
+      bench.click("Start the job on B-12")
       bench.click("Record fitting on B-12")
       bench.click("It's fitted")
       expect ann.listing().fitting?.stack.tags() == tag
@@ -219,11 +238,12 @@ test "a fitting is saved once, even if the server crashes or its disk fails" {
   set_time_limit(2m)
   play(() => {
     (tom, ann, bo) = open_ranch()
-    fit = Server.fittings.fit(ann.telescope, Seen.of(ann.pick_for(10)))
+    fit = Server.fittings.fit(ann.telescope, Seen.of(ann.started_for(10, tom)))
     same_call = tom.with_header("idempotency-key", "fitting")
     _ = simulate(() => same_call.post_call(fit))
     same_call.send(fit)
-    expect tom.send(Server.history.recent(ann.telescope)).map(it => it.deed) == [:fitted, :picked]
+    expect tom.send(Server.history.recent(ann.telescope)).map(it => it.deed)
+      == [:fitted, :started, :picked]
     expect bo.stacks_for(10).is_empty()
   })
 }

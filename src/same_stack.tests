@@ -37,7 +37,9 @@ test "a stack like the fitted one is proposed with the fitted rings, and can't b
       is_new = had.fitting.map(it => parts(it.stack)) != parts(stack)
       expect reply.status() == if is_new { 200 } else { 400 }
       if is_new and turn.is_fitted {
-        tom.send(Server.fittings.fit(had.id, Seen.of(owner.listing().pick)))
+        seen = Seen.of(owner.listing().pick)
+        tom.send(Server.fittings.start(had.id, seen))
+        tom.send(Server.fittings.fit(had.id, seen))
       }
 
       for each_owner in [copy ann, copy bo] { search_for_fitted(each_owner) }

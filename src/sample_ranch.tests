@@ -95,6 +95,6 @@ pub fn Owner.started_for(self, distance: Distance, technician: TestClient) -> Pi
 
 // Picks that stack, and has a technician fit it.
 pub fn Owner.fitted_for(self, distance: Distance, technician: TestClient) -> Fitting {
-  technician.send(Server.fittings.fit(@telescope, Seen.of(@pick_for(distance))))
+  technician.send(Server.fittings.fit(@telescope, Seen.of(@started_for(distance, technician))))
   @listing().fitting else panic("it has just been fitted")
 }

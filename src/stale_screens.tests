@@ -11,7 +11,7 @@ import ./sample_ranch { open_ranch, Owner }
 
 with scenarios
 
-type Job = fit | decline | take_off
+type Job = start | fit | decline | take_off
 type Screen = queue | telescope | drawer
 
 type Meanwhile =
@@ -40,6 +40,12 @@ test "a technician's deed is refused once if its stack has changed since he was 
       wait(20s)
     }
 
+    // He starts the job on another device, so this tab isn't the wiser.
+    if job is :fit {
+      tom.send(Server.fittings.start(ann.telescope, Seen.of(ann.listing().pick)))
+      wait(20s)
+    }
+
     before = ann.listing()
     has_changed = if job is :take_off { before.fitting != fitting } else { before.pick != pick }
     if bench.address() != "/" or job is :take_off { go_to(bench, :telescope, ann) }
@@ -63,8 +69,9 @@ test "he's stopped, and can then go on, even if the browser's storage is full" w
       wait(20s)
     }
 
-    record(bench, :fit)
-    expect ann.listing().fitting is none and bench.has_text(css("body"), "you were shown L1.")
+    record(bench, :start)
+    expect ann.listing().job_holder is none and bench.has_text(css("body"), "you were shown L1.")
+    record(bench, :start)
     record(bench, :fit)
     expect ann.listing().fitting?.stack.tags() == "R2"
   })
@@ -94,6 +101,7 @@ fn carry_out(errand: Meanwhile, bench: BrowserTab, tom: TestClient, ann: Owner, 
       pick_another(ann)
     }
     :colleague_fits => {
+      tom.send(Server.fittings.start(ann.telescope, Seen.of(ann.listing().pick)))
       tom.send(Server.fittings.fit(ann.telescope, Seen.of(ann.listing().pick)))
       pick_another(ann)
     }
@@ -101,6 +109,7 @@ fn carry_out(errand: Meanwhile, bench: BrowserTab, tom: TestClient, ann: Owner, 
       pick = bo.pick_for(30)
       go_to(bench, :queue, ann)
       wait(20s)
+      bench.click("Start the job on A-4")
       bench.click("Record fitting on A-4")
       bench.click("It's fitted")
       expect bo.listing().fitting?.stack == pick.stack
@@ -141,6 +150,7 @@ fn go_to(bench: BrowserTab, screen: Screen, ann: Owner) {
 
 fn record(bench: BrowserTab, job: Job) {
   match job {
+    :start => bench.click("Start the job on B-12")
     :fit => {
       bench.click("Record fitting on B-12")
       bench.click("It's fitted")

@@ -16,6 +16,7 @@ pub data ListedTelescope {
   nameplate: Nameplate,
   pick: Pick?,
   job_holder: JobHolder?,
+  is_my_job: Bool,
   fitting: Fitting?,
   declined: Event?,  // This is there if a decline is the last thing that happened.
 }
@@ -31,6 +32,7 @@ fn listed(db: State, user: User, id: Str) -> ListedTelescope {
     nameplate: telescope.nameplate,
     pick: telescope.pick,
     job_holder: telescope.job_holder,
+    is_my_job: access.holds_job(user, telescope),
     fitting: telescope.fitting,
     declined: latest.first_where(event => event.deed is :declined),
   }

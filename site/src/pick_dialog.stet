@@ -23,7 +23,9 @@ pub view PickDialog(telescope: ListedTelescope, stack: Stack, on.close) {
     >
       <StackDrawing stack={stack}/>
       <StackSummary stack={stack}/>
-      if telescope.pick is some(waiting) {
+      if telescope.job_holder is some(holder) {
+        <p class="alert warning">"You can't pick this until {holder.name} has finished fitting."</p>
+      } else if telescope.pick is some(waiting) {
         <p class="alert warning">
           "This replaces {waiting.stack.tags()}, which is waiting to be fitted."
         </p>

@@ -13,6 +13,7 @@ import ./stack_details { StackDetails, StackSummary }
 
 pub view WaitingPick(telescope: ListedTelescope, pick: Pick, is_staff: Bool) {
   live need = pick.stack.need
+  live pier = telescope.nameplate.pier
   var is_declining = false
 
   fn decide(save: fn(Seen<Pick?>) fails CallError) {
@@ -65,24 +66,24 @@ pub view WaitingPick(telescope: ListedTelescope, pick: Pick, is_staff: Bool) {
     </p>
     if telescope.is_mine { <button on.click={await withdraw()}>"Withdraw"</button> }
     if is_staff {
-      <button
-        aria-label="Decline the stack for {telescope.nameplate.pier}"
-        on.click={@is_declining = true}
-      >
-        "Decline"
-      </button>
-      if telescope.job_holder is none {
-        <button aria-label="Start the job on {telescope.nameplate.pier}" on.click={await start()}>
-          "Start the job"
+      if telescope.job_holder is none or telescope.is_my_job {
+        <button aria-label="Decline the stack for {@pier}" on.click={@is_declining = true}>
+          "Decline"
         </button>
       }
-      <button
-        class="primary"
-        aria-label="Record fitting on {telescope.nameplate.pier}"
-        on.click={await record_fitting()}
-      >
-        "Record fitting"
-      </button>
+      if telescope.job_holder is none {
+        <button class="primary" aria-label="Start the job on {@pier}" on.click={await start()}>
+          "Start the job"
+        </button>
+      } else if telescope.is_my_job {
+        <button
+          class="primary"
+          aria-label="Record fitting on {@pier}"
+          on.click={await record_fitting()}
+        >
+          "Record fitting"
+        </button>
+      }
     }
   </div>
   if @is_declining {
