@@ -32,6 +32,7 @@ pub table Deed | verb: Str {
   fitted       | "fitted"
   taken_off    | "took off"
   started      | "started fitting"
+  handed_back  | "handed back"
 }
 
 // A line in a telescope's history. The tags and the length are those of the stack.

@@ -77,6 +77,7 @@ test "another customer's telescope gets the same refusal as one that doesn't exi
         bo.client.post_call(Server.picks.pick(id, Seen.of(pick), bo.stacks_for(30)[0], "")),
         bo.client.post_call(Server.picks.withdraw(id, Seen.of(pick))),
         bo.client.post_call(Server.fittings.start(id, Seen.of(pick))),
+        bo.client.post_call(Server.fittings.hand_back(id, Seen.of(pick))),
         bo.client.post_call(Server.fittings.fit(id, Seen.of(pick))),
         bo.client.post_call(Server.fittings.decline(id, Seen.of(pick), "No.")),
         bo.client.post_call(Server.fittings.take_off(id, Seen.of(fitting))),
@@ -86,7 +87,7 @@ test "another customer's telescope gets the same refusal as one that doesn't exi
     }) else never
 
     expect for_anns == for_none
-    expect for_anns.map(it => it.0) == [404, 404, 404, 404, 404, 403, 403, 403, 403]
+    expect for_anns.map(it => it.0) == [404, 404, 404, 404, 404, 403, 403, 403, 403, 403]
   })
 }
 
@@ -103,6 +104,7 @@ fn try_stacks(outsider: TestClient, telescope_ids: [Text]) {
       _ = client.post_call(picking(id, stack))
       _ = client.post_call(Server.picks.withdraw(id, pick))
       _ = client.post_call(Server.fittings.start(id, pick))
+      _ = client.post_call(Server.fittings.hand_back(id, pick))
       _ = client.post_call(Server.fittings.fit(id, pick))
       _ = client.post_call(Server.fittings.decline(id, pick, "No."))
       _ = client.post_call(Server.fittings.take_off(id, fitting))
@@ -166,6 +168,8 @@ fn equip(customer: TestClient, id: Str, name: Str, technician: TestClient) {
   seen = ids.map(telescope => Seen.of(some(Owner { client: customer, id, telescope }.pick_for(10))))
   customer.send(Server.picks.withdraw(ids[0], seen[0]))
 
+  technician.send(Server.fittings.start(ids[1], seen[1]))
+  technician.send(Server.fittings.hand_back(ids[1], seen[1]))
   technician.send(Server.fittings.decline(ids[1], seen[1], "Not for {name}."))
   technician.send(Server.fittings.start(ids[2], seen[2]))
   technician.send(Server.fittings.fit(ids[2], seen[2]))

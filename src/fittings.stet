@@ -37,6 +37,18 @@ export mutation fit(staff: Staff, edit db: State, edit tx: Tx, id: Text, seen: S
   history.record(edit db, tx, id, :fitted, pick.stack)
 }
 
+// The stack goes on waiting, with its rings reserved.
+// allow(mass-assignment): the pick that was seen is only compared.
+export mutation hand_back(staff: Staff, edit db: State, edit tx: Tx, id: Text, seen: Seen<Pick?>) {
+  (owner, telescope) = access.telescope(db, User.of_staff(staff), id)
+  pick = picks.still_waiting(telescope, seen)
+  access.check_holds_job(staff, telescope)
+  db.telescopes.put(id, Private(owner, Telescope { ..telescope, job_holder: none }))
+  history.record(edit db, tx, id, :handed_back, pick.stack)
+}
+
+// A page that's behind may not know that he holds the job, so it says whether he has confirmed that
+// the rings he added are off the telescope.
 // allow(mass-assignment): the pick that was seen is only compared.
 export mutation decline(
   staff: Staff,
@@ -45,10 +57,17 @@ export mutation decline(
   id: Text,
   seen: Seen<Pick?>,
   reason: Reason,
+  are_rings_off: Bool = false,
 ) {
   (owner, telescope) = access.telescope(db, User.of_staff(staff), id)
   pick = picks.still_waiting(telescope, seen)
-  if telescope.job_holder is not none { access.check_holds_job(staff, telescope) }
+  if telescope.job_holder is not none {
+    access.check_holds_job(staff, telescope)
+    if not are_rings_off {
+      fail calls.invalid("You've started this job. Confirm that the rings you added are off first.")
+    }
+  }
+
   db.telescopes.put(id, Private(owner, Telescope { ..telescope, pick: none, job_holder: none }))
   history.record(edit db, tx, id, :declined, pick.stack, reason)
 }

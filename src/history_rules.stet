@@ -10,7 +10,7 @@ fn State.is_signed(self, event: Event, tx: saved_state.Tx) -> Bool {
 fn may_do(deed: Deed, owner: Str, tx: saved_state.Tx) -> Bool {
   match deed {
     :picked | :withdrawn => tx.user_id == owner
-    :declined | :fitted | :taken_off | :started => tx.role >= Role.technician.rank()
+    :declined | :fitted | :taken_off | :started | :handed_back => tx.role >= Role.technician.rank()
   }
 }
 
@@ -29,6 +29,7 @@ fn tells_of(event: Event, user_id: Str, was: Telescope, now: Telescope) -> Bool 
     }
     :taken_off => Telescope { ..was, fitting: none }
     :started => Telescope { ..was, job_holder: doer }
+    :handed_back => Telescope { ..was, job_holder: none }
   }
 
   now == expected and event.tags == stack.tags() and event.length == stack.length()
@@ -39,6 +40,7 @@ fn stack_for(deed: Deed, was: Telescope, now: Telescope) -> Stack? {
     :picked => now.pick?.stack
     :declined | :fitted => was.pick?.stack
     :withdrawn | :started => if was.job_holder is none { was.pick?.stack } else { none }
+    :handed_back => if was.job_holder is not none { was.pick?.stack } else { none }
     :taken_off => was.fitting?.stack
   }
 }

@@ -89,14 +89,15 @@ test "a stack can't be fitted before its job is started, and can be withdrawn" w
   })
 }
 
-test "only its holder can record or decline a job, even if a colleague has his name" {
+test "only its holder can record, decline or hand back a job, even if a colleague has his name" {
   play(() => {
     (tom, uma, ann, _) = open_tiny_ranch()
     seen = Seen.of(some(ann.started_for(10, tom)))
     colleague = each(uma, signed_in("admin"), namesake_of_tom())
     call = each(
       Server.fittings.fit(ann.telescope, seen),
-      Server.fittings.decline(ann.telescope, seen, "No."),
+      Server.fittings.decline(ann.telescope, seen, "No.", are_rings_off: true),
+      Server.fittings.hand_back(ann.telescope, seen),
     )
     expect colleague.send(call) fails e and e.message.starts_with("tom holds this job")
   })
@@ -107,6 +108,56 @@ fn namesake_of_tom() -> TestClient {
   signed_in("admin").send(Server.people.invite("tom", "other@example.com", :technician))
   anonymous().send(Server.reset.set_password(mailed_code("other", since), "a-password"))
   signed_in("other")
+}
+
+test "a job that's handed back goes on waiting, with its rings reserved" with test_tabs {
+  play(() => {
+    (tom, _, ann, bo) = open_tiny_ranch()
+    seen = Seen.of(some(ann.started_for(10, tom)))
+    bench = tom.open_tab("/")
+    bench.click("Hand back the job on B-12")
+    expect bench.is_visible("Are the rings that you added off Esprit?")
+    bench.click("Cancel")
+    expect ann.listing().job_holder?.name == "tom"
+
+    bench.click("Hand back the job on B-12")
+    bench.click("They're off")
+    expect bench.is_visible("1 stack is waiting, oldest first.") and bo.stacks_for(10).is_empty()
+    for call in [
+      Server.fittings.fit(ann.telescope, seen),
+      Server.fittings.hand_back(ann.telescope, seen),
+    ] {
+      expect tom.send(call) fails e and e.message == "You haven't started this job."
+    }
+
+    ann.client.send(Server.picks.withdraw(ann.telescope, seen))
+    expect bo.stacks_for(10).map(it => it.tags()) == ["L1"]
+    expect ann.deeds()
+      == ["picked by ann", "started by tom", "handed_back by tom", "withdrawn by ann"]
+  })
+}
+
+test "its holder can decline a stack, once the rings that he added are off" with test_tabs {
+  play(() => {
+    (tom, _, ann, bo) = open_tiny_ranch()
+    fitting = ann.fitted_for(21, tom)
+    seen = Seen.of(some(ann.started_for(31, tom)))
+
+    // This comes from a page that doesn't yet know that he has started.
+    expect tom.send(Server.fittings.decline(ann.telescope, seen, "No.")) fails e
+      and e.message.contains("Confirm that the rings you added are off")
+
+    bench = tom.open_tab("/")
+    bench.click("Decline the stack for B-12")
+    bench.type("Reason", "L1 is cross-threaded")
+    bench.click("Decline it")
+    expect bench.is_visible("Put L1 back in the drawers.") and bo.stacks_for(10).is_empty()
+    bench.click("They're off")
+    after = ann.listing()
+    expect after.fitting == fitting and after.declined?.note == "L1 is cross-threaded"
+    expect tom.send(Server.drawers.loaners())[0].whereabouts == :in_drawer
+    expect ann.pick_for(10).stack.tags() == "L1"
+  })
 }
 
 test "an admin can start a job" {

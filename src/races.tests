@@ -135,7 +135,7 @@ test "a technician is stopped if the pick changes while he's being asked about i
     bench.click("Record fitting on B-12")
 
     // He ends that job, and starts the next, on another device.
-    tom.send(Server.fittings.decline(ann.telescope, Seen.of(first), "No."))
+    tom.send(Server.fittings.decline(ann.telescope, Seen.of(first), "No.", are_rings_off: true))
     is_seen_to_go = each(false, true)
     if is_seen_to_go { wait(15s) }
     _ = ann.started_for(21, tom)

@@ -37,6 +37,7 @@ type Action =
   | withdraw(Scope)
   | start(Scope, Technician)
   | decline(Scope, Technician)
+  | hand_back(Scope, Technician)
   | fit(Scope, Technician)
   | take_off(Scope)
   | correct_ring(Drawer, Number)
@@ -84,7 +85,7 @@ test "the server agrees with the model as a loaner passes from hand to hand" {
 
 // These steps are all about one telescope, so they meet more often than actions do.
 type JobStep = pick(is_loaner: Bool) | withdraw | take_off | crash | by(Technician, JobDeed)
-type JobDeed = start | decline | fit
+type JobDeed = start | decline | hand_back | fit
 type JobSteps = List<JobStep> where it.size <= 12
 
 test "the server agrees with the model while a job is held" (steps: JobSteps) {
@@ -99,6 +100,7 @@ test "the server agrees with the model while a job is held" (steps: JobSteps) {
       :crash => :crash
       :by(technician, :start) => :start(:esprit, technician)
       :by(technician, :decline) => :decline(:esprit, technician)
+      :by(technician, :hand_back) => :hand_back(:esprit, technician)
       :by(technician, :fit) => :fit(:esprit, technician)
     })
   }
@@ -158,7 +160,7 @@ fn Model.apply(
       and (places.size != it.fitted.size or places.any(place => not it.fitted.has(place)))
     :withdrawn | :started => not it.waiting.is_empty() and it.job_holder is none
     :declined => not it.waiting.is_empty() and (it.job_holder else who) == who
-    :fitted => it.job_holder == who
+    :fitted | :handed_back => it.job_holder == who
     :taken_off => not it.fitted.is_empty()
   }
 
@@ -167,6 +169,7 @@ fn Model.apply(
   match deed {
     :picked => it.waiting = places
     :started => it.job_holder = who
+    :handed_back => it.job_holder = none
     :withdrawn | :declined | :fitted => {
       it.waiting = []
       it.job_holder = none
@@ -248,6 +251,7 @@ fn Ranch.act(edit self, action: Action) {
     :withdraw(scope) => @decide(scope, :withdrawn)
     :start(scope, who) => @decide(scope, :started, who: who)
     :decline(scope, who) => @decide(scope, :declined, who: who)
+    :hand_back(scope, who) => @decide(scope, :handed_back, who: who)
     :fit(scope, who) => @decide(scope, :fitted, who: who)
     :take_off(scope) => @decide(scope, :taken_off)
     :correct_ring(drawer, number) => @change_ring((drawer, number), @model.new_ring())
@@ -299,7 +303,10 @@ fn Ranch.decide(edit self, scope: Scope, deed: Deed, who: Technician = :tom) {
     :withdrawn =>
       @customers[Int(scope.owner)].post_call(Server.picks.withdraw(id, Seen.of(shown.pick)))
     :started => technician.post_call(Server.fittings.start(id, Seen.of(shown.pick)))
-    :declined => technician.post_call(Server.fittings.decline(id, Seen.of(shown.pick), "No."))
+    :declined => technician.post_call(
+      Server.fittings.decline(id, Seen.of(shown.pick), "No.", are_rings_off: true)
+    )
+    :handed_back => technician.post_call(Server.fittings.hand_back(id, Seen.of(shown.pick)))
     :fitted => technician.post_call(Server.fittings.fit(id, Seen.of(shown.pick)))
     :taken_off => technician.post_call(Server.fittings.take_off(id, Seen.of(shown.fitting)))
     :picked => never

@@ -184,6 +184,7 @@ test "a stack stays until its job's holder ends the job" {
       line(:picked, "ann", "R1"),
     ),
     ("uma", bare("ann"), line(:declined, "uma")),
+    ("uma", with_pick("ann", loaner(1, spacer(10))), line(:handed_back, "uma")),
     ("uma", with_fitting("ann", loaner(1, spacer(10))), line(:fitted, "uma")),
   )
 
@@ -242,7 +243,7 @@ test "a telescope's history is never rewritten" {
 // A deed done properly to Ann's telescope: the state before, who does it, the row after and its
 // line.
 fn done_properly(deed: Deed) -> (State, Text, Private<Telescope>, Event) {
-  var before = if deed is :fitted { started_by("tom") } else { sample_state() }
+  var before = if deed is :fitted | :handed_back { started_by("tom") } else { sample_state() }
   fitted = with_fitting("ann", loaner(1, spacer(10)))
   if deed is :taken_off { before.telescopes.put("esprit", fitted) }
   match deed {
@@ -251,6 +252,7 @@ fn done_properly(deed: Deed) -> (State, Text, Private<Telescope>, Event) {
     :declined | :taken_off => (before, "tom", bare("ann"), line(deed, "tom"))
     :fitted => (before, "tom", fitted, line(deed, "tom"))
     :started => (before, "tom", held_by("tom"), line(deed, "tom"))
+    :handed_back => (before, "tom", with_pick("ann", loaner(1, spacer(10))), line(deed, "tom"))
   }
 }
 

@@ -34,7 +34,16 @@ pub view WaitingPick(telescope: ListedTelescope, pick: Pick, is_staff: Bool) {
   }
 
   fn decline(reason: Reason) {
-    await decide(seen => await Server.fittings.decline(telescope.id, seen, reason))
+    is_my_job = telescope.is_my_job
+    if is_my_job and not await confirm_rings_are_off(telescope, pick) { return }
+    await decide(seen => {
+      await Server.fittings.decline(telescope.id, seen, reason, are_rings_off: is_my_job)
+    })
+  }
+
+  fn hand_back() {
+    if not await confirm_rings_are_off(telescope, pick) { return }
+    await decide(seen => await Server.fittings.hand_back(telescope.id, seen))
   }
 
   // The queue may have changed while the technician was at the pier, so the question names the
@@ -76,6 +85,9 @@ pub view WaitingPick(telescope: ListedTelescope, pick: Pick, is_staff: Bool) {
           "Start the job"
         </button>
       } else if telescope.is_my_job {
+        <button aria-label="Hand back the job on {@pier}" on.click={await hand_back()}>
+          "Hand back"
+        </button>
         <button
           class="primary"
           aria-label="Record fitting on {@pier}"
@@ -101,4 +113,19 @@ pub view WaitingPick(telescope: ListedTelescope, pick: Pick, is_staff: Bool) {
       </form>
     </dialog.Dialog>
   }
+}
+
+// Once a job has ended, the rings that it added can go to another telescope.
+fn confirm_rings_are_off(telescope: ListedTelescope, pick: Pick) -> Bool {
+  added = pick.stack.pieces
+    .filter(piece => telescope.fitting?.stack.has(piece.tag) != true)
+    .map(piece => piece.tag.label())
+  detail = if added.is_empty() {
+    Text("This stack adds none to those that are fitted.")
+  } else {
+    "Put {added.join(" + ")} back in the drawers."
+  }
+
+  question = "Are the rings that you added off {telescope.nameplate.name}?"
+  await dialog.confirm(question, detail: detail, accept: "They're off")
 }
