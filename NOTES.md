@@ -28,7 +28,7 @@ People:
 Records:
 - A ring that's fitted or reserved can't be corrected or removed, and a telescope that has a stack can't be removed.
 - A ring's number is never used again in its drawer.
-- Each pick, withdrawal, start, handing back, decline, fitting and taking off leaves one line in its telescope's history, which says who did it, when, and to which stack. No other line is added.
+- Each pick, withdrawal, start, handing back, takeover, decline, fitting and taking off leaves one line in its telescope's history, which says who did it, when, and to which stack. No other line is added.
 - A telescope's history is never rewritten. It's its owner's, and is erased only with the telescope.
 - Each telescope, and each ring but a loaner, belongs to someone who is listed. So an invitation can't be removed while its customer has equipment.
 - A telescope never changes its owner.
@@ -50,9 +50,10 @@ Records:
 - Any technician or admin can start a waiting stack's job, and then holds it. Starting never takes a job from its holder. The queue and the telescope's screens say who is fitting it, and since when.
 - While a job is held, the owner can search, but her withdrawals and picks are refused with the holder's name. That's so even if she holds it herself.
 - Only its holder can decline a held job or hand it back, and he's first asked whether the rings that he added are off the telescope. A job that's handed back keeps its rings and its place in the queue.
+- A job never lapses, even if its holder is disabled or demoted. Another technician can take it over, after a question that names its holder. That's refused if the one who was named no longer holds it. The screens then count from the takeover.
 - Any technician can decline a job that nobody holds, and can take off a fitted stack whoever holds the next one's job.
 - Fitting a stack takes the old one off, and frees the rings that aren't reused.
-- If someone else changes a stack after a tab has shown it, even by taking it away before another comes, that tab's next try to start, fit, hand back, decline, withdraw or take it off is refused once, and says why. That holds however long it takes, and across other screens, reloads and outages, until the tab is closed or signed out.
+- If someone else changes a stack after a tab has shown it, even by taking it away before another comes, that tab's next try to start, take over, fit, hand back, decline, withdraw or take it off is refused once, and says why. That holds however long it takes, and across other screens, reloads and outages, until the tab is closed or signed out.
 - A technician may search for a customer's telescope, and may decline her pick with a reason. Nobody is mailed about picks or fittings.
 - A telescope's screen shows its last 50 events.
 - A technician may invite and disable customers.

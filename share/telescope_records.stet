@@ -33,6 +33,7 @@ pub table Deed | verb: Str {
   taken_off    | "took off"
   started      | "started fitting"
   handed_back  | "handed back"
+  taken_over   | "took over fitting"
 }
 
 // A line in a telescope's history. The tags and the length are those of the stack.

@@ -18,6 +18,7 @@
 
 /* A name or a note may be one long word. */
 hgroup, .job-title, .job-status, .alert, .history { overflow-wrap: anywhere }
+.job-status { white-space: normal }
 
 /* Signing in */
 .welcome {

@@ -103,6 +103,16 @@ pub fn check_holds_job(staff: Staff, telescope: Telescope) {
   if holder.id != staff.id { fail calls.invalid("{holder.name} holds this job.") }
 }
 
+pub fn check_may_take_over(staff: Staff, telescope: Telescope, named_id: Str) {
+  claim succeeds == (telescope.job_holder?.id == named_id and named_id != staff.id)
+
+  holder = telescope.job_holder else fail calls.invalid("That job has been handed back since.")
+  if holder.id == staff.id { fail calls.invalid("You already hold this job.") }
+  if holder.id != named_id {
+    fail calls.invalid("{holder.name} has taken this job since.")
+  }
+}
+
 // The newest come first.
 pub fn recent_events(db: State, user: User, id: Str, count: Size) -> List<Event> {
   _ = telescope(db, user, id)

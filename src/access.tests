@@ -78,6 +78,7 @@ test "another customer's telescope gets the same refusal as one that doesn't exi
         bo.client.post_call(Server.picks.withdraw(id, Seen.of(pick))),
         bo.client.post_call(Server.fittings.start(id, Seen.of(pick))),
         bo.client.post_call(Server.fittings.hand_back(id, Seen.of(pick))),
+        bo.client.post_call(Server.fittings.take_over(id, Seen.of(pick), "tom")),
         bo.client.post_call(Server.fittings.fit(id, Seen.of(pick))),
         bo.client.post_call(Server.fittings.decline(id, Seen.of(pick), "No.")),
         bo.client.post_call(Server.fittings.take_off(id, Seen.of(fitting))),
@@ -87,7 +88,7 @@ test "another customer's telescope gets the same refusal as one that doesn't exi
     }) else never
 
     expect for_anns == for_none
-    expect for_anns.map(it => it.0) == [404, 404, 404, 404, 404, 403, 403, 403, 403, 403]
+    expect for_anns.map(it => it.0) == [404, 404, 404, 404, 404, 403, 403, 403, 403, 403, 403]
   })
 }
 
@@ -105,6 +106,7 @@ fn try_stacks(outsider: TestClient, telescope_ids: [Text]) {
       _ = client.post_call(Server.picks.withdraw(id, pick))
       _ = client.post_call(Server.fittings.start(id, pick))
       _ = client.post_call(Server.fittings.hand_back(id, pick))
+      _ = client.post_call(Server.fittings.take_over(id, pick, "tom"))
       _ = client.post_call(Server.fittings.fit(id, pick))
       _ = client.post_call(Server.fittings.decline(id, pick, "No."))
       _ = client.post_call(Server.fittings.take_off(id, fitting))
@@ -147,7 +149,7 @@ fn set_up_users(name: Str) -> Customer {
   expect signed_out.post("/_calls/sign_out", "").status() == 204
   ((clerk, _), (leaver, leaver_id)) =
     (invited("clerk-{name}", :technician), invited("left-{name}", :technician))
-  equip(user, id, name, clerk)
+  equip(user, id, name, clerk, (leaver, leaver_id))
   Customer {
     people: [user],
     staff: [copy admin, copy clerk],  // They may see every user's data.
@@ -160,7 +162,13 @@ fn set_up_users(name: Str) -> Customer {
 // Makes each call whose arguments the test couldn't guess. The other customer is only made to try
 // those that follow the last read, so the technician's come last. That leaves a stack waiting, and
 // one fitted for the test to take off.
-fn equip(customer: TestClient, id: Str, name: Str, technician: TestClient) {
+fn equip(
+  customer: TestClient,
+  id: Str,
+  name: Str,
+  technician: TestClient,
+  colleague: (TestClient, Text),
+) {
   ring = Ring { ..spacer(10), name: "Ring of {name}" }
   plate = Nameplate { name: "Telescope of {name}", pier: "1" }
   for _ in 0..5 { _ = technician.send(Server.drawers.add(id, ring)) }
@@ -171,7 +179,8 @@ fn equip(customer: TestClient, id: Str, name: Str, technician: TestClient) {
   technician.send(Server.fittings.start(ids[1], seen[1]))
   technician.send(Server.fittings.hand_back(ids[1], seen[1]))
   technician.send(Server.fittings.decline(ids[1], seen[1], "Not for {name}."))
-  technician.send(Server.fittings.start(ids[2], seen[2]))
+  colleague.0.send(Server.fittings.start(ids[2], seen[2]))
+  technician.send(Server.fittings.take_over(ids[2], seen[2], colleague.1))
   technician.send(Server.fittings.fit(ids[2], seen[2]))
   technician.send(Server.telescopes.remove(ids[0], Seen.of(plate)))
   var listed = copy ring

@@ -15,9 +15,29 @@ export mutation start(staff: Staff, edit db: State, edit tx: Tx, id: Text, seen:
   (owner, telescope) = access.telescope(db, User.of_staff(staff), id)
   picks.check_nobody_is_fitting(telescope)
   pick = picks.still_waiting(telescope, seen)
-  job_holder = JobHolder { id: tx.user_id, name: account.name_of(db, tx.user_id), since: tx.now }
-  db.telescopes.put(id, Private(owner, Telescope { ..telescope, job_holder }))
+  db.telescopes.put(id, Private(owner, Telescope { ..telescope, job_holder: new_holder(db, tx) }))
   history.record(edit db, tx, id, :started, pick.stack)
+}
+
+// `named_id` is the holder whom the page's question named.
+// allow(mass-assignment): the pick that was seen is only compared.
+export mutation take_over(
+  staff: Staff,
+  edit db: State,
+  edit tx: Tx,
+  id: Text,
+  seen: Seen<Pick?>,
+  named_id: Text,
+) {
+  (owner, telescope) = access.telescope(db, User.of_staff(staff), id)
+  pick = picks.still_waiting(telescope, seen)
+  access.check_may_take_over(staff, telescope, named_id)
+  db.telescopes.put(id, Private(owner, Telescope { ..telescope, job_holder: new_holder(db, tx) }))
+  history.record(edit db, tx, id, :taken_over, pick.stack)
+}
+
+fn new_holder(db: State, tx: Tx) -> JobHolder {
+  JobHolder { id: tx.user_id, name: account.name_of(db, tx.user_id), since: tx.now }
 }
 
 // The stack that was on the telescope comes off, which frees any of its rings that aren't reused.

@@ -10,13 +10,14 @@ fn State.is_signed(self, event: Event, tx: saved_state.Tx) -> Bool {
 fn may_do(deed: Deed, owner: Str, tx: saved_state.Tx) -> Bool {
   match deed {
     :picked | :withdrawn => tx.user_id == owner
-    :declined | :fitted | :taken_off | :started | :handed_back => tx.role >= Role.technician.rank()
+    :declined | :fitted | :taken_off | :started | :handed_back | :taken_over =>
+      tx.role >= Role.technician.rank()
   }
 }
 
 // Whether a line names the right stack, and its deed is all that happened to the telescope.
 fn tells_of(event: Event, user_id: Str, was: Telescope, now: Telescope) -> Bool {
-  stack = stack_for(event.deed, was, now) else return false
+  stack = stack_for(event.deed, user_id, was, now) else return false
   doer = JobHolder { id: user_id, name: event.person, since: event.at }
   expected = match event.deed {
     :picked => Telescope { ..was, pick: Pick { stack, note: event.note, at: event.at } }
@@ -28,19 +29,22 @@ fn tells_of(event: Event, user_id: Str, was: Telescope, now: Telescope) -> Bool 
       fitting: Fitting { stack, technician: event.person, at: event.at },
     }
     :taken_off => Telescope { ..was, fitting: none }
-    :started => Telescope { ..was, job_holder: doer }
+    :started | :taken_over => Telescope { ..was, job_holder: doer }
     :handed_back => Telescope { ..was, job_holder: none }
   }
 
   now == expected and event.tags == stack.tags() and event.length == stack.length()
 }
 
-fn stack_for(deed: Deed, was: Telescope, now: Telescope) -> Stack? {
+// This is none if the user couldn't have done that deed to the telescope as it was.
+fn stack_for(deed: Deed, user_id: Str, was: Telescope, now: Telescope) -> Stack? {
+  (is_held, is_his) = (was.job_holder is not none, was.job_holder?.id == user_id)
   match deed {
     :picked => now.pick?.stack
-    :declined | :fitted => was.pick?.stack
-    :withdrawn | :started => if was.job_holder is none { was.pick?.stack } else { none }
-    :handed_back => if was.job_holder is not none { was.pick?.stack } else { none }
     :taken_off => was.fitting?.stack
+    :withdrawn | :started if is_held => none
+    :handed_back if not is_his => none
+    :taken_over if is_his or not is_held => none
+    else => was.pick?.stack
   }
 }

@@ -2,7 +2,7 @@
 import calls { Seen }
 import tasks
 import test_tabs { css }
-import server/scenarios { anonymous, becomes_true, checkpoint, TestClient, wait }
+import server/scenarios { anonymous, becomes_true, checkpoint, kill, start, TestClient, wait }
 import ./account { mailed_code, signed_in }
 import ./drawers
 import ./fittings
@@ -10,7 +10,7 @@ import ./main { play }
 import ./people
 import ./picks
 import ./reset
-import ./sample_ranch { open_tiny_ranch, picking }
+import ./sample_ranch { open_tiny_ranch, Owner, picking }
 import ./telescopes { esprit }
 
 with scenarios
@@ -157,6 +157,95 @@ test "its holder can decline a stack, once the rings that he added are off" with
     expect after.fitting == fitting and after.declined?.note == "L1 is cross-threaded"
     expect tom.send(Server.drawers.loaners())[0].whereabouts == :in_drawer
     expect ann.pick_for(10).stack.tags() == "L1"
+  })
+}
+
+test "a job never lapses, and a colleague takes it over" with test_tabs {
+  play(() => {
+    (tom, uma, ann, _) = open_tiny_ranch()
+    seen = Seen.of(some(ann.started_for(10, tom)))
+    (admin, toms_id) = (signed_in("admin"), holder_id(ann))
+    admin.send(
+      each(Server.people.set_disabled(toms_id, true), Server.people.set_role(toms_id, :customer))
+    )
+    kill()
+    start([])
+    wait(72h)
+    expect ann.client.send(Server.picks.withdraw(ann.telescope, seen)) fails e
+      and e.message.starts_with("tom is already fitting")
+    expect tom.send(Server.fittings.fit(ann.telescope, seen)) fails e
+      and e.kind is :signed_out | :forbidden
+
+    bench = uma.open_tab("/")
+    expect bench.texts(css("main button")) == ["Take over"]
+    bench.click("Take over the job on B-12")
+    expect bench.is_visible("Take this job over from tom?")
+    bench.click("Take it over")
+    expect bench.texts(css(".job-status")) == ["uma is fitting L1, since Mar 4, 2027, 9:00 AM"]
+    bench.click("Record fitting on B-12")
+    bench.click("It's fitted")
+    expect ann.deeds() == ["picked by ann", "started by tom", "taken_over by uma", "fitted by uma"]
+  })
+}
+
+fn holder_id(owner: Owner) -> Text { owner.listing().job_holder?.id else panic("it's held") }
+
+test "a takeover is refused if the holder is no longer the one whom the question named"
+    with test_tabs {
+  play(() => {
+    (tom, uma, ann, _) = open_tiny_ranch()
+    seen = Seen.of(some(ann.started_for(10, tom)))
+    bench = uma.open_tab("/")
+    bench.click("Take over the job on B-12")
+    namesake_of_tom().send(Server.fittings.take_over(ann.telescope, seen, holder_id(ann)))
+    before = ann.listing()
+    wait(20s)  // Her page catches up, behind the question.
+    bench.click("Take it over")
+    expect ann.listing() == before and bench.has_text(css("body"), "tom has taken this job since.")
+  })
+}
+
+test "nobody takes over his own job, or one that has been handed back" {
+  play(() => {
+    (tom, uma, ann, _) = open_tiny_ranch()
+    seen = Seen.of(some(ann.started_for(10, tom)))
+    taking_over = Server.fittings.take_over(ann.telescope, seen, holder_id(ann))
+    expect tom.send(taking_over) fails e and e.message == "You already hold this job."
+    tom.send(Server.fittings.hand_back(ann.telescope, seen))
+    expect uma.send(taking_over) fails e and e.message == "That job has been handed back since."
+  })
+}
+
+test "of two takeovers and the holder's fitting, made at once, just one succeeds" {
+  set_time_limit(2m)
+  play(() => {
+    (tom, uma, ann, _) = open_tiny_ranch()
+    seen = Seen.of(some(ann.started_for(10, tom)))
+    taking_over = Server.fittings.take_over(ann.telescope, seen, holder_id(ann))
+    rivals = [
+      tom.new_call(Server.fittings.fit(ann.telescope, seen)),
+      uma.new_call(taking_over),
+      signed_in("admin").new_call(taking_over),
+    ]
+
+    simulate(only: [], () => {
+      statuses = tasks.map_index(3, i => rivals[i].send().status())
+      expect statuses.sorted() == [200, 400, 400]
+      deeds = ["fitted by tom", "taken_over by uma", "taken_over by Admin"]
+      winner = statuses.find(200) else never
+      expect ann.deeds() == ["picked by ann", "started by tom", deeds[winner]]
+    })
+  })
+}
+
+test "a fitted stack can be taken off while a colleague holds the next one's job" {
+  play(() => {
+    (tom, uma, ann, _) = open_tiny_ranch()
+    fitting = ann.fitted_for(21, tom)
+    pick = ann.started_for(31, tom)
+    uma.send(Server.fittings.take_off(ann.telescope, Seen.of(fitting)))
+    after = ann.listing()
+    expect after.fitting is none and after.pick == pick and after.job_holder?.name == "tom"
   })
 }
 

@@ -7,6 +7,7 @@ import ../share/telescope_records { Nameplate }
 import ./drawers
 import ./fittings
 import ./main { play }
+import ./people { invited }
 import ./picks
 import ./sample_ranch { hosted, open_ranch }
 import ./samples { spacer }
@@ -24,6 +25,11 @@ test "no screen is wider than a phone, even if each name and note is one long wo
     cy.client.send(
       Server.picks.pick(cy.telescope, Seen.of(cy.listing().pick), cy.stacks_for(17)[0], note)
     )
+
+    seen = Seen.of(cy.listing().pick)
+    (colleague, colleague_id) = invited("m".repeat(60), :technician)
+    is_held = each(false, true)
+    if is_held { colleague.send(Server.fittings.start(cy.telescope, seen)) }
 
     tab = tom.open_tab("/")
     tab.resize(390, 800)
@@ -45,7 +51,13 @@ test "no screen is wider than a phone, even if each name and note is one long wo
 
     expect too_wide.is_empty()
 
-    tom.send(Server.fittings.decline(cy.telescope, Seen.of(cy.listing().pick), note))
+    if is_held {
+      tom.send(Server.fittings.take_over(cy.telescope, seen, colleague_id))
+      tab.visit("/")
+      expect tab.is_visible("Record fitting") and not tab.overflows_horizontally(css("html"))
+    }
+
+    tom.send(Server.fittings.decline(cy.telescope, seen, note, are_rings_off: is_held))
     tab.visit(telescope)
     expect tab.count(css(".alert")) == 1 and not tab.overflows_horizontally(css("html"))
   })

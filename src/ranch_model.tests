@@ -38,6 +38,7 @@ type Action =
   | start(Scope, Technician)
   | decline(Scope, Technician)
   | hand_back(Scope, Technician)
+  | take_over(Scope, Technician)
   | fit(Scope, Technician)
   | take_off(Scope)
   | correct_ring(Drawer, Number)
@@ -85,7 +86,7 @@ test "the server agrees with the model as a loaner passes from hand to hand" {
 
 // These steps are all about one telescope, so they meet more often than actions do.
 type JobStep = pick(is_loaner: Bool) | withdraw | take_off | crash | by(Technician, JobDeed)
-type JobDeed = start | decline | hand_back | fit
+type JobDeed = start | decline | hand_back | take_over | fit
 type JobSteps = List<JobStep> where it.size <= 12
 
 test "the server agrees with the model while a job is held" (steps: JobSteps) {
@@ -101,6 +102,7 @@ test "the server agrees with the model while a job is held" (steps: JobSteps) {
       :by(technician, :start) => :start(:esprit, technician)
       :by(technician, :decline) => :decline(:esprit, technician)
       :by(technician, :hand_back) => :hand_back(:esprit, technician)
+      :by(technician, :take_over) => :take_over(:esprit, technician)
       :by(technician, :fit) => :fit(:esprit, technician)
     })
   }
@@ -161,6 +163,7 @@ fn Model.apply(
     :withdrawn | :started => not it.waiting.is_empty() and it.job_holder is none
     :declined => not it.waiting.is_empty() and (it.job_holder else who) == who
     :fitted | :handed_back => it.job_holder == who
+    :taken_over => (it.job_holder else who) != who
     :taken_off => not it.fitted.is_empty()
   }
 
@@ -168,7 +171,7 @@ fn Model.apply(
   if deed is :fitted { it.fitted = it.waiting }
   match deed {
     :picked => it.waiting = places
-    :started => it.job_holder = who
+    :started | :taken_over => it.job_holder = who
     :handed_back => it.job_holder = none
     :withdrawn | :declined | :fitted => {
       it.waiting = []
@@ -252,6 +255,7 @@ fn Ranch.act(edit self, action: Action) {
     :start(scope, who) => @decide(scope, :started, who: who)
     :decline(scope, who) => @decide(scope, :declined, who: who)
     :hand_back(scope, who) => @decide(scope, :handed_back, who: who)
+    :take_over(scope, who) => @decide(scope, :taken_over, who: who)
     :fit(scope, who) => @decide(scope, :fitted, who: who)
     :take_off(scope) => @decide(scope, :taken_off)
     :correct_ring(drawer, number) => @change_ring((drawer, number), @model.new_ring())
@@ -307,6 +311,9 @@ fn Ranch.decide(edit self, scope: Scope, deed: Deed, who: Technician = :tom) {
       Server.fittings.decline(id, Seen.of(shown.pick), "No.", are_rings_off: true)
     )
     :handed_back => technician.post_call(Server.fittings.hand_back(id, Seen.of(shown.pick)))
+    :taken_over => technician.post_call(
+      Server.fittings.take_over(id, Seen.of(shown.pick), shown.job_holder?.id else "")
+    )
     :fitted => technician.post_call(Server.fittings.fit(id, Seen.of(shown.pick)))
     :taken_off => technician.post_call(Server.fittings.take_off(id, Seen.of(shown.fitting)))
     :picked => never

@@ -199,6 +199,15 @@ test "a job is started only by a technician, for himself, and if nobody holds it
     == true_lines
 }
 
+test "a job is taken over only by another technician, for himself" {
+  (person, holder) = each(("ann", "ann"), ("tom", "tom"), ("uma", "bo"))
+  expect broken_by(
+    person,
+    started_by("tom"),
+    db => db.record(held_by(holder), line(:taken_over, person)),
+  ) == true_lines
+}
+
 test "a holder who has been demoted can't end his job, even on his own telescope" {
   deed = each(Deed.withdrawn, :declined)
   expect broken_by("ann", started_by("ann"), db => db.record(bare("ann"), line(deed, "ann")))
@@ -243,7 +252,12 @@ test "a telescope's history is never rewritten" {
 // A deed done properly to Ann's telescope: the state before, who does it, the row after and its
 // line.
 fn done_properly(deed: Deed) -> (State, Text, Private<Telescope>, Event) {
-  var before = if deed is :fitted | :handed_back { started_by("tom") } else { sample_state() }
+  var before = if deed is :fitted | :handed_back | :taken_over {
+    started_by("tom")
+  } else {
+    sample_state()
+  }
+
   fitted = with_fitting("ann", loaner(1, spacer(10)))
   if deed is :taken_off { before.telescopes.put("esprit", fitted) }
   match deed {
@@ -252,6 +266,7 @@ fn done_properly(deed: Deed) -> (State, Text, Private<Telescope>, Event) {
     :declined | :taken_off => (before, "tom", bare("ann"), line(deed, "tom"))
     :fitted => (before, "tom", fitted, line(deed, "tom"))
     :started => (before, "tom", held_by("tom"), line(deed, "tom"))
+    :taken_over => (before, "uma", held_by("uma"), line(deed, "uma"))
     :handed_back => (before, "tom", with_pick("ann", loaner(1, spacer(10))), line(deed, "tom"))
   }
 }

@@ -3,7 +3,7 @@ import calls { CallError, Seen }
 import widgets/dialog
 import widgets/relative_time { RelativeTime }
 import widgets/toasts
-import ../../share/telescope_records { Pick, Reason }
+import ../../share/telescope_records { JobHolder, Pick, Reason }
 import ../../src/fittings
 import ../../src/picks
 import ../../src/telescopes { ListedTelescope }
@@ -33,6 +33,14 @@ pub view WaitingPick(telescope: ListedTelescope, pick: Pick, is_staff: Bool) {
     await decide(seen => await Server.fittings.start(telescope.id, seen))
   }
 
+  fn take_over(take holder: JobHolder) {
+    question = "Take this job over from {holder.name}?"
+    detail = "Some of {pick.stack.tags()} may already be on {telescope.nameplate.name}."
+    if await dialog.confirm(question, detail: detail, accept: "Take it over") {
+      await decide(seen => await Server.fittings.take_over(telescope.id, seen, holder.id))
+    }
+  }
+
   fn decline(reason: Reason) {
     is_my_job = telescope.is_my_job
     if is_my_job and not await confirm_rings_are_off(telescope, pick) { return }
@@ -46,8 +54,7 @@ pub view WaitingPick(telescope: ListedTelescope, pick: Pick, is_staff: Bool) {
     await decide(seen => await Server.fittings.hand_back(telescope.id, seen))
   }
 
-  // The queue may have changed while the technician was at the pier, so the question names the
-  // rings.
+  // He may have fitted other rings than the job's, so the question names them.
   fn record_fitting() {
     (tags, name) = (pick.stack.tags(), copy telescope.nameplate.name)
     detail = "Check the tags against the rings that you fitted."
@@ -94,6 +101,10 @@ pub view WaitingPick(telescope: ListedTelescope, pick: Pick, is_staff: Bool) {
           on.click={await record_fitting()}
         >
           "Record fitting"
+        </button>
+      } else if telescope.job_holder is some(holder) {
+        <button aria-label="Take over the job on {@pier}" on.click={await take_over(holder)}>
+          "Take over"
         </button>
       }
     }
