@@ -1,11 +1,15 @@
 // A telescope takes at most 20 picks in any 24 hours.
 import calls { Seen }
 import time
-import server/scenarios { checkpoint, kill, start, stored_rows, wait }
+import server/scenarios { checkpoint, kill, move_clock, start, stored_rows, TestClient, wait }
 import ../share/stacks { Distance }
+import ./drawers
+import ./fittings
 import ./main { play }
 import ./picks
 import ./sample_ranch { open_tiny_ranch, Owner }
+import ./samples { spacer }
+import ./telescopes { esprit }
 
 with scenarios
 
@@ -53,4 +57,81 @@ test "the 21st pick in a day is refused until the first is 24 hours old" {
     wait_until("2027-03-02T11:00:01Z")
     expect ann.pick_for(21).stack.tags() == "R1"
   })
+}
+
+type Burst = Int where 1 <= it <= 22
+type Hours = Int where 1 <= it <= 25
+type Ending = withdrawn | declined | fitted
+
+type Step =
+  | tries(Burst)
+  | tries_as_one_expires  // Her tries then straddle the moment when she can pick again.
+  | last_pick_is(Ending)
+  | hours_pass(Hours)
+  | clock_goes_back(Hours)
+  | crash
+
+type Steps = List<Step> where it.size <= 8
+
+test "a pick is taken just if its telescope has had fewer than 20 in 24 hours" (steps: Steps) {
+  set_time_limit(5m)
+  play(() => {
+    (tom, _, ann, bo) = open_tiny_ranch()
+    var taken = List<Moment>()
+    for step in [Step.tries(15), :hours_pass(1)] + steps + [Step.tries(22)] {
+      match step {
+        :tries(count) => for _ in 0..count { try_to_pick(ann, edit taken) }
+        :tries_as_one_expires => if twentieth_latest(taken) is some(at) and at + 23h > now() {
+          wait(at + 24h - now() - 50ms)
+          for _ in 0..10 { try_to_pick(ann, edit taken) }
+        }
+        :last_pick_is(ending) => if ann.listing().pick is not none { end_pick(ann, tom, ending) }
+        :hours_pass(hours) => wait(1h * hours)
+        :clock_goes_back(hours) => move_clock(0s - 1h * hours)
+        :crash => {
+          kill()
+          start([])
+        }
+      }
+    }
+
+    for first in taken { expect taken.count(at => first <= at < first + 24h) <= 20 }
+
+    // Her limit is nothing to another telescope, even one of her own.
+    _ = tom.send(Server.drawers.add(ann.id, spacer(5)))
+    _ = tom.send(Server.drawers.add(bo.id, spacer(5)))
+    second = Owner { ..ann, telescope: tom.send(Server.telescopes.add(ann.id, esprit)) }
+    for owner in [second, bo] { expect owner.pick_for(5).stack.length() == 5 }
+  })
+}
+
+fn now() -> Moment { Moment.epoch() + Duration.from_ms(checkpoint().at) }
+
+fn twentieth_latest(taken: [Moment]) -> Moment? { copy taken.sorted().reversed().get(19) }
+
+// She picks whichever of R1 and L1 isn't fitted.
+fn try_to_pick(ann: Owner, edit taken: List<Moment>) {
+  (had, asked_at) = (ann.listing(), now())
+  distance = if had.fitting?.stack.tags() == "R1" { Distance(10) } else { 21 }
+  pick = ann.pick_for(distance) catch refusal {
+    again = (twentieth_latest(taken) else panic("she was refused too soon")) + 24h
+    expect asked_at < again and refusal.message.contains("pick again at {again}")
+    expect ann.listing() == had
+    return
+  }
+
+  expect taken.count(at => pick.at < at + 24h) < 20
+  taken.push(pick.at)
+}
+
+fn end_pick(ann: Owner, tom: TestClient, ending: Ending) {
+  (id, seen) = (ann.telescope, Seen.of(ann.listing().pick))
+  match ending {
+    :withdrawn => withdraw_pick(ann)
+    :declined => tom.send(Server.fittings.decline(id, seen, "No."))
+    :fitted => {
+      tom.send(Server.fittings.start(id, seen))
+      tom.send(Server.fittings.fit(id, seen))
+    }
+  }
 }

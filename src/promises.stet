@@ -75,6 +75,16 @@ pub spec fn includes(pieces: [Piece], customer: Str, key: RingKey) -> Bool {
   any piece in pieces { ring_key(customer, piece.tag) == key }
 }
 
+// ## Of the limit on picks
+
+// This line is a pick for this telescope, and isn't yet 24 hours old.
+spec fn State.is_recent_pick(self, key: (Text, Int), id: Str, now: Moment) -> Bool {
+  key.0 == id
+    and @events.row(key) is some(line)
+    and inside(line).deed is :picked
+    and now - inside(line).at < 24h
+}
+
 // ## Of a change
 
 // A technician may already have screwed on the rings of a job that he holds. So its telescope

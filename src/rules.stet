@@ -100,6 +100,15 @@ pub State is saved_state.Stored {
       tx.keeps_rule("a new line of history says what was done, by whom and when", are_true)
     proved require kept_true
 
+    // The last two rules give each pick one line, which has the time of its change.
+    are_few = events.all_changes(before.events, (key, _, now) => {
+      line = now else return true
+      inside(line).deed is not :picked or before.counted_picks(key.0, tx.now).size < max_picks
+    })
+
+    kept_limit = tx.keeps_rule("a telescope takes at most 20 picks in any 24 hours", are_few)
+    proved require kept_limit
+
     // The unique index in TelescopeIndexes guards this one, in each change and at a start.
     if not tx.skips_proof {
       proved require if before.shares_no_ring() { after.shares_no_ring() }

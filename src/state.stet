@@ -76,6 +76,18 @@ fn hold(edit index: store.Index<RingKey>, customer: Str, pieces: [Piece]) {
   }
 }
 
+pub const max_picks = 20
+pub const pick_window = 24h
+
+pub data EventIndexes { picks: store.Index<(Text, Moment)> }  // By telescope, and then by time.
+
+pub EventIndexes is store.Indexes<(Text, Int), Private<Event>> {
+  fn add_keys(edit self, key: (Text, Int), stored: Private<Event>) {
+    event = copy stored.read_for_index(@picks)
+    if event.deed is :picked { @picks.add((key.0, event.at)) }
+  }
+}
+
 // access.stet says who may look inside a private row.
 pub type State {
   // By user id. Show these to others, and not email addresses.
@@ -89,7 +101,8 @@ pub type State {
     store.Table(),
 
   // By the telescope's id, and then in the order that they happened.
-  pub events: store.Table<(Text, Int), Private<Event>> = store.Table(),
+  pub events: store.Table<(Text, Int), Private<Event>, store.InMemory, EventIndexes> =
+    store.Table(),
 }
 
 pub State is store.Tables
@@ -118,6 +131,20 @@ pub fn State.is_free_for(self, telescope_id: Str, key: RingKey) -> Bool {
 
   holder = @holder_of(key)
   holder is none or holder == telescope_id
+}
+
+// The lines of history of the picks that count against a telescope's limit, with the latest first.
+// It stops at the limit, since a release that had none may have saved any number.
+pub fn State.counted_picks(self, id: Str, now: Moment) -> List<(Text, Int)> {
+  claim every key in result { @is_recent_pick(key, id, now) }
+  claim if result.size < 20 {
+    every key: (Text, Int) {
+      if @is_recent_pick(key, id, now) { result.has(key) }
+    }
+  }
+
+  recent = @events.all_by(it => it.picks).under(id).after((id, now - pick_window))
+  recent.reversed().limit(max_picks).keys()
 }
 
 pub const database = saved_state.Database<State>.new()

@@ -233,6 +233,27 @@ test "all but the loaners belong to someone who is listed" {
   expect broken_by("tom", db => db.telescopes.put("new", bare(each("nobody", ranch)))) == rule
 }
 
+// Ann picks at the epoch. Her telescope's history has one pick of this age, and 19 newer ones.
+fn broken_by_pick_after(age: Duration) -> Text? {
+  var before = sample_state()
+  for number in 0..20 {
+    at = Moment.epoch() - if number == 0 { age } else { 1h }
+    before.events.put(("esprit", number), Private("ann", Event { ..line(:picked, "ann"), at }))
+  }
+
+  broken_by("ann", before, db => {
+    db.telescopes.put("esprit", with_pick("ann", own(1, spacer(10))))
+    db.events.put(("esprit", 20), Private("ann", line(:picked, "ann", "R1")))
+  })
+}
+
+// A pick is dated in the future if the clock has been set back.
+test "a pick stops counting exactly 24 hours after it was made" {
+  expect broken_by_pick_after(each(24h, 25h)) is none
+  expect broken_by_pick_after(each(24h - 1ms, 0s, 0s - 48h))
+    == "a telescope takes at most 20 picks in any 24 hours"
+}
+
 // ## History
 
 test "a telescope's history goes with it" {
