@@ -1,9 +1,7 @@
 # Notes
 
 ## Open questions
-The brief is silent on these, so each has an answer for now.
-
-- **How often may a customer change her pick?** Without limit, and each pick stays in the history. So a customer who has a telescope could fill the server with a script, at about 75 MB a minute, until she's disabled. The alternative is a daily limit on picks.
+None.
 
 ## Rules that must always hold
 Stacks:
@@ -13,6 +11,7 @@ Stacks:
 - Its length is within the stated tolerance of the distance.
 - It has only the customer's own rings and the ranch's loaners, just as they're listed.
 - No ring, whether a loaner or her own, is fitted to or reserved for two telescopes.
+- No telescope takes more than 20 picks in any 24 hours.
 
 Jobs:
 - From when a job is started until it's recorded, declined or handed back, its stack doesn't change and no other telescope can have its rings.
@@ -47,6 +46,7 @@ Records:
 - If nothing fits, the finder says how far off the closest stack is, if that's within 10 mm.
 - Picking a stack reserves its rings until it's fitted, declined, withdrawn or replaced, with no time limit.
 - A telescope has at most one stack fitted and one waiting. A new pick replaces the one that's waiting, and may reuse the rings that are on that telescope. The stack that's already fitted can't be picked, even in another order, and the finder never swaps a fitted ring for its twin.
+- A pick stops counting toward the limit exactly 24 hours after it was made, whatever became of it, and even if an earlier release saved it. A refused pick doesn't count, changes nothing, and says when she can pick again. Nothing but picking is limited.
 - Any technician or admin can start a waiting stack's job, and then holds it. Starting never takes a job from its holder. The queue and the telescope's screens say who is fitting it, and since when.
 - While a job is held, the owner can search, but her withdrawals and picks are refused with the holder's name. That's so even if she holds it herself.
 - Only its holder can decline a held job or hand it back, and he's first asked whether the rings that he added are off the telescope. A job that's handed back keeps its rings and its place in the queue.

@@ -113,6 +113,11 @@ pub fn check_may_take_over(staff: Staff, telescope: Telescope, named_id: Str) {
   }
 }
 
+pub fn event(db: State, user: User, key: (Text, Int)) -> Event {
+  stored = db.events.get(key) else fail calls.not_found()
+  open(user, stored) else fail calls.not_found()
+}
+
 // The newest come first.
 pub fn recent_events(db: State, user: User, id: Str, count: Size) -> List<Event> {
   _ = telescope(db, user, id)

@@ -1,7 +1,9 @@
 // A telescope takes at most 20 picks in any 24 hours.
 import calls { Seen }
 import time
-import server/scenarios { checkpoint, kill, move_clock, start, stored_rows, TestClient, wait }
+import server/scenarios {
+  checkpoint, kill, move_clock, start, stored_rows, StoredRow, TestClient, wait,
+}
 import ../share/stacks { Distance }
 import ./drawers
 import ./fittings
@@ -26,6 +28,11 @@ fn pick_by_turns(owner: Owner, count: Int) {
   }
 }
 
+// Stet's own tables have sessions, and each call's key for a day, even if it's refused.
+fn ranch_rows() -> List<StoredRow> {
+  stored_rows().filter(row => not row.table.starts_with("kit_"))
+}
+
 fn withdraw_pick(owner: Owner) {
   owner.client.send(Server.picks.withdraw(owner.telescope, Seen.of(owner.listing().pick)))
 }
@@ -38,9 +45,9 @@ test "the 21st pick in a day is refused until the first is 24 hours old" {
     wait_until("2027-03-01T11:00:00Z")
     pick_by_turns(ann, 19)
     wait_until("2027-03-01T12:00:00Z")
-    saved = stored_rows()
+    saved = ranch_rows()
     expect ann.pick_for(10) fails e and e.message.contains("pick again at 2027-03-02T10:00:00")
-    expect stored_rows() == saved
+    expect ranch_rows() == saved
     expect ann.listing().pick?.stack.tags() == "R1" and ann.deeds().size == 20
     expect bo.pick_for(10).stack.tags() == "L1"
     withdraw_pick(ann)

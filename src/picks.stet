@@ -6,7 +6,7 @@ import ../share/stacks { Piece, Stack }
 import ../share/telescope_records { Note, Pick }
 import ./access
 import ./history
-import ./state { includes, ring_key, RingKey, State, Telescope }
+import ./state { includes, max_picks, pick_window, ring_key, RingKey, State, Telescope }
 
 // This takes the place of any stack that's waiting, which is `replaced`.
 // allow(mass-assignment): the stack's rings have to equal those that are listed.
@@ -21,6 +21,7 @@ export mutation pick(
 ) {
   telescope = access.own_telescope(db, user, id)
   check_nobody_is_fitting(telescope)
+  check_limit(db, user, id, tx.now)
   replaced.check_unchanged(telescope.pick)
   if telescope.fitting is some(fitting) and fitting.stack.is_same_as(stack) {
     fail calls.invalid("That stack is already fitted.")
@@ -91,6 +92,14 @@ pub fn check_nobody_is_fitting(telescope: Telescope) {
   if telescope.job_holder is some(holder) {
     fail calls.invalid("{holder.name} is already fitting a stack to this telescope.")
   }
+}
+
+fn check_limit(db: State, user: User, id: Str, now: Moment) {
+  oldest = copy db.counted_picks(id, now).get(max_picks - 1) else return
+  again = access.event(db, user, oldest).at + pick_window
+  fail calls.invalid(
+    "A telescope takes at most {max_picks} picks in 24 hours. You can pick again at {again}."
+  )
 }
 
 // A stack comes from the browser, so it may be out of date or made up.
