@@ -1,7 +1,7 @@
 // Who may see and do what. Queries and mutations get their rows from these functions, and don't
 // test the user themselves. Those that are only for technicians take `Staff`.
 import calls
-import server/backend { Staff, User }
+import server/backend { Staff, Tx, User }
 import server/private_rows { Private }
 import ../share/rings { ranch, Ring, Tag }
 import ../share/stacks { Piece }
@@ -96,18 +96,18 @@ pub fn own_telescope(db: State, user: User, id: Str) -> Telescope {
 
 pub fn holds_job(user: User, telescope: Telescope) -> Bool { telescope.job_holder?.id == user.id }
 
-pub fn check_holds_job(staff: Staff, telescope: Telescope) {
-  claim succeeds == (telescope.job_holder?.id == staff.id)
+pub fn check_holds_job(tx: Tx, telescope: Telescope) {
+  claim succeeds == (telescope.job_holder?.id == tx.user_id)
 
   holder = telescope.job_holder else fail calls.invalid("You haven't started this job.")
-  if holder.id != staff.id { fail calls.invalid("{holder.name} holds this job.") }
+  if holder.id != tx.user_id { fail calls.invalid("{holder.name} holds this job.") }
 }
 
-pub fn check_may_take_over(staff: Staff, telescope: Telescope, named_id: Str) {
-  claim succeeds == (telescope.job_holder?.id == named_id and named_id != staff.id)
+pub fn check_may_take_over(tx: Tx, telescope: Telescope, named_id: Str) {
+  claim succeeds == (telescope.job_holder?.id == named_id and named_id != tx.user_id)
 
   holder = telescope.job_holder else fail calls.invalid("That job has been handed back since.")
-  if holder.id == staff.id { fail calls.invalid("You already hold this job.") }
+  if holder.id == tx.user_id { fail calls.invalid("You already hold this job.") }
   if holder.id != named_id {
     fail calls.invalid("{holder.name} has taken this job since.")
   }

@@ -31,7 +31,7 @@ export mutation take_over(
 ) {
   (owner, telescope) = access.telescope(db, User.of_staff(staff), id)
   pick = picks.still_waiting(telescope, seen)
-  access.check_may_take_over(staff, telescope, named_id)
+  access.check_may_take_over(tx, telescope, named_id)
   db.telescopes.put(id, Private(owner, Telescope { ..telescope, job_holder: new_holder(db, tx) }))
   history.record(edit db, tx, id, :taken_over, pick.stack)
 }
@@ -45,7 +45,7 @@ fn new_holder(db: State, tx: Tx) -> JobHolder {
 export mutation fit(staff: Staff, edit db: State, edit tx: Tx, id: Text, seen: Seen<Pick?>) {
   (owner, telescope) = access.telescope(db, User.of_staff(staff), id)
   pick = picks.still_waiting(telescope, seen)
-  access.check_holds_job(staff, telescope)
+  access.check_holds_job(tx, telescope)
   fitting = Fitting { stack: pick.stack, technician: account.name_of(db, tx.user_id), at: tx.now }
   db.telescopes.put(id, Private(owner, Telescope {
     ..telescope,
@@ -62,7 +62,7 @@ export mutation fit(staff: Staff, edit db: State, edit tx: Tx, id: Text, seen: S
 export mutation hand_back(staff: Staff, edit db: State, edit tx: Tx, id: Text, seen: Seen<Pick?>) {
   (owner, telescope) = access.telescope(db, User.of_staff(staff), id)
   pick = picks.still_waiting(telescope, seen)
-  access.check_holds_job(staff, telescope)
+  access.check_holds_job(tx, telescope)
   db.telescopes.put(id, Private(owner, Telescope { ..telescope, job_holder: none }))
   history.record(edit db, tx, id, :handed_back, pick.stack)
 }
@@ -82,7 +82,7 @@ export mutation decline(
   (owner, telescope) = access.telescope(db, User.of_staff(staff), id)
   pick = picks.still_waiting(telescope, seen)
   if telescope.job_holder is not none {
-    access.check_holds_job(staff, telescope)
+    access.check_holds_job(tx, telescope)
     if not are_rings_off {
       fail calls.invalid("You've started this job. Confirm that the rings you added are off first.")
     }
