@@ -48,3 +48,10 @@ fn stack_for(deed: Deed, user_id: Str, was: Telescope, now: Telescope) -> Stack?
     else => was.pick?.stack
   }
 }
+
+fn State.has_room_for_pick(self, id: Str, now: Moment) -> Bool {
+  claim if result { @has_under_20_recent_picks(id, now) }
+
+  oldest = copy @latest_picks(id).get(max_picks - 1) else return true
+  @events.get(oldest) is some(line) and inside(line).at + pick_window <= now
+}

@@ -33,6 +33,7 @@ export mutation pick(
 
 fn reserve(edit db: State, user: User, id: Text, picked: Pick) {
   claim if old db.shares_no_ring() { db.shares_no_ring() }
+  claim if succeeds { db.adds_only_listed(old db) }
 
   telescope = access.own_telescope(db, user, id)
   check_rings(db, user, id, picked.stack)
@@ -95,8 +96,9 @@ pub fn check_nobody_is_fitting(telescope: Telescope) {
 }
 
 fn check_limit(db: State, user: User, id: Str, now: Moment) {
-  oldest = copy db.counted_picks(id, now).get(max_picks - 1) else return
+  oldest = copy db.latest_picks(id).get(max_picks - 1) else return
   again = access.event(db, user, oldest).at + pick_window
+  if again <= now { return }
   fail calls.invalid(
     "A telescope takes at most {max_picks} picks in 24 hours. You can pick again at {again}."
   )

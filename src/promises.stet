@@ -29,6 +29,20 @@ spec fn has_piece(stored: Private<Telescope>, piece: Piece) -> Bool {
     or (inside(stored).pick is some(pick) and pick.stack.pieces.has(piece))
 }
 
+// Each ring that a telescope has after a change is as listed, or else it had that ring before.
+pub spec fn State.adds_only_listed(self, before: State) -> Bool {
+  every id: Text {
+    every piece: Piece {
+      if @telescopes.row(id) is some(stored) and has_piece(stored, piece) {
+        @is_listed(stored.owner, piece)
+          or (before.telescopes.row(id) is some(was)
+            and was.owner == stored.owner
+            and has_piece(was, piece))
+      }
+    }
+  }
+}
+
 // Each ring, telescope and line of history has someone or something that it belongs to.
 spec fn State.has_no_orphans(self) -> Bool {
   (every key: RingKey {
@@ -77,12 +91,20 @@ pub spec fn includes(pieces: [Piece], customer: Str, key: RingKey) -> Bool {
 
 // ## Of the limit on picks
 
-// This line is a pick for this telescope, and isn't yet 24 hours old.
-spec fn State.is_recent_pick(self, key: (Text, Int), id: Str, now: Moment) -> Bool {
-  key.0 == id
-    and @events.row(key) is some(line)
-    and inside(line).deed is :picked
-    and now - inside(line).at < 24h
+// This is none unless the line is a pick for this telescope.
+spec fn State.time_of_pick(self, id: Str, key: (Text, Int)) -> Moment? {
+  line = try @events.row(key)
+  if key.0 == id and inside(line).deed is :picked { inside(line).at } else { none }
+}
+
+// Each of the telescope's picks that isn't yet 24 hours old is one of 19 or fewer lines.
+spec fn State.has_under_20_recent_picks(self, id: Str, now: Moment) -> Bool {
+  lines = @latest_picks(id)
+  every key: (Text, Int) {
+    if @time_of_pick(id, key) is some(at) and now < at + 24h {
+      any i in 0..min(lines.size, 19) { lines[i] == key }
+    }
+  }
 }
 
 // ## Of a change

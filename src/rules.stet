@@ -103,7 +103,7 @@ pub State is saved_state.Stored {
     // The last two rules give each pick one line, which has the time of its change.
     are_few = events.all_changes(before.events, (key, _, now) => {
       line = now else return true
-      inside(line).deed is not :picked or before.counted_picks(key.0, tx.now).size < max_picks
+      inside(line).deed is not :picked or before.has_room_for_pick(key.0, tx.now)
     })
 
     kept_limit = tx.keeps_rule("a telescope takes at most 20 picks in any 24 hours", are_few)
@@ -192,6 +192,11 @@ pub State is saved_state.Stored {
     // Those guards are enough to make these true of all the rows, after a start too.
     proved require if before.has_tidy_drawers() and checks.have_passed() {
       after.has_tidy_drawers()
+    }
+
+    // A start has `lists_every_stack` in place of this step.
+    prove if before.telescopes.size() > 0 and checks.have_passed() {
+      after.adds_only_listed(before)
     }
 
     proved require if before.has_no_foreign_ring() and checks.have_passed() {

@@ -76,6 +76,7 @@ fn hold(edit index: store.Index<RingKey>, customer: Str, pieces: [Piece]) {
   }
 }
 
+// A telescope takes at most this many picks in any stretch of this length.
 pub const max_picks = 20
 pub const pick_window = 24h
 
@@ -83,6 +84,12 @@ pub data EventIndexes { picks: store.Index<(Text, Moment)> }  // By telescope, a
 
 pub EventIndexes is store.Indexes<(Text, Int), Private<Event>> {
   fn add_keys(edit self, key: (Text, Int), stored: Private<Event>) {
+    claim every found: (Text, Moment) {
+      @picks.has(found)
+        == ((old @picks).has(found)
+          or (inside(stored).deed is :picked and found == (key.0, inside(stored).at)))
+    }
+
     event = copy stored.read_for_index(@picks)
     if event.deed is :picked { @picks.add((key.0, event.at)) }
   }
@@ -133,18 +140,22 @@ pub fn State.is_free_for(self, telescope_id: Str, key: RingKey) -> Bool {
   holder is none or holder == telescope_id
 }
 
-// The lines of history of the picks that count against a telescope's limit, with the latest first.
-// It stops at the limit, since a release that had none may have saved any number.
-pub fn State.counted_picks(self, id: Str, now: Moment) -> List<(Text, Int)> {
-  claim every key in result { @is_recent_pick(key, id, now) }
-  claim if result.size < 20 {
-    every key: (Text, Int) {
-      if @is_recent_pick(key, id, now) { result.has(key) }
+// The lines of history of a telescope's 20 latest picks, with the latest first. They go by their
+// times, in case the clock has been set back.
+pub fn State.latest_picks(self, id: Str) -> List<(Text, Int)> {
+  claim every key in result { @time_of_pick(id, key) is not none }
+  claim every key: (Text, Int) {
+    if @time_of_pick(id, key) is some(at) and not result.has(key) {
+      result.size == 20 and @time_of_pick(id, result[19]) is some(oldest) and at <= oldest
     }
   }
 
-  recent = @events.all_by(it => it.picks).under(id).after((id, now - pick_window))
-  recent.reversed().limit(max_picks).keys()
+  latest = @events.all_by(it => it.picks).under(id).reversed().limit(max_picks).keys()
+  prove if latest.size < 20 {
+    every key: (Text, Int) { @time_of_pick(id, key) is none or latest.has(key) }
+  }
+
+  latest
 }
 
 pub const database = saved_state.Database<State>.new()
