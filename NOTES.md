@@ -46,7 +46,7 @@ Records:
 - If nothing fits, the finder says how far off the closest stack is, if that's within 10 mm.
 - Picking a stack reserves its rings until it's fitted, declined, withdrawn or replaced, with no time limit.
 - A telescope has at most one stack fitted and one waiting. A new pick replaces the one that's waiting, and may reuse the rings that are on that telescope. The stack that's already fitted can't be picked, even in another order, and the finder never swaps a fitted ring for its twin.
-- A pick stops counting toward the limit exactly 24 hours after it was made, whatever became of it, and even if an earlier release saved it. A refused pick doesn't count, changes nothing, and says when she can pick again. Nothing but picking is limited.
+- A pick stops counting toward the limit exactly 24 hours after it was made, whatever became of it, and even if an earlier release saved it. A refused pick doesn't count, changes nothing, and says when she can pick again, which her page gives in her own time zone, rounded up to a second. Nothing but picking is limited.
 - Any technician or admin can start a waiting stack's job, and then holds it. Starting never takes a job from its holder. The queue and the telescope's screens say who is fitting it, and since when.
 - While a job is held, the owner can search, but her withdrawals and picks are refused with the holder's name. That's so even if she holds it herself.
 - Only its holder can decline a held job or hand it back, and he's first asked whether the rings that he added are off the telescope. A job that's handed back keeps its rings and its place in the queue.

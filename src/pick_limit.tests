@@ -1,5 +1,7 @@
 // A telescope takes at most 20 picks in any 24 hours.
 import calls { Seen }
+import tasks
+import test_tabs { open_blank_tab }
 import time
 import server/scenarios {
   checkpoint, kill, move_clock, start, stored_rows, StoredRow, TestClient, wait,
@@ -9,7 +11,7 @@ import ./drawers
 import ./fittings
 import ./main { play }
 import ./picks
-import ./sample_ranch { open_tiny_ranch, Owner }
+import ./sample_ranch { open_tiny_ranch, Owner, picking }
 import ./samples { spacer }
 import ./telescopes { esprit }
 
@@ -63,6 +65,43 @@ test "the 21st pick in a day is refused until the first is 24 hours old" {
     expect ann.pick_for(21) fails e and e.message.contains("pick again at 2027-03-02T11:00:00")
     wait_until("2027-03-02T11:00:01Z")
     expect ann.pick_for(21).stack.tags() == "R1"
+  })
+}
+
+test "her page says when she can pick again, by her own clock" with test_tabs {
+  play(() => {
+    (_, _, ann, _) = open_tiny_ranch()
+    wait_until("2027-03-01T10:00:00Z")
+    pick_by_turns(ann, 20)
+    _ = ann.client.open_tab("/", browser: "hers")
+    tab = open_blank_tab(browser: "hers")
+    (zone, again) = each(
+      ("UTC", "10:00:01 AM on Tuesday"),
+      ("Pacific/Auckland", "11:00:01 PM on Tuesday"),
+      ("Pacific/Pago_Pago", "11:00:01 PM on Monday"),
+    )
+    tab.set_time_zone(zone)
+    tab.visit("/telescopes/{ann.telescope}/find?from_size=m42&distance=21")
+    tab.click("Pick R1")
+    tab.click("Reserve and send")
+    expect tab.is_visible(
+      "A telescope takes at most 20 picks in 24 hours. You can pick again at {again}."
+    )
+  })
+}
+
+test "of three picks that race for the last place, just one is taken" {
+  set_time_limit(2m)
+  play(() => {
+    (_, _, ann, _) = open_tiny_ranch()
+    pick_by_turns(ann, 19)
+    withdraw_pick(ann)
+    pick = picking(ann.telescope, ann.stacks_for(10)[0])
+    simulate(only: [], () => {
+      replies = tasks.map_index(3, _ => ann.client.post_call(pick))
+      expect replies.count(reply => reply.status() == 200) == 1
+      expect replies.count(reply => reply.contains("You can pick again")) == 2
+    })
   })
 }
 

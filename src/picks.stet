@@ -99,9 +99,10 @@ fn check_limit(db: State, user: User, id: Str, now: Moment) {
   oldest = copy db.latest_picks(id).get(max_picks - 1) else return
   again = access.event(db, user, oldest).at + pick_window
   if again <= now { return }
-  fail calls.invalid(
-    "A telescope takes at most {max_picks} picks in 24 hours. You can pick again at {again}."
-  )
+
+  // Only the page knows her time zone, so it rewrites the last word.
+  why = "A telescope takes at most {max_picks} picks in 24 hours. You can pick again at {again}."
+  fail calls.invalid(why).with_code("pick-limit")
 }
 
 // A stack comes from the browser, so it may be out of date or made up.

@@ -1,6 +1,8 @@
 // Where a customer confirms the stack that she has picked.
 import calls
+import locale
 import router
+import time
 import widgets/dialog
 import ../../share/stacks { Stack }
 import ../../src/picks
@@ -16,7 +18,10 @@ pub view PickDialog(telescope: ListedTelescope, stack: Stack, on.close) {
     <h2>"Fit {stack.tags()}?"</h2>
     <form
       on.submit={
-        await Server.picks.pick(telescope.id, @decision.seen, stack, form)
+        await Server.picks.pick(telescope.id, @decision.seen, stack, form) catch error {
+          if error.code != "pick-limit" { fail error }
+          fail calls.invalid(in_local_time(error.message) else error.message)
+        }
         shown_stacks.forget(telescope.id, :waiting)
         router.push("/telescopes/{telescope.id}")
       }
@@ -41,4 +46,12 @@ pub view PickDialog(telescope: ListedTelescope, stack: Stack, on.close) {
       </footer>
     </form>
   </dialog.Dialog>
+}
+
+// The server's refusal ends with the time in UTC when she can pick again. This rounds that up to a
+// second, so that she's never told to come too early.
+fn in_local_time(refusal: Str) -> Text? {
+  (words, some(timestamp)) = (try refusal.strip_suffix(".")).cut_last(' ') else return none
+  again = (try time.parse(timestamp)) + 999ms
+  "{words} {locale.moment_time(again, style: :medium)} on {locale.moment_date(again, style: :weekday)}."
 }
