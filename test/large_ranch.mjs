@@ -1,5 +1,6 @@
 #!/usr/bin/env node
 // Starts the built server, and checks and times searches among many sets of 500 loaners.
+// Then it floods a telescope with picks.
 import assert from "node:assert/strict";
 import { spawn } from "node:child_process";
 import { once } from "node:events";
@@ -9,12 +10,16 @@ const origin = `http://127.0.0.1:${process.env.PORT}`;
 const login = { email: "admin@example.com", password: "a long test password" };
 let cookie = "";
 
-async function call(name, body) {
-  const reply = await fetch(`${origin}/_calls/${name}`, {
+function post(name, body) {
+  return fetch(`${origin}/_calls/${name}`, {
     method: "POST",
     headers: { "content-type": "application/json", origin, cookie },
     body: JSON.stringify(body),
   });
+}
+
+async function call(name, body) {
+  const reply = await post(name, body);
   const text = await reply.text();
   assert.equal(reply.status, 200, `${name}: ${text}`);
   cookie ||= reply.headers.getSetCookie().map((line) => line.split(";")[0]).join("; ");
@@ -100,6 +105,26 @@ async function searchDrawnRanches(id) {
   }
 }
 
+// Each pick has four rings and the longest note, and is withdrawn if it's taken.
+async function floodWithPicks(id) {
+  const [stack] = (await search(id, 110, 0.5, "fewest_rings")).stacks;
+  assert.equal(stack.pieces.length, 4);
+  const pick = { id, replaced: null, stack, note: "🔭".repeat(500) };
+  let [taken, limited] = [0, 0];
+  for (let round = 0; round < 60; round++) {
+    const replies = await Promise.all(Array.from({ length: 50 }, () => post("picks/pick", pick)));
+    const texts = await Promise.all(replies.map((reply) => reply.text()));
+    taken += replies.filter((reply) => reply.ok).length;
+    limited += texts.filter((text) => text.includes("You can pick again")).length;
+    const seen = (await call("telescopes/one", { id })).pick;
+    if (seen) await call("picks/withdraw", { id, seen });
+  }
+
+  // The 49 that lose the race for the twentieth place are over the limit too.
+  assert.deepEqual([taken, limited], [20, 49 + 40 * 50]);
+  assert.equal((await call("history/recent", { id })).length, 40);
+}
+
 const env = { ...process.env, ADMIN_EMAIL: login.email, ADMIN_PASSWORD: login.password };
 const server = spawn(process.env.PROGRAM, { env, stdio: "ignore", timeout: 180_000 });
 const exited = once(server, "exit");
@@ -123,6 +148,8 @@ try {
   await replaceLoaners(loaners.map((ring, i) => ({ ...ring, length: (50 + ((i * 1_009) % 2_950)) / 100 })));
   const mistaken = { ...usualEnds, camera: { size: "m42", gender: "male" } };
   assert.deepEqual((await search(id, 55, 0.5, "fewest_rings", mistaken)).stacks, []);
+
+  await floodWithPicks(id);
 } finally {
   server.kill();
   await exited;
