@@ -2,7 +2,7 @@
 
 A remote observatory's list of adapter rings, which finds a short stack that joins a camera to a telescope at the right distance. It's a web page and its server, written in Stet.
 
-Technicians list each customer's telescopes and rings, and the ranch's loaners. A customer enters two threads and a distance, sees the stacks that fit drawn to scale, and picks one. That reserves its rings and puts it in the technicians' queue, where one of them records fitting it, or declines it with a reason. NOTES.md has the rules and the open questions.
+Technicians list each customer's telescopes and rings, and the ranch's loaners. A customer enters two threads and a distance, sees the stacks that fit drawn to scale, and picks one. That reserves its rings and puts it in the technicians' queue. One of them starts the job before he goes to the pier, and from then on she can't change it. He records fitting it, declines it with a reason or hands it back, or a colleague takes it over. A telescope takes at most 20 picks in any 24 hours. NOTES.md has the rules.
 
 The finder treats rings that differ only in their descriptions as the same. If you have a 21 mm spacer and a 21 mm filter drawer with the same threads, a stack that needs one of them is offered with just one, and you can't choose which.
 
@@ -19,14 +19,17 @@ Stacks:
 - Every stack that's proposed has one to four rings, matches threads at each joint and at both ends, uses no ring twice, and is within the tolerance.
 - It has only rings from the drawer of the telescope's owner and loaners, just as they're listed, and none that another telescope has. That holds when a technician searches too. The search is given all such rings, and no others.
 - A stack that a browser sends is checked on every call. That check accepts exactly the stacks whose count of rings, threads and length are right, with no ring twice.
-- The check that comes before fitting, declining, withdrawing or taking off passes exactly when the stack is the one that the call says was on the screen. That each of them makes the check is only tested.
+- The check that comes before starting, taking over, handing back, fitting, declining, withdrawing or taking off passes exactly when the stack is the one that the call says was on the screen. The one before a takeover passes exactly when the holder is the one whom the call names, and isn't the caller. That each deed makes its checks is only tested.
 
 Every change to the saved data, by any route:
 - No change leaves a ring fitted to or reserved for two telescopes.
-- Only a telescope's owner picks or withdraws its stack, and nothing is fitted but the stack that she picked. Only technicians and admins change rings, list, edit or remove telescopes, and fit, decline or take off stacks.
+- Only a telescope's owner picks or withdraws its stack, and nothing is fitted but the stack that she picked. Only technicians and admins change rings, list, edit or remove telescopes, start, take over or hand back jobs, and fit, decline or take off stacks.
+- While a job is held, its stack doesn't change. Only its holder can end it or hand it back, and nobody else's change takes any of its rings from its telescope.
+- Only a job's holder records its fitting, so nothing is fitted before its job is started. A technician becomes the one holder only by his own deed: starting a job that nobody holds, or taking over a colleague's.
+- No pick is saved while 20 of its telescope's picks are less than 24 hours old, going by the times in its history. That a pick is taken when there are fewer, and the time that a refusal gives, are only tested.
 - A ring that's in use isn't changed or removed. A telescope that has a stack isn't removed, and no telescope changes its owner.
 - A new ring never gets a number that its drawer has had.
-- Each change to a telescope's stacks adds one line to its history, with the right deed, name, time and stack, and no other line is added. No line is edited or removed while the telescope is listed. How a line gives a stack's tags and length, and a decline's reason, are only tested.
+- Each change to a telescope's stacks, or to who holds its job, adds one line to its history, with the right deed, name, time and stack, and no other line is added. No line is edited or removed while the telescope is listed. How a line gives a stack's tags and length, and a decline's reason, are only tested.
 
 All the saved rows, whichever release saved them:
 - Each ring that's on a telescope, or reserved for it, is its owner's or a loaner, just as it's listed.
@@ -51,11 +54,13 @@ The proofs trust Stet's store and its sign-in. Those about changes say nothing o
 - That allowed actions succeed, that a pick saves the stack that was sent, and what each list then shows. Generated actions are compared with a plain model of the ranch.
 - That no count or refusal tells a customer what rings another has, who has a loaner, or whether a telescope exists. How long a reply takes isn't compared.
 - That each route refuses visitors, other customers and lower roles where it should.
-- That the page stops someone whose stack has changed since that tab showed it. In another tab or on another device, all that protects a technician is its question, which names the tags.
-- What happens with races, lost replies, crashes and restarts. Two of the races are tried in only about ten orders.
+- That the page stops someone whose stack has changed since that tab showed it. A tab that never showed the first stack doesn't stop him.
+- That a holder is asked whether his rings are off before he declines or hands back, and that a takeover's question names the holder. Whether the rings really are off rests on his word.
+- What happens with races, lost replies, crashes and restarts. The gate tries some of the races in only about ten orders.
+- That a refused pick changes none of the app's data, and that the built server takes just 20 of 3,000. Stet does remember the key of each refused call for a day, up to 100,000 for one account. That took about 25 MB when it was tried by hand.
 - Accounts, and all that the page shows, including its lengths, drawings and links.
 
-That a start really refuses another release's bad rows was tried by hand, with two builds. No test repeats that, since a scene has only one build.
+That a start really refuses another release's bad rows was tried by hand, with two builds. So was a start on data from before there were jobs or a limit: its waiting stack was held by nobody, and its picks counted. No test repeats those, since a scene has only one build.
 
 ## Where things are
 - share/ has the types that both sides use. Start at stacks.stet.
