@@ -151,7 +151,8 @@ test "its holder can decline a stack, once the rings that he added are off" with
     bench.click("Decline the stack for B-12")
     bench.type("Reason", "L1 is cross-threaded")
     bench.click("Decline it")
-    expect bench.is_visible("Put L1 back in the drawers.") and bo.stacks_for(10).is_empty()
+    expect bench.has_text(css("body"), "Put L1 back in the drawers,")
+      and bo.stacks_for(10).is_empty()
     bench.click("They're off")
     after = ann.listing()
     expect after.fitting == fitting and after.declined?.note == "L1 is cross-threaded"

@@ -134,7 +134,7 @@ fn confirm_rings_are_off(telescope: ListedTelescope, pick: Pick) -> Bool {
   detail = if added.is_empty() {
     Text("This stack adds none to those that are fitted.")
   } else {
-    "Put {added.join(" + ")} back in the drawers."
+    "Put {added.join(" + ")} back in the drawers, even if it was a colleague who began the job."
   }
 
   question = "Are the rings that you added off {telescope.nameplate.name}?"
