@@ -4,6 +4,7 @@ import calls { Seen }
 import test_tabs { BrowserTab, css }
 import server/scenarios { TestClient, wait }
 import ../share/stacks { Distance }
+import ./account { signed_in }
 import ./fittings
 import ./main { play }
 import ./picks
@@ -11,7 +12,7 @@ import ./sample_ranch { open_ranch, Owner }
 
 with scenarios
 
-type Job = start | fit | decline | take_off
+type Job = start | take_over | fit | hand_back | decline | take_off
 type Screen = queue | telescope | drawer
 
 type Meanwhile =
@@ -40,9 +41,10 @@ test "a technician's deed is refused once if its stack has changed since he was 
       wait(20s)
     }
 
-    // He starts the job on another device, so this tab isn't the wiser.
-    if job is :fit {
-      tom.send(Server.fittings.start(ann.telescope, Seen.of(ann.listing().pick)))
+    // He starts the job on another device, or a colleague does, so this tab is none the wiser.
+    if job is :take_over | :fit | :hand_back {
+      starter = if job is :take_over { signed_in("admin") } else { copy tom }
+      starter.send(Server.fittings.start(ann.telescope, Seen.of(ann.listing().pick)))
       wait(20s)
     }
 
@@ -74,6 +76,20 @@ test "he's stopped, and can then go on, even if the browser's storage is full" w
     record(bench, :start)
     record(bench, :fit)
     expect ann.listing().fitting?.stack.tags() == "R2"
+  })
+}
+
+test "a stack that he has only seen being fitted, above the finder, counts as shown"
+    with test_tabs {
+  play(() => {
+    (tom, ann, _) = open_ranch()
+    first = ann.started_for(10, tom)
+    bench = tom.open_tab("/telescopes/{ann.telescope}/find")
+    tom.send(Server.fittings.hand_back(ann.telescope, Seen.of(first)))
+    _ = ann.pick_for(21)
+    bench.click("To fit")
+    record(bench, :start)
+    expect ann.listing().job_holder is none and bench.has_text(css("body"), "you were shown L1.")
   })
 }
 
@@ -151,6 +167,14 @@ fn go_to(bench: BrowserTab, screen: Screen, ann: Owner) {
 fn record(bench: BrowserTab, job: Job) {
   match job {
     :start => bench.click("Start the job on B-12")
+    :take_over => {
+      bench.click("Take over the job on B-12")
+      bench.click("Take it over")
+    }
+    :hand_back => {
+      bench.click("Hand back the job on B-12")
+      bench.click("They're off")
+    }
     :fit => {
       bench.click("Record fitting on B-12")
       bench.click("It's fitted")

@@ -1,11 +1,13 @@
 // Who is fitting a telescope's stack, and since when.
 import locale
 import ../../src/telescopes { ListedTelescope }
+import ./shown_stacks { RememberStacks }
 
 // This draws nothing unless a technician holds the job.
 pub view JobStatus(telescope: ListedTelescope) {
   (some(pick), some(holder)) = (telescope.pick, telescope.job_holder) else return
 
+  <RememberStacks telescope={telescope}/>
   <p class="status primary job-status">
     "{holder.name} is fitting {pick.stack.tags()}, since {locale.date_time(holder.since)}"
   </p>
