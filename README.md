@@ -56,7 +56,7 @@ The proofs trust Stet's store and its sign-in. Those about changes say nothing o
 - That each route refuses visitors, other customers and lower roles where it should.
 - That the page stops someone whose stack has changed since that tab showed it. A tab that never showed the first stack doesn't stop him.
 - That a holder is asked whether his rings are off before he declines or hands back, and that a takeover's question names the holder. Whether the rings really are off rests on his word.
-- What happens with races, lost replies, crashes and restarts. The gate tries some of the races in only about ten orders.
+- What happens with races, lost replies, crashes and restarts. The gate tries some of the races in only ten orders or fewer.
 - That a refused pick changes none of the app's data, and that the built server takes just 20 of 3,000. Stet does remember the key of each refused call for a day, up to 100,000 for one account. That took about 25 MB when it was tried by hand.
 - Accounts, and all that the page shows, including its lengths, drawings and links.
 
