@@ -84,6 +84,10 @@ test "the server agrees with the model as a loaner passes from hand to hand" {
   ])
 }
 
+test "the server agrees with the model about a 21st pick" {
+  compare(List.filled(21, Action.pick(:edge, Choice { is_loaner: false, number: 1 }, none)))
+}
+
 // These steps are all about one telescope, so they meet more often than actions do.
 type JobStep = pick(is_loaner: Bool) | withdraw | take_off | crash | by(Technician, JobDeed)
 type JobDeed = start | decline | hand_back | take_over | fit
@@ -158,6 +162,7 @@ fn Model.apply(
   var it = copy @telescopes[Int(scope)]
   is_allowed = match deed {
     :picked => it.job_holder is none
+      and it.deeds.count(earlier => earlier is :picked) < 20  // No action lets a day pass.
       and places.all(place => @is_usable(scope, place))
       and (places.size != it.fitted.size or places.any(place => not it.fitted.has(place)))
     :withdrawn | :started => not it.waiting.is_empty() and it.job_holder is none
