@@ -5,13 +5,16 @@ None.
 
 ## Rules that must always hold
 Stacks:
-- A stack that's proposed, picked or fitted has one to four rings.
+- A stack that's proposed, picked or fitted has one to four rings, and up to three shims besides.
 - Its threads match at every joint, including those with the telescope and the camera.
-- It uses no ring twice.
-- Its length is within the stated tolerance of the distance.
-- It has only the customer's own rings and the ranch's loaners, just as they're listed.
-- No ring, whether a loaner or her own, is fitted to or reserved for two telescopes.
+- Each joint, including those two, has only shims of its own thread size, and at most 1 mm of them.
+- It uses no ring or shim twice.
+- Its length, with its shims, is within the stated tolerance of the distance.
+- It has only the customer's own rings and shims and the ranch's loaners, just as they're listed.
+- No ring or shim, whether a loaner or her own, is fitted to or reserved for two telescopes.
 - No telescope takes more than 20 picks in any 24 hours.
+
+What's said of rings under Jobs, People and Records holds for shims too.
 
 Jobs:
 - From when a job is started until it's recorded, declined or handed back, its stack doesn't change and no other telescope can have its rings.
@@ -26,7 +29,8 @@ People:
 
 Records:
 - A ring that's fitted or reserved can't be corrected or removed, and a telescope that has a stack can't be removed.
-- A ring's number is never used again in its drawer.
+- A ring's number is never used again in its drawer. Rings and shims share a drawer's numbers.
+- A correction never turns a ring into a shim, or back.
 - Each pick, withdrawal, start, handing back, takeover, decline, fitting and taking off leaves one line in its telescope's history, which says who did it, when, and to which stack. No other line is added.
 - A telescope's history is never rewritten. It's its owner's, and is erased only with the telescope.
 - Each telescope, and each ring but a loaner, belongs to someone who is listed. So an invitation can't be removed while its customer has equipment.
@@ -40,15 +44,22 @@ Records:
 - Lengths are in millimeters, to a hundredth, and leave out the male thread. A ring can be 0 mm long, as a flush step-down ring is.
 - A stack that's off by exactly the tolerance is within it.
 - A ring is at most 500 mm long, and a tolerance is at most 10 mm.
-- Each drawer numbers its own rings: R1, R2 and so on for a customer, and L1, L2 for the loaners.
-- The finder shows the best eight stacks. It goes by fewest rings, then fewest loaners, then closeness, and she can put any of those first. Stacks that differ only in their order, or in which of two identical rings they use, are shown once.
-- Rings that differ only in their descriptions count as identical.
-- If nothing fits, the finder says how far off the closest stack is, if that's within 10 mm.
+- A shim has a description, one thread size and a thickness from 0.05 to 1 mm. The lists mark it as a shim, and a borrowed one counts as a loaner.
+- Each drawer numbers its own rings and shims: R1, R2 and so on for a customer, and L1, L2 for the loaners.
+- The finder shows the best eight stacks. It goes by fewest pieces, then fewest loaners, then closeness, and she can put any of those first. "Fewest pieces" means fewest rings and shims together, and then fewest shims.
+- The finder adds shims by itself. Each choice of rings is shown once, with the shims that rank it best, whatever its order or which of two identical rings it uses.
+- Two rings, or two shims, count as identical if they're from one drawer and differ only in their descriptions.
+- If nothing fits, the finder says how far off the closest stack is, shims and all, if that's within 10 mm.
+- While a stack is fitted, the finder offers "Keep the fitted rings", which is off at first. With it on, the threads are the fitted stack's, and each proposal and the nearest miss have just the fitted rings, in their order and the same way round. She sees the best eight choices of shims, including none, and those that differ only in joints or identical shims are shown once. A fitted shim stays on its joint where it can.
+- If the stack is taken off while that's on, the finder says so, and proposes nothing until she switches it off, even if another is fitted later. If a fitting replaces the stack directly, the finder keeps the new one's rings.
+- A search among 500 loaner rings and 100 shims takes under two seconds.
+- Wherever a stack is drawn, each shim is visible, and is listed at its joint with its tag and thickness. History lines and questions give its tag among the rings'.
 - Picking a stack reserves its rings until it's fitted, declined, withdrawn or replaced, with no time limit.
-- A telescope has at most one stack fitted and one waiting. A new pick replaces the one that's waiting, and may reuse the rings that are on that telescope. The stack that's already fitted can't be picked, even in another order, and the finder never swaps a fitted ring for its twin.
+- A telescope has at most one stack fitted and one waiting. A new pick replaces the one that's waiting, and may reuse the rings that are on that telescope. The stack that's already fitted can't be picked, even in another order or with a shim on another joint, and the finder never swaps a fitted ring or shim for its twin. The same rings with other shims are a different stack.
+- A waiting stack that replaces a fitted one says which tags come off and which go on, and names any shim that changes joints.
 - A pick stops counting toward the limit exactly 24 hours after it was made, whatever became of it, and even if an earlier release saved it. A refused pick doesn't count, changes nothing, and says when she can pick again, which her page gives in her own time zone, rounded up to a second. Nothing but picking is limited.
 - Any technician or admin can start a waiting stack's job, and then holds it. Starting never takes a job from its holder. The queue and the telescope's screens say who is fitting it, and since when.
-- While a job is held, the owner can search, but her withdrawals and picks are refused with the holder's name. That's so even if she holds it herself.
+- While a job is held, the owner can search, but her withdrawals and picks are refused with the holder's name. Her page disables Withdraw and Pick, with the reason beside them. That's so even if she holds it herself.
 - Only its holder can decline a held job or hand it back, and he's first asked whether the rings that he added are off the telescope. A job that's handed back keeps its rings and its place in the queue.
 - A job never lapses, even if its holder is disabled or demoted. Another technician can take it over, after a question that names its holder. That's refused if the one who was named no longer holds it. The screens then count from the takeover.
 - Any technician can decline a job that nobody holds, and can take off a fitted stack whoever holds the next one's job.
