@@ -49,19 +49,17 @@ test "a stack can't be withdrawn or replaced while it's being fitted" with test_
   play(() => {
     (tom, _, ann, bo) = open_tiny_ranch()
     bos_pick = picking(bo.telescope, bo.stacks_for(10)[0])
-    _ = ann.started_for(10, tom)
+    seen = Seen.of(some(ann.pick_for(10)))
     tab = ann.client.open_tab("/telescopes/{ann.telescope}")
-    expect tab.has_text(css(".job-status"), "tom is fitting L1")
     tab.click("Withdraw")
+    tom.send(Server.fittings.start(ann.telescope, seen))
     tab.click("Withdraw it")
+    expect tab.has_text(css(".job-status"), "tom is fitting L1")
     expect bo.client.send(bos_pick) fails e and e.message.starts_with("L1 is no longer free")
     expect tab.has_text(css("body"), "tom is already fitting")
 
-    tab.click("Find a stack")
-    tab.type("Distance in mm", "21")
-    tab.click("Pick R1")
-    tab.click("Reserve and send")
-    expect tab.has_text(css("dialog"), "tom is already fitting")
+    replacing = Server.picks.pick(ann.telescope, seen, ann.stacks_for(21)[0], "")
+    expect ann.client.send(replacing) fails e and e.message.starts_with("tom is already fitting")
     expect bo.stacks_for(10).is_empty()
     expect bo.client.send(Server.drawers.loaners())[0].whereabouts == :in_use
 
@@ -70,6 +68,31 @@ test "a stack can't be withdrawn or replaced while it's being fitted" with test_
     bench.click("It's fitted")
     expect tom.send(Server.drawers.loaners())[0].whereabouts == :fitted(esprit)
     expect ann.deeds() == ["picked by ann", "started by tom", "fitted by tom"]
+  })
+}
+
+test "Withdraw and Pick are disabled while a job is held, with the reason in sight" with test_tabs {
+  play(() => {
+    (tom, _, ann, _) = open_tiny_ranch()
+    seen = Seen.of(some(ann.pick_for(10)))
+    telescope = ann.client.open_tab("/telescopes/{ann.telescope}")
+    finder = ann.client.open_tab("/telescopes/{ann.telescope}/find?from_size=m42&distance=21")
+    finder.click("Pick R1")
+
+    tom.send(Server.fittings.start(ann.telescope, seen))
+    wait(20s)
+    expect telescope.is_disabled("Withdraw")
+    expect telescope.is_visible("You can't withdraw while tom is fitting a stack.")
+    expect finder.is_disabled("Reserve and send")
+    expect finder.is_visible("You can't pick this until tom has finished fitting.")
+    finder.click("Cancel")
+    expect finder.is_disabled("Pick R1")
+    expect finder.is_visible("You can't pick while tom is fitting a stack.")
+
+    tom.send(Server.fittings.hand_back(ann.telescope, seen))
+    wait(20s)
+    expect telescope.is_enabled("Withdraw") and finder.is_enabled("Pick R1")
+    expect telescope.count(css(".held-reason")) == 0 and finder.count(css(".held-reason")) == 0
   })
 }
 

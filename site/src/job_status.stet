@@ -13,6 +13,13 @@ pub view JobStatus(telescope: ListedTelescope) {
   </p>
 }
 
+// Goes beside a button of the owner's that's disabled while a job is held.
+pub view HeldReason(telescope: ListedTelescope, verb: Str) {
+  holder = telescope.job_holder else return
+
+  <small class="muted held-reason">"You can't {verb} while {holder.name} is fitting a stack."</small>
+}
+
 pub fn pick_label(telescope: ListedTelescope) -> Text {
   if telescope.job_holder is none { "Waiting to be fitted" } else { "Being fitted" }
 }

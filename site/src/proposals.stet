@@ -4,7 +4,7 @@ import ../../share/rings { Millimeters }
 import ../../share/stacks { Need, Preference, Stack }
 import ../../src/finder
 import ../../src/telescopes { ListedTelescope }
-import ./job_status { pick_label }
+import ./job_status { HeldReason, pick_label }
 import ./pick_dialog { PickDialog }
 import ./stack_details { describe_excess, StackDetails, StackSummary }
 
@@ -52,9 +52,12 @@ view Proposal(telescope: ListedTelescope, stack: Stack, on.pick) {
       } else if telescope.pick is some(pick) and pick.stack.is_same_as(stack) {
         <span class="badge warning end">{pick_label(telescope)}</span>
       } else if telescope.is_mine {
-        <button class="end" aria-label="Pick {stack.tags()}" on.click={on.pick()}>
-          "Pick this stack"
-        </button>
+        <div class="row end">
+          <HeldReason telescope={telescope} verb="pick"/>
+          <button aria-label="Pick {stack.tags()}" disabled={telescope.job_holder is not none} on.click={on.pick()}>
+            "Pick this stack"
+          </button>
+        </div>
       }
     </div>
     <StackDetails stack={stack}/>

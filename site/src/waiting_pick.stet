@@ -7,7 +7,7 @@ import ../../share/telescope_records { JobHolder, Pick, Reason }
 import ../../src/fittings
 import ../../src/picks
 import ../../src/telescopes { ListedTelescope }
-import ./job_status { JobStatus }
+import ./job_status { HeldReason, JobStatus }
 import ./shown_stacks { Shown }
 import ./stack_details { StackDetails, StackSummary }
 
@@ -80,7 +80,12 @@ pub view WaitingPick(telescope: ListedTelescope, pick: Pick, is_staff: Bool) {
       <RelativeTime at={pick.at} is_past={true}/>
       ", for {@need.distance} ± {@need.tolerance} mm"
     </p>
-    if telescope.is_mine { <button on.click={await withdraw()}>"Withdraw"</button> }
+    if telescope.is_mine {
+      <HeldReason telescope={telescope} verb="withdraw"/>
+      <button disabled={telescope.job_holder is not none} on.click={await withdraw()}>
+        "Withdraw"
+      </button>
+    }
     if is_staff {
       if telescope.job_holder is none or telescope.is_my_job {
         <button aria-label="Decline the stack for {@pier}" on.click={@is_declining = true}>
