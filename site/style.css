@@ -71,7 +71,7 @@ fieldset[name=code] { display: contents }
 td .tag { margin-inline-end: .3rem }
 
 /* Cards */
-article.card > * { margin-block: 0 }
+article.card > :where(:not(dialog)) { margin-block: 0 }
 .cards {
   display: grid;
   grid-template-columns: repeat(auto-fill, minmax(min(100%, 21rem), 1fr));

@@ -62,3 +62,18 @@ test "no screen is wider than a phone, even if each name and note is one long wo
     expect tab.count(css(".alert")) == 1 and not tab.overflows_horizontally(css("html"))
   })
 }
+
+test "the dialog for declining a stack is in the middle of the window" with test_tabs {
+  set_time_limit(3m)
+  play(() => {
+    (tom, ann, _) = open_ranch()
+    _ = ann.pick_for(10)
+    tab = tom.open_tab(each("/", "/telescopes/{ann.telescope}"))
+    tab.resize(1000, 800)
+    tab.click("Decline the stack for B-12")
+    scenarios.wait(1s)
+    box = tab.bounding_box(css("dialog"))
+    expect (box.y + box.height / 2.0 - 400.0).abs() < 2.0
+    expect (box.x + box.width / 2.0 - 500.0).abs() < 10.0
+  })
+}
