@@ -1,6 +1,6 @@
-// Adapter rings, and the tags that people know them by.
+// Adapter rings and shims, and the tags that people know them by.
 import json { Json }
-import ./threads { Thread }
+import ./threads { Thread, ThreadSize }
 
 // The owner of the loaners. No account has this id.
 pub const ranch = "ranch"
@@ -9,14 +9,33 @@ pub type Millimeters = Decimal(2)
 
 // A form shows the message that follows each `where`.
 pub type RingName = Text
-  where not it.is_blank() and it.char_count() <= 60, "Describe the ring in up to 60 characters."
+  where not it.is_blank() and it.char_count() <= 60, "Describe it in up to 60 characters."
 
 pub type RingLength = Millimeters where 0 <= it <= 500, "Enter a length from 0 to 500 mm."
 
-pub data Ring { name: RingName, length: RingLength, end_a: Thread, end_b: Thread }
+// Anything that's kept in a drawer. A shim slips over a male thread and leaves it open, so it's
+// listed and stacked like a spacer of its size, although it has no threads of its own.
+pub data Ring {
+  name: RingName,
+  length: RingLength,
+  end_a: Thread,
+  end_b: Thread,
+  is_shim: Bool = false,
+} where not is_shim or (0.05 <= length <= 1 and end_a.gender is :female and end_b == end_a.mate()),
+  "A shim has one thread size, and is from 0.05 to 1 mm thick."
 
 // Whoever may see a ring may see all of it. Its owner is saved outside it.
 pub Ring is Json
+
+pub type Thickness = Millimeters where 0.05 <= it <= 1, "Enter a thickness from 0.05 to 1 mm."
+
+// A shim, as a technician describes it.
+pub data Shim { name: RingName, size: ThreadSize, thickness: Thickness }
+
+pub fn Shim.as_ring(self) -> Ring {
+  end_a = Thread { size: @size, gender: :female }
+  Ring { name: @name, length: @thickness, end_a, end_b: end_a.mate(), is_shim: true }
+}
 
 // Each drawer numbers its rings from 1. A tag means a ring in the customer's own drawer or in the
 // ranch's, so there's no way for her to name a ring in another customer's.

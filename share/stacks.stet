@@ -1,9 +1,13 @@
-// What a customer needs, and what it takes for a stack of rings to meet that need.
+// What a customer needs, and what it takes for a stack of rings and shims to meet that need.
 import ./rings { Millimeters, Ring, Tag }
 import ./threads { Thread }
 
 pub const max_rings = 4
+pub const max_shims = 3
 pub const max_tolerance: Millimeters = 10
+
+// With more shims than this on one joint, too little thread holds the camera.
+pub const max_on_joint: Millimeters = 1
 
 pub type Distance = Millimeters where 0 <= it <= 2_000, "Enter a distance from 0 to 2000 mm."
 
@@ -20,7 +24,7 @@ pub table Preference | label: Str {
   closest            | "Closest"
 }
 
-// A ring in a stack. Unless it's reversed, its `end_a` faces the telescope.
+// A ring or a shim in a stack. Unless it's reversed, its `end_a` faces the telescope.
 pub data Piece { tag: Tag, ring: Ring, is_reversed: Bool = false }
 
 pub fn Piece.telescope_side(self) -> Thread {
@@ -35,8 +39,17 @@ pub fn Piece.camera_side(self) -> Thread {
   if @is_reversed { @ring.end_a } else { @ring.end_b }
 }
 
-// The pieces run from the telescope to the camera. A stack that doesn't meet its need can't be
-// made, sent by a browser or saved.
+// Whether two rings, or two shims, are from one drawer and have the same length and ends.
+pub fn are_twins(a: Piece, b: Piece) -> Bool {
+  ends = (a.ring.end_a, a.ring.end_b)
+  a.tag.is_loaner == b.tag.is_loaner
+    and a.ring.is_shim == b.ring.is_shim
+    and a.ring.length == b.ring.length
+    and (ends == (b.ring.end_a, b.ring.end_b) or ends == (b.ring.end_b, b.ring.end_a))
+}
+
+// The pieces run from the telescope to the camera, so shims that are next to each other share a
+// joint. A stack that doesn't meet its need can't be made, sent by a browser or saved.
 pub data Stack { need: Need, pieces: List<Piece> }
   where meets(need, pieces), "Those rings don't join the two threads at that distance."
 
@@ -49,7 +62,7 @@ pub fn Stack.tags(self) -> Text { @pieces.map(piece => piece.tag.label()).join("
 
 pub fn Stack.has(self, tag: Tag) -> Bool { @pieces.any(piece => piece.tag == tag) }
 
-// Whether the same rings join the same two threads, in any order.
+// Whether the same rings and shims join the same two threads, in any order.
 pub fn Stack.is_same_as(self, other: Stack) -> Bool {
   (@need.telescope, @need.camera) == (other.need.telescope, other.need.camera)
     and @pieces.size == other.pieces.size
@@ -58,12 +71,16 @@ pub fn Stack.is_same_as(self, other: Stack) -> Bool {
 
 pub fn loaners_in(pieces: [Piece]) -> Int { pieces.count(piece => piece.tag.is_loaner) }
 
+pub fn shims_in(pieces: [Piece]) -> Int { pieces.count(piece => piece.ring.is_shim) }
+
 pub fn length_of(pieces: [Piece]) -> Millimeters { pieces.sum(piece => piece.ring.length) }
 
 pub fn meets(need: Need, pieces: [Piece]) -> Bool {
   claim result == is_as_promised(need, pieces)
 
-  if pieces.is_empty() or pieces.size > max_rings { return false }
+  shims = shims_in(pieces)
+  if not (1 <= pieces.size - shims <= max_rings) or shims > max_shims { return false }
+  if not leaves_enough_thread(pieces) { return false }
   var open_thread = need.telescope
   for i, piece in pieces {
     if not piece.telescope_side().screws_onto(open_thread) { return false }
@@ -75,16 +92,40 @@ pub fn meets(need: Need, pieces: [Piece]) -> Bool {
     and (length_of(pieces) - need.distance).abs() <= need.tolerance
 }
 
-// What SPEC.md promises of every stack.
+fn leaves_enough_thread(pieces: [Piece]) -> Bool {
+  for first in 0..pieces.size {
+    for end in first + 1..=pieces.size {
+      run = pieces[first..end]
+      if run.all(piece => piece.ring.is_shim) and length_of(run) > max_on_joint { return false }
+    }
+  }
+
+  true
+}
+
+// What NOTES.md promises of every stack.
 pub spec fn is_as_promised(need: Need, pieces: [Piece]) -> Bool {
   total = pieces.sum(piece => piece.ring.length)
-  1 <= pieces.size <= 4
+  1 <= pieces.count(piece => not piece.ring.is_shim) <= 4
+    and pieces.count(piece => piece.ring.is_shim) <= 3
     and is_chain(need.telescope, pieces)
+    and has_no_crowded_joint(pieces)
     and pieces[pieces.size - 1].camera_side().screws_onto(need.camera)
     and need.distance - need.tolerance <= total <= need.distance + need.tolerance
 }
 
-// Each ring screws onto what's before it, and none is used twice.
+// No shims that are next to each other add up to more than 1 mm.
+spec fn has_no_crowded_joint(pieces: [Piece]) -> Bool {
+  every first in 0..pieces.size {
+    every end in first + 1..=pieces.size {
+      if every piece in pieces[first..end] { piece.ring.is_shim } {
+        pieces[first..end].sum(piece => piece.ring.length) <= 1
+      }
+    }
+  }
+}
+
+// Each piece goes onto what's before it, and none is used twice.
 pub spec fn is_chain(telescope: Thread, pieces: [Piece]) -> Bool {
   (pieces.is_empty() or pieces[0].telescope_side().screws_onto(telescope))
     and every i in 1..pieces.size {

@@ -1,5 +1,5 @@
 // Threads and rings for the other tests to use.
-import ../share/rings { Ring, RingLength, Tag }
+import ../share/rings { Ring, RingLength, Shim, Tag, Thickness }
 import ../share/stacks { Distance, Need, Piece, Tolerance }
 import ../share/threads { Thread, ThreadSize }
 
@@ -12,6 +12,10 @@ pub fn spacer(length: RingLength, size: ThreadSize = :m42) -> Ring {
 
 pub fn adapter(length: RingLength, end_a: Thread, end_b: Thread) -> Ring {
   Ring { name: "Adapter", length, end_a, end_b }
+}
+
+pub fn shim(thickness: Thickness, size: ThreadSize = :m42) -> Ring {
+  Shim { name: "Washer", size, thickness }.as_ring()
 }
 
 pub fn own(number: Int, ring: Ring) -> Piece {

@@ -2,7 +2,8 @@
 // and skips those that no ending could bring onto the shortlist, or that only rearrange another.
 import ../share/rings { Millimeters, Tag }
 import ../share/stacks {
-  is_as_promised, is_chain, length_of, loaners_in, max_rings, Need, Piece, Preference, Stack,
+  are_twins, is_as_promised, is_chain, length_of, loaners_in, max_rings, Need, Piece, Preference,
+  Stack,
 }
 import ../share/threads { Thread }
 import ./endings { Ending, Endings, longest_ending }
@@ -38,6 +39,7 @@ fn candidates_from(rings: [Piece]) -> List<Candidate> {
 
   var candidates = List<Candidate>()
   for i, piece in rings {
+    if piece.ring.is_shim { continue }
     twin = rings[..i].last_where(earlier => are_twins(earlier, piece))?.tag
     candidates.push(Candidate { piece: Piece { ..piece, is_reversed: false }, twin })
     if piece.ring.end_a != piece.ring.end_b {
@@ -160,12 +162,4 @@ fn Search.rank_of(self, pieces: [Piece]) -> Rank {
 fn have_same_rings(a: [Piece], b: [Piece]) -> Bool {
   a.size == b.size
     and a.all(piece => a.count(it => are_twins(it, piece)) == b.count(it => are_twins(it, piece)))
-}
-
-// Whether two rings are from one drawer, and have the same length and ends.
-fn are_twins(a: Piece, b: Piece) -> Bool {
-  ends = (a.ring.end_a, a.ring.end_b)
-  a.tag.is_loaner == b.tag.is_loaner
-    and a.ring.length == b.ring.length
-    and (ends == (b.ring.end_a, b.ring.end_b) or ends == (b.ring.end_b, b.ring.end_a))
 }

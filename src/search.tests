@@ -1,7 +1,7 @@
 import ../share/rings { RingLength }
 import ../share/stacks { meets }
 import ../share/threads { Gender, Thread }
-import ./samples { adapter, female, loaner, male, need_of, own, spacer }
+import ./samples { adapter, female, loaner, male, need_of, own, shim, spacer }
 
 fn found(need: Need, rings: [Piece], preference: Preference = :fewest_rings) -> List<Text> {
   best_stacks(need, rings, preference)
@@ -9,6 +9,11 @@ fn found(need: Need, rings: [Piece], preference: Preference = :fewest_rings) -> 
 }
 
 test "no rings make no stack, even for no distance" { expect found(need_of(0), []).is_empty() }
+
+test "a shim alone is no stack, and isn't the twin of a ring that's as thin" {
+  expect found(need_of(0.5), [own(1, shim(0.5))]).is_empty()
+  expect found(need_of(0.5, 0), [own(1, shim(0.5)), own(2, spacer(0.5))]) == ["R2"]
+}
 
 test "a ring isn't used twice, and a fifth isn't used at all" {
   rings = List.filled_by(5, i => own(i + 1, spacer(5)))
