@@ -37,7 +37,17 @@ pub fn Shim.as_ring(self) -> Ring {
   Ring { name: @name, length: @thickness, end_a, end_b: end_a.mate(), is_shim: true }
 }
 
-// Each drawer numbers its rings from 1. A tag means a ring in the customer's own drawer or in the
+// This is none if it's a ring.
+pub fn Ring.as_shim(self) -> Shim? {
+  if not @is_shim { return none }
+  Shim { name: @name, size: @end_a.size, thickness: @length }
+}
+
+pub fn Ring.noun(self) -> Text {
+  if @is_shim { "shim" } else { "ring" }
+}
+
+// Each drawer numbers its rings and shims from 1. A tag means a ring in the customer's own drawer or in the
 // ranch's, so there's no way for her to name a ring in another customer's.
 pub data Tag { is_loaner: Bool, number: Int }
 

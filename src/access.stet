@@ -63,12 +63,15 @@ pub fn tagged_ring(db: State, user: User, tag: Tag) -> Ring? {
 }
 
 pub fn ring_to_change(db: State, staff: Staff, key: RingKey) -> Ring {
-  stored = db.rings.get(key) else fail calls.not_found("That ring is no longer listed.")
+  stored = db.rings.get(key) else fail calls.not_found("That ring or shim is no longer listed.")
+  ring = copy open(User.of_staff(staff), stored) else fail calls.not_found()
   if db.holder_of(key) is not none {
-    fail calls.invalid("That ring is in use. Decline its stack or take it off the telescope first.")
+    fail calls.invalid(
+      "That {ring.noun()} is in use. Decline its stack or take it off the telescope first."
+    )
   }
 
-  open(User.of_staff(staff), stored) else fail calls.not_found()
+  ring
 }
 
 pub fn check_is_customer(db: State, id: Str) {

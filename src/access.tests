@@ -2,7 +2,7 @@ import calls { Edit, Seen }
 import server/access_test { Customer }
 import server/scenarios { TestClient, anonymous }
 import server/two_worlds
-import ../share/rings { Ring }
+import ../share/rings { Ring, Shim }
 import ../share/stacks { Stack }
 import ../share/telescope_records { Fitting, Nameplate, Pick }
 import ../share/threads { ThreadSize }
@@ -98,7 +98,10 @@ fn try_stacks(outsider: TestClient, telescope_ids: [Text]) {
   stack = Stack { need: need_of(5), pieces: [own(3, spacer(5))] }
   pick = Seen.of(some(Pick { stack, note: "", at: Moment.epoch() }))
   fitting = Seen.of(some(Fitting { stack, technician: "tom", at: Moment.epoch() }))
+  washer = Shim { name: "Washer", size: :m42, thickness: 0.2 }
   for client in [copy outsider, anonymous()] {
+    _ = client.post_call(Server.drawers.add("ranch", washer.as_ring()))
+    _ = client.post_call(Server.drawers.correct_shim("ranch", 1, Edit.of(washer, washer)))
     _ = client.post_call(Server.drawers.correct("ranch", 1, Edit.of(spacer(10), spacer(5))))
     _ = client.post_call(Server.drawers.remove("ranch", 1, Seen.of(spacer(10))))
     for id in telescope_ids {
@@ -183,8 +186,11 @@ fn equip(
   technician.send(Server.fittings.take_over(ids[2], seen[2], colleague.1))
   technician.send(Server.fittings.fit(ids[2], seen[2]))
   technician.send(Server.telescopes.remove(ids[0], Seen.of(plate)))
-  var listed = copy ring
+  var listed = copy ring, washer = Shim { name: "Shim of {name}", size: :m42, thickness: 0.2 }
+  number = technician.send(Server.drawers.add(id, washer.as_ring())).number
   for size in ThreadSize.all {
+    resizing = Edit.of(washer, Shim { ..washer, size })
+    washer = technician.send(Server.drawers.correct_shim(id, number, resizing))
     for end in [male(size), female(size)] {
       corrected = Ring { ..ring, length: 5, end_a: end, end_b: end }
       listed = technician.send(Server.drawers.correct(id, 1, Edit.of(listed, corrected)))

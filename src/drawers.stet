@@ -1,8 +1,8 @@
-// The drawers of rings. Each customer has one, and the ranch has one for its loaners.
+// The drawers of rings and shims. Each customer has one, and the ranch has one for its loaners.
 import calls { Edit, Seen }
 import server/backend { Staff, User }
 import server/private_rows { Private }
-import ../share/rings { ranch, Ring, Tag }
+import ../share/rings { ranch, Ring, Shim, Tag }
 import ../share/telescope_records { Nameplate }
 import ./access
 import ./state { State }
@@ -57,10 +57,30 @@ export mutation correct(
   number: Int,
   change: Edit<Ring>,
 ) -> Ring {
-  ring = change.over(access.ring_to_change(db, staff, (owner, number)))
+  saved = access.ring_to_change(db, staff, (owner, number))
+  ring = change.over(saved)
+  if ring.is_shim != saved.is_shim { fail calls.invalid(other_kind) }
   db.rings.put((owner, number), Private(owner, ring))
   ring
 }
+
+// A shim's form has other fields than a ring's.
+// allow(mass-assignment): a technician may set all of a shim's fields.
+export mutation correct_shim(
+  staff: Staff,
+  edit db: State,
+  owner: Text,
+  number: Int,
+  change: Edit<Shim>,
+) -> Shim {
+  saved =
+    access.ring_to_change(db, staff, (owner, number)).as_shim() else fail calls.invalid(other_kind)
+  shim = change.over(saved)
+  db.rings.put((owner, number), Private(owner, shim.as_ring()))
+  shim
+}
+
+const other_kind = "A correction can't turn a ring into a shim, or back."
 
 // allow(mass-assignment): the ring that was seen is only compared.
 export mutation remove(staff: Staff, edit db: State, owner: Text, number: Int, seen: Seen<Ring>) {

@@ -1,9 +1,11 @@
 import test_tabs { BrowserTab, css }
 import server/scenarios { anonymous, wait }
+import ../share/rings { Thickness }
 import ./account { joined, signed_in }
 import ./main { play }
 import ./people { invited }
-import ./samples { spacer }
+import ./sample_ranch { open_shim_ranch }
+import ./samples { shim, spacer }
 
 with scenarios
 
@@ -107,5 +109,52 @@ test "a screen that's behind can't undo a correction" {
     expect admin.send(Server.drawers.remove(ranch, 1, Seen.of(spacer(10)))) fails e
       and e.code == "changed_elsewhere"
     expect admin.send(Server.drawers.loaners())[0].ring == spacer(11)
+  })
+}
+
+// ## Shims
+
+fn washer(thickness: Thickness) -> Shim { Shim { name: "Washer", size: :m42, thickness } }
+
+test "a shim takes its drawer's next number, and only a technician lists or corrects it" {
+  play(() => {
+    (tom, ann, _) = open_shim_ranch()
+    expect tom.send(Server.drawers.add(ranch, shim(0.05))).label() == "L5"
+    expect tom.send(Server.drawers.add(ranch, shim(1))).label() == "L6"
+    tom.send(Server.drawers.remove(ranch, 6, Seen.of(shim(1))))
+    expect tom.send(Server.drawers.add(ranch, spacer(5))).label() == "L7"
+
+    correcting = Server.drawers.correct_shim(ranch, 5, Edit.of(washer(0.05), washer(0.1)))
+    expect ann.client.send(correcting) fails e and e.kind is :forbidden
+    expect ann.client.send(Server.drawers.add(ann.id, shim(0.1))) fails e and e.kind is :forbidden
+    _ = tom.send(correcting)
+    expect tom.send(Server.drawers.loaners())[4].ring == shim(0.1)
+  })
+}
+
+test "a correction can't turn a ring into a shim, or back" {
+  play(() => {
+    (tom, _, _) = open_shim_ranch()
+    before = tom.send(Server.drawers.loaners())
+    replies = [
+      tom.post_call(Server.drawers.correct(ranch, 2, Edit.of(shim(0.2), spacer(0.2)))),
+      tom.post_call(Server.drawers.correct(ranch, 1, Edit.of(spacer(10), shim(0.2)))),
+      tom.post_call(Server.drawers.correct_shim(ranch, 1, Edit.of(washer(0.1), washer(0.2)))),
+    ]
+
+    expect replies.all(reply => reply.status() == 400 and reply.contains("can't turn a ring into"))
+    expect tom.send(Server.drawers.loaners()) == before
+  })
+}
+
+test "a forged shim is refused if it's too thin or too thick, or has two sizes" {
+  play(() => {
+    (tom, _, _) = open_shim_ranch()
+    sound = Server.drawers.add(ranch, shim(0.25)).body
+    (part, forged) =
+      each(("0.25", "0.04"), ("0.25", "1.01"), (`"m42","gender":"male"`, `"m48","gender":"male"`))
+
+    expect tom.post("/_calls/drawers/add", sound.replace(part, forged)).contains("A shim has one")
+    expect tom.send(Server.drawers.loaners()).size == 4
   })
 }

@@ -64,6 +64,14 @@ pub State is saved_state.Stored {
     kept_numbers = tx.keeps_rule("a ring's number is never used again", are_fresh)
     proved require kept_numbers
 
+    same_kind = rings.all_changes(before.rings, (_, was, now) => {
+      (some(old_row), some(new_row)) = (was, now) else return true
+      inside(old_row).is_shim == inside(new_row).is_shim
+    })
+
+    kept_kinds = tx.keeps_rule("a ring never becomes a shim, or a shim a ring", same_kind)
+    proved require kept_kinds
+
     left_bare = telescopes.all_changes(
       before.telescopes,
       (_, was, now) => now is not none or (pick_in(was) is none and fitting_in(was) is none),

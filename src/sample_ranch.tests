@@ -2,7 +2,7 @@
 import calls { ExportCall, Seen }
 import test_tabs { BrowserTab, css }
 import server/scenarios { TestClient }
-import ../share/rings { ranch }
+import ../share/rings { ranch, Ring }
 import ../share/stacks { Distance, Stack }
 import ../share/telescope_records { Fitting, Nameplate, Pick }
 import ./drawers
@@ -10,7 +10,7 @@ import ./finder
 import ./history
 import ./people { invited }
 import ./picks
-import ./samples { adapter, female, male, need_of, spacer }
+import ./samples { adapter, female, male, need_of, shim, spacer }
 import ./telescopes { ListedTelescope }
 import ./fittings
 
@@ -41,6 +41,20 @@ pub fn open_tiny_ranch() -> (TestClient, TestClient, Owner, Owner) {
   _ = tom.send(Server.drawers.add(ann.id, spacer(21)))
   _ = tom.send(Server.drawers.add(ranch, spacer(10)))
   (tom, uma, ann, bo)
+}
+
+// Returns Tom, Ann and Bo. Unless others are given, Ann's R1 is a 21 mm M42 spacer, L1 is a 10 mm
+// one, L2 and L3 are M42 shims of 0.2 and 0.5 mm, and L4 is an M48 shim of 0.3 mm.
+pub fn open_shim_ranch(
+  anns: Ring = spacer(21),
+  loaners: List<Ring> = [spacer(10), shim(0.2), shim(0.5), shim(0.3, :m48)],
+) -> (TestClient, Owner, Owner) {
+  (tom, _) = invited("tom", :technician)
+  ann = hosted(tom, "ann", Nameplate { name: "Esprit", pier: "B-12" })
+  bo = hosted(tom, "bo", Nameplate { name: "RedCat", pier: "A-4" })
+  _ = tom.send(Server.drawers.add(ann.id, anns))
+  for ring in loaners { _ = tom.send(Server.drawers.add(ranch, ring)) }
+  (tom, ann, bo)
 }
 
 pub fn hosted(technician: TestClient, name: Str, nameplate: Nameplate) -> Owner {

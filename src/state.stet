@@ -99,7 +99,7 @@ pub EventIndexes is store.Indexes<(Text, Int), Private<Event>> {
 pub type State {
   // By user id. Show these to others, and not email addresses.
   pub names: store.Table<Text, UserName> = store.Table(),
-  pub rings: store.Table<RingKey, Private<Ring>> = store.Table(),
+  pub rings: store.Table<RingKey, Private<Ring>> = store.Table(),  // Shims are here too.
 
   // By owner. A tag is written on its ring, so a removed ring's number is never used again.
   pub last_numbers: store.Table<Text, Int> = store.Table(),

@@ -1,7 +1,7 @@
 // These tests break each rule in rules.stet on purpose. The mutations never do, so nothing else
 // would notice if a rule were weakened or removed. Each names the rule that it expects to break,
 // since a bad change often breaks several.
-import ./samples { loaner, need_of, own, spacer }
+import ./samples { loaner, need_of, own, shim, spacer }
 import ./telescopes { esprit }
 
 const technician = Role.technician.rank()
@@ -100,6 +100,18 @@ test "a ring's number is never used again" {
   expect broken_by("tom", emptied, db => db.last_numbers.put("ann", 0)) == covered
   expect broken_by("tom", emptied, db => db.last_numbers.remove("ann")) == covered
   expect broken_by("tom", db => db.rings.put(("ann", 2), Private("ann", spacer(5)))) == covered
+}
+
+test "a ring never becomes a shim, or a shim a ring" {
+  (was, now) = (each(spacer(0.5), shim(0.5)), each(spacer(0.4), shim(0.4)))
+  var before = sample_state()
+  before.rings.put(("ann", 1), Private("ann", was))
+  expect broken_by("tom", before, db => db.rings.put(("ann", 1), Private("ann", now)))
+    == if was.is_shim == now.is_shim {
+      none
+    } else {
+      some("a ring never becomes a shim, or a shim a ring")
+    }
 }
 
 test "a ring is in its owner's drawer" {
