@@ -158,3 +158,62 @@ test "a forged shim is refused if it's too thin or too thick, or has two sizes" 
     expect tom.send(Server.drawers.loaners()).size == 4
   })
 }
+
+fn type_shim(tab: BrowserTab, thickness: Str) {
+  tab.type("Description", "Washer")
+  tab.type("Thickness in mm", thickness)
+  tab.type("Thread size", "m48")
+}
+
+test "a technician lists a shim in any drawer, corrects it and removes it" with test_tabs {
+  play(() => {
+    (tom, ann, _) = open_shim_ranch(loaners: [spacer(10)])
+    (drawer, hers, tag) =
+      each((Text("/loaners"), "/loaners", "L2"), (Text("/customers/{ann.id}"), "/rings", "R2"))
+    tab = tom.open_tab(drawer)
+    tab.click("Add shims")
+    type_shim(tab, "0.05")
+    tab.click("Add shim")
+    expect tab.is_visible("Listed as {tag}. Write that on the shim.")
+    tab.click("Done")
+
+    tab.click("Edit {tag}")
+    tab.type("Thickness in mm", "0.1")
+    tab.type("Thread size", "m54")
+    tab.click("Save")
+    list = ann.client.open_tab(hers)
+    expect list.texts(css("td"))[5..]
+      == ["{tag} Washer Shim", "0.10 mm", "Fits M54×0.75", "No thread", "In the drawer"]
+    expect list.count(css("td .badge")) == 1 and not list.is_visible("Add shims")
+
+    tab.click("Edit {tag}")
+    tab.click("Remove shim")
+    tab.click("Remove")
+    expect not tab.is_visible("Edit {tag}")
+  })
+}
+
+test "a thickness that can't be right is explained, and nothing is listed" with test_tabs {
+  play(() => {
+    admin = signed_in("admin")
+    tab = admin.open_tab("/loaners")
+    tab.click("Add shims")
+    type_shim(tab, each("0.04", "1.01"))
+    tab.click("Add shim")
+    expect tab.is_visible("Enter a thickness from 0.05 to 1 mm.")
+    expect admin.send(Server.drawers.loaners()).is_empty()
+  })
+}
+
+test "a shim is listed once, whatever the network does" with test_tabs {
+  play(() => {
+    admin = signed_in("admin")
+    tab = admin.open_tab("/loaners")
+    tab.click("Add shims")
+    type_shim(tab, "1")
+    tab.set_network(each(:lost_request(1), :lost_reply(1), :repeat(5s)))
+    tab.click("Add shim")
+    wait(45s)
+    expect admin.send(Server.drawers.loaners()).map(it => copy it.ring) == [shim(1, :m48)]
+  })
+}

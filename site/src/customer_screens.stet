@@ -29,7 +29,7 @@ view CustomersScreen() at "/customers" in Shell {
     data_table.column("name", "Name"),
     data_table.column("email", "Email"),
     data_table.column("telescopes", "Telescopes"),
-    data_table.column("rings", "Rings"),
+    data_table.column("rings", "Rings and shims"),
   ]
   live rows = @everyone.map(it => CustomerRow(it))
   live table = data_table.table(@rows, row => row.id, @columns, default_sort: "name")

@@ -38,18 +38,7 @@ pub view NewRingDialog(owner: Text, on.close) {
 
 pub view RingEditor(owner: Text, listed: ListedRing, on.close) {
   var draft = Draft.of(listed.ring)
-  live decision = calls.deciding_on(listed.ring)
   live tag = listed.tag.label()
-
-  fn remove() {
-    if await dialog.confirm(
-      "Remove {@tag} from the list?",
-      accept: "Remove",
-      is_destructive: true,
-    ) {
-      await Server.drawers.remove(owner, listed.tag.number, @decision.seen)
-    }
-  }
 
   <dialog.Dialog aria-label="Ring {@tag}" on.close={on.close()}>
     <h2>"Ring {@tag}"</h2>
@@ -63,14 +52,30 @@ pub view RingEditor(owner: Text, listed: ListedRing, on.close) {
     >
       <RingFields ring={edit @draft}/>
       <footer>
-        <button type="button" class="ghost danger apart" on.click={await remove()}>
-          "Remove ring"
-        </button>
+        <RemoveButton owner={owner} listed={listed}/>
         <button type="button" on.click={on.close()}>"Cancel"</button>
         <button class="primary">"Save"</button>
       </footer>
     </form>
   </dialog.Dialog>
+}
+
+pub view RemoveButton(owner: Text, listed: ListedRing) {
+  live decision = calls.deciding_on(listed.ring)
+
+  fn remove() {
+    if await dialog.confirm(
+      "Remove {listed.tag.label()} from the list?",
+      accept: "Remove",
+      is_destructive: true,
+    ) {
+      await Server.drawers.remove(owner, listed.tag.number, @decision.seen)
+    }
+  }
+
+  <button type="button" class="ghost danger apart" on.click={await remove()}>
+    "Remove {listed.ring.noun()}"
+  </button>
 }
 
 view RingFields(edit ring: Draft<Ring>) {
