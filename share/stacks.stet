@@ -19,7 +19,7 @@ pub data Need { telescope: Thread, camera: Thread, distance: Distance, tolerance
 
 // Which of the stacks that meet a need come first.
 pub table Preference | label: Str {
-  fewest_rings       | "Fewest rings"
+  fewest_pieces      | "Fewest pieces"
   fewest_loaners     | "Fewest loaners"
   closest            | "Closest"
 }

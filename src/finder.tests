@@ -46,6 +46,7 @@ test "the picture has the rings in order and in proportion" with test_tabs {
 test "she can have the closest first, in place of the one with the fewest rings" with test_tabs {
   play(() => {
     tab = open_ranch().1.open_finder("37.8")
+    expect tab.texts(css("[role=tab]")) == ["Fewest pieces", "Fewest loaners", "Closest"]
     expect tab.texts(css(".summary .badge")) == ["0.30 mm too short", "0.10 mm too short"]
     tab.click("Closest")
     expect tab.texts(css(".summary .badge")) == ["0.10 mm too short", "0.30 mm too short"]

@@ -64,7 +64,7 @@ pub fn hosted(technician: TestClient, name: Str, nameplate: Nameplate) -> Owner 
 
 // The stacks of M42 spacers that are proposed for a distance.
 pub fn Owner.stacks_for(self, distance: Distance) -> List<Stack> {
-  @client.send(Server.finder.propose(@telescope, need_of(distance), :fewest_rings)).stacks
+  @client.send(Server.finder.propose(@telescope, need_of(distance), :fewest_pieces)).stacks
 }
 
 // The finder starts with M48 male on the telescope and M42 female on the camera.

@@ -7,8 +7,7 @@ import ../share/stacks {
 }
 import ../share/threads { Thread }
 import ./endings { Ending, Endings, longest_ending }
-
-pub const shortlist_size = 8
+import ./ranks { Rank, rank, shortlist_size }
 
 // Returns the best stacks first, and each choice of rings only once. Of several identical rings, it
 // uses those that come first in `rings`.
@@ -97,13 +96,14 @@ fn Search.extend(edit self, chain: [Piece]) {
 // Whether more rings might make `chain` into a stack that belongs on the shortlist.
 fn Search.is_promising(self, chain: [Piece], open_thread: Thread, gap: Millimeters) -> Bool {
   (room, on_loan) = (max_rings - chain.size, loaners_in(chain))
-  if not @can_place(rank(@preference, chain.size + 1, on_loan, 0)) { return false }
+  if not @can_place(rank(@preference, rings: chain.size + 1, loaners: on_loan)) { return false }
   if room > longest_ending { return true }
 
   for rings in 1..=room {
     for loaners in 0..=rings {
       error = @endings.least_error(Ending { open_thread, rings, loaners }, gap) else continue
-      best_rank = rank(@preference, chain.size + rings, on_loan + loaners, error.units)
+      best_rank =
+        rank(@preference, rings: chain.size + rings, loaners: on_loan + loaners, error: error)
       if error <= @need.tolerance and @can_place(best_rank) { return true }
     }
   }
@@ -143,20 +143,9 @@ fn Search.can_place(self, new_rank: Rank) -> Bool {
   new_rank < @rank_of(worst.pieces)
 }
 
-// Lower is better.
-type Rank = (Int, Int, Int)
-
-fn rank(preference: Preference, rings: Int, loaners: Int, error: Int) -> Rank {
-  match preference {
-    :fewest_rings => (rings, loaners, error)
-    :fewest_loaners => (loaners, rings, error)
-    :closest => (error, rings, loaners)
-  }
-}
-
 fn Search.rank_of(self, pieces: [Piece]) -> Rank {
   error = (length_of(pieces) - @need.distance).abs()
-  rank(@preference, pieces.size, loaners_in(pieces), error.units)
+  rank(@preference, rings: pieces.size, loaners: loaners_in(pieces), error: error)
 }
 
 fn have_same_rings(a: [Piece], b: [Piece]) -> Bool {

@@ -3,7 +3,7 @@ import ../share/stacks { meets }
 import ../share/threads { Gender, Thread }
 import ./samples { adapter, female, loaner, male, need_of, own, shim, spacer }
 
-fn found(need: Need, rings: [Piece], preference: Preference = :fewest_rings) -> List<Text> {
+fn found(need: Need, rings: [Piece], preference: Preference = :fewest_pieces) -> List<Text> {
   best_stacks(need, rings, preference)
     .map(stack => stack.pieces.map(it => it.tag.label()).join(" "))
 }
@@ -36,7 +36,7 @@ test "rings are turned round and put in order to bridge two sizes" {
 
 test "each preference puts a different stack first" {
   rings = [loaner(1, spacer(20.2)), own(1, spacer(12)), own(2, spacer(8.4)), loaner(2, spacer(8))]
-  expect found(need_of(20), rings, :fewest_rings) == ["L1", "R1 R2", "R1 L2"]
+  expect found(need_of(20), rings, :fewest_pieces) == ["L1", "R1 R2", "R1 L2"]
   expect found(need_of(20), rings, :fewest_loaners) == ["R1 R2", "L1", "R1 L2"]
   expect found(need_of(20), rings, :closest) == ["R1 L2", "L1", "R1 R2"]
 }
@@ -93,7 +93,7 @@ fn score(need: Need, preference: Preference, pieces: [Piece]) -> Int {
   error = (pieces.sum(it => it.ring.length.units) - need.distance.units).abs() / 100
   borrowed = pieces.filter(it => it.tag.is_loaner).size
   match preference {
-    :fewest_rings => pieces.size * 100 + borrowed * 10 + error
+    :fewest_pieces => pieces.size * 100 + borrowed * 10 + error
     :fewest_loaners => borrowed * 100 + pieces.size * 10 + error
     :closest => error * 100 + pieces.size * 10 + borrowed
   }

@@ -95,7 +95,7 @@ async function searchDrawnRanches(id) {
   for (const sizes of [["m48"], ["m48", "m42"], ["m48", "m42", "m54", "m68"]]) {
     for (const [step, spacersInTen] of [[1, 0], [1, 9], [5, 5], [5, 10]]) {
       await replaceLoaners(Array.from({ length: 500 }, () => drawRing(sizes, step, spacersInTen)));
-      for (const preference of ["fewest_rings", "fewest_loaners", "closest"]) {
+      for (const preference of ["fewest_pieces", "fewest_loaners", "closest"]) {
         for (const tolerance of [0, 0.5, 10]) {
           const ends = { telescope: drawThread(sizes), camera: drawThread([...sizes, ...sizes, "m92"]) };
           await search(id, below(16_000) / 100, tolerance, preference, ends);
@@ -107,7 +107,7 @@ async function searchDrawnRanches(id) {
 
 // Each pick has four rings and the longest note, and is withdrawn if it's taken.
 async function floodWithPicks(id) {
-  const [stack] = (await search(id, 110, 0.5, "fewest_rings")).stacks;
+  const [stack] = (await search(id, 110, 0.5, "fewest_pieces")).stacks;
   assert.equal(stack.pieces.length, 4);
   const pick = { id, replaced: null, stack, note: "🔭".repeat(500) };
   let [taken, limited] = [0, 0];
@@ -137,7 +137,7 @@ try {
   await replaceLoaners(loaners);
 
   // No stack is exact at these distances, so the search can't stop early.
-  for (const preference of ["fewest_rings", "fewest_loaners", "closest"]) {
+  for (const preference of ["fewest_pieces", "fewest_loaners", "closest"]) {
     assert.equal((await search(id, 77.77, 10, preference)).stacks.length, 8);
   }
   assert.deepEqual(await search(id, 55.1, 0, "closest"), { stacks: [], nearest_miss: -0.1 });
@@ -147,7 +147,7 @@ try {
   // Each ring has been measured to a hundredth, and she has chosen the wrong gender for her camera.
   await replaceLoaners(loaners.map((ring, i) => ({ ...ring, length: (50 + ((i * 1_009) % 2_950)) / 100 })));
   const mistaken = { ...usualEnds, camera: { size: "m42", gender: "male" } };
-  assert.deepEqual((await search(id, 55, 0.5, "fewest_rings", mistaken)).stacks, []);
+  assert.deepEqual((await search(id, 55, 0.5, "fewest_pieces", mistaken)).stacks, []);
 
   await floodWithPicks(id);
 } finally {

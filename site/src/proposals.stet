@@ -9,7 +9,7 @@ import ./pick_dialog { PickDialog }
 import ./stack_details { describe_excess, StackDetails, StackSummary }
 
 pub view ProposalList(telescope: ListedTelescope, need: Need, on.widen: Millimeters) {
-  var preference = Preference.fewest_rings
+  var preference = Preference.fewest_pieces
   var chosen: Stack? = none
   live answer = Server.finder.propose(telescope.id, need, @preference)
 
