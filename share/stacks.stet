@@ -75,6 +75,22 @@ pub fn shims_in(pieces: [Piece]) -> Int { pieces.count(piece => piece.ring.is_sh
 
 pub fn length_of(pieces: [Piece]) -> Millimeters { pieces.sum(piece => piece.ring.length) }
 
+// The shims that are in both stacks, but don't follow the same ring.
+pub fn moved_shims(before: [Piece], after: [Piece]) -> List<Tag> {
+  was = shim_places(before)
+  shim_places(after).filter((tag, ring) => was.get(tag) is some(old_ring) and old_ring != ring).map((tag, _) => tag)
+}
+
+// The ring on the telescope's side of each shim, which is none at the telescope itself.
+fn shim_places(pieces: [Piece]) -> Map<Tag, Tag?> {
+  var places = Map<Tag, Tag?>(), ring: Tag? = none
+  for piece in pieces {
+    if piece.ring.is_shim { places[piece.tag] = ring } else { ring = piece.tag }
+  }
+
+  places
+}
+
 pub fn meets(need: Need, pieces: [Piece]) -> Bool {
   claim result == is_as_promised(need, pieces)
 
