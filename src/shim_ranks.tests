@@ -1,0 +1,37 @@
+import ../share/stacks { Tolerance }
+import ./slow_finder { small_shims, SmallShim }
+
+type Joints = List<Bool> where 2 <= it.size <= 5
+type SmallShims = List<SmallShim> where it.size <= 8
+type Hundredths = Int where 0 <= it <= 40
+
+test "a table has the rank of the best choice of shims, for each shortfall" (
+  drawn: SmallShims,
+  stacks: [Joints; 2],
+  allowed: Hundredths,
+  preference: Preference,
+) {
+  (box, tolerance) = (ShimBox(small_shims(drawn)), Millimeters.units(allowed))
+
+  // The second table is made with what was kept from the first.
+  var ranks = ShimRanks(box, preference, tolerance)
+  for are_wide in stacks {
+    joints = are_wide.map(is_wide => if is_wide { ThreadSize.m48 } else { :m42 })
+    table = ranks.table(joints)
+    for hundredths in -45..350 by 3 {
+      shortfall = Millimeters.units(hundredths)
+      var best = unranked
+      box.each_choice(joints, choice => {
+        error = (choice.thickness - shortfall).abs()
+        if error <= tolerance {
+          best = min(
+            best,
+            rank(preference, shims: choice.members.size, loaners: choice.loaners, error: error),
+          )
+        }
+      })
+
+      expect table.rank_for(shortfall) == best
+    }
+  }
+}
