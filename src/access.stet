@@ -132,9 +132,9 @@ pub fn work_queue(db: State, _: Staff) -> List<Text> {
   db.telescopes.all_by(it => it.waiting_since).keys()
 }
 
-// The rings that may go on a telescope, which are those of its owner's and of the loaners that no
-// other telescope has. Those that are fitted to it come first, and then those that are reserved for
-// it, so that none is swapped for its twin.
+// The rings and shims that may go on a telescope, which are those of its owner's and of the loaners
+// that no other telescope has. Those that are fitted to it come first, and then those that are
+// reserved for it, so that none is swapped for its twin.
 pub fn usable_rings(db: State, user: User, id: Str) -> List<Piece> {
   claim if succeeds {
     db.gives_only_usable(id, result) and db.gives_all_usable(id, result)

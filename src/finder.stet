@@ -1,4 +1,4 @@
-// Proposes stacks for a telescope, from the rings that it may use.
+// Proposes stacks for a telescope, from the rings and shims that it may use.
 import server/backend { User }
 import ../share/rings { Millimeters }
 import ../share/stacks { is_as_promised, max_tolerance, Need, Preference, Stack }
@@ -28,12 +28,13 @@ export query propose(
   }
 
   // Each search, including the one for the nearest miss, gets just the rings that it may use.
-  claim before best_stacks(_, rings, _) {
+  claim before best_stacks(_, rings, _, _) {
     db.gives_only_usable(id, rings) and db.gives_all_usable(id, rings)
   }
 
   usable = access.usable_rings(db, user, id)
-  found = best_stacks(need, usable, preference)
+  fitted = access.telescope(db, user, id).1.fitting?.stack.pieces else []
+  found = best_stacks(need, usable, preference, fitted)
   if not found.is_empty() { return Proposals { stacks: found } }
 
   near = best_stacks(Need { ..need, tolerance: max_tolerance }, usable, :closest)

@@ -3,10 +3,10 @@ import calls { ExportCall, Seen }
 import test_tabs { BrowserTab, css }
 import server/scenarios { TestClient }
 import ../share/rings { ranch, Ring }
-import ../share/stacks { Distance, Stack }
+import ../share/stacks { Distance, Need, Preference, Stack, Tolerance }
 import ../share/telescope_records { Fitting, Nameplate, Pick }
 import ./drawers
-import ./finder
+import ./finder { Proposals }
 import ./history
 import ./people { invited }
 import ./picks
@@ -63,8 +63,18 @@ pub fn hosted(technician: TestClient, name: Str, nameplate: Nameplate) -> Owner 
 }
 
 // The stacks of M42 spacers that are proposed for a distance.
-pub fn Owner.stacks_for(self, distance: Distance) -> List<Stack> {
-  @client.send(Server.finder.propose(@telescope, need_of(distance), :fewest_pieces)).stacks
+pub fn Owner.stacks_for(self, distance: Distance, tolerance: Tolerance = 0.5) -> List<Stack> {
+  @client.send(Server.finder.propose(@telescope, need_of(distance, tolerance), :fewest_pieces)).stacks
+}
+
+pub fn Owner.finds(self, need: Need, preference: Preference = :fewest_pieces) -> List<Text> {
+  in_brief(@client.send(Server.finder.propose(@telescope, need, preference)))
+}
+
+// Each stack's tags and length, or else the nearest miss.
+pub fn in_brief(found: Proposals) -> List<Text> {
+  if found.nearest_miss is some(excess) { return ["missed by {excess}"] }
+  found.stacks.map(stack => Text("{stack.tags()}: {stack.length()}"))
 }
 
 // The finder starts with M48 male on the telescope and M42 female on the camera.
@@ -94,21 +104,21 @@ pub fn picking(telescope: Str, stack: Stack) -> ExportCall<()> {
 }
 
 // Picks the first stack of M42 spacers that's proposed for a distance.
-pub fn Owner.pick_for(self, distance: Distance) -> Pick {
+pub fn Owner.pick_for(self, distance: Distance, tolerance: Tolerance = 0.5) -> Pick {
   replaced = Seen.of(@listing().pick)
-  @client.send(Server.picks.pick(@telescope, replaced, @stacks_for(distance)[0], ""))
+  @client.send(Server.picks.pick(@telescope, replaced, @stacks_for(distance, tolerance)[0], ""))
   @listing().pick else panic("it has just been picked")
 }
 
 // Picks that stack, and has a technician start its job.
-pub fn Owner.started_for(self, distance: Distance, technician: TestClient) -> Pick {
-  pick = @pick_for(distance)
+pub fn Owner.started_for(self, distance: Distance, technician: TestClient, tolerance: Tolerance = 0.5) -> Pick {
+  pick = @pick_for(distance, tolerance)
   technician.send(Server.fittings.start(@telescope, Seen.of(pick)))
   pick
 }
 
 // Picks that stack, and has a technician fit it.
-pub fn Owner.fitted_for(self, distance: Distance, technician: TestClient) -> Fitting {
-  technician.send(Server.fittings.fit(@telescope, Seen.of(@started_for(distance, technician))))
+pub fn Owner.fitted_for(self, distance: Distance, technician: TestClient, tolerance: Tolerance = 0.5) -> Fitting {
+  technician.send(Server.fittings.fit(@telescope, Seen.of(@started_for(distance, technician, tolerance))))
   @listing().fitting else panic("it has just been fitted")
 }

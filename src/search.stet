@@ -1,27 +1,37 @@
-// Looks for the best stacks that some rings can make. It builds chains outward from the telescope,
-// and skips those that no ending could bring onto the shortlist, or that only rearrange another.
+// Looks for the best stacks that some rings and shims can make. It builds chains of rings outward
+// from the telescope, and skips those that no ending could bring onto the shortlist, or that only
+// rearrange another. Each is ranked as if it had its best shims, which only the winners are given.
 import ../share/rings { Millimeters, Tag }
 import ../share/stacks {
   are_twins, is_as_promised, is_chain, length_of, loaners_in, max_rings, Need, Piece, Preference,
   Stack,
 }
-import ../share/threads { Thread }
-import ./endings { Ending, Endings, longest_ending }
-import ./ranks { Rank, rank, shortlist_size }
+import ../share/threads { Thread, ThreadSize }
+import ./endings { Endings, longest_ending }
+import ./ranks { Rank, rank, shortlist_size, unranked }
+import ./shim_box { ShimBox }
+import ./shim_ranks { ShimRanks }
+import ./shimming { best_shimmings, joint_sizes }
 
-// Returns the best stacks first, and each choice of rings only once. Of several identical rings, it
-// uses those that come first in `rings`.
-pub fn best_stacks(need: Need, rings: [Piece], preference: Preference) -> List<Stack> {
+// Returns the best stacks first, and each choice of rings only once. Of several identical rings or
+// shims, it uses those that come first in `usable`.
+pub fn best_stacks(
+  need: Need,
+  usable: [Piece],
+  preference: Preference,
+  fitted: [Piece] = [],
+) -> List<Stack> {
   claim every stack in result { stack.need == need and is_as_promised(need, stack.pieces) }
   claim every stack in result {
-    every piece in stack.pieces { is_among(piece, rings) }
+    every piece in stack.pieces { is_among(piece, usable) }
   }
 
-  candidates = candidates_from(rings)
-  endings = Endings(candidates.map(it => copy it.piece), need.camera)
-  var search = Search { need, preference, candidates, endings }
+  (candidates, box) = (candidates_from(usable), ShimBox(usable))
+  shim_ranks = ShimRanks(box, preference, need.tolerance)
+  endings = Endings(candidates.map(it => copy it.piece), need.camera, shim_ranks)
+  var search = Search { need, preference, candidates, endings, shim_ranks }
   search.extend([])
-  search.shortlist
+  search.shortlist.map(it => copy best_shimmings(need, it.rings, box, preference, fitted)[0])
 }
 
 spec fn is_among(piece: Piece, rings: [Piece]) -> Bool {
@@ -50,15 +60,18 @@ fn candidates_from(rings: [Piece]) -> List<Candidate> {
   candidates
 }
 
+// However these rings are arranged, their joints have the same sizes and so take the same shims.
+data Finalist { rings: List<Piece>, rank: Rank }
+
 type Search {
   need: Need,
   preference: Preference,
   candidates: List<Candidate>,
   endings: Endings,
-  shortlist: List<Stack> = [],
+  shim_ranks: ShimRanks,
+  shortlist: List<Finalist> = [],
 }
-  claim every stack in @shortlist { stack.need == @need }
-  claim every stack in @shortlist { are_candidates(stack.pieces, @candidates) }
+  claim every finalist in @shortlist { are_candidates(finalist.rings, @candidates) }
 
 spec fn are_candidates(pieces: [Piece], candidates: [Candidate]) -> Bool {
   every piece in pieces {
@@ -75,9 +88,12 @@ fn Search.extend(edit self, chain: [Piece]) {
   if chain.size >= max_rings { return }
   open_thread = chain.last()?.camera_side() else @need.telescope
   gap = @need.distance - length_of(chain)
-  if not @is_promising(chain, open_thread, gap) { return }
+  joints = joint_sizes(@need, chain) + [@need.camera.size]
+  if not @is_promising(chain, joints, open_thread, gap) { return }
 
-  shortest: Millimeters = if chain.size + 1 == max_rings { gap - @need.tolerance } else { 0 }
+  shims = @shim_ranks.table(joints)  // These are for a stack that the next ring completes.
+  is_last = chain.size + 1 == max_rings
+  shortest: Millimeters = if is_last { gap - shims.thickest - @need.tolerance } else { 0 }
   start = @candidates.partition_point(it => it.piece.ring.length > gap + @need.tolerance)
   for i in start..@candidates.size {
     Candidate { piece, twin } = @candidates[i]
@@ -85,27 +101,33 @@ fn Search.extend(edit self, chain: [Piece]) {
     if not piece.telescope_side().screws_onto(open_thread) or uses(chain, piece.tag) { continue }
     if is_rearrangement(chain, piece, twin) { continue }
 
-    is_complete = piece.camera_side().screws_onto(@need.camera)
-      and (piece.ring.length - gap).abs() <= @need.tolerance
+    reaches_camera = piece.camera_side().screws_onto(@need.camera)
+    shim_rank = shims.rank_for(gap - piece.ring.length)
     longer = chain + [copy piece]
-    if is_complete { @consider(longer) }
+    if reaches_camera { @consider(longer, shim_rank) }
     @extend(longer)
   }
 }
 
-// Whether more rings might make `chain` into a stack that belongs on the shortlist.
-fn Search.is_promising(self, chain: [Piece], open_thread: Thread, gap: Millimeters) -> Bool {
-  (room, on_loan) = (max_rings - chain.size, loaners_in(chain))
-  if not @can_place(rank(@preference, rings: chain.size + 1, loaners: on_loan)) { return false }
+// Whether more rings might make `chain` into a stack that belongs on the shortlist. `joints` are
+// those that any such stack has.
+fn Search.is_promising(
+  edit self,
+  chain: [Piece],
+  joints: [ThreadSize],
+  open_thread: Thread,
+  gap: Millimeters,
+) -> Bool {
+  (room, so_far, to_beat) = (max_rings - chain.size, @rank_of(chain), @rank_to_beat())
+  if so_far + rank(@preference, rings: 1) >= to_beat { return false }
   if room > longest_ending { return true }
 
-  for rings in 1..=room {
-    for loaners in 0..=rings {
-      error = @endings.least_error(Ending { open_thread, rings, loaners }, gap) else continue
-      best_rank =
-        rank(@preference, rings: chain.size + rings, loaners: on_loan + loaners, error: error)
-      if error <= @need.tolerance and @can_place(best_rank) { return true }
-    }
+  for lengths in @endings.after(open_thread) {
+    ending = lengths.ending
+    of_rings = so_far + rank(@preference, rings: ending.rings, loaners: ending.loaners)
+    if ending.rings > room or of_rings >= to_beat { continue }
+    shims = @shim_ranks.table(if ending.middle is some(size) { joints + [size] } else { joints })
+    if of_rings + lengths.best_rank(gap, shims) < to_beat { return true }
   }
 
   false
@@ -125,27 +147,25 @@ fn is_spacer(piece: Piece) -> Bool { piece.ring.end_a.screws_onto(piece.ring.end
 
 // ## The shortlist
 
-fn Search.consider(edit self, pieces: [Piece]) {
-  proved require is_as_promised(@need, pieces) and are_candidates(pieces, @candidates)
+fn Search.consider(edit self, rings: [Piece], shim_rank: Rank) {
+  proved require is_chain(@need.telescope, rings) and are_candidates(rings, @candidates)
+  proved require 1 <= rings.size <= 4
+    and rings[rings.size - 1].camera_side().screws_onto(@need.camera)
 
-  new_rank = @rank_of(pieces)
-  if not @can_place(new_rank) or @shortlist.any(it => have_same_rings(it.pieces, pieces)) { return }
+  new_rank = @rank_of(rings) + shim_rank
+  if new_rank >= @rank_to_beat() or @shortlist.any(it => have_same_rings(it.rings, rings)) {
+    return
+  }
 
-  place = @shortlist.count(it => @rank_of(it.pieces) <= new_rank)
-
-  // allow(slow-guard): a stack has at most four rings.
-  @shortlist.insert(place, Stack { need: @need, pieces })
+  place = @shortlist.count(it => it.rank <= new_rank)
+  @shortlist.insert(place, Finalist { rings, rank: new_rank })
   @shortlist.truncate(shortlist_size)
 }
 
-fn Search.can_place(self, new_rank: Rank) -> Bool {
-  worst = @shortlist.get(shortlist_size - 1) else return true
-  new_rank < @rank_of(worst.pieces)
-}
+fn Search.rank_to_beat(self) -> Rank { @shortlist.get(shortlist_size - 1)?.rank else unranked }
 
-fn Search.rank_of(self, pieces: [Piece]) -> Rank {
-  error = (length_of(pieces) - @need.distance).abs()
-  rank(@preference, rings: pieces.size, loaners: loaners_in(pieces), error: error)
+fn Search.rank_of(self, rings: [Piece]) -> Rank {
+  rank(@preference, rings: rings.size, loaners: loaners_in(rings))
 }
 
 fn have_same_rings(a: [Piece], b: [Piece]) -> Bool {

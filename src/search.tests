@@ -1,7 +1,7 @@
 import ../share/rings { RingLength }
-import ../share/stacks { meets }
 import ../share/threads { Gender, Thread }
 import ./samples { adapter, female, loaner, male, need_of, own, shim, spacer }
+import ./slow_finder { every_shimming, parts_list, score, skips_a_twin, small_shims, SmallShim }
 
 fn found(need: Need, rings: [Piece], preference: Preference = :fewest_pieces) -> List<Text> {
   best_stacks(need, rings, preference)
@@ -63,44 +63,26 @@ fn SmallRing.piece(self, number: Int) -> Piece {
 fn mm(whole: Int) -> Millimeters { Millimeters.units(whole * 100) }
 
 // Tries every sequence of up to four rings, with each ring both ways round.
-fn every_stack(need: Need, rings: [Piece], chain: [Piece]) -> List<List<Piece>> {
-  var stacks = List<List<Piece>>()
-  if meets(need, chain) { stacks.push(chain) }
-  if chain.size == 4 { return stacks }
+fn every_chain(need: Need, rings: [Piece], chain: [Piece]) -> List<List<Piece>> {
+  var chains = List<List<Piece>>()
+  if chain.last()?.camera_side() == need.camera.mate() { chains.push(chain) }
+  if chain.size == 4 { return chains }
   for ring in rings {
+    if chain.any(it => it.tag == ring.tag) { continue }
     for is_reversed in [false, true] {
       next = Piece { ..ring, is_reversed }
       if next.telescope_side().screws_onto(chain.last()?.camera_side() else need.telescope) {
-        stacks.append(every_stack(need, rings, chain + [next]))
+        chains.append(every_chain(need, rings, chain + [next]))
       }
     }
   }
 
-  stacks
-}
-
-// This is the same for two stacks that differ only in their order, or in which twin they use.
-fn parts_list(pieces: [Piece]) -> List<Text> {
-  pieces
-    .map(it => {
-      ends = [it.ring.end_a.label(), it.ring.end_b.label()].sorted().join(" ")
-      "{it.tag.is_loaner} {it.ring.length} {ends}"
-    })
-    .sorted()
-}
-
-fn score(need: Need, preference: Preference, pieces: [Piece]) -> Int {
-  error = (pieces.sum(it => it.ring.length.units) - need.distance.units).abs() / 100
-  borrowed = pieces.filter(it => it.tag.is_loaner).size
-  match preference {
-    :fewest_pieces => pieces.size * 100 + borrowed * 10 + error
-    :fewest_loaners => borrowed * 100 + pieces.size * 10 + error
-    :closest => error * 100 + pieces.size * 10 + borrowed
-  }
+  chains
 }
 
 test "the shortlist is the best of all the stacks there are, with none repeated" (
   drawn: SmallRings,
+  shims: SmallShims,
   ends: (SmallThread, SmallThread),
   distance: (Small, Small),
   tolerance: Small,
@@ -115,6 +97,7 @@ test "the shortlist is the best of all the stacks there are, with none repeated"
   }
 
   compare_with_model(need, rings, preference)
+  compare_with_model(need, rings, preference, small_shims(shims))
 }
 
 // Seven spacers of one thread make far more stacks than the shortlist has room for.
@@ -131,14 +114,53 @@ test "a full shortlist still gives way to a better stack" (
   compare_with_model(need_of(mm(distance + 5), 3), rings, preference)
 }
 
-fn compare_with_model(need: Need, rings: [Piece], preference: Preference) {
-  scores = Map.of(every_stack(need, rings, []), it => (parts_list(it), score(need, preference, it)))
+type SmallShims = List<SmallShim> where it.size <= 5
+type Tenths = Int where 0 <= it <= 15
+
+// A ring's length and its threads matter less here, so that most draws have many stacks.
+test "each choice of rings is shown once, with the shims that rank it best" (
+  drawn: [(Small, Bool, Bool, Bool); 6],
+  shims: SmallShims,
+  is_turned: Bool,
+  distance: (Small, Tenths),
+  tolerance: Small,
+  preference: Preference,
+) {
+  set_time_limit(2m)
+  rings = List.filled_by(6, i => {
+    (length, is_loaner, is_wide_a, is_wide_b) = drawn[i]
+    end_a = SmallThread { is_wide: is_wide_a and i > 1, gender: :female }
+    end_b = SmallThread { is_wide: is_wide_b and i > 1, gender: :male }
+    SmallRing { is_loaner, length, end_a, end_b }.piece(i)
+  })
+
+  need = Need {
+    telescope: if is_turned { female(:m42) } else { male(:m42) },
+    camera: if is_turned { male(:m42) } else { female(:m42) },
+    distance: mm(distance.0 * 2) + Millimeters.units(distance.1 * 10),
+    tolerance: Millimeters.units(tolerance * tolerance * 10),
+  }
+
+  compare_with_model(need, rings, preference, small_shims(shims))
+}
+
+fn compare_with_model(need: Need, rings: [Piece], preference: Preference, shims: [Piece] = []) {
+  var scores = Map<List<Text>, List<Int>>()
+  for chain in every_chain(need, rings, []) {
+    best =
+      every_shimming(need, chain, shims).map(it => score(need, preference, it)).min() else continue
+    edit known = scores.get_or_insert(parts_list(chain), best)
+    if best < known { known = best }
+  }
+
   var expected = scores.values().sorted()
   expected.truncate(8)
 
-  stacks = best_stacks(need, rings, preference)
+  stacks = best_stacks(need, shims + rings, preference)
   expect stacks.map(it => score(need, preference, it.pieces)) == expected
-  expect Set.of(stacks.map(it => parts_list(it.pieces))).size == stacks.size
+  choices = stacks.map(stack => parts_list(stack.pieces.filter(it => not it.ring.is_shim)))
+  expect Set.of(choices).size == stacks.size
+  expect not stacks.any(it => skips_a_twin(it.pieces, shims + rings))
 }
 
 // Every ring fits every other, and no stack is exact, so there's little that the search can skip.
