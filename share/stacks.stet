@@ -73,6 +73,8 @@ pub fn loaners_in(pieces: [Piece]) -> Int { pieces.count(piece => piece.tag.is_l
 
 pub fn shims_in(pieces: [Piece]) -> Int { pieces.count(piece => piece.ring.is_shim) }
 
+pub fn rings_of(pieces: [Piece]) -> List<Piece> { pieces.filter(piece => not piece.ring.is_shim) }
+
 pub fn length_of(pieces: [Piece]) -> Millimeters { pieces.sum(piece => piece.ring.length) }
 
 // The shims that are in both stacks, but don't follow the same ring.

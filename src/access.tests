@@ -74,6 +74,7 @@ test "another customer's telescope gets the same refusal as one that doesn't exi
         bo.client.post_call(Server.telescopes.one(id)),
         bo.client.post_call(Server.history.recent(id)),
         bo.client.post_call(Server.finder.propose(id, need_of(21), :closest)),
+        bo.client.post_call(Server.finder.propose_shims(id, 10, 0.5, :closest)),
         bo.client.post_call(Server.picks.pick(id, Seen.of(pick), bo.stacks_for(30)[0], "")),
         bo.client.post_call(Server.picks.withdraw(id, Seen.of(pick))),
         bo.client.post_call(Server.fittings.start(id, Seen.of(pick))),
@@ -88,7 +89,7 @@ test "another customer's telescope gets the same refusal as one that doesn't exi
     }) else never
 
     expect for_anns == for_none
-    expect for_anns.map(it => it.0) == [404, 404, 404, 404, 404, 403, 403, 403, 403, 403, 403]
+    expect for_anns.map(it => it.0) == [404, 404, 404, 404, 404, 404, 403, 403, 403, 403, 403, 403]
   })
 }
 

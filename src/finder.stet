@@ -1,9 +1,11 @@
 // Proposes stacks for a telescope, from the rings and shims that it may use.
 import server/backend { User }
 import ../share/rings { Millimeters }
-import ../share/stacks { is_as_promised, max_tolerance, Need, Preference, Stack }
+import ../share/stacks { Distance, is_as_promised, max_tolerance, Need, Preference, rings_of, Stack, Tolerance }
 import ./access
 import ./search { best_stacks }
+import ./shim_box { ShimBox }
+import ./shimming { best_shimmings }
 import ./state { State }
 
 // If there are no stacks, `nearest_miss` is how much too long the closest is, or negative if it's
@@ -38,5 +40,24 @@ export query propose(
   if not found.is_empty() { return Proposals { stacks: found } }
 
   near = best_stacks(Need { ..need, tolerance: max_tolerance }, usable, :closest)
+  Proposals { stacks: [], nearest_miss: near.first()?.excess() }
+}
+
+// Keeps the fitted stack's threads and rings, and proposes nothing if no stack is fitted.
+export query propose_shims(
+  user: User,
+  db: State,
+  id: Text,
+  distance: Distance,
+  tolerance: Tolerance,
+  preference: Preference,
+) -> Proposals {
+  fitted = access.telescope(db, user, id).1.fitting?.stack else return Proposals { stacks: [] }
+  need = Need { ..fitted.need, distance, tolerance }
+  (rings, box) = (rings_of(fitted.pieces), ShimBox(access.usable_rings(db, user, id)))
+  found = best_shimmings(need, rings, box, preference, fitted.pieces)
+  if not found.is_empty() { return Proposals { stacks: found } }
+
+  near = best_shimmings(Need { ..need, tolerance: max_tolerance }, rings, box, :closest)
   Proposals { stacks: [], nearest_miss: near.first()?.excess() }
 }

@@ -122,3 +122,11 @@ pub fn Owner.fitted_for(self, distance: Distance, technician: TestClient, tolera
   technician.send(Server.fittings.fit(@telescope, Seen.of(@started_for(distance, technician, tolerance))))
   @listing().fitting else panic("it has just been fitted")
 }
+
+// Picks just this stack, and has a technician fit it.
+pub fn Owner.gets_fitted(self, stack: Stack, technician: TestClient) {
+  @client.send(picking(@telescope, stack))
+  seen = Seen.of(@listing().pick)
+  technician.send(Server.fittings.start(@telescope, seen))
+  technician.send(Server.fittings.fit(@telescope, seen))
+}
