@@ -6,12 +6,13 @@ import ../share/stacks {
   are_twins, is_as_promised, is_chain, length_of, loaners_in, max_rings, Need, Piece, Preference,
   Stack,
 }
-import ../share/threads { Thread, ThreadSize }
+import ../share/threads { Thread }
 import ./endings { Endings, longest_ending }
+import ./joints { Joints }
 import ./ranks { Rank, rank, shortlist_size, unranked }
 import ./shim_box { ShimBox }
 import ./shim_ranks { ShimRanks }
-import ./shimming { best_shimmings, joint_sizes }
+import ./shimming { best_shimmings }
 
 // Returns the best stacks first, and each choice of rings only once. Of several identical rings or
 // shims, it uses those that come first in `usable`.
@@ -30,7 +31,7 @@ pub fn best_stacks(
   shim_ranks = ShimRanks(box, preference, need.tolerance)
   endings = Endings(candidates.map(it => copy it.piece), need.camera, shim_ranks)
   var search = Search { need, preference, candidates, endings, shim_ranks }
-  search.extend([])
+  search.extend([], search.shim_ranks.with_joint(Joints([]), need.camera.size))
   search.shortlist.map(it => copy best_shimmings(need, it.rings, box, preference, fitted)[0])
 }
 
@@ -79,8 +80,9 @@ spec fn are_candidates(pieces: [Piece], candidates: [Candidate]) -> Bool {
   }
 }
 
-// Tries each ring that can follow `chain`, and then each that can follow that.
-fn Search.extend(edit self, chain: [Piece]) {
+// Tries each ring that can follow `chain`, and then each that can follow that. `others` are the
+// camera's joint and those before the chain's open end.
+fn Search.extend(edit self, chain: [Piece], others: Joints) {
   proved require is_chain(@need.telescope, chain) and are_candidates(chain, @candidates)
   claim @need == old @need and @candidates == old @candidates
   decreases max_rings - chain.size
@@ -88,7 +90,7 @@ fn Search.extend(edit self, chain: [Piece]) {
   if chain.size >= max_rings { return }
   open_thread = chain.last()?.camera_side() else @need.telescope
   gap = @need.distance - length_of(chain)
-  joints = joint_sizes(@need, chain) + [@need.camera.size]
+  joints = @shim_ranks.with_joint(others, open_thread.size)
   if not @is_promising(chain, joints, open_thread, gap) { return }
 
   shims = @shim_ranks.table(joints)  // These are for a stack that the next ring completes.
@@ -105,7 +107,7 @@ fn Search.extend(edit self, chain: [Piece]) {
     shim_rank = shims.rank_for(gap - piece.ring.length)
     longer = chain + [copy piece]
     if reaches_camera { @consider(longer, shim_rank) }
-    @extend(longer)
+    @extend(longer, joints)
   }
 }
 
@@ -114,7 +116,7 @@ fn Search.extend(edit self, chain: [Piece]) {
 fn Search.is_promising(
   edit self,
   chain: [Piece],
-  joints: [ThreadSize],
+  joints: Joints,
   open_thread: Thread,
   gap: Millimeters,
 ) -> Bool {
@@ -126,7 +128,7 @@ fn Search.is_promising(
     ending = lengths.ending
     of_rings = so_far + rank(@preference, rings: ending.rings, loaners: ending.loaners)
     if ending.rings > room or of_rings >= to_beat { continue }
-    shims = @shim_ranks.table(if ending.middle is some(size) { joints + [size] } else { joints })
+    shims = @shim_ranks.table(if ending.middle is some(size) { joints.plus(size) } else { joints })
     if of_rings + lengths.best_rank(gap, shims) < to_beat { return true }
   }
 

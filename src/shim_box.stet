@@ -1,7 +1,7 @@
 // The choices of shims that some joints can take.
 import ../share/rings { Millimeters }
 import ../share/stacks { are_twins, max_on_joint, max_shims, Piece }
-import ../share/threads { ThreadSize }
+import ./joints { Joints }
 
 // `twins` has the position of the identical shim before each, if there is one.
 pub type ShimBox { pub readonly shims: List<Piece>, twins: List<Int?> }
@@ -16,15 +16,15 @@ pub fn ShimBox.new(pieces: [Piece]) -> ShimBox {
   ShimBox { shims, twins }
 }
 
-// Visits each choice that joints of these sizes can take, beginning with no shims. It goes in the
+// Visits each choice that these joints can take, beginning with no shims. It goes in the
 // box's order, and of several identical shims it only uses those that come first.
-pub fn ShimBox.each_choice(self, joints: [ThreadSize], visit: fn(Choice)) {
+pub fn ShimBox.each_choice(self, joints: Joints, visit: fn(Choice)) {
   var choice = Choice {}
   @grow(edit choice, joints, visit)
 }
 
 // This leaves `choice` as it was.
-fn ShimBox.grow(self, edit choice: Choice, joints: [ThreadSize], visit: fn(Choice)) {
+fn ShimBox.grow(self, edit choice: Choice, joints: Joints, visit: fn(Choice)) {
   visit(choice)
   if choice.members.size == max_shims { return }
   for i in (choice.members.last() else -1) + 1..@shims.size {
@@ -43,7 +43,7 @@ fn ShimBox.grow(self, edit choice: Choice, joints: [ThreadSize], visit: fn(Choic
 }
 
 // Whether the joints of a shim's size can take it along with those that are chosen.
-fn ShimBox.has_room(self, choice: Choice, shim: Piece, joints: [ThreadSize]) -> Bool {
+fn ShimBox.has_room(self, choice: Choice, shim: Piece, joints: Joints) -> Bool {
   size = shim.ring.end_a.size
   var count = 1, total: Millimeters = shim.ring.length, thickest = total
   for member in choice.members {
@@ -54,7 +54,7 @@ fn ShimBox.has_room(self, choice: Choice, shim: Piece, joints: [ThreadSize]) -> 
     thickest = max(thickest, other.length)
   }
 
-  match joints.count(it => it == size) {
+  match joints.count(size) {
     0 => false
     1 => total <= max_on_joint
     // Of three shims on two joints, the thickest is best left by itself.

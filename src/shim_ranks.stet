@@ -3,6 +3,7 @@
 import ../share/rings { Millimeters }
 import ../share/stacks { max_shims, Preference }
 import ../share/threads { ThreadSize }
+import ./joints { Joints }
 import ./ranks { Rank, rank, unranked }
 import ./shim_box { ShimBox }
 
@@ -21,7 +22,7 @@ pub type ShimRanks {
   tolerance: Millimeters,
   sizes: Set<ThreadSize>,
   totals: Map<(ThreadSize, Int), Totals> = Map(),  // By a size, and how many joints have it.
-  tables: Map<List<ThreadSize>, Frozen<ShimTable>> = Map(),
+  tables: Map<Joints, Frozen<ShimTable>> = Map(),
 }
 
 pub fn ShimRanks.new(box: ShimBox, preference: Preference, tolerance: Millimeters) -> ShimRanks {
@@ -30,18 +31,21 @@ pub fn ShimRanks.new(box: ShimBox, preference: Preference, tolerance: Millimeter
 
 pub fn ShimRanks.has_size(self, size: ThreadSize) -> Bool { @sizes.has(size) }
 
-pub fn ShimRanks.table(edit self, joints: [ThreadSize]) -> Frozen<ShimTable> {
-  var key = joints.filter(size => @has_size(size))
-  key.sort_by(size => Int(size))
-  if @tables.get(key) is some(known) { return known }
+// This leaves out a joint that no shim fits, so that more stacks share a table.
+pub fn ShimRanks.with_joint(self, joints: Joints, size: ThreadSize) -> Joints {
+  if @has_size(size) { joints.plus(size) } else { joints }
+}
+
+pub fn ShimRanks.table(edit self, joints: Joints) -> Frozen<ShimTable> {
+  if @tables.get(joints) is some(known) { return known }
 
   var all = Totals.of_no_shims()
-  for size in Set.of(key) {
-    all = all.along_with(@totals_for(size, key.count(it => it == size)))
+  for size in ThreadSize.all {
+    if joints.count(size) > 0 { all = all.along_with(@totals_for(size, joints.count(size))) }
   }
 
   made = Frozen.of(all.table(@preference, @tolerance))
-  @tables[key] = made
+  @tables[joints] = made
   made
 }
 
@@ -49,7 +53,7 @@ fn ShimRanks.totals_for(edit self, size: ThreadSize, joints: Int) -> Totals {
   if @totals.get((size, joints)) is some(known) { return known }
 
   var found = Marks {}
-  @box.each_choice(List.filled(joints, size), choice => {
+  @box.each_choice(Joints(List.filled(joints, size)), choice => {
     found.mark(choice.members.size, choice.loaners, choice.thickness.units)
   })
 

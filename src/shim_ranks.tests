@@ -1,13 +1,13 @@
 import ../share/stacks { Tolerance }
 import ./slow_finder { small_shims, SmallShim }
 
-type Joints = List<Bool> where 2 <= it.size <= 5
+type Widths = List<Bool> where 2 <= it.size <= 5
 type SmallShims = List<SmallShim> where it.size <= 8
 type Hundredths = Int where 0 <= it <= 40
 
 test "a table has the rank of the best choice of shims, for each shortfall" (
   drawn: SmallShims,
-  stacks: [Joints; 2],
+  stacks: [Widths; 2],
   allowed: Hundredths,
   preference: Preference,
 ) {
@@ -16,7 +16,7 @@ test "a table has the rank of the best choice of shims, for each shortfall" (
   // The second table is made with what was kept from the first.
   var ranks = ShimRanks(box, preference, tolerance)
   for are_wide in stacks {
-    joints = are_wide.map(is_wide => if is_wide { ThreadSize.m48 } else { :m42 })
+    joints = Joints(are_wide.map(is_wide => if is_wide { ThreadSize.m48 } else { :m42 }))
     table = ranks.table(joints)
     for hundredths in -45..350 by 3 {
       shortfall = Millimeters.units(hundredths)

@@ -3,7 +3,8 @@
 import ../share/stacks {
   is_as_promised, length_of, meets, moved_shims, Need, Piece, Preference, Stack,
 }
-import ../share/threads { Thread, ThreadSize }
+import ../share/threads { Thread }
+import ./joints { Joints }
 import ./ranks { Rank, rank, shortlist_size }
 import ./shim_box { Choice, ShimBox }
 
@@ -19,8 +20,9 @@ pub fn best_shimmings(
   claim every stack in result { stack.need == need and is_as_promised(need, stack.pieces) }
 
   shortfall = need.distance - length_of(rings)
+  joints = Joints(List.filled_by(rings.size + 1, joint => open_thread(need, rings, joint).size))
   var shortlist = List<(Rank, Choice)>()
-  box.each_choice(joint_sizes(need, rings), choice => {
+  box.each_choice(joints, choice => {
     error = (choice.thickness - shortfall).abs()
     new_rank = rank(preference, shims: choice.members.size, loaners: choice.loaners, error: error)
     place = shortlist.partition_point(it => it.0 <= new_rank)
@@ -38,10 +40,6 @@ pub fn best_shimmings(
 // Joints are numbered from 0, which is the one with the telescope.
 fn open_thread(need: Need, rings: [Piece], joint: Int) -> Thread {
   if joint == 0 { need.telescope } else { rings[joint - 1].camera_side() }
-}
-
-pub fn joint_sizes(need: Need, rings: [Piece]) -> List<ThreadSize> {
-  List.filled_by(rings.size + 1, joint => open_thread(need, rings, joint).size)
 }
 
 // Tries each shim on each joint, which makes at most 125 layouts.

@@ -26,12 +26,12 @@ test "a fitted shim stays on its joint, unless the others then have no room" {
 // ## Against a slow model
 
 data Joint { is_wide: Bool, gender: Gender }
-type Joints = List<Joint> where 2 <= it.size <= 5
+type Chain = List<Joint> where 2 <= it.size <= 5
 type SmallShims = List<SmallShim> where it.size <= 8
 type Tenths = Int where 0 <= it <= 32
 
 test "the shortlist is the best of all the choices of shims, with none repeated" (
-  joints: Joints,
+  joints: Chain,
   drawn: SmallShims,
   extra: Tenths,
   tolerance: Tenths,
