@@ -129,7 +129,7 @@ fn Search.is_promising(
     of_rings = so_far + rank(@preference, rings: ending.rings, loaners: ending.loaners)
     if ending.rings > room or of_rings >= to_beat { continue }
     shims = @shim_ranks.table(if ending.middle is some(size) { joints.plus(size) } else { joints })
-    if of_rings + lengths.best_rank(gap, shims) < to_beat { return true }
+    if of_rings + lengths.best_rank(chain, gap, shims) < to_beat { return true }
   }
 
   false

@@ -169,3 +169,10 @@ test "three hundred spacers of one thread, in sixty lengths, can be searched" {
   stacks = best_stacks(need_of(77.77, 10), rings, each(Preference.all))
   expect stacks.size == 8 and stacks.all(it => it.excess() == 0.23 and it.pieces.size == 3)
 }
+
+// Every chain that begins with R1 would do best to end with R1 too.
+test "a search isn't slowed by endings that need a ring twice" {
+  rings = [own(1, spacer(26)), own(2, spacer(19))]
+    + List.filled_by(500, i => loaner(i, spacer(Millimeters.units(2_000 + i))))
+  expect found(need_of(99, 10), rings)[0] == "R1 L499 L498 R2"
+}
