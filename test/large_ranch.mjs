@@ -1,6 +1,6 @@
 #!/usr/bin/env node
-// Starts the built server, and checks and times searches among many sets of 500 loaners.
-// Then it floods a telescope with picks.
+// Starts the built server, and checks and times searches among many sets of 500 loaner rings,
+// without shims and with 100. Then it floods a telescope with picks.
 import assert from "node:assert/strict";
 import { spawn } from "node:child_process";
 import { once } from "node:events";
@@ -62,13 +62,18 @@ async function replaceLoaners(rings) {
 
 const usualEnds = { telescope: { size: "m48", gender: "male" }, camera: { size: "m42", gender: "female" } };
 
-async function search(id, distance, tolerance, preference, ends = usualEnds) {
+function search(id, distance, tolerance, preference, ends = usualEnds) {
   const need = { ...ends, distance, tolerance };
+  return timed("finder/propose", { id, need, preference }, need);
+}
+
+async function timed(name, query, need) {
+  const [{ distance, tolerance }, { preference }] = [need, query];
   const started = performance.now();
-  const found = await call("finder/propose", { id, need, preference });
+  const found = await call(name, query);
   const taken = Math.round(performance.now() - started);
   console.log(`${distance} ± ${tolerance}, ${preference}: ${taken} ms`);
-  assert.ok(taken < 5_000, `${taken} ms for ${JSON.stringify(need)}, ${preference}`);
+  assert.ok(taken < 2_000, `${taken} ms for ${JSON.stringify(need)}, ${preference}`);
   for (const { pieces } of found.stacks) {
     const length = pieces.reduce((sum, piece) => sum + hundredths(piece.ring.length), 0);
     assert.ok(Math.abs(length - hundredths(distance)) <= hundredths(tolerance));
@@ -90,11 +95,21 @@ function drawRing(sizes, step, spacersInTen) {
   return { name: "Ring", length: (below(4_000 / step) * step) / 100, end_a, end_b };
 }
 
+function shim(size, thickness) {
+  const [end_a, end_b] = [{ size, gender: "female" }, { size, gender: "male" }];
+  return { name: "Shim", length: thickness / 100, end_a, end_b, is_shim: true };
+}
+
+const drawShim = (sizes, step) => shim(oneOf(sizes), 5 + below(96 / step | 0) * step);
+
 // Some of the needs have a size that no ring has.
-async function searchDrawnRanches(id) {
+async function searchDrawnRanches(id, shimCount) {
   for (const sizes of [["m48"], ["m48", "m42"], ["m48", "m42", "m54", "m68"]]) {
     for (const [step, spacersInTen] of [[1, 0], [1, 9], [5, 5], [5, 10]]) {
-      await replaceLoaners(Array.from({ length: 500 }, () => drawRing(sizes, step, spacersInTen)));
+      await replaceLoaners([
+        ...Array.from({ length: 500 }, () => drawRing(sizes, step, spacersInTen)),
+        ...Array.from({ length: shimCount }, () => drawShim(sizes, step)),
+      ]);
       for (const preference of ["fewest_pieces", "fewest_loaners", "closest"]) {
         for (const tolerance of [0, 0.5, 10]) {
           const ends = { telescope: drawThread(sizes), camera: drawThread([...sizes, ...sizes, "m92"]) };
@@ -102,6 +117,37 @@ async function searchDrawnRanches(id) {
         }
       }
     }
+  }
+}
+
+// Every ring fits every other, and hardly any two shims are identical.
+async function searchOneThread(owner) {
+  const id = await call("telescopes/add", { owner, nameplate: { name: "RedCat", pier: "2" } });
+  const ends = { telescope: { size: "m42", gender: "male" }, camera: usualEnds.camera };
+  const spacer = (length) => ({ name: "Ring", length: length / 100, end_a: ends.camera, end_b: ends.telescope });
+  await replaceLoaners([
+    ...Array.from({ length: 500 }, (_, i) => spacer(2_000 + i)),
+    ...Array.from({ length: 100 }, (_, i) => shim("m42", 5 + (i % 96))),
+  ]);
+
+  // Any chain that begins with her longer ring would do best to end with it too.
+  for (const length of [2_600, 1_900]) await call("drawers/add", { owner, ring: spacer(length) });
+  for (const preference of ["fewest_pieces", "fewest_loaners", "closest"]) {
+    assert.equal((await search(id, 99, 10, preference, ends)).stacks.length, 8);
+  }
+
+  // Only the largest kind of stack is this long.
+  const [stack] = (await search(id, 103.8, 0, "closest", ends)).stacks;
+  assert.equal(stack.pieces.length, 7);
+  await call("picks/pick", { id, replaced: null, stack, note: "🔭".repeat(500) });
+  const seen = (await call("telescopes/one", { id })).pick;
+  for (const deed of ["start", "fit"]) await call(`fittings/${deed}`, { id, seen });
+
+  const rings = ({ pieces }) => pieces.filter((piece) => !piece.ring.is_shim);
+  for (const preference of ["fewest_pieces", "fewest_loaners", "closest"]) {
+    const need = { distance: 103.5, tolerance: 10 };
+    const { stacks } = await timed("finder/propose_shims", { id, ...need, preference }, need);
+    assert.deepEqual(stacks.map(rings), Array(8).fill(rings(stack)));
   }
 }
 
@@ -142,7 +188,7 @@ try {
   }
   assert.deepEqual(await search(id, 55.1, 0, "closest"), { stacks: [], nearest_miss: -0.1 });
 
-  await searchDrawnRanches(id);
+  for (const shimCount of [0, 100]) await searchDrawnRanches(id, shimCount);
 
   // Each ring has been measured to a hundredth, and she has chosen the wrong gender for her camera.
   await replaceLoaners(loaners.map((ring, i) => ({ ...ring, length: (50 + ((i * 1_009) % 2_950)) / 100 })));
@@ -150,6 +196,7 @@ try {
   assert.deepEqual((await search(id, 55, 0.5, "fewest_pieces", mistaken)).stacks, []);
 
   await floodWithPicks(id);
+  await searchOneThread(admin.id);
 } finally {
   server.kill();
   await exited;
