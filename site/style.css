@@ -99,6 +99,7 @@ article.card > :where(:not(dialog)) { margin-block: 0 }
 .pieces > .muted { font-size: .85rem }
 .piece { display: grid; grid-template-columns: auto 1fr auto; gap: 0 .7rem; align-items: baseline }
 .piece small { grid-column: 2 / -1; line-height: 1.2 }
+.shim-list { font-size: .85rem }
 blockquote {
   margin: 0;
   padding: .4rem .75rem;

@@ -1,7 +1,9 @@
 // Proposes stacks for a telescope, from the rings and shims that it may use.
 import server/backend { User }
 import ../share/rings { Millimeters }
-import ../share/stacks { Distance, is_as_promised, max_tolerance, Need, Preference, rings_of, Stack, Tolerance }
+import ../share/stacks {
+  Distance, is_as_promised, max_tolerance, Need, Preference, rings_of, Stack, Tolerance,
+}
 import ./access
 import ./search { best_stacks }
 import ./shim_box { ShimBox }

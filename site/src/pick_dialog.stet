@@ -8,7 +8,7 @@ import ../../share/stacks { Stack }
 import ../../src/picks
 import ../../src/telescopes { ListedTelescope }
 import ./shown_stacks
-import ./stack_details { StackSummary }
+import ./stack_details { ShimList, StackSummary }
 import ./stack_drawing { StackDrawing }
 
 pub view PickDialog(telescope: ListedTelescope, stack: Stack, on.close) {
@@ -27,6 +27,7 @@ pub view PickDialog(telescope: ListedTelescope, stack: Stack, on.close) {
       }
     >
       <StackDrawing stack={stack}/>
+      <ShimList stack={stack}/>
       <StackSummary stack={stack}/>
       if telescope.job_holder is some(holder) {
         <p class="alert warning">"You can't pick this until {holder.name} has finished fitting."</p>

@@ -9,9 +9,9 @@ text { fill: #eef1ff; font-size: 16px; font-weight: 600; text-anchor: middle }
 .body { fill: #8f3347 }
 .fins { fill: none; stroke: #60202f; stroke-width: 3; stroke-linecap: round }
 .sensor { fill: #8ff0d4 }
-.ring { --metal: var(--own) }
-.ring.loaner { --metal: var(--loaner) }
-.ring text { fill: var(--metal) }
+.ring, .shim { --metal: var(--own) }
+:is(.ring, .shim).loaner { --metal: var(--loaner) }
+.ring text, .shim text, .shim rect { fill: var(--metal) }
 .ring polygon {
   fill: var(--metal);
   stroke: color-mix(in srgb, var(--metal) 55%, var(--night));

@@ -1,7 +1,7 @@
 // A stack seen from the side, between its telescope and its camera. The rings' lengths are in
-// proportion to each other.
+// proportion to each other. A shim would be too thin to see, so each gets the same room.
 import ../../share/rings { Millimeters }
-import ../../share/stacks { length_of, Piece, Stack }
+import ../../share/stacks { length_of, Piece, rings_of, shims_in, Stack }
 import ../../share/threads { Thread }
 
 // These are in the picture's own units.
@@ -10,14 +10,20 @@ const axis = 88.0
 const max_width = 250.0
 const max_per_mm = 5.0
 const label_spacing = 62.0
+const shim_room = 10.0
 
 fn as_float(length: Millimeters) -> F64 { F64(length.units) / 100.0 }
 
-// Where the joint after the first `count` rings is drawn.
+fn rings_length(pieces: [Piece]) -> F64 { as_float(length_of(rings_of(pieces))) }
+fn shims_width(pieces: [Piece]) -> F64 { F64(shims_in(pieces)) * shim_room }
+
+// Where the first `count` pieces end.
 fn joint_x(stack: Stack, count: Int) -> F64 {
-  total = as_float(stack.length())
-  per_mm = if total * max_per_mm > max_width { max_width / total } else { max_per_mm }
-  middle + (as_float(length_of(stack.pieces[..count])) - total / 2.0) * per_mm
+  (total, for_shims) = (rings_length(stack.pieces), shims_width(stack.pieces))
+  for_rings = max_width - for_shims
+  per_mm = if total * max_per_mm > for_rings { for_rings / total } else { max_per_mm }
+  before = stack.pieces[..count]
+  middle + (rings_length(before) - total / 2.0) * per_mm + (shims_width(before) - for_shims / 2.0)
 }
 
 fn radius(thread: Thread) -> F64 { F64(thread.size.diameter) / 2.0 + 4.0 }
@@ -37,12 +43,12 @@ pub view StackDrawing(stack: Stack) {
     <CameraEnd x={right} neck={radius(stack.need.camera)}/>
     for i, piece in stack.pieces key i {
       label_x = middle + (F64(i) - F64(@count - 1) / 2.0) * label_spacing
-      <RingShape
-        piece={piece}
-        left={joint_x(stack, i)}
-        right={joint_x(stack, i + 1)}
-        label_x={label_x}
-      />
+      (from, to) = (joint_x(stack, i), joint_x(stack, i + 1))
+      if piece.ring.is_shim {
+        <ShimShape piece={piece} x={(from + to) / 2.0} label_x={label_x}/>
+      } else {
+        <RingShape piece={piece} left={from} right={to} label_x={label_x}/>
+      }
     }
     <line class="light-path" x1="0" y1={axis} x2={right + 26.0} y2={axis}/>
     <path class="guide" d="M{left} 143v10m0 -5H{right}m0 -5v10"/>
@@ -73,6 +79,17 @@ view RingShape(piece: Piece, left: F64, right: F64, label_x: F64) {
   <g class="ring" class.loaner={piece.tag.is_loaner} class.thin={right - left < 3.0}>
     <path class="guide" d="M{label_x} 25v5L{(left + right) / 2.0} 42V{axis}"/>
     <polygon points="{left},{axis - near} {right},{axis - far} {right},{axis + far} {left},{axis + near}"/>
+    <text x={label_x} y="20">{piece.tag.label()}</text>
+  </g>
+}
+
+// A shim stands a little taller than its joint.
+view ShimShape(piece: Piece, x: F64, label_x: F64) {
+  reach = radius(piece.ring.end_a) + 6.0
+
+  <g class="shim" class.loaner={piece.tag.is_loaner}>
+    <path class="guide" d="M{label_x} 25v5L{x} 42V{axis}"/>
+    <rect x={x - 2.0} y={axis - reach} width="4" height={reach * 2.0} rx="2"/>
     <text x={label_x} y="20">{piece.tag.label()}</text>
   </g>
 }

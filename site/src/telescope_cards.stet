@@ -2,6 +2,7 @@
 import ../../src/telescopes { ListedTelescope }
 import ./job_status { JobStatus }
 import ./shown_stacks { RememberStacks }
+import ./stack_details { ShimList }
 import ./stack_drawing { EmptyDrawing, StackDrawing }
 
 pub view TelescopeCards(listed: List<ListedTelescope>, empty: Str) {
@@ -19,7 +20,10 @@ view TelescopeCard(telescope: ListedTelescope) {
       <span class="muted end">"Pier {telescope.nameplate.pier}"</span>
     </div>
     match (telescope.fitting?.stack, telescope.pick?.stack) {
-      (some(stack), _) | (none, some(stack)) => <StackDrawing stack={stack}/>
+      (some(stack), _) | (none, some(stack)) => {
+        <StackDrawing stack={stack}/>
+        <ShimList stack={stack}/>
+      }
       (none, none) => {
         <EmptyDrawing/>
         <p class="status">"No stack is fitted"</p>
