@@ -3,6 +3,8 @@ import calls { CallError, Seen }
 import widgets/dialog
 import widgets/relative_time { RelativeTime }
 import widgets/toasts
+import ../../share/rings { Tag }
+import ../../share/stacks { moved_shims, shims_in, Stack }
 import ../../share/telescope_records { JobHolder, Pick, Reason }
 import ../../src/fittings
 import ../../src/picks
@@ -23,7 +25,7 @@ pub view WaitingPick(telescope: ListedTelescope, pick: Pick, is_staff: Bool) {
   }
 
   fn withdraw() {
-    detail = "Its rings will no longer be reserved."
+    detail = "{pick.stack.tags()} will no longer be reserved."
     if await dialog.confirm("Withdraw this stack?", detail: detail, accept: "Withdraw it") {
       await decide(seen => await Server.picks.withdraw(telescope.id, seen))
     }
@@ -57,7 +59,7 @@ pub view WaitingPick(telescope: ListedTelescope, pick: Pick, is_staff: Bool) {
   // He may have fitted other rings than the job's, so the question names them.
   fn record_fitting() {
     (tags, name) = (pick.stack.tags(), copy telescope.nameplate.name)
-    detail = "Check the tags against the rings that you fitted."
+    detail = "Check the tags against the pieces that you fitted."
     if not await dialog.confirm("Is {tags} on {name}?", detail: detail, accept: "It's fitted") {
       return
     }
@@ -73,6 +75,7 @@ pub view WaitingPick(telescope: ListedTelescope, pick: Pick, is_staff: Bool) {
   if not pick.note.is_blank() { <blockquote>{pick.note}</blockquote> }
   if telescope.fitting is some(fitting) {
     <p class="swap">"This replaces {fitting.stack.tags()}, which is on the telescope now."</p>
+    <p class="changes">{describe_changes(fitting.stack, pick.stack)}</p>
   }
   <div class="row">
     <p class="muted apart">
@@ -131,17 +134,31 @@ pub view WaitingPick(telescope: ListedTelescope, pick: Pick, is_staff: Bool) {
   }
 }
 
-// Once a job has ended, the rings that it added can go to another telescope.
+// A shim that's left on its old joint might crowd a new one, so this says if it has to move.
+fn describe_changes(fitted: Stack, waiting: Stack) -> Text {
+  off = fitted.pieces.map(piece => piece.tag).filter(tag => not waiting.has(tag))
+  added = waiting.pieces.map(piece => piece.tag).filter(tag => not fitted.has(tag))
+  moved = moved_shims(fitted.pieces, waiting.pieces)
+  changes = "{as_subject(off, "comes", "come")} off. {as_subject(added, "goes", "go")} on."
+  if moved.is_empty() { changes } else { "{changes} {as_subject(moved, "changes", "change")} joints." }
+}
+
+fn as_subject(tags: [Tag], singular: Str, plural: Str) -> Text {
+  if tags.is_empty() { return "Nothing {singular}" }
+  "{tags.map(tag => tag.label()).join(" + ")} {if tags.size == 1 { singular } else { plural }}"
+}
+
+// Once a job has ended, the rings and shims that it added can go to another telescope.
 fn confirm_rings_are_off(telescope: ListedTelescope, pick: Pick) -> Bool {
-  added = pick.stack.pieces
-    .filter(piece => telescope.fitting?.stack.has(piece.tag) != true)
-    .map(piece => piece.tag.label())
+  added = pick.stack.pieces.filter(piece => telescope.fitting?.stack.has(piece.tag) != true)
+  tags = added.map(piece => piece.tag.label()).join(" + ")
   detail = if added.is_empty() {
     Text("This stack adds none to those that are fitted.")
   } else {
-    "Put {added.join(" + ")} back in the drawers, even if it was a colleague who began the job."
+    "Put {tags} back in the drawers, even if it was a colleague who began the job."
   }
 
-  question = "Are the rings that you added off {telescope.nameplate.name}?"
+  what = if shims_in(added) == 0 { "rings" } else { "rings and shims" }
+  question = "Are the {what} that you added off {telescope.nameplate.name}?"
   await dialog.confirm(question, detail: detail, accept: "They're off")
 }
