@@ -87,6 +87,7 @@ article.card > :where(:not(dialog)) { margin-block: 0 }
 
 /* Stacks */
 .need { display: grid; grid-template-columns: repeat(auto-fit, minmax(min(100%, 17rem), 1fr)); gap: 1rem 1.5rem }
+.keep-rings { grid-column: 1 / -1; justify-self: start }
 .pair { display: grid; grid-template-columns: 1fr 1fr; gap: .5rem }
 .pair input { width: 100% }
 .summary strong { font-size: 1.2rem; font-variant-numeric: tabular-nums }

@@ -1,11 +1,14 @@
 // After a test photograph, she keeps the fitted rings and changes only the shims.
-import server/scenarios
+import calls { Seen }
+import test_tabs { BrowserTab, css }
+import server/scenarios { wait }
 import ../share/rings { ranch }
 import ../share/stacks { Distance, Need, Piece, Stack, Tolerance }
 import ./drawers
 import ./finder
+import ./fittings
 import ./main { play }
-import ./sample_ranch { in_brief, open_shim_ranch, Owner, picking }
+import ./sample_ranch { in_brief, open_shim_ranch, Owner, picking, summaries }
 import ./samples { female, loaner, male, need_of, own, shim, spacer }
 
 with scenarios
@@ -75,5 +78,93 @@ test "she's offered her own shims and the free loaners, whoever searches" {
     expect kept(searcher, 21, 2)
       == ["R1: 21.00", "R2 + R1: 21.40", "L2 + R1: 21.20", "R2 + L2 + R1: 21.60"]
     expect kept(Owner { ..ann, client: bo.client }, 21, 2) fails e and e.kind is :not_found
+  })
+}
+
+// ## The switch
+
+const keep = "Keep the fitted rings"
+
+fn open_finder(owner: Owner, distance: Str, tolerance: Str) -> BrowserTab {
+  tab = owner.open_finder(distance)
+  tab.type("Tolerance, ± mm", tolerance)
+  tab
+}
+
+test "the switch is offered once a stack is fitted, and is off at first" with test_tabs {
+  play(() => {
+    (tom, ann, _) = open_shim_ranch()
+    _ = tom.send(Server.drawers.add(ranch, spacer(31.6)))
+    expect not open_finder(ann, "31.6", "0.1").is_visible(keep)
+    _ = ann.fitted_for(31.2, tom, 0)
+    tab = open_finder(ann, "31.6", "0.1")
+    expect not tab.is_checked(keep)
+      and tab.texts(css(".summary strong")) == ["31.60 mm", "31.50 mm"]
+
+    tab.click(keep)
+    expect summaries(tab) == [
+      "31.50 mm | 0.10 mm too short | 2 rings, 1 shim, 2 on loan",
+      "31.70 mm | 0.10 mm too long | 2 rings, 2 shims, 3 on loan",
+    ]
+
+    tab.type("Distance in mm", "32")
+    expect tab.is_visible("The closest is 0.30 mm too short.")
+    tab.type("Distance in mm", "50")
+    expect tab.has_text(css(".empty"), "No shims bring the fitted rings near")
+    tab.type("Distance in mm", "31.3")
+    expect tab.is_visible("Fitted now")
+
+    tab.type("Distance in mm", "31.6")
+    tab.reload()
+    expect tab.is_checked(keep)
+    tab.click("Pick L3 + R1 + L1")
+    tab.click("Reserve and send")
+    expect tab.is_visible("L2 comes off. L3 goes on.")
+  })
+}
+
+test "while it's on, the threads are the fitted stack's" with test_tabs {
+  play(() => {
+    (tom, ann, _) = open_shim_ranch()
+    _ = ann.fitted_for(31.2, tom, 0)
+    tab = open_finder(ann, "31", "0")
+    (size, gender) = ("Telescope's thread: size", "Camera's thread: gender")
+    tab.type(size, "m68")
+    tab.type(gender, "male")
+    expect summaries(tab).is_empty()
+
+    tab.click(keep)
+    expect tab.value(size) == "m42" and tab.value(gender) == "female"
+    expect tab.is_disabled(size) and tab.is_disabled(gender)
+    expect summaries(tab) == ["31.00 mm | exact | 2 rings, 1 on loan"]
+
+    tab.click(keep)
+    expect tab.value(size) == "m68" and tab.value(gender) == "male" and summaries(tab).is_empty()
+  })
+}
+
+test "once the stack is taken off, nothing is proposed until she switches it off" with test_tabs {
+  play(() => {
+    (tom, ann, _) = open_shim_ranch()
+    fitting = ann.fitted_for(31.2, tom, 0)
+    tab = open_finder(ann, "21.5", "10")
+    tab.click(keep)
+    tab.click("Pick R1 + L1")
+    tom.send(Server.fittings.take_off(ann.telescope, Seen.of(fitting)))
+    wait(20s)
+
+    is_refitted = each(false, true)
+    if is_refitted { _ = ann.fitted_for(21, tom, 0) }
+    wait(20s)
+    expect tab.has_text(css(".alert"), "The fitted stack has been taken off.")
+    expect summaries(tab).is_empty() and not tab.is_visible("Reserve and send")
+
+    tab.click(keep)
+    expect tab.texts(css(".summary strong")) == ["21.00 mm", "31.00 mm"]
+    expect tab.count(css(".alert")) == 0 and tab.is_visible(keep) == is_refitted
+    if is_refitted {
+      tab.click(keep)
+      expect tab.texts(css(".summary strong")) == ["21.00 mm", "21.50 mm", "21.20 mm", "21.70 mm"]
+    }
   })
 }

@@ -28,8 +28,20 @@ view FinderScreen(
   edit to_gender: Gender = :female,
   edit distance: Text = "",
   edit tolerance: Text = "0.5",
+  edit keeps_rings: Bool = false,
 ) at "/telescopes/{id}/find" in Shell {
   live telescope = await Server.telescopes.one(id)
+  live is_bare = @telescope.fitting is none
+
+  // This outlasts a later fitting, whose rings aren't those that she chose to keep.
+  var was_taken_off = false
+  task notice_taking_off {
+    restart on @keeps_rings, @is_bare
+
+    @was_taken_off = @keeps_rings and (@was_taken_off or @is_bare)
+  }
+
+  live kept: Need? = if @keeps_rings and not @was_taken_off { @telescope.fitting?.stack.need } else { none }
 
   <Heading
     title="Find a stack"
@@ -39,13 +51,25 @@ view FinderScreen(
   </Heading>
   <JobStatus telescope={@telescope}/>
   <div class="card need">
-    <ThreadFields label="Telescope's thread" size={edit @from_size} gender={edit @from_gender}/>
-    <ThreadFields label="Camera's thread" size={edit @to_size} gender={edit @to_gender}/>
+    <ThreadFields label="Telescope's thread" size={edit @from_size} gender={edit @from_gender} fixed={@kept?.telescope}/>
+    <ThreadFields label="Camera's thread" size={edit @to_size} gender={edit @to_gender} fixed={@kept?.camera}/>
     <div class="pair">
       <Field label="Distance in mm" inputmode="decimal" value={edit @distance} autofocus/>
       <Field label="Tolerance, ± mm" inputmode="decimal" value={edit @tolerance}/>
     </div>
+    if @keeps_rings or not @is_bare {
+      <label class="keep-rings">
+        <input type="checkbox" role="switch" checked={edit @keeps_rings}/> "Keep the fitted rings"
+      </label>
+    }
   </div>
+
+  if @keeps_rings and @kept is none {
+    <p class="alert warning">
+      "The fitted stack has been taken off. Switch off “Keep the fitted rings” to search again."
+    </p>
+    return
+  }
 
   if @distance.is_blank() {
     <p class="empty">
@@ -68,7 +92,7 @@ view FinderScreen(
         distance: wanted,
         tolerance: allowed,
       }
-      <ProposalList telescope={@telescope} need={need} on.widen={@tolerance = "{value}"}/>
+      <ProposalList telescope={@telescope} need={need} keeps_rings={@keeps_rings} on.widen={@tolerance = "{value}"}/>
     }
   }
 }
@@ -88,13 +112,14 @@ fn read_millimeters(typed: Str) -> Millimeters? {
 expect read_millimeters(each("1,000", "", ".", "-1", "1.2.3")) is none
 expect read_millimeters(each(" 37", "37.", "37,0")) == 37.0
 
-view ThreadFields(label: Str, edit size: ThreadSize, edit gender: Gender) {
-  <fieldset class="thread">
+// A `fixed` thread is shown in place of her own choice, which is still there afterward.
+view ThreadFields(label: Str, edit size: ThreadSize, edit gender: Gender, fixed: Thread?) {
+  <fieldset class="thread" disabled={fixed is not none}>
     <legend>{label}</legend>
-    <select aria-label="{label}: size" value={edit @size}>
+    <select aria-label="{label}: size" value={fixed?.size else @size} on.change={@size = value}>
       for choice in ThreadSize.all { <option value={choice.name}>{choice.label}</option> }
     </select>
-    <select aria-label="{label}: gender" value={edit @gender}>
+    <select aria-label="{label}: gender" value={fixed?.gender else @gender} on.change={@gender = value}>
       for choice in Gender.all { <option value={choice.name}>{choice.name}</option> }
     </select>
   </fieldset>

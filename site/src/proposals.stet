@@ -2,16 +2,16 @@
 import widgets/tabs
 import ../../share/rings { Millimeters }
 import ../../share/stacks { Need, Preference, Stack }
-import ../../src/finder
+import ../../src/finder { Proposals }
 import ../../src/telescopes { ListedTelescope }
 import ./job_status { HeldReason, pick_label }
 import ./pick_dialog { PickDialog }
 import ./stack_details { describe_excess, StackDetails, StackSummary }
 
-pub view ProposalList(telescope: ListedTelescope, need: Need, on.widen: Millimeters) {
+// With `keeps_rings`, the fitted stack's threads take the place of the need's.
+pub view ProposalList(telescope: ListedTelescope, need: Need, keeps_rings: Bool, on.widen: Millimeters) {
   var preference = Preference.fewest_pieces
   var chosen: Stack? = none
-  live answer = Server.finder.propose(telescope.id, need, @preference)
 
   <tabs.Tabs
     id="preference"
@@ -23,23 +23,51 @@ pub view ProposalList(telescope: ListedTelescope, need: Need, on.widen: Millimet
     view label(choice) { "{choice.label}" }
   </tabs.Tabs>
   <tabs.Panel id="preference">
-    match @answer {
-      none => <p class="muted" role="status">"Looking…"</p>
-      some(found) if found.stacks.is_empty() => <NoStacks
-        nearest_miss={found.nearest_miss}
-        on.widen={on.widen(value)}
-      />
-      some(found) => {
-        <div class="stack">
-          for stack in found.stacks key stack.tags() {
-            <Proposal telescope={telescope} stack={stack} on.pick={@chosen = stack}/>
-          }
-        </div>
-      }
+    if keeps_rings {
+      <OtherShims telescope={telescope} need={need} preference={@preference} on.pick={@chosen = value} on.widen={on.widen(value)}/>
+    } else {
+      <AnyRings telescope={telescope} need={need} preference={@preference} on.pick={@chosen = value} on.widen={on.widen(value)}/>
     }
   </tabs.Panel>
   if @chosen is some(stack) {
     <PickDialog telescope={telescope} stack={stack} on.close={@chosen = none}/>
+  }
+}
+
+view AnyRings(telescope: ListedTelescope, need: Need, preference: Preference, on.pick: Stack, on.widen: Millimeters) {
+  live answer = Server.finder.propose(telescope.id, need, preference)
+
+  <Answer telescope={telescope} answer={@answer} on.pick={on.pick(value)} on.widen={on.widen(value)}>
+    "No stack of up to four free rings joins those threads near that distance. Check which is male and which is female, or ask a technician about more loaners."
+  </Answer>
+}
+
+view OtherShims(telescope: ListedTelescope, need: Need, preference: Preference, on.pick: Stack, on.widen: Millimeters) {
+  live answer = Server.finder.propose_shims(telescope.id, need.distance, need.tolerance, preference)
+
+  <Answer telescope={telescope} answer={@answer} on.pick={on.pick(value)} on.widen={on.widen(value)}>
+    "No shims bring the fitted rings near that distance. Switch off “Keep the fitted rings” to try others."
+  </Answer>
+}
+
+// Its children are the advice for when nothing is even near.
+view Answer(telescope: ListedTelescope, answer: Proposals?, children: view(), on.pick: Stack, on.widen: Millimeters) {
+  match answer {
+    none => <p class="muted" role="status">"Looking…"</p>
+    some(found) if found.stacks.is_empty() => <div class="empty">
+      <h2>"No stack fits"</h2>
+      if found.nearest_miss is some(excess) {
+        <p>"The closest is {describe_excess(excess)}."</p>
+        <button on.click={on.widen(excess.abs())}>"Allow ±{excess.abs()} mm"</button>
+      } else {
+        <p>children()</p>
+      }
+    </div>
+    some(found) => <div class="stack">
+      for stack in found.stacks key stack.tags() {
+        <Proposal telescope={telescope} stack={stack} on.pick={on.pick(stack)}/>
+      }
+    </div>
   }
 }
 
@@ -62,18 +90,4 @@ view Proposal(telescope: ListedTelescope, stack: Stack, on.pick) {
     </div>
     <StackDetails stack={stack}/>
   </article>
-}
-
-view NoStacks(nearest_miss: Millimeters?, on.widen: Millimeters) {
-  <div class="empty">
-    <h2>"No stack fits"</h2>
-    if nearest_miss is some(excess) {
-      <p>"The closest is {describe_excess(excess)}."</p>
-      <button on.click={on.widen(excess.abs())}>"Allow ±{excess.abs()} mm"</button>
-    } else {
-      <p>
-        "No stack of up to four free rings joins those threads near that distance. Check which is male and which is female, or ask a technician about more loaners."
-      </p>
-    }
-  </div>
 }
