@@ -10,7 +10,7 @@ import ./main { play }
 import ./people { invited }
 import ./picks
 import ./sample_ranch { hosted, open_ranch }
-import ./samples { spacer }
+import ./samples { shim, spacer }
 
 with scenarios
 
@@ -21,9 +21,10 @@ test "no screen is wider than a phone, even if each name and note is one long wo
     (name, note) = ("w".repeat(60), "w".repeat(500))
     cy = hosted(tom, name, Nameplate { name, pier: "w".repeat(20) })
     _ = tom.send(Server.drawers.add(cy.id, Ring { ..spacer(7), name }))
-    _ = cy.fitted_for(7, tom)
+    _ = tom.send(Server.drawers.add(cy.id, Ring { ..shim(0.75), name }))
+    _ = cy.fitted_for(7.75, tom)
     cy.client.send(
-      Server.picks.pick(cy.telescope, Seen.of(cy.listing().pick), cy.stacks_for(17)[0], note)
+      Server.picks.pick(cy.telescope, Seen.of(cy.listing().pick), cy.stacks_for(17.75)[0], note)
     )
 
     seen = Seen.of(cy.listing().pick)
@@ -37,7 +38,8 @@ test "no screen is wider than a phone, even if each name and note is one long wo
     addresses: List<Text> = [
       "/",
       copy telescope,
-      "{telescope}/find?from_size=m42&distance=17",
+      "{telescope}/find?from_size=m42&distance=17.75",
+      "{telescope}/find?distance=7&keeps_rings=true",
       "/customers",
       "/customers/{cy.id}",
       "/people",
@@ -50,6 +52,15 @@ test "no screen is wider than a phone, even if each name and note is one long wo
     }
 
     expect too_wide.is_empty()
+
+    // Only the owner is told why her buttons are disabled.
+    hers = cy.client.open_tab("/")
+    hers.resize(390, 800)
+    for address in [copy telescope, "{telescope}/find?from_size=m42&distance=21"] {
+      hers.visit(address)
+      expect (hers.count(css(".held-reason")) > 0) == is_held
+      expect not hers.overflows_horizontally(css("html"))
+    }
 
     if is_held {
       tom.send(Server.fittings.take_over(cy.telescope, seen, colleague_id))

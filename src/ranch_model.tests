@@ -2,7 +2,7 @@
 // proofs would pass a server that refused everything, so this also checks what has to be accepted.
 import calls { Edit, Seen }
 import server/scenarios { kill, start, TestClient }
-import ../share/rings { Millimeters, ranch, Ring, RingLength, Tag }
+import ../share/rings { Millimeters, ranch, Ring, RingLength, Shim, Tag, Thickness }
 import ../share/stacks { Distance, Piece, Stack }
 import ../share/telescope_records { Deed, Nameplate }
 import ./drawers { Whereabouts }
@@ -12,7 +12,7 @@ import ./history
 import ./main { play }
 import ./people { invited }
 import ./picks
-import ./samples { need_of, spacer }
+import ./samples { need_of, shim, spacer }
 import ./telescopes
 
 with scenarios
@@ -30,9 +30,14 @@ type Technician = tom | uma
 type Number = Int where 1 <= it <= 2
 data Choice { is_loaner: Bool, number: Number }
 
+// Ann's drawer and the ranch's each begin with two rings, and then a shim.
+const shim_number = 3
+type AnyNumber = Int where 1 <= it <= shim_number
+
 type Action =
   | pick(Scope, Choice, second: Choice?)
   | pick_and_fit(Scope, Choice)
+  | pick_with_shim(Scope, Choice, borrows_shim: Bool, is_fitted: Bool)
   | pick_and_start(Scope, Choice, Technician)
   | withdraw(Scope)
   | start(Scope, Technician)
@@ -41,8 +46,9 @@ type Action =
   | take_over(Scope, Technician)
   | fit(Scope, Technician)
   | take_off(Scope)
-  | correct_ring(Drawer, Number)
-  | remove_ring(Drawer, Number)
+  | correct_ring(Drawer, AnyNumber)
+  | correct_shim(Drawer, AnyNumber)
+  | remove_ring(Drawer, AnyNumber)
   | add_ring(Drawer)
   | replace_telescope(Scope)
   | crash
@@ -81,6 +87,27 @@ test "the server agrees with the model as a loaner passes from hand to hand" {
     :pick(:edge, l1, none),
     :pick(:edge, l2, r1),
     :withdraw(:edge),
+  ])
+}
+
+test "the server agrees with the model as a shim passes from hand to hand" {
+  r1 = Choice { is_loaner: false, number: 1 }
+  compare([
+    :pick_with_shim(:esprit, r1, true, true),
+    :pick_with_shim(:esprit, r1, true, false),
+    :pick_with_shim(:redcat, r1, true, false),
+    :pick_with_shim(:redcat, r1, false, false),
+    :correct_shim(:loaners, 3),
+    :pick_with_shim(:esprit, r1, false, false),
+    :remove_ring(:ann, 3),
+    :crash,
+    :pick_and_fit(:esprit, r1),
+    :correct_shim(:loaners, 3),
+    :correct_shim(:loaners, 1),
+    :correct_ring(:loaners, 3),
+    :pick_with_shim(:redcat, r1, true, true),
+    :remove_ring(:ann, 3),
+    :pick_with_shim(:esprit, r1, false, false),
   ])
 }
 
@@ -136,6 +163,11 @@ type Model {
 fn Model.new_ring(edit self) -> Ring {
   @lengths_given += 1
   spacer(RingLength(Millimeters.units(1_000 + @lengths_given)))
+}
+
+fn Model.new_shim(edit self) -> Shim {
+  @lengths_given += 1
+  Shim { name: "Washer", size: :m42, thickness: Thickness(Millimeters.units(5 + @lengths_given)) }
 }
 
 fn Model.holder(self, place: Place) -> Scope? {
@@ -227,6 +259,7 @@ fn compare(actions: [Action]) {
 
     both.ids = Scope.all.map(scope => both.list_telescope(scope))
     for drawer in [Drawer.ann, :ann, :bo, :loaners, :loaners] { both.act(:add_ring(drawer)) }
+    for drawer in [Drawer.ann, :loaners] { both.add(drawer, both.model.new_shim().as_ring()) }
     for action in actions {
       both.act(action)
       for scope in Scope.all { both.check_telescope(scope) }
@@ -252,6 +285,13 @@ fn Ranch.act(edit self, action: Action) {
       @decide(scope, :started)
       @decide(scope, :fitted)
     }
+    :pick_with_shim(scope, choice, borrows_shim, is_fitted) => {
+      @pick(scope, [choice], shim_from: if borrows_shim { Drawer.loaners } else { scope.owner })
+      if is_fitted {
+        @decide(scope, :started)
+        @decide(scope, :fitted)
+      }
+    }
     :pick_and_start(scope, choice, who) => {
       @pick(scope, [choice])
       @decide(scope, :started, who: who)
@@ -264,14 +304,9 @@ fn Ranch.act(edit self, action: Action) {
     :fit(scope, who) => @decide(scope, :fitted, who: who)
     :take_off(scope) => @decide(scope, :taken_off)
     :correct_ring(drawer, number) => @change_ring((drawer, number), @model.new_ring())
+    :correct_shim(drawer, number) => @correct_shim((drawer, number), @model.new_shim())
     :remove_ring(drawer, number) => @change_ring((drawer, number), none)
-    :add_ring(drawer) => {
-      ring = @model.new_ring()
-      @model.numbers_given[Int(drawer)] += 1
-      place = (drawer, @model.numbers_given[Int(drawer)])
-      @model.rings[place] = ring
-      expect @tom.send(Server.drawers.add(@drawer_ids[Int(drawer)], ring)) == tag_of(place)
-    }
+    :add_ring(drawer) => @add(drawer, @model.new_ring())
     :replace_telescope(scope) => {
       is_bare = @model.telescopes[Int(scope)].waiting.is_empty()
         and @model.telescopes[Int(scope)].fitted.is_empty()
@@ -291,11 +326,22 @@ fn Ranch.act(edit self, action: Action) {
   }
 }
 
-fn Ranch.pick(edit self, scope: Scope, choices: [Choice]) {
-  places =
+fn Ranch.add(edit self, drawer: Drawer, ring: Ring) {
+  @model.numbers_given[Int(drawer)] += 1
+  place = (drawer, @model.numbers_given[Int(drawer)])
+  @model.rings[place] = ring
+  expect @tom.send(Server.drawers.add(@drawer_ids[Int(drawer)], ring)) == tag_of(place)
+}
+
+fn Ranch.pick(edit self, scope: Scope, choices: [Choice], shim_from: Drawer? = none) {
+  var places =
     choices.map(it => (if it.is_loaner { Drawer.loaners } else { scope.owner }, Int(it.number)))
-  pieces =
-    places.map(place => Piece { tag: tag_of(place), ring: @model.rings.get(place) else spacer(10) })
+  if shim_from is some(drawer) { places.push((drawer, shim_number)) }
+  pieces = places.map(place => {
+    made_up = if place.1 == shim_number { shim(0.1) } else { spacer(10) }
+    Piece { tag: tag_of(place), ring: @model.rings.get(place) else made_up }
+  })
+
   stack = Stack { need: need_of(Distance(pieces.sum(it => it.ring.length))), pieces }
   (owner, id) = (@customers[Int(scope.owner)], @ids[Int(scope)])
   replaced = Seen.of(owner.send(Server.telescopes.one(id)).pick)
@@ -331,7 +377,9 @@ fn Ranch.decide(edit self, scope: Scope, deed: Deed, who: Technician = :tom) {
 fn Ranch.change_ring(edit self, place: Place, new_ring: Ring?) {
   (owner, number) = (@drawer_ids[Int(place.0)], place.1)
   ring = copy @model.rings.get(place) else spacer(10)
-  is_allowed = @model.rings.has(place) and @model.holder(place) is none
+  is_allowed = @model.rings.has(place)
+    and @model.holder(place) is none
+    and (new_ring is none or not ring.is_shim)
   refusal = if @model.rings.has(place) { 400 } else { 404 }
   if new_ring is some(corrected) {
     expect_answer(
@@ -350,6 +398,18 @@ fn Ranch.change_ring(edit self, place: Place, new_ring: Ring?) {
   }
 }
 
+fn Ranch.correct_shim(edit self, place: Place, corrected: Shim) {
+  listed = @model.rings.get(place)?.as_shim()
+  is_allowed = listed is not none and @model.holder(place) is none
+  change = Edit.of(listed else corrected, corrected)
+  expect_answer(
+    @tom.post_call(Server.drawers.correct_shim(@drawer_ids[Int(place.0)], place.1, change)),
+    is_allowed,
+    if @model.rings.has(place) { 400 } else { 404 },
+  )
+  if is_allowed { @model.rings[place] = corrected.as_ring() }
+}
+
 fn Ranch.check_telescope(self, scope: Scope) {
   (owner, id, expected) =
     (@customers[Int(scope.owner)], @ids[Int(scope)], @model.telescopes[Int(scope)])
@@ -359,13 +419,23 @@ fn Ranch.check_telescope(self, scope: Scope) {
   expect shown.job_holder?.name == expected.job_holder.map(it => Text(it.name))
   expect owner.send(Server.history.recent(id)).map(it => it.deed) == expected.deeds.reversed()
 
-  // Each ring meets this need by itself. They're closest in the order of their lengths.
+  // Each ring meets this need by itself, and a shim would only take it further off. They're closest
+  // in the order of their lengths.
   usable = @model.rings
-    .filter((place, _) => @model.is_usable(scope, place))
+    .filter((place, ring) => @model.is_usable(scope, place) and not ring.is_shim)
     .map((place, ring) => (Millimeters(ring.length), tag_of(place).label()))
     .sorted()
   found = @tom.send(Server.finder.propose(id, need_of(10), :closest)).stacks
   expect found.map(it => (it.length(), it.tags())) == usable[..min(usable.size, 8)]
+
+  // With the fitted rings kept, this tolerance allows every choice of the shims that she may use.
+  fitted = shown.fitting?.stack else return
+  kept = owner.send(Server.finder.propose_shims(id, fitted.need.distance, 10, :closest)).stacks
+  offered =
+    kept.flat_map(it => it.pieces.filter(piece => piece.ring.is_shim)).map(it => it.tag.label())
+  shims = @model.rings.filter((place, ring) => @model.is_usable(scope, place) and ring.is_shim)
+  expect Set.of(offered).keys().sorted() == shims.map((place, _) => tag_of(place).label()).sorted()
+  expect kept.size == 1 << shims.size
 }
 
 fn Ranch.check_drawers(self, viewer: Drawer) {
