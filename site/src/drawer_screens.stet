@@ -16,6 +16,9 @@ view LoanersScreen() at "/loaners" in Shell {
   live loaners = await Server.drawers.loaners()
   live is_staff = await Server.account.is_staff()
 
-  <Heading title="Loaners" detail="The ranch's own rings and shims, which any customer may borrow."/>
+  <Heading
+    title="Loaners"
+    detail="The ranch's own rings and shims, which any customer may borrow."
+  />
   <RingTable rings={@loaners} editable_drawer={if @is_staff { ranch } else { none }}/>
 }

@@ -41,7 +41,11 @@ view FinderScreen(
     @was_taken_off = @keeps_rings and (@was_taken_off or @is_bare)
   }
 
-  live kept: Need? = if @keeps_rings and not @was_taken_off { @telescope.fitting?.stack.need } else { none }
+  live kept: Need? = if @keeps_rings and not @was_taken_off {
+    @telescope.fitting?.stack.need
+  } else {
+    none
+  }
 
   <Heading
     title="Find a stack"
@@ -51,8 +55,18 @@ view FinderScreen(
   </Heading>
   <JobStatus telescope={@telescope}/>
   <div class="card need">
-    <ThreadFields label="Telescope's thread" size={edit @from_size} gender={edit @from_gender} fixed={@kept?.telescope}/>
-    <ThreadFields label="Camera's thread" size={edit @to_size} gender={edit @to_gender} fixed={@kept?.camera}/>
+    <ThreadFields
+      label="Telescope's thread"
+      size={edit @from_size}
+      gender={edit @from_gender}
+      fixed={@kept?.telescope}
+    />
+    <ThreadFields
+      label="Camera's thread"
+      size={edit @to_size}
+      gender={edit @to_gender}
+      fixed={@kept?.camera}
+    />
     <div class="pair">
       <Field label="Distance in mm" inputmode="decimal" value={edit @distance} autofocus/>
       <Field label="Tolerance, ± mm" inputmode="decimal" value={edit @tolerance}/>
@@ -92,7 +106,12 @@ view FinderScreen(
         distance: wanted,
         tolerance: allowed,
       }
-      <ProposalList telescope={@telescope} need={need} keeps_rings={@keeps_rings} on.widen={@tolerance = "{value}"}/>
+      <ProposalList
+        telescope={@telescope}
+        need={need}
+        keeps_rings={@keeps_rings}
+        on.widen={@tolerance = "{value}"}
+      />
     }
   }
 }
@@ -119,7 +138,11 @@ view ThreadFields(label: Str, edit size: ThreadSize, edit gender: Gender, fixed:
     <select aria-label="{label}: size" value={fixed?.size else @size} on.change={@size = value}>
       for choice in ThreadSize.all { <option value={choice.name}>{choice.label}</option> }
     </select>
-    <select aria-label="{label}: gender" value={fixed?.gender else @gender} on.change={@gender = value}>
+    <select
+      aria-label="{label}: gender"
+      value={fixed?.gender else @gender}
+      on.change={@gender = value}
+    >
       for choice in Gender.all { <option value={choice.name}>{choice.name}</option> }
     </select>
   </fieldset>

@@ -17,7 +17,9 @@ pub view JobStatus(telescope: ListedTelescope) {
 pub view HeldReason(telescope: ListedTelescope, verb: Str) {
   holder = telescope.job_holder else return
 
-  <small class="muted held-reason">"You can't {verb} while {holder.name} is fitting a stack."</small>
+  <small class="muted held-reason">
+    "You can't {verb} while {holder.name} is fitting a stack."
+  </small>
 }
 
 pub fn pick_label(telescope: ListedTelescope) -> Text {

@@ -43,7 +43,9 @@ pub view PickDialog(telescope: ListedTelescope, stack: Stack, on.close) {
       </div>
       <footer>
         <button type="button" on.click={on.close()}>"Cancel"</button>
-        <button class="primary" disabled={telescope.job_holder is not none}>"Reserve and send"</button>
+        <button class="primary" disabled={telescope.job_holder is not none}>
+          "Reserve and send"
+        </button>
       </footer>
     </form>
   </dialog.Dialog>

@@ -9,7 +9,12 @@ import ./pick_dialog { PickDialog }
 import ./stack_details { describe_excess, StackDetails, StackSummary }
 
 // With `keeps_rings`, the fitted stack's threads take the place of the need's.
-pub view ProposalList(telescope: ListedTelescope, need: Need, keeps_rings: Bool, on.widen: Millimeters) {
+pub view ProposalList(
+  telescope: ListedTelescope,
+  need: Need,
+  keeps_rings: Bool,
+  on.widen: Millimeters,
+) {
   var preference = Preference.fewest_pieces
   var chosen: Stack? = none
 
@@ -24,9 +29,21 @@ pub view ProposalList(telescope: ListedTelescope, need: Need, keeps_rings: Bool,
   </tabs.Tabs>
   <tabs.Panel id="preference">
     if keeps_rings {
-      <OtherShims telescope={telescope} need={need} preference={@preference} on.pick={@chosen = value} on.widen={on.widen(value)}/>
+      <OtherShims
+        telescope={telescope}
+        need={need}
+        preference={@preference}
+        on.pick={@chosen = value}
+        on.widen={on.widen(value)}
+      />
     } else {
-      <AnyRings telescope={telescope} need={need} preference={@preference} on.pick={@chosen = value} on.widen={on.widen(value)}/>
+      <AnyRings
+        telescope={telescope}
+        need={need}
+        preference={@preference}
+        on.pick={@chosen = value}
+        on.widen={on.widen(value)}
+      />
     }
   </tabs.Panel>
   if @chosen is some(stack) {
@@ -34,24 +51,52 @@ pub view ProposalList(telescope: ListedTelescope, need: Need, keeps_rings: Bool,
   }
 }
 
-view AnyRings(telescope: ListedTelescope, need: Need, preference: Preference, on.pick: Stack, on.widen: Millimeters) {
+view AnyRings(
+  telescope: ListedTelescope,
+  need: Need,
+  preference: Preference,
+  on.pick: Stack,
+  on.widen: Millimeters,
+) {
   live answer = Server.finder.propose(telescope.id, need, preference)
 
-  <Answer telescope={telescope} answer={@answer} on.pick={on.pick(value)} on.widen={on.widen(value)}>
+  <Answer
+    telescope={telescope}
+    answer={@answer}
+    on.pick={on.pick(value)}
+    on.widen={on.widen(value)}
+  >
     "No stack of up to four free rings joins those threads near that distance. Check which is male and which is female, or ask a technician about more loaners."
   </Answer>
 }
 
-view OtherShims(telescope: ListedTelescope, need: Need, preference: Preference, on.pick: Stack, on.widen: Millimeters) {
+view OtherShims(
+  telescope: ListedTelescope,
+  need: Need,
+  preference: Preference,
+  on.pick: Stack,
+  on.widen: Millimeters,
+) {
   live answer = Server.finder.propose_shims(telescope.id, need.distance, need.tolerance, preference)
 
-  <Answer telescope={telescope} answer={@answer} on.pick={on.pick(value)} on.widen={on.widen(value)}>
+  <Answer
+    telescope={telescope}
+    answer={@answer}
+    on.pick={on.pick(value)}
+    on.widen={on.widen(value)}
+  >
     "No shims bring the fitted rings near that distance. Switch off “Keep the fitted rings” to try others."
   </Answer>
 }
 
 // Its children are the advice for when nothing is even near.
-view Answer(telescope: ListedTelescope, answer: Proposals?, children: view(), on.pick: Stack, on.widen: Millimeters) {
+view Answer(
+  telescope: ListedTelescope,
+  answer: Proposals?,
+  children: view(),
+  on.pick: Stack,
+  on.widen: Millimeters,
+) {
   match answer {
     none => <p class="muted" role="status">"Looking…"</p>
     some(found) if found.stacks.is_empty() => <div class="empty">
@@ -82,7 +127,11 @@ view Proposal(telescope: ListedTelescope, stack: Stack, on.pick) {
       } else if telescope.is_mine {
         <div class="row end">
           <HeldReason telescope={telescope} verb="pick"/>
-          <button aria-label="Pick {stack.tags()}" disabled={telescope.job_holder is not none} on.click={on.pick()}>
+          <button
+            aria-label="Pick {stack.tags()}"
+            disabled={telescope.job_holder is not none}
+            on.click={on.pick()}
+          >
             "Pick this stack"
           </button>
         </div>

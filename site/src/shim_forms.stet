@@ -12,9 +12,7 @@ pub view NewShimDialog(owner: Text, on.close) {
   var draft = Draft<Shim>.blank()
   var added: Tag? = none
 
-  fn add(shim: Shim) {
-    @added = await Server.drawers.add(owner, shim.as_ring())
-  }
+  fn add(shim: Shim) { @added = await Server.drawers.add(owner, shim.as_ring()) }
 
   <dialog.Dialog aria-label="List shims" on.close={on.close()}>
     <h2>"List shims"</h2>

@@ -140,7 +140,11 @@ fn describe_changes(fitted: Stack, waiting: Stack) -> Text {
   added = waiting.pieces.map(piece => piece.tag).filter(tag => not fitted.has(tag))
   moved = moved_shims(fitted.pieces, waiting.pieces)
   changes = "{as_subject(off, "comes", "come")} off. {as_subject(added, "goes", "go")} on."
-  if moved.is_empty() { changes } else { "{changes} {as_subject(moved, "changes", "change")} joints." }
+  if moved.is_empty() {
+    changes
+  } else {
+    "{changes} {as_subject(moved, "changes", "change")} joints."
+  }
 }
 
 fn as_subject(tags: [Tag], singular: Str, plural: Str) -> Text {
