@@ -21,8 +21,9 @@ pub data Ring {
   end_a: Thread,
   end_b: Thread,
   is_shim: Bool = false,
-} where not is_shim or (0.05 <= length <= 1 and end_a.gender is :female and end_b == end_a.mate()),
-  "A shim has one thread size, and is from 0.05 to 1 mm thick."
+}
+  where not is_shim or (0.05 <= length <= 1 and end_a.gender is :female and end_b == end_a.mate()),
+    "A shim has one thread size, and is from 0.05 to 1 mm thick."
 
 // Whoever may see a ring may see all of it. Its owner is saved outside it.
 pub Ring is Json
@@ -47,8 +48,8 @@ pub fn Ring.noun(self) -> Text {
   if @is_shim { "shim" } else { "ring" }
 }
 
-// Each drawer numbers its rings and shims from 1. A tag means a ring in the customer's own drawer or in the
-// ranch's, so there's no way for her to name a ring in another customer's.
+// Each drawer numbers its rings and shims from 1. A tag means a ring in the customer's own drawer
+// or in the ranch's, so there's no way for her to name a ring in another customer's.
 pub data Tag { is_loaner: Bool, number: Int }
 
 pub fn Tag.label(self) -> Text {

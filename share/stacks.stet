@@ -80,7 +80,9 @@ pub fn length_of(pieces: [Piece]) -> Millimeters { pieces.sum(piece => piece.rin
 // The shims that are in both stacks, but don't follow the same ring.
 pub fn moved_shims(before: [Piece], after: [Piece]) -> List<Tag> {
   was = shim_places(before)
-  shim_places(after).filter((tag, ring) => was.get(tag) is some(old_ring) and old_ring != ring).map((tag, _) => tag)
+  shim_places(after)
+    .filter((tag, ring) => was.get(tag) is some(old_ring) and old_ring != ring)
+    .map((tag, _) => tag)
 }
 
 // The ring on the telescope's side of each shim, which is none at the telescope itself.
@@ -101,6 +103,9 @@ pub fn meets(need: Need, pieces: [Piece]) -> Bool {
   if not leaves_enough_thread(pieces) { return false }
   var open_thread = need.telescope
   for i, piece in pieces {
+    invariant is_chain(need.telescope, pieces[..i])
+    invariant open_thread == if i == 0 { need.telescope } else { pieces[i - 1].camera_side() }
+
     if not piece.telescope_side().screws_onto(open_thread) { return false }
     if pieces[..i].any(earlier => earlier.tag == piece.tag) { return false }
     open_thread = piece.camera_side()
@@ -111,6 +116,8 @@ pub fn meets(need: Need, pieces: [Piece]) -> Bool {
 }
 
 fn leaves_enough_thread(pieces: [Piece]) -> Bool {
+  claim result == has_no_crowded_joint(pieces)
+
   for first in 0..pieces.size {
     for end in first + 1..=pieces.size {
       run = pieces[first..end]
@@ -152,4 +159,28 @@ pub spec fn is_chain(telescope: Thread, pieces: [Piece]) -> Bool {
     and every i in 0..pieces.size {
       every j in 0..i { pieces[i].tag != pieces[j].tag }
     }
+}
+
+// A shim has no threads, so it mustn't pass for an adapter. What's on the two sides of some shims,
+// whether a ring, the telescope or the camera, screws together by itself, and is of their size.
+pub proof fn shims_only_sit_on_true_joints(stack: Stack, first: Int, end: Int) {
+  require 0 <= first <= end <= stack.pieces.size
+  require every i in first..end { stack.pieces[i].ring.is_shim }
+
+  spec before = if first == 0 {
+    stack.need.telescope
+  } else {
+    stack.pieces[first - 1].camera_side()
+  }
+
+  spec after = if end == stack.pieces.size {
+    stack.need.camera
+  } else {
+    stack.pieces[end].telescope_side()
+  }
+
+  claim before.size == after.size and before.gender != after.gender
+  claim every i in first..end { stack.pieces[i].ring.end_a.size == before.size }
+
+  if first < end { shims_only_sit_on_true_joints(stack, first, end - 1) }
 }

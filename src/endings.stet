@@ -26,8 +26,17 @@ pub fn Endings.new(pieces: [Piece], camera: Thread, shims: ShimRanks) -> Endings
   for last in pieces {
     if not last.camera_side().screws_onto(camera) { continue }
     alone = Ending { open_thread: last.telescope_side().mate(), rings: 1, loaners: borrowed(last) }
-    add(edit found.get_or_insert(alone, Map()), Sum { length: last.ring.length, needs: [last.tag, none] })
-    middle = if shims.has_size(alone.open_thread.size) { some(alone.open_thread.size) } else { none }
+    add(edit found.get_or_insert(alone, Map()), Sum {
+      length: last.ring.length,
+      needs: [last.tag, none],
+    })
+
+    middle = if shims.has_size(alone.open_thread.size) {
+      some(alone.open_thread.size)
+    } else {
+      none
+    }
+
     for before in pieces {
       if before.camera_side() != alone.open_thread or before.tag == last.tag { continue }
       pair = Ending {
@@ -44,7 +53,8 @@ pub fn Endings.new(pieces: [Piece], camera: Thread, shims: ShimRanks) -> Endings
 
   var by_thread = Map<Thread, List<Lengths>>()
   for ending, sums in found {
-    by_thread.get_or_insert(ending.open_thread, []).push(Lengths { ending, sums: sums.values().sorted_by(sum => sum.length) })
+    by_thread.get_or_insert(ending.open_thread, [])
+      .push(Lengths { ending, sums: sums.values().sorted_by(sum => sum.length) })
   }
 
   Endings { by_thread }

@@ -54,6 +54,27 @@ export query propose_shims(
   tolerance: Tolerance,
   preference: Preference,
 ) -> Proposals {
+  claim if succeeds {
+    every stack in result.stacks {
+      db.fitted_to(id) is some(kept)
+        and stack.need == Need { ..kept.need, distance, tolerance }
+        and is_as_promised(stack.need, stack.pieces)
+        and stack.pieces.filter(it => not it.ring.is_shim)
+          == kept.pieces.filter(it => not it.ring.is_shim)
+    }
+  }
+
+  claim if succeeds {
+    every stack in result.stacks {
+      every piece in stack.pieces {
+        not piece.ring.is_shim or db.may_use(id, piece.tag, piece.ring)
+      }
+    }
+  }
+
+  // The nearest miss, too, only counts the shims that it may use.
+  claim before best_shimmings(_, _, box, _, _) { db.gives_only_usable(id, box.shims) }
+
   fitted = access.telescope(db, user, id).1.fitting?.stack else return Proposals { stacks: [] }
   need = Need { ..fitted.need, distance, tolerance }
   (rings, box) = (rings_of(fitted.pieces), ShimBox(access.usable_rings(db, user, id)))

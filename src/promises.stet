@@ -152,4 +152,8 @@ pub spec fn State.offers(self, id: Text, key: RingKey, ring: Ring) -> Bool {
   @ring_at(key) == ring and every other: Text { other == id or not @holds(other, key) }
 }
 
+pub spec fn State.fitted_to(self, id: Text) -> Stack? {
+  inside(try @telescopes.row(id)).fitting?.stack
+}
+
 pub spec fn State.ring_at(self, key: RingKey) -> Ring? { inside(try @rings.row(key)) }

@@ -64,7 +64,9 @@ pub fn hosted(technician: TestClient, name: Str, nameplate: Nameplate) -> Owner 
 
 // The stacks of M42 spacers that are proposed for a distance.
 pub fn Owner.stacks_for(self, distance: Distance, tolerance: Tolerance = 0.5) -> List<Stack> {
-  @client.send(Server.finder.propose(@telescope, need_of(distance, tolerance), :fewest_pieces)).stacks
+  @client.send(
+    Server.finder.propose(@telescope, need_of(distance, tolerance), :fewest_pieces)
+  ).stacks
 }
 
 pub fn Owner.finds(self, need: Need, preference: Preference = :fewest_pieces) -> List<Text> {
@@ -111,15 +113,27 @@ pub fn Owner.pick_for(self, distance: Distance, tolerance: Tolerance = 0.5) -> P
 }
 
 // Picks that stack, and has a technician start its job.
-pub fn Owner.started_for(self, distance: Distance, technician: TestClient, tolerance: Tolerance = 0.5) -> Pick {
+pub fn Owner.started_for(
+  self,
+  distance: Distance,
+  technician: TestClient,
+  tolerance: Tolerance = 0.5,
+) -> Pick {
   pick = @pick_for(distance, tolerance)
   technician.send(Server.fittings.start(@telescope, Seen.of(pick)))
   pick
 }
 
 // Picks that stack, and has a technician fit it.
-pub fn Owner.fitted_for(self, distance: Distance, technician: TestClient, tolerance: Tolerance = 0.5) -> Fitting {
-  technician.send(Server.fittings.fit(@telescope, Seen.of(@started_for(distance, technician, tolerance))))
+pub fn Owner.fitted_for(
+  self,
+  distance: Distance,
+  technician: TestClient,
+  tolerance: Tolerance = 0.5,
+) -> Fitting {
+  technician.send(
+    Server.fittings.fit(@telescope, Seen.of(@started_for(distance, technician, tolerance)))
+  )
   @listing().fitting else panic("it has just been fitted")
 }
 

@@ -12,7 +12,7 @@ import ./joints { Joints }
 import ./ranks { Rank, rank, shortlist_size, unranked }
 import ./shim_box { ShimBox }
 import ./shim_ranks { ShimRanks }
-import ./shimming { best_shimmings }
+import ./shimming { best_shimmings, is_among }
 
 // Returns the best stacks first, and each choice of rings only once. Of several identical rings or
 // shims, it uses those that come first in `usable`.
@@ -33,10 +33,6 @@ pub fn best_stacks(
   var search = Search { need, preference, candidates, endings, shim_ranks }
   search.extend([], search.shim_ranks.with_joint(Joints([]), need.camera.size))
   search.shortlist.map(it => copy best_shimmings(need, it.rings, box, preference, fitted)[0])
-}
-
-spec fn is_among(piece: Piece, rings: [Piece]) -> Bool {
-  any given in rings { given.tag == piece.tag and given.ring == piece.ring }
 }
 
 // A ring, one way round. `twin` is the identical ring before it, if there is one.

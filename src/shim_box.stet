@@ -11,6 +11,8 @@ pub data Choice { members: List<Int> = [], loaners: Int = 0, thickness: Millimet
 
 // This leaves out the rings.
 pub fn ShimBox.new(pieces: [Piece]) -> ShimBox {
+  claim every shim in result.shims { shim.ring.is_shim and pieces.has(shim) }
+
   shims = pieces.filter(piece => piece.ring.is_shim)
   twins = List.filled_by(shims.size, i => shims[..i].find_last_where(it => are_twins(it, shims[i])))
   ShimBox { shims, twins }
@@ -25,8 +27,11 @@ pub fn ShimBox.each_choice(self, joints: Joints, visit: fn(Choice)) {
 
 // This leaves `choice` as it was.
 fn ShimBox.grow(self, edit choice: Choice, joints: Joints, visit: fn(Choice)) {
+  decreases max_shims - choice.members.size
+  claim choice.members.size == old choice.members.size
+
   visit(choice)
-  if choice.members.size == max_shims { return }
+  if choice.members.size >= max_shims { return }
   for i in (choice.members.last() else -1) + 1..@shims.size {
     if @twins[i] is some(twin) and not choice.members.has(twin) { continue }
     shim = @shims[i]

@@ -10,7 +10,10 @@ pub data SmallShim { is_loaner: Bool, is_wide: Bool, fifths: Fifths }
 // They're numbered from 100.
 pub fn small_shims(drawn: [SmallShim]) -> List<Piece> {
   List.filled_by(drawn.size, i => {
-    ring = shim(Thickness(Millimeters.units(drawn[i].fifths * 20)), if drawn[i].is_wide { :m48 } else { :m42 })
+    ring = shim(
+      Thickness(Millimeters.units(drawn[i].fifths * 20)),
+      if drawn[i].is_wide { :m48 } else { :m42 },
+    )
     if drawn[i].is_loaner { loaner(100 + i, ring) } else { own(100 + i, ring) }
   })
 }
@@ -24,7 +27,9 @@ pub fn every_shimming(need: Need, rings: [Piece], shims: [Piece]) -> List<List<P
     for way in copy ways {
       for joint, size in sizes {
         carried = way.filter(it => it.0 == joint).sum(it => it.1.ring.length.units)
-        if way.size < 3 and size == piece.ring.end_a.size and carried + piece.ring.length.units <= 100 {
+        if way.size < 3
+            and size == piece.ring.end_a.size
+            and carried + piece.ring.length.units <= 100 {
           ways.push(way + [(joint, copy piece)])
         }
       }
@@ -66,7 +71,9 @@ pub fn skips_a_twin(pieces: [Piece], given: [Piece]) -> Bool {
   are_used = given.map(piece => pieces.any(it => it.tag == piece.tag))
   for later in 0..given.size {
     for earlier in 0..later {
-      if are_used[later] and not are_used[earlier] and parts_list(given[later..=later]) == parts_list(given[earlier..=earlier]) {
+      if are_used[later]
+          and not are_used[earlier]
+          and parts_list(given[later..=later]) == parts_list(given[earlier..=earlier]) {
         return true
       }
     }
