@@ -18,7 +18,7 @@
 
 /* A name or a note may be one long word. */
 hgroup, .job-title, .job-status, .held-reason, .alert, .history { overflow-wrap: anywhere }
-.job-status { white-space: normal }
+.job-status, .cards .status { white-space: normal }
 
 /* Signing in */
 .welcome {

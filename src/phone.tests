@@ -9,7 +9,7 @@ import ./fittings
 import ./main { play }
 import ./people { invited }
 import ./picks
-import ./sample_ranch { hosted, open_ranch }
+import ./sample_ranch { hosted, open_ranch, open_shim_ranch }
 import ./samples { shim, spacer }
 
 with scenarios
@@ -41,6 +41,7 @@ test "no screen is wider than a phone, even if each name and note is one long wo
       "{telescope}/find?from_size=m42&distance=17.75",
       "{telescope}/find?distance=7&keeps_rings=true",
       "/customers",
+      "/loaners",
       "/customers/{cy.id}",
       "/people",
     ]
@@ -86,5 +87,19 @@ test "the dialog for declining a stack is in the middle of the window" with test
     box = tab.bounding_box(css("dialog"))
     expect (box.y + box.height / 2.0 - 400.0).abs() < 2.0
     expect (box.x + box.width / 2.0 - 500.0).abs() < 10.0
+  })
+}
+
+test "the tags of seven pieces fit on a telescope's card" with test_tabs {
+  set_time_limit(3m)
+  play(() => {
+    (_, ann, _) = open_shim_ranch(
+      loaners: List.filled(10, spacer(400)) + List.filled(3, spacer(10)) + List.filled(3, shim(0.1))
+    )
+    expect ann.pick_for(51.3, 0).stack.pieces.size == 7
+    tab = ann.client.open_tab("/")
+    tab.resize(390, 800)
+    expect not tab.overflows_horizontally(css(".cards > li"))
+    expect not tab.overflows_horizontally(css("html"))
   })
 }
