@@ -1,10 +1,12 @@
 # Spacers for the Telescope
 
-A remote observatory's list of adapter rings, which finds a short stack that joins a camera to a telescope at the right distance. It's a web page and its server, written in Stet.
+A remote observatory's list of adapter rings and shims, which finds a short stack that joins a camera to a telescope at the right distance. It's a web page and its server, written in Stet.
 
-Technicians list each customer's telescopes and rings, and the ranch's loaners. A customer enters two threads and a distance, sees the stacks that fit drawn to scale, and picks one. That reserves its rings and puts it in the technicians' queue. One of them starts the job before he goes to the pier, and from then on she can't change it. He records fitting it, declines it with a reason or hands it back, or a colleague takes it over. A telescope takes at most 20 picks in any 24 hours. NOTES.md has the rules.
+Technicians list each customer's telescopes, rings and shims, and the ranch's loaners. A customer enters two threads and a distance, sees the stacks that fit drawn to scale, and picks one. That reserves its pieces and puts it in the technicians' queue. One of them starts the job before he goes to the pier, and from then on she can't change it. He records fitting it, declines it with a reason or hands it back, or a colleague takes it over. A telescope takes at most 20 picks in any 24 hours. NOTES.md has the rules.
 
-The finder treats rings that differ only in their descriptions as the same. If you have a 21 mm spacer and a 21 mm filter drawer with the same threads, a stack that needs one of them is offered with just one, and you can't choose which.
+Shims are thin washers that make up the last few tenths. The finder adds up to three by itself, with at most 1 mm on a joint, and the drawings show them thicker than they are. To change only the shims after a test photograph, switch on "Keep the fitted rings".
+
+The finder treats rings, or shims, that differ only in their descriptions as the same. If you have a 21 mm spacer and a 21 mm filter drawer with the same threads, a stack that needs one of them is offered with just one, and you can't choose which.
 
 ## Running it
 
@@ -16,10 +18,14 @@ These need Node 22.15 or later, and the tests need Chromium. Sign in as the admi
 
 ## What's proved
 Stacks:
-- Every stack that's proposed has one to four rings, matches threads at each joint and at both ends, uses no ring twice, and is within the tolerance.
-- It has only rings from the drawer of the telescope's owner and loaners, just as they're listed, and none that another telescope has. That holds when a technician searches too. The search is given all such rings, and no others.
-- A stack that a browser sends is checked on every call. That check accepts exactly the stacks whose count of rings, threads and length are right, with no ring twice.
+- Each stack that's proposed, or that a browser sends, is checked on every call. That check accepts exactly the stacks that have one to four rings and up to three shims, match threads at each joint and at both ends, have at most 1 mm of shims on a joint, use nothing twice, and are within the tolerance with their shims counted.
+- In a stack that passes, each shim is of its joint's size, and the two sides of that joint would screw together without it.
+- The rings that the search chooses have matching threads, with none used twice. That it then has shims which pass the check is only tested, and a search whose shims didn't would fail.
+- A proposed stack has only rings and shims from the drawer of the telescope's owner and loaners, just as they're listed, and none that another telescope has. That holds when a technician searches too. An ordinary search is given all such pieces, and no others.
+- With "Keep the fitted rings", each proposal has the fitted stack's threads and exactly its rings, in their order and the same way round. That its nearest miss keeps them too is only tested.
 - The check that comes before starting, taking over, handing back, fitting, declining, withdrawing or taking off passes exactly when the stack is the one that the call says was on the screen. The one before a takeover passes exactly when the holder is the one whom the call names, and isn't the caller. That each deed makes its checks is only tested.
+
+From here on, what's said of a ring holds for a shim too.
 
 Every change to the saved data, by any route:
 - No change leaves a ring fitted to or reserved for two telescopes.
@@ -28,7 +34,7 @@ Every change to the saved data, by any route:
 - Only a job's holder records its fitting, so nothing is fitted before its job is started. A technician becomes the one holder only by his own deed: starting a job that nobody holds, or taking over a colleague's.
 - No pick is saved while 20 of its telescope's picks are less than 24 hours old, going by the times in its history. That a pick is taken when there are fewer, and the time that a refusal gives, are only tested.
 - A ring that's in use isn't changed or removed. A telescope that has a stack isn't removed, and no telescope changes its owner.
-- A new ring never gets a number that its drawer has had.
+- A new ring never gets a number that its drawer has had. No ring becomes a shim, and no shim a ring.
 - Each change to a telescope's stacks, or to who holds its job, adds one line to its history, with the right deed, name, time and stack, and no other line is added. No line is edited or removed while the telescope is listed. How a line gives a stack's tags and length, and a decline's reason, are only tested.
 
 All the saved rows, whichever release saved them:
@@ -46,11 +52,14 @@ The proofs trust Stet's store and its sign-in. Those about changes say nothing o
 ## What's checked as it runs
 - The rules about changes and rows are also checked on every change, and one that breaks a rule saves nothing.
 - A unique index refuses to give a ring to two telescopes, in a change or at a start.
+- A shim that's listed, sent or read from the disk has one thread size, and is from 0.05 to 1 mm thick.
 - That only staff set someone else's name is checked on every change, and isn't proved.
 
 ## What's only tested
 - That the stack that's fitted can't be picked again in any order, and that the finder doesn't swap a fitted ring for its twin.
-- That the search finds the best stacks and misses none, and how far off its nearest miss is. It's compared with trying every arrangement of small sets of rings. Among drawn sets of 500 loaners, the slowest search takes about a tenth of a second.
+- That the search finds the best stacks and the best shims and misses none, and how far off its nearest miss is. It's compared with trying every arrangement of small sets of rings and shims.
+- That a search among 500 loaner rings and 100 shims takes under two seconds. The slowest in the tests takes about a tenth of a second, and the slowest that was contrived by hand took 0.75 s.
+- That a fitted shim stays on its joint where it can, and what a waiting stack says comes off, goes on or moves.
 - That allowed actions succeed, that a pick saves the stack that was sent, and what each list then shows. Generated actions are compared with a plain model of the ranch.
 - That no count or refusal tells a customer what rings another has, who has a loaner, or whether a telescope exists. How long a reply takes isn't compared.
 - That each route refuses visitors, other customers and lower roles where it should.
@@ -60,17 +69,17 @@ The proofs trust Stet's store and its sign-in. Those about changes say nothing o
 - That a refused pick changes none of the app's data, and that the built server takes just 20 of 3,000. Stet does remember the key of each refused call for a day, up to 100,000 for one account. That took about 25 MB when it was tried by hand.
 - Accounts, and all that the page shows, including its lengths, drawings and links.
 
-That a start really refuses another release's bad rows was tried by hand, with two builds. So was a start on data from before there were jobs or a limit: its waiting stack was held by nobody, and its picks counted. No test repeats those, since a scene has only one build.
+That a start really refuses another release's bad rows was tried by hand, with two builds. So was a start on data from before there were jobs or a limit: its waiting stack was held by nobody, and its picks counted. So was a start on data from before there were shims, and 2,000 searches without shims gave just the stacks that the last release did, in the same order. No test repeats those, since a scene has only one build.
 
 ## Where things are
 - share/ has the types that both sides use. Start at stacks.stet.
-- src/ is the server. state.stet has the saved data, rules.stet the rules about it, promises.stet what's proved of its rows, access.stet who may see what, and search.stet the search.
+- src/ is the server. state.stet has the saved data, rules.stet the rules about it, promises.stet what's proved of its rows, access.stet who may see what, search.stet the search for rings, and shimming.stet the one for their shims.
 - site/src/ is the page, which starts in app.stet.
 
 The page uses Stet's look, data table, dialogs, tabs, toasts and icons. It doesn't use the combobox, since the 21 thread sizes fit in a plain select, which is easier on a phone.
 
 ## Putting it online
-Stet's pages are experimental.
+Stet's pages are experimental. Once a shim has been listed, a release from before shims won't start on the data, so going back takes a backup.
 
 For a hosting service, run `stet release --verify --target x86_64-linux-gnu` and then `stet deploy docker`, which adds a Dockerfile and out/backup. Ship everything in out/, and give it these settings. `stet doc DEPLOY BACKUPS` has the rest.
 - HOST=0.0.0.0 serves other machines, and PORT is 8080 by default. HOSTS lists the names that people call it by, separated by commas, such as notes.example.com or a router's nas.lan or nas.fritz.box. The server refuses any other, apart from an address or a local name such as localhost.
