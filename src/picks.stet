@@ -66,10 +66,19 @@ fn reserve(edit db: State, user: User, id: Text, picked: Pick) {
 
 // allow(mass-assignment): the pick that was seen is only compared.
 export mutation withdraw(user: User, edit db: State, edit tx: Tx, id: Text, seen: Seen<Pick?>) {
+  claim if old db.shares_no_ring() { db.shares_no_ring() }
+
   telescope = access.own_telescope(db, user, id)
   check_nobody_is_fitting(telescope)
   history.record(edit db, tx, id, :withdrawn, still_waiting(telescope, seen).stack)
   db.telescopes.put(id, Private(user.id, Telescope { ..telescope, pick: none }))
+
+  // No telescope has gained a ring.
+  prove every key: RingKey {
+    every holder: Text {
+      if db.holds(holder, key) { (old db).holds(holder, key) }
+    }
+  }
 }
 
 // Returns the telescope's pick, if it's still the one that was on the screen.
