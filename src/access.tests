@@ -177,6 +177,9 @@ fn equip(
   plate = Nameplate { name: "Telescope of {name}", pier: "1" }
   for _ in 0..5 { _ = technician.send(Server.drawers.add(id, ring)) }
   ids = List.filled_by(4, _ => technician.send(Server.telescopes.add(id, plate)))
+
+  // The test sends this again once that telescope's stack is fitted.
+  _ = customer.send(Server.finder.propose_shims(ids[2], 10, 0.5, :closest))
   seen = ids.map(telescope => Seen.of(some(Owner { client: customer, id, telescope }.pick_for(10))))
   customer.send(Server.picks.withdraw(ids[0], seen[0]))
 
