@@ -1,7 +1,7 @@
 # Notes
 
 ## Open questions
-None.
+- Should a customer see more of a loaner's history? The ticket gives her the lines that name it, but she must never learn of another customer's telescopes. So she gets only the lines and the fittings on her own, and the page says so.
 
 ## Rules that must always hold
 Stacks:
@@ -11,6 +11,7 @@ Stacks:
 - It uses no ring or shim twice.
 - Its length, with its shims, is within the stated tolerance of the distance.
 - It has only the customer's own rings and shims and the ranch's loaners, just as they're listed.
+- The finder settles only on stacks that meet the need, with their shims counted, so no search fails over one of its own stacks.
 - No ring or shim, whether a loaner or her own, is fitted to or reserved for two telescopes.
 - No telescope takes more than 20 picks in any 24 hours.
 
@@ -33,6 +34,7 @@ Records:
 - A correction never turns a ring into a shim, or back.
 - Each pick, withdrawal, start, handing back, takeover, decline, fitting and taking off leaves one line in its telescope's history, which says who did it, when, and to which stack. No other line is added.
 - A telescope's history is never rewritten. It's its owner's, and is erased only with the telescope.
+- A ring's history has only lines that name that very ring, just as they were written. Looking at it changes nothing.
 - Each telescope, and each ring but a loaner, belongs to someone who is listed. So an invitation can't be removed while its customer has equipment.
 - A telescope never changes its owner.
 
@@ -67,6 +69,11 @@ Records:
 - If someone else changes a stack after a tab has shown it, even by taking it away before another comes, that tab's next try to start, take over, fit, hand back, decline, withdraw or take it off is refused once, and says why. That holds however long it takes, and across other screens, reloads and outages, until the tab is closed or signed out.
 - A technician may search for a customer's telescope, and may decline her pick with a reason. Nobody is mailed about picks or fittings.
 - A telescope's screen shows its last 50 events.
+- Each ring and shim has a "History" button in every list of a drawer or of the loaners, whether or not it's in use. That shows its tag and description, and the latest 20 lines that name it, or else "Nothing to show yet." They go by their times, newest first, and one telescope's lines with the same time keep the order of its screen.
+- Each of those lines reads as it does on its telescope's screen, and links there by the telescope's present name and pier. A line names the pieces of its own stack, so a fitting doesn't name those that it took off.
+- "Fittings" counts all the recorded fittings that name the piece, however old. Lines that an earlier release saved count, and a removed telescope's don't.
+- For a customer, a loaner's 20 lines and its count come from her own telescopes alone. Technicians get every telescope's.
+- An open history follows new lines, and says so if its piece is removed.
 - A technician may invite and disable customers.
 - Disabling a customer leaves her stacks as they are, until a technician declines them or takes them off.
 - A new release won't start on saved rows that break a rule about the rows themselves. Its log names the rule and a row.
