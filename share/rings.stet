@@ -55,3 +55,6 @@ pub data Tag { is_loaner: Bool, number: Int }
 pub fn Tag.label(self) -> Text {
   if @is_loaner { "L{@number}" } else { "R{@number}" }
 }
+
+// A line of history knows its rings only by their labels.
+pub proof fn no_two_tags_read_alike(a: Tag, b: Tag) { claim (a.label() == b.label()) == (a == b) }

@@ -40,3 +40,6 @@ pub table Deed | verb: Str {
 pub data Event { deed: Deed, person: Text, at: Moment, tags: Text, length: Millimeters, note: Note }
 
 pub Event is Json
+
+// The tags of its stack, such as "R1" and "L10".
+pub fn Event.labels(self) -> List<Str> { @tags.split_text(" + ") }

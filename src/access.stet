@@ -7,7 +7,7 @@ import ../share/rings { ranch, Ring, Tag }
 import ../share/stacks { Piece }
 import ../share/telescope_records { Event }
 import ./roles { Role }
-import ./state { ring_key, RingKey, State, Telescope }
+import ./state { ring_key, RingKey, State, tag_of, Telescope }
 
 pub fn is_technician(user: User) -> Bool { user.role >= Role.technician.rank() }
 
@@ -125,6 +125,47 @@ pub fn event(db: State, user: User, key: (Text, Int)) -> Event {
 pub fn recent_events(db: State, user: User, id: Str, count: Size) -> List<Event> {
   _ = telescope(db, user, id)
   db.events.all().under(id).reversed().limit(count).values().filter_map(it => copy open(user, it))
+}
+
+// This is none if the drawer has no such ring.
+pub fn listed_ring(db: State, user: User, key: RingKey) -> Ring? {
+  if not may_see(user, key.0) { fail calls.not_found() }
+  open(user, try db.rings.get(key))
+}
+
+// The latest lines that name a ring, with their keys. The newest come first.
+pub fn ring_events(
+  db: State,
+  user: User,
+  ring: RingKey,
+  count: Size,
+) -> List<((Text, Int), Event)> {
+  claim if succeeds {
+    every (key, found) in result { db.names_ring(key, ring) and db.event_at(key) == found }
+  }
+
+  latest = db.events.all_by(it => it.tags).under(filed_under(user, ring)).reversed().limit(count)
+  latest.to_list().map(((key, stored)) => {
+    found = copy open(user, stored) else fail calls.not_found()
+    if not found.labels().has(tag_of(ring).label())
+        or ring_key(stored.owner, tag_of(ring)) != ring {
+      panic("a line is only filed under the rings that it names")
+    }
+
+    (key, found)
+  })
+}
+
+pub fn ring_fittings(db: State, user: User, ring: RingKey) -> Int {
+  db.events.count_by(it => it.fitted_tags, filed_under(user, ring))
+}
+
+// Of a loaner's lines, a customer gets only those on her own telescopes.
+fn filed_under(user: User, ring: RingKey) -> (Text, Text) {
+  claim if succeeds and not is_technician(user) { result.0 == user.id }
+
+  if not may_see(user, ring.0) { fail calls.not_found() }
+  (if is_technician(user) { ring.0 } else { user.id }, tag_of(ring).label())
 }
 
 // The ids of the telescopes that wait for a stack to be fitted, with the longest wait first.

@@ -101,6 +101,11 @@ fn try_stacks(outsider: TestClient, telescope_ids: [Text]) {
   fitting = Seen.of(some(Fitting { stack, technician: "tom", at: Moment.epoch() }))
   washer = Shim { name: "Washer", size: :m42, thickness: 0.2 }
   for client in [copy outsider, anonymous()] {
+    for number in 1..=3 {
+      _ = client.post_call(Server.history.of_ring("ranch", number))
+      _ = client.post_call(Server.history.of_ring(none, number))
+    }
+
     _ = client.post_call(Server.drawers.add("ranch", washer.as_ring()))
     _ = client.post_call(Server.drawers.correct_shim("ranch", 1, Edit.of(washer, washer)))
     _ = client.post_call(Server.drawers.correct("ranch", 1, Edit.of(spacer(10), spacer(5))))
@@ -181,6 +186,7 @@ fn equip(
   // The test sends this again once that telescope's stack is fitted.
   _ = customer.send(Server.finder.propose_shims(ids[2], 10, 0.5, :closest))
   seen = ids.map(telescope => Seen.of(some(Owner { client: customer, id, telescope }.pick_for(10))))
+  _ = customer.send(Server.history.of_ring(id, 3))
   customer.send(Server.picks.withdraw(ids[0], seen[0]))
 
   technician.send(Server.fittings.start(ids[1], seen[1]))

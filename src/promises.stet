@@ -107,6 +107,18 @@ spec fn State.has_under_20_recent_picks(self, id: Str, now: Moment) -> Bool {
   }
 }
 
+// ## Of a ring's history
+
+// One of this line's tags means that very ring, on its owner's telescope.
+pub spec fn State.names_ring(self, key: (Text, Int), ring: RingKey) -> Bool {
+  tag = Tag { is_loaner: ring.0 == ranch, number: ring.1 }
+  @events.row(key) is some(line)
+    and inside(line).labels().has(tag.label())
+    and ring_key(line.owner, tag) == ring
+}
+
+pub spec fn State.event_at(self, key: (Text, Int)) -> Event? { inside(try @events.row(key)) }
+
 // ## Of a change
 
 // A technician may already have screwed on the rings of a job that he holds. So its telescope

@@ -152,10 +152,13 @@ data ModelTelescope {
   deeds: List<Deed> = [],
 }
 
+data ModelLine { scope: Scope, deed: Deed, places: List<Place> }
+
 type Model {
   rings: Map<Place, Ring> = Map(),
   numbers_given: List<Int> = [0, 0, 0],
   telescopes: List<ModelTelescope> = List.filled(3, ModelTelescope {}),
+  lines: List<ModelLine> = [],  // Of all the telescopes, oldest first.
   lengths_given: Int = 0,
 }
 
@@ -205,6 +208,13 @@ fn Model.apply(
   }
 
   if not is_allowed { return false }
+  named = match deed {
+    :picked => copy places
+    :taken_off => copy it.fitted
+    else => copy it.waiting
+  }
+
+  @lines.push(ModelLine { scope, deed, places: named })
   if deed is :fitted { it.fitted = it.waiting }
   match deed {
     :picked => it.waiting = places
@@ -265,6 +275,8 @@ fn compare(actions: [Action]) {
       for scope in Scope.all { both.check_telescope(scope) }
       for viewer in [Drawer.ann, :bo] { both.check_drawers(viewer) }
     }
+
+    for viewer in Drawer.all { both.check_ring_histories(viewer) }
   })
 }
 
@@ -317,6 +329,7 @@ fn Ranch.act(edit self, action: Action) {
       if is_bare {
         @ids[Int(scope)] = @list_telescope(scope)
         @model.telescopes[Int(scope)] = ModelTelescope {}
+        @model.lines.retain(line => line.scope != scope)
       }
     }
     :crash => {
@@ -447,4 +460,24 @@ fn Ranch.check_drawers(self, viewer: Drawer) {
   expect shown.map(it => (it.tag, some(copy it.ring), copy it.whereabouts)) == places.map(
     place => (tag_of(place), copy @model.rings.get(place), @model.whereabouts(place, viewer))
   )
+}
+
+// Tom looks on behalf of the loaners' drawer.
+fn Ranch.check_ring_histories(self, viewer: Drawer) {
+  is_staff = viewer is :loaners
+  client = if is_staff { @tom } else { @customers[Int(viewer)] }
+  for drawer in Drawer.all.filter(it => is_staff or it == viewer or it is :loaners) {
+    for number in 1..=@model.numbers_given[Int(drawer)] {
+      found = client.send(Server.history.of_ring(@drawer_ids[Int(drawer)], number))
+      expect found?.ring == @model.rings.get((drawer, number))
+      shown = found else continue
+      lines = @model.lines.reversed()
+        .filter(it => it.places.has((drawer, number)) and (is_staff or it.scope.owner == viewer))
+      expect shown.fittings == lines.count(it => it.deed is :fitted)
+      expect shown.lines.map(it => (copy it.telescope_id, copy it.nameplate, it.event.deed))
+        == lines[..min(lines.size, 20)].map(
+          it => (copy @ids[Int(it.scope)], plate(it.scope), it.deed)
+        )
+    }
+  }
 }

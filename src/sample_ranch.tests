@@ -57,6 +57,13 @@ pub fn open_shim_ranch(
   (tom, ann, bo)
 }
 
+// The same, with no L4, and with a 30 mm M42 spacer as Bo's R1.
+pub fn open_history_ranch() -> (TestClient, Owner, Owner) {
+  (tom, ann, bo) = open_shim_ranch(loaners: [spacer(10), shim(0.2), shim(0.5)])
+  _ = tom.send(Server.drawers.add(bo.id, spacer(30)))
+  (tom, ann, bo)
+}
+
 pub fn hosted(technician: TestClient, name: Str, nameplate: Nameplate) -> Owner {
   (client, id) = invited(name)
   Owner { client, id, telescope: technician.send(Server.telescopes.add(id, nameplate)) }

@@ -29,6 +29,13 @@ pub fn ring_key(customer: Str, tag: Tag) -> RingKey {
   (if tag.is_loaner { ranch } else { customer }, tag.number)
 }
 
+// What's written on the ring that has this key.
+pub fn tag_of(key: RingKey) -> Tag {
+  claim ring_key(key.0, result) == key
+
+  Tag { is_loaner: key.0 == ranch, number: key.1 }
+}
+
 pub data Telescope {
   nameplate: Nameplate,
   pick: Pick? = none,
@@ -80,7 +87,14 @@ fn hold(edit index: store.Index<RingKey>, customer: Str, pieces: [Piece]) {
 pub const max_picks = 20
 pub const pick_window = 24h
 
-pub data EventIndexes { picks: store.Index<(Text, Moment)> }  // By telescope, and then by time.
+pub data EventIndexes {
+  picks: store.Index<(Text, Moment)>,  // By telescope, and then by time.
+
+  // These go by the line's owner and each tag that it names. A loaner's lines are under the ranch
+  // too, which so has them from every telescope.
+  tags: store.Index<(Text, Text, Moment)>,
+  fitted_tags: store.Index<(Text, Text)>,
+}
 
 pub EventIndexes is store.Indexes<(Text, Int), Private<Event>> {
   fn add_keys(edit self, key: (Text, Int), stored: Private<Event>) {
@@ -92,6 +106,23 @@ pub EventIndexes is store.Indexes<(Text, Int), Private<Event>> {
 
     event = copy stored.read_for_index(@picks)
     if event.deed is :picked { @picks.add((key.0, event.at)) }
+    file_by_tags(edit @tags, edit @fitted_tags, stored.owner, event)
+  }
+}
+
+// This loop is kept away from the index of picks, whose order no proof could then follow.
+fn file_by_tags(
+  edit tags: store.Index<(Text, Text, Moment)>,
+  edit fitted_tags: store.Index<(Text, Text)>,
+  owner: Str,
+  event: Event,
+) {
+  for label in event.labels() {
+    for whose in [owner, ranch] {
+      if whose != owner and not label.starts_with("L") { continue }
+      tags.add((whose, label, event.at))
+      if event.deed is :fitted { fitted_tags.add((whose, label)) }
+    }
   }
 }
 
@@ -153,6 +184,30 @@ pub fn State.latest_picks(self, id: Str) -> List<(Text, Int)> {
   latest = @events.all_by(it => it.picks).under(id).reversed().limit(max_picks).keys()
   prove if latest.size < 20 {
     every key: (Text, Int) { @time_of_pick(id, key) is none or latest.has(key) }
+  }
+
+  // The index has each pick under its time, so one that's left out is no later than those here.
+  prove every i in 0..latest.size { @time_of_pick(id, latest[i]) is not none }
+  prove every key: (Text, Int) {
+    if @time_of_pick(id, key) is some(at) {
+      @events.rows_with(it => it.picks, (id, at)).get(key) is not none
+    }
+  }
+
+  prove every key: (Text, Int) {
+    every found: (Text, Moment) {
+      if @events.rows_with(it => it.picks, found).get(key) is not none {
+        @time_of_pick(found.0, key) == found.1
+      }
+    }
+  }
+
+  prove every key: (Text, Int) {
+    every at: Moment {
+      if @events.rows_with(it => it.picks, (id, at)).get(key) is not none and not latest.has(key) {
+        every i in 0..latest.size { @time_of_pick(id, latest[i]) is some(later) and at <= later }
+      }
+    }
   }
 
   latest

@@ -348,3 +348,16 @@ test "a deed's line can't be another customer's, or be written twice" {
 
   expect rule == true_lines
 }
+
+// A scene can't give several lines one time. Their numbers here go past one digit and one byte.
+test "one telescope's lines with the same time are filed in the order that they happened" {
+  var filed = State {}
+  for number in 0..300 {
+    filed.events.insert(("esprit", number), Private("ann", line(:picked, "ann")))
+  }
+
+  for whose in ["ann", ranch] {
+    expect filed.events.all_by(it => it.tags).under((whose, "L1")).reversed().keys()
+      == filed.events.all().under("esprit").reversed().keys()
+  }
+}
