@@ -69,6 +69,7 @@ fieldset[name=code] { display: contents }
 }
 .tag.loaner { background: var(--loaner) }
 td .tag { margin-inline-end: .3rem }
+.ring-history > header { flex-wrap: nowrap; justify-content: space-between; align-items: start }
 
 /* Cards */
 article.card > :where(:not(dialog)) { margin-block: 0 }

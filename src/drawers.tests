@@ -182,8 +182,8 @@ test "a technician lists a shim in any drawer, corrects it and removes it" with 
     tab.type("Thread size", "m54")
     tab.click("Save")
     list = ann.client.open_tab(hers)
-    expect list.texts(css("td"))[5..]
-      == ["{tag} Washer Shim", "0.10 mm", "Fits M54×0.75", "No thread", "In the drawer"]
+    expect list.texts(css("td"))[6..]
+      == ["{tag} Washer Shim", "0.10 mm", "Fits M54×0.75", "No thread", "In the drawer", "History"]
     expect list.count(css("td .badge")) == 1 and not list.is_visible("Add shims")
 
     tab.click("Edit {tag}")

@@ -72,6 +72,14 @@ test "no screen is wider than a phone, even if each name and note is one long wo
     tom.send(Server.fittings.decline(cy.telescope, seen, note, are_rings_off: is_held))
     tab.visit(telescope)
     expect tab.count(css(".alert")) == 1 and not tab.overflows_horizontally(css("html"))
+
+    hers.visit("/rings")
+    tab.visit("/customers/{cy.id}")
+    for phone in [hers, tab] {
+      phone.click("History of R1")
+      expect phone.is_visible("Fittings: 1") and phone.count(css("dialog blockquote")) == 2
+      expect not phone.overflows_horizontally(css("dialog"))
+    }
   })
 }
 

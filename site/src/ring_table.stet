@@ -5,6 +5,7 @@ import extra/data_table { DataTable }
 import ../../share/rings { Millimeters, Tag }
 import ../../src/drawers { ListedRing, Whereabouts }
 import ./ring_forms { NewRingDialog, RingEditor }
+import ./ring_history { RingHistoryDialog }
 import ./shim_forms { NewShimDialog, ShimEditor }
 
 data RingRow {
@@ -48,15 +49,14 @@ fn describe(whereabouts: Whereabouts) -> Text {
 }
 
 fn ring_columns(may_edit: Bool) -> List<data_table.Column> {
-  var columns: List<data_table.Column> = [
+  [
     data_table.column("name", "Ring", cell_class: "wrap", also_shows: ["tag", "mark"]),
     data_table.column("length", "Length"),
     data_table.column("end_a", "One end"),
     data_table.column("end_b", "Other end"),
     data_table.column("place", "Where", cell_class: "wrap"),
+    data_table.actions_column("Actions", width: if may_edit { 136 } else { 96 }),
   ]
-  if may_edit { columns.push(data_table.actions_column("Edit")) }
-  columns
 }
 
 // For a technician, `editable_drawer` is the id of the rings' owner.
@@ -64,6 +64,7 @@ pub view RingTable(rings: List<ListedRing>, editable_drawer: Text? = none) {
   var is_adding = false
   var is_adding_shims = false
   var edited_number: Int? = none
+  var traced: Tag? = none
   live may_edit = editable_drawer is not none
   live columns = ring_columns(@may_edit)
   live table = data_table.table(rings.map(it => RingRow(it)), row => row.tag, @columns)
@@ -88,18 +89,32 @@ pub view RingTable(rings: List<ListedRing>, editable_drawer: Text? = none) {
         "place" => <span class="status" class.success={row.is_free}>{row.place}</span>
         "actions" => {
           <button
-            class="ghost icon small"
-            aria-label="Edit {row.tag}"
-            disabled={not row.is_free}
-            on.click={@edited_number = row.number}
+            class="ghost small"
+            aria-label="History of {row.tag}"
+            on.click={@traced = Tag { is_loaner: row.is_loaner, number: row.number }}
           >
-            <Icon name={icons.pencil}/>
+            "History"
           </button>
+          if @may_edit {
+            <button
+              class="ghost icon small"
+              aria-label="Edit {row.tag}"
+              disabled={not row.is_free}
+              on.click={@edited_number = row.number}
+            >
+              <Icon name={icons.pencil}/>
+            </button>
+          }
         }
         else => "{@table.cell_text(row, field)}"
       }
     }
   </DataTable>
+
+  // This stays open if its ring's row goes.
+  if @traced is some(tag) {
+    <RingHistoryDialog tag={tag} editable_drawer={editable_drawer} on.close={@traced = none}/>
+  }
 
   owner = editable_drawer else return
 
