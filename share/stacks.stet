@@ -140,7 +140,7 @@ pub spec fn is_as_promised(need: Need, pieces: [Piece]) -> Bool {
 }
 
 // No shims that are next to each other add up to more than 1 mm.
-spec fn has_no_crowded_joint(pieces: [Piece]) -> Bool {
+pub spec fn has_no_crowded_joint(pieces: [Piece]) -> Bool {
   every first in 0..pieces.size {
     every end in first + 1..=pieces.size {
       if every piece in pieces[first..end] { piece.ring.is_shim } {
@@ -159,6 +159,12 @@ pub spec fn is_chain(telescope: Thread, pieces: [Piece]) -> Bool {
     and every i in 0..pieces.size {
       every j in 0..i { pieces[i].tag != pieces[j].tag }
     }
+}
+
+pub spec fn has_no_repeats(pieces: [Piece]) -> Bool {
+  every i in 0..pieces.size {
+    every j in 0..i { pieces[i].tag != pieces[j].tag }
+  }
 }
 
 // A shim has no threads, so it mustn't pass for an adapter. What's on the two sides of some shims,

@@ -3,8 +3,8 @@
 // rearrange another. Each is ranked as if it had its best shims, which only the winners are given.
 import ../share/rings { Millimeters, Tag }
 import ../share/stacks {
-  are_twins, is_as_promised, is_chain, length_of, loaners_in, max_rings, Need, Piece, Preference,
-  Stack,
+  are_twins, has_no_repeats, is_as_promised, is_chain, length_of, loaners_in, max_rings, Need,
+  Piece, Preference, Stack,
 }
 import ../share/threads { Thread }
 import ./endings { Endings, longest_ending }
@@ -12,7 +12,7 @@ import ./joints { Joints }
 import ./ranks { Rank, rank, shortlist_size, unranked }
 import ./shim_box { ShimBox }
 import ./shim_ranks { ShimRanks }
-import ./shimming { best_shimmings, is_among }
+import ./shimming { best_stack, can_be_shimmed, has_joints, is_among, joins_the_ends }
 
 // Returns the best stacks first, and each choice of rings only once. Of several identical rings or
 // shims, it uses those that come first in `usable`.
@@ -22,6 +22,7 @@ pub fn best_stacks(
   preference: Preference,
   fitted: [Piece] = [],
 ) -> List<Stack> {
+  proved require has_no_repeats(usable)
   claim every stack in result { stack.need == need and is_as_promised(need, stack.pieces) }
   claim every stack in result {
     every piece in stack.pieces { is_among(piece, usable) }
@@ -32,7 +33,11 @@ pub fn best_stacks(
   endings = Endings(candidates.map(it => copy it.piece), need.camera, shim_ranks)
   var search = Search { need, preference, candidates, endings, shim_ranks }
   search.extend([], search.shim_ranks.with_joint(Joints([]), need.camera.size))
-  search.shortlist.map(it => copy best_shimmings(need, it.rings, box, preference, fitted)[0])
+  prove every finalist in search.shortlist {
+    every ring in finalist.rings { is_among(ring, usable) }
+  }
+
+  search.shortlist.map(it => best_stack(need, it.rings, box, preference, fitted))
 }
 
 // A ring, one way round. `twin` is the identical ring before it, if there is one.
@@ -41,7 +46,9 @@ data Candidate { piece: Piece, twin: Tag? }
 // Longest first, which is also the order of spacers in a stack. So by the time that a chain could
 // only be finished by rearranging it, that stack has been considered.
 fn candidates_from(rings: [Piece]) -> List<Candidate> {
-  claim every candidate in result { is_among(candidate.piece, rings) }
+  claim every candidate in result {
+    is_among(candidate.piece, rings) and not candidate.piece.ring.is_shim
+  }
 
   var candidates = List<Candidate>()
   for i, piece in rings {
@@ -68,7 +75,16 @@ type Search {
   shim_ranks: ShimRanks,
   shortlist: List<Finalist> = [],
 }
-  claim every finalist in @shortlist { are_candidates(finalist.rings, @candidates) }
+  claim every candidate in @candidates { not candidate.piece.ring.is_shim }
+  claim @shim_ranks.tolerance == @need.tolerance
+  claim every finalist in @shortlist {
+    are_candidates(finalist.rings, @candidates) and finalist.rank < unranked
+  }
+
+  // The search settles only on rings that meet the need, with some shims that have room on them.
+  claim every finalist in @shortlist {
+    joins_the_ends(@need, finalist.rings) and can_be_shimmed(@need, finalist.rings, @shim_ranks.box)
+  }
 
 spec fn are_candidates(pieces: [Piece], candidates: [Candidate]) -> Bool {
   every piece in pieces {
@@ -76,11 +92,18 @@ spec fn are_candidates(pieces: [Piece], candidates: [Candidate]) -> Bool {
   }
 }
 
+spec fn Search.is_same_search(self, was: Search) -> Bool {
+  @need == was.need
+    and @candidates == was.candidates
+    and identical(@shim_ranks.box, was.shim_ranks.box)
+}
+
 // Tries each ring that can follow `chain`, and then each that can follow that. `others` are the
 // camera's joint and those before the chain's open end.
 fn Search.extend(edit self, chain: [Piece], others: Joints) {
   proved require is_chain(@need.telescope, chain) and are_candidates(chain, @candidates)
-  claim @need == old @need and @candidates == old @candidates
+  proved require has_joints(@need, chain, others)
+  claim @is_same_search(old self)
   decreases max_rings - chain.size
 
   if chain.size >= max_rings { return }
@@ -94,6 +117,8 @@ fn Search.extend(edit self, chain: [Piece], others: Joints) {
   shortest: Millimeters = if is_last { gap - shims.thickest - @need.tolerance } else { 0 }
   start = @candidates.partition_point(it => it.piece.ring.length > gap + @need.tolerance)
   for i in start..@candidates.size {
+    invariant @is_same_search(old self)
+
     Candidate { piece, twin } = @candidates[i]
     if piece.ring.length < shortest { break }
     if not piece.telescope_side().screws_onto(open_thread) or uses(chain, piece.tag) { continue }
@@ -102,6 +127,7 @@ fn Search.extend(edit self, chain: [Piece], others: Joints) {
     reaches_camera = piece.camera_side().screws_onto(@need.camera)
     shim_rank = shims.rank_for(gap - piece.ring.length)
     longer = chain + [copy piece]
+    prove has_joints(@need, longer, joints)
     if reaches_camera { @consider(longer, shim_rank) }
     @extend(longer, joints)
   }
@@ -116,6 +142,8 @@ fn Search.is_promising(
   open_thread: Thread,
   gap: Millimeters,
 ) -> Bool {
+  claim @is_same_search(old self)
+
   (room, so_far, to_beat) = (max_rings - chain.size, @rank_of(chain), @rank_to_beat())
   if so_far + rank(@preference, rings: 1) >= to_beat { return false }
   if room > longest_ending { return true }
@@ -146,9 +174,8 @@ fn is_spacer(piece: Piece) -> Bool { piece.ring.end_a.screws_onto(piece.ring.end
 // ## The shortlist
 
 fn Search.consider(edit self, rings: [Piece], shim_rank: Rank) {
-  proved require is_chain(@need.telescope, rings) and are_candidates(rings, @candidates)
-  proved require 1 <= rings.size <= 4
-    and rings[rings.size - 1].camera_side().screws_onto(@need.camera)
+  proved require joins_the_ends(@need, rings) and are_candidates(rings, @candidates)
+  proved require shim_rank == unranked or can_be_shimmed(@need, rings, @shim_ranks.box)
 
   new_rank = @rank_of(rings) + shim_rank
   if new_rank >= @rank_to_beat() or @shortlist.any(it => have_same_rings(it.rings, rings)) {

@@ -20,8 +20,8 @@ test "a table has the rank of the best choice of shims, for each shortfall" (
     table = ranks.table(joints)
     for hundredths in -45..350 by 3 {
       shortfall = Millimeters.units(hundredths)
-      var best = unranked
-      box.each_choice(joints, choice => {
+      var best = unranked, choice = Choice {}
+      loop {
         error = (choice.thickness - shortfall).abs()
         if error <= tolerance {
           best = min(
@@ -29,7 +29,9 @@ test "a table has the rank of the best choice of shims, for each shortfall" (
             rank(preference, shims: choice.members.size, loaners: choice.loaners, error: error),
           )
         }
-      })
+
+        if not box.advance(edit choice, joints) { break }
+      }
 
       expect table.rank_for(shortfall) == best
     }
