@@ -4,7 +4,7 @@ import calls
 import server/backend { Staff, Tx, User }
 import server/private_rows { Private }
 import ../share/rings { ranch, Ring, Tag }
-import ../share/stacks { Piece }
+import ../share/stacks { has_no_repeats, Piece }
 import ../share/telescope_records { Event }
 import ./roles { Role }
 import ./state { ring_key, RingKey, State, tag_of, Telescope }
@@ -181,7 +181,13 @@ pub fn usable_rings(db: State, user: User, id: Str) -> List<Piece> {
     db.gives_only_usable(id, result) and db.gives_all_usable(id, result)
   }
 
+  claim if succeeds { has_no_repeats(result) }
+
   (customer, found) = telescope(db, user, id)
+  if customer == ranch {
+    panic("an invariant keeps the ranch from owning a telescope")
+  }
+
   var usable = free_rings(db, user, id, customer) + free_rings(db, user, id, ranch)
   usable.sort_by(piece => {
     (not found.has_fitted(piece.tag), db.holder_of(ring_key(customer, piece.tag)) is none)
@@ -209,8 +215,13 @@ fn free_rings(db: State, user: User, id: Str, owner: Str) -> List<Piece> {
     }
   }
 
+  claim if succeeds { has_no_repeats(result) }
+
   var free = List<Piece>()
-  for tag, ring in drawer(db, user, owner) {
+  listed = drawer(db, user, owner)
+  for tag, ring in listed {
+    invariant has_no_repeats(free) and every piece in free { not _rest.has(piece.tag) }
+
     if db.is_free_for(id, (owner, tag.number)) { free.push(Piece { tag, ring }) }
   }
 

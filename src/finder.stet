@@ -7,7 +7,7 @@ import ../share/stacks {
 import ./access
 import ./search { best_stacks }
 import ./shim_box { ShimBox }
-import ./shimming { best_shimmings }
+import ./shimming { best_shimmings, rings_join_without_shims }
 import ./state { State }
 
 // If there are no stacks, `nearest_miss` is how much too long the closest is, or negative if it's
@@ -77,8 +77,18 @@ export query propose_shims(
 
   fitted = access.telescope(db, user, id).1.fitting?.stack else return Proposals { stacks: [] }
   need = Need { ..fitted.need, distance, tolerance }
-  (rings, box) = (rings_of(fitted.pieces), ShimBox(access.usable_rings(db, user, id)))
+  rings = rings_of(fitted.pieces)
+  proof rings_join_without_shims(fitted)
+  spare =
+    access.usable_rings(db, user, id).filter(piece => not rings.any(it => it.tag == piece.tag))
+  box = ShimBox(spare)
   found = best_shimmings(need, rings, box, preference, fitted.pieces)
+  prove db.fitted_to(id) == fitted
+  prove every stack in found {
+    stack.pieces.filter(it => not it.ring.is_shim)
+      == fitted.pieces.filter(it => not it.ring.is_shim)
+  }
+
   if not found.is_empty() { return Proposals { stacks: found } }
 
   near = best_shimmings(Need { ..need, tolerance: max_tolerance }, rings, box, :closest)

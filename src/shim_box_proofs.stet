@@ -42,7 +42,9 @@ spec fn three_fit(a: Millimeters, b: Millimeters, c: Millimeters, joints: Int) -
 pub spec fn ShimBox.size_of(self, member: Int) -> ThreadSize { @shims[member].ring.end_a.size }
 pub spec fn ShimBox.length(self, member: Int) -> Millimeters { @shims[member].ring.length }
 
-pub spec fn ShimBox.thickness(self, members: [Int]) -> Millimeters { members.sum(it => @length(it)) }
+pub spec fn ShimBox.thickness(self, members: [Int]) -> Millimeters {
+  members.sum(it => @length(it))
+}
 
 // It's a choice, and its totals are right.
 pub spec fn ShimBox.offers(self, choice: Choice, joints: Joints) -> Bool {
@@ -67,7 +69,11 @@ pub spec fn turn(members: [Int]) -> (Int, Int, Int) {
 spec fn ShimBox.skips_none(self, joints: Joints, start: [Int], members: [Int], next: Int) -> Bool {
   every other: List<Int> {
     if @is_choice(other, joints) and turn(start) < turn(other) {
-      if members.size == 3 { turn(members) < turn(other) } else { turn(members + [next]) <= turn(other) }
+      if members.size == 3 {
+        turn(members) < turn(other)
+      } else {
+        turn(members + [next]) <= turn(other)
+      }
     }
   }
 }
@@ -84,7 +90,14 @@ pub spec fn ShimBox.can_make(self, joints: Joints, sizes: Int, shims: Int, thick
   any members: List<Int> { @makes(members, joints, sizes, shims, thickness) }
 }
 
-pub spec fn ShimBox.makes(self, members: [Int], joints: Joints, sizes: Int, shims: Int, thickness: Int) -> Bool {
+pub spec fn ShimBox.makes(
+  self,
+  members: [Int],
+  joints: Joints,
+  sizes: Int,
+  shims: Int,
+  thickness: Int,
+) -> Bool {
   @is_choice(members, joints)
     and @has_first_sizes(members, sizes)
     and members.size == shims
@@ -96,8 +109,18 @@ pub spec fn ShimBox.has_first_sizes(self, members: [Int], sizes: Int) -> Bool {
 }
 
 // Shims of different sizes never want the same joint.
-pub proof fn ShimBox.choices_merge(self, joints: Joints, size: ThreadSize, alike: Joints, a: [Int], b: [Int]) {
-  require every other: ThreadSize { alike.count(other) == if other == size { joints.count(size) } else { 0 } }
+pub proof fn ShimBox.choices_merge(
+  self,
+  joints: Joints,
+  size: ThreadSize,
+  alike: Joints,
+  a: [Int],
+  b: [Int],
+) {
+  require every other: ThreadSize {
+    alike.count(other) == if other == size { joints.count(size) } else { 0 }
+  }
+
   require @is_choice(a, joints) and @has_first_sizes(a, Int(size)) and @is_choice(b, alike)
   require a.size + b.size <= 3
   claim @can_make(joints, Int(size) + 1, a.size + b.size, (@thickness(a) + @thickness(b)).units)

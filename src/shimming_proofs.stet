@@ -9,6 +9,24 @@ pub spec fn joins_the_ends(need: Need, rings: [Piece]) -> Bool {
     and rings[rings.size - 1].camera_side().screws_onto(need.camera)
 }
 
+// So "Keep the fitted rings" starts from rings that join the ends.
+pub proof fn rings_join_without_shims(stack: Stack) {
+  claim joins_the_ends(stack.need, stack.pieces.filter(it => not it.ring.is_shim))
+
+  chain_without_shims(stack.need.telescope, stack.pieces)
+}
+
+proof fn chain_without_shims(telescope: Thread, pieces: [Piece]) {
+  require is_chain(telescope, pieces)
+
+  spec rings = pieces.filter(it => not it.ring.is_shim)
+  claim is_chain(telescope, rings)
+  claim (rings.last()?.camera_side() else telescope)
+    == (pieces.last()?.camera_side() else telescope)
+
+  if not pieces.is_empty() { chain_without_shims(telescope, pieces[..pieces.size - 1]) }
+}
+
 pub spec fn are_apart(rings: [Piece], shims: [Piece]) -> Bool {
   every ring in rings {
     every shim in shims { ring.tag != shim.tag }
