@@ -1,6 +1,6 @@
 #!/usr/bin/env node
 // Starts the built server, and checks and times searches among many sets of 500 loaner rings,
-// without shims and with 100. Then it floods a telescope with picks.
+// without shims and with 100. Then it floods a telescope with picks, and reads its rings' histories.
 import assert from "node:assert/strict";
 import { spawn } from "node:child_process";
 import { once } from "node:events";
@@ -168,7 +168,13 @@ async function floodWithPicks(id) {
 
   // The 49 that lose the race for the twentieth place are over the limit too.
   assert.deepEqual([taken, limited], [20, 49 + 40 * 50]);
-  assert.equal((await call("history/recent", { id })).length, 40);
+  const events = await call("history/recent", { id });
+  assert.equal(events.length, 40);
+
+  for (const { tag } of stack.pieces) {
+    const { lines } = await call("history/of_ring", { owner: "ranch", number: tag.number });
+    assert.deepEqual(lines.map((line) => line.event), events.slice(0, 20));
+  }
 }
 
 const env = { ...process.env, ADMIN_EMAIL: login.email, ADMIN_PASSWORD: login.password };
