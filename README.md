@@ -6,6 +6,8 @@ Technicians list each customer's telescopes, rings and shims, and the ranch's lo
 
 Shims are thin washers that make up the last few tenths. The finder adds up to three by itself, with at most 1 mm on a joint, and the drawings show them thicker than they are. To change only the shims after a test photograph, switch on "Keep the fitted rings".
 
+Each ring and shim has a "History" button in its list. That shows the latest 20 lines that name it, with a link to each line's telescope, and counts its fittings. For a loaner, a customer sees and counts only what happened on her own telescopes.
+
 The finder treats rings, or shims, that differ only in their descriptions as the same. If you have a 21 mm spacer and a 21 mm filter drawer with the same threads, a stack that needs one of them is offered with just one, and you can't choose which.
 
 ## Running it
@@ -20,7 +22,7 @@ These need Node 22.15 or later, and the tests need Chromium. Sign in as the admi
 Stacks:
 - Each stack that's proposed, or that a browser sends, is checked on every call. That check accepts exactly the stacks that have one to four rings and up to three shims, match threads at each joint and at both ends, have at most 1 mm of shims on a joint, use nothing twice, and are within the tolerance with their shims counted.
 - In a stack that passes, each shim is of its joint's size, and the two sides of that joint would screw together without it.
-- The rings that the search chooses have matching threads, with none used twice. That it then has shims which pass the check is only tested, and a search whose shims didn't would fail.
+- The finder settles only on stacks that meet the need, with their shims counted. Each choice of rings that it keeps has shims that bring it within the tolerance, and finding those, putting them on the joints and passing that check can't fail. So no search fails over one of its own stacks. That goes for "Keep the fitted rings" and for the nearest miss too. That the sums by which it ranks rings stay in range is only tested.
 - A proposed stack has only rings and shims from the drawer of the telescope's owner and loaners, just as they're listed, and none that another telescope has. That holds when a technician searches too. An ordinary search is given all such pieces, and no others.
 - With "Keep the fitted rings", each proposal has the fitted stack's threads and exactly its rings, in their order and the same way round. That its nearest miss keeps them too is only tested.
 - The check that comes before starting, taking over, handing back, fitting, declining, withdrawing or taking off passes exactly when the stack is the one that the call says was on the screen. The one before a takeover passes exactly when the holder is the one whom the call names, and isn't the caller. That each deed makes its checks is only tested.
@@ -44,6 +46,11 @@ All the saved rows, whichever release saved them:
 
 No change breaks those three. If a release with other rules may have saved the rows, a start tests them all, and it's proved that those tests miss no bad row.
 
+A ring's history:
+- Each line that it gives is a saved line of the telescope that it links to, just as it's saved.
+- Each has the ring's tag, and no two tags read alike. Unless the ring is a loaner, the line is on a telescope of the ring's owner. Those two things are checked on every call, since an index finds the lines. That it finds them all, their order and the count of fittings are only tested.
+- Looking can't change the saved data, since it's a query.
+
 Privacy:
 - Apart from the store's own rules, invariants and indexes, one function can open a saved ring, telescope or line of history, and it refuses a customer anything that's saved as another customer's.
 
@@ -60,8 +67,8 @@ The proofs trust Stet's store and its sign-in. Those about changes say nothing o
 - That the search finds the best stacks and the best shims and misses none, and how far off its nearest miss is. It's compared with trying every arrangement of small sets of rings and shims.
 - That a search among 500 loaner rings and 100 shims takes under two seconds. The slowest in the tests takes about a tenth of a second, and the slowest that was contrived by hand took 0.75 s.
 - That a fitted shim stays on its joint where it can, and what a waiting stack says comes off, goes on or moves.
-- That allowed actions succeed, that a pick saves the stack that was sent, and what each list then shows. Generated actions are compared with a plain model of the ranch.
-- That no count or refusal tells a customer what rings another has, who has a loaner, or whether a telescope exists. How long a reply takes isn't compared.
+- That allowed actions succeed, that a pick saves the stack that was sent, and what each list and each ring's history then shows. Generated actions are compared with a plain model of the ranch.
+- That no count or refusal tells a customer what rings another has, who has or had a loaner, or whether a telescope exists. How long a reply takes isn't compared.
 - That each route refuses visitors, other customers and lower roles where it should.
 - That the page stops someone whose stack has changed since that tab showed it. A tab that never showed the first stack doesn't stop him.
 - That a holder is asked whether his rings are off before he declines or hands back, and that a takeover's question names the holder. Whether the rings really are off rests on his word.
@@ -69,11 +76,11 @@ The proofs trust Stet's store and its sign-in. Those about changes say nothing o
 - That a refused pick changes none of the app's data, and that the built server takes just 20 of 3,000. Stet does remember the key of each refused call for a day, up to 100,000 for one account. That took about 25 MB when it was tried by hand.
 - Accounts, and all that the page shows, including its lengths, drawings and links.
 
-That a start really refuses another release's bad rows was tried by hand, with two builds. So was a start on data from before there were jobs or a limit: its waiting stack was held by nobody, and its picks counted. So was a start on data from before there were shims, and 2,000 searches without shims gave just the stacks that the last release did, in the same order. No test repeats those, since a scene has only one build.
+That a start really refuses another release's bad rows was tried by hand, with two builds. So was a start on data from before there were jobs or a limit: its waiting stack was held by nobody, and its picks counted. So was a start on data from before there were shims, and 2,000 searches without shims gave just the stacks that the last release did, in the same order. So was a start on 100,000 lines from before rings had histories: a look took 4 ms, and the last release still started on the data afterward. With the finder's proof, 2,700 searches gave just the answers that the last release did. No test repeats those, since a scene has only one build.
 
 ## Where things are
 - share/ has the types that both sides use. Start at stacks.stet.
-- src/ is the server. state.stet has the saved data, rules.stet the rules about it, promises.stet what's proved of its rows, access.stet who may see what, search.stet the search for rings, and shimming.stet the one for their shims.
+- src/ is the server. state.stet has the saved data, rules.stet the rules about it, promises.stet what's proved of its rows, access.stet who may see what, search.stet the search for rings, and shimming.stet the one for their shims. The files that end in _proofs.stet have the definitions and lemmas for the finder's proof, and never run.
 - site/src/ is the page, which starts in app.stet.
 
 The page uses Stet's look, data table, dialogs, tabs, toasts and icons. It doesn't use the combobox, since the 21 thread sizes fit in a plain select, which is easier on a phone.

@@ -79,6 +79,8 @@ export query propose_shims(
   need = Need { ..fitted.need, distance, tolerance }
   rings = rings_of(fitted.pieces)
   proof rings_join_without_shims(fitted)
+
+  // A kept ring can't also go on as a shim.
   spare =
     access.usable_rings(db, user, id).filter(piece => not rings.any(it => it.tag == piece.tag))
   box = ShimBox(spare)

@@ -55,6 +55,7 @@ spec fn Totals.comes_near(self, shortfall: Int, tolerance: Int) -> Bool {
   }
 }
 
+// Adding the totals of the next size gives only totals that can be made.
 proof fn sizes_add_up(
   box: ShimBox,
   joints: Joints,

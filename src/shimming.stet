@@ -68,7 +68,7 @@ pub fn best_shimmings(
   })
 }
 
-// The same, for rings that are known to make a stack.
+// The first of those, for rings that are known to make a stack.
 pub fn best_stack(
   need: Need,
   rings: [Piece],

@@ -160,7 +160,7 @@ proof fn choice_has_a_plan(
   seats_make_a_plan(need, rings, shims, joints)
 }
 
-// The same as `load`, for one of the joints of a size.
+// Each shim's seat is one of the joints of its size, and those that share a seat have 1 mm at most.
 spec fn are_seated(shims: [Piece], joints: Joints) -> Bool {
   every i in 0..shims.size {
     0 <= seat(shims, i, joints) < joints.count(shims[i].ring.end_a.size)
