@@ -78,6 +78,7 @@ export query propose_shims(
   fitted = access.telescope(db, user, id).1.fitting?.stack else return Proposals { stacks: [] }
   need = Need { ..fitted.need, distance, tolerance }
   rings = rings_of(fitted.pieces)
+  prove db.fitted_to(id) == fitted and rings == fitted.pieces.filter(it => not it.ring.is_shim)
   proof rings_join_without_shims(fitted)
 
   // A kept ring can't also go on as a shim.
@@ -85,12 +86,6 @@ export query propose_shims(
     access.usable_rings(db, user, id).filter(piece => not rings.any(it => it.tag == piece.tag))
   box = ShimBox(spare)
   found = best_shimmings(need, rings, box, preference, fitted.pieces)
-  prove db.fitted_to(id) == fitted
-  prove every stack in found {
-    stack.pieces.filter(it => not it.ring.is_shim)
-      == fitted.pieces.filter(it => not it.ring.is_shim)
-  }
-
   if not found.is_empty() { return Proposals { stacks: found } }
 
   near = best_shimmings(Need { ..need, tolerance: max_tolerance }, rings, box, :closest)

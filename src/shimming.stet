@@ -24,6 +24,7 @@ pub fn best_shimmings(
   proved require joins_the_ends(need, rings) and are_apart(rings, box.shims)
   claim every stack in result { stack.need == need and is_as_promised(need, stack.pieces) }
   claim every stack in result { adds_only_shims(stack.pieces, rings, box.shims) }
+  claim every stack in result { stack.pieces.filter(it => not it.ring.is_shim) == rings }
   claim if can_be_shimmed(need, rings, box) { not result.is_empty() }
   claim never panics
 
@@ -60,6 +61,7 @@ pub fn best_shimmings(
     if not box.advance(edit choice, joints) { break }
   }
 
+  prove rings.filter(it => not it.ring.is_shim) == rings
   proof a_choice_fills(need, rings, box, joints)
   shortlist.map(((_, best)) => {
     shims = best.members.map(i => copy box.shims[i])
