@@ -19,42 +19,49 @@ The finder treats rings, or shims, that differ only in their descriptions as the
 These need Node 22.15 or later, and the tests need Chromium. Sign in as the admin, invite technicians and customers under People, and list their equipment under Customers. Customers can also join by themselves. `stet run` prints the mail that it would send. Any admin can demote or disable another.
 
 ## What's proved
+The proofs are about the server's answers and records. What the page shows is only tested, and so is that an allowed action succeeds. They trust Stet's store and its sign-in, and take each person's role as given. Who may give out a role is only tested.
+
 Stacks:
-- Each stack that's proposed, or that a browser sends, is checked on every call. That check accepts exactly the stacks that have one to four rings and up to three shims, match threads at each joint and at both ends, have at most 1 mm of shims on a joint, use nothing twice, and are within the tolerance with their shims counted.
-- In a stack that passes, each shim is of its joint's size, and the two sides of that joint would screw together without it.
-- The finder settles only on stacks that meet the need, with their shims counted. Each choice of rings that it keeps has shims that bring it within the tolerance, and finding those, putting them on the joints and passing that check can't fail. So no search fails over one of its own stacks. That goes for "Keep the fitted rings" and for the nearest miss too. That the sums by which it ranks rings stay in range is only tested.
-- A proposed stack has only rings and shims from the drawer of the telescope's owner and loaners, just as they're listed, and none that another telescope has. That holds when a technician searches too. An ordinary search is given all such pieces, and no others.
-- With "Keep the fitted rings", each proposal has the fitted stack's threads and exactly its rings, in their order and the same way round. That its nearest miss keeps them too is only tested.
-- The check that comes before starting, taking over, handing back, fitting, declining, withdrawing or taking off passes exactly when the stack is the one that the call says was on the screen. The one before a takeover passes exactly when the holder is the one whom the call names, and isn't the caller. That each deed makes its checks is only tested.
+- Every stack that's proposed or picked is checked on every call. It's proved that a stack passes exactly when it:
+  - has one to four rings and up to three shims, and uses nothing twice;
+  - has matching threads at each joint, including the telescope's and the camera's;
+  - has at most 1 mm of shims on each joint;
+  - is within the tolerance, with its shims counted.
+- A shim never stands in for an adapter. It's of its joint's size, and that joint would screw together without it.
+- The finder settles only on stacks that pass that check, so no search fails over one of its own stacks. That includes "Keep the fitted rings", and the search for the nearest miss, which uses a wider tolerance. That a search can't fail in some other way, and that it finds a stack whenever there is one, are only tested.
+- A proposed stack has only the rings and shims of the telescope's owner and the loaners, just as they're listed, and none that another telescope has. That holds when a technician searches too. An ordinary search is given all such pieces.
+- With "Keep the fitted rings", each proposal has the threads and the rings of the stack that's fitted at that moment, in their order and the same way round. That the nearest miss keeps them too is only tested.
+- The check for a changed stack passes exactly when the stack is still the one that the page says it showed. The check before a takeover passes exactly when the job is still held by the colleague who was named. That each action on a waiting or fitted stack makes its checks is only tested.
 
 From here on, what's said of a ring holds for a shim too.
 
-Every change to the saved data, by any route:
+Every change to the saved data that this release makes:
 - No change leaves a ring fitted to or reserved for two telescopes.
-- Only a telescope's owner picks or withdraws its stack, and nothing is fitted but the stack that she picked. Only technicians and admins change rings, list, edit or remove telescopes, start, take over or hand back jobs, and fit, decline or take off stacks.
+- Only a telescope's owner picks or withdraws its stack, and nothing is fitted but the stack that she picked.
+- Only technicians and admins list, correct or remove rings and telescopes. Only they start, take over or hand back jobs, and fit, decline or take off stacks.
 - While a job is held, its stack doesn't change. Only its holder can end it or hand it back, and nobody else's change takes any of its rings from its telescope.
-- Only a job's holder records its fitting, so nothing is fitted before its job is started. A technician becomes the one holder only by his own deed: starting a job that nobody holds, or taking over a colleague's.
-- No pick is saved while 20 of its telescope's picks are less than 24 hours old, going by the times in its history. That a pick is taken when there are fewer, and the time that a refusal gives, are only tested.
+- Only a job's holder records its fitting, so nothing is fitted before its job is started. A technician comes to hold a job only by starting one that nobody holds, or by taking over a colleague's.
+- No pick is saved while 20 of its telescope's picks are less than 24 hours old, going by the times in its history. The time that a refusal gives is only tested.
 - A ring that's in use isn't changed or removed. A telescope that has a stack isn't removed, and no telescope changes its owner.
 - A new ring never gets a number that its drawer has had. No ring becomes a shim, and no shim a ring.
-- Each change to a telescope's stacks, or to who holds its job, adds one line to its history, with the right deed, name, time and stack, and no other line is added. No line is edited or removed while the telescope is listed. How a line gives a stack's tags and length, and a decline's reason, are only tested.
+- Each change to a telescope's stacks, or to who holds its job, adds one line to its history, which rightly says what was done, by whom and when. No other line is added, and none is edited or removed while the telescope is listed. A line's tags and length are taken from the right stack, but writing them out is only tested, and so is a decline's reason. A line that another release wrote may be untrue.
 
-All the saved rows, whichever release saved them:
+All the saved data, whichever release saved it:
 - Each ring that's on a telescope, or reserved for it, is its owner's or a loaner, just as it's listed.
 - Each ring is in its owner's drawer, under a number that the drawer won't give out again.
-- Each telescope, and each ring but a loaner, belongs to someone who is listed. Each line of history has its telescope, and the same owner.
+- Each telescope, and each ring but a loaner, belongs to someone who is listed. Each line of history belongs to a listed telescope, and to that telescope's owner.
 
-No change breaks those three. If a release with other rules may have saved the rows, a start tests them all, and it's proved that those tests miss no bad row.
+No change breaks those three. If another release may have saved the data, the server checks them as it starts, and it's proved that this check misses nothing.
 
 A ring's history:
-- Each line that it gives is a saved line of the telescope that it links to, just as it's saved.
-- Each has the ring's tag, and no two tags read alike. Unless the ring is a loaner, the line is on a telescope of the ring's owner. Those two things are checked on every call, since an index finds the lines. That it finds them all, their order and the count of fittings are only tested.
-- Looking can't change the saved data, since it's a query.
+- Each line is one from a telescope's history, just as it's saved. The name and pier beside it are only tested.
+- That each line names that very ring, and not another customer's with the same tag, is checked on every call. It's proved that no two tags read alike. Reading the tags out of a line is only tested.
+- Looking changes nothing.
+- That no line is missed, their order and the count of fittings are only tested.
 
 Privacy:
-- Apart from the store's own rules, invariants and indexes, one function can open a saved ring, telescope or line of history, and it refuses a customer anything that's saved as another customer's.
-
-The proofs trust Stet's store and its sign-in. Those about changes say nothing of what another release did, so an older line of history may be untrue. No proof says that a call succeeds.
+- A ring, a telescope or a line of history can only be read through one check, which refuses a customer anything that's saved as another customer's. The store's own rules and indexes are exempt.
+- So that proof doesn't cover what comes from an index, such as a count of fittings or whether a loaner is in use. Nor does it cover people's names and email addresses. That those give nothing away is only tested.
 
 ## What's checked as it runs
 - The rules about changes and rows are also checked on every change, and one that breaks a rule saves nothing.
@@ -66,7 +73,7 @@ The proofs trust Stet's store and its sign-in. Those about changes say nothing o
 - That the stack that's fitted can't be picked again in any order, and that the finder doesn't swap a fitted ring for its twin.
 - That the search finds the best stacks and the best shims and misses none, and how far off its nearest miss is. It's compared with trying every arrangement of small sets of rings and shims.
 - That a search among 500 loaner rings and 100 shims takes under two seconds. The slowest in the tests takes about a tenth of a second, and the slowest that was contrived by hand took 0.75 s.
-- That a fitted shim stays on its joint where it can, and what a waiting stack says comes off, goes on or moves.
+- That a fitted shim stays on its joint where it can, and what a waiting stack says comes off, goes on or moves. REVIEWS.md has a case where it misses a shim that moves.
 - That allowed actions succeed, that a pick saves the stack that was sent, and what each list and each ring's history then shows. Generated actions are compared with a plain model of the ranch.
 - That no count or refusal tells a customer what rings another has, who has or had a loaner, or whether a telescope exists. How long a reply takes isn't compared.
 - That each route refuses visitors, other customers and lower roles where it should.
