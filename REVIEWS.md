@@ -1,5 +1,55 @@
 # Reviews
 
+## 2027-01-08, at 13a0abb
+A second review of the same code, which looked where the one below didn't. It found two more bugs, both in the warning that a stack has changed. Neither loses data or saves a stack that breaks a rule. The earlier review's two bugs are still open.
+
+In these cases Tom and Uma are technicians, and Ann owns the telescope Esprit. Her R1 is a 21 mm ring, and the loaner L1 is a 10 mm ring. Both are M42 female to M42 male, and every search is from M42 male to M42 female. Both bugs were seen in Chromium, with the built server.
+
+### Bugs
+**1. A double click or a double tap goes straight through the warning that a stack has changed.**
+
+Input:
+1. Ann picks L1, for 10, and Tom's "To fit" shows it.
+2. She replaces it with R1, for 21.
+3. A few seconds later he double-clicks "Start the job", or double-taps it on a phone. The presses were 0.12 to 0.25 s apart.
+
+Right answer: nothing is started, and he can read "The stack has changed since you were shown L1", as he can after a single click. NOTES.md says that his next try "is refused once, and says why". A double click is one try elsewhere on the page: on "Add ring" it lists one ring.
+
+What it did: it started the job for R1, and left no warning on the screen. So he may go to the pier with L1, which is no longer reserved and can be given to someone else. Recording the fitting wasn't refused either, although its question does name R1.
+
+Declining has the same fault. Before step 2, Tom opens "Decline" and types "L1 is cross-threaded". After it, he presses Enter twice on "Decline it". R1 is declined with no warning, and Ann reads "Tom couldn't fit R1: L1 is cross-threaded". A double click there was stopped in Chromium, but went through in a scene's tab.
+
+**2. Some stacks that a tab has shown don't count as shown, so there's no warning when they change.**
+
+Input, with a stack that he recorded in the queue:
+1. Ann picks L1. In "To fit", Tom starts the job and records the fitting. He then opens "Customers".
+2. Ann picks R1, and Uma fits it.
+3. In the same tab, Tom follows the links to Esprit, and presses "Take off" and "It's off".
+
+Input, with a stack that the finder showed:
+1. Esprit has no stack. Tom opens its finder and searches for 10.
+2. Ann picks L1. His finder draws L1, marked "Waiting to be fitted".
+3. She replaces it with R1. He opens "To fit" and presses "Start the job".
+
+Right answer: each is refused once, with "The stack has changed since you were shown L1". NOTES.md promises that if "someone else changes a stack after a tab has shown it", and "across other screens". He is refused if he recorded the first fitting on the telescope's own screen instead.
+
+What it did: R1 was taken off in the first case, and its job was started in the second, each at the first try and with no warning. The question about taking off does name R1.
+
+### For the owner to decide
+- **Should a mistyped address be correctable?** Tom invites Cy as cy@exmaple.com, and lists her rings. Nothing changes that address or moves the rings, and the invitation can't be deleted while they're listed. Inviting the right address makes a second Cy with an empty drawer, so every ring has to be removed and listed again.
+- **Should a tab from an earlier release say so sooner?** A queue that was opened before there were shims went on updating after the upgrade, and showed a new shim as a ring with two threads. It only asked for a reload when Tom pressed "Start the job", which it refused.
+- **Should a drawer's search take what people type?** "m42x0.75" and "10 mm" find nothing, in a list that shows "M42×0.75" and "10.00 mm".
+
+### What was tried, and held
+- Data from each of four earlier releases (f46eb55, a51eb93, 326cc96 and cfb0818) was opened by this one, after a kill. Stacks, jobs, histories, sessions and an unused invitation all survived. Old lines counted in rings' histories, old picks counted toward the limit, and a removed ring's number wasn't reused. Once a shim was listed, the three releases from before shims refused to start, and this one then started again.
+- Nine odd texts, with a NUL, a byte-order mark, line breaks, `</script>` and a right-to-left override among them, were used as names and notes. Each stack could still be started, fitted and taken off in Chromium, and correcting another field left the name as it was.
+- A technician couldn't invite an invited admin or an existing member again. Joining with an invited address was refused, and disabling an invitation ended its link. Two admins who demoted each other at once left one admin, in each of 20 rounds. `ADMIN_EMAIL` never revived a disabled admin or promoted a customer.
+- A second server on the same data refused to start, and so did one with `DATA_THERE` and no data.
+- Two technicians' corrections of one ring were both kept, after a warning. Removing a ring was refused when it was corrected meanwhile. A session that ended under an open question hid it until he signed in again.
+- 6,900 searches among 500 loaner rings and 100 shims were steered toward the slowest sets, with rings of up to 470 mm. None failed, and the slowest took 0.27 s. A queue of 600 jobs opened in about two seconds, and starting one took 0.2 s.
+
+Backups weren't tried, since `stet deploy docker` needs a tool that this machine doesn't have. Nor was a real mail relay.
+
 ## 2027-01-08, at 455f551
 Two bugs, both in what the page tells people. Neither loses data or saves a stack that breaks a rule.
 
