@@ -1,10 +1,13 @@
 // A technician changes a stack by what its job says, so that has to mention each piece that moves.
+import calls { Seen }
 import test_tabs { BrowserTab, css }
 import server/scenarios { TestClient, wait }
+import ../share/stacks { Stack }
 import ./drawers
+import ./fittings
 import ./main { play }
-import ./sample_ranch { open_shim_ranch, Owner }
-import ./samples { shim, spacer }
+import ./sample_ranch { open_shim_ranch, Owner, picking, summaries }
+import ./samples { loaner, need_of, own, shim, spacer }
 
 with scenarios
 
@@ -50,5 +53,43 @@ test "a shim changes joints if the ring on its camera's side is replaced" with t
     expect ann.pick_for(10.2, 0).stack.tags() == "L2 + L1"
     wait(20s)
     expect bench.texts(css(".changes")) == ["R1 comes off. L1 goes on. L2 changes joints."]
+  })
+}
+
+type Mark = fitted | waiting | being_fitted
+
+test "a proposal that's marked as fitted or waiting shows its pieces as they sit in that stack" (
+  mark: Mark,
+  places: [u8; 4],
+  keeps_rings: Bool,
+) with test_tabs {
+  play(() => {
+    (tom, ann, _) = open_shim_ranch()
+    _ = ann.fitted_for(31, tom, 0)
+    var pieces = [
+      own(1, spacer(21)), loaner(1, spacer(10)), loaner(2, shim(0.2)), loaner(3, shim(0.5)),
+    ]
+    for i, place in places { pieces.swap(i, Int(place) % 4) }
+    stack = Stack { need: need_of(31.7, 0), pieces }
+    if mark is :fitted {
+      ann.gets_fitted(stack, tom)
+    } else {
+      ann.client.send(picking(ann.telescope, stack))
+    }
+
+    if mark is :being_fitted {
+      tom.send(Server.fittings.start(ann.telescope, Seen.of(ann.listing().pick)))
+    }
+
+    // The excess is still the one for her search, and not for the need that the stack was picked
+    // for.
+    tab = ann.client.open_tab(
+      "/telescopes/{ann.telescope}/find?from_size=m42&distance=31.8&tolerance=0.1&keeps_rings={keeps_rings}"
+    )
+    expect summaries(tab) == ["31.70 mm | 0.10 mm too short | 2 rings, 2 shims, 3 on loan"]
+    expect tab.count(css("article .badge.end")) == 1 and listed_tags(tab) == stack.tags()
+
+    sitting = ann.client.open_tab("/telescopes/{ann.telescope}").texts(css(".stack-details"))
+    expect tab.texts(css(".stack-details")) == sitting[..1]
   })
 }
