@@ -20,6 +20,7 @@ What's said of rings under Jobs, People and Records holds for shims too.
 Jobs:
 - From when a job is started until it's recorded, declined or handed back, its stack doesn't change and no other telescope can have its rings.
 - A job has at most one holder, and only he records its fitting.
+- Whenever a piece that stays on the telescope has to move, the job says so.
 
 People:
 - A customer sees her own rings and telescopes, and the loaners. She never sees another customer's rings or telescopes. Of a loaner that someone else has, she learns only that it's in use.
@@ -58,7 +59,8 @@ Records:
 - Wherever a stack is drawn, each shim is visible, and is listed at its joint with its tag and thickness. History lines and questions give its tag among the rings'.
 - Picking a stack reserves its rings until it's fitted, declined, withdrawn or replaced, with no time limit.
 - A telescope has at most one stack fitted and one waiting. A new pick replaces the one that's waiting, and may reuse the rings that are on that telescope. The stack that's already fitted can't be picked, even in another order or with a shim on another joint, and the finder never swaps a fitted ring or shim for its twin. The same rings with other shims are a different stack.
-- A waiting stack that replaces a fitted one says which tags come off and which go on, and names any shim that changes joints.
+- A waiting stack that replaces a fitted one says which tags come off and which go on, and names any shim that changes joints. A shim that stays does so whenever the ring, telescope or camera on either side of it differs. If rings that stay change their order, or one's threads face the other way, it adds "Rebuild it in the listed order."
+- A proposal that's marked as fitted or waiting shows its pieces as they sit in that stack, even with "Keep the fitted rings" on.
 - A pick stops counting toward the limit exactly 24 hours after it was made, whatever became of it, and even if an earlier release saved it. A refused pick doesn't count, changes nothing, and says when she can pick again, which her page gives in her own time zone, rounded up to a second. Nothing but picking is limited.
 - Any technician or admin can start a waiting stack's job, and then holds it. Starting never takes a job from its holder. The queue and the telescope's screens say who is fitting it, and since when.
 - While a job is held, the owner can search, but her withdrawals and picks are refused with the holder's name. Her page disables Withdraw and Pick, with the reason beside them. That's so even if she holds it herself.

@@ -73,7 +73,8 @@ Privacy:
 - That the stack that's fitted can't be picked again in any order, and that the finder doesn't swap a fitted ring for its twin.
 - That the search finds the best stacks and the best shims and misses none, and how far off its nearest miss is. It's compared with trying every arrangement of small sets of rings and shims.
 - That a search among 500 loaner rings and 100 shims takes under two seconds. The slowest in the tests takes about a tenth of a second, and the slowest that was contrived by hand took 0.75 s.
-- That a fitted shim stays on its joint where it can, and what a waiting stack says comes off, goes on or moves. REVIEWS.md has a case where it misses a shim that moves.
+- That a fitted shim stays on its joint where it can.
+- What a job says comes off, goes on or has to move, which is tried on drawn pairs of stacks. Also that a proposal that's marked as fitted or waiting shows that stack's own order.
 - That allowed actions succeed, that a pick saves the stack that was sent, and what each list and each ring's history then shows. Generated actions are compared with a plain model of the ranch.
 - That no count or refusal tells a customer what rings another has, who has or had a loaner, or whether a telescope exists. How long a reply takes isn't compared.
 - That each route refuses visitors, other customers and lower roles where it should.

@@ -77,22 +77,21 @@ pub fn rings_of(pieces: [Piece]) -> List<Piece> { pieces.filter(piece => not pie
 
 pub fn length_of(pieces: [Piece]) -> Millimeters { pieces.sum(piece => piece.ring.length) }
 
-// The shims that are in both stacks, but don't follow the same ring.
-pub fn moved_shims(before: [Piece], after: [Piece]) -> List<Tag> {
-  was = shim_places(before)
-  shim_places(after)
-    .filter((tag, ring) => was.get(tag) is some(old_ring) and old_ring != ring)
-    .map((tag, _) => tag)
-}
+// The rings on the two sides of a joint. None stands for the telescope, or for the camera.
+pub data Sides { telescope: Tag?, camera: Tag? }
 
-// The ring on the telescope's side of each shim, which is none at the telescope itself.
-fn shim_places(pieces: [Piece]) -> Map<Tag, Tag?> {
-  var places = Map<Tag, Tag?>(), ring: Tag? = none
-  for piece in pieces {
-    if piece.ring.is_shim { places[piece.tag] = ring } else { ring = piece.tag }
+// The joint of each shim, from the telescope to the camera.
+pub fn shim_joints(pieces: [Piece]) -> Map<Tag, Sides> {
+  var joints = Map<Tag, Sides>()
+  for at, piece in pieces {
+    if not piece.ring.is_shim { continue }
+    joints[piece.tag] = Sides {
+      telescope: pieces[..at].last_where(it => not it.ring.is_shim)?.tag,
+      camera: pieces[at..].first_where(it => not it.ring.is_shim)?.tag,
+    }
   }
 
-  places
+  joints
 }
 
 pub fn meets(need: Need, pieces: [Piece]) -> Bool {

@@ -4,8 +4,8 @@ part shimming_proofs
 
 import ../share/rings { Millimeters }
 import ../share/stacks {
-  has_no_crowded_joint, has_no_repeats, is_as_promised, is_chain, length_of, meets, moved_shims,
-  Need, Piece, Preference, Stack,
+  has_no_crowded_joint, has_no_repeats, is_as_promised, is_chain, length_of, meets, Need, Piece,
+  Preference, shim_joints, Stack,
 }
 import ../share/threads { Thread, ThreadSize }
 import ./joints { Joints }
@@ -122,9 +122,17 @@ fn assemble(need: Need, rings: [Piece], shims: [Piece], fitted: [Piece]) -> Stac
     .map(plan => lay_out(need, rings, shims, plan))
     .filter(it => meets(need, it))
   prove not layouts.is_empty()
-  pieces = layouts.min_by(it => moved_shims(fitted, it).size) else never
+  pieces = layouts.min_by(it => displaced_shims(fitted, it)) else never
   prove meets(need, pieces)
   Stack { need, pieces }
+}
+
+// How many of the fitted shims would no longer follow the same ring, or the telescope.
+fn displaced_shims(fitted: [Piece], layout: [Piece]) -> Int {
+  was = shim_joints(fitted)
+  shim_joints(layout).count(
+    (tag, joint) => was.get(tag) is some(old_joint) and old_joint.telescope != joint.telescope
+  )
 }
 
 // A plan has each shim's joint.

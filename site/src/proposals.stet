@@ -6,6 +6,7 @@ import ../../src/finder { Proposals }
 import ../../src/telescopes { ListedTelescope }
 import ./job_status { HeldReason, pick_label }
 import ./pick_dialog { PickDialog }
+import ./shown_stacks { Place }
 import ./stack_details { describe_excess, StackDetails, StackSummary }
 
 // With `keeps_rings`, the fitted stack's threads take the place of the need's.
@@ -117,12 +118,14 @@ view Answer(
 }
 
 view Proposal(telescope: ListedTelescope, stack: Stack, on.pick) {
+  (place, drawn) = as_it_sits(telescope, stack)
+
   <article class="card stack">
     <div class="row">
       <StackSummary stack={stack}/>
-      if telescope.fitting is some(fitting) and fitting.stack.is_same_as(stack) {
+      if place is some(:fitted) {
         <span class="badge success end">"Fitted now"</span>
-      } else if telescope.pick is some(pick) and pick.stack.is_same_as(stack) {
+      } else if place is some(:waiting) {
         <span class="badge warning end">{pick_label(telescope)}</span>
       } else if telescope.is_mine {
         <div class="row end">
@@ -137,6 +140,17 @@ view Proposal(telescope: ListedTelescope, stack: Stack, on.pick) {
         </div>
       }
     </div>
-    <StackDetails stack={stack}/>
+    <StackDetails stack={drawn}/>
   </article>
+}
+
+// A proposal may have the pieces of the fitted or the waiting stack, but in another order.
+fn as_it_sits(telescope: ListedTelescope, proposed: Stack) -> (Place?, Stack) {
+  if telescope.fitting is some(fitting) and fitting.stack.is_same_as(proposed) {
+    (:fitted, fitting.stack)
+  } else if telescope.pick is some(pick) and pick.stack.is_same_as(proposed) {
+    (:waiting, pick.stack)
+  } else {
+    (none, proposed)
+  }
 }

@@ -1,6 +1,6 @@
 // A stack's picture, its rings and shims in order, and how well it meets its need.
 import ../../share/rings { Millimeters }
-import ../../share/stacks { loaners_in, shims_in, Stack }
+import ../../share/stacks { loaners_in, shim_joints, shims_in, Stack }
 import ./ring_table { TagBadge }
 import ./stack_drawing { StackDrawing }
 
@@ -63,7 +63,7 @@ pub view ShimList(stack: Stack) {
 
 // The joint of the shim at this position.
 fn describe_joint(stack: Stack, at: Int) -> Text {
-  before = stack.pieces[..at].last_where(it => not it.ring.is_shim)?.tag.label()
-  after = stack.pieces[at..].first_where(it => not it.ring.is_shim)?.tag.label()
+  joint = shim_joints(stack.pieces)[stack.pieces[at].tag]
+  (before, after) = (joint.telescope?.label(), joint.camera?.label())
   "between {before else "the telescope"} and {after else "the camera"}"
 }

@@ -4,8 +4,9 @@ import widgets/dialog
 import widgets/relative_time { RelativeTime }
 import widgets/toasts
 import ../../share/rings { Tag }
-import ../../share/stacks { moved_shims, shims_in, Stack }
+import ../../share/stacks { rings_of, shim_joints, shims_in, Stack }
 import ../../share/telescope_records { JobHolder, Pick, Reason }
+import ../../share/threads { Thread }
 import ../../src/fittings
 import ../../src/picks
 import ../../src/telescopes { ListedTelescope }
@@ -134,17 +135,36 @@ pub view WaitingPick(telescope: ListedTelescope, pick: Pick, is_staff: Bool) {
   }
 }
 
-// A shim that's left on its old joint might crowd a new one, so this says if it has to move.
+// He may do just what this says, so it also mentions the pieces that stay but have to move. A shim
+// that's left on its old joint might crowd a new one.
 fn describe_changes(fitted: Stack, waiting: Stack) -> Text {
   off = fitted.pieces.map(piece => piece.tag).filter(tag => not waiting.has(tag))
   added = waiting.pieces.map(piece => piece.tag).filter(tag => not fitted.has(tag))
-  moved = moved_shims(fitted.pieces, waiting.pieces)
-  changes = "{as_subject(off, "comes", "come")} off. {as_subject(added, "goes", "go")} on."
-  if moved.is_empty() {
-    changes
-  } else {
-    "{changes} {as_subject(moved, "changes", "change")} joints."
+  moved = moved_shims(fitted, waiting)
+  var changes: Text =
+    "{as_subject(off, "comes", "come")} off. {as_subject(added, "goes", "go")} on."
+  if not moved.is_empty() {
+    changes += " {as_subject(moved, "changes", "change")} joints."
   }
+
+  if shared_rings(fitted, waiting) != shared_rings(waiting, fitted) {
+    changes += " Rebuild it in the listed order."
+  }
+
+  changes
+}
+
+fn moved_shims(fitted: Stack, waiting: Stack) -> List<Tag> {
+  was = shim_joints(fitted.pieces)
+  shim_joints(waiting.pieces)
+    .filter((tag, joint) => was.get(tag) is some(old_joint) and old_joint != joint)
+    .map((tag, _) => tag)
+}
+
+// The rings of `stack` that `other` has too, each with the thread that it turns to the telescope.
+// So a ring whose ends are alike is the same either way round.
+fn shared_rings(stack: Stack, other: Stack) -> List<(Tag, Thread)> {
+  rings_of(stack.pieces).filter(it => other.has(it.tag)).map(it => (it.tag, it.telescope_side()))
 }
 
 fn as_subject(tags: [Tag], singular: Str, plural: Str) -> Text {

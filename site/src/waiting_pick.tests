@@ -2,7 +2,6 @@
 import random
 import ../../share/rings { Ring }
 import ../../share/stacks { Distance, length_of, Need, Piece }
-import ../../share/threads { Thread }
 
 const female = Thread { size: :m42, gender: :female }
 const male = Thread { size: :m42, gender: :male }
