@@ -21,6 +21,7 @@ Jobs:
 - From when a job is started until it's recorded, declined or handed back, its stack doesn't change and no other telescope can have its rings.
 - A job has at most one holder, and only he records its fitting.
 - Whenever a piece that stays on the telescope has to move, the job says so.
+- A double click never gets past the warning of a changed stack.
 
 People:
 - A customer sees her own rings and telescopes, and the loaners. She never sees another customer's rings or telescopes. Of a loaner that someone else has, she learns only that it's in use.
@@ -69,6 +70,7 @@ Records:
 - Any technician can decline a job that nobody holds, and can take off a fitted stack whoever holds the next one's job.
 - Fitting a stack takes the old one off, and frees the rings that aren't reused.
 - If someone else changes a stack after a tab has shown it, even by taking it away before another comes, that tab's next try to start, take over, fit, hand back, decline, withdraw or take it off is refused once, and says why. That holds however long it takes, and across other screens, reloads and outages, until the tab is closed or signed out.
+- For two seconds after that warning appears, further presses in that tab do nothing to that stack, and the warning stays. Those presses don't lengthen the wait, and other stacks aren't held up. The same goes for the warning that stops a pick when the stack that it would replace has changed.
 - A technician may search for a customer's telescope, and may decline her pick with a reason. Nobody is mailed about picks or fittings.
 - A telescope's screen shows its last 50 events.
 - Each ring and shim has a "History" button in every list of a drawer or of the loaners, whether or not it's in use. That shows its tag and description, and the latest 20 lines that name it, or else "Nothing to show yet." They go by their times, newest first, and one telescope's lines with the same time keep the order of its screen.

@@ -4,6 +4,8 @@ A remote observatory's list of adapter rings and shims, which finds a short stac
 
 Technicians list each customer's telescopes, rings and shims, and the ranch's loaners. A customer enters two threads and a distance, sees the stacks that fit drawn to scale, and picks one. That reserves its pieces and puts it in the technicians' queue. One of them starts the job before he goes to the pier, and from then on she can't change it. He records fitting it, declines it with a reason or hands it back, or a colleague takes it over. A telescope takes at most 20 picks in any 24 hours. NOTES.md has the rules.
 
+If a stack has changed since someone's tab showed it, their next try to act on it is refused with a warning. For two seconds after that appears, further presses in that tab do nothing to that stack, so a double click can't get past it. A later try goes ahead.
+
 Shims are thin washers that make up the last few tenths. The finder adds up to three by itself, with at most 1 mm on a joint, and the drawings show them thicker than they are. To change only the shims after a test photograph, switch on "Keep the fitted rings".
 
 Each ring and shim has a "History" button in its list. That shows the latest 20 lines that name it, with a link to each line's telescope, and counts its fittings. For a loaner, a customer sees and counts only what happened on her own telescopes.
@@ -79,6 +81,7 @@ Privacy:
 - That no count or refusal tells a customer what rings another has, who has or had a loaner, or whether a telescope exists. How long a reply takes isn't compared.
 - That each route refuses visitors, other customers and lower roles where it should.
 - That the page stops someone whose stack has changed since that tab showed it. A tab that never showed the first stack doesn't stop him.
+- That the warning holds for two seconds, for every action that has it.
 - That a holder is asked whether his rings are off before he declines or hands back, and that a takeover's question names the holder. Whether the rings really are off rests on his word.
 - What happens with races, lost replies, crashes and restarts. The gate tries some of the races in only ten orders or fewer.
 - That a refused pick changes none of the app's data, and that the built server takes just 20 of 3,000. Stet does remember the key of each refused call for a day, up to 100,000 for one account. That took about 25 MB when it was tried by hand.

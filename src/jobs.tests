@@ -294,6 +294,7 @@ test "starting is refused once if the stack has changed since the tab showed it"
     bench.click("Start the job on B-12")
     expect ann.listing().job_holder is none
     expect bench.has_text(css("body"), "The stack has changed since you were shown L1.")
+    wait(2s)
     bench.click("Start the job on B-12")
     expect bench.has_text(css(".job-status"), "tom is fitting R1")
   })

@@ -116,6 +116,7 @@ test "a technician is stopped if he records a stack in a tab that showed another
     // He's refused once, even if he doesn't read the question.
     bench.click("It's fitted")
     expect ann.listing().fitting is none and bench.has_text(css("body"), "has changed since")
+    wait(2s)
     bench.click("Record fitting on B-12")
     bench.click("It's fitted")
     expect ann.listing().fitting?.stack.tags() == "R2"
@@ -148,6 +149,7 @@ test "a technician is stopped if the pick changes while he's being asked about i
     expect not bench.is_visible("It's fitted")
 
     // He's refused just once, and a question that went away wasn't a try.
+    wait(2s)
     bench.click("Record fitting on B-12")
     bench.click("It's fitted")
     expect (ann.listing().fitting is none) == is_seen_to_go

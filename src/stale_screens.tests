@@ -55,6 +55,7 @@ test "a technician's deed is refused once if its stack has changed since he was 
     expect (ann.listing() == before) == has_changed
     if has_changed {
       expect bench.has_text(css("body"), "has changed since")
+      wait(2s)
       record(bench, job)
       expect ann.listing() != before
     }
@@ -73,6 +74,7 @@ test "he's stopped, and can then go on, even if the browser's storage is full" w
 
     record(bench, :start)
     expect ann.listing().job_holder is none and bench.has_text(css("body"), "you were shown L1.")
+    wait(2s)
     record(bench, :start)
     record(bench, :fit)
     expect ann.listing().fitting?.stack.tags() == "R2"

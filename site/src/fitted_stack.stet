@@ -9,6 +9,7 @@ import ./stack_details { StackDetails, StackSummary }
 
 pub view FittedStack(telescope_id: Text, fitting: Fitting, is_staff: Bool) {
   fn take_off() {
+    shown_stacks.check_not_just_warned(telescope_id, :fitted)
     detail = "Put {fitting.stack.tags()} back in the drawers."
     if await dialog.confirm(
       "Is this stack off the telescope?",

@@ -18,7 +18,9 @@ pub view PickDialog(telescope: ListedTelescope, stack: Stack, on.close) {
     <h2>"Fit {stack.tags()}?"</h2>
     <form
       on.submit={
+        shown_stacks.check_not_just_warned(telescope.id, :waiting)
         await Server.picks.pick(telescope.id, @decision.seen, stack, form) catch error {
+          if error.code == "changed_elsewhere" { shown_stacks.hold_warning(telescope.id, :waiting, error) }
           if error.code != "pick-limit" { fail error }
           fail calls.invalid(in_local_time(error.message) else error.message)
         }

@@ -5,7 +5,9 @@
 // when he decides on another job ten minutes later.
 import calls { CallError }
 import json { Json }
+import notices
 import storage
+import widgets/toasts
 import ../../share/stacks { Stack }
 import ../../src/telescopes { ListedTelescope }
 
@@ -44,17 +46,23 @@ fn remember(telescope_id: Str, place: Place, shown: Shown) {
 // Saves a decision about a stack, unless the person was first shown another in its place. They're
 // refused only once, whether that's here or by the server, which knows if the page is behind.
 pub fn decide(telescope_id: Text, place: Place, shown: Shown, save: fn() fails CallError) {
-  key = key_of(telescope_id, place)
-  first = copy @first_shown.value.get(key) else shown
+  check_not_just_warned(telescope_id, place)
+  first = copy @first_shown.value.get(key_of(telescope_id, place)) else shown
   if first != shown {
-    forget(telescope_id, place)
-    fail calls.invalid(
+    warning = calls.invalid(
       "The stack has changed since you were shown {first.tags}. Look at it again before you go on."
     )
+    forget(telescope_id, place)
+    hold_warning(telescope_id, place, warning)
+    fail warning
   }
 
   await save() catch error {
-    if error.code == "changed_elsewhere" { forget(telescope_id, place) }
+    if error.code == "changed_elsewhere" {
+      forget(telescope_id, place)
+      hold_warning(telescope_id, place, error)
+    }
+
     fail error
   }
 
@@ -65,4 +73,37 @@ pub fn decide(telescope_id: Text, place: Place, shown: Shown, save: fn() fails C
 pub fn forget(telescope_id: Str, place: Place) {
   key = key_of(telescope_id, place)
   @first_shown.change(all => { _ = all.swap_remove(key) })
+}
+
+// ## Time to read a warning
+
+// A press that comes sooner than this after a warning may be the rest of a double click.
+const reading_time = 2s
+
+// The warnings that are less than `reading_time` old, by `key_of`.
+var held_warnings = Map<Text, CallError>()
+
+pub action hold_warning(telescope_id: Text, place: Place, warning: CallError) {
+  overlap if running
+
+  key = key_of(telescope_id, place)
+  @held_warnings[key] = warning
+  await sleep(reading_time)
+  _ = @held_warnings.swap_remove(key)
+}
+
+// Call this before asking about a stack, since the question would cover the warning.
+pub fn check_not_just_warned(telescope_id: Str, place: Place) {
+  if @held_warnings.get(key_of(telescope_id, place)) is some(warning) { fail warning }
+}
+
+// Any press clears an error, even one on a link that was behind a dialog. A toast outlasts those.
+live cleared_warning =
+  @held_warnings.values().first_where(held => not notices.all.any(it => it.text == held.message))
+
+task repeat_cleared_warning {
+  restart on @cleared_warning
+
+  await sleep(1ms)  // An error that has just been raised isn't yet in `notices.all`.
+  if @cleared_warning is some(warning) { toasts.show(warning.message, kind: :warning) }
 }

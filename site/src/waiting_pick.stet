@@ -19,6 +19,8 @@ pub view WaitingPick(telescope: ListedTelescope, pick: Pick, is_staff: Bool) {
   live pier = telescope.nameplate.pier
   var is_declining = false
 
+  fn check_not_just_warned() { shown_stacks.check_not_just_warned(telescope.id, :waiting) }
+
   fn decide(save: fn(Seen<Pick?>) fails CallError) {
     // allow(unchecked-edit): `shown_stacks.decide` checks that it's the one that was first shown.
     (shown, seen) = (Shown(pick.stack, pick.at), Seen.of(some(copy pick)))
@@ -26,6 +28,7 @@ pub view WaitingPick(telescope: ListedTelescope, pick: Pick, is_staff: Bool) {
   }
 
   fn withdraw() {
+    check_not_just_warned()
     detail = "{pick.stack.tags()} will no longer be reserved."
     if await dialog.confirm("Withdraw this stack?", detail: detail, accept: "Withdraw it") {
       await decide(seen => await Server.picks.withdraw(telescope.id, seen))
@@ -37,6 +40,7 @@ pub view WaitingPick(telescope: ListedTelescope, pick: Pick, is_staff: Bool) {
   }
 
   fn take_over(take holder: JobHolder) {
+    check_not_just_warned()
     question = "Take this job over from {holder.name}?"
     detail = "Some of {pick.stack.tags()} may already be on {telescope.nameplate.name}."
     if await dialog.confirm(question, detail: detail, accept: "Take it over") {
@@ -44,7 +48,13 @@ pub view WaitingPick(telescope: ListedTelescope, pick: Pick, is_staff: Bool) {
     }
   }
 
+  fn ask_for_reason() {
+    check_not_just_warned()
+    @is_declining = true
+  }
+
   fn decline(reason: Reason) {
+    check_not_just_warned()
     is_my_job = telescope.is_my_job
     if is_my_job and not await confirm_rings_are_off(telescope, pick) { return }
     await decide(seen => {
@@ -53,12 +63,14 @@ pub view WaitingPick(telescope: ListedTelescope, pick: Pick, is_staff: Bool) {
   }
 
   fn hand_back() {
+    check_not_just_warned()
     if not await confirm_rings_are_off(telescope, pick) { return }
     await decide(seen => await Server.fittings.hand_back(telescope.id, seen))
   }
 
   // He may have fitted other rings than the job's, so the question names them.
   fn record_fitting() {
+    check_not_just_warned()
     (tags, name) = (pick.stack.tags(), copy telescope.nameplate.name)
     detail = "Check the tags against the pieces that you fitted."
     if not await dialog.confirm("Is {tags} on {name}?", detail: detail, accept: "It's fitted") {
@@ -92,7 +104,7 @@ pub view WaitingPick(telescope: ListedTelescope, pick: Pick, is_staff: Bool) {
     }
     if is_staff {
       if telescope.job_holder is none or telescope.is_my_job {
-        <button aria-label="Decline the stack for {@pier}" on.click={@is_declining = true}>
+        <button aria-label="Decline the stack for {@pier}" on.click={ask_for_reason()}>
           "Decline"
         </button>
       }
