@@ -2,9 +2,11 @@
 import calls { Seen }
 import test_tabs { BrowserTab, css }
 import server/scenarios { wait }
+import ../share/stacks { Distance, length_of, Stack }
 import ./fittings
 import ./main { play }
-import ./sample_ranch { open_shim_ranch }
+import ./sample_ranch { open_shim_ranch, picking }
+import ./samples { loaner, need_of, own, shim, spacer }
 
 with scenarios, test_tabs
 
@@ -40,5 +42,49 @@ test "the holder is asked whether the fitted stack is back on, until it's taken 
     wait(20s)
     expect question_on(:hand_back, bench)
       == "Are the rings and shims that you added off Esprit? Put L3 + R1 back in the drawers, even if it was a colleague who began the job."
+  })
+}
+
+type Part = r1 | l1 | l2 | l3
+
+// This is none if the parts have no ring.
+fn stack_of(parts: [Part]) -> Stack? {
+  if not parts.any(it => it is :r1 | :l1) { return none }
+  pieces = Set.of(parts).keys().map(part => match part {
+    :r1 => own(1, spacer(21))
+    :l1 => loaner(1, spacer(10))
+    :l2 => loaner(2, shim(0.2))
+    :l3 => loaner(3, shim(0.5))
+  })
+
+  Stack { need: need_of(Distance(length_of(pieces))), pieces }
+}
+
+test "before a job ends unfitted, its holder is told where each piece of both stacks belongs" (
+  ending: Ending,
+  fitted_parts: List<Part>,
+  waiting_parts: List<Part>,
+) {
+  set_time_limit(3m)
+  (fitted, waiting) = (stack_of(fitted_parts), stack_of(waiting_parts) else return)
+  if fitted?.is_same_as(waiting) == true { return }
+  play(() => {
+    (tom, ann, _) = open_shim_ranch()
+    if fitted is some(stack) { ann.gets_fitted(stack, tom) }
+    ann.client.send(picking(ann.telescope, waiting))
+    tom.send(Server.fittings.start(ann.telescope, Seen.of(ann.listing().pick)))
+    bench = tom.open_tab("/")
+    question = question_on(ending, bench)
+
+    spare = waiting.pieces.filter(it => fitted?.has(it.tag) != true).map(it => it.tag.label())
+    expect question.contains("Put {spare.join(" + ")} back in the drawers") == not spare.is_empty()
+    if fitted is some(stack) {
+      expect question.contains("Is {stack.tags()} back on Esprit")
+    } else {
+      expect not question.contains("back on")
+    }
+
+    bench.click(css("dialog.confirm button.primary"))
+    expect ann.listing().job_holder is none and ann.listing().fitting?.stack == fitted
   })
 }
