@@ -65,7 +65,7 @@ Records:
 - A pick stops counting toward the limit exactly 24 hours after it was made, whatever became of it, and even if an earlier release saved it. A refused pick doesn't count, changes nothing, and says when she can pick again, which her page gives in her own time zone, rounded up to a second. Nothing but picking is limited.
 - Any technician or admin can start a waiting stack's job, and then holds it. Starting never takes a job from its holder. The queue and the telescope's screens say who is fitting it, and since when.
 - While a job is held, the owner can search, but her withdrawals and picks are refused with the holder's name. Her page disables Withdraw and Pick, with the reason beside them. That's so even if she holds it herself.
-- Only its holder can decline a held job or hand it back, and he's first asked whether the rings that he added are off the telescope. A job that's handed back keeps its rings and its place in the queue.
+- Only its holder can decline a held job or hand it back, and he's first asked whether the rings that he added are off the telescope. While a stack is fitted, that question also names the whole of it, in order, and asks whether it's back on. A job that's handed back keeps its rings and its place in the queue.
 - A job never lapses, even if its holder is disabled or demoted. Another technician can take it over, after a question that names its holder. That's refused if the one who was named no longer holds it. The screens then count from the takeover.
 - Any technician can decline a job that nobody holds, and can take off a fitted stack whoever holds the next one's job.
 - Fitting a stack takes the old one off, and frees the rings that aren't reused.

@@ -82,7 +82,8 @@ Privacy:
 - That each route refuses visitors, other customers and lower roles where it should.
 - That the page stops someone whose stack has changed since that tab showed it. A tab that never showed the first stack doesn't stop him.
 - That the warning holds for two seconds, for every action that has it.
-- That a holder is asked whether his rings are off before he declines or hands back, and that a takeover's question names the holder. Whether the rings really are off rests on his word.
+- That before a holder declines or hands back, he's asked whether his rings are off and any fitted stack is back on. Whether they really are rests on his word.
+- That a takeover's question names the holder.
 - What happens with races, lost replies, crashes and restarts. The gate tries some of the races in only ten orders or fewer.
 - That a refused pick changes none of the app's data, and that the built server takes just 20 of 3,000. Stet does remember the key of each refused call for a day, up to 100,000 for one account. That took about 25 MB when it was tried by hand.
 - Accounts, and all that the page shows, including its lengths, drawings and links.

@@ -176,7 +176,7 @@ test "its holder can decline a stack, once the rings that he added are off" with
     bench.click("Decline it")
     expect bench.has_text(css("body"), "Put L1 back in the drawers,")
       and bo.stacks_for(10).is_empty()
-    bench.click("They're off")
+    bench.click("They're off, and it's back on")
     after = ann.listing()
     expect after.fitting == fitting and after.declined?.note == "L1 is cross-threaded"
     expect tom.send(Server.drawers.loaners())[0].whereabouts == :in_drawer

@@ -175,7 +175,7 @@ fn record(bench: BrowserTab, job: Job) {
     }
     :hand_back => {
       bench.click("Hand back the job on B-12")
-      bench.click("They're off")
+      bench.click("They're off, and it's back on")
     }
     :fit => {
       bench.click("Record fitting on B-12")

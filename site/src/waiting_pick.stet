@@ -56,7 +56,7 @@ pub view WaitingPick(telescope: ListedTelescope, pick: Pick, is_staff: Bool) {
   fn decline(reason: Reason) {
     check_not_just_warned()
     is_my_job = telescope.is_my_job
-    if is_my_job and not await confirm_rings_are_off(telescope, pick) { return }
+    if is_my_job and not await confirm_job_is_undone(telescope, pick) { return }
     await decide(seen => {
       await Server.fittings.decline(telescope.id, seen, reason, are_rings_off: is_my_job)
     })
@@ -64,7 +64,7 @@ pub view WaitingPick(telescope: ListedTelescope, pick: Pick, is_staff: Bool) {
 
   fn hand_back() {
     check_not_just_warned()
-    if not await confirm_rings_are_off(telescope, pick) { return }
+    if not await confirm_job_is_undone(telescope, pick) { return }
     await decide(seen => await Server.fittings.hand_back(telescope.id, seen))
   }
 
@@ -184,8 +184,9 @@ fn as_subject(tags: [Tag], singular: Str, plural: Str) -> Text {
   "{tags.map(tag => tag.label()).join(" + ")} {if tags.size == 1 { singular } else { plural }}"
 }
 
-// Once a job has ended, the rings and shims that it added can go to another telescope.
-fn confirm_rings_are_off(telescope: ListedTelescope, pick: Pick) -> Bool {
+// Once a job has ended, the rings and shims that it added can go to another telescope. Those that
+// it took off are still listed as fitted.
+fn confirm_job_is_undone(telescope: ListedTelescope, pick: Pick) -> Bool {
   added = pick.stack.pieces.filter(piece => telescope.fitting?.stack.has(piece.tag) != true)
   tags = added.map(piece => piece.tag.label()).join(" + ")
   detail = if added.is_empty() {
@@ -195,6 +196,12 @@ fn confirm_rings_are_off(telescope: ListedTelescope, pick: Pick) -> Bool {
   }
 
   what = if shims_in(added) == 0 { "rings" } else { "rings and shims" }
-  question = "Are the {what} that you added off {telescope.nameplate.name}?"
-  await dialog.confirm(question, detail: detail, accept: "They're off")
+  name = telescope.nameplate.name
+  question = "Are the {what} that you added off {name}?"
+  if telescope.fitting is some(fitting) {
+    both = "{detail} Is {fitting.stack.tags()} back on {name}, in that order?"
+    await dialog.confirm(question, detail: both, accept: "They're off, and it's back on")
+  } else {
+    await dialog.confirm(question, detail: detail, accept: "They're off")
+  }
 }
