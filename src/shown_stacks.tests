@@ -1,8 +1,10 @@
 // Which stacks count as shown, so that a tab warns when they've changed.
+import calls { Seen }
 import test_tabs { BrowserTab, css }
-import server/scenarios { wait }
+import server/scenarios { TestClient, wait }
+import ./fittings
 import ./main { play }
-import ./sample_ranch { open_tiny_ranch }
+import ./sample_ranch { open_tiny_ranch, Owner }
 
 with scenarios, test_tabs
 
@@ -47,5 +49,117 @@ test "a stack that the finder marked as waiting counts as shown" {
     bench.click("To fit")
     bench.click("Start the job on B-12")
     expect ann.listing().job_holder is none and warns_of_l1(bench)
+  })
+}
+
+// ## Every screen, and every deed of his own
+
+type Screen = home | telescope | drawer | loaners | finder_for_l1 | finder_for_others | pick_dialog
+type Stage = waiting | being_fitted | fitted | fitted_with_next_begun
+
+fn open_screen(screen: Screen, viewer: TestClient, ann: Owner) -> BrowserTab {
+  finder: Text = "/telescopes/{ann.telescope}/find?from_size=m42"
+  tab = viewer.open_tab(match screen {
+    :home => "/"
+    :telescope => "/telescopes/{ann.telescope}"
+    :drawer => "/customers/{ann.id}"
+    :loaners => "/loaners"
+    :finder_for_l1 => "{finder}&distance=10"
+    :finder_for_others | :pick_dialog => "{finder}&distance=21"
+  })
+
+  if screen is :pick_dialog { tab.click("Pick R1") }
+  tab
+}
+
+// This goes by the screen's own words.
+fn draws_l1(tab: BrowserTab, is_fitted: Bool) -> Bool {
+  phrases: List<Text> = if is_fitted {
+    ["fitted now", "fitted by", "l1 is fitted", "l1, which is on the telescope"]
+  } else {
+    ["waiting to be fitted", "1 stack is waiting", "is fitting l1"]
+  }
+
+  phrases.any(phrase => tab.screen().lower_ascii().contains(phrase))
+}
+
+// Uma ends any job, and R1 takes L1's place.
+fn replace_l1(is_fitted: Bool, ann: Owner, uma: TestClient) {
+  seen = Seen.of(ann.listing().pick)
+  if ann.listing().job_holder is some(holder) {
+    if holder.name != "uma" {
+      uma.send(Server.fittings.take_over(ann.telescope, seen, holder.id))
+    }
+
+    uma.send(Server.fittings.hand_back(ann.telescope, seen))
+  }
+
+  if is_fitted { _ = ann.fitted_for(21, uma) } else { _ = ann.pick_for(21) }
+}
+
+test "a tab warns of a changed stack exactly if one of its screens drew it as waiting or fitted" {
+  set_time_limit(5m)
+  (screen, stage, is_hers) = (each(Screen.all), each(Stage.all), each(false, true))
+  is_fitted = stage is :fitted | :fitted_with_next_begun
+  if is_hers and (is_fitted or screen is :drawer) { return }
+  if screen is :pick_dialog and not (is_hers and stage is :waiting) { return }
+  play(() => {
+    (tom, uma, ann, _) = open_tiny_ranch()
+    match stage {
+      :waiting => _ = ann.pick_for(10)
+      :being_fitted => _ = ann.started_for(10, uma)
+      :fitted | :fitted_with_next_begun => _ = ann.fitted_for(10, uma)
+    }
+
+    if stage is :fitted_with_next_begun { _ = ann.started_for(31, uma) }
+    tab = open_screen(screen, if is_hers { ann.client } else { tom }, ann)
+    was_drawn = draws_l1(tab, is_fitted)
+    replace_l1(is_fitted, ann, uma)
+
+    before = ann.listing()
+    tab.visit("/telescopes/{ann.telescope}")
+    if is_fitted {
+      take_off(tab)
+    } else if is_hers {
+      tab.click("Withdraw")
+      tab.click("Withdraw it")
+    } else {
+      tab.click("Start the job on B-12")
+    }
+
+    expect warns_of_l1(tab) == was_drawn and (ann.listing() == before) == was_drawn
+  })
+}
+
+type Deed = start | take_over | hand_back | fit
+
+test "a stack that he leaves waiting or fitted counts as shown, even if it's gone before the reply" {
+  set_time_limit(3m)
+  (deed, screen, is_late) = (each(Deed.all), each(Screen.home, :telescope), each(false, true))
+  play(() => {
+    (tom, uma, ann, _) = open_tiny_ranch()
+    _ = if deed is :start {
+      ann.pick_for(10)
+    } else {
+      ann.started_for(10, if deed is :take_over { uma } else { tom })
+    }
+
+    bench = open_screen(screen, tom, ann)
+    if is_late { bench.set_network(:late_reply(2s)) }
+    buttons: List<Text> = match deed {
+      :start => ["Start the job on B-12"]
+      :take_over => ["Take over the job on B-12", "Take it over"]
+      :hand_back => ["Hand back the job on B-12", "They're off"]
+      :fit => ["Record fitting on B-12", "It's fitted"]
+    }
+
+    for button in buttons { bench.click(button) }
+    replace_l1(deed is :fit, ann, uma)
+    wait(20s)
+
+    before = ann.listing()
+    bench.visit("/telescopes/{ann.telescope}")
+    if deed is :fit { take_off(bench) } else { bench.click("Start the job on B-12") }
+    expect ann.listing() == before and warns_of_l1(bench)
   })
 }
