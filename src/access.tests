@@ -194,7 +194,7 @@ fn equip(
   technician.send(Server.fittings.decline(ids[1], seen[1], "Not for {name}."))
   colleague.0.send(Server.fittings.start(ids[2], seen[2]))
   technician.send(Server.fittings.take_over(ids[2], seen[2], colleague.1))
-  technician.send(Server.fittings.fit(ids[2], seen[2]))
+  _ = technician.send(Server.fittings.fit(ids[2], seen[2]))
   technician.send(Server.telescopes.remove(ids[0], Seen.of(plate)))
   var listed = copy ring, washer = Shim { name: "Shim of {name}", size: :m42, thickness: 0.2 }
   number = technician.send(Server.drawers.add(id, washer.as_ring())).number

@@ -42,7 +42,13 @@ fn new_holder(db: State, tx: Tx) -> JobHolder {
 
 // The stack that was on the telescope comes off, which frees any of its rings that aren't reused.
 // allow(mass-assignment): the pick that was seen is only compared.
-export mutation fit(staff: Staff, edit db: State, edit tx: Tx, id: Text, seen: Seen<Pick?>) {
+export mutation fit(
+  staff: Staff,
+  edit db: State,
+  edit tx: Tx,
+  id: Text,
+  seen: Seen<Pick?>,
+) -> Fitting {
   (owner, telescope) = access.telescope(db, User.of_staff(staff), id)
   pick = picks.still_waiting(telescope, seen)
   access.check_holds_job(tx, telescope)
@@ -55,6 +61,7 @@ export mutation fit(staff: Staff, edit db: State, edit tx: Tx, id: Text, seen: S
   }))
 
   history.record(edit db, tx, id, :fitted, pick.stack)
+  fitting
 }
 
 // The stack goes on waiting, with its rings reserved.

@@ -61,7 +61,7 @@ test "a fitted loaner stays out of reach until the stack that replaces it is fit
     expect next.stack.tags() == "R2 + L2"
     expect bo.client.send(stale) fails e and e.message.starts_with("L1 is no longer free")
 
-    tom.send(Server.fittings.fit(ann.telescope, Seen.of(next)))
+    _ = tom.send(Server.fittings.fit(ann.telescope, Seen.of(next)))
     bo.client.send(stale)
   })
 }
@@ -161,7 +161,8 @@ test "a customer can't record a fitting or see the queue" with test_tabs {
     fit = Server.fittings.fit(ann.telescope, Seen.of(ann.pick_for(11)))
     tab = ann.client.open_tab("/telescopes/{ann.telescope}")
     expect tab.texts(css("main button")) == ["Withdraw"]
-    expect ann.client.send(each(fit, take_off)) fails e and e.kind is :forbidden
+    expect ann.client.send(fit) fails e and e.kind is :forbidden
+    expect ann.client.send(take_off) fails e and e.kind is :forbidden
     expect bo.client.send(Server.telescopes.work_queue()) fails e and e.kind is :forbidden
   })
 }

@@ -117,8 +117,9 @@ test "only its holder can record, decline or hand back a job, even if a colleagu
     (tom, uma, ann, _) = open_tiny_ranch()
     seen = Seen.of(some(ann.started_for(10, tom)))
     colleague = each(uma, signed_in("admin"), namesake_of_tom())
+    expect colleague.send(Server.fittings.fit(ann.telescope, seen)) fails e
+      and e.message.starts_with("tom holds this job")
     call = each(
-      Server.fittings.fit(ann.telescope, seen),
       Server.fittings.decline(ann.telescope, seen, "No.", are_rings_off: true),
       Server.fittings.hand_back(ann.telescope, seen),
     )
@@ -146,12 +147,10 @@ test "a job that's handed back goes on waiting, with its rings reserved" with te
     bench.click("Hand back the job on B-12")
     bench.click("They're off")
     expect bench.is_visible("1 stack is waiting, oldest first.") and bo.stacks_for(10).is_empty()
-    for call in [
-      Server.fittings.fit(ann.telescope, seen),
-      Server.fittings.hand_back(ann.telescope, seen),
-    ] {
-      expect tom.send(call) fails e and e.message == "You haven't started this job."
-    }
+    expect tom.send(Server.fittings.fit(ann.telescope, seen)) fails e
+      and e.message == "You haven't started this job."
+    expect tom.send(Server.fittings.hand_back(ann.telescope, seen)) fails e
+      and e.message == "You haven't started this job."
 
     ann.client.send(Server.picks.withdraw(ann.telescope, seen))
     expect bo.stacks_for(10).map(it => it.tags()) == ["L1"]

@@ -177,7 +177,7 @@ fn end_pick(ann: Owner, tom: TestClient, ending: Ending) {
     :declined => tom.send(Server.fittings.decline(id, seen, "No."))
     :fitted => {
       tom.send(Server.fittings.start(id, seen))
-      tom.send(Server.fittings.fit(id, seen))
+      _ = tom.send(Server.fittings.fit(id, seen))
     }
   }
 }

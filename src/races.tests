@@ -243,7 +243,7 @@ test "a fitting is saved once, even if the server crashes or its disk fails" {
     fit = Server.fittings.fit(ann.telescope, Seen.of(ann.started_for(10, tom)))
     same_call = tom.with_header("idempotency-key", "fitting")
     _ = simulate(() => same_call.post_call(fit))
-    same_call.send(fit)
+    expect same_call.send(fit) == ann.listing().fitting
     expect tom.send(Server.history.recent(ann.telescope)).map(it => it.deed)
       == [:fitted, :started, :picked]
     expect bo.stacks_for(10).is_empty()

@@ -39,7 +39,7 @@ test "a stack like the fitted one is proposed with the fitted rings, and can't b
       if is_new and turn.is_fitted {
         seen = Seen.of(owner.listing().pick)
         tom.send(Server.fittings.start(had.id, seen))
-        tom.send(Server.fittings.fit(had.id, seen))
+        _ = tom.send(Server.fittings.fit(had.id, seen))
       }
 
       for each_owner in [copy ann, copy bo] { search_for_fitted(each_owner) }

@@ -138,7 +138,7 @@ pub fn Owner.fitted_for(
   technician: TestClient,
   tolerance: Tolerance = 0.5,
 ) -> Fitting {
-  technician.send(
+  _ = technician.send(
     Server.fittings.fit(@telescope, Seen.of(@started_for(distance, technician, tolerance)))
   )
   @listing().fitting else panic("it has just been fitted")
@@ -149,5 +149,5 @@ pub fn Owner.gets_fitted(self, stack: Stack, technician: TestClient) {
   @client.send(picking(@telescope, stack))
   seen = Seen.of(@listing().pick)
   technician.send(Server.fittings.start(@telescope, seen))
-  technician.send(Server.fittings.fit(@telescope, seen))
+  _ = technician.send(Server.fittings.fit(@telescope, seen))
 }

@@ -135,7 +135,7 @@ type Deed = start | take_over | hand_back | fit
 
 test "a stack that he leaves waiting or fitted counts as shown, even if it's gone before the reply" {
   set_time_limit(3m)
-  (deed, screen, is_late) = (each(Deed.all), each(Screen.home, :telescope), each(false, true))
+  (deed, screen, is_reply_lost) = (each(Deed.all), each(Screen.home, :telescope), each(false, true))
   play(() => {
     (tom, uma, ann, _) = open_tiny_ranch()
     _ = if deed is :start {
@@ -145,7 +145,7 @@ test "a stack that he leaves waiting or fitted counts as shown, even if it's gon
     }
 
     bench = open_screen(screen, tom, ann)
-    if is_late { bench.set_network(:late_reply(2s)) }
+    if is_reply_lost { bench.set_network(:lost_reply(1)) }
     buttons: List<Text> = match deed {
       :start => ["Start the job on B-12"]
       :take_over => ["Take over the job on B-12", "Take it over"]

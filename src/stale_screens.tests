@@ -120,7 +120,7 @@ fn carry_out(errand: Meanwhile, bench: BrowserTab, tom: TestClient, ann: Owner, 
     }
     :colleague_fits => {
       tom.send(Server.fittings.start(ann.telescope, Seen.of(ann.listing().pick)))
-      tom.send(Server.fittings.fit(ann.telescope, Seen.of(ann.listing().pick)))
+      _ = tom.send(Server.fittings.fit(ann.telescope, Seen.of(ann.listing().pick)))
       pick_another(ann)
     }
     :he_records_another_job => {

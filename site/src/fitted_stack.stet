@@ -20,6 +20,8 @@ pub view FittedStack(telescope_id: Text, fitting: Fitting, is_staff: Bool) {
         // allow(unchecked-edit): `decide` has checked that it's the one that was first shown.
         await Server.fittings.take_off(telescope_id, Seen.of(some(copy fitting)))
       })
+
+      shown_stacks.forget(telescope_id, :fitted)
     }
   }
 

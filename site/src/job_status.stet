@@ -1,13 +1,13 @@
 // Who is fitting a telescope's stack, and since when.
 import locale
 import ../../src/telescopes { ListedTelescope }
-import ./shown_stacks { RememberStacks }
+import ./shown_stacks { RememberStack }
 
 // This draws nothing unless a technician holds the job.
 pub view JobStatus(telescope: ListedTelescope) {
   (some(pick), some(holder)) = (telescope.pick, telescope.job_holder) else return
 
-  <RememberStacks telescope={telescope}/>
+  <RememberStack telescope={telescope} place={:waiting}/>
   <p class="status primary job-status">
     "{holder.name} is fitting {pick.stack.tags()}, since {locale.date_time(holder.since)}"
   </p>

@@ -7,7 +7,7 @@ import widgets/dialog
 import ../../share/stacks { Stack }
 import ../../src/picks
 import ../../src/telescopes { ListedTelescope }
-import ./shown_stacks
+import ./shown_stacks { RememberStack }
 import ./stack_details { ShimList, StackSummary }
 import ./stack_drawing { StackDrawing }
 
@@ -20,7 +20,10 @@ pub view PickDialog(telescope: ListedTelescope, stack: Stack, on.close) {
       on.submit={
         shown_stacks.check_not_just_warned(telescope.id, :waiting)
         await Server.picks.pick(telescope.id, @decision.seen, stack, form) catch error {
-          if error.code == "changed_elsewhere" { shown_stacks.hold_warning(telescope.id, :waiting, error) }
+          if error.code == "changed_elsewhere" {
+            shown_stacks.hold_warning(telescope.id, :waiting, error)
+          }
+
           if error.code != "pick-limit" { fail error }
           fail calls.invalid(in_local_time(error.message) else error.message)
         }
@@ -34,6 +37,7 @@ pub view PickDialog(telescope: ListedTelescope, stack: Stack, on.close) {
       if telescope.job_holder is some(holder) {
         <p class="alert warning">"You can't pick this until {holder.name} has finished fitting."</p>
       } else if telescope.pick is some(waiting) {
+        <RememberStack telescope={telescope} place={:waiting}/>
         <p class="alert warning">
           "This replaces {waiting.stack.tags()}, which is waiting to be fitted."
         </p>

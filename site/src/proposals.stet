@@ -6,7 +6,7 @@ import ../../src/finder { Proposals }
 import ../../src/telescopes { ListedTelescope }
 import ./job_status { HeldReason, pick_label }
 import ./pick_dialog { PickDialog }
-import ./shown_stacks { Place }
+import ./shown_stacks { Place, RememberStack }
 import ./stack_details { describe_excess, StackDetails, StackSummary }
 
 // With `keeps_rings`, the fitted stack's threads take the place of the need's.
@@ -120,6 +120,7 @@ view Answer(
 view Proposal(telescope: ListedTelescope, stack: Stack, on.pick) {
   (place, drawn) = as_it_sits(telescope, stack)
 
+  if place is some(marked) { <RememberStack telescope={telescope} place={marked}/> }
   <article class="card stack">
     <div class="row">
       <StackSummary stack={stack}/>

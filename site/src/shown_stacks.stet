@@ -25,21 +25,31 @@ live first_shown = storage.slot("shown-stacks", Map<Text, Shown>(), area: :sessi
 
 fn key_of(telescope_id: Str, place: Place) -> Text { "{telescope_id}/{place.name}" }
 
-// Put this in each view that shows a telescope's stacks. It draws nothing.
-pub view RememberStacks(telescope: ListedTelescope) {
-  task remember_both {
-    restart on telescope, @first_shown.value
+// Put this in each view that draws a stack as waiting or fitted. It draws nothing.
+pub view RememberStack(telescope: ListedTelescope, place: Place) {
+  live shown = match place {
+    :waiting => telescope.pick.map(pick => Shown(pick.stack, pick.at))
+    :fitted => telescope.fitting.map(fitting => Shown(fitting.stack, fitting.at))
+  }
 
-    if telescope.pick is some(pick) { remember(telescope.id, :waiting, Shown(pick.stack, pick.at)) }
-    if telescope.fitting is some(fitting) {
-      remember(telescope.id, :fitted, Shown(fitting.stack, fitting.at))
+  task remember_if_first {
+    restart on telescope.id, place, @shown, @first_shown.value
+
+    if @shown is some(shown) and not @first_shown.value.has(key_of(telescope.id, place)) {
+      remember(telescope.id, place, shown)
     }
   }
 }
 
-fn remember(telescope_id: Str, place: Place, shown: Shown) {
+// The same, for a view that draws both of a telescope's stacks.
+pub view RememberStacks(telescope: ListedTelescope) {
+  <RememberStack telescope={telescope} place={:waiting}/>
+  <RememberStack telescope={telescope} place={:fitted}/>
+}
+
+// This takes the place of any stack that was shown there before.
+pub fn remember(telescope_id: Str, place: Place, shown: Shown) {
   key = key_of(telescope_id, place)
-  if @first_shown.value.has(key) { return }
   @first_shown.change(all => { all[key] = copy shown })
 }
 
@@ -65,11 +75,10 @@ pub fn decide(telescope_id: Text, place: Place, shown: Shown, save: fn() fails C
 
     fail error
   }
-
-  forget(telescope_id, place)
 }
 
-// Whichever stack is on the screen, or comes next, then counts as the first.
+// For when the person has removed a stack, or been warned. Whichever stack is on the screen, or
+// comes next, then counts as the first.
 pub fn forget(telescope_id: Str, place: Place) {
   key = key_of(telescope_id, place)
   @first_shown.change(all => { _ = all.swap_remove(key) })

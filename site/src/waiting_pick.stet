@@ -27,11 +27,17 @@ pub view WaitingPick(telescope: ListedTelescope, pick: Pick, is_staff: Bool) {
     await shown_stacks.decide(telescope.id, :waiting, shown, () => await save(seen))
   }
 
+  // This is for a decision that leaves nothing waiting.
+  fn settle(save: fn(Seen<Pick?>) fails CallError) {
+    await decide(seen => await save(seen))
+    shown_stacks.forget(telescope.id, :waiting)
+  }
+
   fn withdraw() {
     check_not_just_warned()
     detail = "{pick.stack.tags()} will no longer be reserved."
     if await dialog.confirm("Withdraw this stack?", detail: detail, accept: "Withdraw it") {
-      await decide(seen => await Server.picks.withdraw(telescope.id, seen))
+      await settle(seen => await Server.picks.withdraw(telescope.id, seen))
     }
   }
 
@@ -57,7 +63,7 @@ pub view WaitingPick(telescope: ListedTelescope, pick: Pick, is_staff: Bool) {
     check_not_just_warned()
     is_my_job = telescope.is_my_job
     if is_my_job and not await confirm_job_is_undone(telescope, pick) { return }
-    await decide(seen => {
+    await settle(seen => {
       await Server.fittings.decline(telescope.id, seen, reason, are_rings_off: is_my_job)
     })
   }
@@ -77,8 +83,11 @@ pub view WaitingPick(telescope: ListedTelescope, pick: Pick, is_staff: Bool) {
       return
     }
 
-    await decide(seen => await Server.fittings.fit(telescope.id, seen))
-    shown_stacks.forget(telescope.id, :fitted)
+    await settle(seen => {
+      fitting = await Server.fittings.fit(telescope.id, seen)
+      shown_stacks.remember(telescope.id, :fitted, Shown(fitting.stack, fitting.at))
+    })
+
     toasts.show("{tags} is now on {name}.", kind: :success)
   }
 
