@@ -1,7 +1,7 @@
 // After a test photograph, she keeps the fitted rings and changes only the shims.
 import calls { Seen }
 import test_tabs { BrowserTab, css }
-import server/scenarios { wait }
+import server/scenarios { TestClient, wait }
 import ../share/rings { ranch }
 import ../share/stacks { Distance, Need, Piece, Stack, Tolerance }
 import ./drawers
@@ -166,5 +166,51 @@ test "once the stack is taken off, nothing is proposed until she switches it off
       tab.click(keep)
       expect tab.texts(css(".summary strong")) == ["21.00 mm", "21.50 mm", "21.20 mm", "21.70 mm"]
     }
+  })
+}
+
+// Ann has L2 + R1 + L1 fitted, and keeps its rings in a search for 31.5 ± 10.
+fn open_kept_finder() -> (TestClient, Owner, BrowserTab) {
+  (tom, ann, _) = open_shim_ranch()
+  _ = ann.fitted_for(31.2, tom, 0)
+  tab = open_finder(ann, "31.5", "10")
+  tab.click(keep)
+  (tom, ann, tab)
+}
+
+fn says_taken_off(tab: BrowserTab) -> Bool {
+  tab.has_text(css("main"), "The fitted stack has been taken off")
+}
+
+fn lengths(tab: BrowserTab) -> List<Text> { tab.texts(css(".summary strong")) }
+
+test "a tab that was hidden or offline notices that the stack was taken off, and doesn't forget"
+    with test_tabs {
+  play(() => {
+    (tom, ann, tab) = open_kept_finder()
+    (is_hidden, is_taken_off) = (each(true, false), each(true, false))
+    if is_hidden { tab.hide() } else { tab.set_network(:offline) }
+    wait(1m)
+    if is_taken_off {
+      tom.send(Server.fittings.take_off(ann.telescope, Seen.of(ann.listing().fitting)))
+    }
+
+    wait(5m)
+    _ = ann.fitted_for(21, tom, 0)
+    if is_hidden { tab.show() } else { tab.set_network(:ok) }
+    wait(20s)
+
+    if is_taken_off {
+      expect says_taken_off(tab) and lengths(tab).is_empty()
+      tab.reload()
+      expect says_taken_off(tab) and lengths(tab).is_empty()
+      tab.click("My rings")
+      tab.back()
+      expect says_taken_off(tab) and lengths(tab).is_empty()
+      tab.click(keep)
+      tab.click(keep)
+    }
+
+    expect not says_taken_off(tab) and lengths(tab) == ["21.50 mm", "21.70 mm"]
   })
 }
