@@ -3,7 +3,7 @@ import calls { Seen }
 import test_tabs { BrowserTab, css }
 import server/scenarios { TestClient, wait }
 import ../share/rings { ranch }
-import ../share/stacks { Distance, Need, Piece, Stack, Tolerance }
+import ../share/stacks { Distance, Need, Piece, rings_of, Stack, Tolerance }
 import ./drawers
 import ./finder
 import ./fittings
@@ -212,5 +212,115 @@ test "a tab that was hidden or offline notices that the stack was taken off, and
     }
 
     expect not says_taken_off(tab) and lengths(tab) == ["21.50 mm", "21.70 mm"]
+  })
+}
+
+// ## Whatever happens, and whatever the tab sees of it
+
+type AtPier = takes_off | fits_another
+type Absence = in_view | hidden | offline | on_my_rings | reloads_after
+type Episode = happens(List<AtPier>, Absence) | switches
+type Episodes = List<Episode> where it.size <= 5
+
+test "the warning shows exactly if a stack has come off since she switched it on" (
+  episodes: Episodes,
+) with test_tabs {
+  set_time_limit(5m)
+  play(() => {
+    (tom, ann, tab) = open_kept_finder()
+    var is_on = true, has_come_off = false
+    for episode in episodes {
+      match episode {
+        :switches => if tab.is_visible(keep) {
+          tab.click(keep)
+          is_on = not is_on
+          has_come_off = false
+        }
+        :happens(deeds, absence) => {
+          leave(tab, absence)
+          for deed in deeds[..min(deeds.size, 3)] {
+            if deed is :takes_off and is_on { has_come_off = true }
+            carry_out(deed, ann, tom)
+          }
+
+          come_back(tab, absence)
+        }
+      }
+
+      expect says_taken_off(tab) == has_come_off and lengths(tab).is_empty() == has_come_off
+      if is_on and not has_come_off {
+        fitted = ann.listing().fitting?.stack else panic("nothing has come off")
+        expect Set.of(tab.texts(css(".ring text"))).keys()
+          == rings_of(fitted.pieces).map(it => it.tag.label())
+      }
+    }
+  })
+}
+
+fn carry_out(deed: AtPier, ann: Owner, tom: TestClient) {
+  fitting = ann.listing().fitting
+  if deed is :fits_another {
+    _ = ann.fitted_for(if fitting?.stack.tags() == "R1" { Distance(31) } else { 21 }, tom, 0)
+  } else if fitting is not none {
+    tom.send(Server.fittings.take_off(ann.telescope, Seen.of(fitting)))
+  }
+}
+
+fn leave(tab: BrowserTab, absence: Absence) {
+  match absence {
+    :hidden => tab.hide()
+    :offline => tab.set_network(:offline)
+    :on_my_rings => tab.click("My rings")
+    :in_view | :reloads_after => {}
+  }
+
+  wait(30s)
+}
+
+fn come_back(tab: BrowserTab, absence: Absence) {
+  match absence {
+    :hidden => tab.show()
+    :offline => tab.set_network(:ok)
+    :on_my_rings => tab.back()
+    :reloads_after => tab.reload()
+    :in_view => {}
+  }
+
+  wait(20s)
+}
+
+test "a search that's answered before the page has caught up proposes nothing either"
+    with test_tabs {
+  play(() => {
+    (tom, ann, tab) = open_kept_finder()
+
+    // Some other change ends the page's wait for news, and its next request for any is slow.
+    tab.set_network(:late_request(10s), only: "/_calls/live")
+    _ = tom.send(Server.drawers.add(ranch, spacer(100)))
+    wait(2s)
+    for deed in [AtPier.takes_off, :fits_another] { carry_out(deed, ann, tom) }
+    tab.type("Distance in mm", "21.5")
+    expect says_taken_off(tab) and lengths(tab).is_empty()
+  })
+}
+
+test "an address that has the switch on keeps the rings that are fitted when it's first opened"
+    with test_tabs {
+  play(() => {
+    (tom, ann, _) = open_shim_ranch()
+    deeds: List<AtPier> = each(
+      [],
+      [:fits_another],
+      [:fits_another, :takes_off],
+      [:fits_another, :takes_off, :fits_another],
+    )
+    for deed in deeds { carry_out(deed, ann, tom) }
+    is_bare = ann.listing().fitting is none
+    tab = ann.client.open_tab("/telescopes/{ann.telescope}/find?distance=21&keeps_rings=true")
+    expect says_taken_off(tab) == is_bare
+
+    carry_out(:fits_another, ann, tom)
+    tab.reload()
+    expect says_taken_off(tab) == is_bare
   })
 }
