@@ -55,7 +55,7 @@ Records:
 - Two rings, or two shims, count as identical if they're from one drawer and differ only in their descriptions.
 - If nothing fits, the finder says how far off the closest stack is, shims and all, if that's within 10 mm.
 - While a stack is fitted, the finder offers "Keep the fitted rings", which is off at first. With it on, the threads are the fitted stack's, and each proposal and the nearest miss have just the fitted rings, in their order and the same way round. She sees the best eight choices of shims, including none, and those that differ only in joints or identical shims are shown once. A fitted shim stays on its joint where it can.
-- If the stack is taken off while that's on, the finder says so, and proposes nothing until she switches it off, even if another is fitted later. If a fitting replaces the stack directly, the finder keeps the new one's rings.
+- If the stack is taken off while that's on, the finder says so, and proposes nothing until she switches it off, even if another is fitted later. That holds if the tab was hidden or offline meanwhile, and after a reload or Back. If a fitting replaces the stack directly, the finder keeps the new one's rings.
 - A search among 500 loaner rings and 100 shims takes under two seconds.
 - Wherever a stack is drawn, each shim is visible, and is listed at its joint with its tag and thickness. History lines and questions give its tag among the rings'.
 - Picking a stack reserves its rings until it's fitted, declined, withdrawn or replaced, with no time limit.

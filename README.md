@@ -81,7 +81,8 @@ Privacy:
 - That no count or refusal tells a customer what rings another has, who has or had a loaner, or whether a telescope exists. How long a reply takes isn't compared.
 - That each route refuses visitors, other customers and lower roles where it should.
 - That the page stops someone whose stack has changed since that tab showed it. That's tried on each screen that draws a stack, and for a fitting that he recorded. A tab that never showed the first stack doesn't stop him.
-- That the warning holds for two seconds, for every action that has it.
+- That "Keep the fitted rings" says so and proposes nothing once the stack has been taken off, whatever the tab saw of that.
+- That the warning of a changed stack holds for two seconds, for every action that has it.
 - That before a holder declines or hands back, he's asked whether his rings are off and any fitted stack is back on. Whether they really are rests on his word.
 - That a takeover's question names the holder.
 - What happens with races, lost replies, crashes and restarts. The gate tries some of the races in only ten orders or fewer.

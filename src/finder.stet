@@ -1,4 +1,5 @@
 // Proposes stacks for a telescope, from the rings and shims that it may use.
+import calls
 import server/backend { User }
 import ../share/rings { Millimeters }
 import ../share/stacks {
@@ -46,6 +47,7 @@ export query propose(
 }
 
 // Keeps the fitted stack's threads and rings, and proposes nothing if no stack is fitted.
+// `take_offs` is the telescope's count of those when she chose to keep them.
 export query propose_shims(
   user: User,
   db: State,
@@ -53,6 +55,7 @@ export query propose_shims(
   distance: Distance,
   tolerance: Tolerance,
   preference: Preference,
+  take_offs: Int? = none,
 ) -> Proposals {
   claim if succeeds {
     every stack in result.stacks {
@@ -75,7 +78,12 @@ export query propose_shims(
   // The nearest miss, too, only counts the shims that it may use.
   claim before best_shimmings(_, _, box, _, _) { db.gives_only_usable(id, box.shims) }
 
-  fitted = access.telescope(db, user, id).1.fitting?.stack else return Proposals { stacks: [] }
+  (_, telescope) = access.telescope(db, user, id)
+  if take_offs is some(count) and count != db.take_offs(id) {
+    fail calls.invalid("The fitted stack has been taken off.").with_code("taken-off")
+  }
+
+  fitted = telescope.fitting?.stack else return Proposals { stacks: [] }
   need = Need { ..fitted.need, distance, tolerance }
   rings = rings_of(fitted.pieces)
   prove db.fitted_to(id) == fitted and rings == fitted.pieces.filter(it => not it.ring.is_shim)

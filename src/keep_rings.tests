@@ -301,6 +301,8 @@ test "a search that's answered before the page has caught up proposes nothing ei
     for deed in [AtPier.takes_off, :fits_another] { carry_out(deed, ann, tom) }
     tab.type("Distance in mm", "21.5")
     expect says_taken_off(tab) and lengths(tab).is_empty()
+    wait(20s)
+    expect says_taken_off(tab) and lengths(tab).is_empty()
   })
 }
 

@@ -429,6 +429,7 @@ fn Ranch.check_telescope(self, scope: Scope) {
   shown = owner.send(Server.telescopes.one(id))
   expect (shown.pick?.stack.pieces.map(it => it.tag) else []) == expected.waiting.map(tag_of)
   expect (shown.fitting?.stack.pieces.map(it => it.tag) else []) == expected.fitted.map(tag_of)
+  expect shown.take_offs == expected.deeds.count(it => it is :taken_off)
   expect shown.job_holder?.name == expected.job_holder.map(it => Text(it.name))
   expect owner.send(Server.history.recent(id)).map(it => it.deed) == expected.deeds.reversed()
 

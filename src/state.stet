@@ -89,6 +89,7 @@ pub const pick_window = 24h
 
 pub data EventIndexes {
   picks: store.Index<(Text, Moment)>,  // By telescope, and then by time.
+  take_offs: store.Index<Text>,        // By telescope.
 
   // These go by the line's owner and each tag that it names. A loaner's lines are under the ranch
   // too, which so has them from every telescope.
@@ -106,6 +107,7 @@ pub EventIndexes is store.Indexes<(Text, Int), Private<Event>> {
 
     event = copy stored.read_for_index(@picks)
     if event.deed is :picked { @picks.add((key.0, event.at)) }
+    if event.deed is :taken_off { @take_offs.add(key.0) }
     file_by_tags(edit @tags, edit @fitted_tags, stored.owner, event)
   }
 }
@@ -170,6 +172,9 @@ pub fn State.is_free_for(self, telescope_id: Str, key: RingKey) -> Bool {
   holder = @holder_of(key)
   holder is none or holder == telescope_id
 }
+
+// A fitting that directly replaces another doesn't count.
+pub fn State.take_offs(self, id: Str) -> Int { @events.count_by(it => it.take_offs, id) }
 
 // The lines of history of a telescope's 20 latest picks, with the latest first. They go by their
 // times, in case the clock has been set back.

@@ -18,6 +18,7 @@ pub data ListedTelescope {
   job_holder: JobHolder?,
   is_my_job: Bool,
   fitting: Fitting?,
+  take_offs: Int,    // How many times a stack has been taken off it.
   declined: Event?,  // This is there if a decline is the last thing that happened.
 }
 
@@ -34,6 +35,7 @@ fn listed(db: State, user: User, id: Str) -> ListedTelescope {
     job_holder: telescope.job_holder,
     is_my_job: access.holds_job(user, telescope),
     fitting: telescope.fitting,
+    take_offs: db.take_offs(id),
     declined: latest.first_where(event => event.deed is :declined),
   }
 }

@@ -5,7 +5,7 @@ import ../../share/threads { Gender, Thread, ThreadSize }
 import ../../src/telescopes { ListedTelescope }
 import ./job_status { JobStatus }
 import ./layout { Field, Heading, Shell }
-import ./proposals { ProposalList }
+import ./proposals { ProposalList, TakenOffWarning }
 
 // The finder starts from the telescope's latest need, since most searches only adjust the distance.
 pub fn finder_address(telescope: ListedTelescope) -> Href {
@@ -29,19 +29,22 @@ view FinderScreen(
   edit distance: Text = "",
   edit tolerance: Text = "0.5",
   edit keeps_rings: Bool = false,
+  edit take_offs: Int? = none,
 ) at "/telescopes/{id}/find" in Shell {
   live telescope = await Server.telescopes.one(id)
   live is_bare = @telescope.fitting is none
 
-  // This outlasts a later fitting, whose rings aren't those that she chose to keep.
-  var was_taken_off = false
-  task notice_taking_off {
-    restart on @keeps_rings, @is_bare
+  // How many stacks had been taken off before the kept one was fitted. This tab may never see the
+  // telescope bare, but after one more, its rings aren't those that she chose to keep. If it's bare
+  // already, the kept stack is the last one that came off.
+  live kept_after = @take_offs else (@telescope.take_offs - Int(@is_bare))
+  task keep_count_in_address {
+    restart on @keeps_rings, @take_offs
 
-    @was_taken_off = @keeps_rings and (@was_taken_off or @is_bare)
+    @take_offs = if @keeps_rings { some(@kept_after) } else { none }
   }
 
-  live kept: Need? = if @keeps_rings and not @was_taken_off {
+  live kept: Need? = if @keeps_rings and @kept_after == @telescope.take_offs {
     @telescope.fitting?.stack.need
   } else {
     none
@@ -79,9 +82,7 @@ view FinderScreen(
   </div>
 
   if @keeps_rings and @kept is none {
-    <p class="alert warning">
-      "The fitted stack has been taken off. Switch off “Keep the fitted rings” to search again."
-    </p>
+    <TakenOffWarning/>
     return
   }
 
@@ -109,7 +110,7 @@ view FinderScreen(
       <ProposalList
         telescope={@telescope}
         need={need}
-        keeps_rings={@keeps_rings}
+        kept_after={if @keeps_rings { some(@kept_after) } else { none }}
         on.widen={@tolerance = "{value}"}
       />
     }

@@ -9,11 +9,12 @@ import ./pick_dialog { PickDialog }
 import ./shown_stacks { Place, RememberStack }
 import ./stack_details { describe_excess, StackDetails, StackSummary }
 
-// With `keeps_rings`, the fitted stack's threads take the place of the need's.
+// With `kept_after`, which is the finder's count of take-offs, it keeps the fitted rings. Their
+// threads then take the place of the need's.
 pub view ProposalList(
   telescope: ListedTelescope,
   need: Need,
-  keeps_rings: Bool,
+  kept_after: Int?,
   on.widen: Millimeters,
 ) {
   var preference = Preference.fewest_pieces
@@ -29,9 +30,10 @@ pub view ProposalList(
     view label(choice) { "{choice.label}" }
   </tabs.Tabs>
   <tabs.Panel id="preference">
-    if keeps_rings {
+    if kept_after is some(take_offs) {
       <OtherShims
         telescope={telescope}
+        take_offs={take_offs}
         need={need}
         preference={@preference}
         on.pick={@chosen = value}
@@ -73,12 +75,25 @@ view AnyRings(
 
 view OtherShims(
   telescope: ListedTelescope,
+  take_offs: Int,
   need: Need,
   preference: Preference,
   on.pick: Stack,
   on.widen: Millimeters,
 ) {
-  live answer = Server.finder.propose_shims(telescope.id, need.distance, need.tolerance, preference)
+  live answer = Server.finder.propose_shims(
+    telescope.id,
+    need.distance,
+    need.tolerance,
+    preference,
+    take_offs: take_offs,
+  )
+
+  // The search may hear of it before the rest of the page does.
+  if @answer.failure?.code == "taken-off" {
+    <TakenOffWarning/>
+    return
+  }
 
   <Answer
     telescope={telescope}
@@ -88,6 +103,12 @@ view OtherShims(
   >
     "No shims bring the fitted rings near that distance. Switch off “Keep the fitted rings” to try others."
   </Answer>
+}
+
+pub view TakenOffWarning() {
+  <p class="alert warning">
+    "The fitted stack has been taken off. Switch off “Keep the fitted rings” to search again."
+  </p>
 }
 
 // Its children are the advice for when nothing is even near.
