@@ -1,7 +1,7 @@
 # Notes
 
 ## Open questions
-- Should a customer see more of a loaner's history? The ticket gives her the lines that name it, but she must never learn of another customer's telescopes. So she gets only the lines and the fittings on her own, and the page says so.
+None.
 
 ## Rules that must always hold
 Stacks:

@@ -12,6 +12,8 @@ Each ring and shim has a "History" button in its list. That shows the latest 20 
 
 The finder treats rings, or shims, that differ only in their descriptions as the same. If you have a 21 mm spacer and a 21 mm filter drawer with the same threads, a stack that needs one of them is offered with just one, and you can't choose which.
 
+A telescope with about 100,000 lines of history may be too large to remove. The server then refuses, and nothing is lost.
+
 ## Running it
 
     ADMIN_EMAIL=you@example.com ADMIN_PASSWORD=… stet run --watch    # http://127.0.0.1:8081

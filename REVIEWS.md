@@ -1,4 +1,5 @@
 # Reviews
+The four bugs below have since been fixed. Of the owner's questions, the one about handing back a job led to a change, and the rest are settled with none.
 
 ## 2027-01-08, at 13a0abb
 A second review of the same code, which looked where the one below didn't. It found two more bugs, both in the warning that a stack has changed. Neither loses data or saves a stack that breaks a rule. The earlier review's two bugs are still open.
