@@ -71,7 +71,7 @@ Records:
 - Fitting a stack takes the old one off, and frees the rings that aren't reused.
 - If someone else changes a stack after a tab has shown it, even by taking it away before another comes, that tab's next try to start, take over, fit, hand back, decline, withdraw or take it off is refused once, and says why. That holds however long it takes, and across other screens, reloads and outages, until the tab is closed or signed out.
 - A stack counts as shown once any screen of that tab has drawn it as waiting or fitted, or he has recorded its fitting there. A ring's row in a drawer, or a line of a ring's history, doesn't draw a stack.
-- For two seconds after that warning appears, further presses in that tab do nothing to that stack, and the warning stays. Those presses don't lengthen the wait, and other stacks aren't held up. The same goes for the warning that stops a pick when the stack that it would replace has changed.
+- For two seconds after that warning appears, further presses in that tab do nothing to that stack, and the warning stays. Those presses don't lengthen the wait, a reload ends it, and other stacks aren't held up. The same goes for the warning that stops a pick when the stack that it would replace has changed.
 - A technician may search for a customer's telescope, and may decline her pick with a reason. Nobody is mailed about picks or fittings.
 - A telescope's screen shows its last 50 events.
 - Each ring and shim has a "History" button in every list of a drawer or of the loaners, whether or not it's in use. That shows its tag and description, and the latest 20 lines that name it, or else "Nothing to show yet." They go by their times, newest first, and one telescope's lines with the same time keep the order of its screen.

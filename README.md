@@ -83,15 +83,15 @@ Privacy:
 - That no count or refusal tells a customer what rings another has, who has or had a loaner, or whether a telescope exists. How long a reply takes isn't compared.
 - That each route refuses visitors, other customers and lower roles where it should.
 - That the page stops someone whose stack has changed since that tab showed it. That's tried on each screen that draws a stack, and for a fitting that he recorded. A tab that never showed the first stack doesn't stop him.
-- That "Keep the fitted rings" says so and proposes nothing once the stack has been taken off, whatever the tab saw of that.
 - That the warning of a changed stack holds for two seconds, for every action that has it.
+- That once the stack has been taken off, "Keep the fitted rings" says so and proposes nothing, even if the tab never saw the telescope bare.
 - That before a holder declines or hands back, he's asked whether his rings are off and any fitted stack is back on. Whether they really are rests on his word.
 - That a takeover's question names the holder.
 - What happens with races, lost replies, crashes and restarts. The gate tries some of the races in only ten orders or fewer.
 - That a refused pick changes none of the app's data, and that the built server takes just 20 of 3,000. Stet does remember the key of each refused call for a day, up to 100,000 for one account. That took about 25 MB when it was tried by hand.
 - Accounts, and all that the page shows, including its lengths, drawings and links.
 
-That a start really refuses another release's bad rows was tried by hand, with two builds. So was a start on data from before there were jobs or a limit: its waiting stack was held by nobody, and its picks counted. So was a start on data from before there were shims, and 2,000 searches without shims gave just the stacks that the last release did, in the same order. So was a start on 100,000 lines from before rings had histories: a look took 4 ms, and the last release still started on the data afterward. With the finder's proof, 2,700 searches gave just the answers that the last release did. No test repeats those, since a scene has only one build.
+That a start really refuses another release's bad rows was tried by hand, with two builds. So was a start on data from before there were jobs or a limit: its waiting stack was held by nobody, and its picks counted. So was a start on data from before there were shims, and 2,000 searches without shims gave just the stacks that the last release did, in the same order. So was a start on 100,000 lines from before rings had histories: a look took 4 ms, and the last release still started on the data afterward. With the finder's proof, 2,700 searches gave just the answers that the last release did. So did 3,000 once take-offs were counted, on 56,000 lines that the last release had saved and could still open afterward. No test repeats those, since a scene has only one build.
 
 ## Where things are
 - share/ has the types that both sides use. Start at stacks.stet.

@@ -47,7 +47,7 @@ export query propose(
 }
 
 // Keeps the fitted stack's threads and rings, and proposes nothing if no stack is fitted.
-// `take_offs` is the telescope's count of those when she chose to keep them.
+// `take_offs` is how many stacks had been taken off the telescope when she chose to keep its rings.
 export query propose_shims(
   user: User,
   db: State,

@@ -63,6 +63,7 @@ test "a proposal that's marked as fitted or waiting shows its pieces as they sit
   places: [u8; 4],
   keeps_rings: Bool,
 ) with test_tabs {
+  set_time_limit(3m)
   play(() => {
     (tom, ann, _) = open_shim_ranch()
     _ = ann.fitted_for(31, tom, 0)

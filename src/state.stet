@@ -173,7 +173,7 @@ pub fn State.is_free_for(self, telescope_id: Str, key: RingKey) -> Bool {
   holder is none or holder == telescope_id
 }
 
-// A fitting that directly replaces another doesn't count.
+// How many times a stack has been taken off a telescope. Replacing one directly doesn't count.
 pub fn State.take_offs(self, id: Str) -> Int { @events.count_by(it => it.take_offs, id) }
 
 // The lines of history of a telescope's 20 latest picks, with the latest first. They go by their

@@ -92,6 +92,7 @@ const reading_time = 2s
 // The warnings that are less than `reading_time` old, by `key_of`.
 var held_warnings = Map<Text, CallError>()
 
+// Call this just before failing with the warning.
 pub action hold_warning(telescope_id: Text, place: Place, warning: CallError) {
   overlap if running
 
