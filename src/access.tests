@@ -6,17 +6,17 @@ import ../share/rings { Ring, Shim }
 import ../share/stacks { Stack }
 import ../share/telescope_records { Fitting, Nameplate, Pick }
 import ../share/threads { ThreadSize }
-import ./account { joined, signed_in }
-import ./main { play }
-import ./people { invited }
-import ./sample_ranch { hosted, open_ranch, Owner, picking }
-import ./samples { female, male, need_of, own, spacer }
 import ./drawers
-import ./telescopes
-import ./picks
-import ./fittings
 import ./finder
+import ./fittings
 import ./history
+import ./main { play }
+import ./people
+import ./picks
+import ./sample_people { invited, joined, signed_in }
+import ./sample_ranch { hosted, open_ranch, Owner, picking }
+import ./samples { female, male, need_of, own, shim, spacer, washer }
+import ./telescopes
 
 // This fails if a user can see or change what's another's, or use what's only for staff. It finds
 // each export by itself.
@@ -99,15 +99,14 @@ fn try_stacks(outsider: TestClient, telescope_ids: [Text]) {
   stack = Stack { need: need_of(5), pieces: [own(3, spacer(5))] }
   pick = Seen.of(some(Pick { stack, note: "", at: Moment.epoch() }))
   fitting = Seen.of(some(Fitting { stack, technician: "tom", at: Moment.epoch() }))
-  washer = Shim { name: "Washer", size: :m42, thickness: 0.2 }
   for client in [copy outsider, anonymous()] {
     for number in 1..=3 {
       _ = client.post_call(Server.history.of_ring("ranch", number))
       _ = client.post_call(Server.history.of_ring(none, number))
     }
 
-    _ = client.post_call(Server.drawers.add("ranch", washer.as_ring()))
-    _ = client.post_call(Server.drawers.correct_shim("ranch", 1, Edit.of(washer, washer)))
+    _ = client.post_call(Server.drawers.add("ranch", shim(0.2)))
+    _ = client.post_call(Server.drawers.correct_shim("ranch", 1, Edit.of(washer(0.2), washer(0.2))))
     _ = client.post_call(Server.drawers.correct("ranch", 1, Edit.of(spacer(10), spacer(5))))
     _ = client.post_call(Server.drawers.remove("ranch", 1, Seen.of(spacer(10))))
     for id in telescope_ids {
@@ -196,11 +195,11 @@ fn equip(
   technician.send(Server.fittings.take_over(ids[2], seen[2], colleague.1))
   _ = technician.send(Server.fittings.fit(ids[2], seen[2]))
   technician.send(Server.telescopes.remove(ids[0], Seen.of(plate)))
-  var listed = copy ring, washer = Shim { name: "Shim of {name}", size: :m42, thickness: 0.2 }
-  number = technician.send(Server.drawers.add(id, washer.as_ring())).number
+  var listed = copy ring, thin = Shim { name: "Shim of {name}", size: :m42, thickness: 0.2 }
+  number = technician.send(Server.drawers.add(id, thin.as_ring())).number
   for size in ThreadSize.all {
-    resizing = Edit.of(washer, Shim { ..washer, size })
-    washer = technician.send(Server.drawers.correct_shim(id, number, resizing))
+    resizing = Edit.of(thin, Shim { ..thin, size })
+    thin = technician.send(Server.drawers.correct_shim(id, number, resizing))
     for end in [male(size), female(size)] {
       corrected = Ring { ..ring, length: 5, end_a: end, end_b: end }
       listed = technician.send(Server.drawers.correct(id, 1, Edit.of(listed, corrected)))

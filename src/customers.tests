@@ -1,12 +1,13 @@
 import test_tabs { css }
 import server/scenarios { wait }
 import ../share/rings { ranch }
-import ./account { joined, signed_in }
-import ./drawers { type_ring }
+import ./drawers
 import ./main { play }
-import ./people { invited }
-import ./samples { spacer }
-import ./telescopes { esprit }
+import ./page_steps { type_ring }
+import ./people
+import ./sample_people { invited, joined, signed_in }
+import ./samples { esprit, spacer }
+import ./telescopes
 
 with scenarios
 

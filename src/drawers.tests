@@ -1,23 +1,13 @@
-import test_tabs { BrowserTab, css }
+import test_tabs { css }
 import server/scenarios { anonymous, wait }
-import ../share/rings { Thickness }
-import ./account { joined, signed_in }
+import ../share/rings
 import ./main { play }
-import ./people { invited }
+import ./page_steps { type_ring, type_shim }
+import ./sample_people { invited, joined, signed_in }
 import ./sample_ranch { open_shim_ranch }
-import ./samples { shim, spacer }
+import ./samples { shim, spacer, washer }
 
 with scenarios
-
-// Fills in the dialog for a ring that goes from M48 female to M42 male.
-pub fn type_ring(tab: BrowserTab, name: Str, length: Str) {
-  tab.type("Description", name)
-  tab.type("Length in mm", length)
-  tab.type("One end: size", "m48")
-  tab.type("One end: gender", "female")
-  tab.type("Other end: size", "m42")
-  tab.type("Other end: gender", "male")
-}
 
 test "a new ranch has no loaners, and a visitor can't look" with test_tabs {
   play(() => {
@@ -114,8 +104,6 @@ test "a screen that's behind can't undo a correction" {
 
 // ## Shims
 
-fn washer(thickness: Thickness) -> Shim { Shim { name: "Washer", size: :m42, thickness } }
-
 test "a shim takes its drawer's next number, and only a technician lists or corrects it" {
   play(() => {
     (tom, ann, _) = open_shim_ranch()
@@ -157,12 +145,6 @@ test "a forged shim is refused if it's too thin or too thick, or has two sizes" 
     expect tom.post("/_calls/drawers/add", sound.replace(part, forged)).contains("A shim has one")
     expect tom.send(Server.drawers.loaners()).size == 4
   })
-}
-
-fn type_shim(tab: BrowserTab, thickness: Str) {
-  tab.type("Description", "Washer")
-  tab.type("Thickness in mm", thickness)
-  tab.type("Thread size", "m48")
 }
 
 test "a technician lists a shim in any drawer, corrects it and removes it" with test_tabs {

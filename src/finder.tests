@@ -3,10 +3,11 @@ import server/scenarios
 import ../share/stacks { Distance }
 import ./drawers
 import ./main { play }
-import ./people { invited }
-import ./sample_ranch { open_ranch, summaries }
-import ./samples { need_of, spacer }
-import ./telescopes { esprit }
+import ./page_steps { summaries }
+import ./sample_people { invited }
+import ./sample_ranch { open_ranch }
+import ./samples { esprit, need_of, spacer }
+import ./telescopes
 
 with scenarios
 

@@ -3,9 +3,10 @@ import server/scenarios { becomes_true, wait }
 import ../share/stacks { Need, Piece, Stack }
 import ./drawers
 import ./main { play }
-import ./sample_ranch { open_ranch, picking, summaries }
-import ./samples { spacer }
-import ./telescopes { esprit }
+import ./page_steps { summaries }
+import ./sample_ranch { open_ranch, picking }
+import ./samples { esprit, spacer }
+import ./telescopes
 
 with scenarios
 

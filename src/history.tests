@@ -1,11 +1,12 @@
 import calls { Seen }
 import test_tabs { css }
 import server/scenarios
-import ./main { play }
-import ./sample_ranch { open_ranch }
-import ./telescopes { esprit }
-import ./picks
 import ./fittings
+import ./main { play }
+import ./picks
+import ./sample_ranch { open_ranch }
+import ./samples { esprit }
+import ./telescopes
 
 with scenarios
 

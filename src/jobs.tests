@@ -3,15 +3,15 @@ import calls { Seen }
 import tasks
 import test_tabs { css }
 import server/scenarios { anonymous, becomes_true, checkpoint, kill, start, TestClient, wait }
-import ./account { mailed_code, signed_in }
 import ./drawers
 import ./fittings
 import ./main { play }
 import ./people
 import ./picks
 import ./reset
+import ./sample_people { mailed_code, signed_in }
 import ./sample_ranch { open_tiny_ranch, Owner, picking }
-import ./telescopes { esprit }
+import ./samples { esprit }
 
 with scenarios
 

@@ -8,7 +8,8 @@ import ./drawers
 import ./finder
 import ./fittings
 import ./main { play }
-import ./sample_ranch { in_brief, open_shim_ranch, Owner, picking, summaries }
+import ./page_steps { summaries }
+import ./sample_ranch { in_brief, open_shim_ranch, Owner, picking }
 import ./samples { female, loaner, male, need_of, own, shim, spacer }
 
 with scenarios

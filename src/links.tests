@@ -1,8 +1,8 @@
 // Getting from one screen to another.
 import test_tabs { css }
 import server/scenarios
-import ./account { signed_in }
 import ./main { play }
+import ./sample_people { signed_in }
 import ./sample_ranch { open_ranch }
 
 with scenarios

@@ -6,7 +6,8 @@ import ../share/stacks { Stack }
 import ./drawers
 import ./fittings
 import ./main { play }
-import ./sample_ranch { open_shim_ranch, Owner, picking, summaries }
+import ./page_steps { summaries }
+import ./sample_ranch { open_shim_ranch, Owner, picking }
 import ./samples { loaner, need_of, own, shim, spacer }
 
 with scenarios

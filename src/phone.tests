@@ -7,8 +7,8 @@ import ../share/telescope_records { Nameplate }
 import ./drawers
 import ./fittings
 import ./main { play }
-import ./people { invited }
 import ./picks
+import ./sample_people { invited }
 import ./sample_ranch { hosted, open_ranch, open_shim_ranch }
 import ./samples { shim, spacer }
 

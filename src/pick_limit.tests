@@ -12,8 +12,8 @@ import ./fittings
 import ./main { play }
 import ./picks
 import ./sample_ranch { open_tiny_ranch, Owner, picking }
-import ./samples { spacer }
-import ./telescopes { esprit }
+import ./samples { esprit, spacer }
+import ./telescopes
 
 with scenarios
 

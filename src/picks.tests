@@ -2,11 +2,12 @@ import calls { Edit }
 import test_tabs { css }
 import server/scenarios
 import ../share/rings { ranch }
-import ./main { play }
-import ./sample_ranch { open_ranch, picking, summaries }
-import ./samples { loaner, need_of, own, spacer }
-import ./telescopes { esprit }
 import ./drawers
+import ./main { play }
+import ./page_steps { summaries }
+import ./sample_ranch { open_ranch, picking }
+import ./samples { esprit, loaner, need_of, own, spacer }
+import ./telescopes
 
 with scenarios
 

@@ -4,14 +4,15 @@ import tasks
 import test_tabs { BrowserTab, css }
 import server/scenarios { becomes_true, kill, start, wait }
 import ../share/stacks { Distance }
+import ./drawers
 import ./fittings
 import ./history
 import ./main { play }
+import ./page_steps { summaries }
 import ./picks
-import ./sample_ranch { hosted, open_ranch, Owner, picking, summaries }
-import ./samples { spacer }
-import ./telescopes { esprit }
-import ./drawers
+import ./sample_ranch { hosted, open_ranch, Owner, picking }
+import ./samples { esprit, spacer }
+import ./telescopes
 
 with scenarios
 

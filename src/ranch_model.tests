@@ -10,9 +10,9 @@ import ./finder
 import ./fittings
 import ./history
 import ./main { play }
-import ./people { invited }
 import ./picks
-import ./samples { need_of, shim, spacer }
+import ./sample_people { invited }
+import ./samples { esprit, need_of, redcat, shim, spacer }
 import ./telescopes
 
 with scenarios

@@ -10,8 +10,8 @@ import ./history
 import ./main { play }
 import ./picks
 import ./sample_ranch { open_history_ranch, Owner }
-import ./samples { spacer }
-import ./telescopes { esprit }
+import ./samples { esprit, spacer }
+import ./telescopes
 
 with scenarios
 

@@ -9,8 +9,8 @@ import ./fittings
 import ./main { play }
 import ./picks
 import ./sample_ranch { open_history_ranch }
-import ./samples { spacer }
-import ./telescopes { esprit }
+import ./samples { esprit, spacer }
+import ./telescopes
 
 with scenarios
 

@@ -1,18 +1,18 @@
 // A small ranch for scenes to start from.
 import calls { ExportCall, Seen }
-import test_tabs { BrowserTab, css }
+import test_tabs { BrowserTab }
 import server/scenarios { TestClient }
 import ../share/rings { ranch, Ring }
 import ../share/stacks { Distance, Need, Preference, Stack, Tolerance }
 import ../share/telescope_records { Fitting, Nameplate, Pick }
 import ./drawers
 import ./finder { Proposals }
-import ./history
-import ./people { invited }
-import ./picks
-import ./samples { adapter, female, male, need_of, shim, spacer }
-import ./telescopes { ListedTelescope }
 import ./fittings
+import ./history
+import ./picks
+import ./sample_people { invited }
+import ./samples { adapter, esprit, female, male, need_of, redcat, shim, spacer }
+import ./telescopes { ListedTelescope }
 
 pub data Owner { client: TestClient, id: Text, telescope: Text }
 
@@ -22,8 +22,8 @@ pub data Owner { client: TestClient, id: Text, telescope: Text }
 // - The loaners: L1 is a 10 mm M42 spacer, and L2 is an 11.2 mm one.
 pub fn open_ranch() -> (TestClient, Owner, Owner) {
   (tom, _) = invited("tom", :technician)
-  ann = hosted(tom, "ann", Nameplate { name: "Esprit", pier: "B-12" })
-  bo = hosted(tom, "bo", Nameplate { name: "RedCat", pier: "A-4" })
+  ann = hosted(tom, "ann", esprit)
+  bo = hosted(tom, "bo", redcat)
   _ = tom.send(Server.drawers.add(ann.id, adapter(16.5, male(:m42), female(:m48))))
   _ = tom.send(Server.drawers.add(ann.id, spacer(21)))
   _ = tom.send(Server.drawers.add(bo.id, spacer(30)))
@@ -36,8 +36,8 @@ pub fn open_ranch() -> (TestClient, Owner, Owner) {
 // spacers: Ann's R1, which is 21 mm long, and the loaner L1, which is 10 mm.
 pub fn open_tiny_ranch() -> (TestClient, TestClient, Owner, Owner) {
   ((tom, _), (uma, _)) = (invited("tom", :technician), invited("uma", :technician))
-  ann = hosted(tom, "ann", Nameplate { name: "Esprit", pier: "B-12" })
-  bo = hosted(tom, "bo", Nameplate { name: "RedCat", pier: "A-4" })
+  ann = hosted(tom, "ann", esprit)
+  bo = hosted(tom, "bo", redcat)
   _ = tom.send(Server.drawers.add(ann.id, spacer(21)))
   _ = tom.send(Server.drawers.add(ranch, spacer(10)))
   (tom, uma, ann, bo)
@@ -50,8 +50,8 @@ pub fn open_shim_ranch(
   loaners: List<Ring> = [spacer(10), shim(0.2), shim(0.5), shim(0.3, :m48)],
 ) -> (TestClient, Owner, Owner) {
   (tom, _) = invited("tom", :technician)
-  ann = hosted(tom, "ann", Nameplate { name: "Esprit", pier: "B-12" })
-  bo = hosted(tom, "bo", Nameplate { name: "RedCat", pier: "A-4" })
+  ann = hosted(tom, "ann", esprit)
+  bo = hosted(tom, "bo", redcat)
   _ = tom.send(Server.drawers.add(ann.id, anns))
   for ring in loaners { _ = tom.send(Server.drawers.add(ranch, ring)) }
   (tom, ann, bo)
@@ -92,10 +92,6 @@ pub fn Owner.open_finder(self, distance: Str) -> BrowserTab {
   tab.click("Find a stack")
   tab.type("Distance in mm", distance)
   tab
-}
-
-pub fn summaries(tab: BrowserTab) -> List<Text> {
-  tab.texts(css(".summary > *")).chunks(3).map(parts => parts.join(" | "))
 }
 
 pub fn Owner.listing(self) -> ListedTelescope { @client.send(Server.telescopes.one(@telescope)) }

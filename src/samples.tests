@@ -1,7 +1,11 @@
-// Threads and rings for the other tests to use.
+// Threads, rings and telescopes for the other tests to use.
 import ../share/rings { Ring, RingLength, Shim, Tag, Thickness }
 import ../share/stacks { Distance, Need, Piece, Tolerance }
+import ../share/telescope_records { Nameplate }
 import ../share/threads { Thread, ThreadSize }
+
+pub const esprit = Nameplate { name: "Esprit", pier: "B-12" }
+pub const redcat = Nameplate { name: "RedCat", pier: "A-4" }
 
 pub fn male(size: ThreadSize) -> Thread { Thread { size, gender: :male } }
 pub fn female(size: ThreadSize) -> Thread { Thread { size, gender: :female } }
@@ -14,8 +18,13 @@ pub fn adapter(length: RingLength, end_a: Thread, end_b: Thread) -> Ring {
   Ring { name: "Adapter", length, end_a, end_b }
 }
 
+// A shim as a technician describes it, and then as it's listed.
+pub fn washer(thickness: Thickness, size: ThreadSize = :m42) -> Shim {
+  Shim { name: "Washer", size, thickness }
+}
+
 pub fn shim(thickness: Thickness, size: ThreadSize = :m42) -> Ring {
-  Shim { name: "Washer", size, thickness }.as_ring()
+  washer(thickness, size).as_ring()
 }
 
 pub fn own(number: Int, ring: Ring) -> Piece {

@@ -1,4 +1,4 @@
-import ../share/rings { RingLength }
+import ../share/rings
 import ../share/threads { Gender, Thread }
 import ./samples { adapter, female, loaner, male, need_of, own, shim, spacer }
 import ./slow_finder { every_shimming, parts_list, score, skips_a_twin, small_shims, SmallShim }

@@ -8,7 +8,7 @@ import ../share/stacks { Stack }
 import ./drawers
 import ./main { play }
 import ./sample_ranch { open_shim_ranch, picking }
-import ./samples { loaner, need_of, own, shim, spacer }
+import ./samples { loaner, need_of, own, shim, spacer, washer }
 
 with scenarios
 
@@ -25,10 +25,9 @@ test "a picked shim is reserved until it's withdrawn, and its history and questi
     expect bo.finds(need_of(10.5, 0)) == ["missed by -0.30"]
     expect bo.client.open_tab("/loaners").texts(css("td .status"))
       == ["In the drawer", "In the drawer", "In use", "In the drawer"]
-    washer = shim(0.5).as_shim() else never
     replies = [
       tom.post_call(Server.drawers.correct(ranch, 3, Edit.of(shim(0.5), shim(0.6)))),
-      tom.post_call(Server.drawers.correct_shim(ranch, 3, Edit.of(washer, washer))),
+      tom.post_call(Server.drawers.correct_shim(ranch, 3, Edit.of(washer(0.5), washer(0.5)))),
       tom.post_call(Server.drawers.remove(ranch, 3, Seen.of(shim(0.5)))),
     ]
 

@@ -1,4 +1,4 @@
-import ../share/stacks { Tolerance }
+import ../share/stacks
 import ./slow_finder { small_shims, SmallShim }
 
 type Widths = List<Bool> where 2 <= it.size <= 5

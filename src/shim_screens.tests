@@ -4,7 +4,8 @@ import server/scenarios
 import ../share/rings { Ring }
 import ../share/stacks { Stack }
 import ./main { play }
-import ./sample_ranch { open_shim_ranch, summaries }
+import ./page_steps { summaries }
+import ./sample_ranch { open_shim_ranch }
 import ./samples { loaner, need_of, own, shim, spacer }
 
 with scenarios

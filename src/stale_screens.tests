@@ -4,10 +4,10 @@ import calls { Seen }
 import test_tabs { BrowserTab, css }
 import server/scenarios { TestClient, wait }
 import ../share/stacks { Distance }
-import ./account { signed_in }
 import ./fittings
 import ./main { play }
 import ./picks
+import ./sample_people { signed_in }
 import ./sample_ranch { open_ranch, Owner }
 
 with scenarios

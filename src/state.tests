@@ -1,8 +1,7 @@
 // These tests break each rule in rules.stet on purpose. The mutations never do, so nothing else
 // would notice if a rule were weakened or removed. Each names the rule that it expects to break,
 // since a bad change often breaks several.
-import ./samples { loaner, need_of, own, shim, spacer }
-import ./telescopes { esprit }
+import ./samples { esprit, loaner, need_of, own, shim, spacer }
 
 const technician = Role.technician.rank()
 

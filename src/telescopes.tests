@@ -1,12 +1,10 @@
 import test_tabs { css }
 import server/scenarios
-import ./account { joined, signed_in }
 import ./main { play }
-import ./people { invited }
+import ./sample_people { invited, joined, signed_in }
+import ./samples { esprit }
 
 with scenarios
-
-pub const esprit = Nameplate { name: "Esprit", pier: "B-12" }
 
 test "a technician lists a telescope, moves it and removes it" with test_tabs {
   play(() => {

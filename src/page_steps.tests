@@ -1,0 +1,33 @@
+// What scenes press, type and read on the page.
+import test_tabs { BrowserTab, css }
+
+// ## Forms
+
+pub fn sign_in_by_form(tab: BrowserTab, name: Str, password: Str) {
+  tab.type("Email", "{name}@example.com")
+  tab.type("Password", password)
+  tab.click("Sign in")
+}
+
+// Fills in the dialog for a ring that goes from M48 female to M42 male.
+pub fn type_ring(tab: BrowserTab, name: Str, length: Str) {
+  tab.type("Description", name)
+  tab.type("Length in mm", length)
+  tab.type("One end: size", "m48")
+  tab.type("One end: gender", "female")
+  tab.type("Other end: size", "m42")
+  tab.type("Other end: gender", "male")
+}
+
+// Fills in the dialog for an M48 shim.
+pub fn type_shim(tab: BrowserTab, thickness: Str) {
+  tab.type("Description", "Washer")
+  tab.type("Thickness in mm", thickness)
+  tab.type("Thread size", "m48")
+}
+
+// ## Reading
+
+pub fn summaries(tab: BrowserTab) -> List<Text> {
+  tab.texts(css(".summary > *")).chunks(3).map(parts => parts.join(" | "))
+}
