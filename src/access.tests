@@ -14,7 +14,7 @@ import ./main { play }
 import ./people
 import ./picks
 import ./sample_people { invited, joined, signed_in }
-import ./sample_ranch { hosted, open_ranch, Owner, picking }
+import ./sample_ranch { hosted, open_ranch, Owner, picking, with_adapter }
 import ./samples { female, male, need_of, own, shim, spacer, washer }
 import ./telescopes
 
@@ -34,7 +34,7 @@ test "each route keeps users apart" with scenarios {
 test "a customer can't tell what rings another has, or which she has picked" with scenarios {
   set_time_limit(5m)
   two_worlds.run(play, worlds => {
-    (tom, ann, bo) = open_ranch()
+    (tom, ann, bo) = open_ranch(with_adapter)
     _ = worlds.secretly(owner: ann.client, outsiders: [copy bo.client, anonymous()], () => {
       _ = tom.send(Server.drawers.add(ann.id, spacer(5)))
       ann.client.post_call(picking(ann.telescope, ann.stacks_for(5)[0]))
@@ -49,7 +49,7 @@ test "a customer can't tell who has a loaner, or whether it's fitted yet" with s
   set_time_limit(5m)
   is_fitted = each(true, false)
   two_worlds.run(play, worlds => {
-    (tom, ann, bo) = open_ranch()
+    (tom, ann, bo) = open_ranch(with_adapter)
     cy = hosted(tom, "cy", Nameplate { name: "EdgeHD", pier: "C-7" })
     _ = worlds.secretly_either(
       owner: tom,
@@ -67,7 +67,7 @@ test "a customer can't tell who has a loaner, or whether it's fitted yet" with s
 
 test "another customer's telescope gets the same refusal as one that doesn't exist" with scenarios {
   play(() => {
-    (tom, ann, bo) = open_ranch()
+    (tom, ann, bo) = open_ranch(with_adapter)
     (fitting, pick) = (ann.fitted_for(10, tom), ann.pick_for(11))
     [for_anns, for_none] = [copy ann.telescope, "0".repeat(ann.telescope.size)].map(id => {
       replies = [

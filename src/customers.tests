@@ -5,7 +5,7 @@ import ./drawers
 import ./main { play }
 import ./page_steps { type_ring }
 import ./people
-import ./sample_people { invited, joined, signed_in }
+import ./sample_people { invited, joined, signed_in, technician_named }
 import ./samples { esprit, spacer }
 import ./telescopes
 
@@ -14,7 +14,7 @@ with scenarios
 test "a technician fills a customer's drawer, and no other customer sees it" with test_tabs {
   play(() => {
     ((ann, ann_id), bo) = (invited("ann"), joined("bo"))
-    bench = invited("tom", :technician).0.open_tab("/customers")
+    bench = technician_named("tom").open_tab("/customers")
     bench.click("ann")
     bench.click("Add rings")
     type_ring(bench, "Step-down", "16.5")

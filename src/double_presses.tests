@@ -5,7 +5,8 @@ import server/scenarios { TestClient, wait }
 import ../share/stacks { Distance }
 import ./fittings
 import ./main { play }
-import ./sample_ranch { open_tiny_ranch, Owner }
+import ./sample_people { technician_named }
+import ./sample_ranch { open_ranch, Owner, two_spacers }
 
 with scenarios, test_tabs
 
@@ -15,7 +16,7 @@ fn warns_of_l1(tab: BrowserTab) -> Bool {
 
 test "a double click or a double tap doesn't start a stack that has changed" {
   play(() => {
-    (tom, _, ann, _) = open_tiny_ranch()
+    (tom, ann, _) = open_ranch(two_spacers)
     _ = ann.pick_for(10)
     bench = tom.open_tab("/")
     _ = ann.pick_for(21)
@@ -43,7 +44,7 @@ test "a double click or a double tap doesn't start a stack that has changed" {
 
 test "pressing Enter twice doesn't decline a new stack for the old one's reason" {
   play(() => {
-    (tom, _, ann, _) = open_tiny_ranch()
+    (tom, ann, _) = open_ranch(two_spacers)
     _ = ann.pick_for(10)
     bench = tom.open_tab("/")
     bench.click("Decline the stack for B-12")
@@ -79,7 +80,8 @@ test "for two seconds after the warning, no press does anything to the stack or 
   (action, press) = (each(Action.all), each(Press.all))
   if press is :decline_button and action is not :start | :fit | :hand_back { return }
   play(() => {
-    (tom, uma, ann, _) = open_tiny_ranch()
+    (tom, ann, _) = open_ranch(two_spacers)
+    uma = technician_named("uma")
     make_ready(action, 10, ann, tom, uma)
     address: Text = if action is :pick {
       "/telescopes/{ann.telescope}/find?from_size=m42&distance=31"

@@ -3,8 +3,8 @@ import server/scenarios { anonymous, wait }
 import ../share/rings
 import ./main { play }
 import ./page_steps { type_ring, type_shim }
-import ./sample_people { invited, joined, signed_in }
-import ./sample_ranch { open_shim_ranch }
+import ./sample_people { joined, signed_in, technician_named }
+import ./sample_ranch { open_ranch, two_spacers, with_two_shim_sizes }
 import ./samples { shim, spacer, washer }
 
 with scenarios
@@ -18,7 +18,7 @@ test "a new ranch has no loaners, and a visitor can't look" with test_tabs {
 
 test "a technician lists a loaner, corrects it and removes it" with test_tabs {
   play(() => {
-    tab = invited("tom", :technician).0.open_tab("/loaners")
+    tab = technician_named("tom").open_tab("/loaners")
     tab.click("Add rings")
     type_ring(tab, "Step-down", "16.5")
     tab.click("Add ring")
@@ -106,7 +106,7 @@ test "a screen that's behind can't undo a correction" {
 
 test "a shim takes its drawer's next number, and only a technician lists or corrects it" {
   play(() => {
-    (tom, ann, _) = open_shim_ranch()
+    (tom, ann, _) = open_ranch(with_two_shim_sizes)
     expect tom.send(Server.drawers.add(ranch, shim(0.05))).label() == "L5"
     expect tom.send(Server.drawers.add(ranch, shim(1))).label() == "L6"
     tom.send(Server.drawers.remove(ranch, 6, Seen.of(shim(1))))
@@ -122,7 +122,7 @@ test "a shim takes its drawer's next number, and only a technician lists or corr
 
 test "a correction can't turn a ring into a shim, or back" {
   play(() => {
-    (tom, _, _) = open_shim_ranch()
+    (tom, _, _) = open_ranch(with_two_shim_sizes)
     before = tom.send(Server.drawers.loaners())
     replies = [
       tom.post_call(Server.drawers.correct(ranch, 2, Edit.of(shim(0.2), spacer(0.2)))),
@@ -137,7 +137,7 @@ test "a correction can't turn a ring into a shim, or back" {
 
 test "a forged shim is refused if it's too thin or too thick, or has two sizes" {
   play(() => {
-    (tom, _, _) = open_shim_ranch()
+    (tom, _, _) = open_ranch(with_two_shim_sizes)
     sound = Server.drawers.add(ranch, shim(0.25)).body
     (part, forged) =
       each(("0.25", "0.04"), ("0.25", "1.01"), (`"m42","gender":"male"`, `"m48","gender":"male"`))
@@ -149,7 +149,7 @@ test "a forged shim is refused if it's too thin or too thick, or has two sizes" 
 
 test "a technician lists a shim in any drawer, corrects it and removes it" with test_tabs {
   play(() => {
-    (tom, ann, _) = open_shim_ranch(loaners: [spacer(10)])
+    (tom, ann, _) = open_ranch(two_spacers)
     (drawer, hers, tag) =
       each((Text("/loaners"), "/loaners", "L2"), (Text("/customers/{ann.id}"), "/rings", "R2"))
     tab = tom.open_tab(drawer)

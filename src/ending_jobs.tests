@@ -5,7 +5,7 @@ import server/scenarios { wait }
 import ../share/stacks { Distance, length_of, Stack }
 import ./fittings
 import ./main { play }
-import ./sample_ranch { open_shim_ranch, picking }
+import ./sample_ranch { open_ranch, picking, with_two_shim_sizes }
 import ./samples { loaner, need_of, own, shim, spacer }
 
 with scenarios, test_tabs
@@ -27,7 +27,7 @@ fn question_on(ending: Ending, bench: BrowserTab) -> Text {
 
 test "the holder is asked whether the fitted stack is back on, until it's taken off" {
   play(() => {
-    (tom, ann, _) = open_shim_ranch()
+    (tom, ann, _) = open_ranch(with_two_shim_sizes)
     fitting = ann.fitted_for(31.2, tom, 0)
     expect ann.started_for(21.5, tom, 0).stack.tags() == "L3 + R1"
     bench = tom.open_tab("/")
@@ -69,7 +69,7 @@ test "before a job ends unfitted, its holder is told where each piece of both st
   (fitted, waiting) = (stack_of(fitted_parts), stack_of(waiting_parts) else return)
   if fitted?.is_same_as(waiting) == true { return }
   play(() => {
-    (tom, ann, _) = open_shim_ranch()
+    (tom, ann, _) = open_ranch(with_two_shim_sizes)
     if fitted is some(stack) { ann.gets_fitted(stack, tom) }
     ann.client.send(picking(ann.telescope, waiting))
     tom.send(Server.fittings.start(ann.telescope, Seen.of(ann.listing().pick)))

@@ -5,7 +5,7 @@ import ./drawers
 import ./main { play }
 import ./page_steps { summaries }
 import ./sample_people { invited }
-import ./sample_ranch { open_ranch }
+import ./sample_ranch { open_ranch, with_adapter }
 import ./samples { esprit, need_of, spacer }
 import ./telescopes
 
@@ -13,7 +13,7 @@ with scenarios
 
 test "a customer is shown each stack's length, and its rings in order" with test_tabs {
   play(() => {
-    tab = open_ranch().1.open_finder("37.5")
+    tab = open_ranch(with_adapter).1.open_finder("37.5")
     expect summaries(tab)
       == ["37.50 mm | exact | 2 rings", "37.70 mm | 0.20 mm too long | 3 rings, 2 on loan"]
     expect tab.texts(css(".piece .tag")) == ["R1", "R2", "R1", "L2", "L1"]
@@ -32,7 +32,7 @@ test "a customer is shown each stack's length, and its rings in order" with test
 
 test "the picture has the rings in order and in proportion" with test_tabs {
   play(() => {
-    tab = open_ranch().1.open_finder("26.3")
+    tab = open_ranch(with_adapter).1.open_finder("26.3")
     expect tab.texts(css(".drawing > text")) == ["26.50 mm"]
     expect tab.texts(css(".ring text")) == ["R1", "L1"]
 
@@ -46,7 +46,7 @@ test "the picture has the rings in order and in proportion" with test_tabs {
 
 test "she can have the closest first, in place of the one with the fewest rings" with test_tabs {
   play(() => {
-    tab = open_ranch().1.open_finder("37.8")
+    tab = open_ranch(with_adapter).1.open_finder("37.8")
     expect tab.texts(css("[role=tab]")) == ["Fewest pieces", "Fewest loaners", "Closest"]
     expect tab.texts(css(".summary .badge")) == ["0.30 mm too short", "0.10 mm too short"]
     tab.click("Closest")
@@ -56,7 +56,7 @@ test "she can have the closest first, in place of the one with the fewest rings"
 
 test "a near miss isn't proposed until she widens the tolerance" with test_tabs {
   play(() => {
-    tab = open_ranch().1.open_finder("38.5")
+    tab = open_ranch(with_adapter).1.open_finder("38.5")
     expect summaries(tab).is_empty() and tab.is_visible("The closest is 0.80 mm too short.")
     tab.click("Allow ±0.80 mm")
     expect summaries(tab) == ["37.70 mm | 0.80 mm too short | 3 rings, 2 on loan"]
@@ -68,7 +68,7 @@ test "a near miss isn't proposed until she widens the tolerance" with test_tabs 
 
 test "a distance or a tolerance that can't be right is explained" with test_tabs {
   play(() => {
-    tab = open_ranch().1.open_finder("37.5")
+    tab = open_ranch(with_adapter).1.open_finder("37.5")
     tab.type("Tolerance, ± mm", "-1")
     expect summaries(tab).is_empty() and tab.has_text(css(".alert"), "Enter a tolerance from 0")
     tab.type("Distance in mm", "far")
@@ -81,7 +81,7 @@ test "a distance or a tolerance that can't be right is explained" with test_tabs
 
 test "nobody is offered another customer's ring, or can search for another's telescope" {
   play(() => {
-    (tom, ann, bo) = open_ranch()
+    (tom, ann, bo) = open_ranch(with_adapter)
     expect bo.stacks_for(30).map(it => it.tags()) == ["R1"]
     expect ann.stacks_for(30).is_empty()
     expect tom.send(Server.finder.propose(ann.telescope, need_of(30), :closest)).stacks.is_empty()
@@ -92,7 +92,7 @@ test "nobody is offered another customer's ring, or can search for another's tel
 
 test "a technician's search has the customer's free rings, and not his own or anyone else's" {
   play(() => {
-    (tom, ann, bo) = open_ranch()
+    (tom, ann, bo) = open_ranch(with_adapter)
     (tia, tia_id) = invited("tia", :technician)
     _ = tom.send(Server.drawers.add(tia_id, spacer(40)))
     second = tom.send(Server.telescopes.add(ann.id, esprit))

@@ -4,7 +4,7 @@ import ../share/stacks { Need, Piece, Stack }
 import ./drawers
 import ./main { play }
 import ./page_steps { summaries }
-import ./sample_ranch { open_ranch, picking }
+import ./sample_ranch { open_ranch, picking, with_adapter }
 import ./samples { esprit, spacer }
 import ./telescopes
 
@@ -12,7 +12,7 @@ with scenarios
 
 test "a technician fits the stack that a customer picked, and later takes it off" with test_tabs {
   play(() => {
-    (tom, ann, bo) = open_ranch()
+    (tom, ann, bo) = open_ranch(with_adapter)
     _ = ann.pick_for(31)
     (home, bench) = (ann.client.open_tab("/"), tom.open_tab("/"))
     expect home.texts(css(".status")) == ["R2 + L1 is waiting to be fitted"]
@@ -35,7 +35,7 @@ test "a technician fits the stack that a customer picked, and later takes it off
 
 test "the queue has the oldest pick first, and says what has to come off" with test_tabs {
   play(() => {
-    (tom, ann, bo) = open_ranch()
+    (tom, ann, bo) = open_ranch(with_adapter)
     _ = ann.fitted_for(10, tom)
     _ = bo.pick_for(30)
     wait(1m)
@@ -55,7 +55,7 @@ test "the queue has the oldest pick first, and says what has to come off" with t
 
 test "a fitted loaner stays out of reach until the stack that replaces it is fitted" {
   play(() => {
-    (tom, ann, bo) = open_ranch()
+    (tom, ann, bo) = open_ranch(with_adapter)
     stale = picking(bo.telescope, bo.stacks_for(10)[0])
     expect ann.fitted_for(31, tom).stack.tags() == "R2 + L1"
     next = ann.started_for(32, tom)
@@ -69,7 +69,7 @@ test "a fitted loaner stays out of reach until the stack that replaces it is fit
 
 test "taking a stack off doesn't free a ring that the next one needs" {
   play(() => {
-    (tom, ann, bo) = open_ranch()
+    (tom, ann, bo) = open_ranch(with_adapter)
     fitting = ann.fitted_for(10, tom)
     _ = ann.pick_for(31)
     tom.send(Server.fittings.take_off(ann.telescope, Seen.of(fitting)))
@@ -81,7 +81,7 @@ test "taking a stack off doesn't free a ring that the next one needs" {
 test "a ring that's fitted is proposed before its twin, and the same stack isn't picked again"
     with test_tabs {
   play(() => {
-    (tom, ann, bo) = open_ranch()
+    (tom, ann, bo) = open_ranch(with_adapter)
     _ = tom.send(Server.drawers.add("ranch", spacer(10)))
     _ = bo.pick_for(10)
     fitting = ann.fitted_for(10, tom)
@@ -98,7 +98,7 @@ test "a ring that's fitted is proposed before its twin, and the same stack isn't
 
 test "the rings that are fitted can't be picked again in another order" with test_tabs {
   play(() => {
-    (tom, ann, _) = open_ranch()
+    (tom, ann, _) = open_ranch(with_adapter)
     _ = ann.fitted_for(10, tom)
     _ = tom.send(Server.drawers.add(ann.id, spacer(10)))
     fitted = ann.fitted_for(20, tom).stack
@@ -114,7 +114,7 @@ test "the rings that are fitted can't be picked again in another order" with tes
 
 test "the rings that are fitted can be picked the other way round, for other threads" {
   play(() => {
-    (tom, ann, _) = open_ranch()
+    (tom, ann, _) = open_ranch(with_adapter)
     Stack { need, pieces } = ann.fitted_for(10, tom).stack
     turned = Stack {
       need: Need { ..need, telescope: need.camera, camera: need.telescope },
@@ -127,7 +127,7 @@ test "the rings that are fitted can be picked the other way round, for other thr
 
 test "a ring that's fitted is proposed before a twin that's only reserved" {
   play(() => {
-    (tom, ann, bo) = open_ranch()
+    (tom, ann, bo) = open_ranch(with_adapter)
     _ = tom.send(Server.drawers.add("ranch", spacer(10)))
     _ = bo.pick_for(10)
     expect ann.fitted_for(10, tom).stack.tags() == "L3"
@@ -139,7 +139,7 @@ test "a ring that's fitted is proposed before a twin that's only reserved" {
 
 test "a screen that's behind can't fit, decline or take off the wrong stack" {
   play(() => {
-    (tom, ann, _) = open_ranch()
+    (tom, ann, _) = open_ranch(with_adapter)
     first = Seen.of(some(ann.pick_for(10)))
     fit_first = Server.fittings.fit(ann.telescope, first)
     _ = ann.pick_for(11)
@@ -157,7 +157,7 @@ test "a screen that's behind can't fit, decline or take off the wrong stack" {
 
 test "a customer can't record a fitting or see the queue" with test_tabs {
   play(() => {
-    (tom, ann, bo) = open_ranch()
+    (tom, ann, bo) = open_ranch(with_adapter)
     take_off = Server.fittings.take_off(ann.telescope, Seen.of(ann.fitted_for(10, tom)))
     fit = Server.fittings.fit(ann.telescope, Seen.of(ann.pick_for(11)))
     tab = ann.client.open_tab("/telescopes/{ann.telescope}")
@@ -170,7 +170,7 @@ test "a customer can't record a fitting or see the queue" with test_tabs {
 
 test "a telescope can't be removed while a loaner is fitted to it" {
   play(() => {
-    (tom, ann, bo) = open_ranch()
+    (tom, ann, bo) = open_ranch(with_adapter)
     fitting = ann.fitted_for(10, tom)
     removing = Server.telescopes.remove(ann.telescope, Seen.of(esprit))
     expect tom.send(removing) fails e and e.message.contains("has a stack")

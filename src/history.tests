@@ -4,7 +4,7 @@ import server/scenarios
 import ./fittings
 import ./main { play }
 import ./picks
-import ./sample_ranch { open_ranch }
+import ./sample_ranch { open_ranch, with_adapter }
 import ./samples { esprit }
 import ./telescopes
 
@@ -12,7 +12,7 @@ with scenarios
 
 test "a technician declines a stack with a reason, which the customer reads" with test_tabs {
   play(() => {
-    (tom, ann, bo) = open_ranch()
+    (tom, ann, bo) = open_ranch(with_adapter)
     declining = Server.fittings.decline(ann.telescope, Seen.of(ann.pick_for(10)), "No.")
     expect ann.client.send(declining) fails e and e.kind is :forbidden
 
@@ -36,7 +36,7 @@ test "a technician declines a stack with a reason, which the customer reads" wit
 
 test "the history says who did what, newest first, and goes with its telescope" with test_tabs {
   play(() => {
-    (tom, ann, bo) = open_ranch()
+    (tom, ann, bo) = open_ranch(with_adapter)
     _ = bo.pick_for(30)
     ann.client.send(Server.picks.withdraw(ann.telescope, Seen.of(ann.pick_for(11))))
     tom.send(Server.fittings.take_off(ann.telescope, Seen.of(ann.fitted_for(31, tom))))

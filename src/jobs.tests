@@ -9,8 +9,8 @@ import ./main { play }
 import ./people
 import ./picks
 import ./reset
-import ./sample_people { mailed_code, signed_in }
-import ./sample_ranch { open_tiny_ranch, Owner, picking }
+import ./sample_people { mailed_code, signed_in, technician_named }
+import ./sample_ranch { open_ranch, Owner, picking, two_spacers }
 import ./samples { esprit }
 
 with scenarios
@@ -18,7 +18,8 @@ with scenarios
 test "the queue and the telescope's screens say who is fitting a stack, and since when"
     with test_tabs {
   play(() => {
-    (tom, uma, ann, bo) = open_tiny_ranch()
+    (tom, ann, bo) = open_ranch(two_spacers)
+    uma = technician_named("uma")
     _ = ann.pick_for(10)
     wait(30m)
     bench = tom.open_tab("/")
@@ -47,7 +48,7 @@ test "the queue and the telescope's screens say who is fitting a stack, and sinc
 
 test "a stack can't be withdrawn or replaced while it's being fitted" with test_tabs {
   play(() => {
-    (tom, _, ann, bo) = open_tiny_ranch()
+    (tom, ann, bo) = open_ranch(two_spacers)
     bos_pick = picking(bo.telescope, bo.stacks_for(10)[0])
     seen = Seen.of(some(ann.pick_for(10)))
     tab = ann.client.open_tab("/telescopes/{ann.telescope}")
@@ -73,7 +74,7 @@ test "a stack can't be withdrawn or replaced while it's being fitted" with test_
 
 test "Withdraw and Pick are disabled while a job is held, with the reason in sight" with test_tabs {
   play(() => {
-    (tom, _, ann, _) = open_tiny_ranch()
+    (tom, ann, _) = open_ranch(two_spacers)
     seen = Seen.of(some(ann.pick_for(10)))
     telescope = ann.client.open_tab("/telescopes/{ann.telescope}")
     finder = ann.client.open_tab("/telescopes/{ann.telescope}/find?from_size=m42&distance=21")
@@ -98,7 +99,7 @@ test "Withdraw and Pick are disabled while a job is held, with the reason in sig
 
 test "a stack can't be fitted before its job is started, and can be withdrawn" with test_tabs {
   play(() => {
-    (tom, _, ann, bo) = open_tiny_ranch()
+    (tom, ann, bo) = open_ranch(two_spacers)
     seen = Seen.of(some(ann.pick_for(10)))
     expect tom.send(Server.fittings.fit(ann.telescope, seen)) fails e
       and e.message == "You haven't started this job."
@@ -114,7 +115,8 @@ test "a stack can't be fitted before its job is started, and can be withdrawn" w
 
 test "only its holder can record, decline or hand back a job, even if a colleague has his name" {
   play(() => {
-    (tom, uma, ann, _) = open_tiny_ranch()
+    (tom, ann, _) = open_ranch(two_spacers)
+    uma = technician_named("uma")
     seen = Seen.of(some(ann.started_for(10, tom)))
     colleague = each(uma, signed_in("admin"), namesake_of_tom())
     expect colleague.send(Server.fittings.fit(ann.telescope, seen)) fails e
@@ -136,7 +138,7 @@ fn namesake_of_tom() -> TestClient {
 
 test "a job that's handed back goes on waiting, with its rings reserved" with test_tabs {
   play(() => {
-    (tom, _, ann, bo) = open_tiny_ranch()
+    (tom, ann, bo) = open_ranch(two_spacers)
     seen = Seen.of(some(ann.started_for(10, tom)))
     bench = tom.open_tab("/")
     bench.click("Hand back the job on B-12")
@@ -161,7 +163,7 @@ test "a job that's handed back goes on waiting, with its rings reserved" with te
 
 test "its holder can decline a stack, once the rings that he added are off" with test_tabs {
   play(() => {
-    (tom, _, ann, bo) = open_tiny_ranch()
+    (tom, ann, bo) = open_ranch(two_spacers)
     fitting = ann.fitted_for(21, tom)
     seen = Seen.of(some(ann.started_for(31, tom)))
 
@@ -185,7 +187,8 @@ test "its holder can decline a stack, once the rings that he added are off" with
 
 test "a job never lapses, and a colleague takes it over" with test_tabs {
   play(() => {
-    (tom, uma, ann, _) = open_tiny_ranch()
+    (tom, ann, _) = open_ranch(two_spacers)
+    uma = technician_named("uma")
     seen = Seen.of(some(ann.started_for(10, tom)))
     (admin, toms_id) = (signed_in("admin"), holder_id(ann))
     admin.send(
@@ -216,7 +219,8 @@ fn holder_id(owner: Owner) -> Text { owner.listing().job_holder?.id else panic("
 test "a takeover is refused if the holder is no longer the one whom the question named"
     with test_tabs {
   play(() => {
-    (tom, uma, ann, _) = open_tiny_ranch()
+    (tom, ann, _) = open_ranch(two_spacers)
+    uma = technician_named("uma")
     seen = Seen.of(some(ann.started_for(10, tom)))
     bench = uma.open_tab("/")
     bench.click("Take over the job on B-12")
@@ -230,7 +234,8 @@ test "a takeover is refused if the holder is no longer the one whom the question
 
 test "nobody takes over his own job, or one that has been handed back" {
   play(() => {
-    (tom, uma, ann, _) = open_tiny_ranch()
+    (tom, ann, _) = open_ranch(two_spacers)
+    uma = technician_named("uma")
     seen = Seen.of(some(ann.started_for(10, tom)))
     taking_over = Server.fittings.take_over(ann.telescope, seen, holder_id(ann))
     expect tom.send(taking_over) fails e and e.message == "You already hold this job."
@@ -242,7 +247,8 @@ test "nobody takes over his own job, or one that has been handed back" {
 test "of two takeovers and the holder's fitting, made at once, just one succeeds" {
   set_time_limit(2m)
   play(() => {
-    (tom, uma, ann, _) = open_tiny_ranch()
+    (tom, ann, _) = open_ranch(two_spacers)
+    uma = technician_named("uma")
     seen = Seen.of(some(ann.started_for(10, tom)))
     taking_over = Server.fittings.take_over(ann.telescope, seen, holder_id(ann))
     rivals = [
@@ -263,7 +269,8 @@ test "of two takeovers and the holder's fitting, made at once, just one succeeds
 
 test "a fitted stack can be taken off while a colleague holds the next one's job" {
   play(() => {
-    (tom, uma, ann, _) = open_tiny_ranch()
+    (tom, ann, _) = open_ranch(two_spacers)
+    uma = technician_named("uma")
     fitting = ann.fitted_for(21, tom)
     pick = ann.started_for(31, tom)
     uma.send(Server.fittings.take_off(ann.telescope, Seen.of(fitting)))
@@ -274,7 +281,7 @@ test "a fitted stack can be taken off while a colleague holds the next one's job
 
 test "an admin can start a job" {
   play(() => {
-    (_, _, ann, _) = open_tiny_ranch()
+    (_, ann, _) = open_ranch(two_spacers)
     _ = ann.started_for(10, signed_in("admin"))
     expect ann.deeds() == ["picked by ann", "started by Admin"]
   })
@@ -282,7 +289,7 @@ test "an admin can start a job" {
 
 test "starting is refused once if the stack has changed since the tab showed it" with test_tabs {
   play(() => {
-    (tom, _, ann, _) = open_tiny_ranch()
+    (tom, ann, _) = open_ranch(two_spacers)
     first = ann.pick_for(10)
     bench = tom.open_tab("/")
     _ = ann.pick_for(21)
@@ -302,7 +309,8 @@ test "starting is refused once if the stack has changed since the tab showed it"
 test "of two technicians who start a job at once, one holds it and the other is told who" {
   set_time_limit(2m)
   play(() => {
-    (tom, uma, ann, _) = open_tiny_ranch()
+    (tom, ann, _) = open_ranch(two_spacers)
+    uma = technician_named("uma")
     starting = Server.fittings.start(ann.telescope, Seen.of(ann.pick_for(10)))
     technicians = [tom, uma]
     simulate(only: [], () => {
@@ -317,7 +325,8 @@ test "of two technicians who start a job at once, one holds it and the other is 
 
 test "a technician whose page is behind is told who has started the job" with test_tabs {
   play(() => {
-    (tom, uma, ann, _) = open_tiny_ranch()
+    (tom, ann, _) = open_ranch(two_spacers)
+    uma = technician_named("uma")
     pick = ann.pick_for(10)
     bench = uma.open_tab("/")
     bench.set_network(:late_request(5s))

@@ -9,7 +9,7 @@ import ./finder
 import ./fittings
 import ./main { play }
 import ./page_steps { summaries }
-import ./sample_ranch { in_brief, open_shim_ranch, Owner, picking }
+import ./sample_ranch { in_brief, open_ranch, Owner, picking, with_two_shim_sizes }
 import ./samples { female, loaner, male, need_of, own, shim, spacer }
 
 with scenarios
@@ -24,7 +24,7 @@ fn kept(owner: Owner, distance: Distance, tolerance: Tolerance) -> List<Text> {
 
 test "only the shims change, and the nearest miss keeps the rings too" {
   play(() => {
-    (tom, ann, _) = open_shim_ranch()
+    (tom, ann, _) = open_ranch(with_two_shim_sizes)
     _ = tom.send(Server.drawers.add(ranch, spacer(31.6)))
     expect kept(ann, 31, 0).is_empty()
     expect ann.fitted_for(31.2, tom, 0).stack.tags() == "L2 + R1 + L1"
@@ -39,7 +39,7 @@ test "only the shims change, and the nearest miss keeps the rings too" {
 
 test "moving a shim doesn't make a different stack, but changing it does" {
   play(() => {
-    (tom, ann, _) = open_shim_ranch()
+    (tom, ann, _) = open_ranch(with_two_shim_sizes)
     fitted = ann.fitted_for(31.2, tom, 0).stack
     var pieces = copy fitted.pieces
     pieces.swap(0, 1)
@@ -52,7 +52,7 @@ test "moving a shim doesn't make a different stack, but changing it does" {
 // The finder would have put the longer ring first, and the shim at the telescope.
 test "the rings keep their order and their way round, and a fitted shim keeps its joint" {
   play(() => {
-    (tom, ann, _) = open_shim_ranch()
+    (tom, ann, _) = open_ranch(with_two_shim_sizes)
     need = Need { ..need_of(31.2, 0), telescope: female(:m42), camera: male(:m42) }
     pieces = [loaner(1, spacer(10)), own(1, spacer(21)), loaner(2, shim(0.2))].map(piece => Piece {
       ..piece,
@@ -70,7 +70,7 @@ test "the rings keep their order and their way round, and a fitted shim keeps it
 
 test "she's offered her own shims and the free loaners, whoever searches" {
   play(() => {
-    (tom, ann, bo) = open_shim_ranch()
+    (tom, ann, bo) = open_ranch(with_two_shim_sizes)
     _ = tom.send(Server.drawers.add(ann.id, shim(0.4)))
     _ = tom.send(Server.drawers.add(bo.id, shim(0.1)))
     _ = ann.fitted_for(21, tom, 0)
@@ -94,7 +94,7 @@ fn open_finder(owner: Owner, distance: Str, tolerance: Str) -> BrowserTab {
 
 test "the switch is offered once a stack is fitted, and is off at first" with test_tabs {
   play(() => {
-    (tom, ann, _) = open_shim_ranch()
+    (tom, ann, _) = open_ranch(with_two_shim_sizes)
     _ = tom.send(Server.drawers.add(ranch, spacer(31.6)))
     expect not open_finder(ann, "31.6", "0.1").is_visible(keep)
     _ = ann.fitted_for(31.2, tom, 0)
@@ -126,7 +126,7 @@ test "the switch is offered once a stack is fitted, and is off at first" with te
 
 test "while it's on, the threads are the fitted stack's" with test_tabs {
   play(() => {
-    (tom, ann, _) = open_shim_ranch()
+    (tom, ann, _) = open_ranch(with_two_shim_sizes)
     _ = ann.fitted_for(31.2, tom, 0)
     tab = open_finder(ann, "31", "0")
     (size, gender) = ("Telescope's thread: size", "Camera's thread: gender")
@@ -146,7 +146,7 @@ test "while it's on, the threads are the fitted stack's" with test_tabs {
 
 test "once the stack is taken off, nothing is proposed until she switches it off" with test_tabs {
   play(() => {
-    (tom, ann, _) = open_shim_ranch()
+    (tom, ann, _) = open_ranch(with_two_shim_sizes)
     fitting = ann.fitted_for(31.2, tom, 0)
     tab = open_finder(ann, "21.5", "10")
     tab.click(keep)
@@ -172,7 +172,7 @@ test "once the stack is taken off, nothing is proposed until she switches it off
 
 // Ann has L2 + R1 + L1 fitted, and keeps its rings in a search for 31.5 ± 10.
 fn open_kept_finder() -> (TestClient, Owner, BrowserTab) {
-  (tom, ann, _) = open_shim_ranch()
+  (tom, ann, _) = open_ranch(with_two_shim_sizes)
   _ = ann.fitted_for(31.2, tom, 0)
   tab = open_finder(ann, "31.5", "10")
   tab.click(keep)
@@ -310,7 +310,7 @@ test "a search that's answered before the page has caught up proposes nothing ei
 test "an address that has the switch on keeps the rings that are fitted when it's first opened"
     with test_tabs {
   play(() => {
-    (tom, ann, _) = open_shim_ranch()
+    (tom, ann, _) = open_ranch(with_two_shim_sizes)
     deeds: List<AtPier> = each(
       [],
       [:fits_another],

@@ -3,13 +3,13 @@ import test_tabs { css }
 import server/scenarios
 import ./main { play }
 import ./sample_people { signed_in }
-import ./sample_ranch { open_ranch }
+import ./sample_ranch { open_ranch, with_adapter }
 
 with scenarios
 
 test "the menu leads back to the first screen" with test_tabs {
   play(() => {
-    (tom, ann, _) = open_ranch()
+    (tom, ann, _) = open_ranch(with_adapter)
     (person, label) = each((tom, "To fit"), (copy ann.client, "My telescopes"))
     tab = person.open_tab("/loaners")
     tab.click(label)
@@ -22,7 +22,7 @@ test "the menu leads back to the first screen" with test_tabs {
 test "every link that a person can reach leads to a screen that they may see" with test_tabs {
   set_time_limit(2m)
   play(() => {
-    (tom, ann, _) = open_ranch()
+    (tom, ann, _) = open_ranch(with_adapter)
     _ = ann.fitted_for(10, tom)
     _ = ann.pick_for(21)
 

@@ -7,15 +7,18 @@ import ./drawers
 import ./fittings
 import ./main { play }
 import ./page_steps { summaries }
-import ./sample_ranch { open_shim_ranch, Owner, picking }
+import ./sample_ranch { open_ranch, Owner, picking, Stock, with_two_shim_sizes }
 import ./samples { loaner, need_of, own, shim, spacer }
 
 with scenarios
 
 // Ann has L2 + L1 + L3 + R2 fitted, although the finder would put R2 before L1.
 fn open_ranch_with_equal_rings() -> (TestClient, Owner) {
-  (tom, ann, _) =
-    open_shim_ranch(anns: spacer(100), loaners: [spacer(10), shim(0.6), shim(0.7), shim(0.8)])
+  (tom, ann, _) = open_ranch(Stock {
+    anns: [spacer(100)],
+    loaners: [spacer(10), shim(0.6), shim(0.7), shim(0.8)],
+  })
+
   _ = ann.fitted_for(10, tom, 0)
   _ = tom.send(Server.drawers.add(ann.id, spacer(10)))
   expect ann.fitted_for(21.3, tom, 0).stack.tags() == "L2 + L1 + L3 + R2"
@@ -45,7 +48,7 @@ test "the finder shows the fitted stack as it sits" with test_tabs {
 
 test "a shim changes joints if the ring on its camera's side is replaced" with test_tabs {
   play(() => {
-    (tom, ann, _) = open_shim_ranch()
+    (tom, ann, _) = open_ranch(with_two_shim_sizes)
     expect ann.fitted_for(21.2, tom, 0).stack.tags() == "L2 + R1"
     expect ann.pick_for(31.2, 0).stack.tags() == "L2 + R1 + L1"
     bench = tom.open_tab("/")
@@ -66,7 +69,7 @@ test "a proposal that's marked as fitted or waiting shows its pieces as they sit
 ) with test_tabs {
   set_time_limit(3m)
   play(() => {
-    (tom, ann, _) = open_shim_ranch()
+    (tom, ann, _) = open_ranch(with_two_shim_sizes)
     _ = ann.fitted_for(31, tom, 0)
     var pieces = [
       own(1, spacer(21)), loaner(1, spacer(10)), loaner(2, shim(0.2)), loaner(3, shim(0.5)),

@@ -9,7 +9,7 @@ import ./fittings
 import ./main { play }
 import ./picks
 import ./sample_people { invited }
-import ./sample_ranch { hosted, open_ranch, open_shim_ranch }
+import ./sample_ranch { hosted, open_ranch, Stock, with_adapter }
 import ./samples { shim, spacer }
 
 with scenarios
@@ -17,7 +17,7 @@ with scenarios
 test "no screen is wider than a phone, even if each name and note is one long word" with test_tabs {
   set_time_limit(3m)
   play(() => {
-    (tom, _, _) = open_ranch()
+    (tom, _, _) = open_ranch(with_adapter)
     (name, note) = ("w".repeat(60), "w".repeat(500))
     cy = hosted(tom, name, Nameplate { name, pier: "w".repeat(20) })
     _ = tom.send(Server.drawers.add(cy.id, Ring { ..spacer(7), name }))
@@ -86,7 +86,7 @@ test "no screen is wider than a phone, even if each name and note is one long wo
 test "the dialog for declining a stack is in the middle of the window" with test_tabs {
   set_time_limit(3m)
   play(() => {
-    (tom, ann, _) = open_ranch()
+    (tom, ann, _) = open_ranch(with_adapter)
     _ = ann.pick_for(10)
     tab = tom.open_tab(each("/", "/telescopes/{ann.telescope}"))
     tab.resize(1000, 800)
@@ -101,9 +101,8 @@ test "the dialog for declining a stack is in the middle of the window" with test
 test "the tags of seven pieces fit on a telescope's card" with test_tabs {
   set_time_limit(3m)
   play(() => {
-    (_, ann, _) = open_shim_ranch(
-      loaners: List.filled(10, spacer(400)) + List.filled(3, spacer(10)) + List.filled(3, shim(0.1))
-    )
+    loaners = List.filled(10, spacer(400)) + List.filled(3, spacer(10)) + List.filled(3, shim(0.1))
+    (_, ann, _) = open_ranch(Stock { loaners })
     expect ann.pick_for(51.3, 0).stack.pieces.size == 7
     tab = ann.client.open_tab("/")
     tab.resize(390, 800)

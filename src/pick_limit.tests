@@ -11,7 +11,7 @@ import ./drawers
 import ./fittings
 import ./main { play }
 import ./picks
-import ./sample_ranch { open_tiny_ranch, Owner, picking }
+import ./sample_ranch { open_ranch, Owner, picking, two_spacers }
 import ./samples { esprit, spacer }
 import ./telescopes
 
@@ -41,7 +41,7 @@ fn withdraw_pick(owner: Owner) {
 
 test "the 21st pick in a day is refused until the first is 24 hours old" {
   play(() => {
-    (_, _, ann, bo) = open_tiny_ranch()
+    (_, ann, bo) = open_ranch(two_spacers)
     wait_until("2027-03-01T10:00:00Z")
     _ = ann.pick_for(10)
     wait_until("2027-03-01T11:00:00Z")
@@ -70,7 +70,7 @@ test "the 21st pick in a day is refused until the first is 24 hours old" {
 
 test "her page says when she can pick again, by her own clock" with test_tabs {
   play(() => {
-    (_, _, ann, _) = open_tiny_ranch()
+    (_, ann, _) = open_ranch(two_spacers)
     wait_until("2027-03-01T10:00:00Z")
     pick_by_turns(ann, 20)
     _ = ann.client.open_tab("/", browser: "hers")
@@ -93,7 +93,7 @@ test "her page says when she can pick again, by her own clock" with test_tabs {
 test "of three picks that race for the last place, just one is taken" {
   set_time_limit(2m)
   play(() => {
-    (_, _, ann, _) = open_tiny_ranch()
+    (_, ann, _) = open_ranch(two_spacers)
     pick_by_turns(ann, 19)
     withdraw_pick(ann)
     pick = picking(ann.telescope, ann.stacks_for(10)[0])
@@ -122,7 +122,7 @@ type Steps = List<Step> where it.size <= 8
 test "a pick is taken just if its telescope has had fewer than 20 in 24 hours" (steps: Steps) {
   set_time_limit(5m)
   play(() => {
-    (tom, _, ann, bo) = open_tiny_ranch()
+    (tom, ann, bo) = open_ranch(two_spacers)
     var taken = List<Moment>()
     for step in [Step.tries(15), :hours_pass(1)] + steps + [Step.tries(22)] {
       match step {

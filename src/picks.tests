@@ -5,7 +5,7 @@ import ../share/rings { ranch }
 import ./drawers
 import ./main { play }
 import ./page_steps { summaries }
-import ./sample_ranch { open_ranch, picking }
+import ./sample_ranch { open_ranch, picking, with_adapter }
 import ./samples { esprit, loaner, need_of, own, spacer }
 import ./telescopes
 
@@ -13,7 +13,7 @@ with scenarios
 
 test "picking a stack reserves its rings, and withdrawing it frees them" with test_tabs {
   play(() => {
-    (_, ann, bo) = open_ranch()
+    (_, ann, bo) = open_ranch(with_adapter)
     tab = ann.open_finder("37.5")
     tab.click("Pick R1 + L2 + L1")
     tab.type("Note for the technician", "Before Friday, please.")
@@ -34,7 +34,7 @@ test "picking a stack reserves its rings, and withdrawing it frees them" with te
 
 test "a new pick replaces the one that's waiting, but not from a screen that's behind" {
   play(() => {
-    (_, ann, bo) = open_ranch()
+    (_, ann, bo) = open_ranch(with_adapter)
     first = ann.pick_for(10)
     expect ann.client.send(picking(ann.telescope, ann.stacks_for(21)[0])) fails e
       and e.code == "changed_elsewhere"
@@ -46,7 +46,7 @@ test "a new pick replaces the one that's waiting, but not from a screen that's b
 
 test "her own ring can't be on two of her telescopes" {
   play(() => {
-    (tom, ann, _) = open_ranch()
+    (tom, ann, _) = open_ranch(with_adapter)
     second = tom.send(Server.telescopes.add(ann.id, esprit))
     expect ann.client.send(picking(second, ann.pick_for(21).stack)) fails e
       and e.message == "R2 is no longer free. Pick another stack."
@@ -55,7 +55,7 @@ test "her own ring can't be on two of her telescopes" {
 
 test "a stack is refused if a ring has been corrected or removed since the search" {
   play(() => {
-    (tom, ann, _) = open_ranch()
+    (tom, ann, _) = open_ranch(with_adapter)
     call = picking(ann.telescope, ann.stacks_for(10)[0])
     _ = tom.send(Server.drawers.correct(ranch, 1, Edit.of(spacer(10), spacer(10.1))))
     expect ann.client.send(call) fails e and e.message.starts_with("L1 has been corrected")
@@ -66,7 +66,7 @@ test "a stack is refused if a ring has been corrected or removed since the searc
 
 test "a made-up stack is refused" {
   play(() => {
-    (_, ann, bo) = open_ranch()
+    (_, ann, bo) = open_ranch(with_adapter)
 
     // These are Ann's R2, a loaner with the wrong length, and one that doesn't exist.
     piece = each(own(2, spacer(21)), loaner(1, spacer(21)), loaner(9, spacer(21)))
@@ -81,7 +81,7 @@ test "a made-up stack is refused" {
 
 test "real rings are refused if they don't meet the need" {
   play(() => {
-    (_, ann, _) = open_ranch()
+    (_, ann, _) = open_ranch(with_adapter)
     sound = picking(ann.telescope, ann.stacks_for(10)[0]).body
     reply = ann.client.post("/_calls/picks/pick", sound.replace(`"distance":10`, `"distance":11`))
     expect reply.contains("Those rings don't join") and ann.listing().pick is none
@@ -90,7 +90,7 @@ test "real rings are refused if they don't meet the need" {
 
 test "only its owner picks or withdraws a stack for a telescope" with test_tabs {
   play(() => {
-    (tom, ann, bo) = open_ranch()
+    (tom, ann, bo) = open_ranch(with_adapter)
     waiting = ann.pick_for(10)
     call = each(
       Server.picks.withdraw(ann.telescope, Seen.of(waiting)),
@@ -106,7 +106,7 @@ test "only its owner picks or withdraws a stack for a telescope" with test_tabs 
 
 test "nothing that a waiting stack needs can be changed or removed" {
   play(() => {
-    (tom, ann, _) = open_ranch()
+    (tom, ann, _) = open_ranch(with_adapter)
     waiting = ann.pick_for(10)
     expect tom.send(Server.drawers.correct(ranch, 1, Edit.of(spacer(10), spacer(12)))) fails e
       and e.message.contains("in use")

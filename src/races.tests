@@ -10,7 +10,7 @@ import ./history
 import ./main { play }
 import ./page_steps { summaries }
 import ./picks
-import ./sample_ranch { hosted, open_ranch, Owner, picking }
+import ./sample_ranch { hosted, open_ranch, Owner, picking, with_adapter }
 import ./samples { esprit, spacer }
 import ./telescopes
 
@@ -19,7 +19,7 @@ with scenarios
 test "four customers race for one loaner, and exactly one gets it" {
   set_time_limit(2m)
   play(() => {
-    (tom, ann, bo) = open_ranch()
+    (tom, ann, bo) = open_ranch(with_adapter)
     stack = copy ann.stacks_for(10)[0]
     rivals = [ann, bo, hosted(tom, "cy", esprit), hosted(tom, "di", esprit)]
     simulate(only: [], () => {
@@ -36,7 +36,7 @@ test "four customers race for one loaner, and exactly one gets it" {
 test "a stack is either started or withdrawn, and its loaner is free only if it was withdrawn" {
   set_time_limit(2m)
   play(() => {
-    (tom, ann, bo) = open_ranch()
+    (tom, ann, bo) = open_ranch(with_adapter)
     seen = Seen.of(some(ann.pick_for(10)))
     simulate(only: [], () => {
       replies = tasks.map_index(2, i => match i {
@@ -54,7 +54,7 @@ test "a stack is either started or withdrawn, and its loaner is free only if it 
 test "a withdrawal that races with a fitting is refused, and the loaner isn't freed" {
   set_time_limit(2m)
   play(() => {
-    (tom, ann, bo) = open_ranch()
+    (tom, ann, bo) = open_ranch(with_adapter)
     seen = Seen.of(some(ann.started_for(10, tom)))
     simulate(only: [], () => {
       replies = tasks.map_index(2, i => match i {
@@ -71,7 +71,7 @@ test "a withdrawal that races with a fitting is refused, and the loaner isn't fr
 test "a loaner is either picked or changed, and a telescope is either picked for or removed" {
   set_time_limit(2m)
   play(() => {
-    (tom, ann, _) = open_ranch()
+    (tom, ann, _) = open_ranch(with_adapter)
     pick = picking(ann.telescope, ann.stacks_for(10)[0])
     rival = each(
       tom.new_call(Server.drawers.correct("ranch", 1, Edit.of(spacer(10), spacer(12)))),
@@ -92,7 +92,7 @@ test "a loaner is either picked or changed, and a telescope is either picked for
 test "someone whose loaner is taken while she decides is told so, and sees what's left"
     with test_tabs {
   play(() => {
-    (_, ann, bo) = open_ranch()
+    (_, ann, bo) = open_ranch(with_adapter)
     tab = ann.open_finder("37.5")
     tab.click("Pick R1 + L2 + L1")
     _ = bo.pick_for(10)
@@ -105,7 +105,7 @@ test "someone whose loaner is taken while she decides is told so, and sees what'
 
 test "a technician is stopped if he records a stack in a tab that showed another" with test_tabs {
   play(() => {
-    (tom, ann, _) = open_ranch()
+    (tom, ann, _) = open_ranch(with_adapter)
     _ = ann.pick_for(10)
     bench = tom.open_tab(each("/", "/telescopes/{ann.telescope}"))
     if each(false, true) { withdraw_until_gone(ann, bench) }
@@ -131,7 +131,7 @@ fn withdraw_until_gone(owner: Owner, bench: BrowserTab) {
 
 test "a technician is stopped if the pick changes while he's being asked about it" with test_tabs {
   play(() => {
-    (tom, ann, _) = open_ranch()
+    (tom, ann, _) = open_ranch(with_adapter)
     first = ann.started_for(10, tom)
     bench = tom.open_tab(each("/", "/telescopes/{ann.telescope}"))
     bench.click("Record fitting on B-12")
@@ -159,7 +159,7 @@ test "a technician is stopped if the pick changes while he's being asked about i
 
 test "a technician is stopped at the second job of his round too" with test_tabs {
   play(() => {
-    (tom, ann, bo) = open_ranch()
+    (tom, ann, bo) = open_ranch(with_adapter)
     (_, _) = (ann.pick_for(10), bo.pick_for(30))
     bench = tom.open_tab("/")
     _ = ann.pick_for(21)
@@ -176,7 +176,7 @@ test "a technician is stopped at the second job of his round too" with test_tabs
 test "a technician is stopped if the pick changed while he was looking in her drawer"
     with test_tabs {
   play(() => {
-    (tom, ann, _) = open_ranch()
+    (tom, ann, _) = open_ranch(with_adapter)
     _ = ann.pick_for(10)
     bench = tom.open_tab("/")
     bench.click("ann's drawer")
@@ -190,7 +190,7 @@ test "a technician is stopped if the pick changed while he was looking in her dr
 test "a technician isn't stopped by another telescope's pick, or by one after he has fitted the last"
     with test_tabs {
   play(() => {
-    (tom, ann, bo) = open_ranch()
+    (tom, ann, bo) = open_ranch(with_adapter)
     bench = tom.open_tab("/")
     for (distance, tag) in [(Distance(10), "L1"), (Distance(21), "R2")] {
       _ = ann.pick_for(distance)
@@ -209,7 +209,7 @@ test "a technician isn't stopped by another telescope's pick, or by one after he
 test "a technician is stopped if another stack was fitted before he recorded taking one off"
     with test_tabs {
   play(() => {
-    (tom, ann, _) = open_ranch()
+    (tom, ann, _) = open_ranch(with_adapter)
     first = ann.fitted_for(10, tom)
     bench = tom.open_tab("/telescopes/{ann.telescope}")
     if each(false, true) {
@@ -227,7 +227,7 @@ test "a technician is stopped if another stack was fitted before he recorded tak
 
 test "a pick is recorded once, whatever the network does" with test_tabs {
   play(() => {
-    (_, ann, _) = open_ranch()
+    (_, ann, _) = open_ranch(with_adapter)
     tab = ann.open_finder("37.5")
     tab.click("Pick R1 + R2")
     tab.set_network(each(:lost_request(1), :lost_reply(1), :repeat(5s)))
@@ -240,7 +240,7 @@ test "a pick is recorded once, whatever the network does" with test_tabs {
 test "a fitting is saved once, even if the server crashes or its disk fails" {
   set_time_limit(2m)
   play(() => {
-    (tom, ann, bo) = open_ranch()
+    (tom, ann, bo) = open_ranch(with_adapter)
     fit = Server.fittings.fit(ann.telescope, Seen.of(ann.started_for(10, tom)))
     same_call = tom.with_header("idempotency-key", "fitting")
     _ = simulate(() => same_call.post_call(fit))
@@ -253,7 +253,7 @@ test "a fitting is saved once, even if the server crashes or its disk fails" {
 
 test "after a restart, rings are still fitted or reserved, and tags go on from where they were" {
   play(() => {
-    (tom, ann, bo) = open_ranch()
+    (tom, ann, bo) = open_ranch(with_adapter)
     _ = ann.fitted_for(10, tom)
     _ = ann.pick_for(11)
     kill()

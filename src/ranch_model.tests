@@ -11,7 +11,7 @@ import ./fittings
 import ./history
 import ./main { play }
 import ./picks
-import ./sample_people { invited }
+import ./sample_people { invited, technician_named }
 import ./samples { esprit, need_of, redcat, shim, spacer }
 import ./telescopes
 
@@ -262,7 +262,7 @@ fn compare(actions: [Action]) {
       (invited("tom", :technician), invited("ann"), invited("bo"))
     var both = Ranch {
       tom,
-      uma: invited("uma", :technician).0,
+      uma: technician_named("uma"),
       customers: [ann, bo],
       drawer_ids: [ann_id, bo_id, ranch],
     }

@@ -9,7 +9,7 @@ import ./fittings
 import ./history
 import ./main { play }
 import ./picks
-import ./sample_ranch { open_history_ranch, Owner }
+import ./sample_ranch { open_ranch, Owner, with_shims }
 import ./samples { esprit, spacer }
 import ./telescopes
 
@@ -38,7 +38,7 @@ fn fit_and_take_off(owner: Owner, distance: Distance, tom: TestClient) {
 
 test "a fitting names the pieces that went on, and not those that came off" {
   play(() => {
-    (tom, ann, _) = open_history_ranch()
+    (tom, ann, _) = open_ranch(with_shims)
     expect shown(ann.client, none, 1) == (0, []) and shown(ann.client, ranch, 2) == (0, [])
     _ = ann.fitted_for(31.2, tom, 0)
     _ = ann.fitted_for(31.5, tom, 0)
@@ -49,7 +49,7 @@ test "a fitting names the pieces that went on, and not those that came off" {
 
 test "a technician follows a loaner across telescopes, and a customer only on her own" {
   play(() => {
-    (tom, ann, bo) = open_history_ranch()
+    (tom, ann, bo) = open_ranch(with_shims)
     fit_and_take_off(ann, 31, tom)
     bo.client.send(Server.picks.withdraw(bo.telescope, Seen.of(bo.pick_for(40, 0))))
     on_esprit = ["tom took off 31.00 on Esprit, B-12"] + job("31.00")
@@ -64,7 +64,7 @@ test "a technician follows a loaner across telescopes, and a customer only on he
 
 test "another customer's ring gets the same refusal as one that doesn't exist" {
   play(() => {
-    (_, ann, bo) = open_history_ranch()
+    (_, ann, bo) = open_ranch(with_shims)
     for (owner, number) in [(copy ann.id, 1), (copy ann.id, 9), (Text("nobody"), 1)] {
       expect bo.client.send(Server.history.of_ring(owner, number)) fails e and e.kind is :not_found
     }
@@ -73,7 +73,7 @@ test "another customer's ring gets the same refusal as one that doesn't exist" {
 
 test "others' lines don't crowd a customer's own out of a loaner's history" {
   play(() => {
-    (tom, ann, bo) = open_history_ranch()
+    (tom, ann, bo) = open_ranch(with_shims)
     fit_and_take_off(ann, 31, tom)
     before = shown(ann.client, ranch, 1)
     for _ in 0..6 { fit_and_take_off(bo, 40, tom) }
@@ -85,7 +85,7 @@ test "others' lines don't crowd a customer's own out of a loaner's history" {
 
 test "L10 isn't L1" {
   play(() => {
-    (tom, ann, _) = open_history_ranch()
+    (tom, ann, _) = open_ranch(with_shims)
     for _ in 0..6 { _ = tom.send(Server.drawers.add(ranch, spacer(100))) }
     expect tom.send(Server.drawers.add(ranch, spacer(7))).label() == "L10"
     _ = ann.pick_for(28, 0)
@@ -96,7 +96,7 @@ test "L10 isn't L1" {
 
 test "there are 20 lines at most, but every fitting counts" {
   play(() => {
-    (tom, ann, _) = open_history_ranch()
+    (tom, ann, _) = open_ranch(with_shims)
     for turn in 0..8 {
       _ = ann.fitted_for(if turn % 2 == 0 { 21.2 } else { 21.5 }, tom, 0)
     }
@@ -110,7 +110,7 @@ test "there are 20 lines at most, but every fitting counts" {
 
 test "lines stay as they were written, show the present pier, and go with their telescope" {
   play(() => {
-    (tom, ann, _) = open_history_ranch()
+    (tom, ann, _) = open_ranch(with_shims)
     fit_and_take_off(ann, 21, tom)
     _ = tom.send(Server.drawers.correct(ann.id, 1, Edit.of(spacer(21), spacer(21.1))))
     moved = Nameplate { ..esprit, pier: "C-1" }
@@ -126,7 +126,7 @@ test "lines stay as they were written, show the present pier, and go with their 
 
 test "lines go by their times, even if the clock has been set back" {
   play(() => {
-    (tom, ann, _) = open_history_ranch()
+    (tom, ann, _) = open_ranch(with_shims)
     _ = ann.pick_for(21, 0)
     move_clock(-1h)
     _ = ann.pick_for(31, 0)
@@ -137,7 +137,7 @@ test "lines go by their times, even if the clock has been set back" {
 
 test "looking changes nothing" {
   play(() => {
-    (tom, ann, _) = open_history_ranch()
+    (tom, ann, _) = open_ranch(with_shims)
     _ = ann.fitted_for(31.2, tom, 0)
     tables = ["names", "rings", "last_numbers", "telescopes", "events"]
     saved = tables.map(it => stored_rows(it))

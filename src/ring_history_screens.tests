@@ -8,7 +8,7 @@ import ./drawers
 import ./fittings
 import ./main { play }
 import ./picks
-import ./sample_ranch { open_history_ranch }
+import ./sample_ranch { open_ranch, with_shims }
 import ./samples { esprit, spacer }
 import ./telescopes
 
@@ -19,7 +19,7 @@ fn links(tab: BrowserTab) -> List<Text> { tab.texts(css("dialog .history a")) }
 
 test "a ring or a shim that was never picked has nothing to show" with test_tabs {
   play(() => {
-    (_, ann, _) = open_history_ranch()
+    (_, ann, _) = open_ranch(with_shims)
     (address, tag, name) = each(("/rings", "R1", "Spacer"), ("/loaners", "L2", "Washer"))
     tab = ann.client.open_tab(address)
     tab.click("History of {tag}")
@@ -32,7 +32,7 @@ test "a ring or a shim that was never picked has nothing to show" with test_tabs
 
 test "each line reads as on its telescope's screen, and links there" with test_tabs {
   play(() => {
-    (tom, ann, _) = open_history_ranch()
+    (tom, ann, _) = open_ranch(with_shims)
     _ = ann.fitted_for(31.2, tom, 0)
     _ = ann.fitted_for(31.5, tom, 0)
     tab = ann.client.open_tab("/loaners")
@@ -55,7 +55,7 @@ test "each line reads as on its telescope's screen, and links there" with test_t
 
 test "each list opens its own drawer's history, and a customer sees only her part" with test_tabs {
   play(() => {
-    (tom, ann, bo) = open_history_ranch()
+    (tom, ann, bo) = open_ranch(with_shims)
     tom.send(Server.fittings.take_off(ann.telescope, Seen.of(ann.fitted_for(31, tom, 0))))
     bo.client.send(Server.picks.withdraw(bo.telescope, Seen.of(bo.pick_for(40, 0))))
     (hers, his) = (List.filled(4, Text("Esprit, B-12")), List.filled(2, Text("RedCat, A-4")))
@@ -76,7 +76,7 @@ test "each list opens its own drawer's history, and a customer sees only her par
 
 test "an open history follows new lines and piers, and says when its ring goes" with test_tabs {
   play(() => {
-    (tom, ann, _) = open_history_ranch()
+    (tom, ann, _) = open_ranch(with_shims)
     tab = tom.open_tab("/loaners")
     tab.click("History of L1")
     _ = ann.pick_for(31, 0)
@@ -102,7 +102,7 @@ test "an open history follows new lines and piers, and says when its ring goes" 
 
 test "a history says so when the last ring in its drawer is removed" with test_tabs {
   play(() => {
-    (tom, ann, _) = open_history_ranch()
+    (tom, ann, _) = open_ranch(with_shims)
     tab = ann.client.open_tab("/rings")
     tab.click("History of R1")
     tom.send(Server.drawers.remove(ann.id, 1, Seen.of(spacer(21))))

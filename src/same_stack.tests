@@ -6,7 +6,7 @@ import ./drawers
 import ./fittings
 import ./main { play }
 import ./picks
-import ./sample_ranch { open_ranch, Owner }
+import ./sample_ranch { open_ranch, Owner, with_adapter }
 import ./samples { spacer }
 
 with scenarios
@@ -23,7 +23,7 @@ test "a stack like the fitted one is proposed with the fitted rings, and can't b
 ) {
   set_time_limit(2m)
   play(() => {
-    (tom, ann, bo) = open_ranch()
+    (tom, ann, bo) = open_ranch(with_adapter)
     for owner in ["ranch", "ranch", copy ann.id, copy ann.id] {
       _ = tom.send(Server.drawers.add(owner, spacer(10)))
     }

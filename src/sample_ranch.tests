@@ -10,57 +10,39 @@ import ./finder { Proposals }
 import ./fittings
 import ./history
 import ./picks
-import ./sample_people { invited }
+import ./sample_people { invited, technician_named }
 import ./samples { adapter, esprit, female, male, need_of, redcat, shim, spacer }
 import ./telescopes { ListedTelescope }
 
+// What's in Ann's drawer, in Bo's and among the loaners. Each is numbered from 1, in this order.
+pub data Stock {
+  anns: List<Ring> = [spacer(21)],
+  bos: List<Ring> = [],
+  loaners: List<Ring> = [spacer(10)],
+}
+
+// Ann's R1 is a 21 mm M42 spacer, and L1 is a 10 mm one.
+pub const two_spacers = Stock {}
+
+pub const with_shims = Stock { bos: [spacer(30)], loaners: [spacer(10), shim(0.2), shim(0.5)] }
+
+pub const with_two_shim_sizes = Stock { loaners: with_shims.loaners + [shim(0.3, :m48)] }
+
+pub const with_adapter = Stock {
+  anns: [adapter(16.5, male(:m42), female(:m48)), spacer(21)],
+  bos: [spacer(30)],
+  loaners: [spacer(10), spacer(11.2)],
+}
+
 pub data Owner { client: TestClient, id: Text, telescope: Text }
 
-// Returns Tom, who is a technician, and the customers Ann and Bo. The rings are:
-// - Ann's: R1 is a 16.5 mm adapter from M42 male to M48 female, and R2 is a 21 mm M42 spacer.
-// - Bo's: R1 is a 30 mm M42 spacer.
-// - The loaners: L1 is a 10 mm M42 spacer, and L2 is an 11.2 mm one.
-pub fn open_ranch() -> (TestClient, Owner, Owner) {
-  (tom, _) = invited("tom", :technician)
-  ann = hosted(tom, "ann", esprit)
-  bo = hosted(tom, "bo", redcat)
-  _ = tom.send(Server.drawers.add(ann.id, adapter(16.5, male(:m42), female(:m48))))
-  _ = tom.send(Server.drawers.add(ann.id, spacer(21)))
-  _ = tom.send(Server.drawers.add(bo.id, spacer(30)))
-  _ = tom.send(Server.drawers.add(ranch, spacer(10)))
-  _ = tom.send(Server.drawers.add(ranch, spacer(11.2)))
-  (tom, ann, bo)
-}
-
-// Returns the technicians Tom and Uma, and the customers Ann and Bo. The only rings are two M42
-// spacers: Ann's R1, which is 21 mm long, and the loaner L1, which is 10 mm.
-pub fn open_tiny_ranch() -> (TestClient, TestClient, Owner, Owner) {
-  ((tom, _), (uma, _)) = (invited("tom", :technician), invited("uma", :technician))
-  ann = hosted(tom, "ann", esprit)
-  bo = hosted(tom, "bo", redcat)
-  _ = tom.send(Server.drawers.add(ann.id, spacer(21)))
-  _ = tom.send(Server.drawers.add(ranch, spacer(10)))
-  (tom, uma, ann, bo)
-}
-
-// Returns Tom, Ann and Bo. Unless others are given, Ann's R1 is a 21 mm M42 spacer, L1 is a 10 mm
-// one, L2 and L3 are M42 shims of 0.2 and 0.5 mm, and L4 is an M48 shim of 0.3 mm.
-pub fn open_shim_ranch(
-  anns: Ring = spacer(21),
-  loaners: List<Ring> = [spacer(10), shim(0.2), shim(0.5), shim(0.3, :m48)],
-) -> (TestClient, Owner, Owner) {
-  (tom, _) = invited("tom", :technician)
-  ann = hosted(tom, "ann", esprit)
-  bo = hosted(tom, "bo", redcat)
-  _ = tom.send(Server.drawers.add(ann.id, anns))
-  for ring in loaners { _ = tom.send(Server.drawers.add(ranch, ring)) }
-  (tom, ann, bo)
-}
-
-// The same, with no L4, and with a 30 mm M42 spacer as Bo's R1.
-pub fn open_history_ranch() -> (TestClient, Owner, Owner) {
-  (tom, ann, bo) = open_shim_ranch(loaners: [spacer(10), shim(0.2), shim(0.5)])
-  _ = tom.send(Server.drawers.add(bo.id, spacer(30)))
+// Returns the technician Tom, and the customers Ann and Bo. Ann has Esprit, and Bo has RedCat.
+pub fn open_ranch(stock: Stock) -> (TestClient, Owner, Owner) {
+  tom = technician_named("tom")
+  (ann, bo) = (hosted(tom, "ann", esprit), hosted(tom, "bo", redcat))
+  for ring in stock.anns { _ = tom.send(Server.drawers.add(ann.id, ring)) }
+  for ring in stock.bos { _ = tom.send(Server.drawers.add(bo.id, ring)) }
+  for ring in stock.loaners { _ = tom.send(Server.drawers.add(ranch, ring)) }
   (tom, ann, bo)
 }
 

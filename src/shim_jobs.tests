@@ -7,7 +7,7 @@ import ../share/rings { ranch }
 import ../share/stacks { Stack }
 import ./drawers
 import ./main { play }
-import ./sample_ranch { open_shim_ranch, picking }
+import ./sample_ranch { open_ranch, picking, Stock, with_two_shim_sizes }
 import ./samples { loaner, need_of, own, shim, spacer, washer }
 
 with scenarios
@@ -15,7 +15,7 @@ with scenarios
 test "a picked shim is reserved until it's withdrawn, and its history and questions name it"
     with test_tabs {
   play(() => {
-    (tom, ann, bo) = open_shim_ranch()
+    (tom, ann, bo) = open_ranch(with_two_shim_sizes)
     _ = tom.send(Server.drawers.add(ann.id, shim(0.4)))
     expect bo.finds(need_of(10.4, 0)) == ["missed by 0.10"]
 
@@ -49,7 +49,7 @@ test "a picked shim is reserved until it's withdrawn, and its history and questi
 
 test "one shim is swapped for another, which is on the same joint after a restart" with test_tabs {
   play(() => {
-    (tom, ann, bo) = open_shim_ranch()
+    (tom, ann, bo) = open_ranch(with_two_shim_sizes)
     _ = ann.fitted_for(31.2, tom, 0)
     _ = ann.pick_for(31.5, 0)
     bench = tom.open_tab("/")
@@ -74,7 +74,7 @@ test "one shim is swapped for another, which is on the same joint after a restar
 
 test "a waiting stack says what comes off, what goes on and which shim moves" with test_tabs {
   play(() => {
-    (tom, ann, _) = open_shim_ranch()
+    (tom, ann, _) = open_ranch(with_two_shim_sizes)
     _ = ann.fitted_for(21.2, tom, 0)
     (r1, l1) = (own(1, spacer(21)), loaner(1, spacer(10)))
     (l2, l3) = (loaner(2, shim(0.2)), loaner(3, shim(0.5)))
@@ -97,7 +97,8 @@ test "a waiting stack says what comes off, what goes on and which shim moves" wi
 
 test "a made-up shim is refused" {
   play(() => {
-    (tom, ann, bo) = open_shim_ranch(loaners: [spacer(10), shim(0.2), spacer(0.3), shim(0.3, :m48)])
+    (tom, ann, bo) =
+      open_ranch(Stock { loaners: [spacer(10), shim(0.2), spacer(0.3), shim(0.3, :m48)] })
     _ = tom.send(Server.drawers.add(ann.id, shim(0.4)))
 
     // These are Ann's, a loaner of the wrong thickness or size, a ring as a shim, and the reverse.
@@ -116,7 +117,7 @@ test "a made-up shim is refused" {
 test "two customers race for one shim, and exactly one gets it" {
   set_time_limit(2m)
   play(() => {
-    (_, ann, bo) = open_shim_ranch()
+    (_, ann, bo) = open_ranch(with_two_shim_sizes)
     rivals = [
       ann.client.new_call(picking(ann.telescope, ann.stacks_for(21.5, 0)[0])),
       bo.client.new_call(picking(bo.telescope, bo.stacks_for(10.5, 0)[0])),

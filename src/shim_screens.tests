@@ -5,14 +5,14 @@ import ../share/rings { Ring }
 import ../share/stacks { Stack }
 import ./main { play }
 import ./page_steps { summaries }
-import ./sample_ranch { open_shim_ranch }
+import ./sample_ranch { open_ranch, Stock }
 import ./samples { loaner, need_of, own, shim, spacer }
 
 with scenarios
 
 test "each shim is listed at its joint, wherever its stack is drawn" with test_tabs {
   play(() => {
-    (tom, ann, _) = open_shim_ranch(loaners: [spacer(10), shim(0.6), shim(0.7), shim(0.8)])
+    (tom, ann, _) = open_ranch(Stock { loaners: [spacer(10), shim(0.6), shim(0.7), shim(0.8)] })
     tab = ann.client.open_tab(
       "/telescopes/{ann.telescope}/find?from_size=m42&distance=33.1&tolerance=0"
     )
@@ -54,7 +54,7 @@ test "the thinnest shims can be seen and told apart, even beside long rings and 
   set_time_limit(3m)
   play(() => {
     rings: List<Ring> = [shim(0.05), shim(0.05), spacer(0), shim(0.05), spacer(500)]
-    (tom, ann, _) = open_shim_ranch(anns: spacer(500), loaners: rings)
+    (tom, ann, _) = open_ranch(Stock { anns: [spacer(500)], loaners: rings })
     pieces = [own(1, spacer(500))] + List.filled_by(rings.size, i => loaner(i + 1, rings[i]))
     ann.gets_fitted(Stack { need: need_of(1_000.15, 0), pieces }, tom)
     tab = ann.client.open_tab("/")

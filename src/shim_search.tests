@@ -4,14 +4,14 @@ import ../share/rings { ranch }
 import ../share/stacks { loaners_in, Need }
 import ./drawers
 import ./main { play }
-import ./sample_ranch { open_shim_ranch, picking }
+import ./sample_ranch { open_ranch, picking, Stock, with_two_shim_sizes }
 import ./samples { adapter, female, male, need_of, shim, spacer }
 
 with scenarios
 
 test "shims make up the last few tenths, and count toward the nearest miss" {
   play(() => {
-    (_, ann, _) = open_shim_ranch()
+    (_, ann, _) = open_ranch(with_two_shim_sizes)
     expect ann.finds(need_of(21.7, 0)) == ["L2 + L3 + R1: 21.70"]
     expect loaners_in(ann.stacks_for(21.7, 0)[0].pieces) == 2
 
@@ -23,7 +23,7 @@ test "shims make up the last few tenths, and count toward the nearest miss" {
 
 test "shims that are too thick to share a joint get one each" {
   play(() => {
-    (_, ann, _) = open_shim_ranch(loaners: [spacer(10), shim(0.6), shim(0.6), shim(0.6)])
+    (_, ann, _) = open_ranch(Stock { loaners: [spacer(10), shim(0.6), shim(0.6), shim(0.6)] })
     expect ann.finds(need_of(22.2, 0)) == ["L2 + R1 + L3: 22.20"]
     expect ann.finds(need_of(22.8, 0)) == ["missed by -0.60"]
     expect ann.finds(need_of(32.8, 0)) == ["L2 + R1 + L3 + L1 + L4: 32.80"]
@@ -32,7 +32,7 @@ test "shims that are too thick to share a joint get one each" {
 
 test "a pick that's forged to put too much on one joint is refused" {
   play(() => {
-    (_, ann, _) = open_shim_ranch(loaners: [spacer(10), shim(0.6), shim(0.6), shim(0.6)])
+    (_, ann, _) = open_ranch(Stock { loaners: [spacer(10), shim(0.6), shim(0.6), shim(0.6)] })
     sound = picking(ann.telescope, ann.stacks_for(22.2, 0)[0]).body
     [start, first, ring, rest] = sound.split_text(`{"tag"`).list() else panic("it has three pieces")
     reply = ann.client.post("/_calls/picks/pick", [start, ring, first, rest].join(`{"tag"`))
@@ -43,7 +43,7 @@ test "a pick that's forged to put too much on one joint is refused" {
 
 test "a stack has at most three shims" {
   play(() => {
-    (_, ann, _) = open_shim_ranch(loaners: [spacer(10)] + List.filled(4, shim(0.1)))
+    (_, ann, _) = open_ranch(Stock { loaners: [spacer(10)] + List.filled(4, shim(0.1)) })
     expect ann.finds(need_of(21.3, 0)) == ["L2 + L3 + L4 + R1: 21.30"]
     expect ann.finds(need_of(21.4, 0)) == ["missed by -0.10"]
   })
@@ -51,9 +51,10 @@ test "a stack has at most three shims" {
 
 test "each shim goes on a joint of its own size, which takes exactly 1 mm" {
   play(() => {
-    (_, ann, _) = open_shim_ranch(anns: adapter(16.5, female(:m48), male(:m42)), loaners: [
-      shim(0.8, :m48), shim(0.2, :m48), shim(0.3, :m48), shim(0.2),
-    ])
+    (_, ann, _) = open_ranch(Stock {
+      anns: [adapter(16.5, female(:m48), male(:m42))],
+      loaners: [shim(0.8, :m48), shim(0.2, :m48), shim(0.3, :m48), shim(0.2)],
+    })
 
     need = Need { ..need_of(17.7, 0), telescope: male(:m48) }
     expect ann.finds(need) == ["L1 + L2 + R1 + L4: 17.70"]
@@ -63,7 +64,7 @@ test "each shim goes on a joint of its own size, which takes exactly 1 mm" {
 
 test "each order gives each choice of rings the shims that rank it best" {
   play(() => {
-    (tom, ann, _) = open_shim_ranch()
+    (tom, ann, _) = open_ranch(with_two_shim_sizes)
     _ = tom.send(Server.drawers.add(ann.id, shim(0.4)))
     for ring in [spacer(11.35), spacer(21.68)] { _ = tom.send(Server.drawers.add(ranch, ring)) }
     need = need_of(21.5, 0.2)
@@ -75,7 +76,7 @@ test "each order gives each choice of rings the shims that rank it best" {
 
 test "a fitted shim is never swapped for its twin" {
   play(() => {
-    (tom, ann, bo) = open_shim_ranch(loaners: [spacer(10), shim(0.2), shim(0.2)])
+    (tom, ann, bo) = open_ranch(Stock { loaners: [spacer(10), shim(0.2), shim(0.2)] })
     _ = bo.pick_for(10.2, 0)
     expect ann.fitted_for(21.2, tom, 0).stack.tags() == "L3 + R1"
     _ = bo.pick_for(10, 0)  // This frees L2.

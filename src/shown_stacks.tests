@@ -4,7 +4,8 @@ import test_tabs { BrowserTab, css }
 import server/scenarios { TestClient, wait }
 import ./fittings
 import ./main { play }
-import ./sample_ranch { open_tiny_ranch, Owner }
+import ./sample_people { technician_named }
+import ./sample_ranch { open_ranch, Owner, two_spacers }
 
 with scenarios, test_tabs
 
@@ -19,7 +20,8 @@ fn take_off(bench: BrowserTab) {
 
 test "a stack whose fitting he recorded in the queue counts as shown" {
   play(() => {
-    (tom, uma, ann, _) = open_tiny_ranch()
+    (tom, ann, _) = open_ranch(two_spacers)
+    uma = technician_named("uma")
     _ = ann.pick_for(10)
     bench = tom.open_tab("/")
     for button in ["Start the job on B-12", "Record fitting on B-12", "It's fitted", "Customers"] {
@@ -39,7 +41,7 @@ test "a stack whose fitting he recorded in the queue counts as shown" {
 
 test "a stack that the finder marked as waiting counts as shown" {
   play(() => {
-    (tom, _, ann, _) = open_tiny_ranch()
+    (tom, ann, _) = open_ranch(two_spacers)
     bench = tom.open_tab("/telescopes/{ann.telescope}/find?from_size=m42&distance=10&tolerance=0")
     _ = ann.pick_for(10)
     wait(20s)
@@ -104,7 +106,8 @@ test "a tab warns of a changed stack exactly if one of its screens drew it as wa
   if is_hers and (is_fitted or screen is :drawer) { return }
   if screen is :pick_dialog and not (is_hers and stage is :waiting) { return }
   play(() => {
-    (tom, uma, ann, _) = open_tiny_ranch()
+    (tom, ann, _) = open_ranch(two_spacers)
+    uma = technician_named("uma")
     match stage {
       :waiting => _ = ann.pick_for(10)
       :being_fitted => _ = ann.started_for(10, uma)
@@ -137,7 +140,8 @@ test "a stack that he leaves waiting or fitted counts as shown, even if it's gon
   set_time_limit(3m)
   (deed, screen, is_reply_lost) = (each(Deed.all), each(Screen.home, :telescope), each(false, true))
   play(() => {
-    (tom, uma, ann, _) = open_tiny_ranch()
+    (tom, ann, _) = open_ranch(two_spacers)
+    uma = technician_named("uma")
     _ = if deed is :start {
       ann.pick_for(10)
     } else {

@@ -8,7 +8,7 @@ import ./fittings
 import ./main { play }
 import ./picks
 import ./sample_people { signed_in }
-import ./sample_ranch { open_ranch, Owner }
+import ./sample_ranch { open_ranch, Owner, with_adapter }
 
 with scenarios
 
@@ -33,7 +33,7 @@ test "a technician's deed is refused once if its stack has changed since he was 
 ) with test_tabs {
   set_time_limit(5m)
   play(() => {
-    (tom, ann, bo) = open_ranch()
+    (tom, ann, bo) = open_ranch(with_adapter)
     (fitting, pick) = (ann.fitted_for(10, tom), ann.pick_for(21))
     bench = tom.open_tab(address_of(first_screen, ann))
     for errand in errands {
@@ -64,7 +64,7 @@ test "a technician's deed is refused once if its stack has changed since he was 
 
 test "he's stopped, and can then go on, even if the browser's storage is full" with test_tabs {
   play(() => {
-    (tom, ann, _) = open_ranch()
+    (tom, ann, _) = open_ranch(with_adapter)
     bench = tom.open_tab("/")
     bench.set_storage_full(true)
     for distance in [Distance(10), Distance(21)] {
@@ -84,7 +84,7 @@ test "he's stopped, and can then go on, even if the browser's storage is full" w
 test "a stack that he has only seen being fitted, above the finder, counts as shown"
     with test_tabs {
   play(() => {
-    (tom, ann, _) = open_ranch()
+    (tom, ann, _) = open_ranch(with_adapter)
     first = ann.started_for(10, tom)
     bench = tom.open_tab("/telescopes/{ann.telescope}/find")
     tom.send(Server.fittings.hand_back(ann.telescope, Seen.of(first)))
@@ -97,7 +97,7 @@ test "a stack that he has only seen being fitted, above the finder, counts as sh
 
 test "a customer isn't stopped by her own change of mind" with test_tabs {
   play(() => {
-    (_, ann, _) = open_ranch()
+    (_, ann, _) = open_ranch(with_adapter)
     _ = ann.pick_for(10)
     tab = ann.open_finder("21")
     tab.click("Pick R2")

@@ -1,7 +1,7 @@
 import test_tabs { css }
 import server/scenarios
 import ./main { play }
-import ./sample_people { invited, joined, signed_in }
+import ./sample_people { invited, joined, signed_in, technician_named }
 import ./samples { esprit }
 
 with scenarios
@@ -9,7 +9,7 @@ with scenarios
 test "a technician lists a telescope, moves it and removes it" with test_tabs {
   play(() => {
     (ann, ann_id) = invited("ann")
-    bench = invited("tom", :technician).0.open_tab("/customers/{ann_id}")
+    bench = technician_named("tom").open_tab("/customers/{ann_id}")
     bench.click("Add a telescope")
     bench.type("Name", "Esprit")
     bench.type("Pier", "B-12")
