@@ -1,9 +1,7 @@
 // The second half of a double press comes before anyone could have read the first one's warning.
-import calls { Seen }
 import test_tabs { BrowserTab, css, role }
 import server/scenarios { TestClient, wait }
 import ../share/stacks { Distance }
-import ./fittings
 import ./main { play }
 import ./sample_people { technician_named }
 import ./sample_ranch { open_ranch, Owner, two_spacers }
@@ -83,11 +81,7 @@ test "for two seconds after the warning, no press does anything to the stack or 
     (tom, ann, _) = open_ranch(two_spacers)
     uma = technician_named("uma")
     make_ready(action, 10, ann, tom, uma)
-    address: Text = if action is :pick {
-      "/telescopes/{ann.telescope}/find?from_size=m42&distance=31"
-    } else {
-      "/telescopes/{ann.telescope}"
-    }
+    address: Text = if action is :pick { ann.finder_address("31") } else { ann.address() }
 
     tab = (if action is :withdraw | :pick { ann.client } else { tom }).open_tab(address)
     open_form(action, tab)
@@ -144,9 +138,7 @@ test "for two seconds after the warning, no press does anything to the stack or 
 // Gives the telescope a new stack, in the state that the action needs.
 fn make_ready(action: Action, distance: Distance, ann: Owner, tom: TestClient, uma: TestClient) {
   holder = if action is :take_over { uma } else { tom }
-  if ann.listing().job_holder is not none {
-    holder.send(Server.fittings.hand_back(ann.telescope, Seen.of(ann.listing().pick)))
-  }
+  if ann.listing().job_holder is not none { ann.hand_back(holder) }
 
   match action {
     :start | :decline | :withdraw | :pick => _ = ann.pick_for(distance)

@@ -1,9 +1,7 @@
 // A job that's handed back or declined has to leave the telescope as the app lists it.
-import calls { Seen }
 import test_tabs { BrowserTab, css }
 import server/scenarios { wait }
 import ../share/stacks { Distance, length_of, Stack }
-import ./fittings
 import ./main { play }
 import ./sample_ranch { open_ranch, picking, with_two_shim_sizes }
 import ./samples { loaner, need_of, own, shim, spacer }
@@ -28,7 +26,7 @@ fn question_on(ending: Ending, bench: BrowserTab) -> Text {
 test "the holder is asked whether the fitted stack is back on, until it's taken off" {
   play(() => {
     (tom, ann, _) = open_ranch(with_two_shim_sizes)
-    fitting = ann.fitted_for(31.2, tom, 0)
+    _ = ann.fitted_for(31.2, tom, 0)
     expect ann.started_for(21.5, tom, 0).stack.tags() == "L3 + R1"
     bench = tom.open_tab("/")
     question = question_on(each(:hand_back, :decline), bench)
@@ -38,7 +36,7 @@ test "the holder is asked whether the fitted stack is back on, until it's taken 
     expect ann.listing().job_holder?.name == "tom"
 
     if bench.is_visible("Cancel") { bench.click("Cancel") }
-    tom.send(Server.fittings.take_off(ann.telescope, Seen.of(fitting)))
+    ann.take_off(tom)
     wait(20s)
     expect question_on(:hand_back, bench)
       == "Are the rings and shims that you added off Esprit? Put L3 + R1 back in the drawers, even if it was a colleague who began the job."
@@ -72,7 +70,7 @@ test "before a job ends unfitted, its holder is told where each piece of both st
     (tom, ann, _) = open_ranch(with_two_shim_sizes)
     if fitted is some(stack) { ann.gets_fitted(stack, tom) }
     ann.client.send(picking(ann.telescope, waiting))
-    tom.send(Server.fittings.start(ann.telescope, Seen.of(ann.listing().pick)))
+    ann.start_job(tom)
     bench = tom.open_tab("/")
     question = question_on(ending, bench)
 

@@ -25,7 +25,7 @@ test "a technician fits the stack that a customer picked, and later takes it off
     expect tom.open_tab("/loaners").texts(css("td .status")) == ["On Esprit, B-12", "In the drawer"]
     expect bo.stacks_for(10).is_empty()
 
-    bench.visit("/telescopes/{ann.telescope}")
+    bench.visit(ann.address())
     expect bench.has_text(css("main"), "Fitted by tom")
     bench.click("Take off")
     bench.click("It's off")
@@ -70,9 +70,9 @@ test "a fitted loaner stays out of reach until the stack that replaces it is fit
 test "taking a stack off doesn't free a ring that the next one needs" {
   play(() => {
     (tom, ann, bo) = open_ranch(with_adapter)
-    fitting = ann.fitted_for(10, tom)
+    _ = ann.fitted_for(10, tom)
     _ = ann.pick_for(31)
-    tom.send(Server.fittings.take_off(ann.telescope, Seen.of(fitting)))
+    ann.take_off(tom)
     expect tom.send(Server.drawers.loaners())[0].whereabouts == :reserved(esprit)
     expect bo.stacks_for(10).is_empty()
   })
@@ -88,7 +88,7 @@ test "a ring that's fitted is proposed before its twin, and the same stack isn't
     _ = bo.pick_for(30)  // This frees L1.
 
     // The finder starts from the need that she last had met.
-    tab = ann.client.open_tab("/telescopes/{ann.telescope}")
+    tab = ann.client.open_tab(ann.address())
     tab.click("Find a stack")
     expect tab.texts(css(".piece .tag")) == ["L3"] and tab.is_visible("Fitted now")
     expect ann.client.send(picking(ann.telescope, fitting.stack)) fails e
@@ -102,7 +102,7 @@ test "the rings that are fitted can't be picked again in another order" with tes
     _ = ann.fitted_for(10, tom)
     _ = tom.send(Server.drawers.add(ann.id, spacer(10)))
     fitted = ann.fitted_for(20, tom).stack
-    tab = ann.client.open_tab("/telescopes/{ann.telescope}")
+    tab = ann.client.open_tab(ann.address())
     tab.click("Find a stack")
     expect summaries(tab).size == 1 and tab.is_visible("Fitted now")
 
@@ -160,7 +160,7 @@ test "a customer can't record a fitting or see the queue" with test_tabs {
     (tom, ann, bo) = open_ranch(with_adapter)
     take_off = Server.fittings.take_off(ann.telescope, Seen.of(ann.fitted_for(10, tom)))
     fit = Server.fittings.fit(ann.telescope, Seen.of(ann.pick_for(11)))
-    tab = ann.client.open_tab("/telescopes/{ann.telescope}")
+    tab = ann.client.open_tab(ann.address())
     expect tab.texts(css("main button")) == ["Withdraw"]
     expect ann.client.send(fit) fails e and e.kind is :forbidden
     expect ann.client.send(take_off) fails e and e.kind is :forbidden
@@ -171,12 +171,12 @@ test "a customer can't record a fitting or see the queue" with test_tabs {
 test "a telescope can't be removed while a loaner is fitted to it" {
   play(() => {
     (tom, ann, bo) = open_ranch(with_adapter)
-    fitting = ann.fitted_for(10, tom)
+    _ = ann.fitted_for(10, tom)
     removing = Server.telescopes.remove(ann.telescope, Seen.of(esprit))
     expect tom.send(removing) fails e and e.message.contains("has a stack")
     expect bo.stacks_for(10).is_empty()
 
-    tom.send(Server.fittings.take_off(ann.telescope, Seen.of(fitting)))
+    ann.take_off(tom)
     tom.send(removing)
   })
 }

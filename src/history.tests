@@ -3,7 +3,6 @@ import test_tabs { css }
 import server/scenarios
 import ./fittings
 import ./main { play }
-import ./picks
 import ./sample_ranch { open_ranch, with_adapter }
 import ./samples { esprit }
 import ./telescopes
@@ -38,9 +37,11 @@ test "the history says who did what, newest first, and goes with its telescope" 
   play(() => {
     (tom, ann, bo) = open_ranch(with_adapter)
     _ = bo.pick_for(30)
-    ann.client.send(Server.picks.withdraw(ann.telescope, Seen.of(ann.pick_for(11))))
-    tom.send(Server.fittings.take_off(ann.telescope, Seen.of(ann.fitted_for(31, tom))))
-    expect ann.client.open_tab("/telescopes/{ann.telescope}").texts(css(".history p")) == [
+    _ = ann.pick_for(11)
+    ann.withdraw()
+    _ = ann.fitted_for(31, tom)
+    ann.take_off(tom)
+    expect ann.client.open_tab(ann.address()).texts(css(".history p")) == [
       "tom took off R2 + L1 (31.00 mm)",
       "tom fitted R2 + L1 (31.00 mm)",
       "tom started fitting R2 + L1 (31.00 mm)",

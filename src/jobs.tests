@@ -28,8 +28,7 @@ test "the queue and the telescope's screens say who is fitting a stack, and sinc
     expect bench.is_visible("0 stacks are waiting and 1 is being fitted, oldest first.")
     wait(1h)
 
-    telescope: Text = "/telescopes/{ann.telescope}"
-    finder: Text = "{telescope}/find?from_size=m42&distance=10"
+    (telescope, finder) = (ann.address(), ann.finder_address("10"))
     for (person, drawer) in [(copy ann.client, Text("/")), (uma, "/customers/{ann.id}")] {
       tab = person.open_tab("/")
       for address in [Text("/"), drawer, copy telescope, copy finder] {
@@ -51,9 +50,9 @@ test "a stack can't be withdrawn or replaced while it's being fitted" with test_
     (tom, ann, bo) = open_ranch(two_spacers)
     bos_pick = picking(bo.telescope, bo.stacks_for(10)[0])
     seen = Seen.of(some(ann.pick_for(10)))
-    tab = ann.client.open_tab("/telescopes/{ann.telescope}")
+    tab = ann.client.open_tab(ann.address())
     tab.click("Withdraw")
-    tom.send(Server.fittings.start(ann.telescope, seen))
+    ann.start_job(tom)
     tab.click("Withdraw it")
     expect tab.has_text(css(".job-status"), "tom is fitting L1")
     expect bo.client.send(bos_pick) fails e and e.message.starts_with("L1 is no longer free")
@@ -75,12 +74,12 @@ test "a stack can't be withdrawn or replaced while it's being fitted" with test_
 test "Withdraw and Pick are disabled while a job is held, with the reason in sight" with test_tabs {
   play(() => {
     (tom, ann, _) = open_ranch(two_spacers)
-    seen = Seen.of(some(ann.pick_for(10)))
-    telescope = ann.client.open_tab("/telescopes/{ann.telescope}")
-    finder = ann.client.open_tab("/telescopes/{ann.telescope}/find?from_size=m42&distance=21")
+    _ = ann.pick_for(10)
+    telescope = ann.client.open_tab(ann.address())
+    finder = ann.client.open_tab(ann.finder_address("21"))
     finder.click("Pick R1")
 
-    tom.send(Server.fittings.start(ann.telescope, seen))
+    ann.start_job(tom)
     wait(20s)
     expect telescope.is_disabled("Withdraw")
     expect telescope.is_visible("You can't withdraw while tom is fitting a stack.")
@@ -90,7 +89,7 @@ test "Withdraw and Pick are disabled while a job is held, with the reason in sig
     expect finder.is_disabled("Pick R1")
     expect finder.is_visible("You can't pick while tom is fitting a stack.")
 
-    tom.send(Server.fittings.hand_back(ann.telescope, seen))
+    ann.hand_back(tom)
     wait(20s)
     expect telescope.is_enabled("Withdraw") and finder.is_enabled("Pick R1")
     expect telescope.count(css(".held-reason")) == 0 and finder.count(css(".held-reason")) == 0
@@ -107,7 +106,7 @@ test "a stack can't be fitted before its job is started, and can be withdrawn" w
     expect ann.client.send(Server.fittings.start(ann.telescope, seen)) fails e
       and e.kind is :forbidden
 
-    ann.client.send(Server.picks.withdraw(ann.telescope, seen))
+    ann.withdraw()
     expect bo.pick_for(10).stack.tags() == "L1"
     expect ann.deeds() == ["picked by ann", "withdrawn by ann"]
   })
@@ -239,7 +238,7 @@ test "nobody takes over his own job, or one that has been handed back" {
     seen = Seen.of(some(ann.started_for(10, tom)))
     taking_over = Server.fittings.take_over(ann.telescope, seen, holder_id(ann))
     expect tom.send(taking_over) fails e and e.message == "You already hold this job."
-    tom.send(Server.fittings.hand_back(ann.telescope, seen))
+    ann.hand_back(tom)
     expect uma.send(taking_over) fails e and e.message == "That job has been handed back since."
   })
 }
@@ -271,9 +270,9 @@ test "a fitted stack can be taken off while a colleague holds the next one's job
   play(() => {
     (tom, ann, _) = open_ranch(two_spacers)
     uma = technician_named("uma")
-    fitting = ann.fitted_for(21, tom)
+    _ = ann.fitted_for(21, tom)
     pick = ann.started_for(31, tom)
-    uma.send(Server.fittings.take_off(ann.telescope, Seen.of(fitting)))
+    ann.take_off(uma)
     after = ann.listing()
     expect after.fitting is none and after.pick == pick and after.job_holder?.name == "tom"
   })
@@ -327,11 +326,11 @@ test "a technician whose page is behind is told who has started the job" with te
   play(() => {
     (tom, ann, _) = open_ranch(two_spacers)
     uma = technician_named("uma")
-    pick = ann.pick_for(10)
+    _ = ann.pick_for(10)
     bench = uma.open_tab("/")
     bench.set_network(:late_request(5s))
     bench.click("Start the job on B-12")
-    tom.send(Server.fittings.start(ann.telescope, Seen.of(pick)))
+    ann.start_job(tom)
     expect becomes_true(15s, () => bench.has_text(css("body"), "tom is already fitting"))
     wait(10s)  // Her late request arrives.
     expect ann.deeds() == ["picked by ann", "started by tom"]

@@ -1,12 +1,10 @@
 // After a test photograph, she keeps the fitted rings and changes only the shims.
-import calls { Seen }
 import test_tabs { BrowserTab, css }
 import server/scenarios { TestClient, wait }
 import ../share/rings { ranch }
 import ../share/stacks { Distance, Need, Piece, rings_of, Stack, Tolerance }
 import ./drawers
 import ./finder
-import ./fittings
 import ./main { play }
 import ./page_steps { summaries }
 import ./sample_ranch { in_brief, open_ranch, Owner, picking, with_two_shim_sizes }
@@ -86,19 +84,13 @@ test "she's offered her own shims and the free loaners, whoever searches" {
 
 const keep = "Keep the fitted rings"
 
-fn open_finder(owner: Owner, distance: Str, tolerance: Str) -> BrowserTab {
-  tab = owner.open_finder(distance)
-  tab.type("Tolerance, ± mm", tolerance)
-  tab
-}
-
 test "the switch is offered once a stack is fitted, and is off at first" with test_tabs {
   play(() => {
     (tom, ann, _) = open_ranch(with_two_shim_sizes)
     _ = tom.send(Server.drawers.add(ranch, spacer(31.6)))
-    expect not open_finder(ann, "31.6", "0.1").is_visible(keep)
+    expect not ann.open_finder("31.6", "0.1").is_visible(keep)
     _ = ann.fitted_for(31.2, tom, 0)
-    tab = open_finder(ann, "31.6", "0.1")
+    tab = ann.open_finder("31.6", "0.1")
     expect not tab.is_checked(keep)
       and tab.texts(css(".summary strong")) == ["31.60 mm", "31.50 mm"]
 
@@ -128,7 +120,7 @@ test "while it's on, the threads are the fitted stack's" with test_tabs {
   play(() => {
     (tom, ann, _) = open_ranch(with_two_shim_sizes)
     _ = ann.fitted_for(31.2, tom, 0)
-    tab = open_finder(ann, "31", "0")
+    tab = ann.open_finder("31", "0")
     (size, gender) = ("Telescope's thread: size", "Camera's thread: gender")
     tab.type(size, "m68")
     tab.type(gender, "male")
@@ -147,11 +139,11 @@ test "while it's on, the threads are the fitted stack's" with test_tabs {
 test "once the stack is taken off, nothing is proposed until she switches it off" with test_tabs {
   play(() => {
     (tom, ann, _) = open_ranch(with_two_shim_sizes)
-    fitting = ann.fitted_for(31.2, tom, 0)
-    tab = open_finder(ann, "21.5", "10")
+    _ = ann.fitted_for(31.2, tom, 0)
+    tab = ann.open_finder("21.5", "10")
     tab.click(keep)
     tab.click("Pick R1 + L1")
-    tom.send(Server.fittings.take_off(ann.telescope, Seen.of(fitting)))
+    ann.take_off(tom)
     wait(20s)
 
     is_refitted = each(false, true)
@@ -174,7 +166,7 @@ test "once the stack is taken off, nothing is proposed until she switches it off
 fn open_kept_finder() -> (TestClient, Owner, BrowserTab) {
   (tom, ann, _) = open_ranch(with_two_shim_sizes)
   _ = ann.fitted_for(31.2, tom, 0)
-  tab = open_finder(ann, "31.5", "10")
+  tab = ann.open_finder("31.5", "10")
   tab.click(keep)
   (tom, ann, tab)
 }
@@ -192,9 +184,7 @@ test "a tab that was hidden or offline notices that the stack was taken off, and
     (is_hidden, is_taken_off) = (each(true, false), each(true, false))
     if is_hidden { tab.hide() } else { tab.set_network(:offline) }
     wait(1m)
-    if is_taken_off {
-      tom.send(Server.fittings.take_off(ann.telescope, Seen.of(ann.listing().fitting)))
-    }
+    if is_taken_off { ann.take_off(tom) }
 
     wait(5m)
     _ = ann.fitted_for(21, tom, 0)
@@ -263,7 +253,7 @@ fn carry_out(deed: AtPier, ann: Owner, tom: TestClient) {
   if deed is :fits_another {
     _ = ann.fitted_for(if fitting?.stack.tags() == "R1" { Distance(31) } else { 21 }, tom, 0)
   } else if fitting is not none {
-    tom.send(Server.fittings.take_off(ann.telescope, Seen.of(fitting)))
+    ann.take_off(tom)
   }
 }
 
@@ -319,7 +309,7 @@ test "an address that has the switch on keeps the rings that are fitted when it'
     )
     for deed in deeds { carry_out(deed, ann, tom) }
     is_bare = ann.listing().fitting is none
-    tab = ann.client.open_tab("/telescopes/{ann.telescope}/find?distance=21&keeps_rings=true")
+    tab = ann.client.open_tab(ann.finder_address("21", from: :m48, keeps_rings: true))
     expect says_taken_off(tab) == is_bare
 
     carry_out(:fits_another, ann, tom)

@@ -1,10 +1,8 @@
 // A technician changes a stack by what its job says, so that has to mention each piece that moves.
-import calls { Seen }
 import test_tabs { BrowserTab, css }
 import server/scenarios { TestClient, wait }
 import ../share/stacks { Stack }
 import ./drawers
-import ./fittings
 import ./main { play }
 import ./page_steps { summaries }
 import ./sample_ranch { open_ranch, Owner, picking, Stock, with_two_shim_sizes }
@@ -82,19 +80,15 @@ test "a proposal that's marked as fitted or waiting shows its pieces as they sit
       ann.client.send(picking(ann.telescope, stack))
     }
 
-    if mark is :being_fitted {
-      tom.send(Server.fittings.start(ann.telescope, Seen.of(ann.listing().pick)))
-    }
+    if mark is :being_fitted { ann.start_job(tom) }
 
     // The excess is still the one for her search, and not for the need that the stack was picked
     // for.
-    tab = ann.client.open_tab(
-      "/telescopes/{ann.telescope}/find?from_size=m42&distance=31.8&tolerance=0.1&keeps_rings={keeps_rings}"
-    )
+    tab = ann.client.open_tab(ann.finder_address("31.8", "0.1", keeps_rings: keeps_rings))
     expect summaries(tab) == ["31.70 mm | 0.10 mm too short | 2 rings, 2 shims, 3 on loan"]
     expect tab.count(css("article .badge.end")) == 1 and listed_tags(tab) == stack.tags()
 
-    sitting = ann.client.open_tab("/telescopes/{ann.telescope}").texts(css(".stack-details"))
+    sitting = ann.client.open_tab(ann.address()).texts(css(".stack-details"))
     expect tab.texts(css(".stack-details")) == sitting[..1]
   })
 }

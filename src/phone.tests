@@ -30,16 +30,15 @@ test "no screen is wider than a phone, even if each name and note is one long wo
     seen = Seen.of(cy.listing().pick)
     (colleague, colleague_id) = invited("m".repeat(60), :technician)
     is_held = each(false, true)
-    if is_held { colleague.send(Server.fittings.start(cy.telescope, seen)) }
+    if is_held { cy.start_job(colleague) }
 
     tab = tom.open_tab("/")
     tab.resize(390, 800)
-    telescope: Text = "/telescopes/{cy.telescope}"
     addresses: List<Text> = [
       "/",
-      copy telescope,
-      "{telescope}/find?from_size=m42&distance=17.75",
-      "{telescope}/find?distance=7&keeps_rings=true",
+      cy.address(),
+      cy.finder_address("17.75"),
+      cy.finder_address("7", from: :m48, keeps_rings: true),
       "/customers",
       "/loaners",
       "/customers/{cy.id}",
@@ -57,7 +56,7 @@ test "no screen is wider than a phone, even if each name and note is one long wo
     // Only the owner is told why her buttons are disabled.
     hers = cy.client.open_tab("/")
     hers.resize(390, 800)
-    for address in [copy telescope, "{telescope}/find?from_size=m42&distance=21"] {
+    for address in [cy.address(), cy.finder_address("21")] {
       hers.visit(address)
       expect (hers.count(css(".held-reason")) > 0) == is_held
       expect not hers.overflows_horizontally(css("html"))
@@ -70,7 +69,7 @@ test "no screen is wider than a phone, even if each name and note is one long wo
     }
 
     tom.send(Server.fittings.decline(cy.telescope, seen, note, are_rings_off: is_held))
-    tab.visit(telescope)
+    tab.visit(cy.address())
     expect tab.count(css(".alert")) == 1 and not tab.overflows_horizontally(css("html"))
 
     hers.visit("/rings")
@@ -88,7 +87,7 @@ test "the dialog for declining a stack is in the middle of the window" with test
   play(() => {
     (tom, ann, _) = open_ranch(with_adapter)
     _ = ann.pick_for(10)
-    tab = tom.open_tab(each("/", "/telescopes/{ann.telescope}"))
+    tab = tom.open_tab(each("/", ann.address()))
     tab.resize(1000, 800)
     tab.click("Decline the stack for B-12")
     scenarios.wait(1s)

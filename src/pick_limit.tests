@@ -10,7 +10,6 @@ import ../share/stacks { Distance }
 import ./drawers
 import ./fittings
 import ./main { play }
-import ./picks
 import ./sample_ranch { open_ranch, Owner, picking, two_spacers }
 import ./samples { esprit, spacer }
 import ./telescopes
@@ -35,10 +34,6 @@ fn ranch_rows() -> List<StoredRow> {
   stored_rows().filter(row => not row.table.starts_with("kit_"))
 }
 
-fn withdraw_pick(owner: Owner) {
-  owner.client.send(Server.picks.withdraw(owner.telescope, Seen.of(owner.listing().pick)))
-}
-
 test "the 21st pick in a day is refused until the first is 24 hours old" {
   play(() => {
     (_, ann, bo) = open_ranch(two_spacers)
@@ -52,7 +47,7 @@ test "the 21st pick in a day is refused until the first is 24 hours old" {
     expect ranch_rows() == saved
     expect ann.listing().pick?.stack.tags() == "R1" and ann.deeds().size == 20
     expect bo.pick_for(10).stack.tags() == "L1"
-    withdraw_pick(ann)
+    ann.withdraw()
 
     kill()
     start([])
@@ -60,7 +55,7 @@ test "the 21st pick in a day is refused until the first is 24 hours old" {
     expect ann.pick_for(21) fails e and e.message.contains("pick again at 2027-03-02T10:00:00")
     wait_until("2027-03-02T10:00:01Z")
     expect ann.pick_for(21).stack.tags() == "R1"
-    withdraw_pick(ann)
+    ann.withdraw()
     wait_until("2027-03-02T10:59:59Z")
     expect ann.pick_for(21) fails e and e.message.contains("pick again at 2027-03-02T11:00:00")
     wait_until("2027-03-02T11:00:01Z")
@@ -81,7 +76,7 @@ test "her page says when she can pick again, by her own clock" with test_tabs {
       ("Pacific/Pago_Pago", "11:00:01 PM on Monday"),
     )
     tab.set_time_zone(zone)
-    tab.visit("/telescopes/{ann.telescope}/find?from_size=m42&distance=21")
+    tab.visit(ann.finder_address("21"))
     tab.click("Pick R1")
     tab.click("Reserve and send")
     expect tab.is_visible(
@@ -95,7 +90,7 @@ test "of three picks that race for the last place, just one is taken" {
   play(() => {
     (_, ann, _) = open_ranch(two_spacers)
     pick_by_turns(ann, 19)
-    withdraw_pick(ann)
+    ann.withdraw()
     pick = picking(ann.telescope, ann.stacks_for(10)[0])
     simulate(only: [], () => {
       replies = tasks.map_index(3, _ => ann.client.post_call(pick))
@@ -171,13 +166,10 @@ fn try_to_pick(ann: Owner, edit taken: List<Moment>) {
 }
 
 fn end_pick(ann: Owner, tom: TestClient, ending: Ending) {
-  (id, seen) = (ann.telescope, Seen.of(ann.listing().pick))
   match ending {
-    :withdrawn => withdraw_pick(ann)
-    :declined => tom.send(Server.fittings.decline(id, seen, "No."))
-    :fitted => {
-      tom.send(Server.fittings.start(id, seen))
-      _ = tom.send(Server.fittings.fit(id, seen))
-    }
+    :withdrawn => ann.withdraw()
+    :declined =>
+      tom.send(Server.fittings.decline(ann.telescope, Seen.of(ann.listing().pick), "No."))
+    :fitted => ann.start_and_fit(tom)
   }
 }

@@ -99,7 +99,7 @@ test "only its owner picks or withdraws a stack for a telescope" with test_tabs 
     expect bo.client.send(call) fails e and e.kind is :not_found
     expect tom.send(call) fails e and e.kind is :forbidden
 
-    bench = tom.open_tab("/telescopes/{ann.telescope}/find?distance=37.5")
+    bench = tom.open_tab(ann.finder_address("37.5", from: :m48))
     expect summaries(bench).size == 2 and not bench.is_visible("Pick R1 + R2")
   })
 }

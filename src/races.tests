@@ -107,7 +107,7 @@ test "a technician is stopped if he records a stack in a tab that showed another
   play(() => {
     (tom, ann, _) = open_ranch(with_adapter)
     _ = ann.pick_for(10)
-    bench = tom.open_tab(each("/", "/telescopes/{ann.telescope}"))
+    bench = tom.open_tab(each("/", ann.address()))
     if each(false, true) { withdraw_until_gone(ann, bench) }
     _ = ann.started_for(21, tom)  // He starts this one on another device.
     expect becomes_true(15s, () => bench.is_visible("Record fitting on B-12"))
@@ -125,7 +125,7 @@ test "a technician is stopped if he records a stack in a tab that showed another
 }
 
 fn withdraw_until_gone(owner: Owner, bench: BrowserTab) {
-  owner.client.send(Server.picks.withdraw(owner.telescope, Seen.of(owner.listing().pick)))
+  owner.withdraw()
   expect becomes_true(15s, () => not bench.is_visible("Start the job on B-12"))
 }
 
@@ -133,7 +133,7 @@ test "a technician is stopped if the pick changes while he's being asked about i
   play(() => {
     (tom, ann, _) = open_ranch(with_adapter)
     first = ann.started_for(10, tom)
-    bench = tom.open_tab(each("/", "/telescopes/{ann.telescope}"))
+    bench = tom.open_tab(each("/", ann.address()))
     bench.click("Record fitting on B-12")
 
     // He ends that job, and starts the next, on another device.
@@ -210,10 +210,10 @@ test "a technician is stopped if another stack was fitted before he recorded tak
     with test_tabs {
   play(() => {
     (tom, ann, _) = open_ranch(with_adapter)
-    first = ann.fitted_for(10, tom)
-    bench = tom.open_tab("/telescopes/{ann.telescope}")
+    _ = ann.fitted_for(10, tom)
+    bench = tom.open_tab(ann.address())
     if each(false, true) {
-      tom.send(Server.fittings.take_off(ann.telescope, Seen.of(first)))
+      ann.take_off(tom)
       expect becomes_true(15s, () => bench.is_visible("No stack is fitted."))
     }
 

@@ -5,10 +5,8 @@ import ../share/rings { ranch }
 import ../share/stacks { Distance }
 import ../share/telescope_records { Nameplate }
 import ./drawers
-import ./fittings
 import ./history
 import ./main { play }
-import ./picks
 import ./sample_ranch { open_ranch, Owner, with_shims }
 import ./samples { esprit, spacer }
 import ./telescopes
@@ -32,8 +30,8 @@ fn job(length: Str, pier: Str = "B-12") -> List<Text> {
 }
 
 fn fit_and_take_off(owner: Owner, distance: Distance, tom: TestClient) {
-  fitting = owner.fitted_for(distance, tom, 0)
-  tom.send(Server.fittings.take_off(owner.telescope, Seen.of(fitting)))
+  _ = owner.fitted_for(distance, tom, 0)
+  owner.take_off(tom)
 }
 
 test "a fitting names the pieces that went on, and not those that came off" {
@@ -51,7 +49,8 @@ test "a technician follows a loaner across telescopes, and a customer only on he
   play(() => {
     (tom, ann, bo) = open_ranch(with_shims)
     fit_and_take_off(ann, 31, tom)
-    bo.client.send(Server.picks.withdraw(bo.telescope, Seen.of(bo.pick_for(40, 0))))
+    _ = bo.pick_for(40, 0)
+    bo.withdraw()
     on_esprit = ["tom took off 31.00 on Esprit, B-12"] + job("31.00")
     on_redcat: List<Text> = ["bo withdrew 40.00 on RedCat, A-4", "bo picked 40.00 on RedCat, A-4"]
     expect shown(tom, ranch, 1) == (1, on_redcat + on_esprit)

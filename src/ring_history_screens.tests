@@ -5,9 +5,7 @@ import server/scenarios { wait }
 import ../share/rings { ranch }
 import ../share/telescope_records { Nameplate }
 import ./drawers
-import ./fittings
 import ./main { play }
-import ./picks
 import ./sample_ranch { open_ranch, with_shims }
 import ./samples { esprit, spacer }
 import ./telescopes
@@ -47,7 +45,7 @@ test "each line reads as on its telescope's screen, and links there" with test_t
     expect links(tab) == List.filled(6, Text("Esprit, B-12"))
 
     tab.click(css("dialog li:first-child a"))
-    expect tab.address() == "/telescopes/{ann.telescope}" and tab.count(css("dialog")) == 0
+    expect tab.address() == ann.address() and tab.count(css("dialog")) == 0
     expect tab.texts(css(".history p")) == shown
     expect tab.texts(css(".history small")).map(it => Text("{it} · Esprit, B-12")) == times
   })
@@ -56,8 +54,10 @@ test "each line reads as on its telescope's screen, and links there" with test_t
 test "each list opens its own drawer's history, and a customer sees only her part" with test_tabs {
   play(() => {
     (tom, ann, bo) = open_ranch(with_shims)
-    tom.send(Server.fittings.take_off(ann.telescope, Seen.of(ann.fitted_for(31, tom, 0))))
-    bo.client.send(Server.picks.withdraw(bo.telescope, Seen.of(bo.pick_for(40, 0))))
+    _ = ann.fitted_for(31, tom, 0)
+    ann.take_off(tom)
+    _ = bo.pick_for(40, 0)
+    bo.withdraw()
     (hers, his) = (List.filled(4, Text("Esprit, B-12")), List.filled(2, Text("RedCat, A-4")))
     (person, address, tag, fittings, expected) = each(
       (copy tom, Text("/loaners"), "L1", 1, his + hers),

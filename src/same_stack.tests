@@ -3,7 +3,6 @@ import calls { Seen }
 import server/scenarios
 import ../share/stacks { Distance, Stack }
 import ./drawers
-import ./fittings
 import ./main { play }
 import ./picks
 import ./sample_ranch { open_ranch, Owner, with_adapter }
@@ -36,11 +35,7 @@ test "a stack like the fitted one is proposed with the fitted rings, and can't b
       reply = owner.client.post_call(Server.picks.pick(had.id, Seen.of(had.pick), stack, ""))
       is_new = had.fitting.map(it => parts(it.stack)) != parts(stack)
       expect reply.status() == if is_new { 200 } else { 400 }
-      if is_new and turn.is_fitted {
-        seen = Seen.of(owner.listing().pick)
-        tom.send(Server.fittings.start(had.id, seen))
-        _ = tom.send(Server.fittings.fit(had.id, seen))
-      }
+      if is_new and turn.is_fitted { owner.start_and_fit(tom) }
 
       for each_owner in [copy ann, copy bo] { search_for_fitted(each_owner) }
     }

@@ -1,10 +1,11 @@
-// A small ranch for scenes to start from.
+// A small ranch for scenes to start from, and what its people do there without opening the page.
 import calls { ExportCall, Seen }
 import test_tabs { BrowserTab }
 import server/scenarios { TestClient }
 import ../share/rings { ranch, Ring }
 import ../share/stacks { Distance, Need, Preference, Stack, Tolerance }
 import ../share/telescope_records { Fitting, Nameplate, Pick }
+import ../share/threads { ThreadSize }
 import ./drawers
 import ./finder { Proposals }
 import ./fittings
@@ -51,6 +52,41 @@ pub fn hosted(technician: TestClient, name: Str, nameplate: Nameplate) -> Owner 
   Owner { client, id, telescope: technician.send(Server.telescopes.add(id, nameplate)) }
 }
 
+// ## Addresses
+
+pub fn Owner.address(self) -> Text { "/telescopes/{@telescope}" }
+
+// The search is from that size of male thread on the telescope, to M42 female on the camera.
+pub fn Owner.finder_address(
+  self,
+  distance: Str,
+  tolerance: Str = "0.5",
+  from: ThreadSize = :m42,
+  keeps_rings: Bool = false,
+) -> Text {
+  "{@address()}/find?from_size={from.name}&distance={distance}&tolerance={tolerance}&keeps_rings={keeps_rings}"
+}
+
+// She follows the link, so the finder starts from the telescope's latest need. If there's none, it
+// has M48 male on the telescope, M42 female on the camera, and a tolerance of 0.5.
+pub fn Owner.open_finder(self, distance: Str, tolerance: Str? = none) -> BrowserTab {
+  tab = @client.open_tab(@address())
+  tab.click("Find a stack")
+  tab.type("Distance in mm", distance)
+  if tolerance is some(typed) { tab.type("Tolerance, ± mm", typed) }
+  tab
+}
+
+// ## Reading
+
+pub fn Owner.listing(self) -> ListedTelescope { @client.send(Server.telescopes.one(@telescope)) }
+
+// The telescope's history, oldest first, in lines such as "picked by ann".
+pub fn Owner.deeds(self) -> List<Text> {
+  events = @client.send(Server.history.recent(@telescope))
+  events.reversed().map(event => Text("{event.deed.name} by {event.person}"))
+}
+
 // The stacks of M42 spacers that are proposed for a distance.
 pub fn Owner.stacks_for(self, distance: Distance, tolerance: Tolerance = 0.5) -> List<Stack> {
   @client.send(
@@ -68,21 +104,9 @@ pub fn in_brief(found: Proposals) -> List<Text> {
   found.stacks.map(stack => Text("{stack.tags()}: {stack.length()}"))
 }
 
-// The finder starts with M48 male on the telescope and M42 female on the camera.
-pub fn Owner.open_finder(self, distance: Str) -> BrowserTab {
-  tab = @client.open_tab("/telescopes/{@telescope}")
-  tab.click("Find a stack")
-  tab.type("Distance in mm", distance)
-  tab
-}
-
-pub fn Owner.listing(self) -> ListedTelescope { @client.send(Server.telescopes.one(@telescope)) }
-
-// The telescope's history, oldest first, in lines such as "picked by ann".
-pub fn Owner.deeds(self) -> List<Text> {
-  events = @client.send(Server.history.recent(@telescope))
-  events.reversed().map(event => Text("{event.deed.name} by {event.person}"))
-}
+// ## Deeds
+// Each is about whichever stack the telescope has by then. A test of a screen that's behind makes
+// its own call.
 
 // The call that picks a stack for a telescope that has none waiting.
 pub fn picking(telescope: Str, stack: Stack) -> ExportCall<()> {
@@ -92,12 +116,35 @@ pub fn picking(telescope: Str, stack: Stack) -> ExportCall<()> {
 
 // Picks the first stack of M42 spacers that's proposed for a distance.
 pub fn Owner.pick_for(self, distance: Distance, tolerance: Tolerance = 0.5) -> Pick {
-  replaced = Seen.of(@listing().pick)
-  @client.send(Server.picks.pick(@telescope, replaced, @stacks_for(distance, tolerance)[0], ""))
+  @client.send(Server.picks.pick(@telescope, @seen(), @stacks_for(distance, tolerance)[0], ""))
   @listing().pick else panic("it has just been picked")
 }
 
-// Picks that stack, and has a technician start its job.
+pub fn Owner.withdraw(self) { @client.send(Server.picks.withdraw(@telescope, @seen())) }
+
+pub fn Owner.start_job(self, technician: TestClient) {
+  technician.send(Server.fittings.start(@telescope, @seen()))
+}
+
+pub fn Owner.hand_back(self, technician: TestClient) {
+  technician.send(Server.fittings.hand_back(@telescope, @seen()))
+}
+
+pub fn Owner.start_and_fit(self, technician: TestClient) {
+  seen = @seen()
+  technician.send(Server.fittings.start(@telescope, seen))
+  _ = technician.send(Server.fittings.fit(@telescope, seen))
+}
+
+pub fn Owner.take_off(self, technician: TestClient) {
+  technician.send(Server.fittings.take_off(@telescope, Seen.of(@listing().fitting)))
+}
+
+fn Owner.seen(self) -> Seen<Pick?> { Seen.of(@listing().pick) }
+
+// ## Several deeds at once
+
+// Picks as `pick_for` does, and has a technician start the job.
 pub fn Owner.started_for(
   self,
   distance: Distance,
@@ -105,27 +152,24 @@ pub fn Owner.started_for(
   tolerance: Tolerance = 0.5,
 ) -> Pick {
   pick = @pick_for(distance, tolerance)
-  technician.send(Server.fittings.start(@telescope, Seen.of(pick)))
+  @start_job(technician)
   pick
 }
 
-// Picks that stack, and has a technician fit it.
+// Picks as `pick_for` does, and has a technician fit the stack.
 pub fn Owner.fitted_for(
   self,
   distance: Distance,
   technician: TestClient,
   tolerance: Tolerance = 0.5,
 ) -> Fitting {
-  _ = technician.send(
-    Server.fittings.fit(@telescope, Seen.of(@started_for(distance, technician, tolerance)))
-  )
+  _ = @pick_for(distance, tolerance)
+  @start_and_fit(technician)
   @listing().fitting else panic("it has just been fitted")
 }
 
 // Picks just this stack, and has a technician fit it.
 pub fn Owner.gets_fitted(self, stack: Stack, technician: TestClient) {
   @client.send(picking(@telescope, stack))
-  seen = Seen.of(@listing().pick)
-  technician.send(Server.fittings.start(@telescope, seen))
-  _ = technician.send(Server.fittings.fit(@telescope, seen))
+  @start_and_fit(technician)
 }

@@ -20,7 +20,7 @@ test "a picked shim is reserved until it's withdrawn, and its history and questi
     expect bo.finds(need_of(10.4, 0)) == ["missed by 0.10"]
 
     _ = ann.pick_for(21.5, 0)
-    tab = ann.client.open_tab("/telescopes/{ann.telescope}")
+    tab = ann.client.open_tab(ann.address())
     expect tab.texts(css(".history p")) == ["ann picked L3 + R1 (21.50 mm)"]
     expect bo.finds(need_of(10.5, 0)) == ["missed by -0.30"]
     expect bo.client.open_tab("/loaners").texts(css("td .status"))
@@ -89,7 +89,7 @@ test "a waiting stack says what comes off, what goes on and which shim moves" wi
     )
 
     ann.client.send(picking(ann.telescope, stack))
-    for tab in [tom.open_tab("/"), ann.client.open_tab("/telescopes/{ann.telescope}")] {
+    for tab in [tom.open_tab("/"), ann.client.open_tab(ann.address())] {
       expect tab.texts(css(".changes")) == [changes]
     }
   })

@@ -13,9 +13,7 @@ with scenarios
 test "each shim is listed at its joint, wherever its stack is drawn" with test_tabs {
   play(() => {
     (tom, ann, _) = open_ranch(Stock { loaners: [spacer(10), shim(0.6), shim(0.7), shim(0.8)] })
-    tab = ann.client.open_tab(
-      "/telescopes/{ann.telescope}/find?from_size=m42&distance=33.1&tolerance=0"
-    )
+    tab = ann.client.open_tab(ann.finder_address("33.1", "0"))
     expect summaries(tab) == ["33.10 mm | exact | 2 rings, 3 shims, 4 on loan"]
     in_full: List<Text> = [
       "M42×0.75 shim, between the telescope and R1",

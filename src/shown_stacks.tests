@@ -42,7 +42,7 @@ test "a stack whose fitting he recorded in the queue counts as shown" {
 test "a stack that the finder marked as waiting counts as shown" {
   play(() => {
     (tom, ann, _) = open_ranch(two_spacers)
-    bench = tom.open_tab("/telescopes/{ann.telescope}/find?from_size=m42&distance=10&tolerance=0")
+    bench = tom.open_tab(ann.finder_address("10", "0"))
     _ = ann.pick_for(10)
     wait(20s)
     expect bench.is_visible("Waiting to be fitted")
@@ -60,14 +60,13 @@ type Screen = home | telescope | drawer | loaners | finder_for_l1 | finder_for_o
 type Stage = waiting | being_fitted | fitted | fitted_with_next_begun
 
 fn open_screen(screen: Screen, viewer: TestClient, ann: Owner) -> BrowserTab {
-  finder: Text = "/telescopes/{ann.telescope}/find?from_size=m42"
   tab = viewer.open_tab(match screen {
     :home => "/"
-    :telescope => "/telescopes/{ann.telescope}"
+    :telescope => ann.address()
     :drawer => "/customers/{ann.id}"
     :loaners => "/loaners"
-    :finder_for_l1 => "{finder}&distance=10"
-    :finder_for_others | :pick_dialog => "{finder}&distance=21"
+    :finder_for_l1 => ann.finder_address("10")
+    :finder_for_others | :pick_dialog => ann.finder_address("21")
   })
 
   if screen is :pick_dialog { tab.click("Pick R1") }
@@ -93,7 +92,7 @@ fn replace_l1(is_fitted: Bool, ann: Owner, uma: TestClient) {
       uma.send(Server.fittings.take_over(ann.telescope, seen, holder.id))
     }
 
-    uma.send(Server.fittings.hand_back(ann.telescope, seen))
+    ann.hand_back(uma)
   }
 
   if is_fitted { _ = ann.fitted_for(21, uma) } else { _ = ann.pick_for(21) }
@@ -120,7 +119,7 @@ test "a tab warns of a changed stack exactly if one of its screens drew it as wa
     replace_l1(is_fitted, ann, uma)
 
     before = ann.listing()
-    tab.visit("/telescopes/{ann.telescope}")
+    tab.visit(ann.address())
     if is_fitted {
       take_off(tab)
     } else if is_hers {
@@ -162,7 +161,7 @@ test "a stack that he leaves waiting or fitted counts as shown, even if it's gon
     wait(20s)
 
     before = ann.listing()
-    bench.visit("/telescopes/{ann.telescope}")
+    bench.visit(ann.address())
     if deed is :fit { take_off(bench) } else { bench.click("Start the job on B-12") }
     expect ann.listing() == before and warns_of_l1(bench)
   })

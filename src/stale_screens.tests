@@ -1,12 +1,9 @@
 // A technician reads a stack off the page, walks to the pier, and records what he did much later.
 // Whatever he does with the page meanwhile, it mustn't take that for a deed about another stack.
-import calls { Seen }
 import test_tabs { BrowserTab, css }
 import server/scenarios { TestClient, wait }
 import ../share/stacks { Distance }
-import ./fittings
 import ./main { play }
-import ./picks
 import ./sample_people { signed_in }
 import ./sample_ranch { open_ranch, Owner, with_adapter }
 
@@ -44,7 +41,7 @@ test "a technician's deed is refused once if its stack has changed since he was 
     // He starts the job on another device, or a colleague does, so this tab is none the wiser.
     if job is :take_over | :fit | :hand_back {
       starter = if job is :take_over { signed_in("admin") } else { copy tom }
-      starter.send(Server.fittings.start(ann.telescope, Seen.of(ann.listing().pick)))
+      ann.start_job(starter)
       wait(20s)
     }
 
@@ -85,9 +82,9 @@ test "a stack that he has only seen being fitted, above the finder, counts as sh
     with test_tabs {
   play(() => {
     (tom, ann, _) = open_ranch(with_adapter)
-    first = ann.started_for(10, tom)
-    bench = tom.open_tab("/telescopes/{ann.telescope}/find")
-    tom.send(Server.fittings.hand_back(ann.telescope, Seen.of(first)))
+    _ = ann.started_for(10, tom)
+    bench = tom.open_tab(ann.finder_address(""))
+    ann.hand_back(tom)
     _ = ann.pick_for(21)
     bench.click("To fit")
     record(bench, :start)
@@ -112,15 +109,14 @@ fn carry_out(errand: Meanwhile, bench: BrowserTab, tom: TestClient, ann: Owner, 
   match errand {
     :she_picks(withdraws_first) => {
       if withdraws_first {
-        ann.client.send(Server.picks.withdraw(ann.telescope, Seen.of(ann.listing().pick)))
+        ann.withdraw()
         wait(20s)
       }
 
       pick_another(ann)
     }
     :colleague_fits => {
-      tom.send(Server.fittings.start(ann.telescope, Seen.of(ann.listing().pick)))
-      _ = tom.send(Server.fittings.fit(ann.telescope, Seen.of(ann.listing().pick)))
+      ann.start_and_fit(tom)
       pick_another(ann)
     }
     :he_records_another_job => {
@@ -131,7 +127,7 @@ fn carry_out(errand: Meanwhile, bench: BrowserTab, tom: TestClient, ann: Owner, 
       bench.click("Record fitting on A-4")
       bench.click("It's fitted")
       expect bo.listing().fitting?.stack == pick.stack
-      tom.send(Server.fittings.take_off(bo.telescope, Seen.of(bo.listing().fitting)))
+      bo.take_off(tom)
     }
     :he_opens(screen) => go_to(bench, screen, ann)
     :he_reloads => bench.reload()
@@ -153,7 +149,7 @@ fn pick_another(ann: Owner) {
 fn address_of(screen: Screen, ann: Owner) -> Text {
   match screen {
     :queue => "/"
-    :telescope => "/telescopes/{ann.telescope}"
+    :telescope => ann.address()
     :drawer => "/customers/{ann.id}"
   }
 }
