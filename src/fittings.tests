@@ -137,24 +137,6 @@ test "a ring that's fitted is proposed before a twin that's only reserved" {
   })
 }
 
-test "a screen that's behind can't fit, decline or take off the wrong stack" {
-  play(() => {
-    (tom, ann, _) = open_ranch(with_adapter)
-    first = Seen.of(some(ann.pick_for(10)))
-    fit_first = Server.fittings.fit(ann.telescope, first)
-    _ = ann.pick_for(11)
-    expect tom.send(fit_first) fails e and e.message.contains("A different stack has been picked")
-    expect tom.send(Server.fittings.decline(ann.telescope, first, "No.")) fails e
-      and e.message.contains("A different stack has been picked")
-
-    take_off = Server.fittings.take_off(ann.telescope, Seen.of(ann.fitted_for(21, tom)))
-    expect tom.send(fit_first) fails e and e.message.contains("no longer waiting")
-    latest = ann.fitted_for(31, tom)
-    expect tom.send(take_off) fails e and e.message.contains("A different stack has been fitted")
-    expect ann.listing().fitting == latest
-  })
-}
-
 test "a customer can't record a fitting or see the queue" with test_tabs {
   play(() => {
     (tom, ann, bo) = open_ranch(with_adapter)

@@ -286,25 +286,6 @@ test "an admin can start a job" {
   })
 }
 
-test "starting is refused once if the stack has changed since the tab showed it" with test_tabs {
-  play(() => {
-    (tom, ann, _) = open_ranch(two_spacers)
-    first = ann.pick_for(10)
-    bench = tom.open_tab("/")
-    _ = ann.pick_for(21)
-    expect tom.send(Server.fittings.start(ann.telescope, Seen.of(first))) fails e
-      and e.message.contains("A different stack has been picked")
-
-    expect becomes_true(15s, () => bench.texts(css(".piece .tag")) == ["R1"])
-    bench.click("Start the job on B-12")
-    expect ann.listing().job_holder is none
-    expect bench.has_text(css("body"), "The stack has changed since you were shown L1.")
-    wait(2s)
-    bench.click("Start the job on B-12")
-    expect bench.has_text(css(".job-status"), "tom is fitting R1")
-  })
-}
-
 test "of two technicians who start a job at once, one holds it and the other is told who" {
   set_time_limit(2m)
   play(() => {

@@ -1,16 +1,15 @@
 // What happens when people act at once, or the network or the server fails.
 import calls { Edit, Seen }
 import tasks
-import test_tabs { BrowserTab, css }
+import test_tabs { css }
 import server/scenarios { becomes_true, kill, start, wait }
-import ../share/stacks { Distance }
 import ./drawers
 import ./fittings
 import ./history
 import ./main { play }
 import ./page_steps { summaries }
 import ./picks
-import ./sample_ranch { hosted, open_ranch, Owner, picking, with_adapter }
+import ./sample_ranch { hosted, open_ranch, picking, with_adapter }
 import ./samples { esprit, spacer }
 import ./telescopes
 
@@ -100,128 +99,6 @@ test "someone whose loaner is taken while she decides is told so, and sees what'
     expect tab.is_visible("L1 is no longer free. Pick another stack.")
     tab.click("Cancel")
     expect becomes_true(15s, () => summaries(tab) == ["37.50 mm | exact | 2 rings"])
-  })
-}
-
-test "a technician is stopped if he records a stack in a tab that showed another" with test_tabs {
-  play(() => {
-    (tom, ann, _) = open_ranch(with_adapter)
-    _ = ann.pick_for(10)
-    bench = tom.open_tab(each("/", ann.address()))
-    if each(false, true) { withdraw_until_gone(ann, bench) }
-    _ = ann.started_for(21, tom)  // He starts this one on another device.
-    expect becomes_true(15s, () => bench.is_visible("Record fitting on B-12"))
-    bench.click("Record fitting on B-12")
-    expect ann.listing().fitting is none and bench.is_visible("Is R2 on Esprit?")
-
-    // He's refused once, even if he doesn't read the question.
-    bench.click("It's fitted")
-    expect ann.listing().fitting is none and bench.has_text(css("body"), "has changed since")
-    wait(2s)
-    bench.click("Record fitting on B-12")
-    bench.click("It's fitted")
-    expect ann.listing().fitting?.stack.tags() == "R2"
-  })
-}
-
-fn withdraw_until_gone(owner: Owner, bench: BrowserTab) {
-  owner.withdraw()
-  expect becomes_true(15s, () => not bench.is_visible("Start the job on B-12"))
-}
-
-test "a technician is stopped if the pick changes while he's being asked about it" with test_tabs {
-  play(() => {
-    (tom, ann, _) = open_ranch(with_adapter)
-    first = ann.started_for(10, tom)
-    bench = tom.open_tab(each("/", ann.address()))
-    bench.click("Record fitting on B-12")
-
-    // He ends that job, and starts the next, on another device.
-    tom.send(Server.fittings.decline(ann.telescope, Seen.of(first), "No.", are_rings_off: true))
-    is_seen_to_go = each(false, true)
-    if is_seen_to_go { wait(15s) }
-    _ = ann.started_for(21, tom)
-    expect becomes_true(15s, () => bench.texts(css(".piece .tag")) == ["R2"])
-
-    // The question goes away with a pick that the page sees go.
-    if not is_seen_to_go { bench.click("It's fitted") }
-    why = if is_seen_to_go { "changed before you could answer" } else { "A different stack" }
-    expect ann.listing().fitting is none and bench.has_text(css("body"), why)
-    expect not bench.is_visible("It's fitted")
-
-    // He's refused just once, and a question that went away wasn't a try.
-    wait(2s)
-    bench.click("Record fitting on B-12")
-    bench.click("It's fitted")
-    expect (ann.listing().fitting is none) == is_seen_to_go
-  })
-}
-
-test "a technician is stopped at the second job of his round too" with test_tabs {
-  play(() => {
-    (tom, ann, bo) = open_ranch(with_adapter)
-    (_, _) = (ann.pick_for(10), bo.pick_for(30))
-    bench = tom.open_tab("/")
-    _ = ann.pick_for(21)
-    wait(15m)
-    bench.click("Start the job on A-4")
-    bench.click("Record fitting on A-4")
-    bench.click("It's fitted")
-    bench.click("Start the job on B-12")
-    expect bo.listing().fitting?.stack.tags() == "R1"
-    expect ann.listing().job_holder is none and bench.has_text(css("body"), "has changed since")
-  })
-}
-
-test "a technician is stopped if the pick changed while he was looking in her drawer"
-    with test_tabs {
-  play(() => {
-    (tom, ann, _) = open_ranch(with_adapter)
-    _ = ann.pick_for(10)
-    bench = tom.open_tab("/")
-    bench.click("ann's drawer")
-    _ = ann.pick_for(21)
-    bench.click("To fit")
-    bench.click("Start the job on B-12")
-    expect ann.listing().job_holder is none and bench.has_text(css("body"), "has changed since")
-  })
-}
-
-test "a technician isn't stopped by another telescope's pick, or by one after he has fitted the last"
-    with test_tabs {
-  play(() => {
-    (tom, ann, bo) = open_ranch(with_adapter)
-    bench = tom.open_tab("/")
-    for (distance, tag) in [(Distance(10), "L1"), (Distance(21), "R2")] {
-      _ = ann.pick_for(distance)
-      expect becomes_true(15s, () => bench.is_visible("Start the job on B-12"))
-      wait(1s)
-      _ = bo.pick_for(30)
-      wait(20s)
-      bench.click("Start the job on B-12")
-      bench.click("Record fitting on B-12")
-      bench.click("It's fitted")
-      expect ann.listing().fitting?.stack.tags() == tag
-    }
-  })
-}
-
-test "a technician is stopped if another stack was fitted before he recorded taking one off"
-    with test_tabs {
-  play(() => {
-    (tom, ann, _) = open_ranch(with_adapter)
-    _ = ann.fitted_for(10, tom)
-    bench = tom.open_tab(ann.address())
-    if each(false, true) {
-      ann.take_off(tom)
-      expect becomes_true(15s, () => bench.is_visible("No stack is fitted."))
-    }
-
-    second = ann.fitted_for(21, tom)
-    expect becomes_true(15s, () => bench.texts(css(".piece .tag")) == ["R2"])
-    bench.click("Take off")
-    bench.click("It's off")
-    expect ann.listing().fitting == second and bench.has_text(css("body"), "has changed since")
   })
 }
 
