@@ -7,6 +7,7 @@ import server/scenarios { becomes_true, TestClient, wait }
 import ../share/stacks { Distance }
 import ./fittings
 import ./main { play }
+import ./page_steps { listed_tags, type_reason }
 import ./sample_people { signed_in, technician_named }
 import ./sample_ranch { open_ranch, Owner, two_spacers, with_adapter }
 
@@ -41,10 +42,7 @@ fn make_ready(action: Action, distance: Distance, ann: Owner, tom: TestClient, u
 fn open_form(action: Action, tab: BrowserTab) {
   if tab.is_visible(css("dialog")) { return }
   if action is :pick { tab.click("Pick R1 + L1") }
-  if action is :decline | :decline_held {
-    tab.click("Decline the stack for B-12")
-    tab.type("Reason", "It has a burr.")
-  }
+  if action is :decline | :decline_held { type_reason(tab, "It has a burr.") }
 }
 
 // Presses the action's button, and accepts any question.
@@ -112,7 +110,7 @@ test "starting is refused once if the stack has changed since the tab showed it"
     expect tom.send(Server.fittings.start(ann.telescope, Seen.of(first))) fails e
       and e.message.contains("A different stack has been picked")
 
-    expect becomes_true(15s, () => bench.texts(css(".piece .tag")) == ["R1"])
+    expect becomes_true(15s, () => listed_tags(bench) == "R1")
     try_it(:start, bench)
     expect ann.listing().job_holder is none
     expect warns_of_l1(bench)
@@ -159,7 +157,7 @@ test "a technician is stopped if the pick changes while he's being asked about i
     is_seen_to_go = each(false, true)
     if is_seen_to_go { wait(15s) }
     _ = ann.started_for(21, tom)
-    expect becomes_true(15s, () => bench.texts(css(".piece .tag")) == ["R2"])
+    expect becomes_true(15s, () => listed_tags(bench) == "R2")
 
     // The question goes away with a pick that the page sees go.
     if not is_seen_to_go { bench.click("It's fitted") }
@@ -212,7 +210,7 @@ test "a technician is stopped if another stack was fitted before he recorded tak
     }
 
     second = ann.fitted_for(21, tom)
-    expect becomes_true(15s, () => bench.texts(css(".piece .tag")) == ["R2"])
+    expect becomes_true(15s, () => listed_tags(bench) == "R2")
     try_it(:take_off, bench)
     expect ann.listing().fitting == second and warns_of_l1(bench)
   })
@@ -504,7 +502,7 @@ test "a double click or a double tap doesn't start a stack that has changed" {
     bench = tom.open_tab("/")
     _ = ann.pick_for(21)
     wait(20s)
-    expect bench.texts(css(".piece .tag")) == ["R1"]
+    expect listed_tags(bench) == "R1"
 
     is_touched = each(false, true)
     for _ in 0..2 {
@@ -530,8 +528,7 @@ test "pressing Enter twice doesn't decline a new stack for the old one's reason"
     (tom, ann, _) = open_ranch(two_spacers)
     _ = ann.pick_for(10)
     bench = tom.open_tab("/")
-    bench.click("Decline the stack for B-12")
-    bench.type("Reason", "L1 is cross-threaded")
+    type_reason(bench, "L1 is cross-threaded")
     _ = ann.pick_for(21)
     wait(20s)
 

@@ -1,9 +1,14 @@
-// A job that's handed back or declined has to leave the telescope as the app lists it.
+// Declining a job, or handing it back. Either has to leave the telescope as the app lists it.
+import calls { Seen }
 import test_tabs { BrowserTab, css }
 import server/scenarios { wait }
 import ../share/stacks { Distance, length_of, Stack }
+import ./drawers
+import ./fittings
 import ./main { play }
-import ./sample_ranch { open_ranch, picking, with_two_shim_sizes }
+import ./page_steps { type_reason }
+import ./picks
+import ./sample_ranch { open_ranch, picking, two_spacers, with_adapter, with_two_shim_sizes }
 import ./samples { loaner, need_of, own, shim, spacer }
 
 with scenarios, test_tabs
@@ -15,12 +20,82 @@ fn question_on(ending: Ending, bench: BrowserTab) -> Text {
   if ending is :hand_back {
     bench.click("Hand back the job on B-12")
   } else {
-    bench.click("Decline the stack for B-12")
-    bench.type("Reason", "It has a burr.")
+    type_reason(bench, "It has a burr.")
     bench.click("Decline it")
   }
 
   bench.texts(css("dialog.confirm :is(h2, p)")).join(" ")
+}
+
+test "a technician declines a stack with a reason, which the customer reads" {
+  play(() => {
+    (tom, ann, bo) = open_ranch(with_adapter)
+    declining = Server.fittings.decline(ann.telescope, Seen.of(ann.pick_for(10)), "No.")
+    expect ann.client.send(declining) fails e and e.kind is :forbidden
+
+    bench = tom.open_tab("/")
+    type_reason(bench, " ")
+    bench.click("Decline it")
+    expect bench.is_visible("Say why, in up to 500 characters.")
+    bench.type("Reason", "L1 has a burr.")
+    bench.click("Decline it")
+    expect bench.has_text(css(".empty"), "Nothing to fit") and bo.stacks_for(10).size == 1
+
+    tab = ann.client.open_tab("/")
+    expect tab.is_visible("L1 was declined")
+    tab.click("Esprit")
+    expect tab.texts(css(".alert")) == ["tom couldn't fit L1: L1 has a burr."]
+    _ = ann.pick_for(11)
+    expect ann.listing().declined is none
+  })
+}
+
+test "a job that's handed back goes on waiting, with its rings reserved" {
+  play(() => {
+    (tom, ann, bo) = open_ranch(two_spacers)
+    seen = Seen.of(some(ann.started_for(10, tom)))
+    bench = tom.open_tab("/")
+    bench.click("Hand back the job on B-12")
+    expect bench.is_visible("Are the rings that you added off Esprit?")
+    bench.click("Cancel")
+    expect ann.listing().job_holder?.name == "tom"
+
+    bench.click("Hand back the job on B-12")
+    bench.click("They're off")
+    expect bench.is_visible("1 stack is waiting, oldest first.") and bo.stacks_for(10).is_empty()
+    expect tom.send(Server.fittings.fit(ann.telescope, seen)) fails e
+      and e.message == "You haven't started this job."
+    expect tom.send(Server.fittings.hand_back(ann.telescope, seen)) fails e
+      and e.message == "You haven't started this job."
+
+    ann.client.send(Server.picks.withdraw(ann.telescope, seen))
+    expect bo.stacks_for(10).map(it => it.tags()) == ["L1"]
+    expect ann.deeds()
+      == ["picked by ann", "started by tom", "handed_back by tom", "withdrawn by ann"]
+  })
+}
+
+test "its holder can decline a stack, once the rings that he added are off" {
+  play(() => {
+    (tom, ann, bo) = open_ranch(two_spacers)
+    fitting = ann.fitted_for(21, tom)
+    seen = Seen.of(some(ann.started_for(31, tom)))
+
+    // This comes from a page that doesn't yet know that he has started.
+    expect tom.send(Server.fittings.decline(ann.telescope, seen, "No.")) fails e
+      and e.message.contains("Confirm that the rings you added are off")
+
+    bench = tom.open_tab("/")
+    type_reason(bench, "L1 is cross-threaded")
+    bench.click("Decline it")
+    expect bench.has_text(css("body"), "Put L1 back in the drawers,")
+      and bo.stacks_for(10).is_empty()
+    bench.click("They're off, and it's back on")
+    after = ann.listing()
+    expect after.fitting == fitting and after.declined?.note == "L1 is cross-threaded"
+    expect tom.send(Server.drawers.loaners())[0].whereabouts == :in_drawer
+    expect ann.pick_for(10).stack.tags() == "L1"
+  })
 }
 
 test "the holder is asked whether the fitted stack is back on, until it's taken off" {

@@ -1,11 +1,10 @@
 import test_tabs { css }
-import server/scenarios { becomes_true, wait }
-import ../share/stacks { Need, Piece, Stack }
+import server/scenarios { becomes_true, kill, start, wait }
 import ./drawers
 import ./main { play }
 import ./page_steps { summaries }
-import ./sample_ranch { open_ranch, picking, with_adapter }
-import ./samples { esprit, spacer }
+import ./sample_ranch { open_ranch, picking, with_adapter, with_two_shim_sizes }
+import ./samples { esprit }
 import ./telescopes
 
 with scenarios
@@ -30,6 +29,31 @@ test "a technician fits the stack that a customer picked, and later takes it off
     bench.click("Take off")
     bench.click("It's off")
     expect ann.listing().fitting is none and bo.stacks_for(10).size == 1
+  })
+}
+
+test "one shim is swapped for another, which is on the same joint after a restart" with test_tabs {
+  play(() => {
+    (tom, ann, bo) = open_ranch(with_two_shim_sizes)
+    _ = ann.fitted_for(31.2, tom, 0)
+    _ = ann.pick_for(31.5, 0)
+    bench = tom.open_tab("/")
+    expect bench.texts(css(".changes")) == ["L2 comes off. L3 goes on."]
+    expect bo.client.open_tab("/loaners").texts(css("td .status"))
+      == ["In use", "In use", "In use", "In the drawer"]
+
+    bench.click("Start the job on B-12")
+    bench.click("Record fitting on B-12")
+    expect bench.is_visible("Is L3 + R1 + L1 on Esprit?")
+    bench.click("It's fitted")
+    expect tom.send(Server.drawers.loaners())[1].whereabouts == :in_drawer
+
+    before = ann.listing()
+    kill()
+    start([])
+    expect ann.listing() == before
+    expect ann.client.open_tab("/").texts(css(".shim-list li"))
+      == ["L3 0.50 mm shim, between the telescope and R1"]
   })
 }
 
@@ -75,65 +99,6 @@ test "taking a stack off doesn't free a ring that the next one needs" {
     ann.take_off(tom)
     expect tom.send(Server.drawers.loaners())[0].whereabouts == :reserved(esprit)
     expect bo.stacks_for(10).is_empty()
-  })
-}
-
-test "a ring that's fitted is proposed before its twin, and the same stack isn't picked again"
-    with test_tabs {
-  play(() => {
-    (tom, ann, bo) = open_ranch(with_adapter)
-    _ = tom.send(Server.drawers.add("ranch", spacer(10)))
-    _ = bo.pick_for(10)
-    fitting = ann.fitted_for(10, tom)
-    _ = bo.pick_for(30)  // This frees L1.
-
-    // The finder starts from the need that she last had met.
-    tab = ann.client.open_tab(ann.address())
-    tab.click("Find a stack")
-    expect tab.texts(css(".piece .tag")) == ["L3"] and tab.is_visible("Fitted now")
-    expect ann.client.send(picking(ann.telescope, fitting.stack)) fails e
-      and e.message == "That stack is already fitted."
-  })
-}
-
-test "the rings that are fitted can't be picked again in another order" with test_tabs {
-  play(() => {
-    (tom, ann, _) = open_ranch(with_adapter)
-    _ = ann.fitted_for(10, tom)
-    _ = tom.send(Server.drawers.add(ann.id, spacer(10)))
-    fitted = ann.fitted_for(20, tom).stack
-    tab = ann.client.open_tab(ann.address())
-    tab.click("Find a stack")
-    expect summaries(tab).size == 1 and tab.is_visible("Fitted now")
-
-    shuffled = Stack { ..fitted, pieces: fitted.pieces.reversed() }
-    expect ann.client.send(picking(ann.telescope, shuffled)) fails e
-      and e.message == "That stack is already fitted."
-  })
-}
-
-test "the rings that are fitted can be picked the other way round, for other threads" {
-  play(() => {
-    (tom, ann, _) = open_ranch(with_adapter)
-    Stack { need, pieces } = ann.fitted_for(10, tom).stack
-    turned = Stack {
-      need: Need { ..need, telescope: need.camera, camera: need.telescope },
-      pieces: [Piece { ..pieces[0], is_reversed: true }],
-    }
-
-    ann.client.send(picking(ann.telescope, turned))
-  })
-}
-
-test "a ring that's fitted is proposed before a twin that's only reserved" {
-  play(() => {
-    (tom, ann, bo) = open_ranch(with_adapter)
-    _ = tom.send(Server.drawers.add("ranch", spacer(10)))
-    _ = bo.pick_for(10)
-    expect ann.fitted_for(10, tom).stack.tags() == "L3"
-    _ = bo.pick_for(30)  // This frees L1.
-    expect ann.pick_for(20).stack.tags() == "L3 + L1"
-    expect ann.stacks_for(10).map(it => it.tags()) == ["L3"]
   })
 }
 

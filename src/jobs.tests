@@ -10,7 +10,7 @@ import ./people
 import ./picks
 import ./reset
 import ./sample_people { mailed_code, signed_in, technician_named }
-import ./sample_ranch { open_ranch, Owner, picking, two_spacers }
+import ./sample_ranch { open_ranch, picking, two_spacers }
 import ./samples { esprit }
 
 with scenarios
@@ -135,61 +135,12 @@ fn namesake_of_tom() -> TestClient {
   signed_in("other")
 }
 
-test "a job that's handed back goes on waiting, with its rings reserved" with test_tabs {
-  play(() => {
-    (tom, ann, bo) = open_ranch(two_spacers)
-    seen = Seen.of(some(ann.started_for(10, tom)))
-    bench = tom.open_tab("/")
-    bench.click("Hand back the job on B-12")
-    expect bench.is_visible("Are the rings that you added off Esprit?")
-    bench.click("Cancel")
-    expect ann.listing().job_holder?.name == "tom"
-
-    bench.click("Hand back the job on B-12")
-    bench.click("They're off")
-    expect bench.is_visible("1 stack is waiting, oldest first.") and bo.stacks_for(10).is_empty()
-    expect tom.send(Server.fittings.fit(ann.telescope, seen)) fails e
-      and e.message == "You haven't started this job."
-    expect tom.send(Server.fittings.hand_back(ann.telescope, seen)) fails e
-      and e.message == "You haven't started this job."
-
-    ann.client.send(Server.picks.withdraw(ann.telescope, seen))
-    expect bo.stacks_for(10).map(it => it.tags()) == ["L1"]
-    expect ann.deeds()
-      == ["picked by ann", "started by tom", "handed_back by tom", "withdrawn by ann"]
-  })
-}
-
-test "its holder can decline a stack, once the rings that he added are off" with test_tabs {
-  play(() => {
-    (tom, ann, bo) = open_ranch(two_spacers)
-    fitting = ann.fitted_for(21, tom)
-    seen = Seen.of(some(ann.started_for(31, tom)))
-
-    // This comes from a page that doesn't yet know that he has started.
-    expect tom.send(Server.fittings.decline(ann.telescope, seen, "No.")) fails e
-      and e.message.contains("Confirm that the rings you added are off")
-
-    bench = tom.open_tab("/")
-    bench.click("Decline the stack for B-12")
-    bench.type("Reason", "L1 is cross-threaded")
-    bench.click("Decline it")
-    expect bench.has_text(css("body"), "Put L1 back in the drawers,")
-      and bo.stacks_for(10).is_empty()
-    bench.click("They're off, and it's back on")
-    after = ann.listing()
-    expect after.fitting == fitting and after.declined?.note == "L1 is cross-threaded"
-    expect tom.send(Server.drawers.loaners())[0].whereabouts == :in_drawer
-    expect ann.pick_for(10).stack.tags() == "L1"
-  })
-}
-
 test "a job never lapses, and a colleague takes it over" with test_tabs {
   play(() => {
     (tom, ann, _) = open_ranch(two_spacers)
     uma = technician_named("uma")
     seen = Seen.of(some(ann.started_for(10, tom)))
-    (admin, toms_id) = (signed_in("admin"), holder_id(ann))
+    (admin, toms_id) = (signed_in("admin"), ann.job_holder_id())
     admin.send(
       each(Server.people.set_disabled(toms_id, true), Server.people.set_role(toms_id, :customer))
     )
@@ -213,8 +164,6 @@ test "a job never lapses, and a colleague takes it over" with test_tabs {
   })
 }
 
-fn holder_id(owner: Owner) -> Text { owner.listing().job_holder?.id else panic("it's held") }
-
 test "a takeover is refused if the holder is no longer the one whom the question named"
     with test_tabs {
   play(() => {
@@ -223,7 +172,7 @@ test "a takeover is refused if the holder is no longer the one whom the question
     seen = Seen.of(some(ann.started_for(10, tom)))
     bench = uma.open_tab("/")
     bench.click("Take over the job on B-12")
-    namesake_of_tom().send(Server.fittings.take_over(ann.telescope, seen, holder_id(ann)))
+    namesake_of_tom().send(Server.fittings.take_over(ann.telescope, seen, ann.job_holder_id()))
     before = ann.listing()
     wait(20s)  // Her page catches up, behind the question.
     bench.click("Take it over")
@@ -236,33 +185,10 @@ test "nobody takes over his own job, or one that has been handed back" {
     (tom, ann, _) = open_ranch(two_spacers)
     uma = technician_named("uma")
     seen = Seen.of(some(ann.started_for(10, tom)))
-    taking_over = Server.fittings.take_over(ann.telescope, seen, holder_id(ann))
+    taking_over = Server.fittings.take_over(ann.telescope, seen, ann.job_holder_id())
     expect tom.send(taking_over) fails e and e.message == "You already hold this job."
     ann.hand_back(tom)
     expect uma.send(taking_over) fails e and e.message == "That job has been handed back since."
-  })
-}
-
-test "of two takeovers and the holder's fitting, made at once, just one succeeds" {
-  set_time_limit(2m)
-  play(() => {
-    (tom, ann, _) = open_ranch(two_spacers)
-    uma = technician_named("uma")
-    seen = Seen.of(some(ann.started_for(10, tom)))
-    taking_over = Server.fittings.take_over(ann.telescope, seen, holder_id(ann))
-    rivals = [
-      tom.new_call(Server.fittings.fit(ann.telescope, seen)),
-      uma.new_call(taking_over),
-      signed_in("admin").new_call(taking_over),
-    ]
-
-    simulate(only: [], () => {
-      statuses = tasks.map_index(3, i => rivals[i].send().status())
-      expect statuses.sorted() == [200, 400, 400]
-      deeds = ["fitted by tom", "taken_over by uma", "taken_over by Admin"]
-      winner = statuses.find(200) else never
-      expect ann.deeds() == ["picked by ann", "started by tom", deeds[winner]]
-    })
   })
 }
 
@@ -283,23 +209,6 @@ test "an admin can start a job" {
     (_, ann, _) = open_ranch(two_spacers)
     _ = ann.started_for(10, signed_in("admin"))
     expect ann.deeds() == ["picked by ann", "started by Admin"]
-  })
-}
-
-test "of two technicians who start a job at once, one holds it and the other is told who" {
-  set_time_limit(2m)
-  play(() => {
-    (tom, ann, _) = open_ranch(two_spacers)
-    uma = technician_named("uma")
-    starting = Server.fittings.start(ann.telescope, Seen.of(ann.pick_for(10)))
-    technicians = [tom, uma]
-    simulate(only: [], () => {
-      replies = tasks.map_index(2, i => technicians[i].post_call(starting))
-      (name, won, lost) = if replies[0].status() == 200 { ("tom", 0, 1) } else { ("uma", 1, 0) }
-      expect replies[won].status() == 200 and replies[lost].contains("{name} is already fitting")
-      expect ann.listing().job_holder?.name == name
-      expect ann.deeds() == ["picked by ann", "started by {name}"]
-    })
   })
 }
 

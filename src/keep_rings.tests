@@ -6,8 +6,8 @@ import ../share/stacks { Distance, Need, Piece, rings_of, Stack, Tolerance }
 import ./drawers
 import ./finder
 import ./main { play }
-import ./page_steps { summaries }
-import ./sample_ranch { in_brief, open_ranch, Owner, picking, with_two_shim_sizes }
+import ./page_steps { stack_lengths, summaries }
+import ./sample_ranch { in_brief, open_ranch, Owner, with_two_shim_sizes }
 import ./samples { female, loaner, male, need_of, own, shim, spacer }
 
 with scenarios
@@ -32,18 +32,6 @@ test "only the shims change, and the nearest miss keeps the rings too" {
     expect kept(ann, 31, 0) == ["R1 + L1: 31.00"]
     expect kept(ann, 32, 0.1) == ["missed by -0.30"]
     expect kept(ann, 21, 0) == ["missed by 10.00"] and kept(ann, 20.99, 0).is_empty()
-  })
-}
-
-test "moving a shim doesn't make a different stack, but changing it does" {
-  play(() => {
-    (tom, ann, _) = open_ranch(with_two_shim_sizes)
-    fitted = ann.fitted_for(31.2, tom, 0).stack
-    var pieces = copy fitted.pieces
-    pieces.swap(0, 1)
-    expect ann.client.send(picking(ann.telescope, Stack { ..fitted, pieces })) fails e
-      and e.message == "That stack is already fitted."
-    _ = ann.pick_for(each(31, 31.5, 31.7), 0)
   })
 }
 
@@ -91,8 +79,7 @@ test "the switch is offered once a stack is fitted, and is off at first" with te
     expect not ann.open_finder("31.6", "0.1").is_visible(keep)
     _ = ann.fitted_for(31.2, tom, 0)
     tab = ann.open_finder("31.6", "0.1")
-    expect not tab.is_checked(keep)
-      and tab.texts(css(".summary strong")) == ["31.60 mm", "31.50 mm"]
+    expect not tab.is_checked(keep) and stack_lengths(tab) == ["31.60 mm", "31.50 mm"]
 
     tab.click(keep)
     expect summaries(tab) == [
@@ -153,11 +140,11 @@ test "once the stack is taken off, nothing is proposed until she switches it off
     expect summaries(tab).is_empty() and not tab.is_visible("Reserve and send")
 
     tab.click(keep)
-    expect tab.texts(css(".summary strong")) == ["21.00 mm", "31.00 mm"]
+    expect stack_lengths(tab) == ["21.00 mm", "31.00 mm"]
     expect tab.count(css(".alert")) == 0 and tab.is_visible(keep) == is_refitted
     if is_refitted {
       tab.click(keep)
-      expect tab.texts(css(".summary strong")) == ["21.00 mm", "21.50 mm", "21.20 mm", "21.70 mm"]
+      expect stack_lengths(tab) == ["21.00 mm", "21.50 mm", "21.20 mm", "21.70 mm"]
     }
   })
 }
@@ -175,8 +162,6 @@ fn says_taken_off(tab: BrowserTab) -> Bool {
   tab.has_text(css("main"), "The fitted stack has been taken off")
 }
 
-fn lengths(tab: BrowserTab) -> List<Text> { tab.texts(css(".summary strong")) }
-
 test "a tab that was hidden or offline notices that the stack was taken off, and doesn't forget"
     with test_tabs {
   play(() => {
@@ -192,17 +177,17 @@ test "a tab that was hidden or offline notices that the stack was taken off, and
     wait(20s)
 
     if is_taken_off {
-      expect says_taken_off(tab) and lengths(tab).is_empty()
+      expect says_taken_off(tab) and stack_lengths(tab).is_empty()
       tab.reload()
-      expect says_taken_off(tab) and lengths(tab).is_empty()
+      expect says_taken_off(tab) and stack_lengths(tab).is_empty()
       tab.click("My rings")
       tab.back()
-      expect says_taken_off(tab) and lengths(tab).is_empty()
+      expect says_taken_off(tab) and stack_lengths(tab).is_empty()
       tab.click(keep)
       tab.click(keep)
     }
 
-    expect not says_taken_off(tab) and lengths(tab) == ["21.50 mm", "21.70 mm"]
+    expect not says_taken_off(tab) and stack_lengths(tab) == ["21.50 mm", "21.70 mm"]
   })
 }
 
@@ -238,7 +223,7 @@ test "the warning shows exactly if a stack has come off since she switched it on
         }
       }
 
-      expect says_taken_off(tab) == has_come_off and lengths(tab).is_empty() == has_come_off
+      expect says_taken_off(tab) == has_come_off and stack_lengths(tab).is_empty() == has_come_off
       if is_on and not has_come_off {
         fitted = ann.listing().fitting?.stack else panic("nothing has come off")
         expect Set.of(tab.texts(css(".ring text"))).keys()
@@ -291,9 +276,9 @@ test "a search that's answered before the page has caught up proposes nothing ei
     wait(2s)
     for deed in [AtPier.takes_off, :fits_another] { carry_out(deed, ann, tom) }
     tab.type("Distance in mm", "21.5")
-    expect says_taken_off(tab) and lengths(tab).is_empty()
+    expect says_taken_off(tab) and stack_lengths(tab).is_empty()
     wait(20s)
-    expect says_taken_off(tab) and lengths(tab).is_empty()
+    expect says_taken_off(tab) and stack_lengths(tab).is_empty()
   })
 }
 

@@ -1,10 +1,11 @@
 // A technician changes a stack by what its job says, so that has to mention each piece that moves.
-import test_tabs { BrowserTab, css }
+// For the same reason, the finder has to show a fitted or waiting stack as it sits.
+import test_tabs { css }
 import server/scenarios { TestClient, wait }
 import ../share/stacks { Stack }
 import ./drawers
 import ./main { play }
-import ./page_steps { summaries }
+import ./page_steps { listed_tags, summaries }
 import ./sample_ranch { open_ranch, Owner, picking, Stock, with_two_shim_sizes }
 import ./samples { loaner, need_of, own, shim, spacer }
 
@@ -23,7 +24,28 @@ fn open_ranch_with_equal_rings() -> (TestClient, Owner) {
   (tom, ann)
 }
 
-fn listed_tags(tab: BrowserTab) -> Text { tab.texts(css(".piece .tag")).join(" + ") }
+test "a waiting stack says what comes off, what goes on and which shim moves" with test_tabs {
+  play(() => {
+    (tom, ann, _) = open_ranch(with_two_shim_sizes)
+    _ = ann.fitted_for(21.2, tom, 0)
+    (r1, l1) = (own(1, spacer(21)), loaner(1, spacer(10)))
+    (l2, l3) = (loaner(2, shim(0.2)), loaner(3, shim(0.5)))
+    (stack, changes) = each(
+      (Stack { need: need_of(21), pieces: [r1] }, "L2 comes off. Nothing goes on."),
+      (Stack { need: need_of(10.5), pieces: [l1, l3] }, "L2 + R1 come off. L1 + L3 go on."),
+      (Stack { need: need_of(21.7), pieces: [l3, l2, r1] }, "Nothing comes off. L3 goes on."),
+      (
+        Stack { need: need_of(21.7), pieces: [l3, r1, l2] },
+        "Nothing comes off. L3 goes on. L2 changes joints.",
+      ),
+    )
+
+    ann.client.send(picking(ann.telescope, stack))
+    for tab in [tom.open_tab("/"), ann.client.open_tab(ann.address())] {
+      expect tab.texts(css(".changes")) == [changes]
+    }
+  })
+}
 
 test "when two rings trade places, the job says which shims move, and to rebuild the stack"
     with test_tabs {

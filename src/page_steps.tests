@@ -26,7 +26,18 @@ pub fn type_shim(tab: BrowserTab, thickness: Str) {
   tab.type("Thread size", "m48")
 }
 
+// Opens the dialog for declining the stack on Ann's telescope, and fills it in.
+pub fn type_reason(tab: BrowserTab, reason: Str) {
+  tab.click("Decline the stack for B-12")
+  tab.type("Reason", reason)
+}
+
 // ## Reading
+
+// The tags of every stack that's listed on the screen.
+pub fn listed_tags(tab: BrowserTab) -> Text { tab.texts(css(".piece .tag")).join(" + ") }
+
+pub fn stack_lengths(tab: BrowserTab) -> List<Text> { tab.texts(css(".summary strong")) }
 
 pub fn summaries(tab: BrowserTab) -> List<Text> {
   tab.texts(css(".summary > *")).chunks(3).map(parts => parts.join(" | "))

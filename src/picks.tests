@@ -5,8 +5,8 @@ import ../share/rings { ranch }
 import ./drawers
 import ./main { play }
 import ./page_steps { summaries }
-import ./sample_ranch { open_ranch, picking, with_adapter }
-import ./samples { esprit, loaner, need_of, own, spacer }
+import ./sample_ranch { open_ranch, picking, Stock, with_adapter, with_two_shim_sizes }
+import ./samples { esprit, loaner, need_of, own, shim, spacer, washer }
 import ./telescopes
 
 with scenarios
@@ -117,5 +117,72 @@ test "nothing that a waiting stack needs can be changed or removed" {
 
     _ = tom.send(Server.telescopes.correct(ann.telescope, Edit.of(esprit, esprit)))
     expect ann.listing().pick == waiting
+  })
+}
+
+// ## Shims
+
+test "a picked shim is reserved until it's withdrawn, and its history and questions name it"
+    with test_tabs {
+  play(() => {
+    (tom, ann, bo) = open_ranch(with_two_shim_sizes)
+    _ = tom.send(Server.drawers.add(ann.id, shim(0.4)))
+    expect bo.finds(need_of(10.4, 0)) == ["missed by 0.10"]
+
+    _ = ann.pick_for(21.5, 0)
+    tab = ann.client.open_tab(ann.address())
+    expect tab.texts(css(".history p")) == ["ann picked L3 + R1 (21.50 mm)"]
+    expect bo.finds(need_of(10.5, 0)) == ["missed by -0.30"]
+    expect bo.client.open_tab("/loaners").texts(css("td .status"))
+      == ["In the drawer", "In the drawer", "In use", "In the drawer"]
+    replies = [
+      tom.post_call(Server.drawers.correct(ranch, 3, Edit.of(shim(0.5), shim(0.6)))),
+      tom.post_call(Server.drawers.correct_shim(ranch, 3, Edit.of(washer(0.5), washer(0.5)))),
+      tom.post_call(Server.drawers.remove(ranch, 3, Seen.of(shim(0.5)))),
+    ]
+
+    expect replies.all(reply => reply.contains("That shim is in use."))
+
+    bench = tom.open_tab("/")
+    bench.click("Start the job on B-12")
+    bench.click("Hand back the job on B-12")
+    expect bench.is_visible("Are the rings and shims that you added off Esprit?")
+    expect bench.has_text(css("dialog"), "Put L3 + R1 back in the drawers")
+    bench.click("They're off")
+
+    tab.click("Withdraw")
+    expect tab.is_visible("L3 + R1 will no longer be reserved.")
+    tab.click("Withdraw it")
+    expect bo.finds(need_of(10.5, 0)) == ["L3 + L1: 10.50"]
+  })
+}
+
+test "a made-up shim is refused" {
+  play(() => {
+    (tom, ann, bo) =
+      open_ranch(Stock { loaners: [spacer(10), shim(0.2), spacer(0.3), shim(0.3, :m48)] })
+    _ = tom.send(Server.drawers.add(ann.id, shim(0.4)))
+
+    // These are Ann's, a loaner of the wrong thickness or size, a ring as a shim, and the reverse.
+    piece = each(
+      own(2, shim(0.4)),
+      loaner(2, shim(0.4)),
+      loaner(4, shim(0.3)),
+      loaner(3, shim(0.3)),
+      loaner(2, spacer(0.2)),
+    )
+    stack = Stack { need: need_of(10), pieces: [loaner(1, spacer(10)), piece] }
+    expect bo.client.send(picking(bo.telescope, stack)) fails e and e.kind is :invalid
+  })
+}
+
+test "a pick that's forged to put too much on one joint is refused" {
+  play(() => {
+    (_, ann, _) = open_ranch(Stock { loaners: [spacer(10), shim(0.6), shim(0.6), shim(0.6)] })
+    sound = picking(ann.telescope, ann.stacks_for(22.2, 0)[0]).body
+    [start, first, ring, rest] = sound.split_text(`{"tag"`).list() else panic("it has three pieces")
+    reply = ann.client.post("/_calls/picks/pick", [start, ring, first, rest].join(`{"tag"`))
+    expect reply.contains("Those rings don't join") and ann.listing().pick is none
+    expect ann.client.post("/_calls/picks/pick", sound).status() == 200
   })
 }

@@ -1,4 +1,4 @@
-// What happens when people act at once, or the network or the server fails.
+// What happens to stacks and jobs when people act at once, or the network or the server fails.
 import calls { Edit, Seen }
 import tasks
 import test_tabs { css }
@@ -9,7 +9,10 @@ import ./history
 import ./main { play }
 import ./page_steps { summaries }
 import ./picks
-import ./sample_ranch { hosted, open_ranch, picking, with_adapter }
+import ./sample_people { signed_in, technician_named }
+import ./sample_ranch {
+  hosted, open_ranch, picking, two_spacers, with_adapter, with_two_shim_sizes,
+}
 import ./samples { esprit, spacer }
 import ./telescopes
 
@@ -29,6 +32,23 @@ test "four customers race for one loaner, and exactly one gets it" {
     })
 
     expect tom.send(Server.telescopes.work_queue()).size == 1
+  })
+}
+
+test "two customers race for one shim, and exactly one gets it" {
+  set_time_limit(2m)
+  play(() => {
+    (_, ann, bo) = open_ranch(with_two_shim_sizes)
+    rivals = [
+      ann.client.new_call(picking(ann.telescope, ann.stacks_for(21.5, 0)[0])),
+      bo.client.new_call(picking(bo.telescope, bo.stacks_for(10.5, 0)[0])),
+    ]
+
+    simulate(only: [], () => {
+      replies = tasks.map_index(2, i => rivals[i].send())
+      expect replies.count(reply => reply.status() == 200) == 1
+      expect replies.count(reply => reply.contains("L3 is no longer free")) == 1
+    })
   })
 }
 
@@ -63,6 +83,46 @@ test "a withdrawal that races with a fitting is refused, and the loaner isn't fr
 
       expect replies.map(reply => reply.status()) == [200, 400]
       expect ann.listing().fitting is not none and bo.stacks_for(10).is_empty()
+    })
+  })
+}
+
+test "of two technicians who start a job at once, one holds it and the other is told who" {
+  set_time_limit(2m)
+  play(() => {
+    (tom, ann, _) = open_ranch(two_spacers)
+    uma = technician_named("uma")
+    starting = Server.fittings.start(ann.telescope, Seen.of(ann.pick_for(10)))
+    technicians = [tom, uma]
+    simulate(only: [], () => {
+      replies = tasks.map_index(2, i => technicians[i].post_call(starting))
+      (name, won, lost) = if replies[0].status() == 200 { ("tom", 0, 1) } else { ("uma", 1, 0) }
+      expect replies[won].status() == 200 and replies[lost].contains("{name} is already fitting")
+      expect ann.listing().job_holder?.name == name
+      expect ann.deeds() == ["picked by ann", "started by {name}"]
+    })
+  })
+}
+
+test "of two takeovers and the holder's fitting, made at once, just one succeeds" {
+  set_time_limit(2m)
+  play(() => {
+    (tom, ann, _) = open_ranch(two_spacers)
+    uma = technician_named("uma")
+    seen = Seen.of(some(ann.started_for(10, tom)))
+    taking_over = Server.fittings.take_over(ann.telescope, seen, ann.job_holder_id())
+    rivals = [
+      tom.new_call(Server.fittings.fit(ann.telescope, seen)),
+      uma.new_call(taking_over),
+      signed_in("admin").new_call(taking_over),
+    ]
+
+    simulate(only: [], () => {
+      statuses = tasks.map_index(3, i => rivals[i].send().status())
+      expect statuses.sorted() == [200, 400, 400]
+      deeds = ["fitted by tom", "taken_over by uma", "taken_over by Admin"]
+      winner = statuses.find(200) else never
+      expect ann.deeds() == ["picked by ann", "started by tom", deeds[winner]]
     })
   })
 }

@@ -2,12 +2,11 @@
 import calls { Edit, Seen }
 import server/scenarios { kill, move_clock, start, stored_rows, TestClient }
 import ../share/rings { ranch }
-import ../share/stacks { Distance }
 import ../share/telescope_records { Nameplate }
 import ./drawers
 import ./history
 import ./main { play }
-import ./sample_ranch { open_ranch, Owner, with_shims }
+import ./sample_ranch { open_ranch, with_shims }
 import ./samples { esprit, spacer }
 import ./telescopes
 
@@ -29,11 +28,6 @@ fn job(length: Str, pier: Str = "B-12") -> List<Text> {
   ["tom fitted", "tom started fitting", "ann picked"].map(it => "{it} {length} on Esprit, {pier}")
 }
 
-fn fit_and_take_off(owner: Owner, distance: Distance, tom: TestClient) {
-  _ = owner.fitted_for(distance, tom, 0)
-  owner.take_off(tom)
-}
-
 test "a fitting names the pieces that went on, and not those that came off" {
   play(() => {
     (tom, ann, _) = open_ranch(with_shims)
@@ -48,7 +42,7 @@ test "a fitting names the pieces that went on, and not those that came off" {
 test "a technician follows a loaner across telescopes, and a customer only on her own" {
   play(() => {
     (tom, ann, bo) = open_ranch(with_shims)
-    fit_and_take_off(ann, 31, tom)
+    ann.fitted_and_taken_off(31, tom)
     _ = bo.pick_for(40, 0)
     bo.withdraw()
     on_esprit = ["tom took off 31.00 on Esprit, B-12"] + job("31.00")
@@ -73,9 +67,9 @@ test "another customer's ring gets the same refusal as one that doesn't exist" {
 test "others' lines don't crowd a customer's own out of a loaner's history" {
   play(() => {
     (tom, ann, bo) = open_ranch(with_shims)
-    fit_and_take_off(ann, 31, tom)
+    ann.fitted_and_taken_off(31, tom)
     before = shown(ann.client, ranch, 1)
-    for _ in 0..6 { fit_and_take_off(bo, 40, tom) }
+    for _ in 0..6 { bo.fitted_and_taken_off(40, tom) }
     expect shown(ann.client, ranch, 1) == before and before.1.size == 4
     (count, lines) = shown(tom, ranch, 1)
     expect count == 7 and lines.size == 20 and lines.all(it => it.ends_with("RedCat, A-4"))
@@ -110,7 +104,7 @@ test "there are 20 lines at most, but every fitting counts" {
 test "lines stay as they were written, show the present pier, and go with their telescope" {
   play(() => {
     (tom, ann, _) = open_ranch(with_shims)
-    fit_and_take_off(ann, 21, tom)
+    ann.fitted_and_taken_off(21, tom)
     _ = tom.send(Server.drawers.correct(ann.id, 1, Edit.of(spacer(21), spacer(21.1))))
     moved = Nameplate { ..esprit, pier: "C-1" }
     _ = tom.send(Server.telescopes.correct(ann.telescope, Edit.of(esprit, moved)))

@@ -6,6 +6,7 @@ import ../share/rings { ranch }
 import ../share/telescope_records { Nameplate }
 import ./drawers
 import ./main { play }
+import ./page_steps { type_reason }
 import ./sample_ranch { open_ranch, with_shims }
 import ./samples { esprit, spacer }
 import ./telescopes
@@ -54,8 +55,7 @@ test "each line reads as on its telescope's screen, and links there" with test_t
 test "each list opens its own drawer's history, and a customer sees only her part" with test_tabs {
   play(() => {
     (tom, ann, bo) = open_ranch(with_shims)
-    _ = ann.fitted_for(31, tom, 0)
-    ann.take_off(tom)
+    ann.fitted_and_taken_off(31, tom)
     _ = bo.pick_for(40, 0)
     bo.withdraw()
     (hers, his) = (List.filled(4, Text("Esprit, B-12")), List.filled(2, Text("RedCat, A-4")))
@@ -84,8 +84,7 @@ test "an open history follows new lines and piers, and says when its ring goes" 
     expect lines(tab) == ["ann picked R1 + L1 (31.00 mm)"]
 
     bench = tom.open_tab("/")
-    bench.click("Decline the stack for B-12")
-    bench.type("Reason", "L1's thread is damaged")
+    type_reason(bench, "L1's thread is damaged")
     bench.click("Decline it")
     moved = Nameplate { name: "Esprit 100", pier: "C-1" }
     _ = tom.send(Server.telescopes.correct(ann.telescope, Edit.of(esprit, moved)))

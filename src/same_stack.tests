@@ -1,14 +1,99 @@
 // A technician is never sent to swap a stack for one that's just like it.
 import calls { Seen }
+import test_tabs { css }
 import server/scenarios
-import ../share/stacks { Distance, Stack }
+import ../share/stacks { Distance, Need, Piece, Stack }
 import ./drawers
 import ./main { play }
+import ./page_steps { summaries }
 import ./picks
-import ./sample_ranch { open_ranch, Owner, with_adapter }
-import ./samples { spacer }
+import ./sample_ranch { open_ranch, Owner, picking, Stock, with_adapter, with_two_shim_sizes }
+import ./samples { need_of, shim, spacer }
 
 with scenarios
+
+test "a ring that's fitted is proposed before its twin, and the same stack isn't picked again"
+    with test_tabs {
+  play(() => {
+    (tom, ann, bo) = open_ranch(with_adapter)
+    _ = tom.send(Server.drawers.add("ranch", spacer(10)))
+    _ = bo.pick_for(10)
+    fitting = ann.fitted_for(10, tom)
+    _ = bo.pick_for(30)  // This frees L1.
+
+    // The finder starts from the need that she last had met.
+    tab = ann.client.open_tab(ann.address())
+    tab.click("Find a stack")
+    expect tab.texts(css(".piece .tag")) == ["L3"] and tab.is_visible("Fitted now")
+    expect ann.client.send(picking(ann.telescope, fitting.stack)) fails e
+      and e.message == "That stack is already fitted."
+  })
+}
+
+test "a ring that's fitted is proposed before a twin that's only reserved" {
+  play(() => {
+    (tom, ann, bo) = open_ranch(with_adapter)
+    _ = tom.send(Server.drawers.add("ranch", spacer(10)))
+    _ = bo.pick_for(10)
+    expect ann.fitted_for(10, tom).stack.tags() == "L3"
+    _ = bo.pick_for(30)  // This frees L1.
+    expect ann.pick_for(20).stack.tags() == "L3 + L1"
+    expect ann.stacks_for(10).map(it => it.tags()) == ["L3"]
+  })
+}
+
+test "a fitted shim is never swapped for its twin" {
+  play(() => {
+    (tom, ann, bo) = open_ranch(Stock { loaners: [spacer(10), shim(0.2), shim(0.2)] })
+    _ = bo.pick_for(10.2, 0)
+    expect ann.fitted_for(21.2, tom, 0).stack.tags() == "L3 + R1"
+    _ = bo.pick_for(10, 0)  // This frees L2.
+    expect ann.finds(need_of(21.2, 0)) == ["L3 + R1: 21.20"]
+  })
+}
+
+test "the rings that are fitted can't be picked again in another order" with test_tabs {
+  play(() => {
+    (tom, ann, _) = open_ranch(with_adapter)
+    _ = ann.fitted_for(10, tom)
+    _ = tom.send(Server.drawers.add(ann.id, spacer(10)))
+    fitted = ann.fitted_for(20, tom).stack
+    tab = ann.client.open_tab(ann.address())
+    tab.click("Find a stack")
+    expect summaries(tab).size == 1 and tab.is_visible("Fitted now")
+
+    shuffled = Stack { ..fitted, pieces: fitted.pieces.reversed() }
+    expect ann.client.send(picking(ann.telescope, shuffled)) fails e
+      and e.message == "That stack is already fitted."
+  })
+}
+
+test "the rings that are fitted can be picked the other way round, for other threads" {
+  play(() => {
+    (tom, ann, _) = open_ranch(with_adapter)
+    Stack { need, pieces } = ann.fitted_for(10, tom).stack
+    turned = Stack {
+      need: Need { ..need, telescope: need.camera, camera: need.telescope },
+      pieces: [Piece { ..pieces[0], is_reversed: true }],
+    }
+
+    ann.client.send(picking(ann.telescope, turned))
+  })
+}
+
+test "moving a shim doesn't make a different stack, but changing it does" {
+  play(() => {
+    (tom, ann, _) = open_ranch(with_two_shim_sizes)
+    fitted = ann.fitted_for(31.2, tom, 0).stack
+    var pieces = copy fitted.pieces
+    pieces.swap(0, 1)
+    expect ann.client.send(picking(ann.telescope, Stack { ..fitted, pieces })) fails e
+      and e.message == "That stack is already fitted."
+    _ = ann.pick_for(each(31, 31.5, 31.7), 0)
+  })
+}
+
+// ## Whoever picks what
 
 type Count = Int where 1 <= it <= 3
 type Choice = Int where 0 <= it <= 2

@@ -87,6 +87,8 @@ pub fn Owner.deeds(self) -> List<Text> {
   events.reversed().map(event => Text("{event.deed.name} by {event.person}"))
 }
 
+pub fn Owner.job_holder_id(self) -> Text { @listing().job_holder?.id else panic("it's held") }
+
 // The stacks of M42 spacers that are proposed for a distance.
 pub fn Owner.stacks_for(self, distance: Distance, tolerance: Tolerance = 0.5) -> List<Stack> {
   @client.send(
@@ -166,6 +168,12 @@ pub fn Owner.fitted_for(
   _ = @pick_for(distance, tolerance)
   @start_and_fit(technician)
   @listing().fitting else panic("it has just been fitted")
+}
+
+// The same, for exactly that distance, and he then takes it off.
+pub fn Owner.fitted_and_taken_off(self, distance: Distance, technician: TestClient) {
+  _ = @fitted_for(distance, technician, 0)
+  @take_off(technician)
 }
 
 // Picks just this stack, and has a technician fit it.

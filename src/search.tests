@@ -82,7 +82,7 @@ fn every_chain(need: Need, rings: [Piece], chain: [Piece]) -> List<List<Piece>> 
 
 test "the shortlist is the best of all the stacks there are, with none repeated" (
   drawn: SmallRings,
-  shims: SmallShims,
+  shims: FewShims,
   ends: (SmallThread, SmallThread),
   distance: (Small, Small),
   tolerance: Small,
@@ -114,13 +114,13 @@ test "a full shortlist still gives way to a better stack" (
   compare_with_model(need_of(mm(distance + 5), 3), rings, preference)
 }
 
-type SmallShims = List<SmallShim> where it.size <= 5
+type FewShims = List<SmallShim> where it.size <= 5
 type Tenths = Int where 0 <= it <= 15
 
 // A ring's length and its threads matter less here, so that most draws have many stacks.
 test "each choice of rings is shown once, with the shims that rank it best" (
   drawn: [(Small, Bool, Bool, Bool); 6],
-  shims: SmallShims,
+  shims: FewShims,
   is_turned: Bool,
   distance: (Small, Tenths),
   tolerance: Small,

@@ -1,8 +1,7 @@
 import ../share/stacks
-import ./slow_finder { small_shims, SmallShim }
+import ./slow_finder { small_shims, SmallShims }
 
 type Widths = List<Bool> where 2 <= it.size <= 5
-type SmallShims = List<SmallShim> where it.size <= 8
 type Hundredths = Int where 0 <= it <= 40
 
 test "a table has the rank of the best choice of shims, for each shortfall" (

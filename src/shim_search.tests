@@ -4,7 +4,7 @@ import ../share/rings { ranch }
 import ../share/stacks { loaners_in, Need }
 import ./drawers
 import ./main { play }
-import ./sample_ranch { open_ranch, picking, Stock, with_two_shim_sizes }
+import ./sample_ranch { open_ranch, Stock, with_two_shim_sizes }
 import ./samples { adapter, female, male, need_of, shim, spacer }
 
 with scenarios
@@ -27,17 +27,6 @@ test "shims that are too thick to share a joint get one each" {
     expect ann.finds(need_of(22.2, 0)) == ["L2 + R1 + L3: 22.20"]
     expect ann.finds(need_of(22.8, 0)) == ["missed by -0.60"]
     expect ann.finds(need_of(32.8, 0)) == ["L2 + R1 + L3 + L1 + L4: 32.80"]
-  })
-}
-
-test "a pick that's forged to put too much on one joint is refused" {
-  play(() => {
-    (_, ann, _) = open_ranch(Stock { loaners: [spacer(10), shim(0.6), shim(0.6), shim(0.6)] })
-    sound = picking(ann.telescope, ann.stacks_for(22.2, 0)[0]).body
-    [start, first, ring, rest] = sound.split_text(`{"tag"`).list() else panic("it has three pieces")
-    reply = ann.client.post("/_calls/picks/pick", [start, ring, first, rest].join(`{"tag"`))
-    expect reply.contains("Those rings don't join") and ann.listing().pick is none
-    expect ann.client.post("/_calls/picks/pick", sound).status() == 200
   })
 }
 
@@ -71,15 +60,5 @@ test "each order gives each choice of rings the shims that rank it best" {
     expect ann.finds(need, :fewest_pieces) == ["L6: 21.68", "L5 + L1: 21.35", "R2 + R1: 21.40"]
     expect ann.finds(need, :fewest_loaners) == ["R2 + R1: 21.40", "L6: 21.68", "L5 + L1: 21.35"]
     expect ann.finds(need, :closest) == ["L3 + R1: 21.50", "L2 + L5 + L1: 21.55", "L6: 21.68"]
-  })
-}
-
-test "a fitted shim is never swapped for its twin" {
-  play(() => {
-    (tom, ann, bo) = open_ranch(Stock { loaners: [spacer(10), shim(0.2), shim(0.2)] })
-    _ = bo.pick_for(10.2, 0)
-    expect ann.fitted_for(21.2, tom, 0).stack.tags() == "L3 + R1"
-    _ = bo.pick_for(10, 0)  // This frees L2.
-    expect ann.finds(need_of(21.2, 0)) == ["L3 + R1: 21.20"]
   })
 }

@@ -2,7 +2,7 @@ import ../share/rings { Millimeters }
 import ../share/stacks { Distance, Tolerance }
 import ../share/threads { Gender }
 import ./samples { adapter, loaner, need_of, own, shim, spacer }
-import ./slow_finder { every_shimming, parts_list, score, skips_a_twin, small_shims, SmallShim }
+import ./slow_finder { every_shimming, parts_list, score, skips_a_twin, small_shims, SmallShims }
 
 fn found(distance: Distance, shims: [Piece], fitted: [Piece] = []) -> List<Text> {
   best_shimmings(need_of(distance, 0), [own(1, spacer(21))], ShimBox(shims), :closest, fitted)
@@ -27,7 +27,6 @@ test "a fitted shim stays on its joint, unless the others then have no room" {
 
 data Joint { is_wide: Bool, gender: Gender }
 type Chain = List<Joint> where 2 <= it.size <= 5
-type SmallShims = List<SmallShim> where it.size <= 8
 type Tenths = Int where 0 <= it <= 32
 
 test "the shortlist is the best of all the choices of shims, with none repeated" (

@@ -6,6 +6,7 @@ import ./samples { loaner, own, shim }
 // Few thicknesses and sizes make twins, ties and full joints common.
 type Fifths = Int where 1 <= it <= 5
 pub data SmallShim { is_loaner: Bool, is_wide: Bool, fifths: Fifths }
+pub type SmallShims = List<SmallShim> where it.size <= 8
 
 // They're numbered from 100.
 pub fn small_shims(drawn: [SmallShim]) -> List<Piece> {
