@@ -9,7 +9,7 @@ import ./fittings
 import ./main { play }
 import ./page_steps { listed_tags, type_reason }
 import ./sample_people { signed_in, technician_named }
-import ./sample_ranch { open_ranch, Owner, two_spacers, with_adapter }
+import ./sample_ranch { open_ranch, Owner, two_spacers, with_adapter, with_shims }
 
 with scenarios, test_tabs
 
@@ -604,3 +604,25 @@ test "for two seconds after the warning, no press does anything to the stack or 
 }
 
 fn times_shown(tab: BrowserTab, text: Str) -> Int { tab.screen().split_text(text).size - 1 }
+
+test "the two seconds don't hold up another stack, and a reload ends them" {
+  play(() => {
+    (tom, ann, bo) = open_ranch(with_shims)
+    (_, _) = (bo.pick_for(30, 0), ann.pick_for(10, 0))
+    bench = tom.open_tab("/")
+    _ = ann.pick_for(21, 0)
+    expect becomes_true(15s, () => bench.texts(css(".piece .tag")) == ["R1", "R1"])
+
+    try_it(:start, bench)
+    warned_at = Clock.now()
+    expect warns_of_l1(bench)
+    wait(500ms)
+    bench.click("Start the job on A-4")
+    expect bo.listing().job_holder?.name == "tom" and ann.listing().job_holder is none
+    expect warns_of_l1(bench)
+
+    bench.reload()
+    try_it(:start, bench)
+    expect ann.listing().job_holder?.name == "tom" and Clock.now() < warned_at + 2s
+  })
+}

@@ -3,9 +3,10 @@ import server/scenarios { wait }
 import ../share/rings { ranch }
 import ./drawers
 import ./main { play }
-import ./page_steps { type_ring }
+import ./page_steps { type_reason, type_ring }
 import ./people
 import ./sample_people { invited, joined, signed_in, technician_named }
+import ./sample_ranch { open_ranch, with_shims }
 import ./samples { esprit, spacer }
 import ./telescopes
 
@@ -60,5 +61,23 @@ test "someone who is invited again, after their link has expired, keeps their ri
     _ = admin.send(Server.drawers.add(admin.send(Server.customers.list())[0].id, spacer(5)))
     wait(200h)
     expect invited("ann").0.send(Server.drawers.mine()).size == 1
+  })
+}
+
+test "a disabled customer's stack stays reserved until a technician declines it" with test_tabs {
+  play(() => {
+    (tom, ann, bo) = open_ranch(with_shims)
+    _ = ann.pick_for(10, 0)
+    bench = tom.open_tab("/people")
+    bench.click("Disable ann@example.com")
+    expect ann.listing() fails e and e.kind is :signed_out
+    bench.click("Loaners")
+    expect bench.texts(css("td .status"))[0] == "Reserved for Esprit, B-12"
+    expect bo.stacks_for(10, 0).is_empty()
+
+    bench.click("To fit")
+    type_reason(bench, "She has left.")
+    bench.click("Decline it")
+    expect bo.stacks_for(10, 0).map(it => it.tags()) == ["L1"]
   })
 }

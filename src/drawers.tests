@@ -4,7 +4,7 @@ import ../share/rings
 import ./main { play }
 import ./page_steps { type_ring, type_shim }
 import ./sample_people { joined, signed_in, technician_named }
-import ./sample_ranch { open_ranch, two_spacers, with_two_shim_sizes }
+import ./sample_ranch { open_ranch, two_spacers, with_shims, with_two_shim_sizes }
 import ./samples { shim, spacer, washer }
 
 with scenarios
@@ -172,6 +172,28 @@ test "a technician lists a shim in any drawer, corrects it and removes it" with 
     tab.click("Remove shim")
     tab.click("Remove")
     expect not tab.is_visible("Edit {tag}")
+  })
+}
+
+test "the dialog is ready for the next shim, and a search finds the shims" with test_tabs {
+  play(() => {
+    tab = open_ranch(with_shims).0.open_tab("/loaners")
+    tab.click("Add shims")
+    tab.type("Description", "Brass")
+    tab.type("Thickness in mm", "0.3")
+    tab.type("Thread size", "m42")
+    tab.click("Add shim")
+    expect tab.is_visible("Listed as L4. Write that on the shim.")
+    expect ["Description", "Thickness in mm", "Thread size"].all(field => tab.value(field) == "")
+    expect tab.is_focused("Description")
+
+    tab.click("Done")
+    tab.type(css("input[type=search]"), "shim")
+    wait(1s)
+    expect tab.texts(css("td .tag")) == ["L2", "L3", "L4"]
+    tab.type(css("input[type=search]"), "L3")
+    wait(1s)
+    expect tab.texts(css("td .tag")) == ["L3"]
   })
 }
 

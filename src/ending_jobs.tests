@@ -8,7 +8,9 @@ import ./fittings
 import ./main { play }
 import ./page_steps { type_reason }
 import ./picks
-import ./sample_ranch { open_ranch, picking, two_spacers, with_adapter, with_two_shim_sizes }
+import ./sample_ranch {
+  open_ranch, picking, two_spacers, with_adapter, with_shims, with_two_shim_sizes,
+}
 import ./samples { loaner, need_of, own, shim, spacer }
 
 with scenarios, test_tabs
@@ -115,6 +117,25 @@ test "the holder is asked whether the fitted stack is back on, until it's taken 
     wait(20s)
     expect question_on(:hand_back, bench)
       == "Are the rings and shims that you added off Esprit? Put L3 + R1 back in the drawers, even if it was a colleague who began the job."
+  })
+}
+
+test "a job that only turns a ring round adds nothing, but he's asked if it's back as it was" {
+  play(() => {
+    (tom, ann, _) = open_ranch(with_shims)
+    _ = ann.fitted_for(10, tom, 0)
+    tab = ann.open_finder("10")
+    tab.type("Telescope's thread: gender", "female")
+    tab.type("Camera's thread: gender", "male")
+    tab.click("Pick L1")
+    tab.click("Reserve and send")
+
+    bench = tom.open_tab("/")
+    expect bench.texts(css(".changes"))
+      == ["Nothing comes off. Nothing goes on. Rebuild it in the listed order."]
+    bench.click("Start the job on B-12")
+    expect question_on(:hand_back, bench)
+      == "Are the rings that you added off Esprit? This stack adds none to those that are fitted. Is L1 back on Esprit, in that order?"
   })
 }
 

@@ -2,7 +2,7 @@ import calls { Seen }
 import test_tabs { css }
 import server/scenarios
 import ./main { play }
-import ./sample_ranch { open_ranch, with_adapter }
+import ./sample_ranch { open_ranch, with_adapter, with_shims }
 import ./samples { esprit }
 import ./telescopes
 
@@ -29,5 +29,15 @@ test "the history says who did what, newest first, and goes with its telescope" 
     tom.send(Server.telescopes.remove(ann.telescope, Seen.of(esprit)))
     expect tom.send(Server.history.recent(ann.telescope)) fails e and e.kind is :not_found
     expect tom.send(Server.history.recent(bo.telescope)).size == 1
+  })
+}
+
+test "a telescope's screen shows its last 50 lines" with test_tabs {
+  play(() => {
+    (tom, ann, _) = open_ranch(with_shims)
+    for _ in 0..13 { ann.fitted_and_taken_off(21, tom) }
+    lines = ann.client.open_tab(ann.address()).texts(css(".history p"))
+    expect lines.size == 50
+    expect lines[0] == "tom took off R1 (21.00 mm)" and lines[49] == "tom fitted R1 (21.00 mm)"
   })
 }

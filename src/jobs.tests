@@ -3,6 +3,7 @@ import calls { Seen }
 import tasks
 import test_tabs { css }
 import server/scenarios { anonymous, becomes_true, checkpoint, kill, start, TestClient, wait }
+import ../share/telescope_records { Nameplate }
 import ./drawers
 import ./fittings
 import ./main { play }
@@ -10,7 +11,7 @@ import ./people
 import ./picks
 import ./reset
 import ./sample_people { mailed_code, signed_in, technician_named }
-import ./sample_ranch { open_ranch, picking, two_spacers }
+import ./sample_ranch { hosted, open_ranch, picking, two_spacers, with_shims }
 import ./samples { esprit }
 
 with scenarios
@@ -201,6 +202,21 @@ test "a fitted stack can be taken off while a colleague holds the next one's job
     ann.take_off(uma)
     after = ann.listing()
     expect after.fitting is none and after.pick == pick and after.job_holder?.name == "tom"
+  })
+}
+
+test "a technician who starts the job on her own telescope can't withdraw its stack"
+    with test_tabs {
+  play(() => {
+    (tom, _, _) = open_ranch(with_shims)
+    uma = hosted(tom, "uma", Nameplate { name: "EdgeHD", pier: "C-7" }, :technician)
+    expect tom.open_tab("/customers").texts(css("td a")) == ["ann", "bo", "uma"]
+
+    _ = uma.started_for(10, uma.client, 0)
+    bench = uma.client.open_tab("/")
+    expect bench.texts(css("main button")) == ["Withdraw", "Decline", "Hand back", "Record fitting"]
+    expect bench.is_disabled("Withdraw")
+    expect bench.is_visible("You can't withdraw while uma is fitting a stack.")
   })
 }
 

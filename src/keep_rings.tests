@@ -6,8 +6,8 @@ import ../share/stacks { Distance, Need, Piece, rings_of, Stack, Tolerance }
 import ./drawers
 import ./finder
 import ./main { play }
-import ./page_steps { stack_lengths, summaries }
-import ./sample_ranch { in_brief, open_ranch, Owner, with_two_shim_sizes }
+import ./page_steps { listed_tags, stack_lengths, summaries }
+import ./sample_ranch { in_brief, open_ranch, Owner, with_shims, with_two_shim_sizes }
 import ./samples { female, loaner, male, need_of, own, shim, spacer }
 
 with scenarios
@@ -120,6 +120,22 @@ test "while it's on, the threads are the fitted stack's" with test_tabs {
 
     tab.click(keep)
     expect tab.value(size) == "m68" and tab.value(gender) == "male" and summaries(tab).is_empty()
+  })
+}
+
+test "the finder starts from the waiting stack, but the switch keeps the fitted one's rings"
+    with test_tabs {
+  play(() => {
+    (tom, ann, _) = open_ranch(with_shims)
+    expect ann.fitted_for(21.2, tom, 0).stack.tags() == "L2 + R1"
+    expect ann.pick_for(31.5, 0.1).stack.tags() == "L3 + R1 + L1"
+    tab = ann.client.open_tab(ann.address())
+    tab.click("Find a stack")
+    expect tab.value("Distance in mm") == "31.50" and tab.value("Tolerance, ± mm") == "0.10"
+    expect stack_lengths(tab) == ["31.50 mm"] and tab.is_visible("Waiting to be fitted")
+
+    tab.click(keep)
+    expect tab.is_visible("No stack fits") and tab.is_visible("The closest is 9.80 mm too short.")
   })
 }
 
@@ -300,5 +316,20 @@ test "an address that has the switch on keeps the rings that are fitted when it'
     carry_out(:fits_another, ann, tom)
     tab.reload()
     expect says_taken_off(tab) == is_bare
+  })
+}
+
+// This spells the address out, since people have it in their bookmarks.
+test "an address that has a count of take-offs proposes nothing after the next one" with test_tabs {
+  play(() => {
+    (tom, ann, _) = open_ranch(with_shims)
+    _ = ann.fitted_for(21.2, tom, 0)
+    address: Text = "{ann.address()}/find?from_size=m42&from_gender=male&to_size=m42&to_gender=female&distance=21.5&tolerance=0.00&keeps_rings=true&take_offs=0"
+    expect listed_tags(ann.client.open_tab(address)) == "L3 + R1"
+
+    ann.take_off(tom)
+    _ = ann.fitted_for(10, tom, 0)
+    tab = ann.client.open_tab(address)
+    expect says_taken_off(tab) and stack_lengths(tab).is_empty()
   })
 }

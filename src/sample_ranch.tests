@@ -11,6 +11,7 @@ import ./finder { Proposals }
 import ./fittings
 import ./history
 import ./picks
+import ./roles { Role }
 import ./sample_people { invited, technician_named }
 import ./samples { adapter, esprit, female, male, need_of, redcat, shim, spacer }
 import ./telescopes { ListedTelescope }
@@ -47,8 +48,8 @@ pub fn open_ranch(stock: Stock) -> (TestClient, Owner, Owner) {
   (tom, ann, bo)
 }
 
-pub fn hosted(technician: TestClient, name: Str, nameplate: Nameplate) -> Owner {
-  (client, id) = invited(name)
+pub fn hosted(technician: TestClient, name: Str, nameplate: Nameplate, role: Role = :customer) -> Owner {
+  (client, id) = invited(name, role)
   Owner { client, id, telescope: technician.send(Server.telescopes.add(id, nameplate)) }
 }
 
