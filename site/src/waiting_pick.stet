@@ -3,14 +3,12 @@ import calls { CallError, Seen }
 import widgets/dialog
 import widgets/relative_time { RelativeTime }
 import widgets/toasts
-import ../../share/rings { Tag }
-import ../../share/stacks { rings_of, shim_joints, shims_in, Stack }
 import ../../share/telescope_records { JobHolder, Pick, Reason }
-import ../../share/threads { Thread }
 import ../../src/fittings
 import ../../src/picks
 import ../../src/telescopes { ListedTelescope }
 import ./job_status { HeldReason, JobStatus }
+import ./job_wording { describe_changes, question_on_undoing }
 import ./shown_stacks { Shown }
 import ./stack_details { StackDetails, StackSummary }
 
@@ -62,7 +60,7 @@ pub view WaitingPick(telescope: ListedTelescope, pick: Pick, is_staff: Bool) {
   fn decline(reason: Reason) {
     check_not_just_warned()
     is_my_job = telescope.is_my_job
-    if is_my_job and not await confirm_job_is_undone(telescope, pick) { return }
+    if is_my_job and not await question_on_undoing(telescope, pick.stack).ask() { return }
     await settle(seen => {
       await Server.fittings.decline(telescope.id, seen, reason, are_rings_off: is_my_job)
     })
@@ -70,7 +68,7 @@ pub view WaitingPick(telescope: ListedTelescope, pick: Pick, is_staff: Bool) {
 
   fn hand_back() {
     check_not_just_warned()
-    if not await confirm_job_is_undone(telescope, pick) { return }
+    if not await question_on_undoing(telescope, pick.stack).ask() { return }
     await decide(seen => await Server.fittings.hand_back(telescope.id, seen))
   }
 
@@ -153,64 +151,5 @@ pub view WaitingPick(telescope: ListedTelescope, pick: Pick, is_staff: Bool) {
         </footer>
       </form>
     </dialog.Dialog>
-  }
-}
-
-// He may do just what this says, so it also mentions the pieces that stay but have to move. A shim
-// that's left on its old joint might crowd a new one.
-fn describe_changes(fitted: Stack, waiting: Stack) -> Text {
-  off = fitted.pieces.map(piece => piece.tag).filter(tag => not waiting.has(tag))
-  added = waiting.pieces.map(piece => piece.tag).filter(tag => not fitted.has(tag))
-  moved = moved_shims(fitted, waiting)
-  var changes: Text =
-    "{as_subject(off, "comes", "come")} off. {as_subject(added, "goes", "go")} on."
-  if not moved.is_empty() {
-    changes += " {as_subject(moved, "changes", "change")} joints."
-  }
-
-  if shared_rings(fitted, waiting) != shared_rings(waiting, fitted) {
-    changes += " Rebuild it in the listed order."
-  }
-
-  changes
-}
-
-fn moved_shims(fitted: Stack, waiting: Stack) -> List<Tag> {
-  was = shim_joints(fitted.pieces)
-  shim_joints(waiting.pieces)
-    .filter((tag, joint) => was.get(tag) is some(old_joint) and old_joint != joint)
-    .map((tag, _) => tag)
-}
-
-// The rings of `stack` that `other` has too, each with the thread that it turns to the telescope.
-// So a ring whose ends are alike is the same either way round.
-fn shared_rings(stack: Stack, other: Stack) -> List<(Tag, Thread)> {
-  rings_of(stack.pieces).filter(it => other.has(it.tag)).map(it => (it.tag, it.telescope_side()))
-}
-
-fn as_subject(tags: [Tag], singular: Str, plural: Str) -> Text {
-  if tags.is_empty() { return "Nothing {singular}" }
-  "{tags.map(tag => tag.label()).join(" + ")} {if tags.size == 1 { singular } else { plural }}"
-}
-
-// Once a job has ended, the rings and shims that it added can go to another telescope. Those that
-// it took off are still listed as fitted.
-fn confirm_job_is_undone(telescope: ListedTelescope, pick: Pick) -> Bool {
-  added = pick.stack.pieces.filter(piece => telescope.fitting?.stack.has(piece.tag) != true)
-  tags = added.map(piece => piece.tag.label()).join(" + ")
-  detail = if added.is_empty() {
-    Text("This stack adds none to those that are fitted.")
-  } else {
-    "Put {tags} back in the drawers, even if it was a colleague who began the job."
-  }
-
-  what = if shims_in(added) == 0 { "rings" } else { "rings and shims" }
-  name = telescope.nameplate.name
-  question = "Are the {what} that you added off {name}?"
-  if telescope.fitting is some(fitting) {
-    both = "{detail} Is {fitting.stack.tags()} back on {name}, in that order?"
-    await dialog.confirm(question, detail: both, accept: "They're off, and it's back on")
-  } else {
-    await dialog.confirm(question, detail: detail, accept: "They're off")
   }
 }

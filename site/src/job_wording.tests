@@ -1,7 +1,7 @@
 // What a job says is compared with what would really have to be done at the pier.
 import random
 import ../../share/rings { Ring }
-import ../../share/stacks { Distance, length_of, Need, Piece }
+import ../../share/stacks { Distance, length_of, Need }
 
 const female = Thread { size: :m42, gender: :female }
 const male = Thread { size: :m42, gender: :male }
