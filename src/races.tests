@@ -10,7 +10,9 @@ import ./main { play }
 import ./page_steps { summaries }
 import ./picks
 import ./sample_people { signed_in, technician_named }
-import ./sample_ranch { hosted, open_ranch, picking, two_spacers, with_adapter, with_two_shim_sizes }
+import ./sample_ranch {
+  hosted, open_ranch, picking, two_spacers, with_adapter, with_two_shim_sizes,
+}
 import ./samples { esprit, spacer }
 import ./telescopes
 

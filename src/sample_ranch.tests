@@ -48,7 +48,12 @@ pub fn open_ranch(stock: Stock) -> (TestClient, Owner, Owner) {
   (tom, ann, bo)
 }
 
-pub fn hosted(technician: TestClient, name: Str, nameplate: Nameplate, role: Role = :customer) -> Owner {
+pub fn hosted(
+  technician: TestClient,
+  name: Str,
+  nameplate: Nameplate,
+  role: Role = :customer,
+) -> Owner {
   (client, id) = invited(name, role)
   Owner { client, id, telescope: technician.send(Server.telescopes.add(id, nameplate)) }
 }

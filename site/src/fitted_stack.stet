@@ -1,28 +1,23 @@
 // The stack that's on a telescope now.
-import calls { Seen }
-import widgets/dialog
 import widgets/relative_time { RelativeTime }
 import ../../share/telescope_records { Fitting }
 import ../../src/fittings
-import ./shown_stacks { Shown }
+import ./question { Question }
+import ./shown_stacks
 import ./stack_details { StackDetails, StackSummary }
 
 pub view FittedStack(telescope_id: Text, fitting: Fitting, is_staff: Bool) {
   fn take_off() {
-    shown_stacks.check_not_just_warned(telescope_id, :fitted)
-    detail = "Put {fitting.stack.tags()} back in the drawers."
-    if await dialog.confirm(
-      "Is this stack off the telescope?",
-      detail: detail,
+    question = Question {
+      title: "Is this stack off the telescope?",
+      detail: "Put {fitting.stack.tags()} back in the drawers.",
       accept: "It's off",
-    ) {
-      await shown_stacks.decide(telescope_id, :fitted, Shown(fitting.stack, fitting.at), () => {
-        // allow(unchecked-edit): `decide` has checked that it's the one that was first shown.
-        await Server.fittings.take_off(telescope_id, Seen.of(some(copy fitting)))
-      })
-
-      shown_stacks.forget(telescope_id, :fitted)
     }
+
+    await shown_stacks.decide_on_fitting(telescope_id, fitting, question, seen => {
+      await Server.fittings.take_off(telescope_id, seen)
+      :is_gone
+    })
   }
 
   <StackSummary stack={fitting.stack}/>

@@ -1,10 +1,11 @@
 // Where a customer confirms the stack that she has picked.
-import calls
+import calls { Seen }
 import locale
 import router
 import time
 import widgets/dialog
 import ../../share/stacks { Stack }
+import ../../share/telescope_records { Note, Pick }
 import ../../src/picks
 import ../../src/telescopes { ListedTelescope }
 import ./shown_stacks { RememberStack }
@@ -14,23 +15,20 @@ import ./stack_drawing { StackDrawing }
 pub view PickDialog(telescope: ListedTelescope, stack: Stack, on.close) {
   live decision = calls.deciding_on(telescope.pick)
 
+  fn reserve(replaced: Seen<Pick?>, note: Note) {
+    await shown_stacks.replace_pick(telescope.id, () => {
+      await Server.picks.pick(telescope.id, replaced, stack, note)
+    }) catch error {
+      if error.code != "pick-limit" { fail error }
+      fail calls.invalid(in_local_time(error.message) else error.message)
+    }
+
+    router.push("/telescopes/{telescope.id}")
+  }
+
   <dialog.Dialog aria-label="Pick this stack" on.close={on.close()}>
     <h2>"Fit {stack.tags()}?"</h2>
-    <form
-      on.submit={
-        shown_stacks.check_not_just_warned(telescope.id, :waiting)
-        await Server.picks.pick(telescope.id, @decision.seen, stack, form) catch error {
-          if error.code == "changed_elsewhere" {
-            shown_stacks.hold_warning(telescope.id, :waiting, error)
-          }
-
-          if error.code != "pick-limit" { fail error }
-          fail calls.invalid(in_local_time(error.message) else error.message)
-        }
-        shown_stacks.forget(telescope.id, :waiting)
-        router.push("/telescopes/{telescope.id}")
-      }
-    >
+    <form on.submit={await reserve(@decision.seen, form)}>
       <StackDrawing stack={stack}/>
       <ShimList stack={stack}/>
       <StackSummary stack={stack}/>

@@ -1,5 +1,4 @@
 // A stack that's waiting for a technician, with what can be done about it.
-import calls { CallError, Seen }
 import widgets/dialog
 import widgets/relative_time { RelativeTime }
 import widgets/toasts
@@ -9,7 +8,8 @@ import ../../src/picks
 import ../../src/telescopes { ListedTelescope }
 import ./job_status { HeldReason, JobStatus }
 import ./job_wording { describe_changes, question_on_undoing }
-import ./shown_stacks { Shown }
+import ./question { Question }
+import ./shown_stacks { decide_on_pick, open_form_on_pick }
 import ./stack_details { StackDetails, StackSummary }
 
 pub view WaitingPick(telescope: ListedTelescope, pick: Pick, is_staff: Bool) {
@@ -17,76 +17,73 @@ pub view WaitingPick(telescope: ListedTelescope, pick: Pick, is_staff: Bool) {
   live pier = telescope.nameplate.pier
   var is_declining = false
 
-  fn check_not_just_warned() { shown_stacks.check_not_just_warned(telescope.id, :waiting) }
-
-  fn decide(save: fn(Seen<Pick?>) fails CallError) {
-    // allow(unchecked-edit): `shown_stacks.decide` checks that it's the one that was first shown.
-    (shown, seen) = (Shown(pick.stack, pick.at), Seen.of(some(copy pick)))
-    await shown_stacks.decide(telescope.id, :waiting, shown, () => await save(seen))
-  }
-
-  // This is for a decision that leaves nothing waiting.
-  fn settle(save: fn(Seen<Pick?>) fails CallError) {
-    await decide(seen => await save(seen))
-    shown_stacks.forget(telescope.id, :waiting)
-  }
-
   fn withdraw() {
-    check_not_just_warned()
-    detail = "{pick.stack.tags()} will no longer be reserved."
-    if await dialog.confirm("Withdraw this stack?", detail: detail, accept: "Withdraw it") {
-      await settle(seen => await Server.picks.withdraw(telescope.id, seen))
+    question = Question {
+      title: "Withdraw this stack?",
+      detail: "{pick.stack.tags()} will no longer be reserved.",
+      accept: "Withdraw it",
     }
+
+    await decide_on_pick(telescope.id, pick, question, seen => {
+      await Server.picks.withdraw(telescope.id, seen)
+      :is_gone
+    })
   }
 
   fn start() {
-    await decide(seen => await Server.fittings.start(telescope.id, seen))
+    await decide_on_pick(telescope.id, pick, none, seen => {
+      await Server.fittings.start(telescope.id, seen)
+      :stays
+    })
   }
 
   fn take_over(take holder: JobHolder) {
-    check_not_just_warned()
-    question = "Take this job over from {holder.name}?"
-    detail = "Some of {pick.stack.tags()} may already be on {telescope.nameplate.name}."
-    if await dialog.confirm(question, detail: detail, accept: "Take it over") {
-      await decide(seen => await Server.fittings.take_over(telescope.id, seen, holder.id))
+    question = Question {
+      title: "Take this job over from {holder.name}?",
+      detail: "Some of {pick.stack.tags()} may already be on {telescope.nameplate.name}.",
+      accept: "Take it over",
     }
+
+    await decide_on_pick(telescope.id, pick, question, seen => {
+      await Server.fittings.take_over(telescope.id, seen, holder.id)
+      :stays
+    })
   }
 
   fn ask_for_reason() {
-    check_not_just_warned()
-    @is_declining = true
+    open_form_on_pick(telescope.id, () => { @is_declining = true })
   }
 
   fn decline(reason: Reason) {
-    check_not_just_warned()
     is_my_job = telescope.is_my_job
-    if is_my_job and not await question_on_undoing(telescope, pick.stack).ask() { return }
-    await settle(seen => {
+    question = if is_my_job { some(question_on_undoing(telescope, pick.stack)) } else { none }
+    await decide_on_pick(telescope.id, pick, question, seen => {
       await Server.fittings.decline(telescope.id, seen, reason, are_rings_off: is_my_job)
+      :is_gone
     })
   }
 
   fn hand_back() {
-    check_not_just_warned()
-    if not await question_on_undoing(telescope, pick.stack).ask() { return }
-    await decide(seen => await Server.fittings.hand_back(telescope.id, seen))
+    await decide_on_pick(telescope.id, pick, question_on_undoing(telescope, pick.stack), seen => {
+      await Server.fittings.hand_back(telescope.id, seen)
+      :stays
+    })
   }
 
   // He may have fitted other rings than the job's, so the question names them.
   fn record_fitting() {
-    check_not_just_warned()
     (tags, name) = (pick.stack.tags(), copy telescope.nameplate.name)
-    detail = "Check the tags against the pieces that you fitted."
-    if not await dialog.confirm("Is {tags} on {name}?", detail: detail, accept: "It's fitted") {
-      return
+    question = Question {
+      title: "Is {tags} on {name}?",
+      detail: "Check the tags against the pieces that you fitted.",
+      accept: "It's fitted",
     }
 
-    await settle(seen => {
+    await decide_on_pick(telescope.id, pick, question, seen => {
       fitting = await Server.fittings.fit(telescope.id, seen)
-      shown_stacks.remember(telescope.id, :fitted, Shown(fitting.stack, fitting.at))
+      toasts.show("{tags} is now on {name}.", kind: :success)
+      :is_fitted(fitting)
     })
-
-    toasts.show("{tags} is now on {name}.", kind: :success)
   }
 
   <JobStatus telescope={telescope}/>
