@@ -47,7 +47,7 @@ export query propose(
 }
 
 // Keeps the fitted stack's threads and rings, and proposes nothing if no stack is fitted.
-// `take_offs` is how many stacks had been taken off the telescope when she chose to keep its rings.
+// `take_offs` is the telescope's count of them when she chose to keep its rings, and not today's.
 export query propose_shims(
   user: User,
   db: State,
@@ -79,7 +79,7 @@ export query propose_shims(
   claim before best_shimmings(_, _, box, _, _) { db.gives_only_usable(id, box.shims) }
 
   (_, telescope) = access.telescope(db, user, id)
-  if take_offs is some(count) and count != db.take_offs(id) {
+  if take_offs is some(when_chosen) and when_chosen != db.take_offs(id) {
     fail calls.invalid("The fitted stack has been taken off.").with_code("taken-off")
   }
 

@@ -1,11 +1,13 @@
 // Where a customer says what she needs to join. What she enters is kept in the address.
 import ../../share/rings { Millimeters }
-import ../../share/stacks { Distance, Need, Preference, Tolerance }
+import ../../share/stacks { Distance, Need, Tolerance }
 import ../../share/threads { Gender, Thread, ThreadSize }
 import ../../src/telescopes { ListedTelescope }
 import ./job_status { JobStatus }
+import ./kept_rings { Keeping, TakenOffWarning }
 import ./layout { Field, Heading, Shell }
-import ./proposals { ProposalList, TakenOffWarning }
+import ./proposals { ProposalList }
+import ./searching { Search, ShimSearch }
 
 // The finder starts from the telescope's latest need, since most searches only adjust the distance.
 pub fn finder_address(telescope: ListedTelescope) -> Href {
@@ -32,22 +34,13 @@ view FinderScreen(
   edit take_offs: Int? = none,
 ) at "/telescopes/{id}/find" in Shell {
   live telescope = await Server.telescopes.one(id)
-  live is_bare = @telescope.fitting is none
+  live keeping = Keeping(@telescope, @keeps_rings, take_offs_when_chosen: @take_offs)
 
-  // How many stacks had been taken off before the kept one was fitted. This tab may never see the
-  // telescope bare, but after one more, its rings aren't those that she chose to keep. If it's bare
-  // already, the kept stack is the last one that came off.
-  live kept_after = @take_offs else (@telescope.take_offs - Int(@is_bare))
-  task keep_count_in_address {
+  // The address keeps the count from when she chose, so a reload or Back changes nothing.
+  task keep_choice_in_address {
     restart on @keeps_rings, @take_offs
 
-    @take_offs = if @keeps_rings { some(@kept_after) } else { none }
-  }
-
-  live kept: Need? = if @keeps_rings and @kept_after == @telescope.take_offs {
-    @telescope.fitting?.stack.need
-  } else {
-    none
+    @take_offs = @keeping.take_offs_when_chosen()
   }
 
   <Heading
@@ -62,26 +55,26 @@ view FinderScreen(
       label="Telescope's thread"
       size={edit @from_size}
       gender={edit @from_gender}
-      fixed={@kept?.telescope}
+      fixed={@keeping.fitted_need()?.telescope}
     />
     <ThreadFields
       label="Camera's thread"
       size={edit @to_size}
       gender={edit @to_gender}
-      fixed={@kept?.camera}
+      fixed={@keeping.fitted_need()?.camera}
     />
     <div class="pair">
       <Field label="Distance in mm" inputmode="decimal" value={edit @distance} autofocus/>
       <Field label="Tolerance, ± mm" inputmode="decimal" value={edit @tolerance}/>
     </div>
-    if @keeps_rings or not @is_bare {
+    if @keeps_rings or @telescope.fitting is not none {
       <label class="keep-rings">
         <input type="checkbox" role="switch" checked={edit @keeps_rings}/> "Keep the fitted rings"
       </label>
     }
   </div>
 
-  if @keeps_rings and @kept is none {
+  if @keeping is :taken_off(_) {
     <TakenOffWarning/>
     return
   }
@@ -101,18 +94,18 @@ view FinderScreen(
       "Enter a tolerance from 0 to 10 mm, such as 0.5, with at most two decimals."
     </p>
     (some(wanted), some(allowed)) => {
-      need = Need {
-        telescope: Thread { size: @from_size, gender: @from_gender },
-        camera: Thread { size: @to_size, gender: @to_gender },
-        distance: wanted,
-        tolerance: allowed,
+      search: Search = if @keeping is :keeps(take_offs_when_chosen, _) {
+        :kept_rings(ShimSearch { distance: wanted, tolerance: allowed, take_offs_when_chosen })
+      } else {
+        :any_rings(Need {
+          telescope: Thread { size: @from_size, gender: @from_gender },
+          camera: Thread { size: @to_size, gender: @to_gender },
+          distance: wanted,
+          tolerance: allowed,
+        })
       }
-      <ProposalList
-        telescope={@telescope}
-        need={need}
-        kept_after={if @keeps_rings { some(@kept_after) } else { none }}
-        on.widen={@tolerance = "{value}"}
-      />
+
+      <ProposalList telescope={@telescope} search={search} on.widen={@tolerance = "{value}"}/>
     }
   }
 }

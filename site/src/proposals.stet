@@ -1,22 +1,16 @@
 // The stacks that meet a need. They follow what's typed, and what other people borrow or return.
 import widgets/tabs
 import ../../share/rings { Millimeters }
-import ../../share/stacks { Need, Preference, Stack }
+import ../../share/stacks { Preference, Stack }
 import ../../src/finder { Proposals }
 import ../../src/telescopes { ListedTelescope }
 import ./job_status { HeldReason, pick_label }
 import ./pick_dialog { PickDialog }
+import ./searching { Search, Searching }
 import ./shown_stacks { Place, RememberStack }
 import ./stack_details { describe_excess, StackDetails, StackSummary }
 
-// With `kept_after`, which is the finder's count of take-offs, it keeps the fitted rings. Their
-// threads then take the place of the need's.
-pub view ProposalList(
-  telescope: ListedTelescope,
-  need: Need,
-  kept_after: Int?,
-  on.widen: Millimeters,
-) {
+pub view ProposalList(telescope: ListedTelescope, search: Search, on.widen: Millimeters) {
   var preference = Preference.fewest_pieces
   var chosen: Stack? = none
 
@@ -30,85 +24,22 @@ pub view ProposalList(
     view label(choice) { "{choice.label}" }
   </tabs.Tabs>
   <tabs.Panel id="preference">
-    if kept_after is some(take_offs) {
-      <OtherShims
-        telescope={telescope}
-        take_offs={take_offs}
-        need={need}
-        preference={@preference}
-        on.pick={@chosen = value}
-        on.widen={on.widen(value)}
-      />
-    } else {
-      <AnyRings
-        telescope={telescope}
-        need={need}
-        preference={@preference}
-        on.pick={@chosen = value}
-        on.widen={on.widen(value)}
-      />
-    }
+    <Searching id={telescope.id} search={search} preference={@preference}>
+      view show(answer) {
+        <Answer
+          telescope={telescope}
+          answer={answer}
+          on.pick={@chosen = value}
+          on.widen={on.widen(value)}
+        >
+          {advice_if_nothing_is_near(search)}
+        </Answer>
+      }
+    </Searching>
   </tabs.Panel>
   if @chosen is some(stack) {
     <PickDialog telescope={telescope} stack={stack} on.close={@chosen = none}/>
   }
-}
-
-view AnyRings(
-  telescope: ListedTelescope,
-  need: Need,
-  preference: Preference,
-  on.pick: Stack,
-  on.widen: Millimeters,
-) {
-  live answer = Server.finder.propose(telescope.id, need, preference)
-
-  <Answer
-    telescope={telescope}
-    answer={@answer}
-    on.pick={on.pick(value)}
-    on.widen={on.widen(value)}
-  >
-    "No stack of up to four free rings joins those threads near that distance. Check which is male and which is female, or ask a technician about more loaners."
-  </Answer>
-}
-
-view OtherShims(
-  telescope: ListedTelescope,
-  take_offs: Int,
-  need: Need,
-  preference: Preference,
-  on.pick: Stack,
-  on.widen: Millimeters,
-) {
-  live answer = Server.finder.propose_shims(
-    telescope.id,
-    need.distance,
-    need.tolerance,
-    preference,
-    take_offs: take_offs,
-  )
-
-  // The search may hear of it before the rest of the page does.
-  if @answer.failure?.code == "taken-off" {
-    <TakenOffWarning/>
-    return
-  }
-
-  <Answer
-    telescope={telescope}
-    answer={@answer}
-    on.pick={on.pick(value)}
-    on.widen={on.widen(value)}
-  >
-    "No shims bring the fitted rings near that distance. Switch off “Keep the fitted rings” to try others."
-  </Answer>
-}
-
-pub view TakenOffWarning() {
-  <p class="alert warning">
-    "The fitted stack has been taken off. Switch off “Keep the fitted rings” to search again."
-  </p>
 }
 
 // Its children are the advice for when nothing is even near.
@@ -135,6 +66,13 @@ view Answer(
         <Proposal telescope={telescope} stack={stack} on.pick={on.pick(stack)}/>
       }
     </div>
+  }
+}
+
+fn advice_if_nothing_is_near(search: Search) -> Text {
+  match search {
+    :any_rings(_) => "No stack of up to four free rings joins those threads near that distance. Check which is male and which is female, or ask a technician about more loaners."
+    :kept_rings(..) => "No shims bring the fitted rings near that distance. Switch off “Keep the fitted rings” to try others."
   }
 }
 
