@@ -1,19 +1,17 @@
 // The dialogs in which a technician lists a ring or corrects one.
-import calls
 import editing { Draft }
-import widgets/dialog
 import ../../share/rings { Ring, Tag }
 import ../../share/threads { Gender, Thread, ThreadSize }
 import ../../src/drawers { ListedRing }
-import ./layout { Field }
+import ./piece_forms {
+  DescriptionField, EditingFooter, focus_description, ListingFooter, PieceDialog,
+}
 
-// This stays open, since rings usually arrive by the boxful.
 pub view NewRingDialog(owner: Text, on.close) {
   var draft = Draft<Ring>.blank()
   var added: Tag? = none
 
-  <dialog.Dialog aria-label="List rings" on.close={on.close()}>
-    <h2>"List rings"</h2>
+  <PieceDialog title="List rings" on.close={on.close()}>
     <form
       edits={edit @draft}
       key={owner}
@@ -21,72 +19,35 @@ pub view NewRingDialog(owner: Text, on.close) {
         @added = none
         @added = await Server.drawers.add(owner, form)
         form.reset()
-        Window.focus("ring-name")
+        focus_description()
       }
     >
       <RingFields ring={edit @draft}/>
-      <p role="status" class="success">
-        if @added is some(tag) { "Listed as {tag.label()}. Write that on the ring." }
-      </p>
-      <footer>
-        <button type="button" on.click={on.close()}>"Done"</button>
-        <button class="primary">"Add ring"</button>
-      </footer>
+      <ListingFooter noun="ring" added={@added} on.close={on.close()}/>
     </form>
-  </dialog.Dialog>
+  </PieceDialog>
 }
 
 pub view RingEditor(owner: Text, listed: ListedRing, on.close) {
   var draft = Draft.of(listed.ring)
-  live tag = listed.tag.label()
 
-  <dialog.Dialog aria-label="Ring {@tag}" on.close={on.close()}>
-    <h2>"Ring {@tag}"</h2>
+  <PieceDialog title="Ring {listed.tag.label()}" on.close={on.close()}>
     <form
       edits={edit @draft}
-      key={@tag}
+      key={listed.tag.label()}
       on.submit={
         await Server.drawers.correct(owner, listed.tag.number, form)
         on.close()
       }
     >
       <RingFields ring={edit @draft}/>
-      <footer>
-        <RemoveButton owner={owner} listed={listed}/>
-        <button type="button" on.click={on.close()}>"Cancel"</button>
-        <button class="primary">"Save"</button>
-      </footer>
+      <EditingFooter owner={owner} listed={listed} on.close={on.close()}/>
     </form>
-  </dialog.Dialog>
-}
-
-pub view RemoveButton(owner: Text, listed: ListedRing) {
-  live decision = calls.deciding_on(listed.ring)
-
-  fn remove() {
-    if await dialog.confirm(
-      "Remove {listed.tag.label()} from the list?",
-      accept: "Remove",
-      is_destructive: true,
-    ) {
-      await Server.drawers.remove(owner, listed.tag.number, @decision.seen)
-    }
-  }
-
-  <button type="button" class="ghost danger apart" on.click={await remove()}>
-    "Remove {listed.ring.noun()}"
-  </button>
+  </PieceDialog>
 }
 
 view RingFields(edit ring: Draft<Ring>) {
-  <Field
-    label="Description"
-    id="ring-name"
-    value={edit @ring.name}
-    placeholder="Baader T2 extension"
-    required
-    autofocus
-  />
+  <DescriptionField name={edit @ring.name} example="Baader T2 extension"/>
   <div>
     <label>
       "Length in mm"
