@@ -69,6 +69,6 @@ view CustomerScreen(id: Text) at "/customers/{id}" in Shell {
   </section>
   <section>
     <h2>"Drawer"</h2>
-    <RingTable rings={@rings} editable_drawer={id}/>
+    <RingTable rings={@rings} owner={id} is_staff={true}/>
   </section>
 }

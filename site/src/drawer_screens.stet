@@ -20,5 +20,5 @@ view LoanersScreen() at "/loaners" in Shell {
     title="Loaners"
     detail="The ranch's own rings and shims, which any customer may borrow."
   />
-  <RingTable rings={@loaners} editable_drawer={if @is_staff { ranch } else { none }}/>
+  <RingTable rings={@loaners} owner={ranch} is_staff={@is_staff}/>
 }

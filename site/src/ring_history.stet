@@ -1,14 +1,13 @@
 // The dialog that says where a ring or a shim has been.
 import icons { Icon }
 import widgets/dialog
-import ../../share/rings { ranch, Tag }
+import ../../share/rings { Tag }
 import ../../src/history
 import ./history_list { RingHistoryList }
 
-// `editable_drawer` is as for RingTable, so it's none for a customer.
-pub view RingHistoryDialog(tag: Tag, editable_drawer: Text?, on.close) {
-  live owner = if tag.is_loaner { some(Text(ranch)) } else { editable_drawer }
-  live found = Server.history.of_ring(@owner, tag.number)
+// With no `owner`, the piece is in the user's own drawer.
+pub view RingHistoryDialog(tag: Tag, owner: Text?, is_staff: Bool, on.close) {
+  live found = Server.history.of_ring(owner, tag.number)
 
   <dialog.Dialog class="ring-history" aria-label="History of {tag.label()}" on.close={on.close()}>
     <header class="row">
@@ -26,7 +25,7 @@ pub view RingHistoryDialog(tag: Tag, editable_drawer: Text?, on.close) {
       (some(none), _) => <p class="alert" role="status">"{tag.label()} has been removed."</p>
       (some(some(shown)), _) => {
         <p><strong>"Fittings: {shown.fittings}"</strong></p>
-        if tag.is_loaner and editable_drawer is none {
+        if tag.is_loaner and not is_staff {
           <p class="muted">"This covers only your own telescopes."</p>
         }
         if shown.lines.is_empty() {

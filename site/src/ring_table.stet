@@ -8,12 +8,12 @@ import ./ring_forms { NewRingDialog, RingEditor }
 import ./ring_history { RingHistoryDialog }
 import ./shim_forms { NewShimDialog, ShimEditor }
 
+// The table searches only text, so `label` spells out the tag, and `mark` says "Shim" for a shim.
 data RingRow {
-  is_loaner: Bool,
-  number: Int,
-  tag: Text,
+  tag: Tag,
+  label: Text,
   name: Text,
-  mark: Text,  // This is text, so that a search for "shim" finds the shims.
+  mark: Text,
   length: Millimeters,
   end_a: Text,
   end_b: Text,
@@ -26,9 +26,8 @@ RingRow is fields.Fields
 fn RingRow.new(listed: ListedRing) -> RingRow {
   ring = listed.ring
   RingRow {
-    is_loaner: listed.tag.is_loaner,
-    number: listed.tag.number,
-    tag: listed.tag.label(),
+    tag: listed.tag,
+    label: listed.tag.label(),
     name: ring.name,
     mark: if ring.is_shim { "Shim" } else { "" },
     length: ring.length,
@@ -50,7 +49,7 @@ fn describe(whereabouts: Whereabouts) -> Text {
 
 fn ring_columns(may_edit: Bool) -> List<data_table.Column> {
   [
-    data_table.column("name", "Ring", cell_class: "wrap", also_shows: ["tag", "mark"]),
+    data_table.column("name", "Ring", cell_class: "wrap", also_shows: ["label", "mark"]),
     data_table.column("length", "Length"),
     data_table.column("end_a", "One end"),
     data_table.column("end_b", "Other end"),
@@ -59,15 +58,16 @@ fn ring_columns(may_edit: Bool) -> List<data_table.Column> {
   ]
 }
 
-// For a technician, `editable_drawer` is the id of the rings' owner.
-pub view RingTable(rings: List<ListedRing>, editable_drawer: Text? = none) {
+// `owner` is the id of the customer or the ranch whose drawer it is. With none it's the user's own,
+// which nobody edits from there.
+pub view RingTable(rings: List<ListedRing>, owner: Text? = none, is_staff: Bool = false) {
   var is_adding = false
   var is_adding_shims = false
-  var edited_number: Int? = none
+  var edited: Tag? = none
   var traced: Tag? = none
-  live may_edit = editable_drawer is not none
+  live may_edit = is_staff and owner is not none
   live columns = ring_columns(@may_edit)
-  live table = data_table.table(rings.map(it => RingRow(it)), row => row.tag, @columns)
+  live table = data_table.table(rings.map(it => RingRow(it)), row => row.label, @columns)
 
   <DataTable table={@table} label="Rings" empty="No rings are listed yet.">
     view buttons() {
@@ -81,7 +81,7 @@ pub view RingTable(rings: List<ListedRing>, editable_drawer: Text? = none) {
     view cell(row, field) {
       match field {
         "name" => {
-          <TagBadge tag={Tag { is_loaner: row.is_loaner, number: row.number }}/>
+          <TagBadge tag={row.tag}/>
           " {row.name}"
           if not row.mark.is_empty() { " " <span class="badge">{row.mark}</span> }
         }
@@ -90,17 +90,17 @@ pub view RingTable(rings: List<ListedRing>, editable_drawer: Text? = none) {
         "actions" => {
           <button
             class="ghost small"
-            aria-label="History of {row.tag}"
-            on.click={@traced = Tag { is_loaner: row.is_loaner, number: row.number }}
+            aria-label="History of {row.label}"
+            on.click={@traced = row.tag}
           >
             "History"
           </button>
           if @may_edit {
             <button
               class="ghost icon small"
-              aria-label="Edit {row.tag}"
+              aria-label="Edit {row.label}"
               disabled={not row.is_free}
-              on.click={@edited_number = row.number}
+              on.click={@edited = row.tag}
             >
               <Icon name={icons.pencil}/>
             </button>
@@ -113,22 +113,22 @@ pub view RingTable(rings: List<ListedRing>, editable_drawer: Text? = none) {
 
   // This stays open if its ring's row goes.
   if @traced is some(tag) {
-    <RingHistoryDialog tag={tag} editable_drawer={editable_drawer} on.close={@traced = none}/>
+    <RingHistoryDialog tag={tag} owner={owner} is_staff={is_staff} on.close={@traced = none}/>
   }
 
-  owner = editable_drawer else return
+  (true, some(drawer)) = (@may_edit, owner) else return
 
   if @is_adding {
-    <NewRingDialog owner={owner} on.close={@is_adding = false}/>
+    <NewRingDialog owner={drawer} on.close={@is_adding = false}/>
   }
   if @is_adding_shims {
-    <NewShimDialog owner={owner} on.close={@is_adding_shims = false}/>
+    <NewShimDialog owner={drawer} on.close={@is_adding_shims = false}/>
   }
-  if rings.first_where(it => it.tag.number == @edited_number) is some(listed) {
+  if rings.first_where(it => it.tag == @edited) is some(listed) {
     if listed.ring.as_shim() is some(shim) {
-      <ShimEditor owner={owner} listed={listed} shim={shim} on.close={@edited_number = none}/>
+      <ShimEditor owner={drawer} listed={listed} shim={shim} on.close={@edited = none}/>
     } else {
-      <RingEditor owner={owner} listed={listed} on.close={@edited_number = none}/>
+      <RingEditor owner={drawer} listed={listed} on.close={@edited = none}/>
     }
   }
 }
