@@ -65,7 +65,7 @@ pub fn tagged_ring(db: State, user: User, tag: Tag) -> Ring? {
 pub fn ring_to_change(db: State, staff: Staff, key: RingKey) -> Ring {
   stored = db.rings.get(key) else fail calls.not_found("That ring or shim is no longer listed.")
   ring = copy open(User.of_staff(staff), stored) else fail calls.not_found()
-  if db.holder_of(key) is not none {
+  if db.telescope_with(key) is not none {
     fail calls.invalid(
       "That {ring.noun()} is in use. Decline its stack or take it off the telescope first."
     )
@@ -190,7 +190,7 @@ pub fn usable_rings(db: State, user: User, id: Str) -> List<Piece> {
 
   var usable = free_rings(db, user, id, customer) + free_rings(db, user, id, ranch)
   usable.sort_by(piece => {
-    (not found.has_fitted(piece.tag), db.holder_of(ring_key(customer, piece.tag)) is none)
+    (not found.has_fitted(piece.tag), db.telescope_with(ring_key(customer, piece.tag)) is none)
   })
 
   usable

@@ -31,8 +31,8 @@ fn listed(db: State, user: User, owner: Str) -> List<ListedRing> {
 }
 
 fn locate(db: State, user: User, owner: Str, tag: Tag) -> Whereabouts {
-  holder = db.holder_of((owner, tag.number)) else return :in_drawer
-  (_, telescope) = access.find_telescope(db, user, holder) else return :in_use
+  id = db.telescope_with((owner, tag.number)) else return :in_drawer
+  (_, telescope) = access.find_telescope(db, user, id) else return :in_use
   if telescope.has_fitted(tag) {
     :fitted(telescope.nameplate)
   } else {

@@ -42,7 +42,9 @@ fn reserve(edit db: State, user: User, id: Text, picked: Pick) {
   prove if db.shares_no_ring() {
     every key: RingKey {
       every other: Text {
-        if includes(picked.stack.pieces, user.id, key) and db.holds(other, key) { other == id }
+        if includes(picked.stack.pieces, user.id, key) and db.telescope_has(other, key) {
+          other == id
+        }
       }
     }
   }
@@ -52,14 +54,14 @@ fn reserve(edit db: State, user: User, id: Text, picked: Pick) {
 
   // They're the only rings that any telescope has gained.
   prove every key: RingKey {
-    if db.holds(id, key) {
-      before.holds(id, key) or includes(picked.stack.pieces, user.id, key)
+    if db.telescope_has(id, key) {
+      before.telescope_has(id, key) or includes(picked.stack.pieces, user.id, key)
     }
   }
 
   prove every key: RingKey {
     every other: Text {
-      other == id or db.holds(other, key) == before.holds(other, key)
+      other == id or db.telescope_has(other, key) == before.telescope_has(other, key)
     }
   }
 }
@@ -75,8 +77,8 @@ export mutation withdraw(user: User, edit db: State, edit tx: Tx, id: Text, seen
 
   // No telescope has gained a ring.
   prove every key: RingKey {
-    every holder: Text {
-      if db.holds(holder, key) { (old db).holds(holder, key) }
+    every other: Text {
+      if db.telescope_has(other, key) { (old db).telescope_has(other, key) }
     }
   }
 }

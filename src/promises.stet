@@ -68,7 +68,7 @@ pub spec fn State.shares_no_ring(self) -> Bool {
   every key: RingKey {
     every a: Text {
       every b: Text {
-        if @holds(a, key) and @holds(b, key) { a == b }
+        if @telescope_has(a, key) and @telescope_has(b, key) { a == b }
       }
     }
   }
@@ -76,7 +76,8 @@ pub spec fn State.shares_no_ring(self) -> Bool {
 
 pub proof fn new_state_shares_no_ring() { claim State {}.shares_no_ring() }
 
-pub spec fn State.holds(self, id: Text, key: RingKey) -> Bool {
+// The ring is fitted to that telescope, or reserved for it.
+pub spec fn State.telescope_has(self, id: Text, key: RingKey) -> Bool {
   @telescopes.row(id) is some(stored) and has_ring(stored, key)
 }
 
@@ -131,7 +132,7 @@ spec fn State.keeps_rings_at_piers(self, before: State, user_id: Str) -> Bool {
           and holder.id != user_id
           and inside(stored).pick is some(pick)
           and includes(pick.stack.pieces, stored.owner, key) {
-        @holds(id, key)
+        @telescope_has(id, key)
       }
     }
   }
@@ -161,7 +162,7 @@ pub spec fn State.gives_all_usable(self, id: Text, rings: [Piece]) -> Bool {
 // The ring is listed just like this, and no other telescope has it.
 pub spec fn State.offers(self, id: Text, key: RingKey, ring: Ring) -> Bool {
   opaque
-  @ring_at(key) == ring and every other: Text { other == id or not @holds(other, key) }
+  @ring_at(key) == ring and every other: Text { other == id or not @telescope_has(other, key) }
 }
 
 pub spec fn State.fitted_to(self, id: Text) -> Stack? {

@@ -173,7 +173,7 @@ fn Model.new_shim(edit self) -> Shim {
   Shim { name: "Washer", size: :m42, thickness: Thickness(Millimeters.units(5 + @lengths_given)) }
 }
 
-fn Model.holder(self, place: Place) -> Scope? {
+fn Model.telescope_with(self, place: Place) -> Scope? {
   Scope.all.first_where(
     it => @telescopes[Int(it)].waiting.has(place) or @telescopes[Int(it)].fitted.has(place)
   )
@@ -182,7 +182,7 @@ fn Model.holder(self, place: Place) -> Scope? {
 fn Model.is_usable(self, scope: Scope, place: Place) -> Bool {
   @rings.has(place)
     and (place.0 == scope.owner or place.0 is :loaners)
-    and (@holder(place) else scope) == scope
+    and (@telescope_with(place) else scope) == scope
 }
 
 // Returns whether the deed is allowed. Only a pick has `places`, and the owner's deeds ignore
@@ -233,7 +233,7 @@ fn Model.apply(
 }
 
 fn Model.whereabouts(self, place: Place, viewer: Drawer) -> Whereabouts {
-  scope = @holder(place) else return :in_drawer
+  scope = @telescope_with(place) else return :in_drawer
   if scope.owner != viewer { return :in_use }
   if @telescopes[Int(scope)].fitted.has(place) {
     :fitted(plate(scope))
@@ -391,7 +391,7 @@ fn Ranch.change_ring(edit self, place: Place, new_ring: Ring?) {
   (owner, number) = (@drawer_ids[Int(place.0)], place.1)
   ring = copy @model.rings.get(place) else spacer(10)
   is_allowed = @model.rings.has(place)
-    and @model.holder(place) is none
+    and @model.telescope_with(place) is none
     and (new_ring is none or not ring.is_shim)
   refusal = if @model.rings.has(place) { 400 } else { 404 }
   if new_ring is some(corrected) {
@@ -413,7 +413,7 @@ fn Ranch.change_ring(edit self, place: Place, new_ring: Ring?) {
 
 fn Ranch.correct_shim(edit self, place: Place, corrected: Shim) {
   listed = @model.rings.get(place)?.as_shim()
-  is_allowed = listed is not none and @model.holder(place) is none
+  is_allowed = listed is not none and @model.telescope_with(place) is none
   change = Edit.of(listed else corrected, corrected)
   expect_answer(
     @tom.post_call(Server.drawers.correct_shim(@drawer_ids[Int(place.0)], place.1, change)),

@@ -162,10 +162,12 @@ pub State is saved_state.Stored {
       before.telescopes.size() > 0 or after.lists_every_stack(),
     )
 
-    are_free =
-      rings.all_changes(before.rings, (key, was, _) => was is none or after.holder_of(key) is none)
-    kept_held = checks.keeps_rule("a ring that's in use isn't changed or removed", are_free)
-    proved require kept_held
+    are_free = rings.all_changes(
+      before.rings,
+      (key, was, _) => was is none or after.telescope_with(key) is none,
+    )
+    kept_in_use = checks.keeps_rule("a ring that's in use isn't changed or removed", are_free)
+    proved require kept_in_use
 
     // Everyone could see a telescope that was the ranch's.
     have_owners = rings.all_changes(
@@ -252,9 +254,9 @@ fn State.lists_new_stacks(self, was: Private<Telescope>?, now: Private<Telescope
 }
 
 fn State.lists_if_new(self, was: Private<Telescope>?, owner: Str, stack: Stack?) -> Bool {
-  held = stack else return true
+  found = stack else return true
   (was?.owner == owner and (stack == pick_in(was)?.stack or stack == fitting_in(was)?.stack))
-    or held.pieces.all(piece => @is_listed(owner, piece))
+    or found.pieces.all(piece => @is_listed(owner, piece))
 }
 
 fn State.lists_every_stack(self) -> Bool {

@@ -64,12 +64,15 @@ pub TelescopeIndexes is store.Indexes<Text, Private<Telescope>> {
     if telescope.pick is some(pick) { @waiting_since.add(pick.at) }
 
     // The store refuses any change that would give a ring to a second telescope.
-    if telescope.fitting is some(fitting) { hold(edit @ring, stored.owner, fitting.stack.pieces) }
-    if telescope.pick is some(pick) { hold(edit @ring, stored.owner, pick.stack.pieces) }
+    if telescope.fitting is some(fitting) {
+      file_by_rings(edit @ring, stored.owner, fitting.stack.pieces)
+    }
+
+    if telescope.pick is some(pick) { file_by_rings(edit @ring, stored.owner, pick.stack.pieces) }
   }
 }
 
-fn hold(edit index: store.Index<RingKey>, customer: Str, pieces: [Piece]) {
+fn file_by_rings(edit index: store.Index<RingKey>, customer: Str, pieces: [Piece]) {
   claim every key: RingKey {
     index.has(key) == ((old index).has(key) or includes(pieces, customer, key))
   }
@@ -156,21 +159,21 @@ pub fn State.telescopes_of(self, owner: Str) -> List<Text> {
 }
 
 // The id of the telescope that a ring is fitted to or reserved for.
-pub fn State.holder_of(self, key: RingKey) -> Text? {
+pub fn State.telescope_with(self, key: RingKey) -> Text? {
   claim if result is some(id) {
-    every other: Text { @holds(other, key) == (other == id) }
+    every other: Text { @telescope_has(other, key) == (other == id) }
   } else {
-    every id: Text { not @holds(id, key) }
+    every id: Text { not @telescope_has(id, key) }
   }
 
   @telescopes.find(it => it.ring, key).map(found => found.0)
 }
 
 pub fn State.is_free_for(self, telescope_id: Str, key: RingKey) -> Bool {
-  claim result == every other: Text { other == telescope_id or not @holds(other, key) }
+  claim result == every other: Text { other == telescope_id or not @telescope_has(other, key) }
 
-  holder = @holder_of(key)
-  holder is none or holder == telescope_id
+  taken_by = @telescope_with(key)
+  taken_by is none or taken_by == telescope_id
 }
 
 // How many times a stack has been taken off a telescope. Replacing one directly doesn't count.
