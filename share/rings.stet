@@ -57,4 +57,10 @@ pub fn Tag.label(self) -> Text {
 }
 
 // A line of history knows its rings only by their labels.
+pub fn is_loaner_label(label: Str) -> Bool { label.starts_with("L") }
+
+pub proof fn a_label_shows_a_loaner(tag: Tag) {
+  claim is_loaner_label(tag.label()) == tag.is_loaner
+}
+
 pub proof fn no_two_tags_read_alike(a: Tag, b: Tag) { claim (a.label() == b.label()) == (a == b) }

@@ -26,7 +26,7 @@ fn may_see(user: User, owner: Str) -> Bool {
   owner == user.id or owner == ranch or is_technician(user)
 }
 
-// The rings of a customer or of the ranch, in the order of their numbers.
+// The rings and shims of a customer or of the ranch, in the order of their numbers.
 pub fn drawer(db: State, user: User, owner: Str) -> Map<Tag, Ring> {
   claim if succeeds {
     every tag, ring in result {
@@ -173,10 +173,10 @@ pub fn work_queue(db: State, _: Staff) -> List<Text> {
   db.telescopes.all_by(it => it.waiting_since).keys()
 }
 
-// The rings and shims that may go on a telescope, which are those of its owner's and of the loaners
+// The pieces that may go on a telescope, which are those of its owner's and of the loaners
 // that no other telescope has. Those that are fitted to it come first, and then those that are
 // reserved for it, so that none is swapped for its twin.
-pub fn usable_rings(db: State, user: User, id: Str) -> List<Piece> {
+pub fn usable_pieces(db: State, user: User, id: Str) -> List<Piece> {
   claim if succeeds {
     db.gives_only_usable(id, result) and db.gives_all_usable(id, result)
   }
@@ -188,7 +188,7 @@ pub fn usable_rings(db: State, user: User, id: Str) -> List<Piece> {
     panic("an invariant keeps the ranch from owning a telescope")
   }
 
-  var usable = free_rings(db, user, id, customer) + free_rings(db, user, id, ranch)
+  var usable = free_pieces(db, user, id, customer) + free_pieces(db, user, id, ranch)
   usable.sort_by(piece => {
     (not found.has_fitted(piece.tag), db.telescope_with(ring_key(customer, piece.tag)) is none)
   })
@@ -196,8 +196,8 @@ pub fn usable_rings(db: State, user: User, id: Str) -> List<Piece> {
   usable
 }
 
-// The rings in one drawer that no other telescope has.
-fn free_rings(db: State, user: User, id: Str, owner: Str) -> List<Piece> {
+// The pieces in one drawer that no other telescope has.
+fn free_pieces(db: State, user: User, id: Str, owner: Str) -> List<Piece> {
   claim if succeeds {
     every piece in result {
       piece.tag.is_loaner == (owner == ranch)

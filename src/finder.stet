@@ -32,12 +32,12 @@ export query propose(
     }
   }
 
-  // Each search, including the one for the nearest miss, gets just the rings that it may use.
-  claim before best_stacks(_, rings, _, _) {
-    db.gives_only_usable(id, rings) and db.gives_all_usable(id, rings)
+  // Each search, including the one for the nearest miss, gets just the pieces that it may use.
+  claim before best_stacks(_, pieces, _, _) {
+    db.gives_only_usable(id, pieces) and db.gives_all_usable(id, pieces)
   }
 
-  usable = access.usable_rings(db, user, id)
+  usable = access.usable_pieces(db, user, id)
   fitted = access.telescope(db, user, id).1.fitting?.stack.pieces else []
   found = best_stacks(need, usable, preference, fitted)
   if not found.is_empty() { return Proposals { stacks: found } }
@@ -91,7 +91,7 @@ export query propose_shims(
 
   // A kept ring can't also go on as a shim.
   spare =
-    access.usable_rings(db, user, id).filter(piece => not rings.any(it => it.tag == piece.tag))
+    access.usable_pieces(db, user, id).filter(piece => not rings.any(it => it.tag == piece.tag))
   box = ShimBox(spare)
   found = best_shimmings(need, rings, box, preference, fitted.pieces)
   if not found.is_empty() { return Proposals { stacks: found } }

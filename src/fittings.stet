@@ -40,7 +40,7 @@ fn new_holder(db: State, tx: Tx) -> JobHolder {
   JobHolder { id: tx.user_id, name: account.name_of(db, tx.user_id), since: tx.now }
 }
 
-// The stack that was on the telescope comes off, which frees any of its rings that aren't reused.
+// The stack that was on the telescope comes off, which frees any of its pieces that aren't reused.
 // allow(mass-assignment): the pick that was seen is only compared.
 export mutation fit(
   staff: Staff,
@@ -64,7 +64,7 @@ export mutation fit(
   fitting
 }
 
-// The stack goes on waiting, with its rings reserved.
+// The stack goes on waiting, with its pieces reserved.
 // allow(mass-assignment): the pick that was seen is only compared.
 export mutation hand_back(staff: Staff, edit db: State, edit tx: Tx, id: Text, seen: Seen<Pick?>) {
   (owner, telescope) = access.telescope(db, User.of_staff(staff), id)

@@ -1,4 +1,4 @@
-// A customer picks a stack, which reserves its rings until a technician gets to it.
+// A customer picks a stack, which reserves its pieces until a technician gets to it.
 import calls { Seen }
 import server/backend { Tx, User }
 import server/private_rows { Private }
@@ -9,7 +9,7 @@ import ./history
 import ./state { includes, max_picks, pick_window, ring_key, RingKey, State, Telescope }
 
 // This takes the place of any stack that's waiting, which is `replaced`.
-// allow(mass-assignment): the stack's rings have to equal those that are listed.
+// allow(mass-assignment): the stack's pieces have to equal those that are listed.
 export mutation pick(
   user: User,
   edit db: State,
@@ -36,9 +36,9 @@ fn reserve(edit db: State, user: User, id: Text, picked: Pick) {
   claim if succeeds { db.adds_only_listed(old db) }
 
   telescope = access.own_telescope(db, user, id)
-  check_rings(db, user, id, picked.stack)
+  check_pieces(db, user, id, picked.stack)
 
-  // No other telescope has any of these rings.
+  // No other telescope has any of these pieces.
   prove if db.shares_no_ring() {
     every key: RingKey {
       every other: Text {
@@ -52,7 +52,7 @@ fn reserve(edit db: State, user: User, id: Text, picked: Pick) {
   spec before = db
   db.telescopes.put(id, Private(user.id, Telescope { ..telescope, pick: picked }))
 
-  // They're the only rings that any telescope has gained.
+  // They're the only pieces that any telescope has gained.
   prove every key: RingKey {
     if db.telescope_has(id, key) {
       before.telescope_has(id, key) or includes(picked.stack.pieces, user.id, key)
@@ -75,7 +75,7 @@ export mutation withdraw(user: User, edit db: State, edit tx: Tx, id: Text, seen
   history.record(edit db, tx, id, :withdrawn, still_waiting(telescope, seen).stack)
   db.telescopes.put(id, Private(user.id, Telescope { ..telescope, pick: none }))
 
-  // No telescope has gained a ring.
+  // No telescope has gained a piece.
   prove every key: RingKey {
     every other: Text {
       if db.telescope_has(other, key) { (old db).telescope_has(other, key) }
@@ -117,7 +117,7 @@ fn check_limit(db: State, user: User, id: Str, now: Moment) {
 }
 
 // A stack comes from the browser, so it may be out of date or made up.
-fn check_rings(db: State, user: User, id: Str, stack: Stack) {
+fn check_pieces(db: State, user: User, id: Str, stack: Stack) {
   claim if succeeds {
     every piece in stack.pieces {
       db.is_listed(user.id, piece) and db.is_free_for(id, ring_key(user.id, piece.tag))

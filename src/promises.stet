@@ -122,9 +122,9 @@ pub spec fn State.event_at(self, key: (Text, Int)) -> Event? { inside(try @event
 
 // ## Of a change
 
-// A technician may already have screwed on the rings of a job that he holds. So its telescope
+// A technician may already have screwed on the pieces of a job that he holds. So its telescope
 // still has each of them, unless he made the change himself.
-spec fn State.keeps_rings_at_piers(self, before: State, user_id: Str) -> Bool {
+spec fn State.keeps_pieces_at_piers(self, before: State, user_id: Str) -> Bool {
   every id: Text {
     every key: RingKey {
       if before.telescopes.row(id) is some(stored)
@@ -138,7 +138,7 @@ spec fn State.keeps_rings_at_piers(self, before: State, user_id: Str) -> Bool {
   }
 }
 
-// ## Of the rings that a search is given
+// ## Of the pieces that a search is given
 
 // A telescope may have a ring from its owner's drawer or the ranch's. Who is asking makes no
 // difference.
@@ -146,15 +146,15 @@ pub spec fn State.may_use(self, id: Text, tag: Tag, ring: Ring) -> Bool {
   @telescopes.row(id) is some(stored) and @offers(id, ring_key(stored.owner, tag), ring)
 }
 
-pub spec fn State.gives_only_usable(self, id: Text, rings: [Piece]) -> Bool {
-  every piece in rings { @may_use(id, piece.tag, piece.ring) }
+pub spec fn State.gives_only_usable(self, id: Text, pieces: [Piece]) -> Bool {
+  every piece in pieces { @may_use(id, piece.tag, piece.ring) }
 }
 
 // No telescope is the ranch's. If one were, a loaner would have two tags.
-pub spec fn State.gives_all_usable(self, id: Text, rings: [Piece]) -> Bool {
+pub spec fn State.gives_all_usable(self, id: Text, pieces: [Piece]) -> Bool {
   @telescopes.row(id)?.owner == ranch or every tag: Tag {
     every ring: Ring {
-      if @may_use(id, tag, ring) { rings.has(Piece { tag, ring }) }
+      if @may_use(id, tag, ring) { pieces.has(Piece { tag, ring }) }
     }
   }
 }

@@ -124,7 +124,7 @@ pub State is saved_state.Stored {
 
     // This is the harm that the rule about jobs is there to prevent.
     if not tx.skips_proof {
-      proved require after.keeps_rings_at_piers(before, tx.user_id)
+      proved require after.keeps_pieces_at_piers(before, tx.user_id)
     }
   }
 

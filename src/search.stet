@@ -43,17 +43,18 @@ pub fn best_stacks(
 // A ring, one way round. `twin` is the identical ring before it, if there is one.
 data Candidate { piece: Piece, twin: Tag? }
 
-// Longest first, which is also the order of spacers in a stack. So by the time that a chain could
-// only be finished by rearranging it, that stack has been considered.
-fn candidates_from(rings: [Piece]) -> List<Candidate> {
+// The rings among the pieces. They go longest first, which is also the order of spacers in a stack.
+// So by the time that a chain could only be finished by rearranging it, that stack has been
+// considered.
+fn candidates_from(usable: [Piece]) -> List<Candidate> {
   claim every candidate in result {
-    is_among(candidate.piece, rings) and not candidate.piece.ring.is_shim
+    is_among(candidate.piece, usable) and not candidate.piece.ring.is_shim
   }
 
   var candidates = List<Candidate>()
-  for i, piece in rings {
+  for i, piece in usable {
     if piece.ring.is_shim { continue }
-    twin = rings[..i].last_where(earlier => are_twins(earlier, piece))?.tag
+    twin = usable[..i].last_where(earlier => are_twins(earlier, piece))?.tag
     candidates.push(Candidate { piece: Piece { ..piece, is_reversed: false }, twin })
     if piece.ring.end_a != piece.ring.end_b {
       candidates.push(Candidate { piece: Piece { ..piece, is_reversed: true }, twin })

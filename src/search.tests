@@ -3,8 +3,8 @@ import ../share/threads { Gender, Thread }
 import ./samples { adapter, female, loaner, male, need_of, own, shim, spacer }
 import ./slow_finder { every_shimming, parts_list, score, skips_a_twin, small_shims, SmallShim }
 
-fn found(need: Need, rings: [Piece], preference: Preference = :fewest_pieces) -> List<Text> {
-  best_stacks(need, rings, preference)
+fn found(need: Need, usable: [Piece], preference: Preference = :fewest_pieces) -> List<Text> {
+  best_stacks(need, usable, preference)
     .map(stack => stack.pieces.map(it => it.tag.label()).join(" "))
 }
 

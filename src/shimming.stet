@@ -127,7 +127,9 @@ fn assemble(need: Need, rings: [Piece], shims: [Piece], fitted: [Piece]) -> Stac
   Stack { need, pieces }
 }
 
-// How many of the fitted shims would no longer follow the same ring, or the telescope.
+// How many of the fitted shims would no longer follow the same ring, or the telescope. This only
+// chooses among layouts, and a shim that stays against one piece hasn't moved, whatever comes after
+// it. The page's `moved_shims` looks at both sides, since it tells which joints he has to open.
 fn displaced_shims(fitted: [Piece], layout: [Piece]) -> Int {
   was = shim_joints(fitted)
   shim_joints(layout).count(

@@ -8,7 +8,7 @@ import server/members
 import server/private_rows { Private }
 import server/saved_state
 import server/store
-import ../share/rings { ranch, Ring, Tag }
+import ../share/rings { is_loaner_label, ranch, Ring, Tag }
 import ../share/stacks { Piece, Stack }
 import ../share/telescope_records { Deed, Event, Fitting, JobHolder, Nameplate, Pick }
 import ./roles { Role }
@@ -124,7 +124,7 @@ fn file_by_tags(
 ) {
   for label in event.labels() {
     for whose in [owner, ranch] {
-      if whose != owner and not label.starts_with("L") { continue }
+      if whose != owner and not is_loaner_label(label) { continue }
       tags.add((whose, label, event.at))
       if event.deed is :fitted { fitted_tags.add((whose, label)) }
     }

@@ -48,6 +48,8 @@ fn pieces_not_in(stack: Stack, other: read Stack?) -> List<Piece> {
   stack.pieces.filter(piece => other?.has(piece.tag) != true)
 }
 
+// The shims that stay, but have something else on either side, so that he has to open their joints.
+// The finder's `displaced_shims` looks only at the telescope's side, since it just ranks layouts.
 fn moved_shims(fitted: Stack, waiting: Stack) -> List<Piece> {
   (was, now) = (shim_joints(fitted.pieces), shim_joints(waiting.pieces))
   waiting.pieces.filter(it => was.has(it.tag) and was.get(it.tag) != now.get(it.tag))
