@@ -1,4 +1,5 @@
-// Each telescope's log of what was picked and fitted.
+// Each telescope's history of what was picked and fitted, and each ring's or shim's, which is made
+// of the telescopes' lines that name it.
 import calls
 import server/backend { Tx, User }
 import server/private_rows { Private }

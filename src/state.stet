@@ -133,7 +133,7 @@ fn file_by_tags(
 
 // access.stet says who may look inside a private row.
 pub type State {
-  // By user id. Show these to others, and not email addresses.
+  // By user id. A line of history names a person by this, and never by an email address.
   pub names: store.Table<Text, UserName> = store.Table(),
   pub rings: store.Table<RingKey, Private<Ring>> = store.Table(),  // Shims are here too.
 
@@ -228,8 +228,7 @@ pub const store_options: saved_state.Options = saved_state.Options {
   members: members.Options {
     token_transport: :cookie,
     names: :confirmed_emails,
-    // So that an admin who leaves can be removed by another. Any admin can then demote or disable
-    // the rest, so say that in your README.
+    // Any admin can demote or disable another, so that one who leaves can be removed.
     top_role: Role.admin.rank(),
   },
 }
