@@ -1,102 +1,91 @@
 # Spacers for the Telescope
 
-A remote observatory's list of adapter rings and shims, which finds a short stack that joins a camera to a telescope at the right distance. It's a web page and its server, written in Stet.
+At a remote observatory, customers keep their telescopes at a ranch where technicians do all the handling. A camera has to sit at an exact distance from its telescope, and the gap is filled with a stack of threaded adapter rings. This web app keeps the list of those rings, finds a stack that joins the two threads at the right distance, and passes it to a technician to fit.
 
-Technicians list each customer's telescopes, rings and shims, and the ranch's loaners. A customer enters two threads and a distance, sees the stacks that fit drawn to scale, and picks one. That reserves its pieces and puts it in the technicians' queue. One of them starts the job before he goes to the pier, and from then on she can't change it. He records fitting it, declines it with a reason or hands it back, or a colleague takes it over. A telescope takes at most 20 picks in any 24 hours. NOTES.md has the rules.
+Technicians list each customer's telescopes and rings, and the ranch's own rings, which are called loaners. They also list shims, which are thin washers that make up the last few tenths of a millimeter. A customer searches among her own pieces and the loaners, and picks a stack. That reserves its pieces, and gives the technicians a job.
 
-If a stack has changed since someone's tab showed it, their next try to act on it is refused with a warning. For two seconds after that appears, further presses in that tab do nothing to that stack, so a double click can't get past it. A later try goes ahead.
+The app is a page and its server, written in Stet.
 
-Shims are thin washers that make up the last few tenths. The finder adds up to three by itself, with at most 1 mm on a joint, and the drawings show them thicker than they are. To change only the shims after a test photograph, switch on "Keep the fitted rings".
+## A first stack
+You need Stet, and Node 22.15 or later. In a new checkout, this starts an empty ranch with one admin, and saves it in data/:
 
-Each ring and shim has a "History" button in its list. That shows the latest 20 lines that name it, with a link to each line's telescope, and counts its fittings. For a loaner, a customer sees and counts only what happened on her own telescopes.
+    ADMIN_EMAIL=admin@example.com ADMIN_PASSWORD=a-long-password stet run --watch
 
-The finder treats rings, or shims, that differ only in their descriptions as the same. If you have a 21 mm spacer and a 21 mm filter drawer with the same threads, a stack that needs one of them is offered with just one, and you can't choose which.
+An admin can do all that a technician can, so you'll play the technician, and then a customer called Ann.
 
-A telescope with about 100,000 lines of history may be too large to remove. The server then refuses, and nothing is lost.
+1. **Sign in.** Open http://127.0.0.1:8081, and sign in with that address and password.
+2. **Invite Ann.** Under "People", enter `Ann` and `ann@example.com`, and press "Invite". Her invitation is printed in your terminal, in place of being mailed.
+3. **List her telescope.** Under "Customers", open Ann and press "Add a telescope". Enter `Esprit` and the pier `B-12`, and press "Add".
+4. **List her ring.** On the same screen, press "Add rings". Enter `Spacer` and `21` mm, with one end M42×0.75 female and the other M42×0.75 male. Press "Add ring", which lists it as R1, and then "Done".
+5. **List two loaners.** Under "Loaners", add a `10` mm spacer with the same threads, which becomes L1. Then press "Add shims", enter `Brass`, `0.2` mm and M42×0.75, and press "Add shim" and "Done". That is L2.
+6. **Sign in as Ann.** Open the invitation's link in a private window, and set a password. Press "Sign in with it", and sign in as `ann@example.com`.
+7. **Search.** Open Esprit, and press "Find a stack". Change the telescope's thread to M42×0.75 male, and leave the camera's as M42×0.75 female. Enter a distance of `31.2` and a tolerance of `0`. The answer is one stack, drawn to scale: L2, R1 and L1, which come to 31.20 mm exactly.
+8. **Pick it.** Press "Pick this stack", and then "Reserve and send". Her screen now says "Waiting to be fitted".
+9. **Record the fitting.** As the admin, open "To fit" and press "Start the job". Once the stack is on the telescope, press "Record fitting", and then "It's fitted". Ann's screen shows it under "On the telescope", and the newest line of its history is "Admin fitted L2 + R1 + L1 (31.20 mm)".
 
-## Running it
+## Good to know
+NOTES.md has the rest of the rules.
 
-    ADMIN_EMAIL=you@example.com ADMIN_PASSWORD=… stet run --watch    # http://127.0.0.1:8081
+- Customers can also join by themselves. Admins give out roles under "People", and any admin can demote or disable another.
+- A technician starts a job before he goes to the pier, and from then on its owner can't change it. In place of fitting it, he can decline it with a reason or hand it back, or a colleague can take it over.
+- The finder adds shims by itself, and draws them thicker than they are. To change only the shims after a test photograph, switch on "Keep the fitted rings".
+- The finder treats pieces that differ only in their descriptions as identical, and she can't choose between them. If she has a 21 mm spacer and a 21 mm filter drawer with the same threads, a stack that needs one of them is offered with just one.
+- If a stack has changed since someone's tab showed it, their next try to act on it is refused with a warning. For two seconds after that appears, further presses in that tab do nothing to that stack, so a double click can't get past it. A later try goes ahead.
+- Each ring and shim has a "History" button in its list, which shows the latest 20 lines that name it, and counts its fittings. For a loaner, a customer sees and counts only what happened on her own telescopes, and a technician gets every telescope's.
+- A search among 500 loaner rings and 100 shims takes under two seconds.
+- A telescope with about 100,000 lines of history may be too large to remove. The server then refuses, and nothing is lost.
+
+## What's proved, and what's only tested
+These two commands check the program. The tests need Chromium.
+
     stet prove --thorough
     stet test --thorough --scripts
 
-These need Node 22.15 or later, and the tests need Chromium. Sign in as the admin, invite technicians and customers under People, and list their equipment under Customers. Customers can also join by themselves. `stet run` prints the mail that it would send. Any admin can demote or disable another.
+The proofs are about the server's answers and records. They trust Stet's store and its sign-in, and take each person's role as given. Below, a piece is a ring or a shim.
 
-## What's proved
-The proofs are about the server's answers and records. What the page shows is only tested, and so is that an allowed action succeeds. They trust Stet's store and its sign-in, and take each person's role as given. Who may give out a role is only tested.
+**Stacks.** Every stack that's proposed or picked is checked on every call. It's proved that a stack passes exactly when it has one to four rings and up to three shims, uses nothing twice, has matching threads and at most 1 mm of shims at each joint, and is within the tolerance. These are proved too:
+- A shim never stands in for an adapter.
+- The finder settles only on stacks that pass that check, so no search fails over one of its own stacks.
+- A proposal has only the pieces of the telescope's owner and the loaners, as they're listed, and none that another telescope has. An ordinary search is given all such pieces.
+- With "Keep the fitted rings", each proposal has the threads and the rings of the stack that's fitted at that moment, in their order and the same way round.
 
-Stacks:
-- Every stack that's proposed or picked is checked on every call. It's proved that a stack passes exactly when it:
-  - has one to four rings and up to three shims, and uses nothing twice;
-  - has matching threads at each joint, including the telescope's and the camera's;
-  - has at most 1 mm of shims on each joint;
-  - is within the tolerance, with its shims counted.
-- A shim never stands in for an adapter. It's of its joint's size, and that joint would screw together without it.
-- The finder settles only on stacks that pass that check, so no search fails over one of its own stacks. That includes "Keep the fitted rings", and the search for the nearest miss, which uses a wider tolerance. That a search can't fail in some other way, and that it finds a stack whenever there is one, are only tested.
-- A proposed stack has only the rings and shims of the telescope's owner and the loaners, just as they're listed, and none that another telescope has. That holds when a technician searches too. An ordinary search is given all such pieces.
-- With "Keep the fitted rings", each proposal has the threads and the rings of the stack that's fitted at that moment, in their order and the same way round. That the nearest miss keeps them too is only tested.
-- The check for a changed stack passes exactly when the stack is still the one that the page says it showed. The check before a takeover passes exactly when the job is still held by the colleague who was named. That each action on a waiting or fitted stack makes its checks is only tested.
-
-From here on, what's said of a ring holds for a shim too.
-
-Every change to the saved data that this release makes:
-- No change leaves a ring fitted to or reserved for two telescopes.
+**Changes.** It's proved that every change that this release saves keeps these rules:
+- No piece comes to be fitted to or reserved for two telescopes.
 - Only a telescope's owner picks or withdraws its stack, and nothing is fitted but the stack that she picked.
-- Only technicians and admins list, correct or remove rings and telescopes. Only they start, take over or hand back jobs, and fit, decline or take off stacks.
-- While a job is held, its stack doesn't change. Only its holder can end it or hand it back, and nobody else's change takes any of its rings from its telescope.
-- Only a job's holder records its fitting, so nothing is fitted before its job is started. A technician comes to hold a job only by starting one that nobody holds, or by taking over a colleague's.
-- No pick is saved while 20 of its telescope's picks are less than 24 hours old, going by the times in its history. The time that a refusal gives is only tested.
-- A ring that's in use isn't changed or removed. A telescope that has a stack isn't removed, and no telescope changes its owner.
-- A new ring never gets a number that its drawer has had. No ring becomes a shim, and no shim a ring.
-- Each change to a telescope's stacks, or to who holds its job, adds one line to its history, which rightly says what was done, by whom and when. No other line is added, and none is edited or removed while the telescope is listed. A line's tags and length are taken from the right stack, but writing them out is only tested, and so is a decline's reason. A line that another release wrote may be untrue.
+- Only technicians and admins list, correct or remove pieces and telescopes, handle jobs, or take stacks off.
+- A technician comes to hold a job only by starting one that nobody holds, or by taking one over. While it's held, its stack doesn't change, and nobody else's change takes its pieces from its telescope. Only he can record its fitting, end it or hand it back.
+- No pick is saved while 20 of its telescope's picks are less than 24 hours old, going by the times in its history.
+- A piece that's in use isn't changed or removed, a telescope that has a stack isn't removed, and no telescope changes its owner. A drawer never uses a number again, and no ring becomes a shim, or a shim a ring.
+- Each change to a stack, or to who holds its job, adds one line of history that rightly says what was done, by whom and when. No other line is added, and none is edited or removed while its telescope is listed.
 
-All the saved data, whichever release saved it:
-- Each ring that's on a telescope, or reserved for it, is its owner's or a loaner, just as it's listed.
-- Each ring is in its owner's drawer, under a number that the drawer won't give out again.
-- Each telescope, and each ring but a loaner, belongs to someone who is listed. Each line of history belongs to a listed telescope, and to that telescope's owner.
+**Saved rows.** It's proved that no change breaks the next three rules. If another release may have saved the data, the server checks them as it starts, and it's proved that this check misses nothing.
+- Each piece that a telescope has is its owner's or a loaner, just as it's listed.
+- Each piece is in its owner's drawer, under a number that won't be given out again.
+- Each telescope, and each piece but a loaner, belongs to someone who is listed, and each line of history belongs to a listed telescope and its owner.
 
-No change breaks those three. If another release may have saved the data, the server checks them as it starts, and it's proved that this check misses nothing.
+**Screens that are behind.** It's proved that the server's check for a changed stack passes exactly when the stack is the one that the page says it showed, and that its check before a takeover passes exactly when the colleague who was named still holds the job.
 
-A ring's history:
-- Each line is one from a telescope's history, just as it's saved. The name and pier beside it are only tested.
-- That each line names that very ring, and not another customer's with the same tag, is checked on every call. It's proved that no two tags read alike. Reading the tags out of a line is only tested.
-- Looking changes nothing.
-- That no line is missed, their order and the count of fittings are only tested.
+**Privacy and history.** It's proved that a piece, a telescope or a line of history can only be read through one check, which refuses a customer anything that's saved as another customer's. That doesn't cover the store's own rules, what comes from an index, such as a count of fittings, or people's names and addresses. It's also proved that a piece's history has only lines that are saved in a telescope's, and that looking changes nothing. That each line names that very piece is checked on every call.
 
-Privacy:
-- A ring, a telescope or a line of history can only be read through one check, which refuses a customer anything that's saved as another customer's. The store's own rules and indexes are exempt.
-- So that proof doesn't cover what comes from an index, such as a count of fittings or whether a loaner is in use. Nor does it cover people's names and email addresses. That those give nothing away is only tested.
+The rules about changes and rows are also checked as the server runs, and a change that breaks one saves nothing. That only staff set someone else's name is checked in that way, and isn't proved.
 
-## What's checked as it runs
-- The rules about changes and rows are also checked on every change, and one that breaks a rule saves nothing.
-- A unique index refuses to give a ring to two telescopes, in a change or at a start.
-- A shim that's listed, sent or read from the disk has one thread size, and is from 0.05 to 1 mm thick.
-- That only staff set someone else's name is checked on every change, and isn't proved.
+**Only tested.** Nothing else is proved. In particular, these are only tested:
+- The search finds the best stacks and shims, misses none, reports the right nearest miss, is fast enough and fails in no other way. It's compared with trying every arrangement of small sets.
+- The fitted stack can't be picked again, a fitted piece isn't swapped for its twin, and a fitted shim stays on its joint where it can.
+- Allowed actions succeed, each makes its check for a changed stack, and a pick saves the stack that was sent. Generated actions are compared with a plain model of the ranch.
+- A line of history has its tags, its length and its reason written out rightly, and its tags are read back rightly. A piece's history misses no line, has them in order, and counts the fittings.
+- Each route refuses whom it should, and only admins give out roles. No count, refusal, name or address gives away what's another customer's, although how long a reply takes isn't compared.
+- Accounts work, and so does all that the page shows and asks, including a job's wording, the warning of a changed stack and its two seconds. Whether the rings really are off a telescope rests on the technician's word.
+- The records stay right through races, lost replies, crashes and restarts. Some races are tried in only ten orders or fewer.
 
-## What's only tested
-- That the stack that's fitted can't be picked again in any order, and that the finder doesn't swap a fitted ring for its twin.
-- That the search finds the best stacks and the best shims and misses none, and how far off its nearest miss is. It's compared with trying every arrangement of small sets of rings and shims.
-- That a search among 500 loaner rings and 100 shims takes under two seconds. The slowest in the tests takes about a tenth of a second, and the slowest that was contrived by hand took 0.75 s.
-- That a fitted shim stays on its joint where it can.
-- What a job says comes off, goes on or has to move, which is tried on drawn pairs of stacks. Also that a proposal that's marked as fitted or waiting shows that stack's own order.
-- That allowed actions succeed, that a pick saves the stack that was sent, and what each list and each ring's history then shows. Generated actions are compared with a plain model of the ranch.
-- That no count or refusal tells a customer what rings another has, who has or had a loaner, or whether a telescope exists. How long a reply takes isn't compared.
-- That each route refuses visitors, other customers and lower roles where it should.
-- That the page stops someone whose stack has changed since that tab showed it. That's tried on each screen that draws a stack, and for a fitting that he recorded. A tab that never showed the first stack doesn't stop him.
-- That the warning of a changed stack holds for two seconds, for every action that has it.
-- That once the stack has been taken off, "Keep the fitted rings" says so and proposes nothing, even if the tab never saw the telescope bare.
-- That before a holder declines or hands back, he's asked whether his rings are off and any fitted stack is back on. Whether they really are rests on his word.
-- That a takeover's question names the holder.
-- What happens with races, lost replies, crashes and restarts. The gate tries some of the races in only ten orders or fewer.
-- That a refused pick changes none of the app's data, and that the built server takes just 20 of 3,000. Stet does remember the key of each refused call for a day, up to 100,000 for one account. That took about 25 MB when it was tried by hand.
-- Accounts, and all that the page shows, including its lengths, drawings and links.
-
-That a start really refuses another release's bad rows was tried by hand, with two builds. So was a start on data from before there were jobs or a limit: its waiting stack was held by nobody, and its picks counted. So was a start on data from before there were shims, and 2,000 searches without shims gave just the stacks that the last release did, in the same order. So was a start on 100,000 lines from before rings had histories: a look took 4 ms, and the last release still started on the data afterward. With the finder's proof, 2,700 searches gave just the answers that the last release did. So did 3,000 once take-offs were counted, on 56,000 lines that the last release had saved and could still open afterward. No test repeats those, since a scene has only one build.
+No test covers an upgrade from an earlier release, so try one on a copy of your data first.
 
 ## Where things are
 - share/ has the types that both sides use. Start at stacks.stet.
 - src/ is the server. state.stet has the saved data, rules.stet the rules about it, promises.stet what's proved of its rows, access.stet who may see what, search.stet the search for rings, and shimming.stet the one for their shims. The files that end in _proofs.stet have the definitions and lemmas for the finder's proof, and never run.
-- site/src/ is the page, which starts in app.stet.
+- site/src/ is the page, which starts in app.stet. shown_stacks.stet has the warning of a changed stack, job_wording.stet what a job says, and kept_rings.stet "Keep the fitted rings".
+- The .tests files in src/ test the server and the page together. Each is named for its module or its rule, as picks.tests and changed_stack.tests are. Their shared helpers are in samples.tests, sample_people.tests, sample_ranch.tests and page_steps.tests, and the slow models are in slow_finder.tests, search.tests and ranch_model.tests.
+- test/ has the scripts that run the built server, with the largest drawers and in Chromium.
 
 The page uses Stet's look, data table, dialogs, tabs, toasts and icons. It doesn't use the combobox, since the 21 thread sizes fit in a plain select, which is easier on a phone.
 

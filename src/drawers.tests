@@ -179,9 +179,7 @@ test "the dialog is ready for the next shim, and a search finds the shims" with 
   play(() => {
     tab = open_ranch(with_shims).0.open_tab("/loaners")
     tab.click("Add shims")
-    tab.type("Description", "Brass")
-    tab.type("Thickness in mm", "0.3")
-    tab.type("Thread size", "m42")
+    type_shim(tab, "0.3", name: "Brass", size: :m42)
     tab.click("Add shim")
     expect tab.is_visible("Listed as L4. Write that on the shim.")
     expect ["Description", "Thickness in mm", "Thread size"].all(field => tab.value(field) == "")

@@ -1,5 +1,6 @@
 // What scenes press, type and read on the page.
 import test_tabs { BrowserTab, css }
+import ../share/threads { ThreadSize }
 
 // ## Forms
 
@@ -9,21 +10,20 @@ pub fn sign_in_by_form(tab: BrowserTab, name: Str, password: Str) {
   tab.click("Sign in")
 }
 
-// Fills in the dialog for a ring that goes from M48 female to M42 male.
-pub fn type_ring(tab: BrowserTab, name: Str, length: Str) {
+// Fills in the dialog for a ring that goes from a female thread to M42 male.
+pub fn type_ring(tab: BrowserTab, name: Str, length: Str, from: ThreadSize = :m48) {
   tab.type("Description", name)
   tab.type("Length in mm", length)
-  tab.type("One end: size", "m48")
+  tab.type("One end: size", from.name)
   tab.type("One end: gender", "female")
   tab.type("Other end: size", "m42")
   tab.type("Other end: gender", "male")
 }
 
-// Fills in the dialog for an M48 shim.
-pub fn type_shim(tab: BrowserTab, thickness: Str) {
-  tab.type("Description", "Washer")
+pub fn type_shim(tab: BrowserTab, thickness: Str, name: Str = "Washer", size: ThreadSize = :m48) {
+  tab.type("Description", name)
   tab.type("Thickness in mm", thickness)
-  tab.type("Thread size", "m48")
+  tab.type("Thread size", size.name)
 }
 
 // Opens the dialog for declining the stack on Ann's telescope, and fills it in.
