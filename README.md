@@ -9,12 +9,12 @@ The app is a page and its server, written in Stet.
 ## A first stack
 You need Stet, and Node 22.15 or later. In a new checkout, this starts an empty ranch with one admin, and saves it in data/:
 
-    ADMIN_EMAIL=admin@example.com ADMIN_PASSWORD=a-long-password stet run --watch
+    ADMIN_EMAIL=admin@example.com ADMIN_PASSWORD=a-long-password stet run
 
 An admin can do all that a technician can, so you'll play the technician, and then a customer called Ann.
 
-1. **Sign in.** Open http://127.0.0.1:8081, and sign in with that address and password.
-2. **Invite Ann.** Under "People", enter `Ann` and `ann@example.com`, and press "Invite". Her invitation is printed in your terminal, in place of being mailed.
+1. **Sign in.** Open http://127.0.0.1:8080, and sign in with that address and password.
+2. **Invite Ann.** Under "People", enter `Ann` and `ann@example.com`, and press "Invite". Her invitation is printed in your terminal, with its link in quotes, in place of being mailed.
 3. **List her telescope.** Under "Customers", open Ann and press "Add a telescope". Enter `Esprit` and the pier `B-12`, and press "Add".
 4. **List her ring.** On the same screen, press "Add rings". Enter `Spacer` and `21` mm, with one end M42×0.75 female and the other M42×0.75 male. Press "Add ring", which lists it as R1, and then "Done".
 5. **List two loaners.** Under "Loaners", add a `10` mm spacer with the same threads, which becomes L1. Then press "Add shims", enter `Brass`, `0.2` mm and M42×0.75, and press "Add shim" and "Done". That is L2.
