@@ -58,7 +58,8 @@ pub fn Stack.length(self) -> Millimeters { length_of(@pieces) }
 // This is negative if the stack is too short.
 pub fn Stack.excess(self) -> Millimeters { @length() - @need.distance }
 
-pub fn Stack.tags(self) -> Text { tags_of(@pieces) }
+// Lines of history are saved with this, and `Event.labels` reads it back.
+pub fn Stack.tags(self) -> Text { @pieces.map(piece => piece.tag.label()).join(" + ") }
 
 pub fn Stack.has(self, tag: Tag) -> Bool { @pieces.any(piece => piece.tag == tag) }
 
@@ -68,9 +69,6 @@ pub fn Stack.is_same_as(self, other: Stack) -> Bool {
     and @pieces.size == other.pieces.size
     and @pieces.all(piece => other.has(piece.tag))
 }
-
-// `Event.labels` reads this back from the saved lines of history.
-pub fn tags_of(pieces: [Piece]) -> Text { pieces.map(piece => piece.tag.label()).join(" + ") }
 
 pub fn loaners_in(pieces: [Piece]) -> Int { pieces.count(piece => piece.tag.is_loaner) }
 

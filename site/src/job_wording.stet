@@ -1,6 +1,6 @@
 // What a job tells its technician to change on the telescope, and to put back if he doesn't finish.
 import ../../share/rings { Tag }
-import ../../share/stacks { Piece, rings_of, shim_joints, shims_in, Stack, tags_of }
+import ../../share/stacks { Piece, rings_of, shim_joints, shims_in, Stack }
 import ../../share/threads { Thread }
 import ../../src/telescopes { ListedTelescope }
 import ./question { Question }
@@ -65,3 +65,6 @@ fn as_subject(pieces: [Piece], singular: Str, plural: Str) -> Text {
   if pieces.is_empty() { return "Nothing {singular}" }
   "{tags_of(pieces)} {if pieces.size == 1 { singular } else { plural }}"
 }
+
+// As `Stack.tags` does, but for only some of a stack's pieces.
+fn tags_of(pieces: [Piece]) -> Text { pieces.map(piece => piece.tag.label()).join(" + ") }
